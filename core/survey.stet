@@ -1,0 +1,99 @@
+// Checks what a caller passes in, and replaces its names with numbers.
+
+// Far beyond any survey. Between these, no sum, ratio or square of the inputs overflows an F64.
+pub const largest = 1e50
+pub const smallest = 1e-50
+
+pub data Household {
+  // This has to tell the village from every other in the survey, even in another district.
+  village: Text,
+  // The category that it's in for each variable, in the variables' order.
+  categories: List<Text>,
+  // Its weight before raking, which is usually one over its chance of being chosen.
+  weight: F64 = 1.0,
+}
+
+// A way to divide the population, such as by district, with the known total of each category.
+pub data Variable { name: Text, totals: List<(Text, F64)> }
+
+// A `household` is a position in the caller's list, counted from 0.
+pub type Problem =
+  | no_variables
+  | repeated_variable(variable: Text)
+  | repeated_category(variable: Text, category: Text)
+  | bad_total(variable: Text, category: Text)
+  | bad_weight(household: Int)
+  | wrong_category_count(household: Int)
+  | unknown_category(household: Int, variable: Text, category: Text)
+  | too_few_villages
+
+Problem is Shown {
+  fn text(self) -> Text {
+    range = "0, or from {smallest} to {largest}"
+    match self {
+      :no_variables => "there are no variables to rake to"
+      :repeated_variable(variable) => "two variables are named {variable}"
+      :repeated_category(variable, category) => "{variable} {category} has two totals"
+      :bad_total(variable, category) => "the total for {variable} {category} has to be {range}"
+      :bad_weight(household) => "the weight of household {household} has to be {range}"
+      :wrong_category_count(household) => "household {household} needs one category per variable"
+      :unknown_category(household, variable, category) =>
+        "household {household} is in {variable} {category}, which has no total"
+      :too_few_villages => "replicates need at least two villages"
+    }
+  }
+}
+
+// Villages are numbered in the order that they first appear, and categories in the order of their
+// variable's totals. `category_of` has a list for each variable, with an item for each household.
+pub data Survey {
+  villages: List<Text>,
+  village_of: List<Size>,
+  category_of: List<List<Size>>,
+  weights: List<F64>,
+}
+
+pub fn Survey.new(households: [Household], variables: [Variable]) -> Survey fails Problem {
+  numbers = number_categories(variables)
+  var villages = Map<Text, Size>(), village_of = List<Size>(), weights = List<F64>()
+  var category_of = List.filled(variables.size, List<Size>())
+  for at, household in households {
+    if not is_amount(household.weight) { fail :bad_weight(at) }
+    if household.categories.size != variables.size { fail :wrong_category_count(at) }
+    for variable, category in household.categories {
+      number = numbers[variable].get(category)
+        else fail :unknown_category(at, variables[variable].name, category)
+      category_of[variable].push(number)
+    }
+
+    next_village = villages.size
+    village_of.push(villages.get_or_insert(household.village, next_village))
+    weights.push(household.weight)
+  }
+
+  if villages.size < 2 { fail :too_few_villages }
+  Survey { villages: villages.keys(), village_of, category_of, weights }
+}
+
+fn number_categories(variables: [Variable]) -> List<Map<Text, Size>> fails Problem {
+  if variables.is_empty() { fail :no_variables }
+
+  var names = Set<Text>(), all_numbers = List<Map<Text, Size>>()
+  for variable in variables {
+    if names.has(variable.name) { fail :repeated_variable(variable.name) }
+    names.add(variable.name)
+
+    var numbers = Map<Text, Size>()
+    for number, (category, total) in variable.totals {
+      if numbers.has(category) { fail :repeated_category(variable.name, category) }
+      if not is_amount(total) { fail :bad_total(variable.name, category) }
+      numbers[category] = number
+    }
+
+    all_numbers.push(numbers)
+  }
+
+  all_numbers
+}
+
+fn is_amount(number: F64) -> Bool { number == 0.0 or smallest <= number <= largest }
