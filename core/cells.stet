@@ -1,0 +1,113 @@
+// Groups households into cells, and adds up each cell with each village left out.
+//
+// A *cell* is the households that are in the same category of every variable. Raking scales them
+// all alike, so it only needs their sum. A *part* is the households of one village in one cell.
+//
+// Sample n leaves out village n, and the full sample is the one after the last village. Samples
+// come in batches of `width`, and any spare lanes in the last batch repeat the full sample.
+
+import ./lanes { Row, width }
+import ./survey { Survey }
+
+pub type Cells {
+  pub readonly cell_of: List<Size>,
+  // For each variable, the category of each cell.
+  pub readonly category_of: List<List<u32>>,
+  part_of: List<Size>,
+  // Parts are numbered by cell and then village. A cell's run from its bound to the next one.
+  bounds: List<Size>,
+  // For each batch, the parts that its samples leave out, in the order of their cells.
+  gaps: List<List<Gap>>,
+}
+
+data Gap { cell: Size, lane: Size, part: Size }
+
+// The sum of each cell, and for each part, the sum of the rest of its cell.
+pub type Sums { whole: List<F64>, without: List<F64> }
+
+pub fn Cells.new(survey: Survey) -> Cells {
+  count = survey.weights.size
+  var order = List.filled_by(count, household => household)
+  order.sort_by_int(household => survey.village_of[household])
+  for categories in survey.category_of { order.sort_by_int(household => categories[household]) }
+
+  var cell_of = List<Size>.filled(count, 0), part_of = List<Size>.filled(count, 0)
+  var category_of = List.filled(survey.category_of.size, List<u32>())
+  var gaps = List.filled(survey.villages.size / width + 1, List<Gap>())
+  var bounds = List<Size>(), parts: Size = 0
+  for at, household in order {
+    previous = order[max(at - 1, 0)]
+    village = survey.village_of[household]
+    is_new_cell =
+      at == 0 or survey.category_of.any(categories => categories[household] != categories[previous])
+    if is_new_cell {
+      bounds.push(parts)
+      for variable, categories in survey.category_of {
+        category_of[variable].push(u32(categories[household]))
+      }
+    }
+
+    if is_new_cell or village != survey.village_of[previous] {
+      gaps[village / width].push(Gap { cell: bounds.size - 1, lane: village % width, part: parts })
+      parts += 1
+    }
+
+    cell_of[household] = bounds.size - 1
+    part_of[household] = parts - 1
+  }
+
+  bounds.push(parts)
+  Cells { cell_of, category_of, part_of, bounds, gaps }
+}
+
+pub fn Cells.size(self) -> Size { @bounds.size - 1 }
+
+pub fn Cells.batch_count(self) -> Size { @gaps.size }
+
+// Adds up a number from each household.
+//
+// The rest of a cell is the parts before one plus the parts after it. Subtracting the part from the
+// whole would leave a rounding error behind, so a village would still affect its own replicate.
+pub fn Cells.sums(self, value_of: fn(Int) -> F64) -> Sums {
+  var parts = List.filled(@bounds[@size()], 0.0)
+  for household, part in @part_of { parts[part] += value_of(household) }
+
+  var whole = List<F64>(), without = List.filled(parts.size, 0.0)
+  for cell in 0..@size() {
+    var before = 0.0, after = 0.0
+    for part in @bounds[cell]..@bounds[cell + 1] {
+      without[part] = before
+      before += parts[part]
+    }
+
+    for part in reverse @bounds[cell]..@bounds[cell + 1] {
+      without[part] += after
+      after += parts[part]
+    }
+
+    whole.push(before)
+  }
+
+  Sums { whole, without }
+}
+
+// Visits each cell in order, with its sum in each sample of a batch.
+pub inline fn Cells.each_row(self, sums: Sums, batch: Size, visit: fn(Size, Row)) {
+  gaps = @gaps[batch]
+  var next = 0
+  for cell, whole in sums.whole {
+    var row = [whole; width]
+    while next < gaps.size and gaps[next].cell == cell {
+      // Choosing in every lane keeps the row in registers, which a store to one lane wouldn't.
+      gap = gaps[next]
+      rest = sums.without[gap.part]
+      for lane in 0..width {
+        row[lane] = if lane == gap.lane { rest } else { row[lane] }
+      }
+
+      next += 1
+    }
+
+    visit(cell, row)
+  }
+}
