@@ -2,3 +2,85 @@
 // each village left out in turn, to give honest margins of error.
 
 pub module
+
+import ./core/cells { Cells }
+import ./core/lanes { Axis }
+import ./core/samples { Samples }
+import ./core/survey { Survey }
+
+pub type Household = survey.Household
+pub type Variable = survey.Variable
+pub type Problem = survey.Problem
+pub type Iterations = lanes.Iterations
+
+// At 1, a category with no households at all would count as meeting its total.
+pub type Tolerance = F64 where 0.0 <= it < 1.0
+pub type Weight = F64 where 0.0 <= it <= F64.max_value()
+
+pub data Options {
+  // How far a category's weight may be from its total, as a fraction of that total.
+  tolerance: Tolerance = 1e-6,
+  // An iteration scales the weights to each variable in turn.
+  max_iterations: Iterations = 100,
+}
+
+// The survey without the households of one village, raked to the same totals.
+pub data Replicate { village: Text, iterations: Int }
+
+pub type Weighting {
+  // A weight for each household, in the order that they were given.
+  pub readonly weights: List<Weight>,
+  pub readonly iterations: Int,
+  // A replicate for each village, in the order that the villages first appear.
+  pub readonly replicates: List<Replicate>,
+  survey: Survey,
+  cells: Cells,
+  samples: Samples,
+}
+
+// Rakes the survey and each of its replicates, until every total is met or the iterations run out.
+pub fn rake(
+  households: [Household],
+  variables: [Variable],
+  options: Options = Options {},
+) -> Weighting fails Problem {
+  survey = Survey.new(households, variables)
+  cells = Cells.new(survey)
+  axes = List.filled_by(variables.size, at => Axis {
+    totals: variables[at].totals.map(((_, total)) => total),
+    category_of: cells.category_of[at],
+  })
+
+  raked = samples.rake(cells, survey.weights, axes, options.tolerance, options.max_iterations)
+  full = survey.villages.size
+  Weighting {
+    weights: sample_weights(survey, cells, raked, full),
+    iterations: raked.iterations(full),
+    replicates: List.filled_by(full, at => Replicate {
+      village: survey.villages[at],
+      iterations: raked.iterations(at),
+    }),
+    survey,
+    cells,
+    samples: raked,
+  }
+}
+
+// Returns each household's weight in one of `replicates`. It's 0 in the village that's left out.
+pub fn Weighting.replicate_weights(self, replicate: Size) -> List<Weight> {
+  require replicate < @replicates.size
+
+  sample_weights(@survey, @cells, @samples, replicate)
+}
+
+fn sample_weights(survey: Survey, cells: Cells, raked: Samples, sample: Size) -> List<Weight> {
+  var weights = List<Weight>()
+  for household, weight in survey.weights {
+    is_left_out = survey.village_of[household] == sample
+    weights.push(
+      if is_left_out { 0.0 } else { weight * raked.factor(sample, cells.cell_of[household]) }
+    )
+  }
+
+  weights
+}

@@ -1,0 +1,58 @@
+// Surveys for the other tests to rake.
+
+import raking { Household, Variable }
+import random
+
+pub data Case { households: List<Household>, variables: List<Variable> }
+
+pub fn home(village: Str, categories: [Str], weight: F64 = 1.0) -> Household {
+  Household { village, categories: categories.map(category => Text(category)), weight }
+}
+
+pub const district = Variable { name: "district", totals: [("north", 60.0), ("south", 40.0)] }
+pub const age = Variable { name: "age", totals: [("young", 30.0), ("old", 70.0)] }
+
+// Each village has one household in each cell, so every sample settles at once.
+pub fn balanced(villages: [Str]) -> List<Household> {
+  villages.flat_map(village => {
+    cells = [["north", "young"], ["north", "old"], ["south", "young"], ["south", "old"]]
+    cells.map(categories => home(village, categories))
+  })
+}
+
+// The households are in no order, and may fill up to three batches. Some surveys have a weight or a
+// total of 0, a category with no households, or totals that contradict each other.
+pub fn random_case(seed: u64) -> Case {
+  var rng = random.new(seed)
+  sizes = List.filled_by(rng.between(1, 3), _ => rng.between(1, 4))
+  var totals = sizes.map(size => List.filled(size, 0.0)), households = List<Household>()
+  villages = rng.between(2, 35)
+  for at in 0..villages + rng.below(25) {
+    var categories = List<Text>()
+    stands_for = 100.0 * rng.normal().exp()
+    for edit variable in totals {
+      category = rng.below(variable.size)
+      variable[category] += stands_for
+      categories.push("c{category}")
+    }
+
+    village = "v{if at < villages { at } else { rng.below(villages) }}"
+    weight = if rng.chance(0.05) { 0.0 } else { rng.normal().exp() }
+    households.push(Household { village, categories, weight })
+  }
+
+  if rng.chance(0.2) {
+    totals[0][0] = if rng.chance(0.5) { 0.0 } else { totals[0][0] + 50.0 }
+  }
+
+  rng.shuffle(edit households)
+  variables = List.filled_by(totals.size, at => Variable {
+    name: "x{at}",
+    totals: List.filled_by(totals[at].size, category => ("c{category}", totals[at][category])),
+  })
+
+  Case { households, variables }
+}
+
+// Whether two numbers differ only by rounding. If either is 0, both have to be.
+pub fn is_close(a: F64, b: F64) -> Bool { a.is_near(b, 1e-10 * b.abs()) }

@@ -1,0 +1,58 @@
+// Raking as a textbook gives it, a household at a time and by name. It has no cells or lanes, and
+// calls nothing in the package.
+
+import raking { Household, Options, Variable }
+
+pub data Raked { weights: List<F64>, iterations: Int }
+
+pub fn rake(
+  households: [Household],
+  variables: [Variable],
+  options: Options,
+  left_out: Str? = none,
+) -> Raked {
+  var weights = households.map(h => if left_out == h.village { 0.0 } else { h.weight })
+  for iteration in 1..=options.max_iterations {
+    for at, variable in variables {
+      for (category, total) in variable.totals {
+        sum = weight_of(households, weights, at, category)
+        for h, household in households {
+          if sum > 0.0 and household.categories[at] == category { weights[h] *= total / sum }
+        }
+      }
+    }
+
+    if unmet(households, variables, weights, options).is_empty() {
+      return Raked { weights, iterations: iteration }
+    }
+  }
+
+  Raked { weights, iterations: options.max_iterations }
+}
+
+// Returns the variable and the category of each total that the weights miss.
+pub fn unmet(
+  households: [Household],
+  variables: [Variable],
+  weights: [F64],
+  options: Options,
+) -> List<(Text, Text)> {
+  var missed = List<(Text, Text)>()
+  for at, variable in variables {
+    for (category, total) in variable.totals {
+      gap = (weight_of(households, weights, at, category) - total).abs()
+      if not gap <= options.tolerance * total { missed.push((variable.name, category)) }
+    }
+  }
+
+  missed
+}
+
+fn weight_of(households: [Household], weights: [F64], variable: Int, category: Str) -> F64 {
+  var sum = 0.0
+  for h, household in households {
+    if household.categories[variable] == category { sum += weights[h] }
+  }
+
+  sum
+}
