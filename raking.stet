@@ -7,10 +7,12 @@ import ./core/cells { Cells }
 import ./core/lanes { Axis }
 import ./core/samples { Samples }
 import ./core/survey { Survey }
+import ./core/totals
 
 pub type Household = survey.Household
 pub type Variable = survey.Variable
 pub type Problem = survey.Problem
+pub type Unmet = totals.Unmet
 pub type Iterations = lanes.Iterations
 
 // At 1, a category with no households at all would count as meeting its total.
@@ -24,13 +26,16 @@ pub data Options {
   max_iterations: Iterations = 100,
 }
 
-// The survey without the households of one village, raked to the same totals.
-pub data Replicate { village: Text, iterations: Int }
+// The survey without the households of one village, raked to the same totals. It can miss a total
+// that the full sample meets, as when a category has no households in any other village.
+pub data Replicate { village: Text, iterations: Int, unmet: List<Unmet> }
 
 pub type Weighting {
   // A weight for each household, in the order that they were given.
   pub readonly weights: List<Weight>,
   pub readonly iterations: Int,
+  // The totals that `weights` miss by more than the tolerance.
+  pub readonly unmet: List<Unmet>,
   // A replicate for each village, in the order that the villages first appear.
   pub readonly replicates: List<Replicate>,
   survey: Survey,
@@ -56,14 +61,21 @@ pub fn rake(
   Weighting {
     weights: sample_weights(survey, cells, raked, full),
     iterations: raked.iterations(full),
+    unmet: totals.unmet(variables, raked.reached(full), options.tolerance),
     replicates: List.filled_by(full, at => Replicate {
       village: survey.villages[at],
       iterations: raked.iterations(at),
+      unmet: totals.unmet(variables, raked.reached(at), options.tolerance),
     }),
     survey,
     cells,
     samples: raked,
   }
+}
+
+// Whether the full sample and every replicate meet all the totals.
+pub fn Weighting.meets_totals(self) -> Bool {
+  @unmet.is_empty() and @replicates.all(replicate => replicate.unmet.is_empty())
 }
 
 // Returns each household's weight in one of `replicates`. It's 0 in the village that's left out.

@@ -56,3 +56,8 @@ pub fn Samples.iterations(self, sample: Size) -> Int {
 pub fn Samples.factor(self, sample: Size, cell: Size) -> F64 {
   @batches[sample / width].factors[cell][sample % width]
 }
+
+// Returns the weight that each category of each variable ended with.
+pub fn Samples.reached(self, sample: Size) -> List<List<F64>> {
+  @batches[sample / width].outcome.reached.map(rows => rows.map(row => row[sample % width]))
+}

@@ -1,0 +1,55 @@
+import raking { Options, Unmet, Variable }
+import ./surveys { age, balanced, district, home, random_case }
+import ./textbook
+
+fn names(unmet: [Unmet]) -> List<(Text, Text)> { unmet.map(each => (each.variable, each.category)) }
+
+const three_districts = Variable {
+  name: "district",
+  totals: [("north", 50.0), ("south", 40.0), ("lake", 10.0)],
+}
+
+expect raking.rake(balanced(["Tala", "Oru"]), [district, age]).meets_totals()
+
+test "a category with no households is named" {
+  households = [home("Tala", ["north"]), home("Oru", ["south"])]
+  weighting = raking.rake(households, [three_districts], Options { max_iterations: 7 })
+  expect weighting.unmet.map(unmet => "{unmet}") == ["district lake comes to 0 instead of 10"]
+  expect weighting.weights == [50.0, 40.0] and weighting.iterations == 7
+  expect not weighting.meets_totals()
+}
+
+test "when two variables' totals contradict each other, the last one is met" {
+  doubled = Variable { name: "age", totals: [("young", 60.0), ("old", 140.0)] }
+  expect raking.rake(balanced(["Tala", "Oru"]), [district, doubled]).unmet == [
+    Unmet { variable: "district", category: "north", total: 60.0, reached: 120.0 },
+    Unmet { variable: "district", category: "south", total: 40.0, reached: 80.0 },
+  ]
+}
+
+test "a replicate that loses a whole category names it, though the full sample meets it" {
+  households = balanced(["Tala", "Oru"]) + [home("Kisi", ["lake", "old"])]
+  weighting = raking.rake(households, [three_districts, age])
+  expect weighting.unmet.is_empty() and not weighting.meets_totals()
+  expect weighting.replicates.map(replicate => replicate.unmet.size) == [0, 0, 3]
+  expect names(weighting.replicates[2].unmet).has(("district", "lake"))
+}
+
+test "a total that's met in the last iteration isn't named" {
+  options = Options { max_iterations: 1 }
+  expect raking.rake(balanced(["Tala", "Oru"]), [district, age], options).meets_totals()
+}
+
+test "the totals that are named are the ones that the returned weights miss" (seed: u64) {
+  case = random_case(seed)
+  options = Options { max_iterations: 1 + Int(seed % 12), tolerance: 1e-3 }
+  weighting = raking.rake(case.households, case.variables, options)
+  expect names(weighting.unmet)
+    == textbook.unmet(case.households, case.variables, weighting.weights, options)
+
+  for at, replicate in weighting.replicates {
+    weights = weighting.replicate_weights(at)
+    expect names(replicate.unmet)
+      == textbook.unmet(case.households, case.variables, weights, options)
+  }
+}
