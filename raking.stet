@@ -6,6 +6,7 @@ pub module
 import ./core/cells { Cells }
 import ./core/lanes { Axis }
 import ./core/samples { Samples }
+import ./core/support
 import ./core/survey { Survey }
 import ./core/totals
 
@@ -13,13 +14,17 @@ pub type Household = survey.Household
 pub type Variable = survey.Variable
 pub type Problem = survey.Problem
 pub type Unmet = totals.Unmet
+pub type Thin = support.Thin
 pub type Iterations = lanes.Iterations
+pub type Minimum = Int where it >= 1
 
 // At 1, a category with no households at all would count as meeting its total.
 pub type Tolerance = F64 where 0.0 <= it < 1.0
 pub type Weight = F64 where 0.0 <= it <= F64.max_value()
 
 pub data Options {
+  // A category with fewer households than this is thin.
+  minimum_households: Minimum = 25,
   // How far a category's weight may be from its total, as a fraction of that total.
   tolerance: Tolerance = 1e-6,
   // An iteration scales the weights to each variable in turn.
@@ -36,6 +41,7 @@ pub type Weighting {
   pub readonly iterations: Int,
   // The totals that `weights` miss by more than the tolerance.
   pub readonly unmet: List<Unmet>,
+  pub readonly thin: List<Thin>,
   // A replicate for each village, in the order that the villages first appear.
   pub readonly replicates: List<Replicate>,
   survey: Survey,
@@ -58,8 +64,11 @@ pub fn rake(
 
   raked = samples.rake(cells, survey.weights, axes, options.tolerance, options.max_iterations)
   full = survey.villages.size
+  weights = sample_weights(survey, cells, raked, full)
+  thin = support.thin(survey, variables, weights, options.minimum_households)
   Weighting {
-    weights: sample_weights(survey, cells, raked, full),
+    weights,
+    thin,
     iterations: raked.iterations(full),
     unmet: totals.unmet(variables, raked.reached(full), options.tolerance),
     replicates: List.filled_by(full, at => Replicate {

@@ -27,8 +27,7 @@ pub type Sums { whole: List<F64>, without: List<F64> }
 
 pub fn Cells.new(survey: Survey) -> Cells {
   count = survey.weights.size
-  var order = List.filled_by(count, household => household)
-  order.sort_by_int(household => survey.village_of[household])
+  var order = copy survey.by_village
   for categories in survey.category_of { order.sort_by_int(household => categories[household]) }
 
   var cell_of = List<Size>.filled(count, 0), part_of = List<Size>.filled(count, 0)

@@ -10,13 +10,12 @@ fn rows(cells: Cells, sums: Sums, batch: Size) -> List<Row> {
 fn random_survey(seed: u64, villages: Size) -> Survey {
   var rng = random.new(seed)
   count = villages + rng.below(30)
+  village_of =
+    List<Size>.filled_by(count, at => if at < villages { at } else { rng.below(villages) })
   Survey {
     villages: List.filled_by(villages, village => "v{village}"),
-    village_of: List<Size>.filled_by(count, at => if at < villages {
-      at
-    } else {
-      rng.below(villages)
-    }),
+    by_village: List<Size>.filled_by(count, at => at).sorted_by(at => village_of[at]),
+    village_of,
     category_of: List.filled_by(2, _ => List<Size>.filled_by(count, _ => rng.below(3))),
     weights: List.filled_by(count, _ => F64(rng.between(1, 1000))),
   }
@@ -55,6 +54,7 @@ test "a huge village leaves no trace in its own replicate" {
   survey = Survey {
     villages: ["a", "b", "c"],
     village_of: [0, 1, 2],
+    by_village: [0, 1, 2],
     category_of: [[0, 0, 0]],
     weights: [0.25, 1e30, 0.5],
   }

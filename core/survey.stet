@@ -49,6 +49,8 @@ Problem is Shown {
 pub data Survey {
   villages: List<Text>,
   village_of: List<Size>,
+  // The households, sorted by village.
+  by_village: List<Size>,
   category_of: List<List<Size>>,
   weights: List<F64>,
 }
@@ -72,7 +74,9 @@ pub fn Survey.new(households: [Household], variables: [Variable]) -> Survey fail
   }
 
   if villages.size < 2 { fail :too_few_villages }
-  Survey { villages: villages.keys(), village_of, category_of, weights }
+  var by_village = List<Size>.filled_by(households.size, household => household)
+  by_village.sort_by_int(household => village_of[household])
+  Survey { villages: villages.keys(), village_of, by_village, category_of, weights }
 }
 
 fn number_categories(variables: [Variable]) -> List<Map<Text, Size>> fails Problem {

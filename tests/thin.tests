@@ -1,0 +1,56 @@
+import raking { Options, Thin, Variable }
+import ./surveys { age, balanced, district, home, random_case }
+
+fn at_least(minimum_households: raking.Minimum) -> Options {
+  Options { minimum_households, max_iterations: 3 }
+}
+
+test "a category with exactly the minimum isn't thin" {
+  households = balanced(["Tala", "Oru"]) + [home("Oru", ["north", "old"])]
+  expect raking.rake(households, [district, age], at_least(4)).thin.is_empty()
+  expect raking.rake(households, [district, age], at_least(5)).thin.map(thin => "{thin}")
+    == ["district south has 4 households in 2 villages", "age young has 4 households in 2 villages"]
+}
+
+test "a category that's empty, or all in one village, is thin whatever the minimum" {
+  households = [home("Tala", ["north"]), home("Oru", ["north"], 0.0), home("Tala", ["north"])]
+  expect raking.rake(households, [district], at_least(1)).thin == [
+    Thin { variable: "district", category: "north", households: 2, villages: 1 },
+    Thin { variable: "district", category: "south", households: 0, villages: 0 },
+  ]
+}
+
+test "households that raking takes to 0 aren't counted" {
+  nobody_young = Variable { name: "age", totals: [("young", 0.0), ("old", 100.0)] }
+  weighting = raking.rake(balanced(["Tala", "Oru"]), [district, nobody_young], at_least(3))
+  expect weighting.thin.map(thin => (thin.category, thin.households))
+    == [("north", 2), ("south", 2), ("young", 0)]
+}
+
+test "the thin categories are the ones that a plain count finds" (seed: u64) {
+  case = random_case(seed)
+  minimum = 1 + Int(seed % 20)
+  weighting = raking.rake(case.households, case.variables, at_least(minimum))
+  var expected = List<Thin>()
+  for at, variable in case.variables {
+    for (category, _) in variable.totals {
+      var villages = List<Text>()
+      for h, household in case.households {
+        if household.categories[at] == category and weighting.weights[h] > 0.0 {
+          villages.push(household.village)
+        }
+      }
+
+      distinct = Set.of(villages).size
+      if villages.size >= minimum and distinct > 1 { continue }
+      expected.push(Thin {
+        variable: variable.name,
+        category,
+        households: villages.size,
+        villages: distinct,
+      })
+    }
+  }
+
+  expect weighting.thin == expected
+}
