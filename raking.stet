@@ -4,8 +4,10 @@
 pub module
 
 import ./core/cells { Cells }
+import ./core/jackknife { Terms }
 import ./core/lanes { Axis }
 import ./core/samples { Samples }
+import ./core/student
 import ./core/support
 import ./core/survey { Survey }
 import ./core/totals
@@ -15,6 +17,13 @@ pub type Variable = survey.Variable
 pub type Problem = survey.Problem
 pub type Unmet = totals.Unmet
 pub type Thin = support.Thin
+pub type Statistic = jackknife.Statistic
+pub type Estimate = jackknife.Estimate
+pub type Figure = jackknife.Figure
+pub type Reason = jackknife.Reason
+pub type BadAnswers = survey.BadAnswers
+
+pub type Confidence = student.Confidence
 pub type Iterations = lanes.Iterations
 pub type Minimum = Int where it >= 1
 
@@ -23,8 +32,9 @@ pub type Tolerance = F64 where 0.0 <= it < 1.0
 pub type Weight = F64 where 0.0 <= it <= F64.max_value()
 
 pub data Options {
-  // A category with fewer households than this is thin.
+  // With fewer households than this, a category is thin and an estimate is withheld.
   minimum_households: Minimum = 25,
+  confidence: Confidence = 0.95,
   // How far a category's weight may be from its total, as a fraction of that total.
   tolerance: Tolerance = 1e-6,
   // An iteration scales the weights to each variable in turn.
@@ -44,6 +54,7 @@ pub type Weighting {
   pub readonly thin: List<Thin>,
   // A replicate for each village, in the order that the villages first appear.
   pub readonly replicates: List<Replicate>,
+  pub readonly options: Options,
   survey: Survey,
   cells: Cells,
   samples: Samples,
@@ -76,6 +87,7 @@ pub fn rake(
       iterations: raked.iterations(at),
       unmet: totals.unmet(variables, raked.reached(at), options.tolerance),
     }),
+    options,
     survey,
     cells,
     samples: raked,
@@ -92,6 +104,51 @@ pub fn Weighting.replicate_weights(self, replicate: Size) -> List<Weight> {
   require replicate < @replicates.size
 
   sample_weights(@survey, @cells, @samples, replicate)
+}
+
+// Estimates a mean or a total from each household's answer to a question. A household whose answer
+// is none is left out, which is also how to ask about only some of them.
+pub fn Weighting.estimate(self, statistic: Statistic, answers: [F64?]) -> Estimate
+    fails BadAnswers {
+  @survey.check_answers(answers)
+  everyone = Groups {
+    count: 1,
+    of_household: List<Size>.filled(@weights.size, 0),
+    of_cell: List<u32>.filled(@cells.size(), 0),
+  }
+
+  @estimate_groups(statistic, answers, everyone)[0]
+}
+
+// Groups of whole cells, which are numbered from 0.
+data Groups { count: Size, of_household: List<Size>, of_cell: List<u32> }
+
+fn Weighting.estimate_groups(
+  self,
+  statistic: Statistic,
+  answers: [F64?],
+  groups: Groups,
+) -> List<Estimate> {
+  counts = List.filled_by(answers.size, h => answers[h] is not none and @weights[h] > 0.0)
+  supports = support.by_group(@survey, groups.of_household, groups.count, counts)
+  weights = @group_totals(groups, h => if counts[h] { 1.0 } else { 0.0 })
+  sums =
+    @group_totals(groups, h => if counts[h] and answers[h] is some(answer) { answer } else { 0.0 })
+  terms = Terms {
+    minimum_households: @options.minimum_households,
+    confidence: @options.confidence,
+    meets_totals: @meets_totals(),
+  }
+
+  List.filled_by(groups.count, group => {
+    jackknife.estimate(statistic, weights[group], sums[group], supports[group], terms)
+  })
+}
+
+// Returns each group's weighted total of a number from each household, in every sample.
+fn Weighting.group_totals(self, groups: Groups, value_of: fn(Int) -> F64) -> List<List<F64>> {
+  sums = @cells.sums(household => @survey.weights[household] * value_of(household))
+  @samples.totals(@cells, sums, groups.of_cell, groups.count)
 }
 
 fn sample_weights(survey: Survey, cells: Cells, raked: Samples, sample: Size) -> List<Weight> {

@@ -10,6 +10,7 @@ import ./lanes { Row, width }
 import ./survey { Survey }
 
 pub type Cells {
+  pub readonly sample_count: Size,
   pub readonly cell_of: List<Size>,
   // For each variable, the category of each cell.
   pub readonly category_of: List<List<u32>>,
@@ -56,7 +57,7 @@ pub fn Cells.new(survey: Survey) -> Cells {
   }
 
   bounds.push(parts)
-  Cells { cell_of, category_of, part_of, bounds, gaps }
+  Cells { sample_count: survey.villages.size + 1, cell_of, category_of, part_of, bounds, gaps }
 }
 
 pub fn Cells.size(self) -> Size { @bounds.size - 1 }

@@ -61,3 +61,39 @@ pub fn Samples.factor(self, sample: Size, cell: Size) -> F64 {
 pub fn Samples.reached(self, sample: Size) -> List<List<F64>> {
   @batches[sample / width].outcome.reached.map(rows => rows.map(row => row[sample % width]))
 }
+
+// Applies each sample's factors to the cells' sums, and adds them up within groups of cells.
+// Returns a list for each group, with a total for each replicate and then the full sample.
+pub fn Samples.totals(
+  self,
+  cells: Cells,
+  sums: Sums,
+  group_of: [u32],
+  groups: Size,
+) -> List<List<F64>> {
+  by_batch = parallel.filled_by(@batches.size, batch => {
+    batch_totals(cells, sums, batch, @batches[batch].factors, group_of, groups)
+  })
+
+  List.filled_by(groups, group => {
+    List.filled_by(cells.sample_count, sample => by_batch[sample / width][group][sample % width])
+  })
+}
+
+simd fn batch_totals(
+  cells: Cells,
+  sums: Sums,
+  batch: Size,
+  factors: [Row],
+  group_of: [u32],
+  groups: Size,
+) -> List<Row> {
+  var totals = List.filled(groups, [0.0; width])
+  cells.each_row(sums, batch, (cell, row) => {
+    factor = factors[cell]
+    edit total = totals[group_of[cell]]
+    for lane in 0..width { total[lane] += row[lane] * factor[lane] }
+  })
+
+  totals
+}

@@ -44,6 +44,18 @@ Problem is Shown {
   }
 }
 
+pub type BadAnswers = wrong_count(answers: Int, households: Int) | out_of_range(household: Int)
+
+BadAnswers is Shown {
+  fn text(self) -> Text {
+    match self {
+      :wrong_count(answers, households) => "there are {answers} answers for {households} households"
+      :out_of_range(household) =>
+        "the answer of household {household} has to be a number from -{largest} to {largest}"
+    }
+  }
+}
+
 // Villages are numbered in the order that they first appear, and categories in the order of their
 // variable's totals. `category_of` has a list for each variable, with an item for each household.
 pub data Survey {
@@ -98,6 +110,14 @@ fn number_categories(variables: [Variable]) -> List<Map<Text, Size>> fails Probl
   }
 
   all_numbers
+}
+
+// Checks the answers to one question. There has to be one for each household, even if it's none.
+pub fn Survey.check_answers(self, answers: [F64?]) fails BadAnswers {
+  if answers.size != @weights.size { fail :wrong_count(answers.size, @weights.size) }
+  for household, answer in answers {
+    if answer is some(number) and not number.abs() <= largest { fail :out_of_range(household) }
+  }
 }
 
 fn is_amount(number: F64) -> Bool { number == 0.0 or smallest <= number <= largest }

@@ -56,3 +56,10 @@ pub fn random_case(seed: u64) -> Case {
 
 // Whether two numbers differ only by rounding. If either is 0, both have to be.
 pub fn is_close(a: F64, b: F64) -> Bool { a.is_near(b, 1e-10 * b.abs()) }
+
+// Some questions are answered by everyone, and some by hardly anyone.
+pub fn random_answers(seed: u64, count: Size) -> List<F64?> {
+  var rng = random.new(~seed)
+  rate = [0.05, 0.5, 0.8, 1.0][rng.below(4)]
+  List<F64?>.filled_by(count, _ => if rng.chance(rate) { 1.0 + rng.normal() } else { none })
+}

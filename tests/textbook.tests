@@ -56,3 +56,22 @@ fn weight_of(households: [Household], weights: [F64], variable: Int, category: S
 
   sum
 }
+
+pub fn statistic(kind: raking.Statistic, weights: [F64], answers: [F64?]) -> F64 {
+  var total = 0.0, weight = 0.0
+  for h, answer in answers {
+    number = answer else continue
+    total += weights[h] * number
+    weight += weights[h]
+  }
+
+  if kind is :mean { total / weight } else { total }
+}
+
+// The delete-one jackknife, from each replicate's value.
+pub fn standard_error(full: F64, replicates: [F64]) -> F64 {
+  count = F64(replicates.size)
+  var variance = 0.0
+  for value in replicates { variance += (count - 1.0) / count * (value - full).powi(2) }
+  variance.sqrt()
+}

@@ -1,0 +1,103 @@
+import raking { Estimate, Figure, Options, Statistic, Variable, Weighting }
+import ./surveys { home, is_close, random_answers, random_case }
+import ./textbook
+
+const everyone = Variable { name: "all", totals: [("all", 100.0)] }
+
+// Has a household in each of the villages that are listed.
+fn weighting_of(villages: [Str], minimum_households: raking.Minimum = 1) -> Weighting {
+  households = villages.map(village => home(village, ["all"]))
+  raking.rake(households, [everyone], Options { minimum_households })
+}
+
+fn figure(estimate: Estimate) -> Figure {
+  :published(published) = estimate else panic("it's {estimate}")
+  published
+}
+
+test "with one household to a village, the margin of error is the usual t interval's" {
+  weighting = weighting_of(["a", "b", "c", "d"])
+  mean = weighting.estimate(:mean, [1.0, 2.0, 3.0, 6.0])
+  expect is_close(figure(mean).standard_error, (14.0 / 3.0 / 4.0).sqrt())
+  expect "{mean}" == "3.000 ± 3.437"
+  expect "{weighting.estimate(:total, [1.0, 2.0, 3.0, 6.0])}" == "300.000 ± 343.743"
+}
+
+test "the confidence that's chosen sets the margin of error" {
+  households = [home("a", ["all"]), home("b", ["all"])]
+  weighting =
+    raking.rake(households, [everyone], Options { minimum_households: 1, confidence: 0.5 })
+  expect "{weighting.estimate(:mean, [0.0, 2.0])}" == "1.000 ± 1.000"
+}
+
+test "only the villages that answered add degrees of freedom" {
+  mean = figure(weighting_of(["a", "b", "c", "d"]).estimate(:mean, [1.0, none, 3.0, none]))
+  expect mean.villages == 2 and (mean.margin_of_error / mean.standard_error).is_near(12.706, 0.001)
+}
+
+test "an estimate is withheld below the minimum, and published at it" {
+  statistic = each(Statistic.all)
+  weighting = weighting_of(["a", "b", "c", "d"], 3)
+  expect weighting.estimate(statistic, [1.0, none, 0.0, none]) == :withheld(:too_few_households)
+  expect weighting.estimate(statistic, [none, none, none, none]) == :withheld(:too_few_households)
+  expect figure(weighting.estimate(statistic, [1.0, none, 0.0, 0.0])).households == 3
+}
+
+test "a household with no weight doesn't make up the minimum" {
+  households = [home("a", ["all"]), home("b", ["all"]), home("c", ["all"], 0.0)]
+  weighting = raking.rake(households, [everyone], Options { minimum_households: 3 })
+  expect weighting.estimate(:mean, [1.0, 1.0, 1.0]) == :withheld(:too_few_households)
+}
+
+test "answers from one village have no margin of error, so they're withheld" {
+  estimate = weighting_of(["a", "a", "b"]).estimate(each(Statistic.all), [1.0, 0.0, none])
+  expect estimate == :withheld(:no_margin_of_error)
+}
+
+test "an estimate says so if a total is unmet" {
+  households = [home("a", ["north"]), home("b", ["south"])]
+  weighting = raking.rake(households, [surveys.district], Options { minimum_households: 1 })
+  expect "{weighting.estimate(:mean, [1.0, 1.0])}" == "1.000 ± 0.000 (some totals are unmet)"
+}
+
+test "answers that don't fit the survey are refused" {
+  weighting = weighting_of(["a", "b"])
+  expect weighting.estimate(:mean, [1.0]) fails :wrong_count(1, 2)
+  expect weighting.estimate(:mean, [
+    1.0,
+    each(F64.nan(), F64.infinity(), -2e50),
+  ]) fails :out_of_range(1)
+}
+
+test "an estimate is the textbook's, from the weights that are returned" (
+  seed: u64,
+  statistic: Statistic,
+) {
+  case = random_case(seed)
+  minimum = [1, 1, 5, 20][seed % 4]
+  options = Options { max_iterations: 10, minimum_households: minimum }
+  weighting = raking.rake(case.households, case.variables, options)
+  answers = random_answers(seed, case.households.size)
+  var villages = List<Text>()
+  for h, household in case.households {
+    if answers[h] is not none and weighting.weights[h] > 0.0 { villages.push(household.village) }
+  }
+
+  estimate = weighting.estimate(statistic, answers)
+  if villages.size < minimum {
+    expect estimate == :withheld(:too_few_households)
+  } else if Set.of(villages).size == 1 {
+    expect estimate == :withheld(:no_margin_of_error)
+  } else {
+    value = textbook.statistic(statistic, weighting.weights, answers)
+    replicates = List.filled_by(weighting.replicates.size, at => {
+      textbook.statistic(statistic, weighting.replicate_weights(at), answers)
+    })
+
+    found = figure(estimate)
+    expect is_close(found.value, value)
+    expect is_close(found.standard_error, textbook.standard_error(value, replicates))
+    expect (found.households, found.villages) == (villages.size, Set.of(villages).size)
+    expect found.meets_totals == weighting.meets_totals()
+  }
+}
