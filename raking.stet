@@ -55,6 +55,7 @@ pub type Weighting {
   // A replicate for each village, in the order that the villages first appear.
   pub readonly replicates: List<Replicate>,
   pub readonly options: Options,
+  variables: List<Variable>,
   survey: Survey,
   cells: Cells,
   samples: Samples,
@@ -88,6 +89,7 @@ pub fn rake(
       unmet: totals.unmet(variables, raked.reached(at), options.tolerance),
     }),
     options,
+    variables,
     survey,
     cells,
     samples: raked,
@@ -111,17 +113,41 @@ pub fn Weighting.replicate_weights(self, replicate: Size) -> List<Weight> {
 pub fn Weighting.estimate(self, statistic: Statistic, answers: [F64?]) -> Estimate
     fails BadAnswers {
   @survey.check_answers(answers)
-  everyone = Groups {
-    count: 1,
-    of_household: List<Size>.filled(@weights.size, 0),
-    of_cell: List<u32>.filled(@cells.size(), 0),
+  of_household = List<Size>.filled(@weights.size, 0)
+  of_cell = List<u32>.filled(@cells.size(), 0)
+  @estimate_groups(statistic, answers, Groups { count: 1, of_household, of_cell })[0]
+}
+
+pub data UnknownVariable { name: Text }
+
+UnknownVariable is Shown {
+  fn text(self) -> Text { "the survey wasn't raked to a variable named {@name}" }
+}
+
+// Returns an estimate for each category of a variable, in the order of its totals. All of them
+// together take about as long as one.
+pub fn Weighting.estimate_by(
+  self,
+  variable: Str,
+  statistic: Statistic,
+  answers: [F64?],
+) -> List<(Text, Estimate)> fails BadAnswers | UnknownVariable {
+  at = @variables.find_where(each => each.name == variable)
+    else fail UnknownVariable { name: variable }
+  @survey.check_answers(answers)
+  categories = @variables[at].totals
+  groups = Groups {
+    count: categories.size,
+    of_household: @survey.category_of[at],
+    of_cell: @cells.category_of[at],
   }
 
-  @estimate_groups(statistic, answers, everyone)[0]
+  estimates = @estimate_groups(statistic, answers, groups)
+  List.filled_by(categories.size, number => (categories[number].0, estimates[number]))
 }
 
 // Groups of whole cells, which are numbered from 0.
-data Groups { count: Size, of_household: List<Size>, of_cell: List<u32> }
+data Groups { count: Size, of_household: [Size], of_cell: [u32] }
 
 fn Weighting.estimate_groups(
   self,

@@ -101,3 +101,33 @@ test "an estimate is the textbook's, from the weights that are returned" (
     expect found.meets_totals == weighting.meets_totals()
   }
 }
+
+test "each category is published or withheld by its own households" {
+  households = surveys.balanced(["a", "b"])
+  weighting =
+    raking.rake(households, [surveys.district, surveys.age], Options { minimum_households: 4 })
+  answers: List<F64?> = [1.0, 1.0, 1.0, none, 1.0, 1.0, 0.0, 0.0]
+  expect weighting.estimate_by("district", :total, answers).map(((name, total)) => "{name} {total}")
+    == ["north 60.000 ± 0.000", "south withheld: too few households"]
+
+  expect weighting.estimate_by("sex", :mean, answers) fails raking.UnknownVariable { name: "sex" }
+  expect weighting.estimate_by("age", :mean, [1.0]) fails :wrong_count(1, 8)
+}
+
+test "a category's estimate is the one from its answers alone" (seed: u64, statistic: Statistic) {
+  case = random_case(seed)
+  options = Options { max_iterations: 5, minimum_households: 4 }
+  weighting = raking.rake(case.households, case.variables, options)
+  answers = random_answers(seed, case.households.size)
+  for at, variable in case.variables {
+    expected = variable.totals.map(((category, _)) => {
+      inside = List<F64?>.filled_by(answers.size, h => {
+        if case.households[h].categories[at] == category { answers[h] } else { none }
+      })
+
+      (category, weighting.estimate(statistic, inside))
+    })
+
+    expect weighting.estimate_by(variable.name, statistic, answers) == expected
+  }
+}
