@@ -157,9 +157,12 @@ fn Weighting.estimate_groups(
 ) -> List<Estimate> {
   counts = List.filled_by(answers.size, h => answers[h] is not none and @weights[h] > 0.0)
   supports = support.by_group(@survey, groups.of_household, groups.count, counts)
-  weights = @group_totals(groups, h => if counts[h] { 1.0 } else { 0.0 })
-  sums =
-    @group_totals(groups, h => if counts[h] and answers[h] is some(answer) { answer } else { 0.0 })
+  weights = @cells.sums(h => if counts[h] { @survey.weights[h] } else { 0.0 })
+  weighted_answers = @cells.sums(h => {
+    if counts[h] and answers[h] is some(answer) { @survey.weights[h] * answer } else { 0.0 }
+  })
+
+  tallies = @samples.tally(@cells, weights, weighted_answers, groups.of_cell, groups.count)
   terms = Terms {
     minimum_households: @options.minimum_households,
     confidence: @options.confidence,
@@ -167,14 +170,8 @@ fn Weighting.estimate_groups(
   }
 
   List.filled_by(groups.count, group => {
-    jackknife.estimate(statistic, weights[group], sums[group], supports[group], terms)
+    jackknife.estimate(statistic, tallies[group], supports[group], terms)
   })
-}
-
-// Returns each group's weighted total of a number from each household, in every sample.
-fn Weighting.group_totals(self, groups: Groups, value_of: fn(Int) -> F64) -> List<List<F64>> {
-  sums = @cells.sums(household => @survey.weights[household] * value_of(household))
-  @samples.totals(@cells, sums, groups.of_cell, groups.count)
 }
 
 fn sample_weights(survey: Survey, cells: Cells, raked: Samples, sample: Size) -> List<Weight> {

@@ -1,5 +1,6 @@
 // Turns the totals of the full sample and its replicates into an estimate, or withholds it.
 
+import ./samples { Tally }
 import ./student { Confidence }
 import ./support { Support }
 
@@ -40,17 +41,8 @@ Estimate is Shown {
 // What's the same for all the estimates from one weighting.
 pub data Terms { minimum_households: Int, confidence: Confidence, meets_totals: Bool }
 
-// `weights` has the total weight of the households that answered, and `answers` has the weighted
-// total of their answers. Each has an item for every replicate, and then one for the full sample.
-pub fn estimate(
-  statistic: Statistic,
-  weights: [F64],
-  answers: [F64],
-  support: Support,
-  terms: Terms,
-) -> Estimate {
-  require weights.size == answers.size, weights.size >= 3
-
+pub fn estimate(statistic: Statistic, tally: Tally, support: Support, terms: Terms) -> Estimate {
+  Tally { weights, answers } = tally
   if support.households < terms.minimum_households { return :withheld(:too_few_households) }
   if support.villages < 2 or weights.has(0.0) { return :withheld(:no_margin_of_error) }
 

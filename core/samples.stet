@@ -62,21 +62,36 @@ pub fn Samples.reached(self, sample: Size) -> List<List<F64>> {
   @batches[sample / width].outcome.reached.map(rows => rows.map(row => row[sample % width]))
 }
 
+// The weight of some households, and the weighted total of their answers. Each list has an item for
+// every replicate, and then one for the full sample.
+pub data Tally { weights: List<F64>, answers: List<F64> }
+
 // Applies each sample's factors to the cells' sums, and adds them up within groups of cells.
-// Returns a list for each group, with a total for each replicate and then the full sample.
-pub fn Samples.totals(
+pub fn Samples.tally(
   self,
   cells: Cells,
-  sums: Sums,
+  weights: Sums,
+  answers: Sums,
   group_of: [u32],
   groups: Size,
-) -> List<List<F64>> {
+) -> List<Tally> {
+  // Reading the factors from memory takes most of the time, so both sums are done while a batch's
+  // are in the cache.
   by_batch = parallel.filled_by(@batches.size, batch => {
-    batch_totals(cells, sums, batch, @batches[batch].factors, group_of, groups)
+    factors = @batches[batch].factors
+    weight_rows = batch_totals(cells, weights, batch, factors, group_of, groups)
+    (weight_rows, batch_totals(cells, answers, batch, factors, group_of, groups))
   })
 
   List.filled_by(groups, group => {
-    List.filled_by(cells.sample_count, sample => by_batch[sample / width][group][sample % width])
+    var tally = Tally { weights: [], answers: [] }
+    for sample in 0..cells.sample_count {
+      (weight_rows, answer_rows) = by_batch[sample / width]
+      tally.weights.push(weight_rows[group][sample % width])
+      tally.answers.push(answer_rows[group][sample % width])
+    }
+
+    tally
   })
 }
 
