@@ -67,6 +67,8 @@ pub fn rake(
   variables: [Variable],
   options: Options = Options {},
 ) -> Weighting fails Problem {
+  claim if succeeds { identical(result.options, options) }
+
   survey = Survey.new(households, variables)
   cells = Cells.new(survey)
   axes = List.filled_by(variables.size, at => Axis {
@@ -112,6 +114,10 @@ pub fn Weighting.replicate_weights(self, replicate: Size) -> List<Weight> {
 // is none is left out, which is also how to ask about only some of them.
 pub fn Weighting.estimate(self, statistic: Statistic, answers: [F64?]) -> Estimate
     fails BadAnswers {
+  claim if succeeds {
+    @keeps_minimum(result, range_list(0, answers.size).count(h => @contributes(answers, h)))
+  }
+
   @survey.check_answers(answers)
   of_household = List<Size>.filled(@weights.size, 0)
   of_cell = List<u32>.filled(@cells.size(), 0)
@@ -132,6 +138,12 @@ pub fn Weighting.estimate_by(
   statistic: Statistic,
   answers: [F64?],
 ) -> List<(Text, Estimate)> fails BadAnswers | UnknownVariable {
+  claim if succeeds and @variables.find_where(each => each.name == variable) is some(at) {
+    every number, (_, estimate) in result {
+      @keeps_minimum(estimate, @basis(answers, @survey.category_of.get(at) else [], number))
+    }
+  }
+
   at = @variables.find_where(each => each.name == variable)
     else fail UnknownVariable { name: variable }
   @survey.check_answers(answers)
@@ -146,6 +158,27 @@ pub fn Weighting.estimate_by(
   List.filled_by(categories.size, number => (categories[number].0, estimates[number]))
 }
 
+// Whether an estimate that rests on this many households is withheld if they're too few, and is
+// only called too few then.
+spec fn Weighting.keeps_minimum(self, estimate: Estimate, households: Int) -> Bool {
+  minimum = @options.minimum_households
+  match estimate {
+    :published(figure) => households >= minimum and figure.households == households
+    :withheld(reason) => (reason is :too_few_households) == (households < minimum)
+  }
+}
+
+spec fn Weighting.contributes(self, answers: [F64?], household: Int) -> Bool {
+  answers.get(household) is some(some(_))
+    and @weights.get(household) is some(weight)
+    and weight > 0.0
+}
+
+// How many of a group's households an estimate rests on.
+spec fn Weighting.basis(self, answers: [F64?], group_of: [Size], group: Int) -> Int {
+  range_list(0, answers.size).count(h => group_of.get(h) == group and @contributes(answers, h))
+}
+
 // Groups of whole cells, which are numbered from 0.
 data Groups { count: Size, of_household: [Size], of_cell: [u32] }
 
@@ -155,6 +188,11 @@ fn Weighting.estimate_groups(
   answers: [F64?],
   groups: Groups,
 ) -> List<Estimate> {
+  claim result.size == groups.count
+  claim every group, estimate in result {
+    @keeps_minimum(estimate, @basis(answers, groups.of_household, group))
+  }
+
   counts = List.filled_by(answers.size, h => answers[h] is not none and @weights[h] > 0.0)
   supports = support.by_group(@survey, groups.of_household, groups.count, counts)
   weights = @cells.sums(h => if counts[h] { @survey.weights[h] } else { 0.0 })

@@ -42,6 +42,10 @@ Estimate is Shown {
 pub data Terms { minimum_households: Int, confidence: Confidence, meets_totals: Bool }
 
 pub fn estimate(statistic: Statistic, tally: Tally, support: Support, terms: Terms) -> Estimate {
+  claim (result is :withheld(:too_few_households))
+    == (support.households < terms.minimum_households)
+  claim if result is :published(figure) { figure.households == support.households }
+
   Tally { weights, answers } = tally
   if support.households < terms.minimum_households { return :withheld(:too_few_households) }
   if support.villages < 2 or weights.has(0.0) { return :withheld(:no_margin_of_error) }

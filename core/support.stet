@@ -16,8 +16,21 @@ Thin is Shown {
 
 // Returns the support of each group. `group_of` and `counts` have an item for each household.
 pub fn by_group(survey: Survey, group_of: [Size], groups: Size, counts: [Bool]) -> List<Support> {
+  require counts.size == group_of.size
+
+  claim result.size == groups
+  claim every group, support in result {
+    support.households
+      == range_list(0, group_of.size).count(h => group_of[h] == group and counts[h])
+  }
+
   var households = List.filled(groups, 0)
   for household, group in group_of {
+    invariant households.size == groups
+    invariant every each, count in households {
+      count == range_list(0, household).count(h => group_of[h] == each and counts[h])
+    }
+
     if counts[household] { households[group] += 1 }
   }
 
