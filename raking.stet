@@ -69,6 +69,17 @@ pub fn rake(
 ) -> Weighting fails Problem {
   claim if succeeds { identical(result.options, options) }
 
+  // Each household is left out by one replicate, which is the only one that's named for its
+  // village.
+  claim if succeeds {
+    result.weights.size == households.size and every h, household in households {
+      result.replicates.any(replicate => replicate.village == household.village)
+        and every at, replicate in result.replicates {
+          result.leaves_out(at, h) == (replicate.village == household.village)
+        }
+    }
+  }
+
   survey = Survey.new(households, variables)
   cells = Cells.new(survey)
   axes = List.filled_by(variables.size, at => Axis {
@@ -106,6 +117,10 @@ pub fn Weighting.meets_totals(self) -> Bool {
 // Returns each household's weight in one of `replicates`. It's 0 in the village that's left out.
 pub fn Weighting.replicate_weights(self, replicate: Size) -> List<Weight> {
   require replicate < @replicates.size
+
+  claim every h, weight in result {
+    if @leaves_out(replicate, h) { weight == 0.0 }
+  }
 
   sample_weights(@survey, @cells, @samples, replicate)
 }
@@ -156,6 +171,10 @@ pub fn Weighting.estimate_by(
 
   estimates = @estimate_groups(statistic, answers, groups)
   List.filled_by(categories.size, number => (categories[number].0, estimates[number]))
+}
+
+spec fn Weighting.leaves_out(self, replicate: Int, household: Int) -> Bool {
+  @survey.village_of.get(household) == replicate
 }
 
 // Whether an estimate that rests on this many households is withheld if they're too few, and is

@@ -53,6 +53,17 @@ pub fn by_group(survey: Survey, group_of: [Size], groups: Size, counts: [Bool]) 
 
 // A household whose weight is 0 adds nothing to any estimate, so it isn't counted.
 pub fn thin(survey: Survey, variables: [Variable], weights: [F64], minimum: Int) -> List<Thin> {
+  claim every at, variable in variables {
+    every number, (category, _) in variable.totals {
+      range_list(0, weights.size)
+            .count(h => survey.category_of[at][h] == number and weights[h] > 0.0)
+          >= minimum
+        or result.any(listed => listed.variable == variable.name and listed.category == category)
+    }
+  }
+
+  claim every listed in result { listed.households < minimum or listed.villages < 2 }
+
   counts = weights.map(weight => weight > 0.0)
   var found = List<Thin>()
   for at, variable in variables {

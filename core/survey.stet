@@ -68,10 +68,28 @@ pub data Survey {
 }
 
 pub fn Survey.new(households: [Household], variables: [Variable]) -> Survey fails Problem {
+  // Households have the same village number exactly when their villages have the same name.
+  claim if succeeds {
+    result.village_of.size == households.size
+      and result.weights.size == households.size
+      and every at, village in result.village_of {
+        result.villages.get(village) == households[at].village
+      }
+      and every a, name in result.villages {
+        every b in 0..a { result.villages[b] != name }
+      }
+  }
+
   numbers = number_categories(variables)
   var villages = Map<Text, Size>(), village_of = List<Size>(), weights = List<F64>()
   var category_of = List.filled(variables.size, List<Size>())
   for at, household in households {
+    invariant village_of.size == at and weights.size == at
+    invariant every number, name in villages.keys() { villages.get(name) == number }
+    invariant every h, village in village_of {
+      villages.keys().get(village) == households[h].village
+    }
+
     if not is_amount(household.weight) { fail :bad_weight(at) }
     if household.categories.size != variables.size { fail :wrong_category_count(at) }
     for variable, category in household.categories {

@@ -14,6 +14,20 @@ Unmet is Shown {
 
 // `reached` has the weight of each category of each variable.
 pub fn unmet(variables: [Variable], reached: [List<F64>], tolerance: F64) -> List<Unmet> {
+  require reached.size == variables.size
+  require every at, variable in variables { reached[at].size == variable.totals.size }
+
+  claim every at, variable in variables {
+    every number, (category, total) in variable.totals {
+      (reached[at][number] - total).abs() <= tolerance * total
+        or result.any(named => named.variable == variable.name and named.category == category)
+    }
+  }
+
+  claim every named in result {
+    not (named.reached - named.total).abs() <= tolerance * named.total
+  }
+
   var missed = List<Unmet>()
   for at, variable in variables {
     for number, (category, total) in variable.totals {
