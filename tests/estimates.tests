@@ -131,3 +131,28 @@ test "a category's estimate is the one from its answers alone" (seed: u64, stati
     expect weighting.estimate_by(variable.name, statistic, answers) == expected
   }
 }
+
+test "the most extreme inputs give a finite figure, or none" (
+  picks: [u8; 13],
+  statistic: Statistic,
+) {
+  amounts = picks.map(pick => [0.0, 1e-50, 1.0, 1e50][pick % 4])
+  households = [
+    home("a", ["north", "young"], amounts[0]),
+    home("b", ["north", "old"], amounts[1]),
+    home("b", ["south", "young"], amounts[2]),
+    home("c", ["north", "old"], amounts[3]),
+    home("c", ["south", "young"], amounts[4]),
+  ]
+
+  variables = [
+    Variable { name: "district", totals: [("north", amounts[5]), ("south", amounts[6])] },
+    Variable { name: "age", totals: [("young", amounts[7]), ("old", amounts[8])] },
+  ]
+
+  weighting = raking.rake(households, variables, Options { minimum_households: 1 })
+  answers: List<F64?> = [amounts[9], -amounts[10], amounts[11], -amounts[12], 1e50]
+  if weighting.estimate(statistic, answers) is :published(found) {
+    expect found.value.is_finite() and 0.0 <= found.margin_of_error < F64.infinity()
+  }
+}

@@ -1,0 +1,36 @@
+// Whether the margins of error are honest: over many surveys of a population whose answer is known,
+// about 95% of the intervals should hold it.
+
+import raking { Household, Variable }
+import random
+import ./surveys { home }
+
+// Half the population is young. 80% of the young use a net, and 40% of the old.
+const age = Variable { name: "age", totals: [("young", 5000.0), ("old", 5000.0)] }
+const true_share = 0.6
+
+// The survey reaches three old households for each young one. Neighbors tend to answer alike, so a
+// margin of error that ignored villages would be far too narrow.
+fn holds_the_truth(edit rng: random.Rng) -> Bool {
+  var households = List<Household>(), uses_net = List<F64?>()
+  for village in 0..15 {
+    local_habit = 0.4 * (rng.float() - 0.5)
+    for _ in 0..40 {
+      is_young = rng.chance(0.25)
+      households.push(home("v{village}", [if is_young { "young" } else { "old" }]))
+      uses_net.push(F64(Int(rng.chance(local_habit + if is_young { 0.8 } else { 0.4 }))))
+    }
+  }
+
+  weighting = raking.rake(households, [age]) catch e { panic("{e}") }
+  estimate = weighting.estimate(:mean, uses_net) catch e { panic("{e}") }
+  :published(figure) = estimate else panic("it's {estimate}")
+  figure.value.is_near(true_share, figure.margin_of_error)
+}
+
+test "95% intervals hold the true share in about 95% of surveys" {
+  set_time_limit(120s)
+  var rng = random.new(1), held = 0
+  for _ in 0..1000 { held += Int(holds_the_truth(edit rng)) }
+  expect 930 <= held <= 970  // That's three standard deviations each way.
+}
