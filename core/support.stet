@@ -26,7 +26,6 @@ pub fn by_group(survey: Survey, group_of: [Size], groups: Size, counts: [Bool]) 
 
   var households = List.filled(groups, 0)
   for household, group in group_of {
-    invariant households.size == groups
     invariant every each, count in households {
       count == range_list(0, household).count(h => group_of[h] == each and counts[h])
     }
