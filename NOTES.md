@@ -8,6 +8,8 @@
   be named. So it is published, and it says that some were unmet.
 - **What about enough households that are all in one village?** No margin of error can be worked
   out for them, so their estimate is withheld too.
+- **Should a share of 0% or 100% have a wider margin?** Every replicate agrees with it, so its margin
+  is 0. Anything wider would have to come from a model, and not from the replicates.
 
 ## Rules that must always hold
 1. Each replicate leaves out all the households of its one village, and no others.
@@ -17,3 +19,18 @@
 4. No estimate is published from fewer households than the minimum that I chose.
 5. Every total that the weights miss is named.
 6. Every category with too few households to trust is listed.
+
+## Other rules
+- An iteration scales to each variable in the order given, and then checks every total. There's
+  always at least one, and a sample that never meets its totals takes `max_iterations`.
+- Totals that contradict each other aren't refused or rescaled. The last variable wins, and the
+  totals that lose are named as unmet.
+- A category with no weight is left as it is. Its total is unmet, unless that's 0.
+- A replicate that misses a total still counts toward margins of error. Every published estimate
+  says whether the full sample or any replicate missed one.
+- A household whose raked weight is 0 doesn't count toward the minimum, for a category or an estimate.
+- A starting weight or a total is 0, or from 1e-50 to 1e50, and an answer is from -1e50 to 1e50.
+  Anything else is refused, so that nothing can overflow.
+- A survey is refused if it has no variable, fewer than two villages, a repeated variable or
+  category, or a household without exactly one known category for each variable.
+- Names are compared exactly, including their case and spaces.
