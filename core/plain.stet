@@ -1,7 +1,9 @@
-// What lanes.stet has to compute, a sample at a time. Only tests and the benchmark run this, and it
-// shares no arithmetic with the code that it checks.
+// What lanes.stet and student.stet have to compute, a number at a time. Only tests and the
+// benchmark run this, and it shares no arithmetic with the code that it checks.
 
+import math { pi }
 import ./lanes { Axis, Iterations, Outcome, Row, width }
+import ./student { Confidence }
 
 pub fn rake_each_lane(
   edit weights: [Row],
@@ -43,7 +45,7 @@ pub fn rake(edit weights: [F64], axes: [Axis], tolerance: F64, limit: Iterations
   limit
 }
 
-fn sums(weights: [F64], axis: Axis) -> List<F64> {
+pub fn sums(weights: [F64], axis: Axis) -> List<F64> {
   var by_category = List.filled(axis.totals.size, 0.0)
   for at, weight in weights { by_category[axis.category_of[at]] += weight }
   by_category
@@ -56,4 +58,31 @@ fn meets_totals(weights: [F64], axis: Axis, tolerance: F64) -> Bool {
   }
 
   true
+}
+
+pub fn critical_value(confidence: Confidence, degrees_of_freedom: Int) -> F64 {
+  require degrees_of_freedom >= 1
+
+  // This searches for the angle of t, since that has an upper bound and t doesn't.
+  var low = 0.0, high = pi / 2.0
+  for _ in 0..60 {
+    middle = (low + high) / 2.0
+    if coverage(middle, degrees_of_freedom) < confidence { low = middle } else { high = middle }
+  }
+
+  F64(degrees_of_freedom).sqrt() * high.tan()
+}
+
+// Returns the chance of a value from -t to t, where tan(angle) = t / sqrt(degrees_of_freedom). The
+// series is exact. It's 26.7.3 and 26.7.4 in Abramowitz and Stegun's handbook.
+fn coverage(angle: F64, degrees_of_freedom: Int) -> F64 {
+  is_odd = degrees_of_freedom % 2 == 1
+  cosine = angle.cos()
+  var sum = 0.0, term = if is_odd { cosine } else { 1.0 }
+  for power in Int(is_odd)..degrees_of_freedom - 1 by 2 {
+    sum += term
+    term *= cosine * cosine * F64(power + 1) / F64(power + 2)
+  }
+
+  if is_odd { (angle + angle.sin() * sum) * 2.0 / pi } else { angle.sin() * sum }
 }

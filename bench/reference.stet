@@ -1,0 +1,188 @@
+// What the package has to compute, bit for bit, worked out one sample at a time. It fixes the order
+// of every sum, and shares no arithmetic with the code that it checks.
+
+import raking { Estimate, Figure, Household, Options, Statistic, Unmet, Variable, Weighting }
+import ../core/lanes { Axis }
+import ../core/plain
+
+// A cell is a list of these, in the order of their villages.
+data Part { village: Int, households: List<Int> }
+
+// `factors` has what each cell's weights were multiplied by.
+data Sample { factors: List<F64>, iterations: Int, unmet: List<Unmet> }
+
+pub type Reference {
+  households: [Household],
+  variables: [Variable],
+  options: Options,
+  cells: List<List<Part>>,
+  axes: List<Axis>,
+  // Sample n leaves out village n, and the last is the full sample.
+  samples: List<Sample> = [],
+}
+
+pub fn Reference.new(
+  households: [Household],
+  variables: [Variable],
+  options: Options,
+) -> Reference {
+  var villages = Map<Text, Int>(), members = Map<List<u32>, Map<Int, List<Int>>>()
+  for at, household in households {
+    next_village = villages.size
+    village = villages.get_or_insert(household.village, next_village)
+    key = List.filled_by(variables.size, variable => {
+      found =
+        variables[variable].totals.find_where(each => each.0 == household.categories[variable])
+      u32(found else panic("the survey is valid"))
+    })
+
+    members.get_or_insert(key, Map()).get_or_insert(village, []).push(at)
+  }
+
+  keys = members.keys().sorted_by(key => key.reversed())
+  cells = keys.map(key => {
+    parts = members.get(key) else panic("it's one of the keys")
+    parts.map((village, inside) => Part { village, households: inside }).sorted_by(p => p.village)
+  })
+
+  axes = List.filled_by(variables.size, at => Axis {
+    totals: variables[at].totals.map(((_, total)) => total),
+    category_of: keys.map(key => key[at]),
+  })
+
+  var reference = Reference { households, variables, options, cells, axes }
+  reference.samples = List.filled_by(villages.size + 1, left_out => reference.rake(left_out))
+  reference
+}
+
+// Whether every sample has the same weights, iteration count and unmet totals.
+pub fn Reference.has_samples_of(self, weighting: Weighting) -> Bool {
+  if weighting.replicates.size + 1 != @samples.size { return false }
+  for at, sample in @samples {
+    found = if weighting.replicates.get(at) is some(replicate) {
+      (weighting.replicate_weights(at), replicate.iterations, replicate.unmet)
+    } else {
+      (weighting.weights, weighting.iterations, weighting.unmet)
+    }
+
+    if found.0.map(weight => weight.bits()) != @weights(at).map(weight => weight.bits()) {
+      return false
+    }
+
+    if found.1 != sample.iterations or found.2 != sample.unmet { return false }
+  }
+
+  true
+}
+
+// Whether a question has the same estimates, overall and by each variable.
+pub fn Reference.has_estimates_of(
+  self,
+  weighting: Weighting,
+  statistic: Statistic,
+  answers: [F64?],
+) -> Bool {
+  for at, variable in @variables {
+    found = weighting.estimate_by(variable.name, statistic, answers).map(each => each.1)
+    if found != @estimates(statistic, answers, @axes[at]) { return false }
+  }
+
+  everyone = Axis { totals: [0.0], category_of: List<u32>.filled(@cells.size, 0) }
+  weighting.estimate(statistic, answers) == @estimates(statistic, answers, everyone)[0]
+}
+
+fn Reference.rake(self, left_out: Int) -> Sample {
+  start = @cells.map(cell => sum_without(cell, left_out, h => @households[h].weight))
+  var raked = copy start, unmet = List<Unmet>()
+  iterations = plain.rake(edit raked, @axes, @options.tolerance, @options.max_iterations)
+  for at, variable in @variables {
+    for number, reached in plain.sums(raked, @axes[at]) {
+      (category, total) = variable.totals[number]
+      if not reached.is_near(total, @options.tolerance * total) {
+        unmet.push(Unmet { variable: variable.name, category, total, reached })
+      }
+    }
+  }
+
+  factors =
+    List.filled_by(start.size, at => if start[at] > 0.0 { raked[at] / start[at] } else { 0.0 })
+  Sample { factors, iterations, unmet }
+}
+
+// The parts before the one that's left out are added forward, and those after it backward.
+fn sum_without(cell: [Part], left_out: Int, value_of: fn(Int) -> F64) -> F64 {
+  gap = cell.find_where(part => part.village == left_out) else cell.size
+  var before = 0.0, after = 0.0
+  for at in 0..gap { before += cell[at].sum(value_of) }
+  for at in reverse gap + 1..cell.size { after += cell[at].sum(value_of) }
+  before + after
+}
+
+fn Part.sum(self, value_of: fn(Int) -> F64) -> F64 {
+  var sum = 0.0
+  for household in @households { sum += value_of(household) }
+  sum
+}
+
+fn Reference.weights(self, sample: Int) -> List<F64> {
+  var weights = List.filled(@households.size, 0.0)
+  for cell, parts in @cells {
+    for part in parts {
+      if part.village == sample { continue }
+      for h in part.households {
+        weights[h] = @households[h].weight * @samples[sample].factors[cell]
+      }
+    }
+  }
+
+  weights
+}
+
+fn Reference.estimates(self, statistic: Statistic, answers: [F64?], axis: Axis) -> List<Estimate> {
+  full = @weights(@samples.size - 1)
+  counted = List<F64?>.filled_by(answers.size, h => if full[h] > 0.0 { answers[h] } else { none })
+  List.filled_by(axis.totals.size, group => {
+    cells =
+      List.filled_by(@cells.size, cell => cell).filter(cell => axis.category_of[cell] == group)
+    @estimate(statistic, counted, cells)
+  })
+}
+
+fn Reference.estimate(self, statistic: Statistic, answers: [F64?], cells: [Int]) -> Estimate {
+  members = cells
+    .flat_map(cell => @cells[cell].flat_map(part => part.households))
+    .filter(h => answers[h] is not none)
+  villages = Set.of(members.map(h => @households[h].village)).size
+  if members.size < @options.minimum_households { return :withheld(:too_few_households) }
+  if villages < 2 { return :withheld(:no_margin_of_error) }
+
+  var values = List<F64>()
+  for left_out, sample in @samples {
+    var weight = 0.0, total = 0.0
+    for cell in cells {
+      weight += sample.factors[cell] * sum_without(@cells[cell], left_out, h => {
+        if answers[h] is none { 0.0 } else { @households[h].weight }
+      })
+
+      total += sample.factors[cell] * sum_without(@cells[cell], left_out, h => {
+        @households[h].weight * (answers[h] else 0.0)
+      })
+    }
+
+    if weight == 0.0 { return :withheld(:no_margin_of_error) }
+    values.push(if statistic is :mean { total / weight } else { total })
+  }
+
+  value = values.pop() else panic("there's a full sample")
+  var squares = 0.0
+  for replicate in values { squares += (replicate - value) * (replicate - value) }
+  error = (squares * F64(values.size - 1) / F64(values.size)).sqrt()
+  :published(Figure {
+    value,
+    standard_error: error,
+    margin_of_error: error * plain.critical_value(@options.confidence, villages - 1),
+    households: members.size,
+    villages,
+    meets_totals: @samples.all(sample => sample.unmet.is_empty()),
+  })
+}

@@ -1,0 +1,61 @@
+// Compares every result with the plain reference's, bit for bit.
+
+import raking { Household, Options, Statistic, Variable }
+import random
+import ../bench/reference { Reference }
+import ./surveys { Case, random_answers, random_case }
+
+fn is_exact(case: Case, options: Options, statistic: Statistic, answers: [F64?]) -> Bool {
+  weighting = raking.rake(case.households, case.variables, options)
+  expected = Reference.new(case.households, case.variables, options)
+  expected.has_samples_of(weighting) and expected.has_estimates_of(weighting, statistic, answers)
+}
+
+// At the smallest tolerances, one rounding error decides an iteration count.
+fn random_options(edit rng: random.Rng) -> Options {
+  Options {
+    minimum_households: rng.between(1, 4),
+    tolerance: [0.0, 2e-16, 1e-15, 1e-6, 1e-2, 0.3][rng.below(6)],
+    max_iterations: rng.between(1, 8),
+  }
+}
+
+test "a small survey has the reference's results" (seed: u64, statistic: Statistic) {
+  var rng = random.stream(seed, 1)
+  case = random_case(seed)
+  answers = random_answers(seed, case.households.size)
+  expect is_exact(case, random_options(edit rng), statistic, answers)
+}
+
+// With this chance, an amount is as extreme as it's allowed to be.
+fn random_amount(edit rng: random.Rng, extreme: F64) -> F64 {
+  if rng.chance(extreme) { [0.0, -0.0, 1e-50, 1e50][rng.below(4)] } else { rng.normal().exp() }
+}
+
+// Its households fill most of its cells, as a real survey's do. Its totals contradict each other.
+fn crowded_case(edit rng: random.Rng, extreme: F64) -> Case {
+  shapes: List<List<Int>> = [[8, 5], [4, 3, 3], [2, 4, 2, 3], [7, 2, 1, 2, 2], [2, 2, 2, 6], [30]]
+  sizes = shapes[rng.below(shapes.size)]
+  villages = rng.between(2, 10)
+  households = List.filled_by(rng.between(60, 100), at => Household {
+    village: "v{if at < villages { at } else { rng.below(villages) }}",
+    categories: sizes.map(size => "c{rng.below(size)}"),
+    weight: random_amount(edit rng, extreme),
+  })
+
+  variables = List.filled_by(sizes.size, at => Variable {
+    name: "x{at}",
+    totals: List.filled_by(sizes[at], number => ("c{number}", random_amount(edit rng, extreme))),
+  })
+
+  Case { households, variables }
+}
+
+test "a crowded survey has the reference's results" (seed: u64, statistic: Statistic) {
+  var rng = random.new(seed)
+  extreme = [0.0, 0.0, 0.05, 0.6][rng.below(4)]
+  case = crowded_case(edit rng, extreme)
+  scale = [1.0, 1.0, -1e49, 1e-300][rng.below(4)]
+  answers = random_answers(seed, case.households.size).map(answer => answer.map(a => a * scale))
+  expect is_exact(case, random_options(edit rng), statistic, answers)
+}
