@@ -5,7 +5,8 @@ pub module
 
 import ./core/cells { Cells }
 import ./core/jackknife { Terms }
-import ./core/lanes { Axis }
+import ./core/blocks { Axis }
+import ./core/lanes
 import ./core/samples { Samples }
 import ./core/student
 import ./core/support

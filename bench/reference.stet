@@ -2,7 +2,7 @@
 // of every sum, and shares no arithmetic with the code that it checks.
 
 import raking { Estimate, Figure, Household, Options, Statistic, Unmet, Variable, Weighting }
-import ../core/lanes { Axis }
+import ../core/blocks { Axis }
 import ../core/plain
 
 // A cell is a list of these, in the order of their villages.

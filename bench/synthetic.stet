@@ -2,7 +2,7 @@
 
 import raking { Household, Options, Variable }
 import random
-import ../core/lanes { Axis }
+import ../core/blocks { Axis }
 import ../core/plain
 
 pub data Synthetic { households: List<Household>, variables: List<Variable>, uses_net: List<F64?> }

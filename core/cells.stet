@@ -3,9 +3,14 @@
 // A *cell* is the households that are in the same category of every variable. Raking scales them
 // all alike, so it only needs their sum. A *part* is the households of one village in one cell.
 //
+// Cells are sorted by their last variable, then by the one before it, and so on. A *run* is the
+// cells that differ only in the first few variables, which are called *mixed*. Spare cells, with no
+// households, fill each run up to a whole number of blocks.
+//
 // Sample n leaves out village n, and the full sample is the one after the last village. Samples
 // come in batches of `width`, and any spare lanes in the last batch repeat the full sample.
 
+import ./blocks { block_size }
 import ./lanes { Row, width }
 import ./survey { Survey }
 
@@ -31,33 +36,59 @@ pub fn Cells.new(survey: Survey) -> Cells {
   var order = copy survey.by_village
   for categories in survey.category_of { order.sort_by_int(household => categories[household]) }
 
+  // For each household in that order, how many variables it takes to tell it from the one before.
+  variables = survey.category_of.size
+  changes = List.filled_by(count, at => {
+    if at == 0 { return variables + 1 }
+    (survey.category_of.find_last_where(of => of[order[at]] != of[order[at - 1]]) else -1) + 1
+  })
+
+  mixed = count_mixed(changes, variables)
   var cell_of = List<Size>.filled(count, 0), part_of = List<Size>.filled(count, 0)
-  var category_of = List.filled(survey.category_of.size, List<u32>())
+  var category_of = List.filled(variables, List<u32>())
   var gaps = List.filled(survey.villages.size / width + 1, List<Gap>())
   var bounds = List<Size>(), parts: Size = 0
   for at, household in order {
-    previous = order[max(at - 1, 0)]
     village = survey.village_of[household]
-    is_new_cell =
-      at == 0 or survey.category_of.any(categories => categories[household] != categories[previous])
-    if is_new_cell {
+    if changes[at] > 0 {
       bounds.push(parts)
       for variable, categories in survey.category_of {
         category_of[variable].push(u32(categories[household]))
       }
     }
 
-    if is_new_cell or village != survey.village_of[previous] {
+    if changes[at] > 0 or village != survey.village_of[order[at - 1]] {
       gaps[village / width].push(Gap { cell: bounds.size - 1, lane: village % width, part: parts })
       parts += 1
     }
 
     cell_of[household] = bounds.size - 1
     part_of[household] = parts - 1
+    if at + 1 == count or changes[at + 1] > mixed {
+      bounds.grow_to(bounds.size.round_up(block_size), parts)
+      for edit of in category_of { of.grow_to(bounds.size, of[of.size - 1]) }
+    }
   }
 
   bounds.push(parts)
   Cells { sample_count: survey.villages.size + 1, cell_of, category_of, part_of, bounds, gaps }
+}
+
+// A mixed variable takes about twice as long to rake, so there are as few as there can be without
+// adding more than one spare cell for every three.
+fn count_mixed(changes: [Int], variables: Size) -> Size {
+  for mixed in 1..variables {
+    var cells = 0, with_spares = 0
+    for change in changes {
+      if change > mixed { with_spares = with_spares.round_up(block_size) }
+      cells += Int(change > 0)
+      with_spares += Int(change > 0)
+    }
+
+    if 3 * with_spares <= 4 * cells { return mixed }
+  }
+
+  variables
 }
 
 pub fn Cells.size(self) -> Size { @bounds.size - 1 }

@@ -3,17 +3,17 @@
 // A lane does the same arithmetic in the same order as plain.stet, so their results are equal bit
 // for bit. Fusing a multiply with an add, or reordering a sum, would change some iteration counts.
 
+import hint
+import ./blocks { Axis, Division, block_size }
 import ./plain
 
-// This is two AVX-512 vectors, or four of AVX2. Half as many lanes leave each sum waiting for the
-// one before it, and twice as many push a typical batch out of the cache.
-pub const width = 16
+// This is one AVX-512 vector, or two of AVX2. Twice as many push a typical batch out of the cache.
+pub const width = 8
 
 // A number for each sample in a batch.
 pub type Row = [F64; width]
 
-// A variable, with the total of each of its categories and the category of each cell.
-pub data Axis { totals: List<F64>, category_of: List<u32> }
+pub type Block = [Row; block_size]
 
 pub type Iterations = Int where it >= 1
 
@@ -25,35 +25,71 @@ pub inline fn is_met(reached: F64, total: F64, tolerance: F64) -> Bool {
   (reached - total).abs() <= tolerance * total
 }
 
-// Scales the cells' weights to each axis in turn, until each lane has settled or the iterations
-// run out. A lane that has settled is scaled by exactly 1 while it waits for the others.
-pub simd fn rake(edit weights: [Row], axes: [Axis], tolerance: F64, limit: Iterations) -> Outcome {
+// What all the batches of a survey share.
+pub type Plan { totals: List<List<F64>>, pub readonly divisions: List<Division> }
+
+pub fn Plan.new(axes: [Axis]) -> Plan {
+  Plan {
+    totals: axes.map(axis => axis.totals),
+    divisions: axes.map(axis => Division.new(axis.category_of)),
+  }
+}
+
+// Plans and rakes a single batch, so that one claim covers both.
+pub fn rake(edit weights: [Block], axes: [Axis], tolerance: F64, limit: Iterations) -> Outcome {
   require axes.size >= 1
   tested claim same as plain.rake_each_lane
 
-  var sums = axes.map(axis => List.filled(axis.totals.size, [0.0; width]))
+  Plan.new(axes).rake(edit weights, tolerance, limit)
+}
+
+// Scales the cells' weights to each axis in turn, until each lane has settled or the iterations
+// run out. A lane that has settled is scaled by exactly 1 while it waits for the others.
+pub simd fn Plan.rake(self, edit weights: [Block], tolerance: F64, limit: Iterations) -> Outcome {
+  var sums = @totals.map(totals => List.filled(totals.size, [0.0; width]))
   var ratios = List<Row>(), iterations = [0; width], active = all_lanes
-  add_up(weights, axes[0], edit sums[0])
+  var owed = Owed { category_of: List<u32>.filled(weights.size, 0), ratios: [[1.0; width]] }
+  add_up(weights, owed, @divisions[0], edit sums[0])
   for done in 0..limit {
-    for at, axis in axes {
-      next = if at + 1 == axes.size { 0 } else { at + 1 }
-      find_ratios(edit ratios, sums[at], axis, active)
-      scale_and_add_up(edit weights, axis, ratios, axes[next], edit sums[next])
+    for at, totals in @totals {
+      next = if at + 1 == @totals.size { 0 } else { at + 1 }
+      find_ratios(edit ratios, sums[at], totals, active)
+      if owed.is_nothing and @divisions[at] is :steady(category_of, _) {
+        owed.category_of.copy_from(category_of)
+        swap(edit owed.ratios, edit ratios)
+        owed.is_nothing = false
+        add_up(weights, owed, @divisions[next], edit sums[next])
+      } else {
+        scale_and_add_up(
+          edit weights,
+          owed,
+          @divisions[at],
+          ratios,
+          @divisions[next],
+          edit sums[next],
+        )
+        owed.ratios.fill([1.0; width])
+        owed.is_nothing = true
+      }
     }
 
     for lane in 0..width { iterations[lane] += Int((active >> lane) & 1) }
 
     // The first axis is already added up, and it usually shows that no lane has settled. The others
     // cost a pass each, so they're skipped then, unless the caller is about to be given their sums.
-    var settled = active & lanes_that_meet(sums[0], axes[0], tolerance)
-    for at in 1..axes.size {
+    var settled = active & lanes_that_meet(sums[0], @totals[0], tolerance)
+    for at in 1..@totals.size {
       if settled == 0 and done + 1 < limit { break }
-      add_up(weights, axes[at], edit sums[at])
-      settled &= lanes_that_meet(sums[at], axes[at], tolerance)
+      add_up(weights, owed, @divisions[at], edit sums[at])
+      settled &= lanes_that_meet(sums[at], @totals[at], tolerance)
     }
 
     active &= ~settled
     if active == 0 { break }
+  }
+
+  for at, edit block in weights {
+    for cell in 0..block_size { block[cell] = times(block[cell], owed.ratio(at)) }
   }
 
   Outcome { iterations, reached: sums }
@@ -62,21 +98,88 @@ pub simd fn rake(edit weights: [Row], axes: [Axis], tolerance: F64, limit: Itera
 // A set of lanes has a bit for each.
 const all_lanes: u32 = (1 << width) - 1
 
-inline fn add_up(weights: [Row], axis: Axis, edit sums: [Row]) {
-  require axis.category_of.size == weights.size
+// Storing a weight costs more than multiplying it again. So a pass may leave a steady axis's ratios
+// out of the stored weights, for the next pass to apply before its own.
+data Owed { category_of: List<u32>, ratios: List<Row>, is_nothing: Bool = true }
 
+inline fn Owed.ratio(self, block: Size) -> Row { @ratios[@category_of[block]] }
+
+pub inline fn times(a: Row, b: Row) -> Row {
+  var product = a
+  for lane in 0..width { product[lane] *= b[lane] }
+  product
+}
+
+pub inline fn add(edit sum: Row, row: Row) {
+  for lane in 0..width { sum[lane] += row[lane] }
+}
+
+simd fn add_up(weights: [Block], owed: Owed, division: Division, edit sums: [Row]) {
+  require owed.category_of.size == weights.size
+
+  hint.no_inline()
+  add_blocks(division, edit sums, (at, cell) => times(weights[at][cell], owed.ratio(at)))
+}
+
+// One pass over the cells both applies an axis's ratios and finds the sums for the next axis.
+simd fn scale_and_add_up(
+  edit weights: [Block],
+  owed: Owed,
+  division: Division,
+  ratios: [Row],
+  next: Division,
+  edit sums: [Row],
+) {
+  require owed.category_of.size == weights.size
+
+  hint.no_inline()
+  match division {
+    :mixed(categories_of) => add_blocks(next, edit sums, (at, cell) => {
+      row = times(times(weights[at][cell], owed.ratio(at)), ratios[categories_of[at][cell]])
+      weights[at][cell] = row
+      row
+    })
+    :steady(category_of, _) => add_blocks(next, edit sums, (at, cell) => {
+      row = times(times(weights[at][cell], owed.ratio(at)), ratios[category_of[at]])
+      weights[at][cell] = row
+      row
+    })
+  }
+}
+
+// Asks for each cell of each block once, and adds up each category's cells in their order.
+inline fn add_blocks(division: Division, edit sums: [Row], row_at: fn(Size, Size) -> Row) {
   sums.fill([0.0; width])
-  for cell, row in weights {
-    edit sum = sums[axis.category_of[cell]]
-    for lane in 0..width { sum[lane] += row[lane] }
+  match division {
+    :mixed(categories_of) => {
+      for at, categories in categories_of {
+        for cell in 0..block_size { add(edit sums[categories[cell]], row_at(at, cell)) }
+      }
+    }
+    :steady(_, legs) => {
+      for leg in legs {
+        var first = sums[leg.categories.0], second = sums[leg.categories.1]
+        for (one, other) in leg.pairs {
+          for cell in 0..block_size { add(edit first, row_at(one, cell)) }
+          for cell in 0..block_size { add(edit second, row_at(other, cell)) }
+        }
+
+        for at in leg.rest {
+          for cell in 0..block_size { add(edit first, row_at(at, cell)) }
+        }
+
+        sums[leg.categories.1] = second
+        sums[leg.categories.0] = first
+      }
+    }
   }
 }
 
 // A category with no weight can't be scaled, and nor can one with so little that its ratio
 // overflows. Either is left as it is, and so misses its total.
-inline fn find_ratios(edit ratios: List<Row>, sums: [Row], axis: Axis, active: u32) {
+inline fn find_ratios(edit ratios: List<Row>, sums: [Row], totals: [F64], active: u32) {
   ratios.clear()
-  for category, total in axis.totals {
+  for category, total in totals {
     sum = sums[category]
     var row = [1.0; width]
     for lane in 0..width {
@@ -88,28 +191,9 @@ inline fn find_ratios(edit ratios: List<Row>, sums: [Row], axis: Axis, active: u
   }
 }
 
-// One pass over the cells both applies an axis's ratios and finds the sums for the next axis.
-inline fn scale_and_add_up(
-  edit weights: [Row],
-  axis: Axis,
-  ratios: [Row],
-  next: Axis,
-  edit sums: [Row],
-) {
-  require axis.category_of.size == weights.size, next.category_of.size == weights.size
-
-  sums.fill([0.0; width])
-  for cell, edit row in weights {
-    ratio = ratios[axis.category_of[cell]]
-    edit sum = sums[next.category_of[cell]]
-    for lane in 0..width { row[lane] *= ratio[lane] }
-    for lane in 0..width { sum[lane] += row[lane] }
-  }
-}
-
-inline fn lanes_that_meet(sums: [Row], axis: Axis, tolerance: F64) -> u32 {
+inline fn lanes_that_meet(sums: [Row], totals: [F64], tolerance: F64) -> u32 {
   var lanes = all_lanes
-  for category, total in axis.totals {
+  for category, total in totals {
     sum = sums[category]
     var meeting: u32 = 0
     for lane in 0..width {

@@ -2,10 +2,11 @@
 
 import parallel
 import ./cells { Cells, Sums }
-import ./lanes { Axis, Iterations, Outcome, Row, width }
+import ./blocks { Axis, block_size }
+import ./lanes { Block, Iterations, Outcome, Plan, Row, width }
 
 // A cell's factor is what raking multiplied its households' weights by.
-data Batch { factors: List<Row>, outcome: Outcome }
+data Batch { factors: List<Block>, outcome: Outcome }
 
 // Samples are numbered as in cells.stet.
 pub type Samples { batches: List<Batch> }
@@ -18,8 +19,9 @@ pub fn rake(
   limit: Iterations,
 ) -> Samples {
   start = cells.sums(household => weights[household])
+  plan = Plan.new(axes)
   batches = parallel.filled_by(cells.batch_count(), batch => {
-    rake_batch(cells, start, batch, axes, tolerance, limit)
+    rake_batch(cells, start, batch, plan, tolerance, limit)
   })
 
   Samples { batches }
@@ -29,18 +31,17 @@ simd fn rake_batch(
   cells: Cells,
   start: Sums,
   batch: Size,
-  axes: [Axis],
+  plan: Plan,
   tolerance: F64,
   limit: Iterations,
 ) -> Batch {
-  var rows = List<Row>()
-  rows.reserve(cells.size())
-  cells.each_row(start, batch, (_, row) => rows.push(row))
-  outcome = lanes.rake(edit rows, axes, tolerance, limit)
+  var rows = List.filled(cells.size() / block_size, [[0.0; width]; block_size])
+  cells.each_row(start, batch, (cell, row) => { rows[cell / block_size][cell % block_size] = row })
+  outcome = plan.rake(edit rows, tolerance, limit)
 
   // The raked weights become the factors in place. A cell with no weight to scale gets 0.
   cells.each_row(start, batch, (cell, before) => {
-    edit row = rows[cell]
+    edit row = rows[cell / block_size][cell % block_size]
     for lane in 0..width {
       row[lane] = if before[lane] > 0.0 { row[lane] / before[lane] } else { 0.0 }
     }
@@ -54,7 +55,7 @@ pub fn Samples.iterations(self, sample: Size) -> Int {
 }
 
 pub fn Samples.factor(self, sample: Size, cell: Size) -> F64 {
-  @batches[sample / width].factors[cell][sample % width]
+  @batches[sample / width].factors[cell / block_size][cell % block_size][sample % width]
 }
 
 // Returns the weight that each category of each variable ended with.
@@ -99,13 +100,13 @@ simd fn batch_totals(
   cells: Cells,
   sums: Sums,
   batch: Size,
-  factors: [Row],
+  factors: [Block],
   group_of: [u32],
   groups: Size,
 ) -> List<Row> {
   var totals = List.filled(groups, [0.0; width])
   cells.each_row(sums, batch, (cell, row) => {
-    factor = factors[cell]
+    factor = factors[cell / block_size][cell % block_size]
     edit total = totals[group_of[cell]]
     for lane in 0..width { total[lane] += row[lane] * factor[lane] }
   })
