@@ -233,12 +233,11 @@ fn Weighting.estimate_groups(
 }
 
 fn sample_weights(survey: Survey, cells: Cells, raked: Samples, sample: Size) -> List<Weight> {
+  factors = raked.factors(cells, sample)
   var weights = List<Weight>()
   for household, weight in survey.weights {
     is_left_out = survey.village_of[household] == sample
-    weights.push(
-      if is_left_out { 0.0 } else { weight * raked.factor(sample, cells.cell_of[household]) }
-    )
+    weights.push(if is_left_out { 0.0 } else { weight * factors[cells.cell_of[household]] })
   }
 
   weights

@@ -5,7 +5,8 @@
 //
 // Cells are sorted by their last variable, then by the one before it, and so on. A *run* is the
 // cells that differ only in the first few variables, which are called *mixed*. Spare cells, with no
-// households, fill each run up to a whole number of blocks.
+// households, fill each run up to a whole number of blocks. A *mix* is the cells that are in the
+// same category of each mixed variable.
 //
 // Sample n leaves out village n, and the full sample is the one after the last village. Samples
 // come in batches of `width`, and any spare lanes in the last batch repeat the full sample.
@@ -19,6 +20,13 @@ pub type Cells {
   pub readonly cell_of: List<Size>,
   // For each variable, the category of each cell.
   pub readonly category_of: List<List<u32>>,
+  pub readonly mixed_variables: Size,
+  // The first cell of each mix and of each run.
+  pub readonly mixes: List<u32>,
+  pub readonly runs: List<u32>,
+  // For each block, its cells' mixes and its run.
+  pub readonly mix_of: List<[u32; block_size]>,
+  pub readonly run_of: List<u32>,
   part_of: List<Size>,
   // Parts are numbered by cell and then village. A cell's run from its bound to the next one.
   bounds: List<Size>,
@@ -47,7 +55,7 @@ pub fn Cells.new(survey: Survey) -> Cells {
   var cell_of = List<Size>.filled(count, 0), part_of = List<Size>.filled(count, 0)
   var category_of = List.filled(variables, List<u32>())
   var gaps = List.filled(survey.villages.size / width + 1, List<Gap>())
-  var bounds = List<Size>(), parts: Size = 0
+  var bounds = List<Size>(), parts: Size = 0, runs = List<u32>(), run_of = List<u32>()
   for at, household in order {
     village = survey.village_of[household]
     if changes[at] > 0 {
@@ -67,11 +75,40 @@ pub fn Cells.new(survey: Survey) -> Cells {
     if at + 1 == count or changes[at + 1] > mixed {
       bounds.grow_to(bounds.size.round_up(block_size), parts)
       for edit of in category_of { of.grow_to(bounds.size, of[of.size - 1]) }
+      runs.push(u32(run_of.size * block_size))
+      run_of.grow_to(bounds.size / block_size, u32(runs.size - 1))
     }
   }
 
   bounds.push(parts)
-  Cells { sample_count: survey.villages.size + 1, cell_of, category_of, part_of, bounds, gaps }
+  (mixes, mix_of) = number_mixes(category_of[..mixed])
+  Cells {
+    sample_count: survey.villages.size + 1,
+    cell_of,
+    category_of,
+    mixed_variables: mixed,
+    mixes,
+    runs,
+    mix_of,
+    run_of,
+    part_of,
+    bounds,
+    gaps,
+  }
+}
+
+// Returns the first cell of each mix, and the mixes of each block's cells.
+fn number_mixes(category_of: [List<u32>]) -> (List<u32>, List<[u32; block_size]>) {
+  var order = List.filled_by(category_of[0].size, cell => u32(cell))
+  for categories in category_of { order.sort_by_int(cell => categories[cell]) }
+
+  var firsts = List<u32>(), mix_of = List.filled(order.size / block_size, [u32(0); block_size])
+  for at, cell in order {
+    if at == 0 or category_of.any(of => of[cell] != of[order[at - 1]]) { firsts.push(cell) }
+    mix_of[cell / block_size][cell % block_size] = u32(firsts.size - 1)
+  }
+
+  (firsts, mix_of)
 }
 
 // A mixed variable takes about twice as long to rake, so there are as few as there can be without

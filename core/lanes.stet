@@ -40,12 +40,20 @@ pub fn rake(edit weights: [Block], axes: [Axis], tolerance: F64, limit: Iteratio
   require axes.size >= 1
   tested claim same as plain.rake_each_lane
 
-  Plan.new(axes).rake(edit weights, tolerance, limit)
+  Plan.new(axes).rake(edit weights, tolerance, limit).0
 }
 
 // Scales the cells' weights to each axis in turn, until each lane has settled or the iterations
 // run out. A lane that has settled is scaled by exactly 1 while it waits for the others.
-pub simd fn Plan.rake(self, edit weights: [Block], tolerance: F64, limit: Iterations) -> Outcome {
+//
+// It also returns the product of each category's ratios, for each axis.
+pub simd fn Plan.rake(
+  self,
+  edit weights: [Block],
+  tolerance: F64,
+  limit: Iterations,
+) -> (Outcome, List<List<Row>>) {
+  var products = @totals.map(totals => List.filled(totals.size, [1.0; width]))
   var sums = @totals.map(totals => List.filled(totals.size, [0.0; width]))
   var ratios = List<Row>(), iterations = [0; width], active = all_lanes
   var owed = Owed { category_of: List<u32>.filled(weights.size, 0), ratios: [[1.0; width]] }
@@ -54,6 +62,7 @@ pub simd fn Plan.rake(self, edit weights: [Block], tolerance: F64, limit: Iterat
     for at, totals in @totals {
       next = if at + 1 == @totals.size { 0 } else { at + 1 }
       find_ratios(edit ratios, sums[at], totals, active)
+      for category, edit product in products[at] { product = times(product, ratios[category]) }
       if owed.is_nothing and @divisions[at] is :steady(category_of, _) {
         owed.category_of.copy_from(category_of)
         swap(edit owed.ratios, edit ratios)
@@ -92,7 +101,7 @@ pub simd fn Plan.rake(self, edit weights: [Block], tolerance: F64, limit: Iterat
     for cell in 0..block_size { block[cell] = times(block[cell], owed.ratio(at)) }
   }
 
-  Outcome { iterations, reached: sums }
+  (Outcome { iterations, reached: sums }, products)
 }
 
 // A set of lanes has a bit for each.

@@ -3,10 +3,10 @@
 import parallel
 import ./cells { Cells, Sums }
 import ./blocks { Axis, block_size }
+import ./factors { Factors }
 import ./lanes { Block, Iterations, Outcome, Plan, Row, width }
 
-// A cell's factor is what raking multiplied its households' weights by.
-data Batch { factors: List<Block>, outcome: Outcome }
+data Batch { factors: Factors, outcome: Outcome }
 
 // Samples are numbered as in cells.stet.
 pub type Samples { batches: List<Batch> }
@@ -37,25 +37,23 @@ simd fn rake_batch(
 ) -> Batch {
   var rows = List.filled(cells.size() / block_size, [[0.0; width]; block_size])
   cells.each_row(start, batch, (cell, row) => { rows[cell / block_size][cell % block_size] = row })
-  outcome = plan.rake(edit rows, tolerance, limit)
+  (outcome, products) = plan.rake(edit rows, tolerance, limit)
 
-  // The raked weights become the factors in place. A cell with no weight to scale gets 0.
+  // The raked weights become the factors in place.
   cells.each_row(start, batch, (cell, before) => {
     edit row = rows[cell / block_size][cell % block_size]
-    for lane in 0..width {
-      row[lane] = if before[lane] > 0.0 { row[lane] / before[lane] } else { 0.0 }
-    }
+    for lane in 0..width { row[lane] = row[lane] / before[lane] }
   })
 
-  Batch { factors: rows, outcome }
+  Batch { factors: Factors.new(cells, rows, products), outcome }
 }
 
 pub fn Samples.iterations(self, sample: Size) -> Int {
   @batches[sample / width].outcome.iterations[sample % width]
 }
 
-pub fn Samples.factor(self, sample: Size, cell: Size) -> F64 {
-  @batches[sample / width].factors[cell / block_size][cell % block_size][sample % width]
+pub fn Samples.factors(self, cells: Cells, sample: Size) -> List<F64> {
+  @batches[sample / width].factors.lane(cells, sample % width)
 }
 
 // Returns the weight that each category of each variable ended with.
@@ -100,13 +98,17 @@ simd fn batch_totals(
   cells: Cells,
   sums: Sums,
   batch: Size,
-  factors: [Block],
+  factors: Factors,
   group_of: [u32],
   groups: Size,
 ) -> List<Row> {
   var totals = List.filled(groups, [0.0; width])
   cells.each_row(sums, batch, (cell, row) => {
-    factor = factors[cell / block_size][cell % block_size]
+    factor = match factors {
+      :packed(packed) => packed.row(cells, cell / block_size, cell % block_size)
+      :whole(blocks) => blocks[cell / block_size][cell % block_size]
+    }
+
     edit total = totals[group_of[cell]]
     for lane in 0..width { total[lane] += row[lane] * factor[lane] }
   })

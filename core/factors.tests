@@ -1,0 +1,42 @@
+import ./survey { Survey }
+
+// A table of eight categories by six, with a household in every cell.
+fn full_table() -> Cells {
+  Cells.new(
+    Survey.new(
+      List.filled_by(48, at => survey.Household {
+        village: "v{at % 2}",
+        categories: ["{at % 8}", "{at / 8}"],
+      }),
+      [8, 6].map(size => survey.Variable {
+        name: "{size}",
+        totals: List.filled_by(size, category => ("{category}", 1.0)),
+      }),
+    )
+  )
+}
+
+fn products(product: F64) -> List<List<Row>> {
+  [8, 6].map(size => List.filled(size, [product; width]))
+}
+
+test "a factor comes back exactly, whether or not its error fits in a byte" {
+  error = each(-129, -128, -1, 0, 127, 128)
+  cells = full_table()
+  var blocks = List.filled(48 / block_size, [[4.0; width]; block_size])
+  blocks[2][1][5] = F64.from_bits(u64(Int(4.0.bits()) + error))
+  factors = Factors.new(cells, blocks, products(2.0))
+  expect (factors is :packed(_)) == (-128 <= error <= 127)
+  for lane in 0..width {
+    expect factors.lane(cells, lane) == blocks.flat_map(block => block.map(row => row[lane]))
+  }
+}
+
+test "a cell with no weight gets a factor that keeps it at 0" {
+  cells = full_table()
+  var by_category = products(each(2.0, 1e200))
+  by_category[0][3] = [each(1.0, -0.0, F64.nan()); width]
+  blocks = List.filled(48 / block_size, [[F64.nan(); width]; block_size])
+  factors = Factors.new(cells, blocks, by_category).lane(cells, 0)
+  expect factors.all(factor => (0.0 * factor).bits() == 0)
+}
