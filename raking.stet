@@ -9,6 +9,7 @@ import ./core/blocks { Axis }
 import ./core/lanes
 import ./core/samples { Samples }
 import ./core/student
+import ./core/sums { Sums }
 import ./core/support
 import ./core/survey { Survey }
 import ./core/totals
@@ -136,8 +137,7 @@ pub fn Weighting.estimate(self, statistic: Statistic, answers: [F64?]) -> Estima
 
   @survey.check_answers(answers)
   of_household = List<Size>.filled(@weights.size, 0)
-  of_cell = List<u32>.filled(@cells.size(), 0)
-  @estimate_groups(statistic, answers, Groups { count: 1, of_household, of_cell })[0]
+  @estimate_groups(statistic, answers, Groups { count: 1, of_household, variable: none })[0]
 }
 
 pub data UnknownVariable { name: Text }
@@ -164,11 +164,7 @@ pub fn Weighting.estimate_by(
     else fail UnknownVariable { name: variable }
   @survey.check_answers(answers)
   categories = @variables[at].totals
-  groups = Groups {
-    count: categories.size,
-    of_household: @survey.category_of[at],
-    of_cell: @cells.category_of[at],
-  }
+  groups = Groups { count: categories.size, of_household: @survey.category_of[at], variable: at }
 
   estimates = @estimate_groups(statistic, answers, groups)
   List.filled_by(categories.size, number => (categories[number].0, estimates[number]))
@@ -200,7 +196,7 @@ spec fn Weighting.basis(self, answers: [F64?], group_of: [Size], group: Int) -> 
 }
 
 // Groups of whole cells, which are numbered from 0.
-data Groups { count: Size, of_household: [Size], of_cell: [u32] }
+data Groups { count: Size, of_household: [Size], variable: Size? }
 
 fn Weighting.estimate_groups(
   self,
@@ -215,12 +211,15 @@ fn Weighting.estimate_groups(
 
   counts = List.filled_by(answers.size, h => answers[h] is not none and @weights[h] > 0.0)
   supports = support.by_group(@survey, groups.of_household, groups.count, counts)
-  weights = @cells.sums(h => if counts[h] { @survey.weights[h] } else { 0.0 })
-  weighted_answers = @cells.sums(h => {
-    if counts[h] and answers[h] is some(answer) { @survey.weights[h] * answer } else { 0.0 }
+  sums = Sums.new(@cells, h => {
+    if counts[h] and answers[h] is some(answer) {
+      [@survey.weights[h], @survey.weights[h] * answer]
+    } else {
+      [0.0, 0.0]
+    }
   })
 
-  tallies = @samples.tally(@cells, weights, weighted_answers, groups.of_cell, groups.count)
+  tallies = @samples.tally(@cells, sums, groups.variable, groups.count)
   terms = Terms {
     minimum_households: @options.minimum_households,
     confidence: @options.confidence,

@@ -1,4 +1,4 @@
-// Groups households into cells, and adds up each cell with each village left out.
+// Groups households into cells.
 //
 // A *cell* is the households that are in the same category of every variable. Raking scales them
 // all alike, so it only needs their sum. A *part* is the households of one village in one cell.
@@ -12,7 +12,7 @@
 // come in batches of `width`, and any spare lanes in the last batch repeat the full sample.
 
 import ./blocks { block_size }
-import ./lanes { Row, width }
+import ./lanes { width }
 import ./survey { Survey }
 
 pub type Cells {
@@ -24,20 +24,21 @@ pub type Cells {
   // The first cell of each mix and of each run.
   pub readonly mixes: List<u32>,
   pub readonly runs: List<u32>,
-  // For each block, its cells' mixes and its run.
-  pub readonly mix_of: List<[u32; block_size]>,
-  pub readonly run_of: List<u32>,
-  part_of: List<Size>,
+  pub readonly places: List<Place>,
+  pub readonly part_of: List<Size>,
   // Parts are numbered by cell and then village. A cell's run from its bound to the next one.
-  bounds: List<Size>,
-  // For each batch, the parts that its samples leave out, in the order of their cells.
-  gaps: List<List<Gap>>,
+  pub readonly bounds: List<Size>,
+  pub readonly gaps: List<Gaps>,
 }
 
-data Gap { cell: Size, lane: Size, part: Size }
+// A block's run, and the mix of each of its cells.
+pub data Place { run: u32, mixes: [u32; block_size] }
 
-// The sum of each cell, and for each part, the sum of the rest of its cell.
-pub type Sums { whole: List<F64>, without: List<F64> }
+// The parts that a batch's samples leave out, and the cells that those are in, in order.
+pub data Gaps { cells: List<u32> = [], parts: List<Gap> = [] }
+
+// `patch` is a position in the batch's list of cells.
+pub data Gap { patch: u32, lane: u32, part: u32 }
 
 pub fn Cells.new(survey: Survey) -> Cells {
   count = survey.weights.size
@@ -54,7 +55,7 @@ pub fn Cells.new(survey: Survey) -> Cells {
   mixed = count_mixed(changes, variables)
   var cell_of = List<Size>.filled(count, 0), part_of = List<Size>.filled(count, 0)
   var category_of = List.filled(variables, List<u32>())
-  var gaps = List.filled(survey.villages.size / width + 1, List<Gap>())
+  var gaps = List.filled(survey.villages.size / width + 1, Gaps {})
   var bounds = List<Size>(), parts: Size = 0, runs = List<u32>(), run_of = List<u32>()
   for at, household in order {
     village = survey.village_of[household]
@@ -66,7 +67,14 @@ pub fn Cells.new(survey: Survey) -> Cells {
     }
 
     if changes[at] > 0 or village != survey.village_of[order[at - 1]] {
-      gaps[village / width].push(Gap { cell: bounds.size - 1, lane: village % width, part: parts })
+      edit batch = gaps[village / width]
+      if batch.cells.last() != u32(bounds.size - 1) { batch.cells.push(u32(bounds.size - 1)) }
+      batch.parts.push(Gap {
+        patch: u32(batch.cells.size - 1),
+        lane: u32(village % width),
+        part: u32(parts),
+      })
+
       parts += 1
     }
 
@@ -89,8 +97,7 @@ pub fn Cells.new(survey: Survey) -> Cells {
     mixed_variables: mixed,
     mixes,
     runs,
-    mix_of,
-    run_of,
+    places: List.filled_by(run_of.size, at => Place { run: run_of[at], mixes: mix_of[at] }),
     part_of,
     bounds,
     gaps,
@@ -131,51 +138,3 @@ fn count_mixed(changes: [Int], variables: Size) -> Size {
 pub fn Cells.size(self) -> Size { @bounds.size - 1 }
 
 pub fn Cells.batch_count(self) -> Size { @gaps.size }
-
-// Adds up a number from each household.
-//
-// The rest of a cell is the parts before one plus the parts after it. Subtracting the part from the
-// whole would leave a rounding error behind, so a village would still affect its own replicate.
-pub fn Cells.sums(self, value_of: fn(Int) -> F64) -> Sums {
-  var parts = List.filled(@bounds[@size()], 0.0)
-  for household, part in @part_of { parts[part] += value_of(household) }
-
-  var whole = List<F64>(), without = List.filled(parts.size, 0.0)
-  for cell in 0..@size() {
-    var before = 0.0, after = 0.0
-    for part in @bounds[cell]..@bounds[cell + 1] {
-      without[part] = before
-      before += parts[part]
-    }
-
-    for part in reverse @bounds[cell]..@bounds[cell + 1] {
-      without[part] += after
-      after += parts[part]
-    }
-
-    whole.push(before)
-  }
-
-  Sums { whole, without }
-}
-
-// Visits each cell in order, with its sum in each sample of a batch.
-pub inline fn Cells.each_row(self, sums: Sums, batch: Size, visit: fn(Size, Row)) {
-  gaps = @gaps[batch]
-  var next = 0
-  for cell, whole in sums.whole {
-    var row = [whole; width]
-    while next < gaps.size and gaps[next].cell == cell {
-      // Choosing in every lane keeps the row in registers, which a store to one lane wouldn't.
-      gap = gaps[next]
-      rest = sums.without[gap.part]
-      for lane in 0..width {
-        row[lane] = if lane == gap.lane { rest } else { row[lane] }
-      }
-
-      next += 1
-    }
-
-    visit(cell, row)
-  }
-}

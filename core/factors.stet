@@ -10,8 +10,10 @@ import ./lanes { Block, Row, times, width }
 
 pub type Factors = packed(Packed) | whole(List<Block>)
 
-// An error is a signed byte. They're in order of cell and then lane.
-pub type Packed { by_mix: List<Row>, by_run: List<Row>, errors: List<[u8; block_size * width]> }
+// A signed byte for each lane of each cell of a block.
+type Errors = [[u8; width]; block_size]
+
+pub data Packed { by_mix: List<Row>, by_run: List<Row>, errors: List<Errors> }
 
 // `products` has the product of each category's ratios, for each variable. A cell that had no
 // weight to scale is given as not a number, and comes back as any factor that's finite and not
@@ -38,11 +40,11 @@ simd fn pack(cells: Cells, factors: [Block], products: [List<Row>]) -> Packed? {
   mixed = cells.mixed_variables
   by_mix = multiply_out(cells.mixes, cells.category_of[..mixed], products[..mixed])
   by_run = multiply_out(cells.runs, cells.category_of[mixed..], products[mixed..])
-  var errors = List.filled(factors.size, [u8(0); block_size * width]), spread = [u64(0); width]
+  var errors = List.filled(factors.size, [[u8(0); width]; block_size]), spread = [u64(0); width]
   for at, edit block in errors {
-    run = by_run[cells.run_of[at]]
+    run = by_run[cells.places[at].run]
     for cell in 0..block_size {
-      guess = times(by_mix[cells.mix_of[at][cell]], run)
+      guess = times(by_mix[cells.places[at].mixes[cell]], run)
       factor = factors[at][cell]
       var error = [u64(0); width]
       for lane in 0..width {
@@ -56,7 +58,7 @@ simd fn pack(cells: Cells, factors: [Block], products: [List<Row>]) -> Packed? {
         spread[lane] |= if is_usable { error[lane] +% 128 } else { 256 }
       }
 
-      for lane in 0..width { block[cell * width + lane] = u8.wrap(error[lane]) }
+      for lane in 0..width { block[cell][lane] = u8.wrap(error[lane]) }
     }
   }
 
@@ -73,13 +75,10 @@ inline fn multiply_out(cells: [u32], category_of: [List<u32>], products: [List<R
   rows
 }
 
-// Returns a cell's factor in each lane.
-pub inline fn Packed.row(self, cells: Cells, block: Size, cell: Size) -> Row {
-  var row = times(@by_mix[cells.mix_of[block][cell]], @by_run[cells.run_of[block]])
-  for lane in 0..width {
-    row[lane] = corrected(row[lane], i8.wrap(@errors[block][cell * width + lane]))
-  }
-
+// Returns a cell's factors, given the product of its mix's and its run's.
+pub inline fn corrected_row(guess: Row, errors: [u8; width]) -> Row {
+  var row = guess
+  for lane in 0..width { row[lane] = corrected(row[lane], i8.wrap(errors[lane])) }
   row
 }
 
@@ -102,12 +101,12 @@ pub simd fn Factors.lane(self, cells: Cells, lane: Size) -> List<F64> {
       by_mix = packed.by_mix.map(row => row[lane])
       shift = 56 - 8 * lane
       for at, errors in packed.errors {
-        run = packed.by_run[cells.run_of[at]][lane]
+        run = packed.by_run[cells.places[at].run][lane]
         var row = [0.0; block_size]
-        for cell in 0..block_size { row[cell] = by_mix[cells.mix_of[at][cell]] }
+        for cell in 0..block_size { row[cell] = by_mix[cells.places[at].mixes[cell]] }
         for cell in 0..block_size {
           row[cell] =
-            corrected(row[cell] * run, Int.wrap(errors.load_le64(cell * width) <<% shift) >> 56)
+            corrected(row[cell] * run, Int.wrap(errors[cell].load_le64(0) <<% shift) >> 56)
         }
 
         factors.chunk(at, block_size).copy_from(row)

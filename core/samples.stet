@@ -1,15 +1,17 @@
 // Rakes the full sample and every replicate, with the batches spread over the cores.
 
 import parallel
-import ./cells { Cells, Sums }
-import ./blocks { Axis, block_size }
+import ./cells { Cells }
+import ./blocks { Axis, Division, block_size }
 import ./factors { Factors }
 import ./lanes { Block, Iterations, Outcome, Plan, Row, width }
+import ./sums { BatchSums, Sums }
+import ./tally
 
 data Batch { factors: Factors, outcome: Outcome }
 
 // Samples are numbered as in cells.stet.
-pub type Samples { batches: List<Batch> }
+pub type Samples { batches: List<Batch>, plan: Plan, everyone: Division }
 
 pub fn rake(
   cells: Cells,
@@ -18,13 +20,13 @@ pub fn rake(
   tolerance: F64,
   limit: Iterations,
 ) -> Samples {
-  start = cells.sums(household => weights[household])
+  start = Sums.new(cells, household => [weights[household], 0.0])
   plan = Plan.new(axes)
   batches = parallel.filled_by(cells.batch_count(), batch => {
     rake_batch(cells, start, batch, plan, tolerance, limit)
   })
 
-  Samples { batches }
+  Samples { batches, plan, everyone: Division.new(List<u32>.filled(cells.size(), 0)) }
 }
 
 simd fn rake_batch(
@@ -36,16 +38,36 @@ simd fn rake_batch(
   limit: Iterations,
 ) -> Batch {
   var rows = List.filled(cells.size() / block_size, [[0.0; width]; block_size])
-  cells.each_row(start, batch, (cell, row) => { rows[cell / block_size][cell % block_size] = row })
+  BatchSums { whole, patched, patches } = start.in_batch(cells.gaps[batch])
+  for at, edit block in rows {
+    for cell in 0..block_size { block[cell] = [whole[at][cell][0]; width] }
+  }
+
+  for at, cell in patched {
+    rows[cell / block_size][cell % block_size] = patches[at].weights
+  }
+
   (outcome, products) = plan.rake(edit rows, tolerance, limit)
 
   // The raked weights become the factors in place.
-  cells.each_row(start, batch, (cell, before) => {
-    edit row = rows[cell / block_size][cell % block_size]
-    for lane in 0..width { row[lane] = row[lane] / before[lane] }
+  of_patches = List.filled_by(patched.size, at => {
+    divided(rows[patched[at] / block_size][patched[at] % block_size], patches[at].weights)
   })
 
+  for at, edit block in rows {
+    for cell in 0..block_size {
+      block[cell] = divided(block[cell], [whole[at][cell][0]; width])
+    }
+  }
+
+  for at, cell in patched { rows[cell / block_size][cell % block_size] = of_patches[at] }
   Batch { factors: Factors.new(cells, rows, products), outcome }
+}
+
+inline fn divided(a: Row, b: Row) -> Row {
+  var quotient = a
+  for lane in 0..width { quotient[lane] /= b[lane] }
+  quotient
 }
 
 pub fn Samples.iterations(self, sample: Size) -> Int {
@@ -66,52 +88,26 @@ pub fn Samples.reached(self, sample: Size) -> List<List<F64>> {
 pub data Tally { weights: List<F64>, answers: List<F64> }
 
 // Applies each sample's factors to the cells' sums, and adds them up within groups of cells.
-pub fn Samples.tally(
-  self,
-  cells: Cells,
-  weights: Sums,
-  answers: Sums,
-  group_of: [u32],
-  groups: Size,
-) -> List<Tally> {
-  // Reading the factors from memory takes most of the time, so both sums are done while a batch's
-  // are in the cache.
+pub fn Samples.tally(self, cells: Cells, sums: Sums, variable: Size?, groups: Size) -> List<Tally> {
+  division = if variable is some(at) { @plan.divisions[at] } else { @everyone }
   by_batch = parallel.filled_by(@batches.size, batch => {
-    factors = @batches[batch].factors
-    weight_rows = batch_totals(cells, weights, batch, factors, group_of, groups)
-    (weight_rows, batch_totals(cells, answers, batch, factors, group_of, groups))
+    tally.batch_totals(
+      cells,
+      sums.in_batch(cells.gaps[batch]),
+      @batches[batch].factors,
+      division,
+      groups,
+    )
   })
 
   List.filled_by(groups, group => {
-    var tally = Tally { weights: [], answers: [] }
+    var found = Tally { weights: [], answers: [] }
     for sample in 0..cells.sample_count {
-      (weight_rows, answer_rows) = by_batch[sample / width]
-      tally.weights.push(weight_rows[group][sample % width])
-      tally.answers.push(answer_rows[group][sample % width])
+      totals = by_batch[sample / width][group]
+      found.weights.push(totals.weights[sample % width])
+      found.answers.push(totals.answers[sample % width])
     }
 
-    tally
+    found
   })
-}
-
-simd fn batch_totals(
-  cells: Cells,
-  sums: Sums,
-  batch: Size,
-  factors: Factors,
-  group_of: [u32],
-  groups: Size,
-) -> List<Row> {
-  var totals = List.filled(groups, [0.0; width])
-  cells.each_row(sums, batch, (cell, row) => {
-    factor = match factors {
-      :packed(packed) => packed.row(cells, cell / block_size, cell % block_size)
-      :whole(blocks) => blocks[cell / block_size][cell % block_size]
-    }
-
-    edit total = totals[group_of[cell]]
-    for lane in 0..width { total[lane] += row[lane] * factor[lane] }
-  })
-
-  totals
 }

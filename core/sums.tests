@@ -1,0 +1,40 @@
+import ./cells { random_survey }
+import ./survey { Survey }
+
+fn rows(cells: Cells, sums: Sums, batch: Size) -> List<Row> {
+  BatchSums { whole, patched, patches } = sums.in_batch(cells.gaps[batch])
+  var all = whole.flat_map(block => block.map(pair => [pair[0]; width]))
+  for at, cell in patched { all[cell] = patches[at].weights }
+  all
+}
+
+test "each lane leaves out its own village, and the lanes after the last leave out none" {
+  villages = each(2, width - 1, width, width + 1, 2 * width, 40)
+  survey = random_survey(each(u64(1), 2, 3), villages)
+  cells = Cells.new(survey)
+  sums = Sums.new(cells, household => [survey.weights[household], 0.0])
+  expect cells.batch_count() == (villages + 1).ceil_div(width)
+
+  for sample in 0..cells.batch_count() * width {
+    var expected = List.filled(cells.size(), 0.0)
+    for household, weight in survey.weights {
+      if survey.village_of[household] != sample { expected[cells.cell_of[household]] += weight }
+    }
+
+    expect rows(cells, sums, sample / width).map(row => row[sample % width]) == expected
+  }
+}
+
+test "a huge village leaves no trace in its own replicate" {
+  survey = Survey {
+    villages: ["a", "b", "c"],
+    village_of: [0, 1, 2],
+    by_village: [0, 1, 2],
+    category_of: [[0, 0, 0]],
+    weights: [0.25, 1e30, 0.5],
+  }
+
+  cells = Cells.new(survey)
+  expect rows(cells, Sums.new(cells, household => [survey.weights[household], 0.0]), 0)[0][1]
+    == 0.75
+}

@@ -1,0 +1,123 @@
+// Applies a batch's factors to the cells' sums, and adds them up within groups of cells.
+
+import hint
+import ./blocks { Division, block_size }
+import ./cells { Cells }
+import ./factors { Factors, Packed }
+import ./lanes { Row, add, times, width }
+import ./sums { BatchSums, Rows }
+
+// Returns each group's totals.
+pub fn batch_totals(
+  cells: Cells,
+  sums: BatchSums,
+  factors: Factors,
+  division: Division,
+  groups: Size,
+) -> List<Rows> {
+  var totals = List.filled(groups, Rows { weights: [0.0; width], answers: [0.0; width] })
+  match factors {
+    :packed(packed) => add_packed(edit totals, division, sums, cells, packed)
+    :whole(blocks) => add_whole(edit totals, division, sums, blocks)
+  }
+
+  totals
+}
+
+simd fn add_packed(
+  edit totals: [Rows],
+  division: Division,
+  sums: BatchSums,
+  cells: Cells,
+  packed: Packed,
+) {
+  require packed.errors.size == sums.whole.size, cells.places.size == sums.whole.size
+
+  Packed { by_mix, by_run, errors } = packed
+  places = cells.places
+  add_up(edit totals, division, sums, (at, cell) => {
+    factors.corrected_row(
+      times(by_mix[places[at].mixes[cell]], by_run[places[at].run]),
+      errors[at][cell],
+    )
+  })
+}
+
+simd fn add_whole(edit totals: [Rows], division: Division, sums: BatchSums, blocks: [lanes.Block]) {
+  add_up(edit totals, division, sums, (at, cell) => blocks[at][cell])
+}
+
+inline fn add_up(
+  edit totals: [Rows],
+  division: Division,
+  sums: BatchSums,
+  factor_at: fn(Size, Size) -> Row,
+) {
+  var next = cursor(sums, 0)
+  match division {
+    :mixed(groups_of) => {
+      for at, groups in groups_of[..sums.whole.size] {
+        for cell in 0..block_size {
+          edit total = totals[groups[cell]]
+          add_cell(
+            edit total.weights,
+            edit total.answers,
+            edit next,
+            sums,
+            at,
+            cell,
+            factor_at(at, cell),
+          )
+        }
+      }
+    }
+    :steady(by_block, _) => {
+      // A group's totals stay in registers until a block is in another.
+      var group: u32 = 0, weights = [0.0; width], answers = [0.0; width]
+      for at, its_group in by_block[..sums.whole.size] {
+        if its_group != group {
+          hint.cold_path()
+          totals[group].weights = weights
+          totals[group].answers = answers
+          group = its_group
+          weights = totals[group].weights
+          answers = totals[group].answers
+        }
+
+        for cell in 0..block_size {
+          add_cell(edit weights, edit answers, edit next, sums, at, cell, factor_at(at, cell))
+        }
+      }
+
+      totals[group].weights = weights
+      totals[group].answers = answers
+    }
+  }
+}
+
+// The next patch that a pass over the cells will come to.
+data Cursor { patch: Size, cell: Int }
+
+inline fn cursor(sums: BatchSums, patch: Size) -> Cursor {
+  Cursor { patch, cell: if patch < sums.patched.size { sums.patched[patch] } else { -1 } }
+}
+
+inline fn add_cell(
+  edit weights: Row,
+  edit answers: Row,
+  edit next: Cursor,
+  sums: BatchSums,
+  block: Size,
+  cell: Size,
+  factor: Row,
+) {
+  if block * block_size + cell == next.cell {
+    hint.cold_path()
+    add(edit weights, times(factor, sums.patches[next.patch].weights))
+    add(edit answers, times(factor, sums.patches[next.patch].answers))
+    next = cursor(sums, next.patch + 1)
+  } else {
+    add(edit weights, times(factor, [sums.whole[block][cell][0]; width]))
+    add(edit answers, times(factor, [sums.whole[block][cell][1]; width]))
+  }
+}
