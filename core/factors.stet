@@ -2,7 +2,7 @@
 //
 // A cell's *factor* is what raking multiplied its households' weights by. But for rounding, it's
 // the product of all the ratios that its categories were scaled by. So it's stored as a product for
-// its mix, one for its run, and an *error*: how many floats it is from what those two come to.
+// its mix, one for its run, and an *error*: how far it is from what those two come to.
 
 import ./blocks { block_size }
 import ./cells { Cells }
@@ -10,8 +10,8 @@ import ./lanes { Block, Row, times, width }
 
 pub type Factors = packed(Packed) | whole(List<Block>)
 
-// A signed byte for each lane of each cell of a block.
-type Errors = [[u8; width]; block_size]
+// Each lane has a byte for each cell of a block, with the first cell's lowest.
+type Errors = [u32; width]
 
 pub data Packed { by_mix: List<Row>, by_run: List<Row>, errors: List<Errors> }
 
@@ -38,36 +38,37 @@ simd fn pack(cells: Cells, factors: [Block], products: [List<Row>]) -> Packed? {
   if 2 * (cells.mixes.size + cells.runs.size) > cells.size() { return none }
 
   mixed = cells.mixed_variables
-  by_mix = multiply_out(cells.mixes, cells.category_of[..mixed], products[..mixed])
-  by_run = multiply_out(cells.runs, cells.category_of[mixed..], products[mixed..])
-  var errors = List.filled(factors.size, [[u8(0); width]; block_size]), spread = [u64(0); width]
+  by_mix = multiply_out(1.0, cells.mixes, cells.category_of[..mixed], products[..mixed])
+  by_run =
+    multiply_out(1.0 - 384.0 * step, cells.runs, cells.category_of[mixed..], products[mixed..])
+  var errors = List.filled(factors.size, [u32(0); width]), wrong = [u64(0); width]
   for at, edit block in errors {
-    run = by_run[cells.places[at].run]
+    place = cells.places[at]
+    var bytes = [u64(0); width]
     for cell in 0..block_size {
-      guess = times(by_mix[cells.places[at].mixes[cell]], run)
+      guess = times(by_mix[place.mixes[cell]], by_run[place.run])
       factor = factors[at][cell]
-      var error = [u64(0); width]
       for lane in 0..width {
-        error[lane] = if factor[lane].is_nan() {
-          0
-        } else {
-          factor[lane].bits() -% guess[lane].bits()
-        }
-
-        is_usable = guess[lane].bits() < F64.infinity().bits()  // This rules out -0 too.
-        spread[lane] |= if is_usable { error[lane] +% 128 } else { 256 }
+        error = nearest_error(guess[lane], factor[lane])
+        bytes[lane] |= error << (8 * cell)
+        wrong[lane] |= mismatch(corrected(guess[lane], error, 0), factor[lane])
       }
-
-      for lane in 0..width { block[cell][lane] = u8.wrap(error[lane]) }
     }
+
+    for lane in 0..width { block[lane] = u32.wrap(bytes[lane]) }
   }
 
-  if spread.any(bits => bits > 255) { return none }
+  if wrong.any(bits => bits != 0) { return none }
   Packed { by_mix, by_run, errors }
 }
 
-inline fn multiply_out(cells: [u32], category_of: [List<u32>], products: [List<Row>]) -> List<Row> {
-  var rows = List.filled(cells.size, [1.0; width])
+inline fn multiply_out(
+  start: F64,
+  cells: [u32],
+  category_of: [List<u32>],
+  products: [List<Row>],
+) -> List<Row> {
+  var rows = List.filled(cells.size, [start; width])
   for variable, categories in category_of {
     for at, edit row in rows { row = times(row, products[variable][categories[cells[at]]]) }
   }
@@ -75,15 +76,41 @@ inline fn multiply_out(cells: [u32], category_of: [List<u32>], products: [List<R
   rows
 }
 
-// Returns a cell's factors, given the product of its mix's and its run's.
-pub inline fn corrected_row(guess: Row, errors: [u8; width]) -> Row {
-  var row = guess
-  for lane in 0..width { row[lane] = corrected(row[lane], i8.wrap(errors[lane])) }
-  row
+// Adding this fraction of a number to it never skips a float.
+const step = F64.epsilon() / 2.0
+
+// Adds 256 steps to a guess, and one more for each that its error has. A guess is made 384 steps
+// too small, so that's from 128 down to 127 up. Writing the byte into a float's fraction takes
+// fewer instructions than adding it to the guess's bits.
+inline fn corrected(guess: F64, errors: u64, cell: Size) -> F64 {
+  require cell < block_size
+
+  fraction = (errors <<% (44 - 8 * cell)) & (0xff << 44)
+  guess.mul_add(F64.from_bits((256.0 * step).bits() | fraction), guess)
 }
 
-inline fn corrected(guess: F64, error: Int) -> F64 {
-  F64.from_bits(guess.bits() +% u64.wrap(error))
+// The floats from a half to 1 are one step apart, so adding 0.75 leaves the steps in the low bits.
+inline fn nearest_error(guess: F64, factor: F64) -> u64 {
+  ((factor - guess) / guess + 0.75).bits() & 0xff
+}
+
+// This is 0 if `unpacked` can stand for the factor. Bits tell 0 from -0.
+inline fn mismatch(unpacked: F64, factor: F64) -> u64 {
+  bits = unpacked.bits()
+  if not factor.is_nan() {
+    bits ^ factor.bits()
+  } else if bits < F64.infinity().bits() {
+    0
+  } else {
+    1
+  }
+}
+
+// Returns a cell's factors, given the product of its mix's and its run's.
+pub inline fn corrected_row(guess: Row, errors: Errors, cell: Size) -> Row {
+  var row = guess
+  for lane in 0..width { row[lane] = corrected(row[lane], errors[lane], cell) }
+  row
 }
 
 // Returns each cell's factor in one lane.
@@ -99,16 +126,11 @@ pub simd fn Factors.lane(self, cells: Cells, lane: Size) -> List<F64> {
     }
     :packed(packed) => {
       by_mix = packed.by_mix.map(row => row[lane])
-      shift = 56 - 8 * lane
       for at, errors in packed.errors {
         run = packed.by_run[cells.places[at].run][lane]
         var row = [0.0; block_size]
         for cell in 0..block_size { row[cell] = by_mix[cells.places[at].mixes[cell]] }
-        for cell in 0..block_size {
-          row[cell] =
-            corrected(row[cell] * run, Int.wrap(errors[cell].load_le64(0) <<% shift) >> 56)
-        }
-
+        for cell in 0..block_size { row[cell] = corrected(row[cell] * run, errors[lane], cell) }
         factors.chunk(at, block_size).copy_from(row)
       }
     }

@@ -21,12 +21,12 @@ fn products(product: F64) -> List<List<Row>> {
 }
 
 test "a factor comes back exactly, whether or not its error fits in a byte" {
-  error = each(-129, -128, -1, 0, 127, 128)
+  error = each(-200, -127, -1, 0, 1, 63, 100)  // The floats above 4 are two steps apart.
   cells = full_table()
   var blocks = List.filled(48 / block_size, [[4.0; width]; block_size])
   blocks[2][1][5] = F64.from_bits(u64(Int(4.0.bits()) + error))
   factors = Factors.new(cells, blocks, products(2.0))
-  expect (factors is :packed(_)) == (-128 <= error <= 127)
+  expect (factors is :packed(_)) == (-127 <= error <= 63)
   for lane in 0..width {
     expect factors.lane(cells, lane) == blocks.flat_map(block => block.map(row => row[lane]))
   }

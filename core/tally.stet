@@ -38,7 +38,8 @@ simd fn add_packed(
   add_up(edit totals, division, sums, (at, cell) => {
     factors.corrected_row(
       times(by_mix[places[at].mixes[cell]], by_run[places[at].run]),
-      errors[at][cell],
+      errors[at],
+      cell,
     )
   })
 }
