@@ -13,6 +13,7 @@ import ./core/sums { Sums }
 import ./core/support
 import ./core/survey { Survey }
 import ./core/totals
+import ./core/weights
 
 pub type Household = survey.Household
 pub type Variable = survey.Variable
@@ -31,7 +32,7 @@ pub type Minimum = Int where it >= 1
 
 // At 1, a category with no households at all would count as meeting its total.
 pub type Tolerance = F64 where 0.0 <= it < 1.0
-pub type Weight = F64 where 0.0 <= it <= F64.max_value()
+pub type Weight = weights.Weight
 
 pub data Options {
   // With fewer households than this, a category is thin and an estimate is withheld.
@@ -233,11 +234,7 @@ fn Weighting.estimate_groups(
 
 fn sample_weights(survey: Survey, cells: Cells, raked: Samples, sample: Size) -> List<Weight> {
   factors = raked.factors(cells, sample)
-  var weights = List<Weight>()
-  for household, weight in survey.weights {
-    is_left_out = survey.village_of[household] == sample
-    weights.push(if is_left_out { 0.0 } else { weight * factors[cells.cell_of[household]] })
-  }
-
-  weights
+  var found = weights.scaled(survey.weights, cells.members, factors)
+  for household in survey.members(sample) { found[household] = 0.0 }
+  found
 }

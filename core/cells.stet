@@ -13,26 +13,21 @@
 
 import ./blocks { block_size }
 import ./lanes { width }
+import ./places { Places }
 import ./survey { Survey }
+import ./weights { Membership }
 
 pub type Cells {
   pub readonly sample_count: Size,
-  pub readonly cell_of: List<Size>,
+  pub readonly members: Membership,
   // For each variable, the category of each cell.
   pub readonly category_of: List<List<u32>>,
-  pub readonly mixed_variables: Size,
-  // The first cell of each mix and of each run.
-  pub readonly mixes: List<u32>,
-  pub readonly runs: List<u32>,
-  pub readonly places: List<Place>,
+  pub readonly places: Places?,
   pub readonly part_of: List<Size>,
   // Parts are numbered by cell and then village. A cell's run from its bound to the next one.
   pub readonly bounds: List<Size>,
   pub readonly gaps: List<Gaps>,
 }
-
-// A block's run, and the mix of each of its cells.
-pub data Place { run: u32, mixes: [u32; block_size] }
 
 // The parts that a batch's samples leave out, and the cells that those are in, in order.
 pub data Gaps { cells: List<u32> = [], parts: List<Gap> = [] }
@@ -53,10 +48,10 @@ pub fn Cells.new(survey: Survey) -> Cells {
   })
 
   mixed = count_mixed(changes, variables)
-  var cell_of = List<Size>.filled(count, 0), part_of = List<Size>.filled(count, 0)
+  var cell_of = List<u32>.filled(count, 0), part_of = List<Size>.filled(count, 0)
   var category_of = List.filled(variables, List<u32>())
   var gaps = List.filled(survey.villages.size / width + 1, Gaps {})
-  var bounds = List<Size>(), parts: Size = 0, runs = List<u32>(), run_of = List<u32>()
+  var bounds = List<Size>(), parts: Size = 0
   for at, household in order {
     village = survey.village_of[household]
     if changes[at] > 0 {
@@ -78,44 +73,24 @@ pub fn Cells.new(survey: Survey) -> Cells {
       parts += 1
     }
 
-    cell_of[household] = bounds.size - 1
+    cell_of[household] = u32(bounds.size - 1)
     part_of[household] = parts - 1
     if at + 1 == count or changes[at + 1] > mixed {
       bounds.grow_to(bounds.size.round_up(block_size), parts)
       for edit of in category_of { of.grow_to(bounds.size, of[of.size - 1]) }
-      runs.push(u32(run_of.size * block_size))
-      run_of.grow_to(bounds.size / block_size, u32(runs.size - 1))
     }
   }
 
   bounds.push(parts)
-  (mixes, mix_of) = number_mixes(category_of[..mixed])
   Cells {
     sample_count: survey.villages.size + 1,
-    cell_of,
+    members: Membership.new(bounds.size - 1, cell_of),
+    places: Places.new(category_of, mixed),
     category_of,
-    mixed_variables: mixed,
-    mixes,
-    runs,
-    places: List.filled_by(run_of.size, at => Place { run: run_of[at], mixes: mix_of[at] }),
     part_of,
     bounds,
     gaps,
   }
-}
-
-// Returns the first cell of each mix, and the mixes of each block's cells.
-fn number_mixes(category_of: [List<u32>]) -> (List<u32>, List<[u32; block_size]>) {
-  var order = List.filled_by(category_of[0].size, cell => u32(cell))
-  for categories in category_of { order.sort_by_int(cell => categories[cell]) }
-
-  var firsts = List<u32>(), mix_of = List.filled(order.size / block_size, [u32(0); block_size])
-  for at, cell in order {
-    if at == 0 or category_of.any(of => of[cell] != of[order[at - 1]]) { firsts.push(cell) }
-    mix_of[cell / block_size][cell % block_size] = u32(firsts.size - 1)
-  }
-
-  (firsts, mix_of)
 }
 
 // A mixed variable takes about twice as long to rake, so there are as few as there can be without
@@ -133,6 +108,10 @@ fn count_mixed(changes: [Int], variables: Size) -> Size {
   }
 
   variables
+}
+
+pub fn Cells.packing(self) -> read Places {
+  @places else panic("factors are only packed by their places")
 }
 
 pub fn Cells.size(self) -> Size { @bounds.size - 1 }

@@ -18,10 +18,11 @@ pub fn random_survey(seed: u64, villages: Size) -> Survey {
 test "households share a cell exactly when they share all their categories" (seed: u64) {
   survey = random_survey(seed, 3)
   cells = Cells.new(survey)
-  for a, cell in cells.cell_of {
+  cell_of = List.filled_by(survey.weights.size, household => cells.members.cell_of(household))
+  for a, cell in cell_of {
     categories = survey.category_of.map(of => of[a])
     expect cells.category_of.map(of => Int(of[cell])) == categories
-    for b, other in cells.cell_of {
+    for b, other in cell_of {
       expect (cell == other) == (survey.category_of.map(of => of[b]) == categories)
     }
   }

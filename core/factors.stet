@@ -7,6 +7,7 @@
 import ./blocks { block_size }
 import ./cells { Cells }
 import ./lanes { Block, Row, times, width }
+import ./places { Places }
 
 pub type Factors = packed(Packed) | whole(List<Block>)
 
@@ -15,11 +16,19 @@ type Errors = [u32; width]
 
 pub data Packed { by_mix: List<Row>, by_run: List<Row>, errors: List<Errors> }
 
+pub inline fn Packed.fits(self, places: Places) -> Bool {
+  @by_mix.size == places.mixes.size
+    and @by_run.size == places.runs.size
+    and @errors.size == places.of_block.size
+}
+
 // `products` has the product of each category's ratios, for each variable. A cell that had no
 // weight to scale is given as not a number, and comes back as any factor that's finite and not
 // negative.
 pub fn Factors.new(cells: Cells, factors: [Block], products: [List<Row>]) -> Factors {
-  if pack(cells, factors, products) is some(packed) { return :packed(packed) }
+  if cells.places is some(places) and pack(cells, places, factors, products) is some(packed) {
+    return :packed(packed)
+  }
 
   var whole = copy factors
   for edit block in whole {
@@ -33,17 +42,15 @@ pub fn Factors.new(cells: Cells, factors: [Block], products: [List<Row>]) -> Fac
   :whole(whole)
 }
 
-// Returns none if packing would save little, or an error doesn't fit, as when a product overflows.
-simd fn pack(cells: Cells, factors: [Block], products: [List<Row>]) -> Packed? {
-  if 2 * (cells.mixes.size + cells.runs.size) > cells.size() { return none }
-
-  mixed = cells.mixed_variables
-  by_mix = multiply_out(1.0, cells.mixes, cells.category_of[..mixed], products[..mixed])
+// Returns none if an error doesn't fit, as when a product overflows.
+simd fn pack(cells: Cells, places: Places, factors: [Block], products: [List<Row>]) -> Packed? {
+  mixed = places.mixed_variables
+  by_mix = multiply_out(1.0, places.mixes, cells.category_of[..mixed], products[..mixed])
   by_run =
-    multiply_out(1.0 - 384.0 * step, cells.runs, cells.category_of[mixed..], products[mixed..])
+    multiply_out(1.0 - 384.0 * step, places.runs, cells.category_of[mixed..], products[mixed..])
   var errors = List.filled(factors.size, [u32(0); width]), wrong = [u64(0); width]
   for at, edit block in errors {
-    place = cells.places[at]
+    place = places.of_block[at]
     var bytes = [u64(0); width]
     for cell in 0..block_size {
       guess = times(by_mix[place.mixes[cell]], by_run[place.run])
@@ -114,26 +121,26 @@ pub inline fn corrected_row(guess: Row, errors: Errors, cell: Size) -> Row {
 }
 
 // Returns each cell's factor in one lane.
-pub simd fn Factors.lane(self, cells: Cells, lane: Size) -> List<F64> {
-  require lane < width
-
-  var factors = List.filled(cells.size(), 0.0)
+pub fn Factors.lane(self, cells: Cells, lane: Size) -> List<F64> {
   match self {
-    :whole(blocks) => {
-      for at, block in blocks {
-        for cell in 0..block_size { factors[at * block_size + cell] = block[cell][lane] }
-      }
-    }
-    :packed(packed) => {
-      by_mix = packed.by_mix.map(row => row[lane])
-      for at, errors in packed.errors {
-        run = packed.by_run[cells.places[at].run][lane]
-        var row = [0.0; block_size]
-        for cell in 0..block_size { row[cell] = by_mix[cells.places[at].mixes[cell]] }
-        for cell in 0..block_size { row[cell] = corrected(row[cell] * run, errors[lane], cell) }
-        factors.chunk(at, block_size).copy_from(row)
-      }
-    }
+    :packed(packed) => packed.lane(cells.packing(), lane)
+    :whole(blocks) =>
+      List.filled_by(cells.size(), cell => blocks[cell / block_size][cell % block_size][lane])
+  }
+}
+
+simd fn Packed.lane(self, places: Places, lane: Size) -> List<F64> {
+  require lane < width, @fits(places)
+
+  by_mix = @by_mix.map(row => row[lane])
+  var factors = List.filled(@errors.size * block_size, 0.0)
+  for at, place in places.of_block {
+    run = @by_run[place.run][lane]
+    errors = [@errors[at][lane]; block_size]
+    var row = [0.0; block_size]
+    for cell in 0..block_size { row[cell] = by_mix[place.mixes[cell]] }
+    for cell in 0..block_size { row[cell] = corrected(row[cell] * run, errors[cell], cell) }
+    for cell in 0..block_size { factors[at * block_size + cell] = row[cell] }
   }
 
   factors

@@ -18,7 +18,9 @@ test "each lane leaves out its own village, and the lanes after the last leave o
   for sample in 0..cells.batch_count() * width {
     var expected = List.filled(cells.size(), 0.0)
     for household, weight in survey.weights {
-      if survey.village_of[household] != sample { expected[cells.cell_of[household]] += weight }
+      if survey.village_of[household] != sample {
+        expected[cells.members.cell_of(household)] += weight
+      }
     }
 
     expect rows(cells, sums, sample / width).map(row => row[sample % width]) == expected

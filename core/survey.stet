@@ -130,6 +130,13 @@ fn number_categories(variables: [Variable]) -> List<Map<Text, Size>> fails Probl
   all_numbers
 }
 
+// Returns a village's households, or none if there's no such village.
+pub fn Survey.members(self, village: Size) -> [Size] {
+  start = @by_village.partition_point(household => @village_of[household] < village)
+  end = @by_village.partition_point(household => @village_of[household] <= village)
+  @by_village[start..end]
+}
+
 // Checks the answers to one question. There has to be one for each household, even if it's none.
 pub fn Survey.check_answers(self, answers: [F64?]) fails BadAnswers {
   if answers.size != @weights.size { fail :wrong_count(answers.size, @weights.size) }

@@ -5,6 +5,7 @@ import ./blocks { Division, block_size }
 import ./cells { Cells }
 import ./factors { Factors, Packed }
 import ./lanes { Row, add, times, width }
+import ./places { Places }
 import ./sums { BatchSums, Rows }
 
 // Returns each group's totals.
@@ -17,7 +18,7 @@ pub fn batch_totals(
 ) -> List<Rows> {
   var totals = List.filled(groups, Rows { weights: [0.0; width], answers: [0.0; width] })
   match factors {
-    :packed(packed) => add_packed(edit totals, division, sums, cells, packed)
+    :packed(packed) => add_packed(edit totals, division, sums, cells.packing(), packed)
     :whole(blocks) => add_whole(edit totals, division, sums, blocks)
   }
 
@@ -28,16 +29,16 @@ simd fn add_packed(
   edit totals: [Rows],
   division: Division,
   sums: BatchSums,
-  cells: Cells,
+  places: Places,
   packed: Packed,
 ) {
-  require packed.errors.size == sums.whole.size, cells.places.size == sums.whole.size
+  require packed.errors.size == sums.whole.size, packed.fits(places)
 
   Packed { by_mix, by_run, errors } = packed
-  places = cells.places
+  of_block = places.of_block
   add_up(edit totals, division, sums, (at, cell) => {
     factors.corrected_row(
-      times(by_mix[places[at].mixes[cell]], by_run[places[at].run]),
+      times(by_mix[of_block[at].mixes[cell]], by_run[of_block[at].run]),
       errors[at],
       cell,
     )
