@@ -3,6 +3,7 @@
 
 pub module
 
+import parallel
 import ./core/cells { Cells }
 import ./core/jackknife { Terms }
 import ./core/blocks { Axis }
@@ -210,16 +211,16 @@ fn Weighting.estimate_groups(
     @keeps_minimum(estimate, @basis(answers, groups.of_household, group))
   }
 
-  counts = List.filled_by(answers.size, h => answers[h] is not none and @weights[h] > 0.0)
-  supports = support.by_group(@survey, groups.of_household, groups.count, counts)
   sums = Sums.new(@cells, h => {
-    if counts[h] and answers[h] is some(answer) {
+    if answers[h] is some(answer) and @weights[h] > 0.0 {
       [@survey.weights[h], @survey.weights[h] * answer]
     } else {
       [0.0, 0.0]
     }
   })
 
+  counts = List.filled_by(answers.size, h => (answers[h] is not none) & (@weights[h] > 0.0))
+  supports = support.by_group(@survey, groups.of_household, groups.count, counts)
   tallies = @samples.tally(@cells, sums, groups.variable, groups.count)
   terms = Terms {
     minimum_households: @options.minimum_households,
@@ -227,8 +228,8 @@ fn Weighting.estimate_groups(
     meets_totals: @meets_totals(),
   }
 
-  List.filled_by(groups.count, group => {
-    jackknife.estimate(statistic, tallies[group], supports[group], terms)
+  parallel.filled_by(groups.count, group => {
+    jackknife.estimate(statistic, tallies.of(group), supports[group], terms)
   })
 }
 

@@ -12,8 +12,9 @@
 // come in batches of `width`, and any spare lanes in the last batch repeat the full sample.
 
 import ./blocks { block_size }
-import ./lanes { width }
+import ./parts { Parts }
 import ./places { Places }
+import ./sections
 import ./survey { Survey }
 import ./weights { Membership }
 
@@ -23,19 +24,10 @@ pub type Cells {
   // For each variable, the category of each cell.
   pub readonly category_of: List<List<u32>>,
   pub readonly places: Places?,
-  pub readonly part_of: List<Size>,
-  // Parts are numbered by cell and then village. A cell's run from its bound to the next one.
-  pub readonly bounds: List<Size>,
-  pub readonly gaps: List<Gaps>,
+  pub readonly parts: Parts,
 }
 
-// The parts that a batch's samples leave out, and the cells that those are in, in order.
-pub data Gaps { cells: List<u32> = [], parts: List<Gap> = [] }
-
-// `patch` is a position in the batch's list of cells.
-pub data Gap { patch: u32, lane: u32, part: u32 }
-
-pub fn Cells.new(survey: Survey) -> Cells {
+pub fn Cells.new(survey: Survey, section_size: Size = sections.parts_per_section) -> Cells {
   count = survey.weights.size
   var order = copy survey.by_village
   for categories in survey.category_of { order.sort_by_int(household => categories[household]) }
@@ -48,48 +40,26 @@ pub fn Cells.new(survey: Survey) -> Cells {
   })
 
   mixed = count_mixed(changes, variables)
-  var cell_of = List<u32>.filled(count, 0), part_of = List<Size>.filled(count, 0)
-  var category_of = List.filled(variables, List<u32>())
-  var gaps = List.filled(survey.villages.size / width + 1, Gaps {})
-  var bounds = List<Size>(), parts: Size = 0
+  var cell_of = List<u32>.filled(count, 0), category_of = List.filled(variables, List<u32>())
   for at, household in order {
-    village = survey.village_of[household]
     if changes[at] > 0 {
-      bounds.push(parts)
       for variable, categories in survey.category_of {
         category_of[variable].push(u32(categories[household]))
       }
     }
 
-    if changes[at] > 0 or village != survey.village_of[order[at - 1]] {
-      edit batch = gaps[village / width]
-      if batch.cells.last() != u32(bounds.size - 1) { batch.cells.push(u32(bounds.size - 1)) }
-      batch.parts.push(Gap {
-        patch: u32(batch.cells.size - 1),
-        lane: u32(village % width),
-        part: u32(parts),
-      })
-
-      parts += 1
-    }
-
-    cell_of[household] = u32(bounds.size - 1)
-    part_of[household] = parts - 1
+    cell_of[household] = u32(category_of[0].size - 1)
     if at + 1 == count or changes[at + 1] > mixed {
-      bounds.grow_to(bounds.size.round_up(block_size), parts)
-      for edit of in category_of { of.grow_to(bounds.size, of[of.size - 1]) }
+      for edit of in category_of { of.grow_to(of.size.round_up(block_size), of[of.size - 1]) }
     }
   }
 
-  bounds.push(parts)
   Cells {
     sample_count: survey.villages.size + 1,
-    members: Membership.new(bounds.size - 1, cell_of),
+    members: Membership.new(category_of[0].size, cell_of),
     places: Places.new(category_of, mixed),
+    parts: Parts.new(survey, cell_of, category_of[0].size, section_size),
     category_of,
-    part_of,
-    bounds,
-    gaps,
   }
 }
 
@@ -114,6 +84,6 @@ pub fn Cells.packing(self) -> read Places {
   @places else panic("factors are only packed by their places")
 }
 
-pub fn Cells.size(self) -> Size { @bounds.size - 1 }
+pub fn Cells.size(self) -> Size { @members.cell_count }
 
-pub fn Cells.batch_count(self) -> Size { @gaps.size }
+pub fn Cells.batch_count(self) -> Size { @parts.gaps.size }

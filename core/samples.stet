@@ -5,7 +5,7 @@ import ./cells { Cells }
 import ./blocks { Axis, Division, block_size }
 import ./factors { Factors }
 import ./lanes { Block, Iterations, Outcome, Plan, Row, width }
-import ./sums { BatchSums, Sums }
+import ./sums { BatchSums, Rows, Sums }
 import ./tally
 
 data Batch { factors: Factors, outcome: Outcome }
@@ -38,7 +38,7 @@ simd fn rake_batch(
   limit: Iterations,
 ) -> Batch {
   var rows = List.filled(cells.size() / block_size, [[0.0; width]; block_size])
-  BatchSums { whole, patched, patches } = start.in_batch(cells.gaps[batch])
+  BatchSums { whole, patched, patches } = start.in_batch(cells.parts.gaps[batch])
   for at, edit block in rows {
     for cell in 0..block_size { block[cell] = [whole[at][cell][0]; width] }
   }
@@ -87,27 +87,35 @@ pub fn Samples.reached(self, sample: Size) -> List<List<F64>> {
 // every replicate, and then one for the full sample.
 pub data Tally { weights: List<F64>, answers: List<F64> }
 
+// Each group's totals in each batch.
+pub type Tallies { samples: Size, by_batch: List<List<Rows>> }
+
+pub fn Tallies.of(self, group: Size) -> Tally {
+  var found = Tally { weights: [], answers: [] }
+  found.weights.reserve_exact(@by_batch.size * width)
+  found.answers.reserve_exact(@by_batch.size * width)
+  for totals in @by_batch {
+    found.weights.extend(totals[group].weights)
+    found.answers.extend(totals[group].answers)
+  }
+
+  found.weights.truncate(@samples)
+  found.answers.truncate(@samples)
+  found
+}
+
 // Applies each sample's factors to the cells' sums, and adds them up within groups of cells.
-pub fn Samples.tally(self, cells: Cells, sums: Sums, variable: Size?, groups: Size) -> List<Tally> {
+pub fn Samples.tally(self, cells: Cells, sums: Sums, variable: Size?, groups: Size) -> Tallies {
   division = if variable is some(at) { @plan.divisions[at] } else { @everyone }
   by_batch = parallel.filled_by(@batches.size, batch => {
     tally.batch_totals(
       cells,
-      sums.in_batch(cells.gaps[batch]),
+      sums.in_batch(cells.parts.gaps[batch]),
       @batches[batch].factors,
       division,
       groups,
     )
   })
 
-  List.filled_by(groups, group => {
-    var found = Tally { weights: [], answers: [] }
-    for sample in 0..cells.sample_count {
-      totals = by_batch[sample / width][group]
-      found.weights.push(totals.weights[sample % width])
-      found.answers.push(totals.answers[sample % width])
-    }
-
-    found
-  })
+  Tallies { samples: cells.sample_count, by_batch }
 }

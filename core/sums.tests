@@ -2,7 +2,7 @@ import ./cells { random_survey }
 import ./survey { Survey }
 
 fn rows(cells: Cells, sums: Sums, batch: Size) -> List<Row> {
-  BatchSums { whole, patched, patches } = sums.in_batch(cells.gaps[batch])
+  BatchSums { whole, patched, patches } = sums.in_batch(cells.parts.gaps[batch])
   var all = whole.flat_map(block => block.map(pair => [pair[0]; width]))
   for at, cell in patched { all[cell] = patches[at].weights }
   all
@@ -11,7 +11,7 @@ fn rows(cells: Cells, sums: Sums, batch: Size) -> List<Row> {
 test "each lane leaves out its own village, and the lanes after the last leave out none" {
   villages = each(2, width - 1, width, width + 1, 2 * width, 40)
   survey = random_survey(each(u64(1), 2, 3), villages)
-  cells = Cells.new(survey)
+  cells = Cells.new(survey, section_size: each(1, 7, 1000))
   sums = Sums.new(cells, household => [survey.weights[household], 0.0])
   expect cells.batch_count() == (villages + 1).ceil_div(width)
 
