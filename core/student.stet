@@ -1,33 +1,68 @@
 // Student's t distribution, which widens a margin of error that rests on few villages.
 
+import arrays
 import math { pi }
+import ./lanes { Row, add, times, width }
+import ./plain
 
 pub type Confidence = F64 where 0.0 < it < 1.0
 
 // Returns how many standard errors a margin of error spans on each side of its estimate.
 pub fn critical_value(confidence: Confidence, degrees_of_freedom: Int) -> F64 {
   require degrees_of_freedom >= 1
+  tested claim same as plain.critical_value
 
-  // This searches for the angle of t, since that has an upper bound and t doesn't.
-  var low = 0.0, high = pi / 2.0
-  for _ in 0..60 {
-    middle = (low + high) / 2.0
-    if coverage(middle, degrees_of_freedom) < confidence { low = middle } else { high = middle }
+  // This bisects the angle of t, since that has an upper bound and t doesn't. Each round guesses
+  // which way its next few steps will go, tries them all at once, and keeps them up to the first
+  // wrong guess.
+  var low = Point { angle: 0.0, coverage: 0.0 }, high = Point { angle: pi / 2.0, coverage: 1.0 }
+  var steps = 0, guess = 2.0 / F64(degrees_of_freedom).sqrt()
+  while steps < 60 {
+    angles = path_toward(guess, low.angle, high.angle)
+    for lane, coverage in coverages(angles, degrees_of_freedom) {
+      point = Point { angle: angles[lane], coverage }
+      if steps == 60 or point.angle != (low.angle + high.angle) / 2.0 { break }
+      if coverage < confidence { low = point } else { high = point }
+      steps += 1
+    }
+
+    share = (confidence - low.coverage) / (high.coverage - low.coverage)
+    guess = low.angle + share * (high.angle - low.angle)
   }
 
-  F64(degrees_of_freedom).sqrt() * high.tan()
+  F64(degrees_of_freedom).sqrt() * high.angle.tan()
 }
 
-// Returns the chance of a value from -t to t, where tan(angle) = t / sqrt(degrees_of_freedom). The
-// series is exact. It's 26.7.3 and 26.7.4 in Abramowitz and Stegun's handbook.
-fn coverage(angle: F64, degrees_of_freedom: Int) -> F64 {
-  is_odd = degrees_of_freedom % 2 == 1
-  cosine = angle.cos()
-  var sum = 0.0, term = if is_odd { cosine } else { 1.0 }
-  for power in Int(is_odd)..degrees_of_freedom - 1 by 2 {
-    sum += term
-    term *= cosine * cosine * F64(power + 1) / F64(power + 2)
+data Point { angle: F64, coverage: F64 }
+
+// Returns the angles that a bisection would try next, if its answer were the guess.
+fn path_toward(guess: F64, start: F64, end: F64) -> Row {
+  var low = start, high = end, angles = [0.0; width]
+  for edit middle in angles {
+    middle = (low + high) / 2.0
+    if middle < guess { low = middle } else { high = middle }
   }
 
-  if is_odd { (angle + angle.sin() * sum) * 2.0 / pi } else { angle.sin() * sum }
+  angles
+}
+
+// Returns each chance of a value from -t to t, where tan(angle) = t / sqrt(degrees_of_freedom). The
+// series is exact. It's 26.7.3 and 26.7.4 in Abramowitz and Stegun's handbook.
+simd fn coverages(angles: Row, degrees_of_freedom: Int) -> Row {
+  is_odd = degrees_of_freedom % 2 == 1
+  cosines = arrays.map(angles, angle => angle.cos())
+  squares = times(cosines, cosines)
+  var sums = [0.0; width], terms = if is_odd { copy cosines } else { [1.0; width] }
+  for power in Int(is_odd)..degrees_of_freedom - 1 by 2 {
+    add(edit sums, terms)
+    (above, below) = (F64(power + 1), F64(power + 2))
+    for lane in 0..width { terms[lane] *= squares[lane] * above / below }
+  }
+
+  var found = times(arrays.map(angles, angle => angle.sin()), sums)
+  if is_odd {
+    for lane in 0..width { found[lane] = (angles[lane] + found[lane]) * 2.0 / pi }
+  }
+
+  found
 }

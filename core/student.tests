@@ -20,3 +20,8 @@ test "any confidence gives a positive, finite value" (confidence: Confidence, ex
   t = critical_value(confidence, 1 + Int(extra))
   expect t > 0.0 and t.is_finite()
 }
+
+test "it's the plain bisection's value, bit for bit" (confidence: Confidence, extra: u8) {
+  expect critical_value(confidence, 1 + Int(extra))
+    == plain.critical_value(confidence, 1 + Int(extra))
+}
