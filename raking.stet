@@ -137,7 +137,6 @@ pub fn Weighting.estimate(self, statistic: Statistic, answers: [F64?]) -> Estima
     @keeps_minimum(result, range_list(0, answers.size).count(h => @contributes(answers, h)))
   }
 
-  @survey.check_answers(answers)
   of_household = List<Size>.filled(@weights.size, 0)
   @estimate_groups(statistic, answers, Groups { count: 1, of_household, variable: none })[0]
 }
@@ -164,7 +163,6 @@ pub fn Weighting.estimate_by(
 
   at = @variables.find_where(each => each.name == variable)
     else fail UnknownVariable { name: variable }
-  @survey.check_answers(answers)
   categories = @variables[at].totals
   groups = Groups { count: categories.size, of_household: @survey.category_of[at], variable: at }
 
@@ -205,12 +203,14 @@ fn Weighting.estimate_groups(
   statistic: Statistic,
   answers: [F64?],
   groups: Groups,
-) -> List<Estimate> {
-  claim result.size == groups.count
-  claim every group, estimate in result {
-    @keeps_minimum(estimate, @basis(answers, groups.of_household, group))
+) -> List<Estimate> fails BadAnswers {
+  claim if succeeds {
+    result.size == groups.count and every group, estimate in result {
+      @keeps_minimum(estimate, @basis(answers, groups.of_household, group))
+    }
   }
 
+  @survey.check_count(answers)
   sums = Sums.new(@cells, h => {
     if answers[h] is some(answer) and @weights[h] > 0.0 {
       [@survey.weights[h], @survey.weights[h] * answer]
@@ -219,9 +219,16 @@ fn Weighting.estimate_groups(
     }
   })
 
-  counts = List.filled_by(answers.size, h => (answers[h] is not none) & (@weights[h] > 0.0))
-  supports = support.by_group(@survey, groups.of_household, groups.count, counts)
-  tallies = @samples.tally(@cells, sums, groups.variable, groups.count)
+  // Tallying an answer that's out of range does no harm, so one core checks and counts meanwhile.
+  (tallies, supports) = parallel.both_complete(
+    () => @samples.tally(@cells, sums, groups.variable, groups.count),
+    () => {
+      survey.check_range(answers)
+      counts = List.filled_by(answers.size, h => (answers[h] is not none) & (@weights[h] > 0.0))
+      support.by_group(@survey, groups.of_household, groups.count, counts)
+    },
+  )
+
   terms = Terms {
     minimum_households: @options.minimum_households,
     confidence: @options.confidence,

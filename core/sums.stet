@@ -37,8 +37,8 @@ pub simd fn Sums.in_batch(self, gaps: Gaps) -> BatchSums {
   var patches = List.filled(gaps.cells.size, Rows { weights: [0.0; width], answers: [0.0; width] })
   for at, edit patch in patches {
     pair = @whole[gaps.cells[at] / block_size][gaps.cells[at] % block_size]
-    for lane in 0..width { patch.weights[lane] = pair[0] }
-    for lane in 0..width { patch.answers[lane] = pair[1] }
+    patch.weights = [pair[0]; width]
+    patch.answers = [pair[1]; width]
   }
 
   for gap in gaps.parts {

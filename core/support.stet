@@ -30,7 +30,7 @@ pub fn by_group(survey: Survey, group_of: [Size], groups: Size, counts: [Bool]) 
       count == range_list(0, household).count(h => group_of[h] == each and counts[h])
     }
 
-    if counts[household] { households[group] += 1 }
+    households[group] += Int(counts[household])
   }
 
   // A village's households come together here, so it's new to a group unless it was the last one.
@@ -38,9 +38,9 @@ pub fn by_group(survey: Survey, group_of: [Size], groups: Size, counts: [Bool]) 
   for household in survey.by_village {
     group = group_of[household]
     village = survey.village_of[household]
-    if counts[household] and last_village[group] != village {
+    if counts[household] {
+      villages[group] += Int(last_village[group] != village)
       last_village[group] = village
-      villages[group] += 1
     }
   }
 

@@ -137,9 +137,12 @@ pub fn Survey.members(self, village: Size) -> [Size] {
   @by_village[start..end]
 }
 
-// Checks the answers to one question. There has to be one for each household, even if it's none.
-pub fn Survey.check_answers(self, answers: [F64?]) fails BadAnswers {
+// A question needs an answer for each household, even if it's none.
+pub fn Survey.check_count(self, answers: [F64?]) fails BadAnswers {
   if answers.size != @weights.size { fail :wrong_count(answers.size, @weights.size) }
+}
+
+pub fn check_range(answers: [F64?]) fails BadAnswers {
   for household, answer in answers {
     if answer is some(number) and not number.abs() <= largest { fail :out_of_range(household) }
   }
