@@ -6,10 +6,10 @@
 
 import ./blocks { block_size }
 import ./cells { Cells }
-import ./lanes { Block, Row, times, width }
+import ./lanes { Row, times, width }
 import ./places { Places }
 
-pub type Factors = packed(Packed) | whole(List<Block>)
+pub type Factors = packed(Packed) | whole(List<Row>)
 
 // Each lane has a byte for each cell of a block, with the first cell's lowest.
 type Errors = [u32; width]
@@ -25,17 +25,15 @@ pub inline fn Packed.fits(self, places: Places) -> Bool {
 // `products` has the product of each category's ratios, for each variable. A cell that had no
 // weight to scale is given as not a number, and comes back as any factor that's finite and not
 // negative.
-pub fn Factors.new(cells: Cells, factors: [Block], products: [List<Row>]) -> Factors {
+pub fn Factors.new(cells: Cells, factors: [Row], products: [List<Row>]) -> Factors {
   if cells.places is some(places) and pack(cells, places, factors, products) is some(packed) {
     return :packed(packed)
   }
 
   var whole = copy factors
-  for edit block in whole {
-    for edit row in block {
-      for edit factor in row {
-        factor = if factor.is_nan() { 0.0 } else { factor }
-      }
+  for edit row in whole {
+    for edit factor in row {
+      factor = if factor.is_nan() { 0.0 } else { factor }
     }
   }
 
@@ -43,18 +41,18 @@ pub fn Factors.new(cells: Cells, factors: [Block], products: [List<Row>]) -> Fac
 }
 
 // Returns none if an error doesn't fit, as when a product overflows.
-simd fn pack(cells: Cells, places: Places, factors: [Block], products: [List<Row>]) -> Packed? {
+simd fn pack(cells: Cells, places: Places, factors: [Row], products: [List<Row>]) -> Packed? {
   mixed = places.mixed_variables
   by_mix = multiply_out(1.0, places.mixes, cells.category_of[..mixed], products[..mixed])
   by_run =
     multiply_out(1.0 - 384.0 * step, places.runs, cells.category_of[mixed..], products[mixed..])
-  var errors = List.filled(factors.size, [u32(0); width]), wrong = [u64(0); width]
+  var errors = List.filled(places.of_block.size, [u32(0); width]), wrong = [u64(0); width]
   for at, edit block in errors {
     place = places.of_block[at]
     var bytes = [u64(0); width]
     for cell in 0..block_size {
       guess = times(by_mix[place.mixes[cell]], by_run[place.run])
-      factor = factors[at][cell]
+      factor = factors[at * block_size + cell]
       for lane in 0..width {
         error = nearest_error(guess[lane], factor[lane])
         bytes[lane] |= error << (8 * cell)
@@ -124,8 +122,7 @@ pub inline fn corrected_row(guess: Row, errors: Errors, cell: Size) -> Row {
 pub fn Factors.lane(self, cells: Cells, lane: Size) -> List<F64> {
   match self {
     :packed(packed) => packed.lane(cells.packing(), lane)
-    :whole(blocks) =>
-      List.filled_by(cells.size(), cell => blocks[cell / block_size][cell % block_size][lane])
+    :whole(rows) => rows.map(row => row[lane])
   }
 }
 

@@ -23,12 +23,12 @@ fn products(product: F64) -> List<List<Row>> {
 test "a factor comes back exactly, whether or not its error fits in a byte" {
   error = each(-200, -127, -1, 0, 1, 63, 100)  // The floats above 4 are two steps apart.
   cells = full_table()
-  var blocks = List.filled(48 / block_size, [[4.0; width]; block_size])
-  blocks[2][1][5] = F64.from_bits(u64(Int(4.0.bits()) + error))
-  factors = Factors.new(cells, blocks, products(2.0))
+  var rows = List.filled(48, [4.0; width])
+  rows[9][5] = F64.from_bits(u64(Int(4.0.bits()) + error))
+  factors = Factors.new(cells, rows, products(2.0))
   expect (factors is :packed(_)) == (-127 <= error <= 63)
   for lane in 0..width {
-    expect factors.lane(cells, lane) == blocks.flat_map(block => block.map(row => row[lane]))
+    expect factors.lane(cells, lane) == rows.map(row => row[lane])
   }
 }
 
@@ -36,7 +36,7 @@ test "a cell with no weight gets a factor that keeps it at 0" {
   cells = full_table()
   var by_category = products(each(2.0, 1e200))
   by_category[0][3] = [each(1.0, -0.0, F64.nan()); width]
-  blocks = List.filled(48 / block_size, [[F64.nan(); width]; block_size])
-  factors = Factors.new(cells, blocks, by_category).lane(cells, 0)
+  rows = List.filled(48, [F64.nan(); width])
+  factors = Factors.new(cells, rows, by_category).lane(cells, 0)
   expect factors.all(factor => (0.0 * factor).bits() == 0)
 }

@@ -3,8 +3,8 @@
 // A lane does the same arithmetic in the same order as plain.stet, so their results are equal bit
 // for bit. Fusing a multiply with an add, or reordering a sum, would change some iteration counts.
 
-import hint
 import ./blocks { Axis, Division, block_size }
+import ./passes { Pass, Passes, Step }
 import ./plain
 
 // This is one AVX-512 vector, or two of AVX2. Twice as many push a typical batch out of the cache.
@@ -12,8 +12,6 @@ pub const width = 8
 
 // A number for each sample in a batch.
 pub type Row = [F64; width]
-
-pub type Block = [Row; block_size]
 
 pub type Iterations = Int where it >= 1
 
@@ -26,17 +24,22 @@ pub inline fn is_met(reached: F64, total: F64, tolerance: F64) -> Bool {
 }
 
 // What all the batches of a survey share.
-pub type Plan { totals: List<List<F64>>, pub readonly divisions: List<Division> }
+pub type Plan {
+  totals: List<List<F64>>,
+  pub readonly divisions: List<Division>,
+  passes: List<Passes>,
+}
 
 pub fn Plan.new(axes: [Axis]) -> Plan {
   Plan {
     totals: axes.map(axis => axis.totals),
     divisions: axes.map(axis => Division.new(axis.category_of)),
+    passes: passes.plan(axes),
   }
 }
 
 // Plans and rakes a single batch, so that one claim covers both.
-pub fn rake(edit weights: [Block], axes: [Axis], tolerance: F64, limit: Iterations) -> Outcome {
+pub fn rake(edit weights: [Row], axes: [Axis], tolerance: F64, limit: Iterations) -> Outcome {
   require axes.size >= 1
   tested claim same as plain.rake_each_lane
 
@@ -49,37 +52,20 @@ pub fn rake(edit weights: [Block], axes: [Axis], tolerance: F64, limit: Iteratio
 // It also returns the product of each category's ratios, for each axis.
 pub simd fn Plan.rake(
   self,
-  edit weights: [Block],
+  edit weights: [Row],
   tolerance: F64,
   limit: Iterations,
 ) -> (Outcome, List<List<Row>>) {
   var products = @totals.map(totals => List.filled(totals.size, [1.0; width]))
   var sums = @totals.map(totals => List.filled(totals.size, [0.0; width]))
-  var ratios = List<Row>(), iterations = [0; width], active = all_lanes
-  var owed = Owed { category_of: List<u32>.filled(weights.size, 0), ratios: [[1.0; width]] }
-  add_up(weights, owed, @divisions[0], edit sums[0])
+  var ratios = copy products, iterations = [0; width], active = all_lanes
+  @run(@passes[0].checking, edit weights, ratios, edit sums[0])
   for done in 0..limit {
     for at, totals in @totals {
       next = if at + 1 == @totals.size { 0 } else { at + 1 }
-      find_ratios(edit ratios, sums[at], totals, active)
-      for category, edit product in products[at] { product = times(product, ratios[category]) }
-      if owed.is_nothing and @divisions[at] is :steady(category_of, _) {
-        owed.category_of.copy_from(category_of)
-        swap(edit owed.ratios, edit ratios)
-        owed.is_nothing = false
-        add_up(weights, owed, @divisions[next], edit sums[next])
-      } else {
-        scale_and_add_up(
-          edit weights,
-          owed,
-          @divisions[at],
-          ratios,
-          @divisions[next],
-          edit sums[next],
-        )
-        owed.ratios.fill([1.0; width])
-        owed.is_nothing = true
-      }
+      find_ratios(edit ratios[at], sums[at], totals, active)
+      for category, edit product in products[at] { product = times(product, ratios[at][category]) }
+      @run(@passes[next].scaling, edit weights, ratios, edit sums[next])
     }
 
     for lane in 0..width { iterations[lane] += Int((active >> lane) & 1) }
@@ -89,7 +75,7 @@ pub simd fn Plan.rake(
     var settled = active & lanes_that_meet(sums[0], @totals[0], tolerance)
     for at in 1..@totals.size {
       if settled == 0 and done + 1 < limit { break }
-      add_up(weights, owed, @divisions[at], edit sums[at])
+      @run(@passes[at].checking, edit weights, ratios, edit sums[at])
       settled &= lanes_that_meet(sums[at], @totals[at], tolerance)
     }
 
@@ -97,8 +83,10 @@ pub simd fn Plan.rake(
     if active == 0 { break }
   }
 
-  for at, edit block in weights {
-    for cell in 0..block_size { block[cell] = times(block[cell], owed.ratio(at)) }
+  if @passes[0].checking.owed is some(axis) and @divisions[axis] is :steady(category_of) {
+    for cell, edit row in weights {
+      row = times(row, ratios[axis][category_of[cell / block_size]])
+    }
   }
 
   (Outcome { iterations, reached: sums }, products)
@@ -107,11 +95,12 @@ pub simd fn Plan.rake(
 // A set of lanes has a bit for each.
 const all_lanes: u32 = (1 << width) - 1
 
-// Storing a weight costs more than multiplying it again. So a pass may leave a steady axis's ratios
-// out of the stored weights, for the next pass to apply before its own.
-data Owed { category_of: List<u32>, ratios: List<Row>, is_nothing: Bool = true }
-
-inline fn Owed.ratio(self, block: Size) -> Row { @ratios[@category_of[block]] }
+// Unlike `row = [number; width]`, which stores each lane by itself, this is one vector store.
+pub inline fn set_all(edit row: Row, number: F64) {
+  var same = [0.0; width]
+  for lane in 0..width { same[lane] = number }
+  row = same
+}
 
 pub inline fn times(a: Row, b: Row) -> Row {
   var product = a
@@ -123,64 +112,81 @@ pub inline fn add(edit sum: Row, row: Row) {
   for lane in 0..width { sum[lane] += row[lane] }
 }
 
-simd fn add_up(weights: [Block], owed: Owed, division: Division, edit sums: [Row]) {
-  require owed.category_of.size == weights.size
-
-  hint.no_inline()
-  add_blocks(division, edit sums, (at, cell) => times(weights[at][cell], owed.ratio(at)))
-}
-
-// One pass over the cells both applies an axis's ratios and finds the sums for the next axis.
-simd fn scale_and_add_up(
-  edit weights: [Block],
-  owed: Owed,
-  division: Division,
-  ratios: [Row],
-  next: Division,
-  edit sums: [Row],
-) {
-  require owed.category_of.size == weights.size
-
-  hint.no_inline()
-  match division {
-    :mixed(categories_of) => add_blocks(next, edit sums, (at, cell) => {
-      row = times(times(weights[at][cell], owed.ratio(at)), ratios[categories_of[at][cell]])
-      weights[at][cell] = row
-      row
-    })
-    :steady(category_of, _) => add_blocks(next, edit sums, (at, cell) => {
-      row = times(times(weights[at][cell], owed.ratio(at)), ratios[category_of[at]])
-      weights[at][cell] = row
-      row
-    })
+// `ratios` has the latest ones of each axis.
+fn Plan.run(self, pass: Pass, edit weights: [Row], ratios: [List<Row>], edit sums: [Row]) {
+  sums.fill([0.0; width])
+  ones = [[1.0; width]]
+  owed = if pass.owed is some(axis) { ratios[axis][..] } else { ones[..] }
+  if pass.own is some(axis) {
+    scale_and_add_up(pass, edit weights, owed, ratios[axis], @divisions[axis], edit sums)
+  } else {
+    add_up(pass, weights, owed, edit sums)
   }
 }
 
-// Asks for each cell of each block once, and adds up each category's cells in their order.
-inline fn add_blocks(division: Division, edit sums: [Row], row_at: fn(Size, Size) -> Row) {
-  sums.fill([0.0; width])
-  match division {
-    :mixed(categories_of) => {
-      for at, categories in categories_of {
-        for cell in 0..block_size { add(edit sums[categories[cell]], row_at(at, cell)) }
-      }
-    }
-    :steady(_, legs) => {
-      for leg in legs {
-        var first = sums[leg.categories.0], second = sums[leg.categories.1]
-        for (one, other) in leg.pairs {
-          for cell in 0..block_size { add(edit first, row_at(one, cell)) }
-          for cell in 0..block_size { add(edit second, row_at(other, cell)) }
-        }
+simd fn add_up(pass: Pass, weights: [Row], owed: [Row], edit sums: [Row]) {
+  require weights.size == pass.limits.cells, owed.size == pass.limits.owed
 
-        for at in leg.rest {
-          for cell in 0..block_size { add(edit first, row_at(at, cell)) }
-        }
+  add_cells(pass, edit sums, (step, cell) => times(weights[cell], owed[step.owed]))
+}
 
-        sums[leg.categories.1] = second
-        sums[leg.categories.0] = first
+simd fn scale_and_add_up(
+  pass: Pass,
+  edit weights: [Row],
+  owed: [Row],
+  own: [Row],
+  division: Division,
+  edit sums: [Row],
+) {
+  require weights.size == pass.limits.cells,
+    owed.size == pass.limits.owed,
+    own.size == pass.limits.own
+
+  if pass.item_size == block_size and division is :mixed(categories) {
+    categories_of = categories[..weights.size / block_size]
+    add_legs(pass, edit sums, (edit sum, step) => {
+      for k in 0..block_size {
+        ratio = own[categories_of[step.cell / block_size][k]]
+        add(edit sum, rescale(edit weights[Int(step.cell) + k], owed[step.owed], ratio))
       }
+    })
+  } else {
+    add_cells(
+      pass,
+      edit sums,
+      (step, cell) => rescale(edit weights[cell], owed[step.owed], own[step.own]),
+    )
+  }
+}
+
+inline fn rescale(edit weight: Row, owed: Row, own: Row) -> Row {
+  row = times(times(weight, owed), own)
+  weight = row
+  row
+}
+
+// Asks for each cell once, and adds up each category's in their order.
+inline fn add_cells(pass: Pass, edit sums: [Row], row_at: fn(Step, Int) -> Row) {
+  if pass.item_size == block_size {
+    add_legs(pass, edit sums, (edit sum, step) => {
+      for k in 0..block_size { add(edit sum, row_at(step, Int(step.cell) + k)) }
+    })
+  } else {
+    add_legs(pass, edit sums, (edit sum, step) => add(edit sum, row_at(step, step.cell)))
+  }
+}
+
+inline fn add_legs(pass: Pass, edit sums: [Row], add_item: fn(edit Row, Step)) {
+  for leg in pass.legs {
+    var first = sums[leg.categories.0], second = sums[leg.categories.1]
+    for (one, other) in leg.pairs {
+      add_item(edit first, one)
+      add_item(edit second, other)
     }
+
+    for step in leg.rest { add_item(edit first, step) }
+    sums[leg.categories.1] = second
+    sums[leg.categories.0] = first
   }
 }
 

@@ -7,27 +7,27 @@ const two_by_two: List<Axis> = [
 ]
 
 test "each lane stops by itself" {
-  var weights = [[[1.0; width]; block_size]]
-  weights[0][0][1] = 9.0  // This lane's rows and columns depend on each other.
-  (weights[0][0][2], weights[0][1][2]) = (0.0, 0.0)  // This one has nothing in its first row.
+  var weights = List.filled(4, [1.0; width])
+  weights[0][1] = 9.0                          // This lane's rows and columns depend on each other.
+  (weights[0][2], weights[1][2]) = (0.0, 0.0)  // This one has nothing in its first row.
   outcome = rake(edit weights, two_by_two, 1e-9, 50)
 
-  expect outcome.iterations[0] == 1 and weights[0].map(row => row[0]) == [18.0, 42.0, 12.0, 28.0]
+  expect outcome.iterations[0] == 1 and weights.map(row => row[0]) == [18.0, 42.0, 12.0, 28.0]
 
   // Raking keeps a table's odds ratio.
-  [a, b, c, d] = weights[0].map(row => row[1]) else panic("there are four cells")
+  [a, b, c, d] = weights.map(row => row[1]) else panic("there are four cells")
   expect 1 < outcome.iterations[1] < 50
   expect (a + b).is_near(60.0, 1e-7) and (a + c).is_near(30.0, 1e-7)
   expect (a * d / (b * c)).is_near(9.0, 1e-12)
 
-  expect outcome.iterations[2] == 50 and weights[0].map(row => row[2]) == [0.0, 0.0, 30.0, 70.0]
+  expect outcome.iterations[2] == 50 and weights.map(row => row[2]) == [0.0, 0.0, 30.0, 70.0]
   expect outcome.reached[0].map(row => row[2]) == [0.0, 100.0]
 }
 
 test "a ratio that would overflow isn't applied" {
-  var weights = [[[1e-300; width]; block_size]]
+  var weights = List.filled(4, [1e-300; width])
   outcome = rake(edit weights, [Axis { totals: [1e50], category_of: [0, 0, 0, 0] }], 1e-6, 3)
-  expect weights[0][0][0] == 1e-300 and outcome.iterations[0] == 3
+  expect weights[0][0] == 1e-300 and outcome.iterations[0] == 3
 }
 
 // Its totals come from a table that exists, so most lanes can meet them. Half of these are steady.
@@ -51,12 +51,10 @@ test "the lanes agree with the plain version, bit for bit" (seed: u64) {
   tolerance = [0.0, 1e-15, 1e-6, 1e-3, 0.1][rng.below(5)]
   limit = rng.between(1, 30)
 
-  var fast = List.filled(population.size / block_size, [[0.0; width]; block_size])
-  for edit block in fast {
-    for edit row in block {
-      for edit weight in row {
-        weight = if rng.chance(0.1) { 0.0 } else { rng.normal().exp() }
-      }
+  var fast = List.filled(population.size, [0.0; width])
+  for edit row in fast {
+    for edit weight in row {
+      weight = if rng.chance(0.1) { 0.0 } else { rng.normal().exp() }
     }
   }
 

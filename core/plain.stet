@@ -2,24 +2,24 @@
 // benchmark run this, and it shares no arithmetic with the code that it checks.
 
 import math { pi }
-import ./blocks { Axis, block_size }
-import ./lanes { Block, Iterations, Outcome, width }
+import ./blocks { Axis }
+import ./lanes { Iterations, Outcome, Row, width }
 import ./student { Confidence }
 
 pub fn rake_each_lane(
-  edit weights: [Block],
+  edit weights: [Row],
   axes: [Axis],
   tolerance: F64,
   limit: Iterations,
 ) -> Outcome {
-  require axes.size >= 1, axes.all(axis => axis.category_of.size == weights.size * block_size)
+  require axes.size >= 1, axes.all(axis => axis.category_of.size == weights.size)
 
   var iterations = [0; width]
   var reached = axes.map(axis => List.filled(axis.totals.size, [0.0; width]))
   for lane in 0..width {
-    var sample = weights.flat_map(block => block.map(row => row[lane]))
+    var sample = weights.map(row => row[lane])
     iterations[lane] = rake(edit sample, axes, tolerance, limit)
-    for cell, weight in sample { weights[cell / block_size][cell % block_size][lane] = weight }
+    for cell, weight in sample { weights[cell][lane] = weight }
     for at, axis in axes {
       for category, sum in sums(sample, axis) { reached[at][category][lane] = sum }
     }

@@ -4,7 +4,7 @@ import parallel
 import ./cells { Cells }
 import ./blocks { Axis, Division, block_size }
 import ./factors { Factors }
-import ./lanes { Block, Iterations, Outcome, Plan, Row, width }
+import ./lanes { Iterations, Outcome, Plan, Row, width }
 import ./sums { BatchSums, Rows, Sums }
 import ./tally
 
@@ -37,30 +37,24 @@ simd fn rake_batch(
   tolerance: F64,
   limit: Iterations,
 ) -> Batch {
-  var rows = List.filled(cells.size() / block_size, [[0.0; width]; block_size])
   BatchSums { whole, patched, patches } = start.in_batch(cells.parts.gaps[batch])
-  for at, edit block in rows {
-    for cell in 0..block_size { block[cell] = [whole[at][cell][0]; width] }
+  var rows = List.filled(cells.size(), [0.0; width])
+  for at, sums in whole {
+    edit block = rows.chunk(at, block_size)
+    for cell in 0..block_size { lanes.set_all(edit block[cell], sums[cell][0]) }
   }
 
-  for at, cell in patched {
-    rows[cell / block_size][cell % block_size] = patches[at].weights
-  }
-
+  for at, cell in patched { rows[cell] = patches[at].weights }
   (outcome, products) = plan.rake(edit rows, tolerance, limit)
 
   // The raked weights become the factors in place.
-  of_patches = List.filled_by(patched.size, at => {
-    divided(rows[patched[at] / block_size][patched[at] % block_size], patches[at].weights)
-  })
-
-  for at, edit block in rows {
-    for cell in 0..block_size {
-      block[cell] = divided(block[cell], [whole[at][cell][0]; width])
-    }
+  of_patches = List.filled_by(patched.size, at => divided(rows[patched[at]], patches[at].weights))
+  for at, sums in whole {
+    edit block = rows.chunk(at, block_size)
+    for cell in 0..block_size { block[cell] = divided(block[cell], [sums[cell][0]; width]) }
   }
 
-  for at, cell in patched { rows[cell / block_size][cell % block_size] = of_patches[at] }
+  for at, cell in patched { rows[cell] = of_patches[at] }
   Batch { factors: Factors.new(cells, rows, products), outcome }
 }
 

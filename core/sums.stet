@@ -37,8 +37,8 @@ pub simd fn Sums.in_batch(self, gaps: Gaps) -> BatchSums {
   var patches = List.filled(gaps.cells.size, Rows { weights: [0.0; width], answers: [0.0; width] })
   for at, edit patch in patches {
     pair = @whole[gaps.cells[at] / block_size][gaps.cells[at] % block_size]
-    patch.weights = [pair[0]; width]
-    patch.answers = [pair[1]; width]
+    lanes.set_all(edit patch.weights, pair[0])
+    lanes.set_all(edit patch.answers, pair[1])
   }
 
   for gap in gaps.parts {

@@ -19,7 +19,7 @@ pub fn batch_totals(
   var totals = List.filled(groups, Rows { weights: [0.0; width], answers: [0.0; width] })
   match factors {
     :packed(packed) => add_packed(edit totals, division, sums, cells.packing(), packed)
-    :whole(blocks) => add_whole(edit totals, division, sums, blocks)
+    :whole(rows) => add_whole(edit totals, division, sums, rows)
   }
 
   totals
@@ -45,8 +45,8 @@ simd fn add_packed(
   })
 }
 
-simd fn add_whole(edit totals: [Rows], division: Division, sums: BatchSums, blocks: [lanes.Block]) {
-  add_up(edit totals, division, sums, (at, cell) => blocks[at][cell])
+simd fn add_whole(edit totals: [Rows], division: Division, sums: BatchSums, rows: [Row]) {
+  add_up(edit totals, division, sums, (at, cell) => rows[at * block_size + cell])
 }
 
 inline fn add_up(
@@ -73,7 +73,7 @@ inline fn add_up(
         }
       }
     }
-    :steady(by_block, _) => {
+    :steady(by_block) => {
       // A group's totals stay in registers until a block is in another.
       var group: u32 = 0, weights = [0.0; width], answers = [0.0; width]
       for at, its_group in by_block[..sums.whole.size] {
