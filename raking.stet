@@ -137,7 +137,7 @@ pub fn Weighting.estimate(self, statistic: Statistic, answers: [F64?]) -> Estima
     @keeps_minimum(result, range_list(0, answers.size).count(h => @contributes(answers, h)))
   }
 
-  of_household = List<Size>.filled(@weights.size, 0)
+  of_household = List<u32>.filled(@weights.size, 0)
   @estimate_groups(statistic, answers, Groups { count: 1, of_household, variable: none })[0]
 }
 
@@ -191,12 +191,12 @@ spec fn Weighting.contributes(self, answers: [F64?], household: Int) -> Bool {
 }
 
 // How many of a group's households an estimate rests on.
-spec fn Weighting.basis(self, answers: [F64?], group_of: [Size], group: Int) -> Int {
+spec fn Weighting.basis(self, answers: [F64?], group_of: [u32], group: Int) -> Int {
   range_list(0, answers.size).count(h => group_of.get(h) == group and @contributes(answers, h))
 }
 
 // Groups of whole cells, which are numbered from 0.
-data Groups { count: Size, of_household: [Size], variable: Size? }
+data Groups { count: Size, of_household: [u32], variable: Size? }
 
 fn Weighting.estimate_groups(
   self,

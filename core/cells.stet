@@ -12,6 +12,7 @@
 // come in batches of `width`, and any spare lanes in the last batch repeat the full sample.
 
 import ./blocks { block_size }
+import ./combinations { Combinations }
 import ./parts { Parts }
 import ./places { Places }
 import ./sections
@@ -28,32 +29,30 @@ pub type Cells {
 }
 
 pub fn Cells.new(survey: Survey, section_size: Size = sections.parts_per_section) -> Cells {
-  count = survey.weights.size
-  var order = copy survey.by_village
-  for categories in survey.category_of { order.sort_by_int(household => categories[household]) }
+  Combinations { number_of, examples } = Combinations.new(survey.category_of)
 
-  // For each household in that order, how many variables it takes to tell it from the one before.
-  variables = survey.category_of.size
-  changes = List.filled_by(count, at => {
-    if at == 0 { return variables + 1 }
-    (survey.category_of.find_last_where(of => of[order[at]] != of[order[at - 1]]) else -1) + 1
-  })
-
-  mixed = count_mixed(changes, variables)
-  var cell_of = List<u32>.filled(count, 0), category_of = List.filled(variables, List<u32>())
-  for at, household in order {
-    if changes[at] > 0 {
-      for variable, categories in survey.category_of {
-        category_of[variable].push(u32(categories[household]))
-      }
-    }
-
-    cell_of[household] = u32(category_of[0].size - 1)
-    if at + 1 == count or changes[at + 1] > mixed {
-      for edit of in category_of { of.grow_to(of.size.round_up(block_size), of[of.size - 1]) }
+  // For each combination, how many variables it takes to tell it from the one before.
+  var changes = List.filled(examples.size, 0)
+  for variable, of in survey.category_of {
+    for at in 1..examples.size {
+      differs = of[examples[at]] != of[examples[at - 1]]
+      changes[at] = max(changes[at], Int(differs) * (variable + 1))
     }
   }
 
+  // A spare cell takes its categories from the cell before it.
+  mixed = count_mixed(changes, survey.category_of.size)
+  var models = List<u32>(), cell_numbers = List<u32>()
+  for at, household in examples {
+    cell_numbers.push(u32(models.size))
+    models.push(household)
+    if at + 1 == examples.size or changes[at + 1] > mixed {
+      models.grow_to(models.size.round_up(block_size), household)
+    }
+  }
+
+  category_of = survey.category_of.map(of => models.map(household => of[household]))
+  cell_of = number_of.map(number => cell_numbers[number])
   Cells {
     sample_count: survey.villages.size + 1,
     members: Membership.new(category_of[0].size, cell_of),
@@ -67,14 +66,13 @@ pub fn Cells.new(survey: Survey, section_size: Size = sections.parts_per_section
 // adding more than one spare cell for every three.
 fn count_mixed(changes: [Int], variables: Size) -> Size {
   for mixed in 1..variables {
-    var cells = 0, with_spares = 0
+    var with_spares = 0
     for change in changes {
       if change > mixed { with_spares = with_spares.round_up(block_size) }
-      cells += Int(change > 0)
-      with_spares += Int(change > 0)
+      with_spares += 1
     }
 
-    if 3 * with_spares <= 4 * cells { return mixed }
+    if 3 * with_spares <= 4 * changes.size { return mixed }
   }
 
   variables

@@ -43,7 +43,7 @@ pub fn Parts.new(survey: Survey, cell_of: [u32], cells: Size, section_size: Size
     layer = layer_of[household]
     part = u32(divided[section].bounds[layer] + at)
     divided[section].members.push(Member { household: u32(household), part })
-    village = u32(survey.village_of[household])
+    village = survey.village_of[household]
     by_cell[starts[cell] + layer] = Part { cell, village, section, part }
   }
 

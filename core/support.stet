@@ -15,7 +15,7 @@ Thin is Shown {
 }
 
 // Returns the support of each group. `group_of` and `counts` have an item for each household.
-pub fn by_group(survey: Survey, group_of: [Size], groups: Size, counts: [Bool]) -> List<Support> {
+pub fn by_group(survey: Survey, group_of: [u32], groups: Size, counts: [Bool]) -> List<Support> {
   require counts.size == group_of.size
 
   claim result.size == groups

@@ -1,5 +1,7 @@
 // Checks what a caller passes in, and replaces its names with numbers.
 
+import parallel
+
 // Far beyond any survey. Between these, no sum, ratio or square of the inputs overflows an F64.
 pub const largest = 1e50
 pub const smallest = 1e-50
@@ -60,10 +62,10 @@ BadAnswers is Shown {
 // variable's totals. `category_of` has a list for each variable, with an item for each household.
 pub data Survey {
   villages: List<Text>,
-  village_of: List<Size>,
+  village_of: List<u32>,
   // The households, sorted by village.
-  by_village: List<Size>,
-  category_of: List<List<Size>>,
+  by_village: List<u32>,
+  category_of: List<List<u32>>,
   weights: List<F64>,
 }
 
@@ -81,32 +83,80 @@ pub fn Survey.new(households: [Household], variables: [Variable]) -> Survey fail
   }
 
   numbers = number_categories(variables)
-  var villages = Map<Text, Size>(), village_of = List<Size>(), weights = List<F64>()
-  var category_of = List.filled(variables.size, List<Size>())
+  (category_of, (villages, village_of)) = parallel.both_complete(
+    () => find_categories(households, variables, numbers),
+    () => number_villages(households),
+  )
+
+  if villages.size < 2 { fail :too_few_villages }
+  var by_village = List.filled_by(households.size, household => u32(household))
+  if not village_of.is_sorted() { by_village.sort_by_int(household => village_of[household]) }
+  weights = households.map(household => household.weight)
+  Survey { villages, village_of, by_village, category_of, weights }
+}
+
+// Returns the villages' names, and each household's village.
+fn number_villages(households: [Household]) -> (List<Text>, List<u32>) {
+  claim result.1.size == households.size
+  claim every at, village in result.1 { result.0.get(village) == households[at].village }
+  claim every a, name in result.0 {
+    every b in 0..a { result.0[b] != name }
+  }
+
+  var villages = Map<Text, Size>(), village_of = List<u32>()
+  village_of.reserve_exact(households.size)
   for at, household in households {
-    invariant village_of.size == at and weights.size == at
+    invariant village_of.size == at
     invariant every number, name in villages.keys() { villages.get(name) == number }
     invariant every h, village in village_of {
       villages.keys().get(village) == households[h].village
     }
 
-    if not is_amount(household.weight) { fail :bad_weight(at) }
-    if household.categories.size != variables.size { fail :wrong_category_count(at) }
-    for variable, category in household.categories {
-      number = numbers[variable].get(category)
-        else fail :unknown_category(at, variables[variable].name, category)
-      category_of[variable].push(number)
-    }
-
     next_village = villages.size
-    village_of.push(villages.get_or_insert(household.village, next_village))
-    weights.push(household.weight)
+    village_of.push(u32(villages.get_or_insert(household.village, next_village)))
   }
 
-  if villages.size < 2 { fail :too_few_villages }
-  var by_village = List<Size>.filled_by(households.size, household => household)
-  by_village.sort_by_int(household => village_of[household])
-  Survey { villages: villages.keys(), village_of, by_village, category_of, weights }
+  (villages.keys(), village_of)
+}
+
+// Checks every household, a chunk on each core, and fails for the first that's bad.
+fn find_categories(
+  households: [Household],
+  variables: [Variable],
+  numbers: [Map<Text, Size>],
+  chunk_size: Size = 1024,
+) -> List<List<u32>> fails Problem {
+  chunks = parallel.filled_by(households.size.ceil_div(chunk_size), chunk => {
+    check_chunk(households.chunk_up_to(chunk, chunk_size), chunk * chunk_size, variables, numbers)
+  })
+
+  List.filled_by(variables.size, variable => {
+    var categories = List<u32>()
+    categories.reserve_exact(households.size)
+    for chunk in chunks { categories.extend(chunk[variable]) }
+    categories
+  })
+}
+
+// `start` is the position of the chunk's first household.
+fn check_chunk(
+  households: [Household],
+  start: Int,
+  variables: [Variable],
+  numbers: [Map<Text, Size>],
+) -> List<List<u32>> fails Problem {
+  var category_of = variables.map(_ => List<u32>.filled(households.size, 0))
+  for at, household in households {
+    if not is_amount(household.weight) { fail :bad_weight(start + at) }
+    if household.categories.size != variables.size { fail :wrong_category_count(start + at) }
+    for variable, category in household.categories {
+      number = numbers[variable].get(category)
+        else fail :unknown_category(start + at, variables[variable].name, category)
+      category_of[variable][at] = u32(number)
+    }
+  }
+
+  category_of
 }
 
 fn number_categories(variables: [Variable]) -> List<Map<Text, Size>> fails Problem {
@@ -131,7 +181,7 @@ fn number_categories(variables: [Variable]) -> List<Map<Text, Size>> fails Probl
 }
 
 // Returns a village's households, or none if there's no such village.
-pub fn Survey.members(self, village: Size) -> [Size] {
+pub fn Survey.members(self, village: Size) -> [u32] {
   start = @by_village.partition_point(household => @village_of[household] < village)
   end = @by_village.partition_point(household => @village_of[household] <= village)
   @by_village[start..end]

@@ -56,3 +56,17 @@ test "a survey needs two villages" {
 
 expect "{Problem.unknown_category(3, "age", "n/a")}"
   == "household 3 is in age n/a, which has no total"
+
+test "chunks are joined in order, and the first bad household is the one that's named" {
+  size = each(1..=6)
+  numbers = number_categories([district()])
+  var households = ["south", "north", "north", "south", "north"].map(name => home("Tala", name))
+  expect find_categories(households, [district()], numbers, size) == [[1, 0, 0, 1, 0]]
+
+  households[4].categories.clear()
+  expect find_categories(households, [district()], numbers, size) fails :wrong_category_count(4)
+  households[3].weight = -1.0
+  expect find_categories(households, [district()], numbers, size) fails :bad_weight(3)
+  households[2] = home("Tala", "east")
+  expect find_categories(households, [district()], numbers, size) fails :unknown_category(2, _, _)
+}
