@@ -221,7 +221,7 @@ fn Weighting.estimate_groups(
 
   // Tallying an answer that's out of range does no harm, so one core checks and counts meanwhile.
   (tallies, supports) = parallel.both_complete(
-    () => @samples.tally(@cells, sums, groups.variable, groups.count),
+    () => @samples.tally(@cells, sums, groups.variable, groups.count, statistic),
     () => {
       survey.check_range(answers)
       counts = List.filled_by(answers.size, h => (answers[h] is not none) & (@weights[h] > 0.0))
@@ -236,7 +236,7 @@ fn Weighting.estimate_groups(
   }
 
   parallel.filled_by(groups.count, group => {
-    jackknife.estimate(statistic, tallies.of(group), supports[group], terms)
+    jackknife.estimate(tallies.of(group), supports[group], terms)
   })
 }
 

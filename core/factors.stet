@@ -14,7 +14,13 @@ pub type Factors = packed(Packed) | whole(List<Row>)
 // Each lane has a byte for each cell of a block, with the first cell's lowest.
 type Errors = [u32; width]
 
-pub data Packed { by_mix: List<Row>, by_run: List<Row>, errors: List<Errors> }
+pub data Packed {
+  by_mix: List<Row>,
+  by_run: List<Row>,
+  errors: List<Errors>,
+  // No factor is small enough to take even the smallest starting weight, 1e-50, to 0.
+  keeps_every_weight: Bool,
+}
 
 pub inline fn Packed.fits(self, places: Places) -> Bool {
   @by_mix.size == places.mixes.size
@@ -64,7 +70,23 @@ simd fn pack(cells: Cells, places: Places, factors: [Row], products: [List<Row>]
   }
 
   if wrong.any(bits => bits != 0) { return none }
-  Packed { by_mix, by_run, errors }
+  Packed {
+    keeps_every_weight: are_all_large(by_mix) and are_all_large(by_run),
+    by_mix,
+    by_run,
+    errors,
+  }
+}
+
+inline fn are_all_large(rows: [Row]) -> Bool {
+  var small = [u64(0); width]
+  for row in rows {
+    for lane in 0..width {
+      small[lane] |= if row[lane] >= 1e-100 { 0 } else { 1 }
+    }
+  }
+
+  small == [0; width]
 }
 
 inline fn multiply_out(
@@ -111,10 +133,10 @@ inline fn mismatch(unpacked: F64, factor: F64) -> u64 {
   }
 }
 
-// Returns a cell's factors, given the product of its mix's and its run's.
-pub inline fn corrected_row(guess: Row, errors: Errors, cell: Size) -> Row {
-  var row = guess
-  for lane in 0..width { row[lane] = corrected(row[lane], errors[lane], cell) }
+// Returns a cell's factor in each lane.
+pub inline fn Packed.row(self, places: Places, block: Size, cell: Size) -> Row {
+  var row = times(@by_mix[places.of_block[block].mixes[cell]], @by_run[places.of_block[block].run])
+  for lane in 0..width { row[lane] = corrected(row[lane], @errors[block][lane], cell) }
   row
 }
 

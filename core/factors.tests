@@ -40,3 +40,11 @@ test "a cell with no weight gets a factor that keeps it at 0" {
   factors = Factors.new(cells, rows, by_category).lane(cells, 0)
   expect factors.all(factor => (0.0 * factor).bits() == 0)
 }
+
+test "factors that could take a weight to 0 say so" {
+  product = each(1e-99, 1e-140, 0.0)
+  factors =
+    Factors.new(full_table(), List.filled(48, [product * product; width]), products(product))
+  :packed(packed) = factors else panic("their errors are small")
+  expect packed.keeps_every_weight == (survey.smallest * product * product > 0.0)
+}

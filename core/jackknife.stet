@@ -1,6 +1,5 @@
-// Turns the totals of the full sample and its replicates into an estimate, or withholds it.
+// Turns the statistics of the full sample and its replicates into an estimate, or withholds it.
 
-import ./samples { Tally }
 import ./student { Confidence }
 import ./support { Support }
 
@@ -41,19 +40,17 @@ Estimate is Shown {
 // What's the same for all the estimates from one weighting.
 pub data Terms { minimum_households: Int, confidence: Confidence, meets_totals: Bool }
 
-pub fn estimate(statistic: Statistic, tally: Tally, support: Support, terms: Terms) -> Estimate {
+// `values` has the statistic of every replicate, and then the full sample's. It's not a number in a
+// sample that gives the households no weight.
+pub fn estimate(values: [F64], support: Support, terms: Terms) -> Estimate {
   claim (result is :withheld(:too_few_households))
     == (support.households < terms.minimum_households)
   claim if result is :published(figure) { figure.households == support.households }
 
-  Tally { weights, answers } = tally
   if support.households < terms.minimum_households { return :withheld(:too_few_households) }
-  if support.villages < 2 or weights.has(0.0) { return :withheld(:no_margin_of_error) }
-
-  values = List.filled_by(weights.size, sample => match statistic {
-    :mean => answers[sample] / weights[sample]
-    :total => answers[sample]
-  })
+  if support.villages < 2 or values.any(value => value.is_nan()) {
+    return :withheld(:no_margin_of_error)
+  }
 
   value = values[values.size - 1]
   error = standard_error(value, values[..values.size - 1])

@@ -4,14 +4,15 @@ import parallel
 import ./cells { Cells }
 import ./blocks { Axis, Division, block_size }
 import ./factors { Factors }
+import ./jackknife { Statistic }
 import ./lanes { Iterations, Outcome, Plan, Row, width }
-import ./sums { BatchSums, Rows, Sums }
+import ./sums { BatchSums, Sums }
 import ./tally
 
 data Batch { factors: Factors, outcome: Outcome }
 
 // Samples are numbered as in cells.stet.
-pub type Samples { batches: List<Batch>, plan: Plan, everyone: Division }
+pub type Samples { batches: List<Batch>, divisions: List<Division>, everyone: Division }
 
 pub fn rake(
   cells: Cells,
@@ -26,7 +27,11 @@ pub fn rake(
     rake_batch(cells, start, batch, plan, tolerance, limit)
   })
 
-  Samples { batches, plan, everyone: Division.new(List<u32>.filled(cells.size(), 0)) }
+  Samples {
+    batches,
+    divisions: plan.divisions,
+    everyone: Division.new(List<u32>.filled(cells.size(), 0)),
+  }
 }
 
 simd fn rake_batch(
@@ -77,38 +82,31 @@ pub fn Samples.reached(self, sample: Size) -> List<List<F64>> {
   @batches[sample / width].outcome.reached.map(rows => rows.map(row => row[sample % width]))
 }
 
-// The weight of some households, and the weighted total of their answers. Each list has an item for
-// every replicate, and then one for the full sample.
-pub data Tally { weights: List<F64>, answers: List<F64> }
+// Each group's statistic in each batch.
+pub type Tallies { samples: Size, by_batch: List<List<Row>> }
 
-// Each group's totals in each batch.
-pub type Tallies { samples: Size, by_batch: List<List<Rows>> }
-
-pub fn Tallies.of(self, group: Size) -> Tally {
-  var found = Tally { weights: [], answers: [] }
-  found.weights.reserve_exact(@by_batch.size * width)
-  found.answers.reserve_exact(@by_batch.size * width)
-  for totals in @by_batch {
-    found.weights.extend(totals[group].weights)
-    found.answers.extend(totals[group].answers)
-  }
-
-  found.weights.truncate(@samples)
-  found.answers.truncate(@samples)
-  found
+// Returns a group's statistic in every replicate, and then in the full sample.
+pub fn Tallies.of(self, group: Size) -> List<F64> {
+  var values = List<F64>()
+  values.reserve_exact(@by_batch.size * width)
+  for rows in @by_batch { values.extend(rows[group]) }
+  values.truncate(@samples)
+  values
 }
 
-// Applies each sample's factors to the cells' sums, and adds them up within groups of cells.
-pub fn Samples.tally(self, cells: Cells, sums: Sums, variable: Size?, groups: Size) -> Tallies {
-  division = if variable is some(at) { @plan.divisions[at] } else { @everyone }
+// Works out a statistic in each sample, for each category of a variable or else for everyone.
+pub fn Samples.tally(
+  self,
+  cells: Cells,
+  sums: Sums,
+  variable: Size?,
+  groups: Size,
+  statistic: Statistic,
+) -> Tallies {
+  division = if variable is some(at) { @divisions[at] } else { @everyone }
   by_batch = parallel.filled_by(@batches.size, batch => {
-    tally.batch_totals(
-      cells,
-      sums.in_batch(cells.parts.gaps[batch]),
-      @batches[batch].factors,
-      division,
-      groups,
-    )
+    batch_sums = sums.in_batch(cells.parts.gaps[batch])
+    tally.batch_values(cells, batch_sums, @batches[batch].factors, division, groups, statistic)
   })
 
   Tallies { samples: cells.sample_count, by_batch }

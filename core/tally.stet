@@ -4,25 +4,42 @@ import hint
 import ./blocks { Division, block_size }
 import ./cells { Cells }
 import ./factors { Factors, Packed }
+import ./jackknife { Statistic }
 import ./lanes { Row, add, times, width }
 import ./places { Places }
 import ./sums { BatchSums, Rows }
 
-// Returns each group's totals.
-pub fn batch_totals(
+// Returns each group's statistic in each lane. It's not a number where the group has no weight, but
+// that's only promised if the group has households in two villages.
+pub simd fn batch_values(
   cells: Cells,
   sums: BatchSums,
   factors: Factors,
   division: Division,
   groups: Size,
-) -> List<Rows> {
+  statistic: Statistic,
+) -> List<Row> {
   var totals = List.filled(groups, Rows { weights: [0.0; width], answers: [0.0; width] })
   match factors {
+    // A total only needs the weights to see that they aren't 0.
+    :packed(packed) if statistic is :total and packed.keeps_every_weight => {
+      add_packed_answers(edit totals, division, sums, cells.packing(), packed)
+      return totals.map(total => total.answers)
+    }
     :packed(packed) => add_packed(edit totals, division, sums, cells.packing(), packed)
     :whole(rows) => add_whole(edit totals, division, sums, rows)
   }
 
-  totals
+  totals.map(total => {
+    var values = [0.0; width]
+    for lane in 0..width {
+      (weight, answer) = (total.weights[lane], total.answers[lane])
+      value = if statistic is :mean { answer / weight } else { answer }
+      values[lane] = if weight == 0.0 { F64.nan() } else { value }
+    }
+
+    values
+  })
 }
 
 simd fn add_packed(
@@ -34,25 +51,32 @@ simd fn add_packed(
 ) {
   require packed.errors.size == sums.whole.size, packed.fits(places)
 
-  Packed { by_mix, by_run, errors } = packed
-  of_block = places.of_block
-  add_up(edit totals, division, sums, (at, cell) => {
-    factors.corrected_row(
-      times(by_mix[of_block[at].mixes[cell]], by_run[of_block[at].run]),
-      errors[at],
-      cell,
-    )
-  })
+  hint.no_inline()
+  add_up(edit totals, division, sums, true, (at, cell) => packed.row(places, at, cell))
+}
+
+simd fn add_packed_answers(
+  edit totals: [Rows],
+  division: Division,
+  sums: BatchSums,
+  places: Places,
+  packed: Packed,
+) {
+  require packed.errors.size == sums.whole.size, packed.fits(places)
+
+  hint.no_inline()
+  add_up(edit totals, division, sums, false, (at, cell) => packed.row(places, at, cell))
 }
 
 simd fn add_whole(edit totals: [Rows], division: Division, sums: BatchSums, rows: [Row]) {
-  add_up(edit totals, division, sums, (at, cell) => rows[at * block_size + cell])
+  add_up(edit totals, division, sums, true, (at, cell) => rows[at * block_size + cell])
 }
 
 inline fn add_up(
   edit totals: [Rows],
   division: Division,
   sums: BatchSums,
+  with_weights: Bool,
   factor_at: fn(Size, Size) -> Row,
 ) {
   var next = cursor(sums, 0)
@@ -69,6 +93,7 @@ inline fn add_up(
             at,
             cell,
             factor_at(at, cell),
+            with_weights,
           )
         }
       }
@@ -87,7 +112,16 @@ inline fn add_up(
         }
 
         for cell in 0..block_size {
-          add_cell(edit weights, edit answers, edit next, sums, at, cell, factor_at(at, cell))
+          add_cell(
+            edit weights,
+            edit answers,
+            edit next,
+            sums,
+            at,
+            cell,
+            factor_at(at, cell),
+            with_weights,
+          )
         }
       }
 
@@ -112,14 +146,21 @@ inline fn add_cell(
   block: Size,
   cell: Size,
   factor: Row,
+  with_weights: Bool,
 ) {
   if block * block_size + cell == next.cell {
     hint.cold_path()
-    add(edit weights, times(factor, sums.patches[next.patch].weights))
+    if with_weights {
+      add(edit weights, times(factor, sums.patches[next.patch].weights))
+    }
+
     add(edit answers, times(factor, sums.patches[next.patch].answers))
     next = cursor(sums, next.patch + 1)
   } else {
-    add(edit weights, times(factor, [sums.whole[block][cell][0]; width]))
+    if with_weights {
+      add(edit weights, times(factor, [sums.whole[block][cell][0]; width]))
+    }
+
     add(edit answers, times(factor, [sums.whole[block][cell][1]; width]))
   }
 }
