@@ -133,8 +133,13 @@ inline fn mismatch(unpacked: F64, factor: F64) -> u64 {
   }
 }
 
-// Returns a cell's factor in each lane.
+// Returns a cell's factor in each lane. It prefetches for a caller that asks for them in order.
 pub inline fn Packed.row(self, places: Places, block: Size, cell: Size) -> Row {
+  if cell == 0 {
+    @errors.prefetch(block + 128)
+    @by_run.prefetch(Int(places.of_block[block].run) + 24)
+  }
+
   var row = times(@by_mix[places.of_block[block].mixes[cell]], @by_run[places.of_block[block].run])
   for lane in 0..width { row[lane] = corrected(row[lane], @errors[block][lane], cell) }
   row

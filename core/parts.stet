@@ -47,8 +47,16 @@ pub fn Parts.new(survey: Survey, cell_of: [u32], cells: Size, section_size: Size
     by_cell[starts[cell] + layer] = Part { cell, village, section, part }
   }
 
+  var gaps = find_gaps(by_cell, survey.villages.size / width + 1)
+  for edit batch in gaps {
+    for edit gap in batch.parts {
+      divided[gap.section].requests.push(gap.part)
+      gap.part = u32(divided[gap.section].requests.size - 1)
+    }
+  }
+
   for edit section in divided { section.members.shrink_to_fit() }
-  Parts { sections: divided, gaps: find_gaps(by_cell, survey.villages.size / width + 1) }
+  Parts { sections: divided, gaps }
 }
 
 data Part { cell: u32, village: u32, section: u32, part: u32 }

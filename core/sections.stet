@@ -10,6 +10,9 @@ pub data Section {
   bounds: List<Size>,
   // These are in the order that they were given.
   members: List<Member> = [],
+  // The parts in the order that the batches ask for them. Another core reads a list in order
+  // several times as fast as it does at random.
+  requests: List<u32> = [],
 }
 
 pub data Member { household: u32, part: u32 }
@@ -44,7 +47,7 @@ fn Section.new(take cells: List<u32>, part_counts: [u32]) -> Section {
 
 // The sum of each of a section's cells, and for each part, the sum of the rest of its cell. Each
 // sum takes two items: a weight, and then a weighted total of answers.
-pub data SectionSums { whole: List<F64>, without: List<F64> }
+pub data SectionSums { whole: List<F64>, without: List<Pair> }
 
 pub inline fn Section.sums(self, pair_of: fn(Int) -> Pair) -> SectionSums {
   var parts = List.filled(2 * @bounds[@bounds.size - 1], 0.0)
@@ -75,7 +78,12 @@ simd fn Section.add_layers(self, parts: [F64]) -> SectionSums {
     add(edit after[..end - start], parts[start..end])
   }
 
-  SectionSums { whole: before, without }
+  SectionSums { whole: before, without: @requests.map(part => pair_at(without, part)) }
+}
+
+pub inline fn pair_at(sums: [F64], at: Size) -> Pair {
+  items = sums.chunk(at, 2)
+  [items[0], items[1]]
 }
 
 inline fn add(edit sums: [F64], more: [F64]) {

@@ -42,7 +42,7 @@ pub simd fn Sums.in_batch(self, gaps: Gaps) -> BatchSums {
   }
 
   for gap in gaps.parts {
-    rest = @by_section[gap.section].without.chunk(gap.part, 2)
+    rest = @by_section[gap.section].without[gap.part]
     patches[gap.slot / width].weights[gap.slot % width] = rest[0]
     patches[gap.slot / width].answers[gap.slot % width] = rest[1]
   }
