@@ -91,19 +91,20 @@ pub fn rake(
     category_of: cells.category_of[at],
   })
 
-  raked = samples.rake(cells, survey.weights, axes, options.tolerance, options.max_iterations)
+  (raked, outcomes) =
+    samples.rake(cells, survey.weights, axes, options.tolerance, options.max_iterations)
   full = survey.villages.size
   weights = sample_weights(survey, cells, raked, full)
   thin = support.thin(survey, variables, weights, options.minimum_households)
   Weighting {
     weights,
     thin,
-    iterations: raked.iterations(full),
-    unmet: totals.unmet(variables, raked.reached(full), options.tolerance),
+    iterations: outcomes.iterations(full),
+    unmet: totals.unmet(variables, outcomes.reached(full), options.tolerance),
     replicates: List.filled_by(full, at => Replicate {
       village: survey.villages[at],
-      iterations: raked.iterations(at),
-      unmet: totals.unmet(variables, raked.reached(at), options.tolerance),
+      iterations: outcomes.iterations(at),
+      unmet: totals.unmet(variables, outcomes.reached(at), options.tolerance),
     }),
     options,
     variables,

@@ -31,19 +31,18 @@ pub inline fn Packed.fits(self, places: Places) -> Bool {
 // `products` has the product of each category's ratios, for each variable. A cell that had no
 // weight to scale is given as not a number, and comes back as any factor that's finite and not
 // negative.
-pub fn Factors.new(cells: Cells, factors: [Row], products: [List<Row>]) -> Factors {
+pub fn Factors.new(cells: Cells, take factors: List<Row>, products: [List<Row>]) -> Factors {
   if cells.places is some(places) and pack(cells, places, factors, products) is some(packed) {
     return :packed(packed)
   }
 
-  var whole = copy factors
-  for edit row in whole {
+  for edit row in factors {
     for edit factor in row {
       factor = if factor.is_nan() { 0.0 } else { factor }
     }
   }
 
-  :whole(whole)
+  :whole(factors)
 }
 
 // Returns none if an error doesn't fit, as when a product overflows.

@@ -49,6 +49,7 @@ pub fn Parts.new(survey: Survey, cell_of: [u32], cells: Size, section_size: Size
 
   var gaps = find_gaps(by_cell, survey.villages.size / width + 1)
   for edit batch in gaps {
+    batch.parts.shrink_to_fit()
     for edit gap in batch.parts {
       divided[gap.section].requests.push(gap.part)
       gap.part = u32(divided[gap.section].requests.size - 1)

@@ -15,6 +15,20 @@ pub data Place { run: u32, mixes: [u32; block_size] }
 // `category_of` has the category of each cell, for each variable. This returns none if there are so
 // many mixes and runs that the factors are better kept whole.
 pub fn Places.new(category_of: [List<u32>], mixed_variables: Size) -> Places? {
+  // Counting a steady variable as mixed makes more mixes, but it may save more runs than that.
+  var best = with_mixed(category_of, mixed_variables)
+  for more in mixed_variables + 1..category_of.size {
+    next = with_mixed(category_of, more)
+    if next.table_size() >= best.table_size() { break }
+    best = next
+  }
+
+  if 2 * best.table_size() > category_of[0].size { none } else { best }
+}
+
+fn Places.table_size(self) -> Int { @mixes.size + @runs.size }
+
+fn with_mixed(category_of: [List<u32>], mixed_variables: Size) -> Places {
   (mixed, steady) = (category_of[..mixed_variables], category_of[mixed_variables..])
   cells = category_of[0].size
   Combinations { number_of, examples: mixes } = Combinations.new(mixed)
@@ -26,6 +40,5 @@ pub fn Places.new(category_of: [List<u32>], mixed_variables: Size) -> Places? {
     of_block.push(place)
   }
 
-  if 2 * (mixes.size + runs.size) > cells { return none }
   Places { mixed_variables, mixes, runs, of_block }
 }

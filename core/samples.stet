@@ -9,10 +9,20 @@ import ./lanes { Iterations, Outcome, Plan, Row, width }
 import ./sums { BatchSums, Sums }
 import ./tally
 
-data Batch { factors: Factors, outcome: Outcome }
-
 // Samples are numbered as in cells.stet.
-pub type Samples { batches: List<Batch>, divisions: List<Division>, everyone: Division }
+pub type Samples { batches: List<Factors>, divisions: List<Division>, everyone: Division }
+
+// How each sample's raking ended.
+pub type Outcomes { batches: List<Outcome> }
+
+pub fn Outcomes.iterations(self, sample: Size) -> Int {
+  @batches[sample / width].iterations[sample % width]
+}
+
+// Returns the weight that each category of each variable ended with.
+pub fn Outcomes.reached(self, sample: Size) -> List<List<F64>> {
+  @batches[sample / width].reached.map(rows => rows.map(row => row[sample % width]))
+}
 
 pub fn rake(
   cells: Cells,
@@ -20,18 +30,24 @@ pub fn rake(
   axes: [Axis],
   tolerance: F64,
   limit: Iterations,
-) -> Samples {
+) -> (Samples, Outcomes) {
   start = Sums.new(cells, household => [weights[household], 0.0])
   plan = Plan.new(axes)
   batches = parallel.filled_by(cells.batch_count(), batch => {
     rake_batch(cells, start, batch, plan, tolerance, limit)
   })
 
-  Samples {
-    batches,
-    divisions: plan.divisions,
-    everyone: Division.new(List<u32>.filled(cells.size(), 0)),
+  var factors = List<Factors>(), outcomes = List<Outcome>()
+  for (its_factors, outcome) in take batches {
+    factors.push(its_factors)
+    outcomes.push(outcome)
   }
+
+  everyone = Division.new(List<u32>.filled(cells.size(), 0))
+  (
+    Samples { batches: factors, divisions: plan.divisions, everyone },
+    Outcomes { batches: outcomes },
+  )
 }
 
 simd fn rake_batch(
@@ -41,7 +57,7 @@ simd fn rake_batch(
   plan: Plan,
   tolerance: F64,
   limit: Iterations,
-) -> Batch {
+) -> (Factors, Outcome) {
   BatchSums { whole, patched, patches } = start.in_batch(cells.parts.gaps[batch])
   var rows = List.filled(cells.size(), [0.0; width])
   for at, sums in whole {
@@ -60,7 +76,7 @@ simd fn rake_batch(
   }
 
   for at, cell in patched { rows[cell] = of_patches[at] }
-  Batch { factors: Factors.new(cells, rows, products), outcome }
+  (Factors.new(cells, rows, products), outcome)
 }
 
 inline fn divided(a: Row, b: Row) -> Row {
@@ -69,17 +85,8 @@ inline fn divided(a: Row, b: Row) -> Row {
   quotient
 }
 
-pub fn Samples.iterations(self, sample: Size) -> Int {
-  @batches[sample / width].outcome.iterations[sample % width]
-}
-
 pub fn Samples.factors(self, cells: Cells, sample: Size) -> List<F64> {
-  @batches[sample / width].factors.lane(cells, sample % width)
-}
-
-// Returns the weight that each category of each variable ended with.
-pub fn Samples.reached(self, sample: Size) -> List<List<F64>> {
-  @batches[sample / width].outcome.reached.map(rows => rows.map(row => row[sample % width]))
+  @batches[sample / width].lane(cells, sample % width)
 }
 
 // Each group's statistic in each batch.
@@ -106,7 +113,7 @@ pub fn Samples.tally(
   division = if variable is some(at) { @divisions[at] } else { @everyone }
   by_batch = parallel.filled_by(@batches.size, batch => {
     batch_sums = sums.in_batch(cells.parts.gaps[batch])
-    tally.batch_values(cells, batch_sums, @batches[batch].factors, division, groups, statistic)
+    tally.batch_values(cells, batch_sums, @batches[batch], division, groups, statistic)
   })
 
   Tallies { samples: cells.sample_count, by_batch }
