@@ -29,8 +29,8 @@ pub inline fn Packed.fits(self, places: Places) -> Bool {
 }
 
 // `products` has the product of each category's ratios, for each variable. A cell that had no
-// weight to scale is given as not a number, and comes back as any factor that's finite and not
-// negative.
+// weight to scale is given as not a number, and comes back as any factor from 0 to
+// `largest_filler`.
 pub fn Factors.new(cells: Cells, take factors: List<Row>, products: [List<Row>]) -> Factors {
   if cells.places is some(places) and pack(cells, places, factors, products) is some(packed) {
     return :packed(packed)
@@ -44,6 +44,10 @@ pub fn Factors.new(cells: Cells, take factors: List<Row>, products: [List<Row>])
 
   :whole(factors)
 }
+
+// The households that are left out of such a cell are scaled before they're set to 0, and that
+// mustn't overflow.
+const largest_filler = 1e200
 
 // Returns none if an error doesn't fit, as when a product overflows.
 simd fn pack(cells: Cells, places: Places, factors: [Row], products: [List<Row>]) -> Packed? {
@@ -125,7 +129,7 @@ inline fn mismatch(unpacked: F64, factor: F64) -> u64 {
   bits = unpacked.bits()
   if not factor.is_nan() {
     bits ^ factor.bits()
-  } else if bits < F64.infinity().bits() {
+  } else if bits <= largest_filler.bits() {
     0
   } else {
     1

@@ -34,11 +34,12 @@ test "a factor comes back exactly, whether or not its error fits in a byte" {
 
 test "a cell with no weight gets a factor that keeps it at 0" {
   cells = full_table()
-  var by_category = products(each(2.0, 1e200))
+  var by_category = products(each(2.0, 1e140, 1e200))
   by_category[0][3] = [each(1.0, -0.0, F64.nan()); width]
   rows = List.filled(48, [F64.nan(); width])
   factors = Factors.new(cells, rows, by_category).lane(cells, 0)
   expect factors.all(factor => (0.0 * factor).bits() == 0)
+  expect factors.all(factor => (survey.largest * factor).is_finite())
 }
 
 test "factors that could take a weight to 0 say so" {
