@@ -4,9 +4,9 @@
 pub module
 
 import parallel
+import ./core/blocks { Axis }
 import ./core/cells { Cells }
 import ./core/jackknife { Terms }
-import ./core/blocks { Axis }
 import ./core/lanes
 import ./core/samples { Samples }
 import ./core/student
@@ -123,7 +123,7 @@ pub fn Weighting.meets_totals(self) -> Bool {
 pub fn Weighting.replicate_weights(self, replicate: Size) -> List<Weight> {
   require replicate < @replicates.size
 
-  claim every h, weight in result {
+  tested claim every h, weight in result {
     if @leaves_out(replicate, h) { weight == 0.0 }
   }
 

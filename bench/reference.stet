@@ -58,21 +58,18 @@ pub fn Reference.new(
 // Whether every sample has the same weights, iteration count and unmet totals.
 pub fn Reference.has_samples_of(self, weighting: Weighting) -> Bool {
   if weighting.replicates.size + 1 != @samples.size { return false }
-  for at, sample in @samples {
-    found = if weighting.replicates.get(at) is some(replicate) {
-      (weighting.replicate_weights(at), replicate.iterations, replicate.unmet)
-    } else {
-      (weighting.weights, weighting.iterations, weighting.unmet)
-    }
-
-    if found.0.map(weight => weight.bits()) != @weights(at).map(weight => weight.bits()) {
-      return false
-    }
-
-    if found.1 != sample.iterations or found.2 != sample.unmet { return false }
+  for at, replicate in weighting.replicates {
+    weights = weighting.replicate_weights(at)
+    if not @has_sample(at, weights, replicate.iterations, replicate.unmet) { return false }
   }
 
-  true
+  @has_sample(@samples.size - 1, weighting.weights, weighting.iterations, weighting.unmet)
+}
+
+fn Reference.has_sample(self, at: Int, weights: [F64], iterations: Int, unmet: [Unmet]) -> Bool {
+  weights.map(weight => weight.bits()) == @weights(at).map(weight => weight.bits())
+    and iterations == @samples[at].iterations
+    and unmet == @samples[at].unmet
 }
 
 // Whether a question has the same estimates, overall and by each variable.

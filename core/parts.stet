@@ -10,7 +10,8 @@ pub data Parts { sections: List<Section>, gaps: List<Gaps> }
 // The parts that a batch's samples leave out, and the cells that those are in, in order.
 pub data Gaps { cells: List<u32> = [], parts: List<Gap> = [] }
 
-// `slot` counts the lanes of each of the batch's cells in turn.
+// `slot` counts the lanes of each of the batch's cells in turn. `part` is a position in the
+// section's layers at first, and in its `requests` once those are listed.
 pub data Gap { slot: u32, section: u32, part: u32 }
 
 // A cell's parts are in the order of their villages.

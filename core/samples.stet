@@ -1,8 +1,8 @@
 // Rakes the full sample and every replicate, with the batches spread over the cores.
 
 import parallel
-import ./cells { Cells }
 import ./blocks { Axis, Division, block_size }
+import ./cells { Cells }
 import ./factors { Factors }
 import ./jackknife { Statistic }
 import ./lanes { Iterations, Outcome, Plan, Row, width }

@@ -45,8 +45,8 @@ fn Section.new(take cells: List<u32>, part_counts: [u32]) -> Section {
   Section { cells, bounds }
 }
 
-// The sum of each of a section's cells, and for each part, the sum of the rest of its cell. Each
-// sum takes two items: a weight, and then a weighted total of answers.
+// The sum of each of a section's cells, and for each request, the sum of the rest of the part's
+// cell. In a list of plain numbers, each Pair takes two items.
 pub data SectionSums { whole: List<F64>, without: List<Pair> }
 
 pub inline fn Section.sums(self, pair_of: fn(Int) -> Pair) -> SectionSums {
@@ -81,7 +81,7 @@ simd fn Section.add_layers(self, parts: [F64]) -> SectionSums {
   SectionSums { whole: before, without: @requests.map(part => pair_at(without, part)) }
 }
 
-pub inline fn pair_at(sums: [F64], at: Size) -> Pair {
+inline fn pair_at(sums: [F64], at: Size) -> Pair {
   items = sums.chunk(at, 2)
   [items[0], items[1]]
 }

@@ -180,7 +180,7 @@ fn number_categories(variables: [Variable]) -> List<Map<Text, Size>> fails Probl
   all_numbers
 }
 
-// Returns a village's households, or none if there's no such village.
+// Returns the list of a village's households, which is empty for the full sample's number.
 pub fn Survey.members(self, village: Size) -> [u32] {
   start = @by_village.partition_point(household => @village_of[household] < village)
   end = @by_village.partition_point(household => @village_of[household] <= village)
