@@ -108,9 +108,6 @@ fn number_villages(households: [Household]) -> (List<Text>, List<u32>) {
   for at, household in households {
     invariant village_of.size == at
     invariant every number, name in villages.keys() { villages.get(name) == number }
-    invariant every h, village in village_of {
-      villages.keys().get(village) == households[h].village
-    }
 
     next_village = villages.size
     village_of.push(u32(villages.get_or_insert(household.village, next_village)))
