@@ -38,12 +38,21 @@ pub fn Plan.new(axes: [Axis]) -> Plan {
   }
 }
 
-// Plans and rakes a single batch, so that one claim covers both.
+// Plans and rakes a single batch, with spare cells to fill its last block, so that one claim covers
+// all of that. The package itself shares a plan among its batches.
 pub fn rake(edit weights: [Row], axes: [Axis], tolerance: F64, limit: Iterations) -> Outcome {
-  require axes.size >= 1
+  require axes.size >= 1, axes.all(axis => axis.category_of.size == weights.size)
   tested claim same as plain.rake_each_lane
 
-  Plan.new(axes).rake(edit weights, tolerance, limit).0
+  var rows = copy weights, padded = copy axes
+  rows.grow_to(weights.size.round_up(block_size), [0.0; width])
+  for edit axis in padded {
+    if axis.category_of.last() is some(last) { axis.category_of.grow_to(rows.size, last) }
+  }
+
+  (outcome, _) = Plan.new(padded).rake(edit rows, tolerance, limit)
+  weights.copy_from(rows[..weights.size])
+  outcome
 }
 
 // Scales the cells' weights to each axis in turn, until each lane has settled or the iterations

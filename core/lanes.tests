@@ -25,8 +25,8 @@ test "each lane stops by itself" {
 }
 
 test "a ratio that would overflow isn't applied" {
-  var weights = List.filled(4, [1e-300; width])
-  outcome = rake(edit weights, [Axis { totals: [1e50], category_of: [0, 0, 0, 0] }], 1e-6, 3)
+  var weights = List.filled(1, [1e-300; width])
+  outcome = rake(edit weights, [Axis { totals: [1e50], category_of: [0] }], 1e-6, 3)
   expect weights[0][0] == 1e-300 and outcome.iterations[0] == 3
 }
 
@@ -46,7 +46,7 @@ fn random_axis(edit rng: random.Rng, population: [F64]) -> Axis {
 
 test "the lanes agree with the plain version, bit for bit" (seed: u64) {
   var rng = random.new(seed)
-  population = List.filled_by(block_size * rng.between(1, 8), _ => F64(rng.below(20)))
+  population = List.filled_by(rng.between(1, 30), _ => F64(rng.below(20)))
   axes = List.filled_by(rng.between(1, 4), _ => random_axis(edit rng, population))
   tolerance = [0.0, 1e-15, 1e-6, 1e-3, 0.1][rng.below(5)]
   limit = rng.between(1, 30)
