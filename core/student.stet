@@ -1,6 +1,5 @@
 // Student's t distribution, which widens a margin of error that rests on few villages.
 
-import arrays
 import math { pi }
 import ./lanes { Row, add, times, width }
 import ./plain
@@ -50,7 +49,7 @@ fn path_toward(guess: F64, start: F64, end: F64) -> Row {
 // series is exact. It's 26.7.3 and 26.7.4 in Abramowitz and Stegun's handbook.
 simd fn coverages(angles: Row, degrees_of_freedom: Int) -> Row {
   is_odd = degrees_of_freedom % 2 == 1
-  cosines = arrays.map(angles, angle => angle.cos())
+  cosines = in_each_lane(angles, angle => angle.cos())
   squares = times(cosines, cosines)
   var sums = [0.0; width], terms = if is_odd { copy cosines } else { [1.0; width] }
   for power in Int(is_odd)..degrees_of_freedom - 1 by 2 {
@@ -59,10 +58,16 @@ simd fn coverages(angles: Row, degrees_of_freedom: Int) -> Row {
     for lane in 0..width { terms[lane] *= squares[lane] * above / below }
   }
 
-  var found = times(arrays.map(angles, angle => angle.sin()), sums)
+  var found = times(in_each_lane(angles, angle => angle.sin()), sums)
   if is_odd {
     for lane in 0..width { found[lane] = (angles[lane] + found[lane]) * 2.0 / pi }
   }
 
+  found
+}
+
+inline fn in_each_lane(row: Row, apply: fn(F64) -> F64) -> Row {
+  var found = [0.0; width]
+  for lane in 0..width { found[lane] = apply(row[lane]) }
   found
 }

@@ -1,6 +1,5 @@
 // Applies a batch's factors to the cells' sums, and adds them up within groups of cells.
 
-import hint
 import ./blocks { Division, block_size }
 import ./cells { Cells }
 import ./factors { Factors, Packed }
@@ -51,7 +50,6 @@ simd fn add_packed(
 ) {
   require packed.errors.size == sums.whole.size, packed.fits(places)
 
-  hint.no_inline()
   add_up(edit totals, division, sums, true, (at, cell) => packed.row(places, at, cell))
 }
 
@@ -64,7 +62,6 @@ simd fn add_packed_answers(
 ) {
   require packed.errors.size == sums.whole.size, packed.fits(places)
 
-  hint.no_inline()
   add_up(edit totals, division, sums, false, (at, cell) => packed.row(places, at, cell))
 }
 
@@ -103,7 +100,6 @@ inline fn add_up(
       var group: u32 = 0, weights = [0.0; width], answers = [0.0; width]
       for at, its_group in by_block[..sums.whole.size] {
         if its_group != group {
-          hint.cold_path()
           totals[group].weights = weights
           totals[group].answers = answers
           group = its_group
@@ -148,19 +144,18 @@ inline fn add_cell(
   factor: Row,
   with_weights: Bool,
 ) {
-  if block * block_size + cell == next.cell {
-    hint.cold_path()
+  if block * block_size + cell != next.cell {
+    if with_weights {
+      add(edit weights, times(factor, [sums.whole[block][cell][0]; width]))
+    }
+
+    add(edit answers, times(factor, [sums.whole[block][cell][1]; width]))
+  } else {
     if with_weights {
       add(edit weights, times(factor, sums.patches[next.patch].weights))
     }
 
     add(edit answers, times(factor, sums.patches[next.patch].answers))
     next = cursor(sums, next.patch + 1)
-  } else {
-    if with_weights {
-      add(edit weights, times(factor, [sums.whole[block][cell][0]; width]))
-    }
-
-    add(edit answers, times(factor, [sums.whole[block][cell][1]; width]))
   }
 }
