@@ -8,6 +8,7 @@ import ./core/blocks { Axis }
 import ./core/cells { Cells }
 import ./core/jackknife { Terms }
 import ./core/lanes
+import ./core/roster { Roster }
 import ./core/samples { Samples }
 import ./core/student
 import ./core/sums { Sums }
@@ -123,7 +124,7 @@ pub fn Weighting.meets_totals(self) -> Bool {
 pub fn Weighting.replicate_weights(self, replicate: Size) -> List<Weight> {
   require replicate < @replicates.size
 
-  tested claim every h, weight in result {
+  claim every h, weight in result {
     if @leaves_out(replicate, h) { weight == 0.0 }
   }
 
@@ -244,6 +245,14 @@ fn Weighting.estimate_groups(
 fn sample_weights(survey: Survey, cells: Cells, raked: Samples, sample: Size) -> List<Weight> {
   factors = raked.factors(cells, sample)
   var found = weights.scaled(survey.weights, cells.members, factors)
-  for household in survey.members(sample) { found[household] = 0.0 }
+  Roster { by_village, starts, .. } = survey.roster
+  for place in Int(starts[sample])..Int(starts[sample + 1]) {
+    invariant every done in Int(starts[sample])..place {
+      found.get(by_village.get(done) else 0) == 0.0
+    }
+
+    found[by_village[place]] = 0.0
+  }
+
   found
 }

@@ -1,4 +1,5 @@
 import random
+import ./roster { Roster }
 
 // Its weights are whole numbers, so their sums are exact in any order.
 pub fn random_survey(seed: u64, villages: Size) -> Survey {
@@ -8,7 +9,7 @@ pub fn random_survey(seed: u64, villages: Size) -> Survey {
     List.filled_by(count, at => u32(if at < villages { at } else { rng.below(villages) }))
   Survey {
     villages: List.filled_by(villages, village => "v{village}"),
-    by_village: List.filled_by(count, at => u32(at)).sorted_by(at => village_of[at]),
+    roster: Roster.new(village_of, villages),
     village_of,
     category_of: List.filled_by(2, _ => List.filled_by(count, _ => u32(rng.below(3)))),
     weights: List.filled_by(count, _ => F64(rng.between(1, 1000))),

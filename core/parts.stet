@@ -21,7 +21,7 @@ pub fn Parts.new(survey: Survey, cell_of: [u32], cells: Size, section_size: Size
 
   // Cells that first appear together tend to share their villages, and so their batches.
   var order = List<u32>.filled(cells + 1, 0), found: Size = 0
-  for household in survey.by_village {
+  for household in survey.roster.by_village {
     (cell, village) = (cell_of[household], survey.village_of[household])
     order[found] = cell
     found += Int(counts[cell] == 0)

@@ -1,4 +1,5 @@
 import ./cells { random_survey }
+import ./roster { Roster }
 import ./survey { Survey }
 
 fn rows(cells: Cells, sums: Sums, batch: Size) -> List<Row> {
@@ -31,7 +32,7 @@ test "a huge village leaves no trace in its own replicate" {
   survey = Survey {
     villages: ["a", "b", "c"],
     village_of: [0, 1, 2],
-    by_village: [0, 1, 2],
+    roster: Roster.new([0, 1, 2], 3),
     category_of: [[0, 0, 0]],
     weights: [0.25, 1e30, 0.5],
   }

@@ -35,7 +35,7 @@ pub fn by_group(survey: Survey, group_of: [u32], groups: Size, counts: [Bool]) -
 
   // A village's households come together here, so it's new to a group unless it was the last one.
   var villages = List.filled(groups, 0), last_village = List.filled(groups, -1)
-  for household in survey.by_village {
+  for household in survey.roster.by_village {
     group = group_of[household]
     village = survey.village_of[household]
     if counts[household] {

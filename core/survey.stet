@@ -1,6 +1,7 @@
 // Checks what a caller passes in, and replaces its names with numbers.
 
 import parallel
+import ./roster { Roster }
 
 // Far beyond any survey. Between these, no sum, ratio or square of the inputs overflows an F64.
 pub const largest = 1e50
@@ -63,11 +64,10 @@ BadAnswers is Shown {
 pub data Survey {
   villages: List<Text>,
   village_of: List<u32>,
-  // The households, sorted by village.
-  by_village: List<u32>,
+  roster: Roster,
   category_of: List<List<u32>>,
   weights: List<F64>,
-}
+} where every household, village in village_of { roster.lists(village, household) }
 
 pub fn Survey.new(households: [Household], variables: [Variable]) -> Survey fails Problem {
   // Households have the same village number exactly when their villages have the same name.
@@ -89,10 +89,9 @@ pub fn Survey.new(households: [Household], variables: [Variable]) -> Survey fail
   )
 
   if villages.size < 2 { fail :too_few_villages }
-  var by_village = List.filled_by(households.size, household => u32(household))
-  if not village_of.is_sorted() { by_village.sort_by_int(household => village_of[household]) }
+  roster = Roster.new(village_of, villages.size)
   weights = households.map(household => household.weight)
-  Survey { villages, village_of, by_village, category_of, weights }
+  Survey { villages, village_of, roster, category_of, weights }
 }
 
 // Returns the villages' names, and each household's village.
@@ -175,13 +174,6 @@ fn number_categories(variables: [Variable]) -> List<Map<Text, Size>> fails Probl
   }
 
   all_numbers
-}
-
-// Returns the list of a village's households, which is empty for the full sample's number.
-pub fn Survey.members(self, village: Size) -> [u32] {
-  start = @by_village.partition_point(household => @village_of[household] < village)
-  end = @by_village.partition_point(household => @village_of[household] <= village)
-  @by_village[start..end]
 }
 
 // A question needs an answer for each household, even if it's none.

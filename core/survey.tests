@@ -10,7 +10,7 @@ test "villages are numbered as they appear, and categories as their totals do" {
   households = [home("Tala", "south", 2.0), home("Oru", "north", 0.0), home("Tala", "south")]
   survey = Survey.new(households, [district()])
   expect survey.villages == ["Tala", "Oru"]
-  expect survey.village_of == [0, 1, 0] and survey.by_village == [0, 2, 1]
+  expect survey.village_of == [0, 1, 0] and survey.roster.by_village == [0, 2, 1]
   expect survey.category_of == [[1, 0, 1]]
   expect survey.weights == [2.0, 0.0, 1.0]
 }
