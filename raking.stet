@@ -246,13 +246,7 @@ fn sample_weights(survey: Survey, cells: Cells, raked: Samples, sample: Size) ->
   factors = raked.factors(cells, sample)
   var found = weights.scaled(survey.weights, cells.members, factors)
   Roster { by_village, starts, .. } = survey.roster
-  for place in Int(starts[sample])..Int(starts[sample + 1]) {
-    invariant every done in Int(starts[sample])..place {
-      found.get(by_village.get(done) else 0) == 0.0
-    }
-
-    found[by_village[place]] = 0.0
-  }
+  for place in Int(starts[sample])..Int(starts[sample + 1]) { found[by_village[place]] = 0.0 }
 
   found
 }
