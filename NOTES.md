@@ -33,4 +33,5 @@
   Anything else is refused, so that nothing can overflow.
 - A survey is refused if it has no variable, fewer than two villages, a repeated variable or
   category, or a household without exactly one known category for each variable.
+- Households and cells are numbered in 32 bits, so a survey with billions of households would panic.
 - Names are compared exactly, including their case and spaces.

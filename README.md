@@ -73,19 +73,23 @@ degree of freedom fewer than there are villages among the households that answer
 gave the same answer, a mean's margin is 0, which shows no spread in the sample and not certainty.
 
 ## Speed
-Households with the same categories are raked as one *cell*. Sixteen replicates run side by side in
+Households with the same categories are raked as one *cell*. Eight replicates run side by side in
 SIMD lanes, each stopping when it settles, and those batches are spread over the cores. On four
-cores with AVX-512, for five variables and 9,000 possible cells:
+shared cores with AVX-512, for six variables and 19,200 possible cells:
 
-| Households | Villages | `rake` | `estimate` | A plain version, on one core |
-|-:|-:|-:|-:|-:|
-| 18,000 | 600 | 19 ms (50 ms on one core) | 2 ms | 1.3 s |
-| 600,000 | 30,000 | 1.2 s | 0.2 s | 45 minutes |
+| Households | Villages | `rake` | Every replicate's weights | 40 calls for estimates | Peak memory |
+|-:|-:|-:|-:|-:|-:|
+| 27,000 | 900 | 21 ms | 13 ms | 23 ms | 45 MB |
+| 600,000 | 20,000 | 0.9 s | 4.7 s | 0.7 s | 750 MB |
 
-The last column is one replicate's time multiplied by their number. A `Weighting` keeps 8 bytes for
-each cell in each replicate, which is about 2 GB for the larger survey. To time it yourself:
+The smaller job takes about 70 ms with only AVX2, and 160 ms on one core. The memory includes the
+caller's own data. A `Weighting` usually keeps a little over 1 byte for each cell in each replicate,
+and up to 8 if there's only one variable, or so many that most households have a cell to themselves.
+To time 60 surveys of 900 villages:
 
-    stet build bench/main.stet -o tmp/bench && tmp/bench 18000 600
+    stet build bench/job.stet -o tmp/job && tmp/job 60 900
+
+It also prints a checksum of the results. bench/main.stet times the package beside a plain version.
 
 ## What's proved
 These hold for every call that returns.
@@ -97,11 +101,15 @@ These hold for every call that returns.
 - Given which category each household is in, every category with fewer households than the minimum
   is listed as thin.
 
-Every weight that's returned is checked, on every call, to be finite and not negative.
+Every weight that's returned is checked, on every call, to be finite and not negative. So is the
+list of each village's households, when `rake` makes it, to have them all.
 
 ## What's only tested
 - The SIMD code gives the same weights and iteration counts as a plain version, bit for bit, when
-  both start from the same cells.
+  both start from the same cells. So does its search for Student's t.
+- Every weight, iteration count, unmet total, estimate and margin of error is the same, bit for bit,
+  as that of bench/reference.stet, which works one sample at a time. That includes a survey of 900
+  villages.
 - Against a textbook version that rakes household by household, every replicate has the same
   iteration count, and the same weights apart from rounding. That includes a survey of 600 villages.
   The two add in different orders, so a count could differ if a sum landed within rounding error of
