@@ -65,6 +65,7 @@ pub type Weighting {
   cells: Cells,
   samples: Samples,
 }
+  claim @replicates.size == @survey.villages.size
 
 // Rakes the survey and each of its replicates, until every total is met or the iterations run out.
 pub fn rake(
@@ -243,10 +244,42 @@ fn Weighting.estimate_groups(
 }
 
 fn sample_weights(survey: Survey, cells: Cells, raked: Samples, sample: Size) -> List<Weight> {
+  proved require sample <= survey.villages.size
+  claim result.size == survey.weights.size
+  claim every h, weight in result {
+    if survey.village_of[h] == sample {
+      weight == 0.0
+    } else {
+      identical(weight, survey.weights[h] * raked.factors(cells, sample)[cells.members.cell_of(h)])
+    }
+  }
+
   factors = raked.factors(cells, sample)
   var found = weights.scaled(survey.weights, cells.members, factors)
-  Roster { by_village, starts, .. } = survey.roster
-  for place in Int(starts[sample])..Int(starts[sample + 1]) { found[by_village[place]] = 0.0 }
-
+  leave_out(edit found, survey, sample)
   found
+}
+
+// Sets the weights of one village's households to 0, and leaves all the others as they are.
+fn leave_out(edit found: [Weight], survey: Survey, village: Size) {
+  proved require found.size == survey.weights.size and village <= survey.villages.size
+  claim every h, weight in found {
+    identical(weight, if survey.village_of[h] == village { 0.0 } else { (old found)[h] })
+  }
+
+  Roster { by_village, starts, .. } = survey.roster
+  for place in Int(starts[village])..Int(starts[village + 1]) {
+    invariant every h, weight in found {
+      identical(
+        weight,
+        if survey.village_of[h] == village and survey.roster.place_of[h] < place {
+          0.0
+        } else {
+          (old found)[h]
+        },
+      )
+    }
+
+    found[by_village[place]] = 0.0
+  }
 }

@@ -1,19 +1,17 @@
 import random
-import ./roster { Roster }
+import ./survey { Household, Variable }
 
 // Its weights are whole numbers, so their sums are exact in any order.
 pub fn random_survey(seed: u64, villages: Size) -> Survey {
   var rng = random.new(seed)
-  count = villages + rng.below(30)
-  village_of =
-    List.filled_by(count, at => u32(if at < villages { at } else { rng.below(villages) }))
-  Survey {
-    villages: List.filled_by(villages, village => "v{village}"),
-    roster: Roster.new(village_of, villages),
-    village_of,
-    category_of: List.filled_by(2, _ => List.filled_by(count, _ => u32(rng.below(3)))),
-    weights: List.filled_by(count, _ => F64(rng.between(1, 1000))),
-  }
+  households = List.filled_by(villages + rng.below(30), at => Household {
+    village: "v{if at < villages { at } else { rng.below(villages) }}",
+    categories: List.filled_by(2, _ => "{rng.below(3)}"),
+    weight: F64(rng.between(1, 1000)),
+  })
+
+  totals = List.filled_by(3, category => ("{category}", 1.0))
+  Survey.new(households, [Variable { name: "x", totals }, Variable { name: "y", totals }])
 }
 
 test "households share a cell exactly when they share all their categories" (seed: u64) {

@@ -1,6 +1,5 @@
 import ./cells { random_survey }
-import ./roster { Roster }
-import ./survey { Survey }
+import ./survey { Household, Survey, Variable }
 
 fn rows(cells: Cells, sums: Sums, batch: Size) -> List<Row> {
   BatchSums { whole, patched, patches } = sums.in_batch(cells.parts.gaps[batch])
@@ -29,14 +28,9 @@ test "each lane leaves out its own village, and the lanes after the last leave o
 }
 
 test "a huge village leaves no trace in its own replicate" {
-  survey = Survey {
-    villages: ["a", "b", "c"],
-    village_of: [0, 1, 2],
-    roster: Roster.new([0, 1, 2], 3),
-    category_of: [[0, 0, 0]],
-    weights: [0.25, 1e30, 0.5],
-  }
-
+  households =
+    [0.25, 1e30, 0.5].map(weight => Household { village: "{weight}", categories: ["all"], weight })
+  survey = Survey.new(households, [Variable { name: "all", totals: [("all", 1.0)] }])
   cells = Cells.new(survey)
   expect rows(cells, Sums.new(cells, household => [survey.weights[household], 0.0]), 0)[0][1]
     == 0.75

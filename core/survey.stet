@@ -61,13 +61,14 @@ BadAnswers is Shown {
 
 // Villages are numbered in the order that they first appear, and categories in the order of their
 // variable's totals. `category_of` has a list for each variable, with an item for each household.
-pub data Survey {
-  villages: List<Text>,
-  village_of: List<u32>,
-  roster: Roster,
-  category_of: List<List<u32>>,
-  weights: List<F64>,
-} where every household, village in village_of { roster.lists(village, household) }
+pub type Survey {
+  pub readonly villages: List<Text>,
+  pub readonly village_of: List<u32>,
+  pub readonly roster: Roster,
+  pub readonly category_of: List<List<u32>>,
+  pub readonly weights: List<F64>,
+}
+  claim @village_of.size == @weights.size and @roster.is_of(@village_of, @villages.size)
 
 pub fn Survey.new(households: [Household], variables: [Variable]) -> Survey fails Problem {
   // Households have the same village number exactly when their villages have the same name.

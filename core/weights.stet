@@ -11,9 +11,24 @@ inline fn low(pair: u64) -> u64 { pair & 0xffff_ffff }
 
 inline fn high(pair: u64) -> u64 { pair >> 32 }
 
+inline fn joined(first: u32, second: u32) -> u64 {
+  claim low(result) == first and high(result) == second
+
+  u64(first) | (u64(second) << 32)
+}
+
+pub spec fn Membership.is_of(self, cell_of: [u32]) -> Bool {
+  cell_of.size <= 2 * @pairs.size
+    and every household, cell in cell_of { @cell_of(household) == cell }
+}
+
 pub fn Membership.new(cell_count: Size, cell_of: [u32]) -> Membership {
-  var pairs = List<u64>.filled(cell_of.size.ceil_div(2), 0)
-  for household, cell in cell_of { pairs[household / 2] |= u64(cell) << (32 * (household % 2)) }
+  claim result.cell_count == cell_count and result.is_of(cell_of)
+
+  pairs = List.filled_by(
+    cell_of.size.ceil_div(2),
+    at => joined(cell_of[2 * at], cell_of.get(2 * at + 1) else 0),
+  )
   Membership { cell_count, pairs }
 }
 
@@ -30,14 +45,28 @@ pub simd fn scaled(start: [F64], members: Membership, factors: [F64]) -> List<We
   require start.size <= 2 * members.pairs.size, factors.size == members.cell_count
 
   claim result.size == start.size
+  claim every h, weight in result { identical(weight, start[h] * factors[members.cell_of(h)]) }
 
   // Storing a Weight would test each product with a branch. This makes the same test in every lane
   // at once, and panics at the end if any failed it.
   var weights = List<Weight>(), at: Size = 0, all_valid = [u64.max_value(); lanes]
   weights.reserve_exact(start.size)
   while at + stride <= start.size {
+    invariant weights.size == at and at % 2 == 0
+    invariant every k in 0..lanes { all_valid[k] == 0 or all_valid[k] == u64.max_value() }
+    invariant every h, weight in weights {
+      all_valid != [u64.max_value(); lanes]
+        or identical(weight, start[h] * factors[members.cell_of(h)])
+    }
+
+    spec was_valid = all_valid == [u64.max_value(); lanes]
     var found: [Weight; stride] = [0.0; stride]
     for row in 0..stride / lanes {
+      invariant all_valid != [u64.max_value(); lanes]
+        or (was_valid and every h in at..at + row * lanes {
+          identical(found[h - at], start[h] * factors[members.cell_of(h)])
+        })
+
       var factor = [0.0; lanes]
       for half in 0..lanes / 2 {
         pair = members.pairs[at / 2 + row * lanes / 2 + half]
@@ -45,7 +74,18 @@ pub simd fn scaled(start: [F64], members: Membership, factors: [F64]) -> List<We
         factor[2 * half + 1] = factors[high(pair)]
       }
 
+      prove every k in 0..lanes {
+        identical(factor[k], factors[members.cell_of(at + row * lanes + k)])
+      } by {
+        cases k
+      }
+
       for k in 0..lanes {
+        invariant all_valid != [u64.max_value(); lanes]
+          or (was_valid and every h in at..at + row * lanes + k {
+            identical(found[h - at], start[h] * factors[members.cell_of(h)])
+          })
+
         product = start[at + row * lanes + k] * factor[k]
         found[row * lanes + k] = if 0.0 <= product <= F64.max_value() { product } else { 0.0 }
         all_valid[k] &= if 0.0 <= product <= F64.max_value() { u64.max_value() } else { 0 }
