@@ -112,12 +112,16 @@ pub inline fn set_all(edit row: Row, number: F64) {
 }
 
 pub inline fn times(a: Row, b: Row) -> Row {
+  claim every lane in 0..width { identical(result[lane], a[lane] * b[lane]) }
+
   var product = a
   for lane in 0..width { product[lane] *= b[lane] }
   product
 }
 
 pub inline fn add(edit sum: Row, row: Row) {
+  claim every lane in 0..width { identical(sum[lane], (old sum)[lane] + row[lane]) }
+
   for lane in 0..width { sum[lane] += row[lane] }
 }
 

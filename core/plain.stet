@@ -4,6 +4,7 @@
 import math { pi }
 import ./blocks { Axis }
 import ./lanes { Iterations, Outcome, Row, width }
+import ./series
 import ./student { Confidence }
 
 pub fn rake_each_lane(
@@ -77,13 +78,27 @@ pub fn critical_value(confidence: Confidence, degrees_of_freedom: Int) -> F64 {
 // Returns the chance of a value from -t to t, where tan(angle) = t / sqrt(degrees_of_freedom). The
 // series is exact. It's 26.7.3 and 26.7.4 in Abramowitz and Stegun's handbook.
 fn coverage(angle: F64, degrees_of_freedom: Int) -> F64 {
+  claim identical(result, series.coverage(angle, degrees_of_freedom))
+
   is_odd = degrees_of_freedom % 2 == 1
-  cosine = angle.cos()
-  var sum = 0.0, term = if is_odd { cosine } else { 1.0 }
-  for power in Int(is_odd)..degrees_of_freedom - 1 by 2 {
+  sum = series_sum(angle.cos(), degrees_of_freedom)
+  if is_odd { (angle + angle.sin() * sum) * 2.0 / pi } else { angle.sin() * sum }
+}
+
+fn series_sum(cosine: F64, degrees_of_freedom: Int) -> F64 {
+  require degrees_of_freedom >= 1
+  claim identical(result, series.sum(cosine, degrees_of_freedom))
+
+  first = degrees_of_freedom % 2
+  var sum = 0.0, term = if first == 1 { cosine } else { 1.0 }
+  for number in 0..degrees_of_freedom / 2 {
+    invariant identical(sum, series.sum(cosine, first + 2 * number))
+    invariant identical(term, series.term(cosine, first + 2 * number))
+
+    power = first + 2 * number
     sum += term
     term *= cosine * cosine * F64(power + 1) / F64(power + 2)
   }
 
-  if is_odd { (angle + angle.sin() * sum) * 2.0 / pi } else { angle.sin() * sum }
+  sum
 }

@@ -3,13 +3,15 @@
 import math { pi }
 import ./lanes { Row, add, times, width }
 import ./plain
+import ./series
 
 pub type Confidence = F64 where 0.0 < it < 1.0
 
 // Returns how many standard errors a margin of error spans on each side of its estimate.
 pub fn critical_value(confidence: Confidence, degrees_of_freedom: Int) -> F64 {
   require degrees_of_freedom >= 1
-  tested claim same as plain.critical_value
+  claim same as plain.critical_value
+  claim terminates
 
   // This bisects the angle of t, since that has an upper bound and t doesn't. Each round guesses
   // which way its next few steps will go, tries them all at once, and keeps them up to the first
@@ -17,10 +19,24 @@ pub fn critical_value(confidence: Confidence, degrees_of_freedom: Int) -> F64 {
   var low = Point { angle: 0.0, coverage: 0.0 }, high = Point { angle: pi / 2.0, coverage: 1.0 }
   var steps = 0, guess = 2.0 / F64(degrees_of_freedom).sqrt()
   while steps < 60 {
+    decreases 60 - steps
+    invariant 0 <= steps <= 60
+    invariant 0.0 <= low.angle <= 2.0, 0.0 <= high.angle <= 2.0
+    invariant identical(low.angle, plain.critical_value.after(steps).low)
+    invariant identical(high.angle, plain.critical_value.after(steps).high)
+
+    spec before = steps
     angles = path_toward(guess, low.angle, high.angle)
     for lane, coverage in coverages(angles, degrees_of_freedom) {
+      invariant steps == before + lane, steps <= 60
+      invariant 0.0 <= low.angle <= 2.0, 0.0 <= high.angle <= 2.0
+      invariant identical(low.angle, plain.critical_value.after(steps).low)
+      invariant identical(high.angle, plain.critical_value.after(steps).high)
+      invariant lane > 0 or identical(angles[0], (low.angle + high.angle) / 2.0)
+
       point = Point { angle: angles[lane], coverage }
-      if steps == 60 or point.angle != (low.angle + high.angle) / 2.0 { break }
+      if steps == 60 or point.angle.bits() != ((low.angle + high.angle) / 2.0).bits() { break }
+      proof stays_in_range(low.angle, high.angle, point.angle)
       if coverage < confidence { low = point } else { high = point }
       steps += 1
     }
@@ -32,10 +48,18 @@ pub fn critical_value(confidence: Confidence, degrees_of_freedom: Int) -> F64 {
   F64(degrees_of_freedom).sqrt() * high.angle.tan()
 }
 
+// So the first guess of each round is never wrong, and the search ends.
+proof fn stays_in_range(low: F64, high: F64, middle: F64) {
+  require 0.0 <= low <= 2.0, 0.0 <= high <= 2.0, middle == (low + high) / 2.0
+  claim 0.0 <= middle <= 2.0
+}
+
 data Point { angle: F64, coverage: F64 }
 
 // Returns the angles that a bisection would try next, if its answer were the guess.
 fn path_toward(guess: F64, start: F64, end: F64) -> Row {
+  claim identical(result[0], (start + end) / 2.0)
+
   var low = start, high = end, angles = [0.0; width]
   for edit middle in angles {
     middle = (low + high) / 2.0
@@ -48,11 +72,21 @@ fn path_toward(guess: F64, start: F64, end: F64) -> Row {
 // Returns each chance of a value from -t to t, where tan(angle) = t / sqrt(degrees_of_freedom). The
 // series is exact. It's 26.7.3 and 26.7.4 in Abramowitz and Stegun's handbook.
 simd fn coverages(angles: Row, degrees_of_freedom: Int) -> Row {
+  require degrees_of_freedom >= 1
+  claim every lane in 0..width {
+    identical(result[lane], series.coverage(angles[lane], degrees_of_freedom))
+  }
+
   is_odd = degrees_of_freedom % 2 == 1
   cosines = in_each_lane(angles, angle => angle.cos())
   squares = times(cosines, cosines)
   var sums = [0.0; width], terms = if is_odd { copy cosines } else { [1.0; width] }
   for power in Int(is_odd)..degrees_of_freedom - 1 by 2 {
+    invariant every lane in 0..width {
+      identical(sums[lane], series.sum(cosines[lane], power))
+        and identical(terms[lane], series.term(cosines[lane], power))
+    }
+
     add(edit sums, terms)
     (above, below) = (F64(power + 1), F64(power + 2))
     for lane in 0..width { terms[lane] *= squares[lane] * above / below }
@@ -67,6 +101,8 @@ simd fn coverages(angles: Row, degrees_of_freedom: Int) -> Row {
 }
 
 inline fn in_each_lane(row: Row, apply: fn(F64) -> F64) -> Row {
+  claim every lane in 0..width { identical(result[lane], apply(row[lane])) }
+
   var found = [0.0; width]
   for lane in 0..width { found[lane] = apply(row[lane]) }
   found
