@@ -6,6 +6,10 @@ pub const block_size = 4
 // A variable, with the total of each of its categories and the category of each cell.
 pub data Axis { totals: List<F64>, category_of: List<u32> }
 
+pub spec fn Axis.fits(self, cells: Int) -> Bool {
+  @category_of.size == cells and every category in @category_of { category < @totals.size }
+}
+
 // An axis is *steady* if each block's cells are all in one category, and otherwise it's mixed.
 pub fn is_steady(category_of: [u32]) -> Bool {
   category_of.chunks(block_size).all(block => block.all(category => category == block[0]))

@@ -4,6 +4,7 @@
 import math { pi }
 import ./blocks { Axis }
 import ./lanes { Iterations, Outcome, Row, width }
+import ./model
 import ./series
 import ./student { Confidence }
 
@@ -31,29 +32,71 @@ pub fn rake_each_lane(
 
 // Returns the number of iterations that it took.
 pub fn rake(edit weights: [F64], axes: [Axis], tolerance: F64, limit: Iterations) -> Int {
-  for iteration in 1..=limit {
-    for axis in axes {
-      var ratios = sums(weights, axis)
-      for category, edit ratio in ratios { ratio = axis.totals[category] / ratio }
-      for at, edit weight in weights {
-        ratio = ratios[axis.category_of[at]]
-        if ratio.is_finite() { weight *= ratio }
-      }
+  claim model.stops_at(old weights, axes, tolerance, limit, result)
+  claim identical(weights, model.after(old weights, axes, result))
+
+  for done in 0..limit {
+    invariant identical(weights, model.after(old weights, axes, done))
+    invariant every earlier in 1..done + 1 {
+      not model.is_settled(model.after(old weights, axes, earlier), axes, tolerance)
     }
 
-    if axes.all(axis => meets_totals(weights, axis, tolerance)) { return iteration }
+    for turn, axis in axes {
+      invariant identical(
+        weights,
+        model.after_turns(model.after(old weights, axes, done), axes, turn),
+      )
+
+      scale(edit weights, axis)
+    }
+
+    prove identical(weights, model.after(old weights, axes, done + 1))
+    if axes.all(axis => meets_totals(weights, axis, tolerance)) { return done + 1 }
   }
 
   limit
 }
 
+fn scale(edit weights: [F64], axis: Axis) {
+  claim identical(weights, model.scaled(old weights, axis))
+
+  var ratios = sums(weights, axis)
+  for category, edit ratio in ratios { ratio = axis.totals[category] / ratio }
+  for at, edit weight in weights {
+    invariant every cell in 0..at {
+      identical(weights[cell], model.scaled(old weights, axis)[cell])
+    }
+
+    ratio = ratios[axis.category_of[at]]
+    prove identical(
+      ratio,
+      axis.totals[axis.category_of[at]] / model.reached(old weights, axis, axis.category_of[at]),
+    )
+    prove identical(weight, (old weights)[at])
+    proof model.one_changes_nothing(weight)
+    if ratio.is_finite() { weight *= ratio }
+  }
+}
+
 pub fn sums(weights: [F64], axis: Axis) -> List<F64> {
+  claim result.size == axis.totals.size
+  claim every category, sum in result { identical(sum, model.reached(weights, axis, category)) }
+
   var by_category = List.filled(axis.totals.size, 0.0)
-  for at, weight in weights { by_category[axis.category_of[at]] += weight }
+  for at, weight in weights {
+    invariant every category, sum in by_category {
+      identical(sum, model.sum(weights, axis.category_of, category, at))
+    }
+
+    by_category[axis.category_of[at]] += weight
+  }
+
   by_category
 }
 
 fn meets_totals(weights: [F64], axis: Axis, tolerance: F64) -> Bool {
+  claim result == model.meets(weights, axis, tolerance)
+
   for category, sum in sums(weights, axis) {
     total = axis.totals[category]
     if not sum.is_near(total, tolerance * total) { return false }
