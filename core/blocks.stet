@@ -11,23 +11,45 @@ pub spec fn Axis.fits(self, cells: Int) -> Bool {
 }
 
 // An axis is *steady* if each block's cells are all in one category, and otherwise it's mixed.
-pub fn is_steady(category_of: [u32]) -> Bool {
-  category_of.chunks(block_size).all(block => block.all(category => category == block[0]))
+pub spec fn is_steady(category_of: [u32]) -> Bool {
+  every cell, category in category_of { category == category_of[cell / block_size * block_size] }
 }
 
 // How an axis divides the blocks.
 pub type Division = mixed(categories_of: List<[u32; block_size]>) | steady(category_of: List<u32>)
 
+pub spec fn Division.is_of(self, category_of: [u32]) -> Bool {
+  match self {
+    :mixed(by_block) => by_block.size * block_size == category_of.size
+      and every cell, category in category_of {
+        by_block[cell / block_size][cell % block_size] == category
+      }
+    :steady(by_block) => by_block.size * block_size == category_of.size
+      and every cell, category in category_of { by_block[cell / block_size] == category }
+  }
+}
+
 pub fn Division.new(category_of: [u32]) -> Division {
   require category_of.size % block_size == 0
+  claim result.is_of(category_of)
 
-  if is_steady(category_of) {
-    return :steady(category_of.chunks(block_size).map(block => block[0]))
+  by_block = List.filled_by(category_of.size / block_size, at => block_at(category_of, at))
+  if by_block.all(block => block.all(category => category == block[0])) {
+    prove every cell, category in category_of {
+      by_block[cell / block_size][cell % block_size] == category
+    }
+
+    return :steady(by_block.map(block => block[0]))
   }
 
-  :mixed(category_of.chunks(block_size).map(block => {
-    var categories = [u32(0); block_size]
-    categories.copy_from(block)
-    categories
-  }))
+  :mixed(by_block)
+}
+
+inline fn block_at(category_of: [u32], at: Size) -> [u32; block_size] {
+  require (at + 1) * block_size <= category_of.size
+  claim every k in 0..block_size { result[k] == category_of[at * block_size + k] }
+
+  var categories = [u32(0); block_size]
+  for k in 0..block_size { categories[k] = category_of[at * block_size + k] }
+  categories
 }

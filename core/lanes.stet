@@ -4,7 +4,8 @@
 // for bit. Fusing a multiply with an add, or reordering a sum, would change some iteration counts.
 
 import ./blocks { Axis, Division, block_size }
-import ./passes { Pass, Passes, Step }
+import ./pairing { Step }
+import ./passes { Pass, Passes }
 import ./plain
 
 // This is one AVX-512 vector, or two of AVX2. Twice as many push a typical batch out of the cache.
@@ -31,11 +32,10 @@ pub type Plan {
 }
 
 pub fn Plan.new(axes: [Axis]) -> Plan {
-  Plan {
-    totals: axes.map(axis => axis.totals),
-    divisions: axes.map(axis => Division.new(axis.category_of)),
-    passes: passes.plan(axes),
-  }
+  require axes.size >= 1, axes.all(axis => axis.category_of.size == axes[0].category_of.size)
+
+  divisions = axes.map(axis => Division.new(axis.category_of))
+  Plan { totals: axes.map(axis => axis.totals), passes: passes.plan(axes, divisions), divisions }
 }
 
 // Plans and rakes a single batch, with spare cells to fill its last block, so that one claim covers

@@ -5,16 +5,9 @@
 // out of the stored weights. They're then *owed*, and the next pass applies them before its own.
 
 import parallel
-import ./blocks { Axis, block_size }
-
-// An item is a block, or a single cell if the axis that's added up is mixed. A step has its first
-// cell, and its categories on the pass's other two axes, so that finding its ratios takes one load
-// less.
-pub data Step { cell: u32, owed: u32, own: u32 }
-
-// Each addition to a sum has to wait for the one before it, so two categories are added up side by
-// side. A leg has the next few items of each, or else those that only the first has left.
-pub data Leg { categories: (u32, u32), pairs: List<(Step, Step)>, rest: List<Step> }
+import ./blocks { Axis, Division, block_size }
+import ./pairing { Leg, Step }
+import ./schedule { Items, Route, Schedule }
 
 // A pass only stores the weights if it has an axis of its `own`.
 pub data Pass {
@@ -23,6 +16,7 @@ pub data Pass {
   item_size: Size where it >= 1,
   limits: Limits,
   legs: List<Leg>,
+  schedule: ProofOnly<Schedule>,
 }
   where every leg in legs {
     (every pair in leg.pairs {
@@ -40,81 +34,185 @@ pub inline fn Limits.allow(self, step: Step, item_size: Size) -> Bool {
 // The two passes that add up an axis: the one in an iteration, and one for between iterations.
 pub data Passes { scaling: Pass, checking: Pass }
 
-// Returns the passes of each axis.
-pub fn plan(axes: [Axis]) -> List<Passes> {
-  is_steady = axes.map(axis => blocks.is_steady(axis.category_of))
+// The axis whose turn comes before this one's.
+pub inline fn previous(axis: Size, axes: Size) -> Size {
+  require axis < axes
 
-  // What's owed once each axis has had its turn. The first never is, so all iterations are alike.
-  var owed_after: List<Size?> = [none]
-  for at in 1..axes.size {
-    owed_after.push(if is_steady[at] and owed_after[at - 1] is none { at } else { none })
+  if axis == 0 { axes - 1 } else { axis - 1 }
+}
+
+// What's owed once an axis has had its turn. The first never is, so all iterations are alike.
+pub spec fn owed_after(divisions: [Division], axis: Size) -> Size? {
+  claim result is none
+    or (result == axis and 0 < axis < divisions.size and divisions[axis] is :steady(_))
+
+  if axis == 0 or axis >= divisions.size { return none }
+  if divisions[axis] is :steady(_) and owed_after(divisions, axis - 1) is none {
+    axis
+  } else {
+    none
+  }
+}
+
+// The pass visits every cell in order, by its category on this axis.
+pub spec fn Pass.adds_up(self, axes: [Axis], axis: Axis) -> Bool {
+  opaque
+
+  Route { items, owed_of, own_of } = @schedule.route
+  cells = axis.category_of.size
+  (@item_size == 1 or @item_size == block_size)
+    and (@owed else 0) < axes.size
+    and (@own else 0) < axes.size
+    and @limits.cells == cells
+    and @limits.owed == ratio_count(axes, @owed)
+    and @limits.own == ratio_count(axes, @own)
+    and owed_of == categories_on(axes, @owed, cells)
+    and own_of == categories_on(axes, @own, cells)
+    and items.category_of == axis.category_of
+    and items.size == @item_size
+    and items.firsts.size == axis.totals.size
+    and items.cover(cells)
+    and @schedule.is_of(@legs)
+}
+
+pub spec fn categories_on(axes: [Axis], axis: Size?, cells: Int) -> [u32] {
+  if axis is some(at) and at < axes.size {
+    axes[at].category_of
+  } else {
+    range_list(0, cells).map(_ => u32(0))
+  }
+}
+
+// The scaling pass takes the turn of the axis before this one. It applies whatever was owed,
+// unless it leaves that turn's own ratios owed.
+pub spec fn Passes.are_for(self, axes: [Axis], divisions: [Division], axis: Size) -> Bool {
+  require axis < axes.size
+
+  turn = previous(axis, axes.size)
+  @scaling.adds_up(axes, axes[axis])
+    and @checking.adds_up(axes, axes[axis])
+    and @checking.owed == owed_after(divisions, axes.size - 1)
+    and @checking.own is none
+    and if owed_after(divisions, turn) is none {
+      @scaling.owed == owed_after(divisions, previous(turn, axes.size)) and @scaling.own == turn
+    } else {
+      @scaling.owed == turn and @scaling.own is none
+    }
+}
+
+// Returns the passes of each axis.
+pub fn plan(axes: [Axis], divisions: [Division]) -> List<Passes> {
+  proved require axes.size >= 1 and divisions.size == axes.size
+  proved require every at, axis in axes {
+    axis.category_of.size == axes[0].category_of.size and divisions[at].is_of(axis.category_of)
   }
 
-  parallel.filled_by(axes.size, at => {
-    item_size = if is_steady[at] { block_size } else { 1 }
-    items = items_by_category(axes[at], item_size)
-    previous = (at - 1).floor_mod(axes.size)
-    scaling = if owed_after[previous] is none {
-      Pass.new(axes, owed_after[(at - 2).floor_mod(axes.size)], previous, item_size, items)
-    } else {
-      Pass.new(axes, previous, none, item_size, items)
-    }
+  claim result.size == axes.size
+  claim every at, passes in result { passes.are_for(axes, divisions, at) }
 
-    Passes { scaling, checking: Pass.new(axes, owed_after[axes.size - 1], none, item_size, items) }
-  })
+  var owed: List<Size?> = [none]
+  for at in 1..axes.size {
+    invariant owed.size == at, every axis, each in owed { each == owed_after(divisions, axis) }
+
+    owed.push(if divisions[at] is :steady(_) and owed[at - 1] is none { at } else { none })
+  }
+
+  parallel.filled_by(axes.size, at => Passes.new(axes, divisions, owed, at))
+}
+
+fn Passes.new(axes: [Axis], divisions: [Division], owed: [Size?], at: Size) -> Passes {
+  proved require at < axes.size and divisions.size == axes.size and owed.size == axes.size
+  proved require every axis in axes { axis.category_of.size == axes[0].category_of.size }
+  proved require divisions[at].is_of(axes[at].category_of)
+  proved require every axis, each in owed { each == owed_after(divisions, axis) }
+  claim result.are_for(axes, divisions, at)
+
+  item_size = if divisions[at] is :steady(_) { block_size } else { 1 }
+  items = items_by_category(axes[at], item_size)
+  turn = previous(at, axes.size)
+  scaling = if owed[turn] is none {
+    Pass.new(axes, axes[at], owed[previous(turn, axes.size)], turn, item_size, items)
+  } else {
+    Pass.new(axes, axes[at], turn, none, item_size, items)
+  }
+
+  Passes {
+    scaling,
+    checking: Pass.new(axes, axes[at], owed[axes.size - 1], none, item_size, items),
+  }
+}
+
+spec fn items_of(axis: Axis, size: Int, firsts: [List<u32>]) -> Items {
+  Items { category_of: axis.category_of, size, firsts }
 }
 
 // Returns the first cell of each of each category's items.
 fn items_by_category(axis: Axis, item_size: Size) -> List<List<u32>> {
-  var items = List.filled(axis.totals.size, List<u32>())
-  for item in 0..axis.category_of.size / item_size {
-    items[axis.category_of[item * item_size]].push(u32(item * item_size))
+  proved require item_size == 1
+    or (item_size == block_size
+      and axis.category_of.size % block_size == 0
+      and blocks.is_steady(axis.category_of))
+  claim result.size == axis.totals.size
+  claim items_of(axis, item_size, result).cover(axis.category_of.size)
+
+  var items = List.filled(axis.totals.size, List<u32>()), cell: Size = 0
+  while cell < axis.category_of.size {
+    decreases axis.category_of.size - cell
+    invariant items.size == axis.totals.size, item_size == 1 or cell % block_size == 0
+    invariant items_of(axis, item_size, items).cover(cell)
+    invariant every category, firsts in items {
+      items_of(axis, item_size, items).end(category, firsts.size) <= cell
+    }
+
+    category = axis.category_of[cell]
+    spec before = items_of(axis, item_size, items)
+    items[category].push(u32(cell))
+    prove every each in cell..cell + item_size { axis.category_of[each] == category }
+    prove schedule.is_next(
+      axis.category_of,
+      item_size,
+      category,
+      before.end(category, before.firsts[category].size),
+      cell,
+    )
+    cell += item_size
   }
 
   items
 }
 
-// Every item is in one leg, and each category's come in their own order.
-fn Pass.new(axes: [Axis], owed: Size?, own: Size?, item_size: Size, items: [List<u32>]) -> Pass {
-  // The longest go first, which leaves the least to be added up alone at the end.
-  var waiting = List.filled_by(items.size, category => (u32(category), items[category][..]))
-  waiting.retain(each => each.1.size > 0)
-  waiting.sort_by(each => each.1.size)
+fn Pass.new(
+  axes: [Axis],
+  axis: Axis,
+  owed: Size?,
+  own: Size?,
+  item_size: Size,
+  items: [List<u32>],
+) -> Pass {
+  spec cells = axis.category_of.size
 
-  var legs = List<Leg>()
-  while waiting.pop() is some((one, first)) {
-    (other, second) = waiting.pop() else (one, first[..0])
-    shared = min(first.size, second.size)
-    legs.push(Leg {
-      categories: (one, other),
-      pairs: List.filled_by(
-        shared,
-        at => (step(axes, owed, own, first[at]), step(axes, owed, own, second[at])),
-      ),
-      rest: if shared == 0 { first.map(item => step(axes, owed, own, item)) } else { [] },
-    })
+  proved require item_size == 1 or item_size == block_size
+  proved require (owed else 0) < axes.size and (own else 0) < axes.size
+  proved require every each in axes { each.category_of.size == cells }
+  proved require items.size == axis.totals.size and items_of(axis, item_size, items).cover(cells)
+  claim result.owed == owed and result.own == own and result.adds_up(axes, axis)
 
-    if 0 < shared < first.size { waiting.push((one, first[shared..])) }
-    if shared < second.size { waiting.push((other, second[shared..])) }
+  spec route = Route {
+    items: items_of(axis, item_size, items),
+    owed_of: categories_on(axes, owed, cells),
+    own_of: categories_on(axes, own, cells),
   }
 
+  (legs, schedule) = pairing.find_legs(axes, owed, own, items, proof_only(route))
   limits = Limits {
-    cells: axes[0].category_of.size,
+    cells: axis.category_of.size,
     owed: ratio_count(axes, owed),
     own: ratio_count(axes, own),
   }
 
-  Pass { owed, own, item_size, limits, legs }
+  Pass { owed, own, item_size, limits, legs, schedule }
 }
 
 fn ratio_count(axes: [Axis], axis: Size?) -> Size {
   if axis is some(at) { axes[at].totals.size } else { 1 }
-}
-
-inline fn step(axes: [Axis], owed: Size?, own: Size?, cell: u32) -> Step {
-  Step {
-    cell,
-    owed: if owed is some(axis) { axes[axis].category_of[cell] } else { 0 },
-    own: if own is some(axis) { axes[axis].category_of[cell] } else { 0 },
-  }
 }
