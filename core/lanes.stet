@@ -1,12 +1,16 @@
 // Rakes a batch of samples side by side, one in each SIMD lane.
 //
-// A lane does the same arithmetic in the same order as plain.stet, so their results are equal bit
-// for bit. Fusing a multiply with an add, or reordering a sum, would change some iteration counts.
+// A lane does the same arithmetic in the same order as model.stet and plain.stet, so their results
+// are equal bit for bit. Fusing a multiply with an add, or reordering a sum, would change some
+// iteration counts.
+
+part plan, proofs/lanes
 
 import ./blocks { Axis, Division, block_size }
-import ./pairing { Step }
+import ./lane_sets { has_lane }
+import ./model
 import ./passes { Pass, Passes }
-import ./plain
+import ./sweep { Task }
 
 // This is one AVX-512 vector, or two of AVX2. Twice as many push a typical batch out of the cache.
 pub const width = 8
@@ -24,35 +28,31 @@ pub inline fn is_met(reached: F64, total: F64, tolerance: F64) -> Bool {
   (reached - total).abs() <= tolerance * total
 }
 
-// What all the batches of a survey share.
-pub type Plan {
-  totals: List<List<F64>>,
-  pub readonly divisions: List<Division>,
-  passes: List<Passes>,
+pub spec fn lane_of(rows: [Row], lane: Int) -> [F64] {
+  require 0 <= lane < width
+
+  rows.map(row => row[lane])
 }
 
-pub fn Plan.new(axes: [Axis]) -> Plan {
-  require axes.size >= 1, axes.all(axis => axis.category_of.size == axes[0].category_of.size)
+// A lane took the model's number of iterations from `start`, and has its sums.
+pub spec fn Outcome.is_from(
+  self,
+  lane: Int,
+  start: [F64],
+  axes: [Axis],
+  tolerance: F64,
+  limit: Int,
+) -> Bool {
+  require 0 <= lane < width
 
-  divisions = axes.map(axis => Division.new(axis.category_of))
-  Plan { totals: axes.map(axis => axis.totals), passes: passes.plan(axes, divisions), divisions }
-}
-
-// Plans and rakes a single batch, with spare cells to fill its last block, so that one claim covers
-// all of that. The package itself shares a plan among its batches.
-pub fn rake(edit weights: [Row], axes: [Axis], tolerance: F64, limit: Iterations) -> Outcome {
-  require axes.size >= 1, axes.all(axis => axis.category_of.size == weights.size)
-  tested claim same as plain.rake_each_lane
-
-  var rows = copy weights, padded = copy axes
-  rows.grow_to(weights.size.round_up(block_size), [0.0; width])
-  for edit axis in padded {
-    if axis.category_of.last() is some(last) { axis.category_of.grow_to(rows.size, last) }
-  }
-
-  (outcome, _) = Plan.new(padded).rake(edit rows, tolerance, limit)
-  weights.copy_from(rows[..weights.size])
-  outcome
+  raked = model.after(start, axes, @iterations[lane])
+  model.stops_at(start, axes, tolerance, limit, @iterations[lane])
+    and @reached.size == axes.size
+    and every at, sums in @reached {
+      sums.size == axes[at].totals.size and every category, sum in sums {
+        identical(sum[lane], model.reached(raked, axes[at], category))
+      }
+    }
 }
 
 // Scales the cells' weights to each axis in turn, until each lane has settled or the iterations
@@ -65,44 +65,254 @@ pub simd fn Plan.rake(
   tolerance: F64,
   limit: Iterations,
 ) -> (Outcome, List<List<Row>>) {
-  var products = @totals.map(totals => List.filled(totals.size, [1.0; width]))
-  var sums = @totals.map(totals => List.filled(totals.size, [0.0; width]))
-  var ratios = copy products, iterations = [0; width], active = all_lanes
-  @run(@passes[0].checking, edit weights, ratios, edit sums[0])
-  for done in 0..limit {
-    for at, totals in @totals {
-      next = if at + 1 == @totals.size { 0 } else { at + 1 }
-      find_ratios(edit ratios[at], sums[at], totals, active)
-      for category, edit product in products[at] { product = times(product, ratios[at][category]) }
-      @run(@passes[next].scaling, edit weights, ratios, edit sums[next])
-    }
+  require weights.size == @passes[0].checking.limits.cells
 
-    for lane in 0..width { iterations[lane] += Int((active >> lane) & 1) }
-
-    // The first axis is already added up, and it usually shows that no lane has settled. The others
-    // cost a pass each, so they're skipped then, unless the caller is about to be given their sums.
-    var settled = active & lanes_that_meet(sums[0], @totals[0], tolerance)
-    for at in 1..@totals.size {
-      if settled == 0 and done + 1 < limit { break }
-      @run(@passes[at].checking, edit weights, ratios, edit sums[at])
-      settled &= lanes_that_meet(sums[at], @totals[at], tolerance)
-    }
-
-    active &= ~settled
-    if active == 0 { break }
+  claim every lane in 0..width {
+    start = lane_of(old weights, lane)
+    result.0.is_from(lane, start, @axes, tolerance, limit)
+      and identical(lane_of(weights, lane), model.after(start, @axes, result.0.iterations[lane]))
   }
 
-  if @passes[0].checking.owed is some(axis) and @divisions[axis] is :steady(category_of) {
-    for cell, edit row in weights {
-      row = times(row, ratios[axis][category_of[cell / block_size]])
+  claim @has_shape(result.1)
+
+  proof unfold @passes[0].checking.adds_up(@axes, @axes[0])
+  var products = @totals.map(totals => List.filled(totals.size, [1.0; width]))
+  var sums = @totals.map(totals => List.filled(totals.size, [0.0; width]))
+  var ratios = copy products, iterations = [0; width], active = lane_sets.all
+  spec start: List<List<F64>> = range_list(0, width).map(lane => lane_of(old weights, lane))
+  spec var samples = start
+  prove @holds(weights, ratios, none, start)
+  proof owes_ones(self, weights, ratios, @owed_before(0), start)
+  prove every lane in 0..width { has_lane(active, lane) } by { cases lane }
+  @check(0, edit weights, ratios, edit sums[0], proof_only(samples))
+  for done in 0..limit {
+    invariant @has_shape(products), @has_shape(ratios), @has_shape(sums), active != 0
+    invariant samples.size == width, @holds(weights, ratios, @owed_before(0), samples)
+    invariant every at in 0..(if done == limit { @axes.size } else { 1 }) {
+      are_sums(sums[at], @axes[at], samples)
     }
+
+    invariant every lane in 0..width {
+      identical(samples[lane], model.after(start[lane], @axes, iterations[lane]))
+        and is_on_course(
+          start[lane],
+          @axes,
+          tolerance,
+          done,
+          iterations[lane],
+          has_lane(active, lane),
+        )
+    }
+
+    @iterate(edit weights, edit ratios, edit sums, edit products, active, proof_only(samples))
+    spec samples = after_turns(samples, @axes, active, @axes.size)
+    spec counted = iterations
+    lane_sets.count_one_more(edit iterations, active)
+    settled = @settled(
+      edit weights,
+      ratios,
+      edit sums,
+      active,
+      tolerance,
+      done + 1 == limit,
+      proof_only(samples),
+    )
+    spec was_active = active
+    active = lane_sets.without(active, settled)
+    prove every lane in 0..width {
+      identical(samples[lane], model.after(start[lane], @axes, iterations[lane]))
+        and is_on_course(
+          start[lane],
+          @axes,
+          tolerance,
+          done + 1,
+          iterations[lane],
+          has_lane(active, lane),
+        )
+    } by {
+      stays_on_course(
+        start[lane],
+        @axes,
+        tolerance,
+        done,
+        counted[lane],
+        has_lane(was_active, lane),
+      )
+    }
+
+    if active == 0 {
+      prove every lane in 0..width {
+        model.stops_at(start[lane], @axes, tolerance, limit, iterations[lane])
+      } by {
+        unfold is_on_course(
+          start[lane],
+          @axes,
+          tolerance,
+          done + 1,
+          iterations[lane],
+          has_lane(active, lane),
+        )
+      }
+
+      break
+    }
+  }
+
+  prove every lane in 0..width {
+    model.stops_at(start[lane], @axes, tolerance, limit, iterations[lane])
+  } by {
+    unfold is_on_course(
+      start[lane],
+      @axes,
+      tolerance,
+      limit,
+      iterations[lane],
+      has_lane(active, lane),
+    )
+  }
+
+  @pay(edit weights, ratios, proof_only(samples))
+  prove every at, each in sums {
+    every category, sum in each {
+      every lane in 0..width {
+        identical(sum[lane], model.reached(samples[lane], @axes[at], category))
+      }
+    }
+  } by {
+    unfold are_sums(sums[at], @axes[at], samples)
   }
 
   (Outcome { iterations, reached: sums }, products)
 }
 
-// A set of lanes has a bit for each.
-const all_lanes: u32 = (1 << width) - 1
+// Only the active lanes take their turns.
+spec fn after_turns(samples: [List<F64>], axes: [Axis], active: u32, turns: Int) -> [List<F64>] {
+  opaque
+
+  claim result.size == samples.size
+  claim every lane, sample in result {
+    identical(
+      sample,
+      model.after_turns(samples[lane], axes, if has_lane(active, lane) { turns } else { 0 }),
+    )
+  }
+
+  range_list(0, samples.size).map(
+    lane => model.after_turns(samples[lane], axes, if has_lane(active, lane) { turns } else { 0 })
+  )
+}
+
+// After `done` of the batch's iterations, a lane is active exactly if it hasn't yet settled.
+spec fn is_on_course(
+  start: [F64],
+  axes: [Axis],
+  tolerance: F64,
+  done: Int,
+  count: Int,
+  is_active: Bool,
+) -> Bool {
+  opaque
+
+  (every earlier in 1..count + Int(is_active) {
+    not model.is_settled(model.after(start, axes, earlier), axes, tolerance)
+  })
+    and if is_active {
+      count == done
+    } else {
+      1 <= count <= done and model.is_settled(model.after(start, axes, count), axes, tolerance)
+    }
+}
+
+// Gives each axis its turn. That starts from the first axis's sums, and ends with its new ones.
+inline fn Plan.iterate(
+  self,
+  edit weights: [Row],
+  edit ratios: [List<Row>],
+  edit sums: [List<Row>],
+  edit products: [List<Row>],
+  active: u32,
+  samples: ProofOnly<List<List<F64>>>,
+) {
+  spec end = after_turns(samples, @axes, active, @axes.size)
+
+  proved require @has_shape(products)
+    and @has_shape(ratios)
+    and @has_shape(sums)
+    and samples.size == width
+  proved require @holds(weights, ratios, @owed_before(0), samples)
+    and are_sums(sums[0], @axes[0], samples)
+  claim @has_shape(products) and @has_shape(ratios) and @has_shape(sums)
+  claim @holds(weights, ratios, @owed_before(0), end) and are_sums(sums[0], @axes[0], end)
+
+  prove identical(after_turns(samples, @axes, active, 0), samples)
+  for at, totals in @totals {
+    spec turn = if at == @axes.size { 0 } else { at }
+    spec before = after_turns(samples, @axes, active, at)
+
+    invariant @has_shape(products), @has_shape(ratios), @has_shape(sums)
+    invariant @holds(weights, ratios, @owed_before(turn), before),
+      are_sums(sums[turn], @axes[turn], before)
+
+    next = if at + 1 == @totals.size { 0 } else { at + 1 }
+    spec earlier = ratios
+    find_ratios(edit ratios[at], sums[at], totals, active)
+    proof still_holds(self, weights, earlier, ratios, @owed_before(at), before)
+    proof takes_its_turn(samples, @axes, active, at, sums[at], ratios[at])
+    multiply(edit products[at], ratios[at])
+    spec after = after_turns(samples, @axes, active, at + 1)
+    @scale(next, edit weights, ratios, edit sums[next], proof_only(before), proof_only(after))
+  }
+}
+
+inline fn multiply(edit products: [Row], ratios: [Row]) {
+  for category, edit product in products { product = times(product, ratios[category]) }
+}
+
+// Returns the active lanes that meet every total. The first axis is already added up, and it
+// usually shows that there are none. The others cost a pass each, so they're skipped then, unless
+// the caller is about to be given their sums.
+inline fn Plan.settled(
+  self,
+  edit weights: [Row],
+  ratios: [List<Row>],
+  edit sums: [List<Row>],
+  active: u32,
+  tolerance: F64,
+  is_last: Bool,
+  samples: ProofOnly<List<List<F64>>>,
+) -> u32 {
+  proved require @has_shape(ratios) and @has_shape(sums) and samples.size == width
+  proved require @holds(weights, ratios, @owed_before(0), samples)
+    and are_sums(sums[0], @axes[0], samples)
+  claim identical(weights, old weights) and @has_shape(sums)
+  claim every lane in 0..width {
+    has_lane(result, lane)
+      == (has_lane(active, lane) and model.is_settled(samples[lane], @axes, tolerance))
+  }
+
+  claim every at in 0..(if is_last or result != 0 { @axes.size } else { 1 }) {
+    are_sums(sums[at], @axes[at], samples)
+  }
+
+  var settled =
+    lanes_that_meet(active, sums[0], @totals[0], tolerance, proof_only(@axes[0]), samples)
+  for at in 1..@totals.size {
+    invariant identical(weights, old weights), @has_shape(sums)
+    invariant every done in 0..at { are_sums(sums[done], @axes[done], samples) }
+    invariant every lane in 0..width {
+      has_lane(settled, lane)
+        == (has_lane(active, lane)
+          and every done in 0..at { model.meets(samples[lane], @axes[done], tolerance) })
+    }
+
+    if settled == 0 and not is_last { break }
+    @check(at, edit weights, ratios, edit sums[at], samples)
+    settled =
+      lanes_that_meet(settled, sums[at], @totals[at], tolerance, proof_only(@axes[at]), samples)
+  }
+
+  settled
+}
 
 // Unlike `row = [number; width]`, which stores each lane by itself, this is one vector store.
 pub inline fn set_all(edit row: Row, number: F64) {
@@ -125,110 +335,83 @@ pub inline fn add(edit sum: Row, row: Row) {
   for lane in 0..width { sum[lane] += row[lane] }
 }
 
-// `ratios` has the latest ones of each axis.
-fn Plan.run(self, pass: Pass, edit weights: [Row], ratios: [List<Row>], edit sums: [Row]) {
-  sums.fill([0.0; width])
-  ones = [[1.0; width]]
-  owed = if pass.owed is some(axis) { ratios[axis][..] } else { ones[..] }
-  if pass.own is some(axis) {
-    scale_and_add_up(pass, edit weights, owed, ratios[axis], @divisions[axis], edit sums)
-  } else {
-    add_up(pass, weights, owed, edit sums)
-  }
-}
-
-simd fn add_up(pass: Pass, weights: [Row], owed: [Row], edit sums: [Row]) {
-  require weights.size == pass.limits.cells, owed.size == pass.limits.owed
-
-  add_cells(pass, edit sums, (step, cell) => times(weights[cell], owed[step.owed]))
-}
-
-simd fn scale_and_add_up(
-  pass: Pass,
-  edit weights: [Row],
-  owed: [Row],
-  own: [Row],
-  division: Division,
-  edit sums: [Row],
-) {
-  require weights.size == pass.limits.cells,
-    owed.size == pass.limits.owed,
-    own.size == pass.limits.own
-
-  if pass.item_size == block_size and division is :mixed(categories) {
-    categories_of = categories[..weights.size / block_size]
-    add_legs(pass, edit sums, (edit sum, step) => {
-      for k in 0..block_size {
-        ratio = own[categories_of[step.cell / block_size][k]]
-        add(edit sum, rescale(edit weights[Int(step.cell) + k], owed[step.owed], ratio))
-      }
-    })
-  } else {
-    add_cells(
-      pass,
-      edit sums,
-      (step, cell) => rescale(edit weights[cell], owed[step.owed], own[step.own]),
-    )
-  }
-}
-
-inline fn rescale(edit weight: Row, owed: Row, own: Row) -> Row {
-  row = times(times(weight, owed), own)
-  weight = row
-  row
-}
-
-// Asks for each cell once, and adds up each category's in their order.
-inline fn add_cells(pass: Pass, edit sums: [Row], row_at: fn(Step, Int) -> Row) {
-  if pass.item_size == block_size {
-    add_legs(pass, edit sums, (edit sum, step) => {
-      for k in 0..block_size { add(edit sum, row_at(step, Int(step.cell) + k)) }
-    })
-  } else {
-    add_legs(pass, edit sums, (edit sum, step) => add(edit sum, row_at(step, step.cell)))
-  }
-}
-
-inline fn add_legs(pass: Pass, edit sums: [Row], add_item: fn(edit Row, Step)) {
-  for leg in pass.legs {
-    var first = sums[leg.categories.0], second = sums[leg.categories.1]
-    for (one, other) in leg.pairs {
-      add_item(edit first, one)
-      add_item(edit second, other)
+spec fn are_ratios(ratios: [Row], sums: [Row], totals: [F64], active: u32) -> Bool {
+  ratios.size == totals.size and sums.size == totals.size and every category, row in ratios {
+    every lane in 0..width {
+      identical(row[lane], ratio_in(lane, sums[category], totals[category], active))
     }
+  }
+}
 
-    for step in leg.rest { add_item(edit first, step) }
-    sums[leg.categories.1] = second
-    sums[leg.categories.0] = first
+spec fn ratio_in(lane: Int, sum: Row, total: F64, active: u32) -> F64 {
+  require 0 <= lane < width
+
+  ratio = total / sum[lane]
+  if has_lane(active, lane) and ratio.is_finite() { ratio } else { 1.0 }
+}
+
+inline fn find_ratios(edit ratios: List<Row>, sums: [Row], totals: [F64], active: u32) {
+  proved require sums.size == totals.size
+  claim are_ratios(ratios, sums, totals, active)
+
+  ratios.clear()
+  for category, total in totals {
+    invariant are_ratios(ratios, sums[..category], totals[..category], active)
+
+    ratios.push(ratio_row(sums[category], total, active))
   }
 }
 
 // A category with no weight can't be scaled, and nor can one with so little that its ratio
 // overflows. Either is left as it is, and so misses its total.
-inline fn find_ratios(edit ratios: List<Row>, sums: [Row], totals: [F64], active: u32) {
-  ratios.clear()
-  for category, total in totals {
-    sum = sums[category]
-    var row = [1.0; width]
-    for lane in 0..width {
-      ratio = total / sum[lane]
-      row[lane] = if ((active >> lane) & 1) == 1 and ratio.is_finite() { ratio } else { 1.0 }
-    }
+inline fn ratio_row(sum: Row, total: F64, active: u32) -> Row {
+  claim every lane in 0..width { identical(result[lane], ratio_in(lane, sum, total, active)) }
 
-    ratios.push(row)
+  var row = [1.0; width]
+  for lane in 0..width {
+    invariant every done in 0..lane { identical(row[done], ratio_in(done, sum, total, active)) }
+
+    ratio = total / sum[lane]
+    row[lane] = if ((active >> lane) & 1) == 1 and ratio.is_finite() { ratio } else { 1.0 }
   }
+
+  row
 }
 
-inline fn lanes_that_meet(sums: [Row], totals: [F64], tolerance: F64) -> u32 {
-  var lanes = all_lanes
+// Returns those of the lanes that meet all of an axis's totals.
+inline fn lanes_that_meet(
+  among: u32,
+  sums: [Row],
+  totals: [F64],
+  tolerance: F64,
+  axis: ProofOnly<Axis>,
+  samples: ProofOnly<List<List<F64>>>,
+) -> u32 {
+  proved require identical(totals, axis.totals)
+    and sums.size == totals.size
+    and samples.size == width
+    and are_sums(sums, axis, samples)
+  claim every lane in 0..width {
+    has_lane(result, lane)
+      == (has_lane(among, lane) and model.meets(samples[lane], axis, tolerance))
+  }
+
+  var lanes = among
   for category, total in totals {
-    sum = sums[category]
-    var meeting: u32 = 0
-    for lane in 0..width {
-      meeting |= if is_met(sum[lane], total, tolerance) { u32(1) << lane } else { 0 }
+    invariant every lane in 0..width {
+      has_lane(lanes, lane)
+        == (has_lane(among, lane)
+          and every done in 0..category { is_met(sums[done][lane], totals[done], tolerance) })
     }
 
-    lanes &= meeting
+    lanes = lane_sets.meeting(lanes, sums[category], total, tolerance)
+  }
+
+  proof unfold are_sums(sums, axis, samples)
+  prove every lane in 0..width {
+    has_lane(lanes, lane) == (has_lane(among, lane) and model.meets(samples[lane], axis, tolerance))
+  } by {
+    unfold model.meets(samples[lane], axis, tolerance)
   }
 
   lanes

@@ -1,4 +1,35 @@
 import random
+import ./plain
+
+// Plans and rakes a single batch, with spare cells to fill its last block.
+fn rake(edit weights: [Row], axes: [Axis], tolerance: F64, limit: Iterations) -> Outcome {
+  var rows = copy weights, padded = copy axes
+  rows.grow_to(weights.size.round_up(block_size), [0.0; width])
+  for edit axis in padded {
+    if axis.category_of.last() is some(last) { axis.category_of.grow_to(rows.size, last) }
+  }
+
+  (outcome, _) = Plan.new(padded).rake(edit rows, tolerance, limit)
+  weights.copy_from(rows[..weights.size])
+  outcome
+}
+
+fn rake_each_lane(edit weights: [Row], axes: [Axis], tolerance: F64, limit: Iterations) -> Outcome {
+  require axes.size >= 1, axes.all(axis => axis.category_of.size == weights.size)
+
+  var iterations = [0; width]
+  var reached = axes.map(axis => List.filled(axis.totals.size, [0.0; width]))
+  for lane in 0..width {
+    var sample = weights.map(row => row[lane])
+    iterations[lane] = plain.rake(edit sample, axes, tolerance, limit)
+    for cell, weight in sample { weights[cell][lane] = weight }
+    for at, axis in axes {
+      for category, sum in plain.sums(sample, axis) { reached[at][category][lane] = sum }
+    }
+  }
+
+  Outcome { iterations, reached }
+}
 
 // The cells of a table with two rows and two columns, whose totals each come to 100.
 const two_by_two: List<Axis> = [
@@ -60,6 +91,6 @@ test "the lanes agree with the plain version, bit for bit" (seed: u64) {
 
   var slow = copy fast
   outcome = rake(edit fast, axes, tolerance, limit)
-  expect outcome == plain.rake_each_lane(edit slow, axes, tolerance, limit)
+  expect outcome == rake_each_lane(edit slow, axes, tolerance, limit)
   expect fast == slow
 }

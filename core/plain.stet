@@ -3,32 +3,10 @@
 
 import math { pi }
 import ./blocks { Axis }
-import ./lanes { Iterations, Outcome, Row, width }
+import ./lanes { Iterations }
 import ./model
 import ./series
 import ./student { Confidence }
-
-pub fn rake_each_lane(
-  edit weights: [Row],
-  axes: [Axis],
-  tolerance: F64,
-  limit: Iterations,
-) -> Outcome {
-  require axes.size >= 1, axes.all(axis => axis.category_of.size == weights.size)
-
-  var iterations = [0; width]
-  var reached = axes.map(axis => List.filled(axis.totals.size, [0.0; width]))
-  for lane in 0..width {
-    var sample = weights.map(row => row[lane])
-    iterations[lane] = rake(edit sample, axes, tolerance, limit)
-    for cell, weight in sample { weights[cell][lane] = weight }
-    for at, axis in axes {
-      for category, sum in sums(sample, axis) { reached[at][category][lane] = sum }
-    }
-  }
-
-  Outcome { iterations, reached }
-}
 
 // Returns the number of iterations that it took.
 pub fn rake(edit weights: [F64], axes: [Axis], tolerance: F64, limit: Iterations) -> Int {
