@@ -60,7 +60,6 @@ pub type Weighting {
   // A replicate for each village, in the order that the villages first appear.
   pub readonly replicates: List<Replicate>,
   pub readonly options: Options,
-  variables: List<Variable>,
   survey: Survey,
   cells: Cells,
   samples: Samples,
@@ -73,6 +72,7 @@ pub fn rake(
   variables: [Variable],
   options: Options = Options {},
 ) -> Weighting fails Problem {
+  claim succeeds == survey.is_valid(households, variables)
   claim if succeeds { identical(result.options, options) }
 
   // Each household is left out by one replicate, which is the only one that's named for its
@@ -109,7 +109,6 @@ pub fn rake(
       unmet: totals.unmet(variables, outcomes.reached(at), options.tolerance),
     }),
     options,
-    variables,
     survey,
     cells,
     samples: raked,
@@ -158,15 +157,15 @@ pub fn Weighting.estimate_by(
   statistic: Statistic,
   answers: [F64?],
 ) -> List<(Text, Estimate)> fails BadAnswers | UnknownVariable {
-  claim if succeeds and @variables.find_where(each => each.name == variable) is some(at) {
+  claim if succeeds and @survey.variables.find_where(each => each.name == variable) is some(at) {
     every number, (_, estimate) in result {
       @keeps_minimum(estimate, @basis(answers, @survey.category_of.get(at) else [], number))
     }
   }
 
-  at = @variables.find_where(each => each.name == variable)
+  at = @survey.variables.find_where(each => each.name == variable)
     else fail UnknownVariable { name: variable }
-  categories = @variables[at].totals
+  categories = @survey.variables[at].totals
   groups = Groups { count: categories.size, of_household: @survey.category_of[at], variable: at }
 
   estimates = @estimate_groups(statistic, answers, groups)

@@ -62,6 +62,7 @@ BadAnswers is Shown {
 // Villages are numbered in the order that they first appear, and categories in the order of their
 // variable's totals. `category_of` has a list for each variable, with an item for each household.
 pub type Survey {
+  pub readonly variables: List<Variable>,
   pub readonly villages: List<Text>,
   pub readonly village_of: List<u32>,
   pub readonly roster: Roster,
@@ -69,18 +70,68 @@ pub type Survey {
   pub readonly weights: List<F64>,
 }
   claim @village_of.size == @weights.size and @roster.is_of(@village_of, @villages.size)
+  claim @variables.size >= 1 and @category_of.size == @variables.size
+  claim every at, categories in @category_of {
+    categories.size == @weights.size
+      and every category in categories { category < @variables[at].totals.size }
+  }
+
+// Each number stands for the name that the caller gave, and no two stand for the same name.
+pub spec fn Survey.describes(self, households: [Household]) -> Bool {
+  @weights.size == households.size
+    and are_distinct(@villages)
+    and are_valid(@variables)
+    and (every name in @villages {
+      any household in households { household.village == name }
+    })
+    and every h, household in households {
+      identical(@weights[h], household.weight)
+        and @villages.get(@village_of[h]) == household.village
+        and every at, variable in @variables { is_in(household, at, variable, @category_of[at][h]) }
+    }
+}
+
+pub spec fn is_in(household: Household, at: Int, variable: Variable, number: Int) -> Bool {
+  0 <= number < variable.totals.size and household.categories.get(at) == variable.totals[number].0
+}
+
+spec fn are_distinct(names: [Text]) -> Bool {
+  every a, name in names {
+    every b in 0..a { names[b] != name }
+  }
+}
+
+spec fn is_allowed(amount: F64) -> Bool { amount == 0.0 or 1e-50 <= amount <= 1e50 }
+
+spec fn Variable.is_valid(self) -> Bool {
+  every number, (category, total) in @totals {
+    is_allowed(total) and every other in 0..number { @totals[other].0 != category }
+  }
+}
+
+spec fn are_valid(variables: [Variable]) -> Bool {
+  variables.size >= 1 and every at, variable in variables {
+    variable.is_valid() and every other in 0..at { variables[other].name != variable.name }
+  }
+}
+
+spec fn Household.is_valid(self, variables: [Variable]) -> Bool {
+  is_allowed(@weight) and @categories.size == variables.size and every at, category in @categories {
+    any each in variables[at].totals { each.0 == category }
+  }
+}
+
+// What a survey has to be, to be accepted.
+pub spec fn is_valid(households: [Household], variables: [Variable]) -> Bool {
+  are_valid(variables)
+    and (every household in households { household.is_valid(variables) })
+    and any household in households { household.village != households[0].village }
+}
 
 pub fn Survey.new(households: [Household], variables: [Variable]) -> Survey fails Problem {
-  // Households have the same village number exactly when their villages have the same name.
+  claim succeeds == is_valid(households, variables)
   claim if succeeds {
-    result.village_of.size == households.size
-      and result.weights.size == households.size
-      and every at, village in result.village_of {
-        result.villages.get(village) == households[at].village
-      }
-      and every a, name in result.villages {
-        every b in 0..a { result.villages[b] != name }
-      }
+    identical(result.variables, variables) and result.describes(households)
   }
 
   numbers = number_categories(variables)
@@ -92,21 +143,26 @@ pub fn Survey.new(households: [Household], variables: [Variable]) -> Survey fail
   if villages.size < 2 { fail :too_few_villages }
   roster = Roster.new(village_of, villages.size)
   weights = households.map(household => household.weight)
-  Survey { villages, village_of, roster, category_of, weights }
+  Survey { variables, villages, village_of, roster, category_of, weights }
 }
 
 // Returns the villages' names, and each household's village.
 fn number_villages(households: [Household]) -> (List<Text>, List<u32>) {
   claim result.1.size == households.size
   claim every at, village in result.1 { result.0.get(village) == households[at].village }
-  claim every a, name in result.0 {
-    every b in 0..a { result.0[b] != name }
+  claim are_distinct(result.0)
+  claim every name in result.0 {
+    any household in households { household.village == name }
   }
 
   var villages = Map<Text, Size>(), village_of = List<u32>()
   village_of.reserve_exact(households.size)
   for at, household in households {
     invariant village_of.size == at
+    invariant every name in villages.keys() {
+      any each in households { each.village == name }
+    }
+
     invariant every number, name in villages.keys() { villages.get(name) == number }
 
     next_village = villages.size
@@ -123,49 +179,148 @@ fn find_categories(
   numbers: [Map<Text, Size>],
   chunk_size: Size = 1024,
 ) -> List<List<u32>> fails Problem {
+  spec count = households.size.ceil_div(chunk_size)
+
+  proved require chunk_size >= 1 and are_numbers(numbers, variables)
+  claim succeeds == every household in households { household.is_valid(variables) }
+  claim if succeeds { are_categories(result, households, variables) }
+
   chunks = parallel.filled_by(households.size.ceil_div(chunk_size), chunk => {
-    check_chunk(households.chunk_up_to(chunk, chunk_size), chunk * chunk_size, variables, numbers)
+    check_chunk(households, chunk * chunk_size, chunk_size, variables, numbers)
   })
 
-  List.filled_by(variables.size, variable => {
-    var categories = List<u32>()
-    categories.reserve_exact(households.size)
-    for chunk in chunks { categories.extend(chunk[variable]) }
-    categories
-  })
+  var category_of = variables.map(_ => List<u32>())
+  for edit categories in category_of { categories.reserve_exact(households.size) }
+  for _number, chunk in chunks {
+    spec done = min(_number * chunk_size, households.size)
+
+    invariant are_categories(category_of, households[..done], variables)
+    invariant every h in 0..done { households[h].is_valid(variables) }
+
+    prove _number * chunk_size < households.size
+    prove chunk.is_of(households[done..min(done + chunk_size, households.size)], variables)
+    match chunk {
+      :checked(found) => append(edit category_of, found)
+      :refused(problem) => fail problem
+    }
+  }
+
+  prove count * chunk_size >= households.size
+  category_of
+}
+
+fn append(edit lists: [List<u32>], more: [List<u32>]) {
+  proved require lists.size == more.size
+  claim every at, list in lists { list == (old lists)[at] + more[at] }
+
+  for at, edit list in lists { list.extend(more[at]) }
+}
+
+spec fn are_categories(
+  category_of: [List<u32>],
+  households: [Household],
+  variables: [Variable],
+) -> Bool {
+  category_of.size == variables.size and every at, categories in category_of {
+    categories.size == households.size
+      and every h, category in categories { is_in(households[h], at, variables[at], category) }
+  }
+}
+
+type Chunk = checked(category_of: List<List<u32>>) | refused(Problem)
+
+spec fn Chunk.is_of(self, households: [Household], variables: [Variable]) -> Bool {
+  are_all_valid = every household in households { household.is_valid(variables) }
+  if self is :checked(category_of) {
+    are_all_valid and are_categories(category_of, households, variables)
+  } else {
+    not are_all_valid
+  }
 }
 
 // `start` is the position of the chunk's first household.
 fn check_chunk(
-  households: [Household],
-  start: Int,
+  everyone: [Household],
+  start: Size,
+  size: Size,
   variables: [Variable],
   numbers: [Map<Text, Size>],
-) -> List<List<u32>> fails Problem {
+) -> Chunk {
+  proved require start <= everyone.size and are_numbers(numbers, variables)
+  claim result.is_of(everyone[start..min(start + size, everyone.size)], variables)
+
+  households = everyone[start..min(start + size, everyone.size)]
   var category_of = variables.map(_ => List<u32>.filled(households.size, 0))
-  for at, household in households {
-    if not is_amount(household.weight) { fail :bad_weight(start + at) }
-    if household.categories.size != variables.size { fail :wrong_category_count(start + at) }
-    for variable, category in household.categories {
-      number = numbers[variable].get(category)
-        else fail :unknown_category(start + at, variables[variable].name, category)
-      category_of[variable][at] = u32(number)
+  for h, household in households {
+    invariant every done in 0..h { households[done].is_valid(variables) }
+    invariant every at, categories in category_of {
+      categories.size == households.size
+        and every done in 0..h { is_in(households[done], at, variables[at], categories[done]) }
     }
+
+    if not is_amount(household.weight) { return :refused(:bad_weight(start + h)) }
+    if household.categories.size != variables.size {
+      return :refused(:wrong_category_count(start + h))
+    }
+
+    for variable, category in household.categories {
+      invariant every at, categories in category_of {
+        categories.size == households.size and every done in 0..h + Int(at < variable) {
+          is_in(households[done], at, variables[at], categories[done])
+        }
+      }
+
+      number = numbers[variable].get(category)
+        else return :refused(:unknown_category(start + h, variables[variable].name, category))
+      category_of[variable][h] = u32(number)
+    }
+
+    prove every at, variable in variables { is_in(household, at, variable, category_of[at][h]) }
   }
 
-  category_of
+  :checked(category_of)
+}
+
+// The map has the position of each of the first few categories, and nothing else.
+spec fn has_numbers(numbers: Map<Text, Size>, totals: [(Text, F64)], count: Int) -> Bool {
+  count <= totals.size
+    and (every number in 0..count { numbers.get(totals[number].0) == number })
+    and every category, number in numbers { number < count and totals[number].0 == category }
+}
+
+spec fn are_numbers(numbers: [Map<Text, Size>], variables: [Variable]) -> Bool {
+  numbers.size == variables.size and every at, variable in variables {
+    has_numbers(numbers[at], variable.totals, variable.totals.size)
+  }
 }
 
 fn number_categories(variables: [Variable]) -> List<Map<Text, Size>> fails Problem {
+  claim succeeds == are_valid(variables)
+  claim if succeeds { are_numbers(result, variables) }
+
   if variables.is_empty() { fail :no_variables }
 
   var names = Set<Text>(), all_numbers = List<Map<Text, Size>>()
-  for variable in variables {
+  for at, variable in variables {
+    invariant are_numbers(all_numbers, variables[..at])
+    invariant every done in 0..at {
+      variables[done].is_valid()
+        and names.has(variables[done].name)
+        and every other in 0..done { variables[other].name != variables[done].name }
+    }
+
+    invariant every name in names {
+      any done in 0..at { variables[done].name == name }
+    }
+
     if names.has(variable.name) { fail :repeated_variable(variable.name) }
     names.add(variable.name)
 
     var numbers = Map<Text, Size>()
     for number, (category, total) in variable.totals {
+      invariant has_numbers(numbers, variable.totals, number)
+      invariant every done in 0..number { is_allowed(variable.totals[done].1) }
+
       if numbers.has(category) { fail :repeated_category(variable.name, category) }
       if not is_amount(total) { fail :bad_total(variable.name, category) }
       numbers[category] = number
