@@ -213,8 +213,10 @@ fn Weighting.estimate_groups(
   }
 
   @survey.check_count(answers)
+
+  // A household that the full sample takes to 0 may still have weight in a replicate.
   sums = Sums.new(@cells, h => {
-    if answers[h] is some(answer) and @weights[h] > 0.0 {
+    if answers[h] is some(answer) {
       [@survey.weights[h], @survey.weights[h] * answer]
     } else {
       [0.0, 0.0]

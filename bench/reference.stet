@@ -137,18 +137,23 @@ fn Reference.weights(self, sample: Int) -> List<F64> {
 
 fn Reference.estimates(self, statistic: Statistic, answers: [F64?], axis: Axis) -> List<Estimate> {
   full = @weights(@samples.size - 1)
-  counted = List<F64?>.filled_by(answers.size, h => if full[h] > 0.0 { answers[h] } else { none })
   List.filled_by(axis.totals.size, group => {
     cells =
       List.filled_by(@cells.size, cell => cell).filter(cell => axis.category_of[cell] == group)
-    @estimate(statistic, counted, cells)
+    @estimate(statistic, answers, full, cells)
   })
 }
 
-fn Reference.estimate(self, statistic: Statistic, answers: [F64?], cells: [Int]) -> Estimate {
+fn Reference.estimate(
+  self,
+  statistic: Statistic,
+  answers: [F64?],
+  full: [F64],
+  cells: [Int],
+) -> Estimate {
   members = cells
     .flat_map(cell => @cells[cell].flat_map(part => part.households))
-    .filter(h => answers[h] is not none)
+    .filter(h => answers[h] is not none and full[h] > 0.0)
   villages = Set.of(members.map(h => @households[h].village)).size
   if members.size < @options.minimum_households { return :withheld(:too_few_households) }
   if villages < 2 { return :withheld(:no_margin_of_error) }

@@ -156,3 +156,28 @@ test "the most extreme inputs give a finite figure, or none" (
     expect found.value.is_finite() and 0.0 <= found.margin_of_error < F64.infinity()
   }
 }
+
+// The south is all young, and needs more than the young total. So each iteration shrinks the young
+// of the north, until they reach 0. Without the south's village, they have that whole total.
+test "a replicate keeps a household that only the full sample takes to 0" {
+  households = [
+    home("a", ["north", "young"]),
+    home("a", ["north", "old"]),
+    home("b", ["north", "old"]),
+    home("c", ["south", "young"]),
+  ]
+
+  age = Variable { name: "age", totals: [("young", 10.0), ("old", 90.0)] }
+  options = Options { minimum_households: 1, max_iterations: each(100, 500) }
+  weighting = raking.rake(households, [surveys.district, age], options)
+  expect (weighting.weights[0] == 0.0) == (options.max_iterations == 500)
+  expect is_close(weighting.replicate_weights(2)[0], 10.0)
+
+  statistic = each(Statistic.all)
+  answers: List<F64?> = [50.0, 1.0, 2.0, 3.0]
+  value = textbook.statistic(statistic, weighting.weights, answers)
+  replicates =
+    [0, 1, 2].map(at => textbook.statistic(statistic, weighting.replicate_weights(at), answers))
+  found = figure(weighting.estimate(statistic, answers))
+  expect is_close(found.standard_error, textbook.standard_error(value, replicates))
+}
