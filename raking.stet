@@ -64,7 +64,7 @@ pub type Weighting {
   cells: Cells,
   samples: Samples,
 }
-  claim @replicates.size == @survey.villages.size
+  claim @replicates.size == @survey.villages.size and @weights.size == @survey.weights.size
 
 // Rakes the survey and each of its replicates, until every total is met or the iterations run out.
 pub fn rake(
@@ -86,6 +86,15 @@ pub fn rake(
     }
   }
 
+  // The thin categories are the ones with too few households, or with just one village.
+  claim if succeeds {
+    result.survey.describes(households)
+      and identical(result.survey.variables, variables)
+      and support.are_the_thin(
+        result.thin, result.survey, households, result.weights, options.minimum_households,
+      )
+  }
+
   survey = Survey.new(households, variables)
   cells = Cells.new(survey)
   axes = List.filled_by(variables.size, at => Axis {
@@ -97,7 +106,7 @@ pub fn rake(
     samples.rake(cells, survey.weights, axes, options.tolerance, options.max_iterations)
   full = survey.villages.size
   weights = sample_weights(survey, cells, raked, full)
-  thin = support.thin(survey, variables, weights, options.minimum_households)
+  thin = support.thin(survey, weights, options.minimum_households, proof_only(households))
   Weighting {
     weights,
     thin,
@@ -206,6 +215,9 @@ fn Weighting.estimate_groups(
   answers: [F64?],
   groups: Groups,
 ) -> List<Estimate> fails BadAnswers {
+  proved require groups.of_household.size == @weights.size
+  proved require every group in groups.of_household { group < groups.count }
+
   claim if succeeds {
     result.size == groups.count and every group, estimate in result {
       @keeps_minimum(estimate, @basis(answers, groups.of_household, group))

@@ -1,6 +1,7 @@
 // Counts the households and villages that a category or an estimate rests on.
 
-import ./survey { Survey, Variable }
+import ./roster { Roster }
+import ./survey { Household, Survey, Variable }
 
 pub data Support { households: Int, villages: Int }
 
@@ -14,63 +15,196 @@ Thin is Shown {
   }
 }
 
+// How many of the households are counted, and how many villages they're in.
+pub spec fn Support.is_of(self, survey: Survey, counted: [Bool]) -> Bool {
+  @households == household_count(counted) and @villages == village_count(survey, counted)
+}
+
+pub spec fn household_count(counted: [Bool]) -> Int {
+  range_list(0, counted.size).count(h => counted[h])
+}
+
+pub spec fn village_count(survey: Survey, counted: [Bool]) -> Int {
+  range_list(0, survey.villages.size).count(village => has_any(survey, counted, village))
+}
+
+spec fn has_any(survey: Survey, counted: [Bool], village: Int) -> Bool {
+  opaque
+
+  any h in 0..min(counted.size, survey.village_of.size) {
+    counted[h] and survey.village_of[h] == village
+  }
+}
+
+// Whether each household counts, and is in this group.
+pub spec fn in_group(group_of: [u32], group: Int, counts: [Bool]) -> [Bool] {
+  opaque
+
+  claim result.size == counts.size
+  claim every h, is_in in result { is_in == (counts[h] and group_of.get(h) == group) }
+
+  range_list(0, counts.size).map(h => counts[h] and group_of.get(h) == group)
+}
+
 // Returns the support of each group. `group_of` and `counts` have an item for each household.
 pub fn by_group(survey: Survey, group_of: [u32], groups: Size, counts: [Bool]) -> List<Support> {
   require counts.size == group_of.size
-
+  proved require counts.size == survey.weights.size and every group in group_of { group < groups }
   claim result.size == groups
-  claim every group, support in result {
-    support.households
-      == range_list(0, group_of.size).count(h => group_of[h] == group and counts[h])
-  }
+  claim every group, support in result { support.is_of(survey, in_group(group_of, group, counts)) }
 
   var households = List.filled(groups, 0)
   for household, group in group_of {
     invariant every each, count in households {
-      count == range_list(0, household).count(h => group_of[h] == each and counts[h])
+      count <= household
+        and count == range_list(0, household).count(h => in_group(group_of, each, counts)[h])
     }
 
     households[group] += Int(counts[household])
   }
 
-  // A village's households come together here, so it's new to a group unless it was the last one.
-  var villages = List.filled(groups, 0), last_village = List.filled(groups, -1)
-  for household in survey.roster.by_village {
-    group = group_of[household]
-    village = survey.village_of[household]
-    if counts[household] {
-      villages[group] += Int(last_village[group] != village)
-      last_village[group] = village
-    }
-  }
-
+  villages = count_villages(survey, group_of, groups, counts)
   List.filled_by(groups, group => Support {
     households: households[group],
     villages: villages[group],
   })
 }
 
-// A household whose weight is 0 adds nothing to any estimate, so it isn't counted.
-pub fn thin(survey: Survey, variables: [Variable], weights: [F64], minimum: Int) -> List<Thin> {
-  claim every at, variable in variables {
-    every number, (category, _) in variable.totals {
-      range_list(0, weights.size)
-            .count(h => survey.category_of[at][h] == number and weights[h] > 0.0)
-          >= minimum
-        or result.any(listed => listed.variable == variable.name and listed.category == category)
+fn count_villages(survey: Survey, group_of: [u32], groups: Size, counts: [Bool]) -> List<Int> {
+  require counts.size == group_of.size
+  proved require counts.size == survey.weights.size and every group in group_of { group < groups }
+  claim result.size == groups
+  claim every group, count in result {
+    count == range_list(0, survey.villages.size)
+      .count(village => has_any(survey, in_group(group_of, group, counts), village))
+  }
+
+  Roster { by_village, starts, .. } = survey.roster
+  var villages = List.filled(groups, 0), last_village = List.filled(groups, -1)
+  for village in 0..survey.villages.size {
+    invariant every group, count in villages {
+      last_village[group] < village
+        and count <= village
+        and count == range_list(0, village)
+          .count(each => has_any(survey, in_group(group_of, group, counts), each))
+    }
+
+    spec before = villages
+    for place in Int(starts[village])..Int(starts[village + 1]) {
+      invariant every group, last in last_village {
+        last <= village
+          and villages[group] == before[group] + Int(last == village)
+          and (last < village or has_any(survey, in_group(group_of, group, counts), village))
+      }
+
+      invariant every h, group in group_of {
+        if counts[h] and survey.village_of[h] == village and survey.roster.place_of[h] < place {
+          last_village[group] == village
+        }
+      }
+
+      household = by_village[place]
+      group = group_of[household]
+      prove survey.village_of[household] == village
+      if counts[household] {
+        prove in_group(group_of, group, counts)[household]
+        prove has_any(survey, in_group(group_of, group, counts), village)
+        villages[group] += Int(last_village[group] != village)
+        last_village[group] = village
+      }
+    }
+
+    prove every group, last in last_village {
+      (last == village) == has_any(survey, in_group(group_of, group, counts), village)
+    } by {
+      unfold has_any(survey, in_group(group_of, group, counts), village)
     }
   }
 
-  claim every listed in result { listed.households < minimum or listed.villages < 2 }
+  villages
+}
+
+// Whether each household has some weight, and gave this name as its category of variable `at`.
+pub spec fn in_category(
+  households: [Household],
+  weights: [F64],
+  at: Int,
+  category: Text,
+) -> [Bool] {
+  opaque
+
+  claim result.size == weights.size
+  claim every h in 0..min(weights.size, households.size) {
+    result[h] == (weights[h] > 0.0 and households[h].categories.get(at) == category)
+  }
+
+  range_list(0, weights.size).map(
+    h => weights[h] > 0.0 and h < households.size and households[h].categories.get(at) == category
+  )
+}
+
+pub spec fn is_thin(survey: Survey, counted: [Bool], minimum: Int) -> Bool {
+  household_count(counted) < minimum or village_count(survey, counted) < 2
+}
+
+// Every thin category is listed with its own counts, and nothing else is.
+pub spec fn are_the_thin(
+  listed: [Thin],
+  survey: Survey,
+  households: [Household],
+  weights: [F64],
+  minimum: Int,
+) -> Bool {
+  (every at, variable in survey.variables {
+    every (category, _) in variable.totals {
+      not is_thin(survey, in_category(households, weights, at, category), minimum)
+        or any thin in listed { thin.variable == variable.name and thin.category == category }
+    }
+  }) and every thin in listed { thin.is_true(survey, households, weights, minimum) }
+}
+
+spec fn Thin.is_true(
+  self,
+  survey: Survey,
+  households: [Household],
+  weights: [F64],
+  minimum: Int,
+) -> Bool {
+  opaque
+
+  any at, variable in survey.variables {
+    counted = in_category(households, weights, at, @category)
+    variable.name == @variable
+      and (any (category, _) in variable.totals { category == @category })
+      and is_thin(survey, counted, minimum)
+      and @households == household_count(counted)
+      and @villages == village_count(survey, counted)
+  }
+}
+
+// A household whose weight is 0 adds nothing to the full sample's estimates, so it isn't counted.
+pub fn thin(
+  survey: Survey,
+  weights: [F64],
+  minimum: Int,
+  given: ProofOnly<List<Household>>,
+) -> List<Thin> {
+  proved require survey.describes(given) and weights.size == given.size
+  claim are_the_thin(result, survey, given, weights, minimum)
 
   counts = weights.map(weight => weight > 0.0)
   var found = List<Thin>()
-  for at, variable in variables {
+  for at, variable in survey.variables {
     supports = by_group(survey, survey.category_of[at], variable.totals.size, counts)
     for number, (category, _) in variable.totals {
       Support { households, villages } = supports[number]
+      proof survey.numbers_match_names(given, at, number)
+      prove in_group(survey.category_of[at], number, counts)
+        == in_category(given, weights, at, category)
       if households < minimum or villages < 2 {
-        found.push(Thin { variable: variable.name, category, households, villages })
+        thin = Thin { variable: variable.name, category, households, villages }
+        prove thin.is_true(survey, given, weights, minimum)
+        found.push(thin)
       }
     }
   }

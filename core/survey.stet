@@ -91,6 +91,16 @@ pub spec fn Survey.describes(self, households: [Household]) -> Bool {
     }
 }
 
+pub proof fn Survey.numbers_match_names(self, households: [Household], at: Int, number: Int) {
+  require @describes(households),
+    0 <= at < @variables.size,
+    0 <= number < @variables[at].totals.size
+  claim every h, household in households {
+    (@category_of[at][h] == number)
+      == (household.categories.get(at) == @variables[at].totals[number].0)
+  }
+}
+
 pub spec fn is_in(household: Household, at: Int, variable: Variable, number: Int) -> Bool {
   0 <= number < variable.totals.size and household.categories.get(at) == variable.totals[number].0
 }
