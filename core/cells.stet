@@ -26,31 +26,31 @@ pub type Cells {
   pub readonly category_of: List<List<u32>>,
   pub readonly places: Places?,
   pub readonly parts: Parts,
+  pub readonly cell_of: ProofOnly<List<u32>>,
+}
+  claim @members.is_of(@cell_of) and @members.cell_count % block_size == 0
+  claim every cell in @cell_of { cell < @members.cell_count }
+  claim every categories in @category_of { categories.size == @members.cell_count }
+  claim if @places is some(places) { places.fit(@category_of.size, @members.cell_count) }
+
+// Each household's cell is in the same categories as the household.
+pub spec fn Cells.are_of(self, survey: Survey) -> Bool {
+  @sample_count == survey.villages.size + 1
+    and @cell_of.size == survey.weights.size
+    and @category_of.size == survey.variables.size
+    and every at, categories in @category_of {
+      (every category in categories { category < survey.variables[at].totals.size })
+        and every h, cell in @cell_of { categories[cell] == survey.category_of[at][h] }
+    }
 }
 
 pub fn Cells.new(survey: Survey, section_size: Size = sections.parts_per_section) -> Cells {
+  claim result.are_of(survey)
+
   Combinations { number_of, examples } = Combinations.new(survey.category_of)
-
-  // For each combination, how many variables it takes to tell it from the one before.
-  var changes = List.filled(examples.size, 0)
-  for variable, of in survey.category_of {
-    for at in 1..examples.size {
-      differs = of[examples[at]] != of[examples[at - 1]]
-      changes[at] = max(changes[at], Int(differs) * (variable + 1))
-    }
-  }
-
-  // A spare cell takes its categories from the cell before it.
+  changes = find_changes(survey.category_of, examples)
   mixed = count_mixed(changes, survey.category_of.size)
-  var models = List<u32>(), cell_numbers = List<u32>()
-  for at, household in examples {
-    cell_numbers.push(u32(models.size))
-    models.push(household)
-    if at + 1 == examples.size or changes[at + 1] > mixed {
-      models.grow_to(models.size.round_up(block_size), household)
-    }
-  }
-
+  (models, cell_numbers) = add_spares(examples, changes, mixed)
   category_of = survey.category_of.map(of => models.map(household => of[household]))
   cell_of = number_of.map(number => cell_numbers[number])
   Cells {
@@ -59,12 +59,59 @@ pub fn Cells.new(survey: Survey, section_size: Size = sections.parts_per_section
     places: Places.new(category_of, mixed),
     parts: Parts.new(survey, cell_of, category_of[0].size, section_size),
     category_of,
+    cell_of: proof_only(cell_of),
   }
+}
+
+// For each combination, returns how many variables it takes to tell it from the one before.
+fn find_changes(category_of: [List<u32>], examples: [u32]) -> List<Int> {
+  proved require every of in category_of {
+    every example in examples { example < of.size }
+  }
+
+  claim result.size == examples.size
+
+  var changes = List.filled(examples.size, 0)
+  for variable, of in category_of {
+    for at in 1..examples.size {
+      differs = of[examples[at]] != of[examples[at - 1]]
+      changes[at] = max(changes[at], Int(differs) * (variable + 1))
+    }
+  }
+
+  changes
+}
+
+// Returns a household with each cell's categories, and each combination's cell. A spare cell takes
+// its categories from the cell before it.
+fn add_spares(examples: [u32], changes: [Int], mixed: Size) -> (List<u32>, List<u32>) {
+  require changes.size == examples.size
+  claim result.0.size % block_size == 0 and result.1.size == examples.size
+  claim every at, cell in result.1 { result.0.get(cell) == examples[at] }
+  claim every model in result.0 { examples.has(model) }
+
+  var models = List<u32>(), cell_numbers = List<u32>()
+  for at, household in examples {
+    invariant cell_numbers.size == at, at < examples.size or models.size % block_size == 0
+    invariant every done, cell in cell_numbers { models.get(cell) == examples[done] }
+    invariant every model in models { examples.has(model) }
+
+    cell_numbers.push(u32(models.size))
+    models.push(household)
+    if at + 1 == examples.size or changes[at + 1] > mixed {
+      models.grow_to(models.size.round_up(block_size), household)
+    }
+  }
+
+  (models, cell_numbers)
 }
 
 // A mixed variable takes about twice as long to rake, so there are as few as there can be without
 // adding more than one spare cell for every three.
 fn count_mixed(changes: [Int], variables: Size) -> Size {
+  require variables >= 1
+  claim 1 <= result <= variables
+
   for mixed in 1..variables {
     var with_spares = 0
     for change in changes {
