@@ -1,11 +1,22 @@
 // Finds each cell's parts, and which of them each batch leaves out.
 
 import ./lanes { width }
-import ./sections { Member, Section }
+import ./layout { Layout }
+import ./sections { Section }
 import ./survey { Survey }
 
-// `gaps` has an item for each batch.
-pub data Parts { sections: List<Section>, gaps: List<Gaps> }
+pub data Parts {
+  sections: List<Section>,
+  // Each section's households, in the order that they were given.
+  members: List<List<Member>>,
+  // Each section's parts, in the order that the batches ask for them. Another core reads a list in
+  // order several times as fast as it does at random.
+  requests: List<List<u32>>,
+  // There's an item for each batch.
+  gaps: List<Gaps>,
+}
+
+pub data Member { household: u32, part: u32 }
 
 // The parts that a batch's samples leave out, and the cells that those are in, in order.
 pub data Gaps { cells: List<u32> = [], parts: List<Gap> = [] }
@@ -14,36 +25,19 @@ pub data Gaps { cells: List<u32> = [], parts: List<Gap> = [] }
 // section's layers at first, and in its `requests` once those are listed.
 pub data Gap { slot: u32, section: u32, part: u32 }
 
-// A cell's parts are in the order of their villages.
 pub fn Parts.new(survey: Survey, cell_of: [u32], cells: Size, section_size: Size) -> Parts {
-  var counts = List<u32>.filled(cells, 0), last_village = List.filled(cells, -1)
-  var layer_of = List<u32>.filled(cell_of.size, 0)
+  proved require cell_of.size == survey.weights.size and every cell in cell_of { cell < cells }
 
-  // Cells that first appear together tend to share their villages, and so their batches.
-  var order = List<u32>.filled(cells + 1, 0), found: Size = 0
-  for household in survey.roster.by_village {
-    (cell, village) = (cell_of[household], survey.village_of[household])
-    order[found] = cell
-    found += Int(counts[cell] == 0)
-    counts[cell] += u32(last_village[cell] != village)
-    last_village[cell] = village
-    layer_of[household] = counts[cell] - 1
-  }
-
-  var divided = sections.divide(order[..found], counts, section_size)
-  var home_of = List.filled(cells, (u32(0), u32(0)))
-  for number, section in divided {
-    for at, cell in section.cells { home_of[cell] = (u32(number), u32(at)) }
-  }
-
+  layout = Layout.new(survey, cell_of, cells, section_size)
+  var members = List.filled(layout.sections.size, List<Member>())
+  var requests = List.filled(layout.sections.size, List<u32>())
   var starts = List<u32>.filled(cells + 1, 0)
-  for cell, count in counts { starts[cell + 1] = starts[cell] + count }
+  for cell, count in layout.layers.counts { starts[cell + 1] = starts[cell] + count }
   var by_cell = List.filled(starts[cells], Part { cell: 0, village: 0, section: 0, part: 0 })
   for household, cell in cell_of {
-    (section, at) = home_of[cell]
-    layer = layer_of[household]
-    part = u32(divided[section].bounds[layer] + at)
-    divided[section].members.push(Member { household: u32(household), part })
+    (section, layer) = (layout.home_of[cell].0, layout.layers.layer_of[household])
+    part = layout.part(cell, layer)
+    members[section].push(Member { household: u32(household), part })
     village = survey.village_of[household]
     by_cell[starts[cell] + layer] = Part { cell, village, section, part }
   }
@@ -52,13 +46,13 @@ pub fn Parts.new(survey: Survey, cell_of: [u32], cells: Size, section_size: Size
   for edit batch in gaps {
     batch.parts.shrink_to_fit()
     for edit gap in batch.parts {
-      divided[gap.section].requests.push(gap.part)
-      gap.part = u32(divided[gap.section].requests.size - 1)
+      requests[gap.section].push(gap.part)
+      gap.part = u32(requests[gap.section].size - 1)
     }
   }
 
-  for edit section in divided { section.members.shrink_to_fit() }
-  Parts { sections: divided, gaps }
+  for edit list in members { list.shrink_to_fit() }
+  Parts { sections: layout.sections, members, requests, gaps }
 }
 
 data Part { cell: u32, village: u32, section: u32, part: u32 }

@@ -1,5 +1,6 @@
 // Divides the cells into sections, whose parts can be added up apart and in vectors.
 
+import ./parts { Member }
 import ./sums { Pair }
 
 // A section's cells are listed by how many parts they have, with the most first. Its parts are kept
@@ -8,22 +9,69 @@ pub data Section {
   cells: List<u32>,
   // A layer's parts go from its bound to the next one.
   bounds: List<Size>,
-  // These are in the order that they were given.
-  members: List<Member> = [],
-  // The parts in the order that the batches ask for them. Another core reads a list in order
-  // several times as fast as it does at random.
-  requests: List<u32> = [],
 }
 
-pub data Member { household: u32, part: u32 }
+pub fn Section.part_count(self) -> Size { @bounds.last() else 0 }
+
+// `counts` has how many parts each cell has. A layer has room for just the cells with a part in it.
+pub spec fn Section.is_for(self, counts: [u32]) -> Bool {
+  @bounds.first() == 0
+    and (every cell in @cells { cell < counts.size and counts[cell] < @bounds.size })
+    and (every layer, bound in @bounds {
+      every earlier in 0..layer { @bounds[earlier] <= bound }
+    })
+    and every layer in 0..@bounds.size - 1 {
+      room = @bounds[layer + 1] - @bounds[layer]
+      room <= @cells.size and every at, cell in @cells { (at < room) == (layer < counts[cell]) }
+    }
+}
+
+spec fn are_distinct(cells: [u32]) -> Bool {
+  every at, cell in cells {
+    every earlier in 0..at { cells[earlier] != cell }
+  }
+}
+
+// It has each cell that has parts, just once.
+pub spec fn lists_each_once(order: [u32], counts: [u32]) -> Bool {
+  are_distinct(order)
+    and (every cell in order { cell < counts.size and counts[cell] > 0 })
+    and every cell, count in counts {
+      count == 0 or any listed in order { listed == cell }
+    }
+}
+
+pub spec fn are_apart(sections: [Section]) -> Bool {
+  every number, section in sections {
+    are_distinct(section.cells) and every earlier in 0..number {
+      every cell in section.cells { not sections[earlier].cells.has(cell) }
+    }
+  }
+}
 
 // This many parts' sums fit in a core's first cache.
 pub const parts_per_section = 1024
 
 // `order` lists the cells that have parts. Those that are near in it share a section.
 pub fn divide(order: [u32], part_counts: [u32], target: Size) -> List<Section> {
+  proved require lists_each_once(order, part_counts)
+  claim are_apart(result) and every section in result { section.is_for(part_counts) }
+  claim every cell in order {
+    any section in result { section.cells.has(cell) }
+  }
+
   var sections = List<Section>(), start: Size = 0, parts = 0
   for at, cell in order {
+    invariant start <= at, at < order.size or start == at, are_apart(sections)
+    invariant 0 <= parts <= target
+    invariant every section in sections {
+      section.is_for(part_counts) and every each in section.cells { order[..start].has(each) }
+    }
+
+    invariant every each in order[..start] {
+      any section in sections { section.cells.has(each) }
+    }
+
     parts += part_counts[cell]
     if parts >= target or at + 1 == order.size {
       sections.push(Section.new(order[start..at + 1], part_counts))
@@ -35,10 +83,40 @@ pub fn divide(order: [u32], part_counts: [u32], target: Size) -> List<Section> {
 }
 
 fn Section.new(take cells: List<u32>, part_counts: [u32]) -> Section {
-  cells.sort_by_int(cell => -Int(part_counts[cell]))
+  proved require cells.size > 0
+    and are_distinct(cells)
+    and every cell in cells { cell < part_counts.size }
+  claim result.is_for(part_counts) and are_distinct(result.cells)
+  claim (every cell in result.cells { (old cells).has(cell) })
+    and every cell in old cells { result.cells.has(cell) }
+
+  cells.sort_by_int(cell => -Int(part_counts.get(cell) else 0))
+  prove every at, cell in cells {
+    cell < part_counts.size and every earlier in 0..at {
+      (part_counts.get(cells[earlier]) else 0) >= part_counts[cell]
+    }
+  }
+
   var bounds: List<Size> = [0], in_layer: Size = cells.size
   for layer in 0..Int(part_counts[cells[0]]) {
-    while part_counts[cells[in_layer - 1]] <= layer { in_layer -= 1 }
+    invariant bounds.size == layer + 1, bounds[0] == 0, 1 <= in_layer <= cells.size
+    invariant every at in in_layer..cells.size { part_counts[cells[at]] <= layer }
+    invariant every done, bound in bounds {
+      every earlier in 0..done { bounds[earlier] <= bound }
+    }
+
+    invariant every done in 0..layer {
+      room = bounds[done + 1] - bounds[done]
+      room <= cells.size and every at, cell in cells { (at < room) == (done < part_counts[cell]) }
+    }
+
+    while part_counts[cells[in_layer - 1]] <= layer {
+      invariant 1 <= in_layer <= cells.size,
+        every at in in_layer..cells.size { part_counts[cells[at]] <= layer }
+
+      in_layer -= 1
+    }
+
     bounds.push(bounds[layer] + in_layer)
   }
 
@@ -49,20 +127,25 @@ fn Section.new(take cells: List<u32>, part_counts: [u32]) -> Section {
 // cell. In a list of plain numbers, each Pair takes two items.
 pub data SectionSums { whole: List<F64>, without: List<Pair> }
 
-pub inline fn Section.sums(self, pair_of: fn(Int) -> Pair) -> SectionSums {
+pub inline fn Section.sums(
+  self,
+  members: [Member],
+  requests: [u32],
+  pair_of: fn(Int) -> Pair,
+) -> SectionSums {
   var parts = List.filled(2 * @bounds[@bounds.size - 1], 0.0)
-  for member in @members {
+  for member in members {
     pair = pair_of(member.household)
     edit sum = parts.chunk(member.part, 2)
     for k in 0..2 { sum[k] += pair[k] }
   }
 
-  @add_layers(parts)
+  @add_layers(parts, requests)
 }
 
 // The rest of a cell is the parts before one plus the parts after it. Subtracting the part from the
 // whole would leave a rounding error behind, so a village would still affect its own replicate.
-simd fn Section.add_layers(self, parts: [F64]) -> SectionSums {
+simd fn Section.add_layers(self, parts: [F64], requests: [u32]) -> SectionSums {
   var before = List.filled(2 * @cells.size, 0.0), without = List<F64>()
   without.reserve_exact(parts.size)
   for layer in 1..@bounds.size {
@@ -78,7 +161,7 @@ simd fn Section.add_layers(self, parts: [F64]) -> SectionSums {
     add(edit after[..end - start], parts[start..end])
   }
 
-  SectionSums { whole: before, without: @requests.map(part => pair_at(without, part)) }
+  SectionSums { whole: before, without: requests.map(part => pair_at(without, part)) }
 }
 
 inline fn pair_at(sums: [F64], at: Size) -> Pair {

@@ -17,7 +17,10 @@ pub type Sums { pub readonly whole: List<[Pair; block_size]>, by_section: List<S
 pub data Rows { weights: Row, answers: Row }
 
 pub fn Sums.new(cells: Cells, pair_of: pure fn(Int) -> Pair) -> Sums {
-  by_section = parallel.map(cells.parts.sections, section => section.sums(pair_of))
+  by_section = parallel.filled_by(
+    cells.parts.sections.size,
+    at => cells.parts.sections[at].sums(cells.parts.members[at], cells.parts.requests[at], pair_of),
+  )
   var whole = List.filled(cells.size() / block_size, [[0.0; 2]; block_size])
   for number, section in cells.parts.sections {
     sums = by_section[number].whole

@@ -1,0 +1,212 @@
+// Says where each part is kept.
+
+import ./omission { Grouping }
+import ./roster { Roster }
+import ./sections { Section }
+import ./survey { Survey }
+
+// A cell's parts are in the order of their villages. `counts` has how many each cell has, and
+// `layer_of` has which of them each household is in.
+pub data Layers { counts: List<u32>, layer_of: List<u32>, grouping: ProofOnly<Grouping> }
+
+pub spec fn Layers.are_valid(self) -> Bool {
+  Grouping { cell_of, village_of, villages_in } = @grouping
+  @grouping.is_valid()
+    and @counts.size == villages_in.size
+    and @layer_of.size == cell_of.size
+    and (every cell, count in @counts { count == villages_in[cell].size })
+    and every h, layer in @layer_of { villages_in[cell_of[h]].get(layer) == village_of[h] }
+}
+
+// It also lists the cells that have parts, in the order that they first appear. Those that are near
+// in it tend to share their villages, and so their batches.
+fn find_layers(survey: Survey, cell_of: [u32], cells: Size) -> (Layers, List<u32>) {
+  proved require cell_of.size == survey.weights.size and every cell in cell_of { cell < cells }
+  claim result.0.are_valid() and result.0.counts.size == cells
+  claim result.0.grouping.cell_of == cell_of and result.0.grouping.village_of == survey.village_of
+  claim sections.lists_each_once(result.1, result.0.counts)
+
+  Roster { by_village, .. } = survey.roster
+  var finder = Finder.new(
+    cells,
+    cell_of.size,
+    proof_only(
+      Grouping {
+        cell_of,
+        village_of: survey.village_of,
+        villages_in: range_list(0, cells).map(_ => List<u32>()),
+      }
+    ),
+  )
+
+  for _place, household in by_village {
+    invariant finder.grouping.cell_of == cell_of, finder.grouping.village_of == survey.village_of
+    invariant finder.counts.size == cells, finder.is_valid()
+    invariant every h, place in survey.roster.place_of { place >= _place or finder.has(h) }
+    invariant _place == by_village.size
+      or every last in finder.last_village { last <= survey.village_of[by_village[_place]] }
+
+    finder.add(household, cell_of[household], survey.village_of[household])
+    prove _place + 1 == by_village.size
+      or survey.village_of[household] <= survey.village_of[by_village[_place + 1]]
+  }
+
+  prove every h in 0..cell_of.size {
+    survey.roster.place_of[h] < by_village.size and finder.has(h)
+  }
+
+  Finder { counts, layer_of, grouping, order, .. } = take finder
+  (Layers { counts, layer_of, grouping }, order)
+}
+
+data Finder {
+  counts: List<u32>,
+  last_village: List<Int>,
+  layer_of: List<u32>,
+  order: List<u32>,
+  grouping: ProofOnly<Grouping>,
+}
+
+inline fn Finder.new(cells: Size, households: Size, grouping: ProofOnly<Grouping>) -> Finder {
+  Finder {
+    counts: List<u32>.filled(cells, 0),
+    last_village: List.filled(cells, -1),
+    layer_of: List<u32>.filled(households, 0),
+    order: [],
+    grouping,
+  }
+}
+
+spec fn Finder.is_valid(self) -> Bool {
+  @counts.size == @grouping.villages_in.size
+    and @last_village.size == @counts.size
+    and @layer_of.size == @grouping.cell_of.size
+    and sections.lists_each_once(@order, @counts)
+    and every cell, villages in @grouping.villages_in {
+      @counts[cell] == villages.size
+        and @last_village[cell]
+          == (if villages.is_empty() { -1 } else { Int(villages[villages.size - 1]) })
+        and every layer, village in villages {
+          @grouping.has_part(cell, village)
+            and every earlier in 0..layer { villages[earlier] < village }
+        }
+    }
+}
+
+spec fn Finder.has(self, household: Int) -> Bool {
+  @grouping.cell_of.get(household) is some(cell)
+    and @grouping.village_of.get(household) is some(village)
+    and @layer_of.get(household) is some(layer)
+    and cell < @grouping.villages_in.size
+    and @grouping.villages_in[cell].get(layer) == village
+}
+
+inline fn Finder.add(edit self, household: u32, cell: u32, village: u32) {
+  proved require @is_valid() and @grouping.is_in(household, cell, village) and cell < @counts.size
+  proved require every last in @last_village { last <= village }
+  claim @grouping.cell_of == old @grouping.cell_of
+    and @grouping.village_of == old @grouping.village_of
+  claim @is_valid()
+    and @counts.size == old @counts.size
+    and every last in @last_village { last <= village }
+  claim @has(household) and every h in 0..@layer_of.size { @has(h) or not (old self).has(h) }
+
+  spec before = @grouping
+  spec villages = before.villages_in[cell]
+    + if @last_village[cell] == village { [] } else { [village] }
+  if @counts[cell] == 0 { @order.push(cell) }
+  @counts[cell] += u32(@last_village[cell] != village)
+  @last_village[cell] = village
+  @layer_of[household] = @counts[cell] - 1
+  @grouping =
+    proof_only(Grouping { ..before, villages_in: before.villages_in.with_item_at(cell, villages) })
+  prove @grouping.has_part(cell, village)
+  prove every each, listed in before.villages_in {
+    every other in listed { @grouping.has_part(each, other) }
+  } by {
+    same_parts(before, @grouping, each, other)
+  }
+}
+
+proof fn same_parts(a: Grouping, b: Grouping, cell: Int, village: Int) {
+  require a.cell_of == b.cell_of, a.village_of == b.village_of, a.has_part(cell, village)
+  claim b.has_part(cell, village)
+}
+
+// `home_of` has each cell's section, and its position there.
+pub data Layout { layers: Layers, sections: List<Section>, home_of: List<(u32, u32)> }
+
+pub spec fn Layout.is_valid(self) -> Bool {
+  counts = @layers.counts
+  @layers.are_valid()
+    and @home_of.size == counts.size
+    and (every cell, (number, at) in @home_of {
+      counts[cell] == 0 or (number < @sections.size and @sections[number].cells.get(at) == cell)
+    })
+    and every number, section in @sections {
+      section.is_for(counts) and every at, cell in section.cells {
+        @home_of[cell].0 == number and @home_of[cell].1 == at
+      }
+    }
+}
+
+pub fn Layout.new(survey: Survey, cell_of: [u32], cells: Size, section_size: Size) -> Layout {
+  proved require cell_of.size == survey.weights.size and every cell in cell_of { cell < cells }
+  claim result.is_valid() and result.home_of.size == cells
+  claim result.layers.grouping.cell_of == cell_of
+    and result.layers.grouping.village_of == survey.village_of
+
+  (layers, order) = find_layers(survey, cell_of, cells)
+  divided = sections.divide(order, layers.counts, section_size)
+  home_of = find_homes(divided, cells)
+  Layout { layers, sections: divided, home_of }
+}
+
+fn find_homes(divided: [Section], cells: Size) -> List<(u32, u32)> {
+  proved require sections.are_apart(divided)
+  proved require every section in divided {
+    every cell in section.cells { cell < cells }
+  }
+
+  claim result.size == cells
+  claim every number, section in divided {
+    every at, cell in section.cells { result[cell].0 == number and result[cell].1 == at }
+  }
+
+  var home_of = List.filled(cells, (u32(0), u32(0)))
+  for number, section in divided {
+    invariant every done in 0..number {
+      every at, cell in divided[done].cells { home_of[cell].0 == done and home_of[cell].1 == at }
+    }
+
+    for place, next in section.cells {
+      invariant every done in 0..number + 1 {
+        every at, cell in divided[done].cells {
+          (done == number and at >= place) or (home_of[cell].0 == done and home_of[cell].1 == at)
+        }
+      }
+
+      home_of[next] = (u32(number), u32(place))
+    }
+  }
+
+  home_of
+}
+
+// Returns the position of one of a cell's parts, in its section's layers.
+pub inline fn Layout.part(self, cell: Size, layer: Size) -> u32 {
+  proved require @is_valid() and cell < @home_of.size and layer < @layers.counts[cell]
+  claim @keeps(cell, layer, @home_of[cell].0, result)
+
+  (section, at) = @home_of[cell]
+  u32(@sections[section].bounds[layer] + at)
+}
+
+pub spec fn Layout.keeps(self, cell: Int, layer: Int, section: Int, part: Int) -> Bool {
+  @home_of.get(cell) is some((home, at))
+    and section == home
+    and section < @sections.size
+    and 0 <= layer < (@layers.counts.get(cell) else 0)
+    and @sections[section].bounds.get(layer) == part - at
+    and part < @sections[section].part_count()
+}
