@@ -13,6 +13,8 @@
 
 import ./blocks { block_size }
 import ./combinations { Combinations }
+import ./lanes { width }
+import ./omission { Grouping }
 import ./parts { Parts }
 import ./places { Places }
 import ./sections
@@ -29,14 +31,20 @@ pub type Cells {
   pub readonly cell_of: ProofOnly<List<u32>>,
 }
   claim @members.is_of(@cell_of) and @members.cell_count % block_size == 0
+  claim @parts.are_valid() and @parts.gaps.size == (@sample_count - 1) / width + 1
+  claim @parts.layout.layers.grouping.cell_of == @cell_of
+    and @parts.layout.layers.grouping.villages_in.size == @members.cell_count
   claim every cell in @cell_of { cell < @members.cell_count }
   claim every categories in @category_of { categories.size == @members.cell_count }
   claim if @places is some(places) { places.fit(@category_of.size, @members.cell_count) }
+
+pub spec fn Cells.grouping(self) -> Grouping { @parts.layout.layers.grouping }
 
 // Each household's cell is in the same categories as the household.
 pub spec fn Cells.are_of(self, survey: Survey) -> Bool {
   @sample_count == survey.villages.size + 1
     and @cell_of.size == survey.weights.size
+    and @grouping().village_of == survey.village_of
     and @category_of.size == survey.variables.size
     and every at, categories in @category_of {
       (every category in categories { category < survey.variables[at].totals.size })

@@ -133,6 +133,60 @@ proof fn same_parts(a: Grouping, b: Grouping, cell: Int, village: Int) {
   claim b.has_part(cell, village)
 }
 
+// Returns where each cell's villages start, and all of them in one list.
+pub fn Layers.list_villages(self, cell_of: [u32], village_of: [u32]) -> (List<u32>, List<u32>) {
+  proved require @are_valid()
+    and @grouping.cell_of == cell_of
+    and @grouping.village_of == village_of
+  claim result.0.size == @counts.size + 1
+  claim every cell, villages in @grouping.villages_in {
+    every layer, village in villages { result.1.get(result.0[cell] + layer) == village }
+  }
+
+  starts = running_totals(@counts)
+  var villages = List<u32>.filled(starts[@counts.size], 0)
+  for household, cell in cell_of {
+    invariant every h in 0..household {
+      villages.get(starts[cell_of[h]] + @layer_of[h]) == village_of[h]
+    }
+
+    prove every h in 0..household {
+      starts[cell_of[h]] + @layer_of[h] != starts[cell] + @layer_of[household]
+        or village_of[h] == village_of[household]
+    } by {
+      cases cell_of[h] < cell, cell_of[h] > cell
+    }
+
+    villages[Int(starts[cell]) + @layer_of[household]] = village_of[household]
+  }
+
+  prove every cell, listed in @grouping.villages_in {
+    every layer, village in listed { villages.get(starts[cell] + layer) == village }
+  } by {
+    unfold @grouping.has_part(cell, village)
+  }
+
+  (starts, villages)
+}
+
+fn running_totals(counts: [u32]) -> List<u32> {
+  claim result.size == counts.size + 1
+  claim every later, total in result {
+    every at in 0..later { result[at] + counts[at] <= total }
+  }
+
+  var totals = List<u32>.filled(counts.size + 1, 0)
+  for done, count in counts {
+    invariant every later in 0..done + 1 {
+      every at in 0..later { totals[at] + counts[at] <= totals[later] }
+    }
+
+    totals[done + 1] = u32(Int(totals[done]) + count)
+  }
+
+  totals
+}
+
 // `home_of` has each cell's section, and its position there.
 pub data Layout { layers: Layers, sections: List<Section>, home_of: List<(u32, u32)> }
 

@@ -1,5 +1,6 @@
 // Finds each cell's parts, and which of them each batch leaves out.
 
+import ./gaps { Gaps }
 import ./lanes { width }
 import ./layout { Layout }
 import ./sections { Section }
@@ -14,57 +15,103 @@ pub data Parts {
   requests: List<List<u32>>,
   // There's an item for each batch.
   gaps: List<Gaps>,
+  layout: ProofOnly<Layout>,
+  // The gaps as they were before the requests were listed.
+  found: ProofOnly<List<Gaps>>,
 }
 
 pub data Member { household: u32, part: u32 }
 
-// The parts that a batch's samples leave out, and the cells that those are in, in order.
-pub data Gaps { cells: List<u32> = [], parts: List<Gap> = [] }
+pub spec fn Parts.are_valid(self) -> Bool {
+  opaque
 
-// `slot` counts the lanes of each of the batch's cells in turn. `part` is a position in the
-// section's layers at first, and in its `requests` once those are listed.
-pub data Gap { slot: u32, section: u32, part: u32 }
+  @layout.is_valid()
+    and @sections == @layout.sections
+    and @members.size == @sections.size
+    and (every section, members in @members {
+      are_members(members, @layout, section, @layout.layers.layer_of.size)
+    })
+    and gaps.are_exact(@found, @layout)
+    and gaps.are_in_range(@requests, @layout)
+    and @gaps.size == @found.size
+    and every batch, each in @gaps {
+      gaps.are_listed(each, @found[batch], @requests, each.parts.size)
+    }
+}
 
 pub fn Parts.new(survey: Survey, cell_of: [u32], cells: Size, section_size: Size) -> Parts {
   proved require cell_of.size == survey.weights.size and every cell in cell_of { cell < cells }
+  claim result.are_valid() and result.gaps.size == survey.villages.size / width + 1
+  claim result.layout.layers.grouping.is_valid()
+    and result.layout.layers.grouping.villages_in.size == cells
+  claim result.layout.layers.grouping.cell_of == cell_of
+    and result.layout.layers.grouping.village_of == survey.village_of
 
   layout = Layout.new(survey, cell_of, cells, section_size)
-  var members = List.filled(layout.sections.size, List<Member>())
-  var requests = List.filled(layout.sections.size, List<u32>())
-  var starts = List<u32>.filled(cells + 1, 0)
-  for cell, count in layout.layers.counts { starts[cell + 1] = starts[cell] + count }
-  var by_cell = List.filled(starts[cells], Part { cell: 0, village: 0, section: 0, part: 0 })
-  for household, cell in cell_of {
-    (section, layer) = (layout.home_of[cell].0, layout.layers.layer_of[household])
-    part = layout.part(cell, layer)
-    members[section].push(Member { household: u32(household), part })
-    village = survey.village_of[household]
-    by_cell[starts[cell] + layer] = Part { cell, village, section, part }
+  members = find_members(layout, cell_of)
+  var by_batch = gaps.find(layout, cell_of, survey.village_of, survey.villages.size / width + 1)
+  spec found = by_batch
+  requests = gaps.list_requests(edit by_batch, layout)
+  Parts {
+    layout: proof_only(layout),
+    found: proof_only(found),
+    sections: layout.sections,
+    members,
+    requests,
+    gaps: by_batch,
   }
-
-  var gaps = find_gaps(by_cell, survey.villages.size / width + 1)
-  for edit batch in gaps {
-    batch.parts.shrink_to_fit()
-    for edit gap in batch.parts {
-      requests[gap.section].push(gap.part)
-      gap.part = u32(requests[gap.section].size - 1)
-    }
-  }
-
-  for edit list in members { list.shrink_to_fit() }
-  Parts { sections: layout.sections, members, requests, gaps }
 }
 
-data Part { cell: u32, village: u32, section: u32, part: u32 }
+pub spec fn is_in_section(layout: Layout, household: Int, section: Int) -> Bool {
+  layout.layers.grouping.cell_of.get(household) is some(cell)
+    and layout.home_of.get(cell) is some((home, _))
+    and home == section
+}
 
-fn find_gaps(by_cell: [Part], batches: Size) -> List<Gaps> {
-  var gaps = List.filled(batches, Gaps {})
-  for each in by_cell {
-    edit batch = gaps[each.village / width]
-    if batch.cells.last() != each.cell { batch.cells.push(each.cell) }
-    slot = u32((batch.cells.size - 1) * width + each.village % width)
-    batch.parts.push(Gap { slot, section: each.section, part: each.part })
+// The household that comes after the first few members.
+pub spec fn end_of(members: [Member], count: Int) -> Int {
+  if 1 <= count <= members.size { members[count - 1].household + 1 } else { 0 }
+}
+
+pub spec fn Member.is_right(self, layout: Layout, section: Int, start: Int) -> Bool {
+  opaque
+
+  0 <= start <= @household
+    and (every h in start..Int(@household) { not is_in_section(layout, h, section) })
+    and layout.layers.grouping.cell_of.get(@household) is some(cell)
+    and layout.layers.layer_of.get(@household) is some(layer)
+    and layout.keeps(cell, layer, section, @part)
+}
+
+// These are all of a section's households among the first few, in order, each with its part.
+pub spec fn are_members(members: [Member], layout: Layout, section: Int, households: Int) -> Bool {
+  end = end_of(members, members.size)
+  (every at, member in members { member.is_right(layout, section, end_of(members, at)) })
+    and end <= households
+    and every h in end..households { not is_in_section(layout, h, section) }
+}
+
+fn find_members(layout: Layout, cell_of: [u32]) -> List<List<Member>> {
+  proved require layout.is_valid() and layout.layers.grouping.cell_of == cell_of
+  claim result.size == layout.sections.size
+  claim every section, members in result { are_members(members, layout, section, cell_of.size) }
+
+  var by_section = List.filled(layout.sections.size, List<Member>())
+  for household, cell in cell_of {
+    invariant every section, members in by_section {
+      are_members(members, layout, section, household)
+    }
+
+    home = layout.home_of[cell].0
+    member = Member {
+      household: u32(household),
+      part: layout.part(cell, layout.layers.layer_of[household]),
+    }
+
+    prove member.is_right(layout, home, end_of(by_section[home], by_section[home].size))
+    by_section[home].push(member)
   }
 
-  gaps
+  for edit members in by_section { members.shrink_to_fit() }
+  by_section
 }

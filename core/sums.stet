@@ -4,7 +4,7 @@ import parallel
 import ./blocks { block_size }
 import ./cells { Cells }
 import ./lanes { Row, width }
-import ./parts { Gaps }
+import ./gaps { Gaps }
 import ./sections { SectionSums }
 
 // The weight of some households, and the weighted total of their answers.
