@@ -11,7 +11,7 @@ import ./core/lanes
 import ./core/roster { Roster }
 import ./core/samples { Samples }
 import ./core/student
-import ./core/sums { Sums }
+import ./core/sums { Sums, Values }
 import ./core/support
 import ./core/survey { Survey }
 import ./core/totals
@@ -65,6 +65,7 @@ pub type Weighting {
   samples: Samples,
 }
   claim @replicates.size == @survey.villages.size and @weights.size == @survey.weights.size
+  claim @cells.are_of(@survey)
 
 // Rakes the survey and each of its replicates, until every total is met or the iterations run out.
 pub fn rake(
@@ -227,17 +228,13 @@ fn Weighting.estimate_groups(
   @survey.check_count(answers)
 
   // A household that the full sample takes to 0 may still have weight in a replicate.
-  sums = Sums.new(@cells, h => {
-    if answers[h] is some(answer) {
-      [@survey.weights[h], @survey.weights[h] * answer]
-    } else {
-      [0.0, 0.0]
-    }
-  })
+  values = Values { weights: @survey.weights, answers }
+  sums = Sums.new(@cells, values)
+  summed: ProofOnly<Values> = proof_only(values)
 
   // Tallying an answer that's out of range does no harm, so one core checks and counts meanwhile.
   (tallies, supports) = parallel.both_complete(
-    () => @samples.tally(@cells, sums, groups.variable, groups.count, statistic),
+    () => @samples.tally(@cells, sums, groups.variable, groups.count, statistic, summed),
     () => {
       survey.check_range(answers)
       counts = List.filled_by(answers.size, h => (answers[h] is not none) & (@weights[h] > 0.0))

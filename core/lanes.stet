@@ -316,6 +316,8 @@ inline fn Plan.settled(
 
 // Unlike `row = [number; width]`, which stores each lane by itself, this is one vector store.
 pub inline fn set_all(edit row: Row, number: F64) {
+  claim every lane in 0..width { identical(row[lane], number) }
+
   var same = [0.0; width]
   for lane in 0..width { same[lane] = number }
   row = same

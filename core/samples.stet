@@ -6,7 +6,7 @@ import ./cells { Cells }
 import ./factors { Factors }
 import ./jackknife { Statistic }
 import ./lanes { Iterations, Outcome, Plan, Row, width }
-import ./sums { BatchSums, Sums }
+import ./sums { BatchSums, Sums, Values }
 import ./tally
 
 // Samples are numbered as in cells.stet.
@@ -31,10 +31,13 @@ pub fn rake(
   tolerance: F64,
   limit: Iterations,
 ) -> (Samples, Outcomes) {
-  start = Sums.new(cells, household => [weights[household], 0.0])
+  proved require weights.size == cells.cell_of.size
+
+  start = Sums.new(cells, Values { weights })
+  summed: ProofOnly<Values> = proof_only(Values { weights })
   plan = Plan.new(axes)
   batches = parallel.filled_by(cells.batch_count(), batch => {
-    rake_batch(cells, start, batch, plan, tolerance, limit)
+    rake_batch(cells, start, batch, plan, tolerance, limit, summed)
   })
 
   var factors = List<Factors>(), outcomes = List<Outcome>()
@@ -57,8 +60,11 @@ simd fn rake_batch(
   plan: Plan,
   tolerance: F64,
   limit: Iterations,
+  values: ProofOnly<Values>,
 ) -> (Factors, Outcome) {
-  BatchSums { whole, patched, patches } = start.in_batch(cells.parts.gaps[batch])
+  proved require start.are_of(cells, values) and batch < cells.batch_count()
+
+  BatchSums { whole, patched, patches } = start.in_batch(cells, batch, values)
   var rows = List.filled(cells.size(), [0.0; width])
   for at, sums in whole {
     edit block = rows.chunk(at, block_size)
@@ -109,10 +115,13 @@ pub fn Samples.tally(
   variable: Size?,
   groups: Size,
   statistic: Statistic,
+  values: ProofOnly<Values>,
 ) -> Tallies {
+  proved require sums.are_of(cells, values)
+
   division = if variable is some(at) { @divisions[at] } else { @everyone }
-  by_batch = parallel.filled_by(@batches.size, batch => {
-    batch_sums = sums.in_batch(cells.parts.gaps[batch])
+  by_batch = parallel.filled_by(cells.batch_count(), batch => {
+    batch_sums = sums.in_batch(cells, batch, values)
     tally.batch_values(cells, batch_sums, @batches[batch], division, groups, statistic)
   })
 

@@ -1,8 +1,5 @@
 // Divides the cells into sections, whose parts can be added up apart and in vectors.
 
-import ./parts { Member }
-import ./sums { Pair }
-
 // A section's cells are listed by how many parts they have, with the most first. Its parts are kept
 // in *layers*: every cell's first part, then the second of each cell that has one, and so on.
 pub data Section {
@@ -121,56 +118,4 @@ fn Section.new(take cells: List<u32>, part_counts: [u32]) -> Section {
   }
 
   Section { cells, bounds }
-}
-
-// The sum of each of a section's cells, and for each request, the sum of the rest of the part's
-// cell. In a list of plain numbers, each Pair takes two items.
-pub data SectionSums { whole: List<F64>, without: List<Pair> }
-
-pub inline fn Section.sums(
-  self,
-  members: [Member],
-  requests: [u32],
-  pair_of: fn(Int) -> Pair,
-) -> SectionSums {
-  var parts = List.filled(2 * @bounds[@bounds.size - 1], 0.0)
-  for member in members {
-    pair = pair_of(member.household)
-    edit sum = parts.chunk(member.part, 2)
-    for k in 0..2 { sum[k] += pair[k] }
-  }
-
-  @add_layers(parts, requests)
-}
-
-// The rest of a cell is the parts before one plus the parts after it. Subtracting the part from the
-// whole would leave a rounding error behind, so a village would still affect its own replicate.
-simd fn Section.add_layers(self, parts: [F64], requests: [u32]) -> SectionSums {
-  var before = List.filled(2 * @cells.size, 0.0), without = List<F64>()
-  without.reserve_exact(parts.size)
-  for layer in 1..@bounds.size {
-    sums = parts[2 * @bounds[layer - 1]..2 * @bounds[layer]]
-    without.extend(before[..sums.size])
-    add(edit before[..sums.size], sums)
-  }
-
-  var after = List.filled(before.size, 0.0)
-  for layer in reverse 1..@bounds.size {
-    (start, end) = (2 * @bounds[layer - 1], 2 * @bounds[layer])
-    add(edit without[start..end], after[..end - start])
-    add(edit after[..end - start], parts[start..end])
-  }
-
-  SectionSums { whole: before, without: requests.map(part => pair_at(without, part)) }
-}
-
-inline fn pair_at(sums: [F64], at: Size) -> Pair {
-  items = sums.chunk(at, 2)
-  [items[0], items[1]]
-}
-
-inline fn add(edit sums: [F64], more: [F64]) {
-  require sums.size == more.size
-
-  for at, edit sum in sums { sum += more[at] }
 }
