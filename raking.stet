@@ -7,6 +7,7 @@ import parallel
 import ./core/blocks { Axis }
 import ./core/cells { Cells }
 import ./core/jackknife { Terms }
+import ./core/job { Job }
 import ./core/lanes
 import ./core/roster { Roster }
 import ./core/samples { Samples }
@@ -65,7 +66,7 @@ pub type Weighting {
   samples: Samples,
 }
   claim @replicates.size == @survey.villages.size and @weights.size == @survey.weights.size
-  claim @cells.are_of(@survey)
+  claim @cells.are_of(@survey) and @samples.fit(@cells)
 
 // Rakes the survey and each of its replicates, until every total is met or the iterations run out.
 pub fn rake(
@@ -103,20 +104,29 @@ pub fn rake(
     category_of: cells.category_of[at],
   })
 
+  job: ProofOnly<Job> = proof_only(
+    Job {
+      grouping: cells.grouping(),
+      weights: survey.weights,
+      axes,
+      tolerance: options.tolerance,
+      limit: options.max_iterations,
+    }
+  )
   (raked, outcomes) =
-    samples.rake(cells, survey.weights, axes, options.tolerance, options.max_iterations)
+    samples.rake(cells, survey.weights, axes, options.tolerance, options.max_iterations, job)
   full = survey.villages.size
   weights = sample_weights(survey, cells, raked, full)
   thin = support.thin(survey, weights, options.minimum_households, proof_only(households))
   Weighting {
     weights,
     thin,
-    iterations: outcomes.iterations(full),
-    unmet: totals.unmet(variables, outcomes.reached(full), options.tolerance),
+    iterations: outcomes.iterations(full, job),
+    unmet: totals.unmet(variables, outcomes.reached(full, job), options.tolerance),
     replicates: List.filled_by(full, at => Replicate {
       village: survey.villages[at],
-      iterations: outcomes.iterations(at),
-      unmet: totals.unmet(variables, outcomes.reached(at), options.tolerance),
+      iterations: outcomes.iterations(at, job),
+      unmet: totals.unmet(variables, outcomes.reached(at, job), options.tolerance),
     }),
     options,
     survey,
@@ -254,13 +264,13 @@ fn Weighting.estimate_groups(
 }
 
 fn sample_weights(survey: Survey, cells: Cells, raked: Samples, sample: Size) -> List<Weight> {
-  proved require sample <= survey.villages.size
+  proved require sample <= survey.villages.size and cells.are_of(survey) and raked.fit(cells)
   claim result.size == survey.weights.size
   claim every h, weight in result {
     if survey.village_of[h] == sample {
       weight == 0.0
     } else {
-      identical(weight, survey.weights[h] * raked.factors(cells, sample)[cells.members.cell_of(h)])
+      identical(weight, survey.weights[h] * raked.factor(cells, sample, cells.cell_of[h]))
     }
   }
 

@@ -65,7 +65,7 @@ pub simd fn Plan.rake(
   tolerance: F64,
   limit: Iterations,
 ) -> (Outcome, List<List<Row>>) {
-  require weights.size == @passes[0].checking.limits.cells
+  proved require weights.size == @cell_count()
 
   claim every lane in 0..width {
     start = lane_of(old weights, lane)
@@ -75,7 +75,6 @@ pub simd fn Plan.rake(
 
   claim @has_shape(result.1)
 
-  proof unfold @passes[0].checking.adds_up(@axes, @axes[0])
   var products = @totals.map(totals => List.filled(totals.size, [1.0; width]))
   var sums = @totals.map(totals => List.filled(totals.size, [0.0; width]))
   var ratios = copy products, iterations = [0; width], active = lane_sets.all

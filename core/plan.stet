@@ -24,11 +24,8 @@ pub type Plan {
   }
 
 pub fn Plan.new(axes: [Axis]) -> Plan {
-  require axes.size >= 1 and every axis in axes {
-    axis.category_of.size == axes[0].category_of.size
-      and every each in axis.category_of { each < axis.totals.size }
-  }
-
+  proved require axes.size >= 1 and every axis in axes { axis.fits(axes[0].category_of.size) }
+  proved require axes[0].category_of.size % block_size == 0
   claim identical(result.axes, axes)
 
   divisions = axes.map(axis => Division.new(axis.category_of))

@@ -131,10 +131,13 @@ pub spec fn is_sum(
     and identical(answer, cells.grouping().sum_without(values.half(1), cell, sample))
 }
 
+pub spec fn BatchSums.has_shape(self) -> Bool {
+  @patches.size == @patched.size and are_rising(@patched, @whole.size * block_size)
+}
+
 pub spec fn BatchSums.are_of(self, cells: Cells, values: Values, batch: Int) -> Bool {
   @whole.size * block_size == cells.size()
-    and @patches.size == @patched.size
-    and are_rising(@patched, cells.size())
+    and @has_shape()
     and (every at, patch in @patches {
       every lane in 0..width {
         is_sum(
