@@ -188,6 +188,7 @@ pub fn Weighting.estimate_by(
   categories = @survey.variables[at].totals
   groups = Groups { count: categories.size, of_household: @survey.category_of[at], variable: at }
 
+  prove @survey.category_of[at][0] < categories.size
   estimates = @estimate_groups(statistic, answers, groups)
   List.filled_by(categories.size, number => (categories[number].0, estimates[number]))
 }
@@ -227,6 +228,13 @@ fn Weighting.estimate_groups(
   groups: Groups,
 ) -> List<Estimate> fails BadAnswers {
   proved require groups.of_household.size == @weights.size
+  proved require groups.count >= 1
+    and if groups.variable is some(at) {
+      at < @survey.variables.size and groups.count == @survey.variables[at].totals.size
+    } else {
+      true
+    }
+
   proved require every group in groups.of_household { group < groups.count }
 
   claim if succeeds {

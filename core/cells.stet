@@ -40,6 +40,12 @@ pub type Cells {
 
 pub spec fn Cells.grouping(self) -> Grouping { @parts.layout.layers.grouping }
 
+// Each cell's category of a variable. With no variable, they're all in one group.
+pub spec fn Cells.groups_by(self, variable: Size?) -> [u32] {
+  if variable is some(at) and at < @category_of.size { return @category_of[at] }
+  range_list(0, @members.cell_count).map(_ => u32(0))
+}
+
 // Each household's cell is in the same categories as the household.
 pub spec fn Cells.are_of(self, survey: Survey) -> Bool {
   @sample_count == survey.villages.size + 1

@@ -9,7 +9,7 @@ import ./job { Job }
 import ./lanes { Iterations, Outcome, Plan, Row, width }
 import ./model
 import ./sums { BatchSums, Sums, Values }
-import ./tally
+import ./tally { Sample }
 
 // Samples are numbered as in cells.stet.
 pub type Samples { batches: List<Factors>, divisions: List<Division>, everyone: Division }
@@ -60,7 +60,7 @@ pub spec fn Samples.fit(self, cells: Cells) -> Bool {
     and (every each in @batches { each.fit(cells) })
     and @divisions.size == cells.category_of.size
     and (every at, division in @divisions { division.is_of(cells.category_of[at]) })
-    and @everyone.is_of(range_list(0, cells.size()).map(_ => u32(0)))
+    and @everyone.is_of(cells.groups_by(none))
 }
 
 pub spec fn Samples.factor(self, cells: Cells, sample: Int, cell: Int) -> F64 {
@@ -293,14 +293,49 @@ pub fn Samples.factors(self, cells: Cells, sample: Size) -> List<F64> {
   @batches[sample / width].lane(cells, sample % width)
 }
 
+pub spec fn Samples.one(self, cells: Cells, values: Values, sample: Int) -> Sample {
+  opaque
+
+  kept = if 0 <= sample < @batches.size * width {
+    @batches[sample / width]
+  } else {
+    Factors.whole([])
+  }
+
+  Sample.new(cells, values, kept, sample)
+}
+
 // Each group's statistic in each batch.
-pub type Tallies { samples: Size, by_batch: List<List<Row>> }
+pub type Tallies {
+  pub readonly samples: Size,
+  pub readonly groups: Size,
+  by_batch: List<List<Row>>,
+}
+  claim @samples <= @by_batch.size * width and every rows in @by_batch { rows.size == @groups }
+
+pub spec fn Tallies.at(self, group: Int, sample: Int) -> F64 {
+  require 0 <= group < @groups, 0 <= sample < @samples
+
+  @by_batch[sample / width][group][sample % width]
+}
 
 // Returns a group's statistic in every replicate, and then in the full sample.
 pub fn Tallies.of(self, group: Size) -> List<F64> {
+  require group < @groups
+  claim result.size == @samples
+  claim every sample, value in result { identical(value, @at(group, sample)) }
+
   var values = List<F64>()
   values.reserve_exact(@by_batch.size * width)
-  for rows in @by_batch { values.extend(rows[group]) }
+  for _batch, rows in @by_batch {
+    invariant values.size == _batch * width
+    invariant every sample, value in values {
+      identical(value, @by_batch[sample / width][group][sample % width])
+    }
+
+    values.extend(rows[group])
+  }
+
   values.truncate(@samples)
   values
 }
@@ -315,13 +350,75 @@ pub fn Samples.tally(
   statistic: Statistic,
   values: ProofOnly<Values>,
 ) -> Tallies {
-  proved require sums.are_of(cells, values)
+  proved require @fit(cells)
+    and sums.are_of(cells, values)
+    and (variable else 0) < cells.category_of.size
+  proved require tally.are_groups(cells.groups_by(variable), groups, cells.size())
+  claim result.samples == cells.sample_count and result.groups == groups
+  claim every group in 0..groups {
+    every sample in 0..cells.sample_count {
+      @one(cells, values, sample)
+        .has_value(cells.groups_by(variable), group, statistic, result.at(group, sample))
+    }
+  }
 
   division = if variable is some(at) { @divisions[at] } else { @everyone }
-  by_batch = parallel.filled_by(cells.batch_count(), batch => {
-    batch_sums = sums.in_batch(cells, batch, values)
-    tally.batch_values(cells, batch_sums, @batches[batch], division, groups, statistic)
+  group_of: ProofOnly<List<u32>> = proof_only(cells.groups_by(variable))
+  by_batch = parallel.filled_by(@batches.size, batch => {
+    @tally_batch(cells, sums, batch, division, groups, statistic, values, group_of)
   })
 
-  Tallies { samples: cells.sample_count, by_batch }
+  prove every batch, rows in by_batch {
+    rows.size == groups and @has_values(cells, values, batch, group_of, statistic, rows)
+  }
+
+  prove every sample in 0..cells.sample_count {
+    every group, row in by_batch[sample / width] {
+      @one(cells, values, sample).has_value(group_of, group, statistic, row[sample % width])
+    }
+  } by {
+    prove sample / width * width + sample % width == sample
+  }
+
+  Tallies { samples: cells.sample_count, groups, by_batch }
+}
+
+spec fn Samples.has_values(
+  self,
+  cells: Cells,
+  values: Values,
+  batch: Int,
+  group_of: [u32],
+  statistic: Statistic,
+  rows: [Row],
+) -> Bool {
+  every group, row in rows {
+    every lane in 0..width {
+      @one(cells, values, batch * width + lane).has_value(group_of, group, statistic, row[lane])
+    }
+  }
+}
+
+fn Samples.tally_batch(
+  self,
+  cells: Cells,
+  sums: Sums,
+  batch: Size,
+  division: Division,
+  groups: Size,
+  statistic: Statistic,
+  values: ProofOnly<Values>,
+  group_of: ProofOnly<List<u32>>,
+) -> List<Row> {
+  proved require @fit(cells) and sums.are_of(cells, values) and batch < @batches.size
+  proved require division.is_of(group_of) and tally.are_groups(group_of, groups, cells.size())
+  claim result.size == groups and @has_values(cells, values, batch, group_of, statistic, result)
+
+  batch_sums = sums.in_batch(cells, batch, values)
+  goal = tally.goal_for(cells, batch_sums, @batches[batch], batch, values, group_of)
+  prove every lane, sample in goal.samples {
+    identical(sample, @one(cells, values, batch * width + lane))
+  }
+
+  tally.batch_values(cells, batch_sums, @batches[batch], division, groups, statistic, goal)
 }

@@ -70,7 +70,7 @@ pub type Survey {
   pub readonly weights: List<F64>,
 }
   claim @village_of.size == @weights.size and @roster.is_of(@village_of, @villages.size)
-  claim @variables.size >= 1 and @category_of.size == @variables.size
+  claim @weights.size >= 1 and @variables.size >= 1 and @category_of.size == @variables.size
   claim every at, categories in @category_of {
     categories.size == @weights.size
       and every category in categories { category < @variables[at].totals.size }
