@@ -3,6 +3,8 @@
 
 pub module
 
+part rules
+
 import parallel
 import ./core/blocks { Axis }
 import ./core/cells { Cells }
@@ -10,7 +12,7 @@ import ./core/jackknife { Terms }
 import ./core/job { Job }
 import ./core/lanes
 import ./core/roster { Roster }
-import ./core/samples { Samples }
+import ./core/samples { Outcomes, Samples }
 import ./core/student
 import ./core/sums { Sums, Values }
 import ./core/support
@@ -64,9 +66,21 @@ pub type Weighting {
   survey: Survey,
   cells: Cells,
   samples: Samples,
+  households: ProofOnly<List<Household>>,
 }
-  claim @replicates.size == @survey.villages.size and @weights.size == @survey.weights.size
-  claim @cells.are_of(@survey) and @samples.fit(@cells)
+  // The numbers inside stand for the caller's own households, villages and categories.
+  claim @survey.describes(@households) and @cells.are_of(@survey) and @samples.fit(@cells)
+  // Each village has one replicate.
+  claim @replicates.size == @survey.villages.size
+    and every at, replicate in @replicates { replicate.village == @survey.villages[at] }
+  // Each sample is raked as the plain version would rake it, from every household but those of its
+  // village.
+  claim every sample in 0..@replicates.size + 1 { @is_raked(sample) }
+  claim @has_weights(@replicates.size, @weights)
+  // Each sample names the totals that its raked cells miss, and no others.
+  claim every sample in 0..@replicates.size + 1 { @names_the_unmet(sample) }
+  // The thin categories are the ones with too few households, or with fewer than two villages.
+  claim support.are_the_thin(@thin, @survey, @households, @weights, @options.minimum_households)
 
 // Rakes the survey and each of its replicates, until every total is met or the iterations run out.
 pub fn rake(
@@ -75,64 +89,96 @@ pub fn rake(
   options: Options = Options {},
 ) -> Weighting fails Problem {
   claim succeeds == survey.is_valid(households, variables)
-  claim if succeeds { identical(result.options, options) }
-
-  // Each household is left out by one replicate, which is the only one that's named for its
-  // village.
   claim if succeeds {
-    result.weights.size == households.size and every h, household in households {
+    identical(result.households, households)
+      and identical(result.survey.variables, variables)
+      and identical(result.options, options)
+  }
+
+  // Each household is left out by exactly one replicate.
+  claim if succeeds {
+    every household in households {
       result.replicates.any(replicate => replicate.village == household.village)
-        and every at, replicate in result.replicates {
-          result.leaves_out(at, h) == (replicate.village == household.village)
+        and every at in 0..result.replicates.size {
+          every other in 0..at {
+            not (result.leaves_out(at, household) and result.leaves_out(other, household))
+          }
         }
     }
   }
 
-  // The thin categories are the ones with too few households, or with just one village.
-  claim if succeeds {
-    result.survey.describes(households)
-      and identical(result.survey.variables, variables)
-      and support.are_the_thin(
-        result.thin, result.survey, households, result.weights, options.minimum_households,
-      )
-  }
-
   survey = Survey.new(households, variables)
   cells = Cells.new(survey)
-  axes = List.filled_by(variables.size, at => Axis {
-    totals: variables[at].totals.map(((_, total)) => total),
-    category_of: cells.category_of[at],
-  })
-
-  job: ProofOnly<Job> = proof_only(
-    Job {
-      grouping: cells.grouping(),
-      weights: survey.weights,
-      axes,
-      tolerance: options.tolerance,
-      limit: options.max_iterations,
-    }
-  )
-  (raked, outcomes) =
-    samples.rake(cells, survey.weights, axes, options.tolerance, options.max_iterations, job)
+  (raked, outcomes) = rake_samples(survey, cells, options)
   full = survey.villages.size
   weights = sample_weights(survey, cells, raked, full)
   thin = support.thin(survey, weights, options.minimum_households, proof_only(households))
+  job: ProofOnly<Job> = proof_only(job_for(survey, cells, options))
+  (iterations, unmet) = ending(survey, outcomes, full, options, job)
+  replicates = List.filled_by(full, at => {
+    end = ending(survey, outcomes, at, options, job)
+    Replicate { village: survey.villages[at], iterations: end.0, unmet: end.1 }
+  })
+
   Weighting {
     weights,
     thin,
-    iterations: outcomes.iterations(full, job),
-    unmet: totals.unmet(variables, outcomes.reached(full, job), options.tolerance),
-    replicates: List.filled_by(full, at => Replicate {
-      village: survey.villages[at],
-      iterations: outcomes.iterations(at, job),
-      unmet: totals.unmet(variables, outcomes.reached(at, job), options.tolerance),
-    }),
+    iterations,
+    unmet,
+    replicates,
     options,
     survey,
     cells,
     samples: raked,
+    households: proof_only(households),
   }
+}
+
+fn rake_samples(survey: Survey, cells: Cells, options: Options) -> (Samples, Outcomes) {
+  spec job = job_for(survey, cells, options)
+
+  proved require cells.are_of(survey)
+  claim result.0.fit(cells) and has_axes_for(job, survey)
+  claim every sample in 0..survey.villages.size + 1 {
+    result.1.follows(job, sample) and result.0.follows(cells, job, sample, result.1.count(sample))
+  }
+
+  axes = List.filled_by(survey.variables.size, at => Axis {
+    totals: survey.variables[at].totals.map(((_, total)) => total),
+    category_of: cells.category_of[at],
+  })
+
+  prove identical(axes, axes_for(survey, cells))
+  proof unfold job_for(survey, cells, options)
+  samples.rake(
+    cells,
+    survey.weights,
+    axes,
+    options.tolerance,
+    options.max_iterations,
+    proof_only(job),
+  )
+}
+
+// Returns a sample's iteration count, and the totals that it misses.
+fn ending(
+  survey: Survey,
+  outcomes: Outcomes,
+  sample: Size,
+  options: Options,
+  job: ProofOnly<Job>,
+) -> (Int, List<Unmet>) {
+  proved require outcomes.follows(job, sample) and has_axes_for(job, survey)
+  claim result.0 == outcomes.count(sample) and job.stops_at(sample, result.0)
+  claim totals.are_the_unmet(
+    result.1,
+    survey.variables,
+    job.reached(sample, result.0),
+    options.tolerance,
+  )
+
+  unmet = totals.unmet(survey.variables, outcomes.reached(sample, job), options.tolerance)
+  (outcomes.iterations(sample, job), unmet)
 }
 
 // Whether the full sample and every replicate meet all the totals.
@@ -144,9 +190,7 @@ pub fn Weighting.meets_totals(self) -> Bool {
 pub fn Weighting.replicate_weights(self, replicate: Size) -> List<Weight> {
   require replicate < @replicates.size
 
-  claim every h, weight in result {
-    if @leaves_out(replicate, h) { weight == 0.0 }
-  }
+  claim @has_weights(replicate, result)
 
   sample_weights(@survey, @cells, @samples, replicate)
 }
@@ -191,10 +235,6 @@ pub fn Weighting.estimate_by(
   prove @survey.category_of[at][0] < categories.size
   estimates = @estimate_groups(statistic, answers, groups)
   List.filled_by(categories.size, number => (categories[number].0, estimates[number]))
-}
-
-spec fn Weighting.leaves_out(self, replicate: Int, household: Int) -> Bool {
-  @survey.village_of.get(household) == replicate
 }
 
 // Whether an estimate that rests on this many households is withheld if they're too few, and is

@@ -50,6 +50,7 @@ pub spec fn Cells.groups_by(self, variable: Size?) -> [u32] {
 pub spec fn Cells.are_of(self, survey: Survey) -> Bool {
   @sample_count == survey.villages.size + 1
     and @cell_of.size == survey.weights.size
+    and @grouping().is_valid()
     and @grouping().village_of == survey.village_of
     and @category_of.size == survey.variables.size
     and every at, categories in @category_of {

@@ -23,13 +23,21 @@ pub spec fn Job.raked(self, sample: Int, iterations: Int) -> [F64] {
   model.after(@start(sample), @axes, iterations)
 }
 
-// `reached` has what each category of each axis comes to.
-pub spec fn Job.has_reached(self, sample: Int, iterations: Int, reached: [List<F64>]) -> Bool {
-  reached.size == @axes.size and every at, sums in reached {
+// What each category of each axis comes to.
+pub spec fn Job.reached(self, sample: Int, iterations: Int) -> [List<F64>] {
+  opaque
+
+  claim result.size == @axes.size
+  claim every at, sums in result {
     sums.size == @axes[at].totals.size and every category, sum in sums {
       identical(sum, model.reached(@raked(sample, iterations), @axes[at], category))
     }
   }
+
+  raked = @raked(sample, iterations)
+  @axes.map(
+    axis => range_list(0, axis.totals.size).map(category => model.reached(raked, axis, category))
+  )
 }
 
 // Whatever a village's starting weights are, its replicate is raked the same.

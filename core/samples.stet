@@ -48,11 +48,13 @@ pub fn Outcomes.iterations(self, sample: Size, job: ProofOnly<Job>) -> Int {
 // Returns the weight that each category of each variable ended with.
 pub fn Outcomes.reached(self, sample: Size, job: ProofOnly<Job>) -> List<List<F64>> {
   proved require @follows(job, sample)
-  claim job.has_reached(sample, @count(sample), result)
+  claim identical(result, job.reached(sample, @count(sample)))
 
   proof unfold @follows(job, sample)
 
-  @batches[sample / width].reached.map(rows => rows.map(row => row[sample % width]))
+  found = @batches[sample / width].reached.map(rows => rows.map(row => row[sample % width]))
+  prove every at, sums in found { identical(sums, job.reached(sample, @count(sample))[at]) }
+  found
 }
 
 pub spec fn Samples.fit(self, cells: Cells) -> Bool {

@@ -12,28 +12,62 @@ Unmet is Shown {
   }
 }
 
-// `reached` has the weight of each category of each variable.
-pub fn unmet(variables: [Variable], reached: [List<F64>], tolerance: F64) -> List<Unmet> {
-  require reached.size == variables.size
-  require every at, variable in variables { reached[at].size == variable.totals.size }
+spec fn is_missed(reached: F64, total: F64, tolerance: F64) -> Bool {
+  not (reached - total).abs() <= tolerance * total
+}
 
-  claim every at, variable in variables {
-    every number, (category, total) in variable.totals {
-      (reached[at][number] - total).abs() <= tolerance * total
-        or result.any(named => named.variable == variable.name and named.category == category)
+spec fn are_sums_for(reached: [List<F64>], variables: [Variable]) -> Bool {
+  reached.size == variables.size
+    and every at, variable in variables { reached[at].size == variable.totals.size }
+}
+
+// Every total that's missed is named with its own numbers, and no other is.
+pub spec fn are_the_unmet(
+  named: [Unmet],
+  variables: [Variable],
+  reached: [List<F64>],
+  tolerance: F64,
+) -> Bool {
+  opaque
+
+  are_sums_for(reached, variables)
+    and (every at, variable in variables {
+      every number, (category, total) in variable.totals {
+        not is_missed(reached[at][number], total, tolerance) or any unmet in named {
+          unmet.variable == variable.name and unmet.category == category
+        }
+      }
+    })
+    and every unmet in named {
+      is_missed(unmet.reached, unmet.total, tolerance) and unmet.is_from(variables, reached)
+    }
+}
+
+spec fn Unmet.is_from(self, variables: [Variable], reached: [List<F64>]) -> Bool {
+  opaque
+
+  are_sums_for(reached, variables) and any at, variable in variables {
+    variable.name == @variable and any number, (category, total) in variable.totals {
+      category == @category
+        and identical(total, @total)
+        and identical(reached[at][number], @reached)
     }
   }
+}
 
-  claim every named in result {
-    not (named.reached - named.total).abs() <= tolerance * named.total
-  }
+// `reached` has the weight of each category of each variable.
+pub fn unmet(variables: [Variable], reached: [List<F64>], tolerance: F64) -> List<Unmet> {
+  proved require are_sums_for(reached, variables)
+  claim are_the_unmet(result, variables, reached, tolerance)
 
   var missed = List<Unmet>()
   for at, variable in variables {
     for number, (category, total) in variable.totals {
       sum = reached[at][number]
       if not lanes.is_met(sum, total, tolerance) {
-        missed.push(Unmet { variable: variable.name, category, total, reached: sum })
+        named = Unmet { variable: variable.name, category, total, reached: sum }
+        prove named.is_from(variables, reached)
+        missed.push(named)
       }
     }
   }

@@ -1,0 +1,66 @@
+// The words that raking.stet's claims use. Sample n is replicate n, and the full sample comes after
+// the last of them.
+
+part of raking
+
+spec fn Weighting.job(self) -> Job { job_for(@survey, @cells, @options) }
+
+spec fn job_for(survey: Survey, cells: Cells, options: Options) -> Job {
+  opaque
+
+  Job {
+    grouping: cells.grouping(),
+    weights: survey.weights,
+    axes: axes_for(survey, cells),
+    tolerance: options.tolerance,
+    limit: options.max_iterations,
+  }
+}
+
+spec fn axes_for(survey: Survey, cells: Cells) -> [Axis] {
+  range_list(0, min(survey.variables.size, cells.category_of.size)).map(at => Axis {
+    totals: survey.variables[at].totals.map(((_, total)) => total),
+    category_of: cells.category_of[at],
+  })
+}
+
+spec fn has_axes_for(job: Job, survey: Survey) -> Bool {
+  job.axes.size == survey.variables.size
+    and every at, axis in job.axes { axis.totals.size == survey.variables[at].totals.size }
+}
+
+spec fn Weighting.iterations_of(self, sample: Int) -> Int {
+  if 0 <= sample < @replicates.size { @replicates[sample].iterations } else { @iterations }
+}
+
+spec fn Weighting.unmet_of(self, sample: Int) -> [Unmet] {
+  if 0 <= sample < @replicates.size { @replicates[sample].unmet } else { @unmet }
+}
+
+spec fn Weighting.leaves_out(self, sample: Int, household: Household) -> Bool {
+  0 <= sample < @replicates.size and @replicates[sample].village == household.village
+}
+
+// The sample stops when the model does, and its factors are the model's.
+spec fn Weighting.is_raked(self, sample: Int) -> Bool {
+  iterations = @iterations_of(sample)
+  @job().stops_at(sample, iterations) and @samples.follows(@cells, @job(), sample, iterations)
+}
+
+// The households that the sample leaves out have 0, and all the others are scaled by their factors.
+spec fn Weighting.has_weights(self, sample: Int, weights: [F64]) -> Bool {
+  weights.size == @households.size
+    and weights.size == @cells.cell_of.size
+    and every h, household in @households {
+      if @leaves_out(sample, household) {
+        weights[h] == 0.0
+      } else {
+        identical(weights[h], household.weight * @samples.factor(@cells, sample, @cells.cell_of[h]))
+      }
+    }
+}
+
+spec fn Weighting.names_the_unmet(self, sample: Int) -> Bool {
+  reached = @job().reached(sample, @iterations_of(sample))
+  totals.are_the_unmet(@unmet_of(sample), @survey.variables, reached, @options.tolerance)
+}
