@@ -15,7 +15,7 @@ import ./core/roster { Roster }
 import ./core/samples { Outcomes, Samples }
 import ./core/student
 import ./core/sums { Sums, Values }
-import ./core/support
+import ./core/support { Support }
 import ./core/survey { Survey }
 import ./core/totals
 import ./core/weights
@@ -183,6 +183,11 @@ fn ending(
 
 // Whether the full sample and every replicate meet all the totals.
 pub fn Weighting.meets_totals(self) -> Bool {
+  claim result == @misses_no_total()
+
+  prove @unmet_of(@replicates.size).size == @unmet.size
+  prove every at, replicate in @replicates { @unmet_of(at).size == replicate.unmet.size }
+
   @unmet.is_empty() and @replicates.all(replicate => replicate.unmet.is_empty())
 }
 
@@ -199,9 +204,8 @@ pub fn Weighting.replicate_weights(self, replicate: Size) -> List<Weight> {
 // is none is left out, which is also how to ask about only some of them.
 pub fn Weighting.estimate(self, statistic: Statistic, answers: [F64?]) -> Estimate
     fails BadAnswers {
-  claim if succeeds {
-    @keeps_minimum(result, range_list(0, answers.size).count(h => @contributes(answers, h)))
-  }
+  claim succeeds == survey.are_answers(answers, @weights.size)
+  claim if succeeds { @gives(result, statistic, answers, none, 0) }
 
   of_household = List<u32>.filled(@weights.size, 0)
   @estimate_groups(statistic, answers, Groups { count: 1, of_household, variable: none })[0]
@@ -221,9 +225,13 @@ pub fn Weighting.estimate_by(
   statistic: Statistic,
   answers: [F64?],
 ) -> List<(Text, Estimate)> fails BadAnswers | UnknownVariable {
+  claim succeeds
+    == (survey.are_answers(answers, @weights.size)
+      and any each in @survey.variables { each.name == variable })
   claim if succeeds and @survey.variables.find_where(each => each.name == variable) is some(at) {
-    every number, (_, estimate) in result {
-      @keeps_minimum(estimate, @basis(answers, @survey.category_of.get(at) else [], number))
+    result.size == @survey.variables[at].totals.size and every number, (name, estimate) in result {
+      name == @survey.variables[at].totals[number].0
+        and @gives(estimate, statistic, answers, at, number)
     }
   }
 
@@ -237,29 +245,21 @@ pub fn Weighting.estimate_by(
   List.filled_by(categories.size, number => (categories[number].0, estimates[number]))
 }
 
-// Whether an estimate that rests on this many households is withheld if they're too few, and is
-// only called too few then.
-spec fn Weighting.keeps_minimum(self, estimate: Estimate, households: Int) -> Bool {
-  minimum = @options.minimum_households
-  match estimate {
-    :published(figure) => households >= minimum and figure.households == households
-    :withheld(reason) => (reason is :too_few_households) == (households < minimum)
-  }
-}
-
-spec fn Weighting.contributes(self, answers: [F64?], household: Int) -> Bool {
-  answers.get(household) is some(some(_))
-    and @weights.get(household) is some(weight)
-    and weight > 0.0
-}
-
-// How many of a group's households an estimate rests on.
-spec fn Weighting.basis(self, answers: [F64?], group_of: [u32], group: Int) -> Int {
-  range_list(0, answers.size).count(h => group_of.get(h) == group and @contributes(answers, h))
-}
-
 // Groups of whole cells, which are numbered from 0.
 data Groups { count: Size, of_household: [u32], variable: Size? }
+
+spec fn Weighting.has_groups(self, groups: Groups) -> Bool {
+  groups.count >= 1
+    and if groups.variable is some(at) {
+      at < @survey.variables.size
+        and groups.count == @survey.variables[at].totals.size
+        and groups.of_household == @survey.category_of[at]
+    } else {
+      groups.count == 1
+        and groups.of_household.size == @weights.size
+        and every group in groups.of_household { group == 0 }
+    }
+}
 
 fn Weighting.estimate_groups(
   self,
@@ -267,19 +267,11 @@ fn Weighting.estimate_groups(
   answers: [F64?],
   groups: Groups,
 ) -> List<Estimate> fails BadAnswers {
-  proved require groups.of_household.size == @weights.size
-  proved require groups.count >= 1
-    and if groups.variable is some(at) {
-      at < @survey.variables.size and groups.count == @survey.variables[at].totals.size
-    } else {
-      true
-    }
-
-  proved require every group in groups.of_household { group < groups.count }
-
+  proved require @has_groups(groups)
+  claim succeeds == survey.are_answers(answers, @weights.size)
   claim if succeeds {
     result.size == groups.count and every group, estimate in result {
-      @keeps_minimum(estimate, @basis(answers, groups.of_household, group))
+      @gives(estimate, statistic, answers, groups.variable, group)
     }
   }
 
@@ -295,8 +287,7 @@ fn Weighting.estimate_groups(
     () => @samples.tally(@cells, sums, groups.variable, groups.count, statistic, summed),
     () => {
       survey.check_range(answers)
-      counts = List.filled_by(answers.size, h => (answers[h] is not none) & (@weights[h] > 0.0))
-      support.by_group(@survey, groups.of_household, groups.count, counts)
+      @supports(answers, groups)
     },
   )
 
@@ -307,8 +298,49 @@ fn Weighting.estimate_groups(
   }
 
   parallel.filled_by(groups.count, group => {
-    jackknife.estimate(tallies.of(group), supports[group], terms)
+    @conclude(
+      Evidence { values: tallies.of(group), support: supports[group] },
+      terms,
+      statistic,
+      answers,
+      groups.variable,
+      group,
+    )
   })
+}
+
+fn Weighting.conclude(
+  self,
+  evidence: Evidence,
+  terms: Terms,
+  _statistic: Statistic,
+  _answers: [F64?],
+  _variable: Size?,
+  _group: Size,
+) -> Estimate {
+  proved require identical(terms, @terms())
+    and @is_evidence(evidence, _statistic, _answers, _variable, _group)
+  claim @gives(result, _statistic, _answers, _variable, _group)
+
+  jackknife.estimate(evidence.values, evidence.support, terms)
+}
+
+fn Weighting.supports(self, answers: [F64?], groups: Groups) -> List<Support> {
+  require answers.size == @weights.size
+  proved require @has_groups(groups)
+  claim result.size == groups.count
+  claim every group, support in result {
+    support.is_of(@survey, @basis(answers, groups.variable, group))
+  }
+
+  counts = List.filled_by(answers.size, h => (answers[h] is not none) & (@weights[h] > 0.0))
+  prove every group in 0..groups.count {
+    support.in_group(groups.of_household, group, counts) == @basis(answers, groups.variable, group)
+  } by {
+    if groups.variable is some(at) { @survey.numbers_match_names(@households, at, group) }
+  }
+
+  support.by_group(@survey, groups.of_household, groups.count, counts)
 }
 
 fn sample_weights(survey: Survey, cells: Cells, raked: Samples, sample: Size) -> List<Weight> {

@@ -64,3 +64,77 @@ spec fn Weighting.names_the_unmet(self, sample: Int) -> Bool {
   reached = @job().reached(sample, @iterations_of(sample))
   totals.are_the_unmet(@unmet_of(sample), @survey.variables, reached, @options.tolerance)
 }
+
+spec fn Weighting.misses_no_total(self) -> Bool {
+  every sample in 0..@replicates.size + 1 { @unmet_of(sample).is_empty() }
+}
+
+// Whether each household answered, has some weight, and gave this category's name. With no
+// variable, every household is in the category.
+spec fn Weighting.basis(self, answers: [F64?], variable: Size?, category: Int) -> [Bool] {
+  opaque
+
+  claim result.size == @households.size
+  claim every h, is_in in result { is_in == @is_in_basis(answers, variable, category, h) }
+
+  range_list(0, @households.size).map(h => @is_in_basis(answers, variable, category, h))
+}
+
+spec fn Weighting.is_in_basis(
+  self,
+  answers: [F64?],
+  variable: Size?,
+  category: Int,
+  h: Int,
+) -> Bool {
+  if not (0 <= h < @households.size and answers.get(h) is some(some(_)) and @weights[h] > 0.0) {
+    return false
+  }
+
+  at = variable else return true
+  at < @survey.variables.size and survey.is_in(@households[h], at, @survey.variables[at], category)
+}
+
+// The estimate rests on the category's own households, and on its statistic in each sample.
+spec fn Weighting.gives(
+  self,
+  estimate: Estimate,
+  statistic: Statistic,
+  answers: [F64?],
+  variable: Size?,
+  category: Int,
+) -> Bool {
+  opaque
+
+  any evidence: Evidence {
+    @is_evidence(evidence, statistic, answers, variable, category)
+      and jackknife.is_right(estimate, evidence.values, evidence.support, @terms())
+  }
+}
+
+spec fn Weighting.terms(self) -> Terms {
+  Terms {
+    minimum_households: @options.minimum_households,
+    confidence: @options.confidence,
+    meets_totals: @misses_no_total(),
+  }
+}
+
+data Evidence { values: List<F64>, support: Support }
+
+spec fn Weighting.is_evidence(
+  self,
+  evidence: Evidence,
+  statistic: Statistic,
+  answers: [F64?],
+  variable: Size?,
+  category: Int,
+) -> Bool {
+  summed = Values { weights: @survey.weights, answers }
+  evidence.support.is_of(@survey, @basis(answers, variable, category))
+    and evidence.values.size == @replicates.size + 1
+    and every sample, value in evidence.values {
+      @samples.one(@cells, summed, sample)
+        .has_value(@cells.groups_by(variable), category, statistic, value)
+    }
+}

@@ -40,12 +40,50 @@ Estimate is Shown {
 // What's the same for all the estimates from one weighting.
 pub data Terms { minimum_households: Int, confidence: Confidence, meets_totals: Bool }
 
+// An estimate is withheld only for a reason that's true, and is otherwise the jackknife's.
+pub spec fn is_right(estimate: Estimate, values: [F64], support: Support, terms: Terms) -> Bool {
+  has_enough = support.households >= terms.minimum_households
+  has_margin = support.villages >= 2 and every value in values { not value.is_nan() }
+  match estimate {
+    :withheld(:too_few_households) => not has_enough
+    :withheld(:no_margin_of_error) => has_enough and not has_margin
+    :published(figure) => has_enough and has_margin and figure.is_from(values, support, terms)
+  }
+}
+
+spec fn Figure.is_from(self, values: [F64], support: Support, terms: Terms) -> Bool {
+  replicates = values.size - 1
+  0 <= replicates <= Int.max_value()
+    and support.villages >= 2
+    and identical(@value, values[replicates])
+    and identical(@standard_error, spread(@value, values[..replicates]))
+    and identical(
+      @margin_of_error,
+      @standard_error * student.critical_value(terms.confidence, support.villages - 1),
+    )
+    and @households == support.households
+    and @villages == support.villages
+    and @meets_totals == terms.meets_totals
+}
+
+spec fn spread(value: F64, replicates: [F64]) -> F64 {
+  require replicates.size <= Int.max_value()
+
+  count = F64(replicates.size)
+  (sum_of_squares(value, replicates, replicates.size) * (count - 1.0) / count).sqrt()
+}
+
+spec fn sum_of_squares(value: F64, replicates: [F64], count: Int) -> F64 {
+  if not 1 <= count <= replicates.size { return 0.0 }
+  difference = replicates[count - 1] - value
+  sum_of_squares(value, replicates, count - 1) + difference * difference
+}
+
 // `values` has the statistic of every replicate, and then the full sample's. It's not a number in a
 // sample that gives the households no weight.
 pub fn estimate(values: [F64], support: Support, terms: Terms) -> Estimate {
-  claim (result is :withheld(:too_few_households))
-    == (support.households < terms.minimum_households)
-  claim if result is :published(figure) { figure.households == support.households }
+  require values.size >= 1
+  claim is_right(result, values, support, terms)
 
   if support.households < terms.minimum_households { return :withheld(:too_few_households) }
   if support.villages < 2 or values.any(value => value.is_nan()) {
@@ -68,8 +106,15 @@ pub fn estimate(values: [F64], support: Support, terms: Terms) -> Estimate {
 // This measures the replicates from the full sample's value. Their own mean would give a spread
 // that's never larger.
 fn standard_error(value: F64, replicates: [F64]) -> F64 {
+  claim identical(result, spread(value, replicates))
+
   var squares = 0.0
-  for replicate in replicates { squares += (replicate - value) * (replicate - value) }
+  for _at, replicate in replicates {
+    invariant identical(squares, sum_of_squares(value, replicates, _at))
+
+    squares += (replicate - value) * (replicate - value)
+  }
+
   count = F64(replicates.size)
   (squares * (count - 1.0) / count).sqrt()
 }

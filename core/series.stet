@@ -6,8 +6,13 @@ import math { pi }
 pub spec fn coverage(angle: F64, degrees_of_freedom: Int) -> F64 {
   require degrees_of_freedom <= Int.max_value()
 
-  is_odd = degrees_of_freedom % 2 == 1
-  scaled = angle.sin() * sum(angle.cos(), degrees_of_freedom)
+  finished(angle, sum(angle.cos(), degrees_of_freedom), degrees_of_freedom % 2 == 1)
+}
+
+pub spec fn finished(angle: F64, total: F64, is_odd: Bool) -> F64 {
+  opaque
+
+  scaled = angle.sin() * total
   if is_odd { (angle + scaled) * 2.0 / pi } else { scaled }
 }
 

@@ -12,6 +12,7 @@ pub fn critical_value(confidence: Confidence, degrees_of_freedom: Int) -> F64 {
   require degrees_of_freedom >= 1
   claim same as plain.critical_value
   claim terminates
+  claim never panics
 
   // This bisects the angle of t, since that has an upper bound and t doesn't. Each round guesses
   // which way its next few steps will go, tries them all at once, and keeps them up to the first
@@ -78,26 +79,42 @@ simd fn coverages(angles: Row, degrees_of_freedom: Int) -> Row {
   }
 
   is_odd = degrees_of_freedom % 2 == 1
-  cosines = in_each_lane(angles, angle => angle.cos())
-  squares = times(cosines, cosines)
-  var sums = [0.0; width], terms = if is_odd { copy cosines } else { [1.0; width] }
-  for power in Int(is_odd)..degrees_of_freedom - 1 by 2 {
-    invariant every lane in 0..width {
-      identical(sums[lane], series.sum(cosines[lane], power))
-        and identical(terms[lane], series.term(cosines[lane], power))
-    }
-
-    add(edit sums, terms)
-    (above, below) = (F64(power + 1), F64(power + 2))
-    for lane in 0..width { terms[lane] *= squares[lane] * above / below }
-  }
-
-  var found = times(in_each_lane(angles, angle => angle.sin()), sums)
-  if is_odd {
-    for lane in 0..width { found[lane] = (angles[lane] + found[lane]) * 2.0 / pi }
+  sums = series_sums(in_each_lane(angles, angle => angle.cos()), degrees_of_freedom)
+  var found = [0.0; width]
+  for lane in 0..width {
+    found[lane] = coverage_from(angles[lane], sums[lane], is_odd)
   }
 
   found
+}
+
+inline fn coverage_from(angle: F64, sum: F64, is_odd: Bool) -> F64 {
+  claim identical(result, series.finished(angle, sum, is_odd))
+
+  if is_odd { (angle + angle.sin() * sum) * 2.0 / pi } else { angle.sin() * sum }
+}
+
+inline fn series_sums(cosines: Row, degrees_of_freedom: Int) -> Row {
+  require degrees_of_freedom >= 1
+  claim every lane in 0..width {
+    identical(result[lane], series.sum(cosines[lane], degrees_of_freedom))
+  }
+
+  first = degrees_of_freedom % 2
+  squares = times(cosines, cosines)
+  var sums = [0.0; width], terms = if first == 1 { copy cosines } else { [1.0; width] }
+  for number in 0..degrees_of_freedom / 2 {
+    invariant every lane in 0..width {
+      identical(sums[lane], series.sum(cosines[lane], first + 2 * number))
+        and identical(terms[lane], series.term(cosines[lane], first + 2 * number))
+    }
+
+    add(edit sums, terms)
+    (above, below) = (F64(first + 2 * number + 1), F64(first + 2 * number + 2))
+    for lane in 0..width { terms[lane] *= squares[lane] * above / below }
+  }
+
+  sums
 }
 
 inline fn in_each_lane(row: Row, apply: fn(F64) -> F64) -> Row {

@@ -342,12 +342,20 @@ fn number_categories(variables: [Variable]) -> List<Map<Text, Size>> fails Probl
   all_numbers
 }
 
+pub spec fn are_answers(answers: [F64?], households: Int) -> Bool {
+  answers.size == households and every answer in answers {
+    if answer is some(number) { number.abs() <= 1e50 }
+  }
+}
+
 // A question needs an answer for each household, even if it's none.
 pub fn Survey.check_count(self, answers: [F64?]) fails BadAnswers {
   if answers.size != @weights.size { fail :wrong_count(answers.size, @weights.size) }
 }
 
 pub fn check_range(answers: [F64?]) fails BadAnswers {
+  claim succeeds == are_answers(answers, answers.size)
+
   for household, answer in answers {
     if answer is some(number) and not number.abs() <= largest { fail :out_of_range(household) }
   }
