@@ -3,6 +3,8 @@
 
 pub module
 
+must only panic explicitly
+
 part rules
 
 import parallel
@@ -194,7 +196,6 @@ pub fn Weighting.meets_totals(self) -> Bool {
 // Returns each household's weight in one of `replicates`. It's 0 in the village that's left out.
 pub fn Weighting.replicate_weights(self, replicate: Size) -> List<Weight> {
   require replicate < @replicates.size
-
   claim @has_weights(replicate, result)
 
   sample_weights(@survey, @cells, @samples, replicate)

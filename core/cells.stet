@@ -14,6 +14,7 @@
 import ./blocks { block_size }
 import ./combinations { Combinations }
 import ./lanes { width }
+import ./numbering { narrow }
 import ./omission { Grouping }
 import ./parts { Parts }
 import ./places { Places }
@@ -66,8 +67,10 @@ pub fn Cells.new(survey: Survey, section_size: Size = sections.parts_per_section
   changes = find_changes(survey.category_of, examples)
   mixed = count_mixed(changes, survey.category_of.size)
   (models, cell_numbers) = add_spares(examples, changes, mixed)
-  category_of = survey.category_of.map(of => models.map(household => of[household]))
-  cell_of = number_of.map(number => cell_numbers[number])
+  prove every household in models { household < survey.weights.size }
+  category_of =
+    List.filled_by(survey.category_of.size, at => picked(survey.category_of[at], models))
+  cell_of = picked(cell_numbers, number_of)
   Cells {
     sample_count: survey.villages.size + 1,
     members: Membership.new(category_of[0].size, cell_of),
@@ -76,6 +79,13 @@ pub fn Cells.new(survey: Survey, section_size: Size = sections.parts_per_section
     category_of,
     cell_of: proof_only(cell_of),
   }
+}
+
+fn picked(items: [u32], positions: [u32]) -> List<u32> {
+  proved require every position in positions { position < items.size }
+  claim result.size == positions.size and every at, item in result { item == items[positions[at]] }
+
+  positions.map(position => items[position])
 }
 
 // For each combination, returns how many variables it takes to tell it from the one before.
@@ -111,7 +121,7 @@ fn add_spares(examples: [u32], changes: [Int], mixed: Size) -> (List<u32>, List<
     invariant every done, cell in cell_numbers { models.get(cell) == examples[done] }
     invariant every model in models { examples.has(model) }
 
-    cell_numbers.push(u32(models.size))
+    cell_numbers.push(narrow(models.size))
     models.push(household)
     if at + 1 == examples.size or changes[at + 1] > mixed {
       models.grow_to(models.size.round_up(block_size), household)
@@ -141,7 +151,9 @@ fn count_mixed(changes: [Int], variables: Size) -> Size {
 }
 
 pub fn Cells.packing(self) -> read Places {
-  @places else panic("factors are only packed by their places")
+  proved require @places is not none
+
+  @places else never
 }
 
 pub fn Cells.size(self) -> Size { @members.cell_count }

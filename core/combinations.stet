@@ -1,5 +1,7 @@
 // Numbers the different combinations of categories that some items have.
 
+import ./numbering { narrow }
+
 // Combinations are in order of their last category, then the one before it, and so on. `examples`
 // has an item that has each.
 pub data Combinations { number_of: List<u32>, examples: List<u32> }
@@ -35,6 +37,7 @@ pub simd fn Combinations.new(columns: [List<u32>]) -> Combinations {
     }
 
     spec before = keys
+    if range.checked_mul(categories) is none { numbering.too_large() }
     add_digit(edit keys, edit range, column, categories)
     prove every each in _done + 1..columns.size { decides(keys, columns[each]) } by {
       still_decides(before, keys, columns[each])
@@ -74,7 +77,10 @@ proof fn still_decides(coarse: [Int], fine: [Int], column: [u32]) {
 }
 
 inline fn add_digit(edit keys: [Int], edit range: Int, column: [u32], base: Int) {
-  proved require keys.size == column.size and base >= 1 and range >= 0
+  proved require keys.size == column.size
+    and base >= 1
+    and range >= 0
+    and range * base <= Int.max_value()
   proved require every at, key in keys { 0 <= key < range and column[at] < base }
   claim range >= 0 and every key in keys { 0 <= key < range }
   claim refines(keys, old keys) and decides(keys, column)
@@ -105,7 +111,7 @@ fn number_by_table(keys: [Int], range: Int) -> Combinations {
     invariant every done in 0..at { table[keys[done]] > 0 }
     invariant every each, entry in table { entry == 0 or keys.get(entry - 1) == each }
 
-    table[key] = u32(at + 1)
+    table[key] = narrow(at + 1)
   }
 
   spec marked = table
@@ -117,7 +123,7 @@ fn number_by_table(keys: [Int], range: Int) -> Combinations {
 
     if entry == 0 { continue }
     examples.push(entry - 1)
-    entry = u32(examples.size - 1)
+    entry = narrow(examples.size - 1)
   }
 
   Combinations { number_of: keys.map(key => table[key]), examples }
@@ -126,7 +132,8 @@ fn number_by_table(keys: [Int], range: Int) -> Combinations {
 fn number_by_sorting(keys: [Int]) -> Combinations {
   claim result.are_of(keys)
 
-  var order = List.filled_by(keys.size, at => u32(at)), number_of = List<u32>.filled(keys.size, 0)
+  var order = List.filled_by(keys.size, at => narrow(at))
+  var number_of = List<u32>.filled(keys.size, 0)
   var examples = List<u32>()
   spec unsorted = order
   order.sort_by_int(at => keys[at])
@@ -139,7 +146,7 @@ fn number_by_sorting(keys: [Int]) -> Combinations {
     }
 
     if place == 0 or keys[at] != keys[order[place - 1]] { examples.push(at) }
-    number_of[at] = u32(examples.size - 1)
+    number_of[at] = narrow(examples.size - 1)
   }
 
   prove every at, key in keys {

@@ -2,6 +2,7 @@
 
 import ./lanes { width }
 import ./layout { Layout }
+import ./numbering { narrow }
 
 // The parts that a batch's samples leave out, and the cells that those are in, in order.
 pub data Gaps { cells: List<u32> = [], parts: List<Gap> = [] }
@@ -100,8 +101,8 @@ inline fn Gaps.add(edit self, layout: Layout, cell: Size, layer: Size, village: 
     every lane in 0..width { @has(other, lane) or not (old self).has(other, lane) }
   }
 
-  if @cells.last() != u32(cell) { @cells.push(u32(cell)) }
-  slot = u32((@cells.size - 1) * width + village % width)
+  if @cells.last() != narrow(cell) { @cells.push(narrow(cell)) }
+  slot = narrow((@cells.size - 1) * width + village % width)
   gap = Gap { slot, section: layout.home_of[cell].0, part: layout.part(cell, layer) }
   prove gap.is_right(layout, village / width, cell)
   @parts.push(gap)
@@ -169,7 +170,7 @@ fn Gaps.request(
 
     gap = @parts[at]
     proof unfold gap.is_right(layout, batch, @cells[gap.slot / width])
-    @parts[at].part = u32(requests[gap.section].size)
+    @parts[at].part = narrow(requests[gap.section].size)
     requests[gap.section].push(gap.part)
   }
 }

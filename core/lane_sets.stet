@@ -23,6 +23,7 @@ pub inline fn without(set: u32, others: u32) -> u32 {
 }
 
 pub inline fn count_one_more(edit counts: [Int; width], set: u32) {
+  proved require every lane in 0..width { counts[lane] < Int.max_value() }
   claim every lane in 0..width {
     counts[lane] == (old counts)[lane] + Int(has_lane(set, lane))
   }

@@ -66,7 +66,6 @@ pub simd fn Plan.rake(
   limit: Iterations,
 ) -> (Outcome, List<List<Row>>) {
   proved require weights.size == @cell_count()
-
   claim every lane in 0..width {
     start = lane_of(old weights, lane)
     result.0.is_from(lane, start, @axes, tolerance, limit)
@@ -86,6 +85,7 @@ pub simd fn Plan.rake(
   @check(0, edit weights, ratios, edit sums[0], proof_only(samples))
   for done in 0..limit {
     invariant @has_shape(products), @has_shape(ratios), @has_shape(sums), active != 0
+    invariant every lane in 0..width { iterations[lane] <= done }
     invariant samples.size == width, @holds(weights, ratios, @owed_before(0), samples)
     invariant every at in 0..(if done == limit { @axes.size } else { 1 }) {
       are_sums(sums[at], @axes[at], samples)

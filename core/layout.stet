@@ -1,5 +1,6 @@
 // Says where each part is kept.
 
+import ./numbering { narrow }
 import ./omission { Grouping }
 import ./roster { Roster }
 import ./sections { Section }
@@ -115,7 +116,7 @@ inline fn Finder.add(edit self, household: u32, cell: u32, village: u32) {
   spec villages = before.villages_in[cell]
     + if @last_village[cell] == village { [] } else { [village] }
   if @counts[cell] == 0 { @order.push(cell) }
-  @counts[cell] += u32(@last_village[cell] != village)
+  @counts[cell] = narrow(Int(@counts[cell]) + Int(@last_village[cell] != village))
   @last_village[cell] = village
   @layer_of[household] = @counts[cell] - 1
   @grouping =
@@ -181,7 +182,7 @@ fn running_totals(counts: [u32]) -> List<u32> {
       every at in 0..later { totals[at] + counts[at] <= totals[later] }
     }
 
-    totals[done + 1] = u32(Int(totals[done]) + count)
+    totals[done + 1] = narrow(Int(totals[done]) + count)
   }
 
   totals
@@ -240,7 +241,7 @@ fn find_homes(divided: [Section], cells: Size) -> List<(u32, u32)> {
         }
       }
 
-      home_of[next] = (u32(number), u32(place))
+      home_of[next] = (narrow(number), narrow(place))
     }
   }
 
@@ -253,7 +254,7 @@ pub inline fn Layout.part(self, cell: Size, layer: Size) -> u32 {
   claim @keeps(cell, layer, @home_of[cell].0, result)
 
   (section, at) = @home_of[cell]
-  u32(@sections[section].bounds[layer] + at)
+  narrow(@sections[section].bounds[layer] + at)
 }
 
 pub spec fn Layout.keeps(self, cell: Int, layer: Int, section: Int, part: Int) -> Bool {

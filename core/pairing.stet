@@ -1,6 +1,7 @@
 // Divides a pass into legs, which each add up two categories.
 
 import ./blocks { Axis }
+import ./numbering { narrow }
 import ./passes { categories_on }
 import ./schedule { Route, Schedule }
 
@@ -38,6 +39,7 @@ pub fn find_legs(
   route: ProofOnly<Route>,
 ) -> (List<Leg>, ProofOnly<Schedule>) {
   proved require route.items.firsts == items and is_on(route, axes, owed, own)
+  claim terminates
   claim result.1.route == route and result.1.is_of(result.0)
 
   var waiting = shortest_first(items), legs = List<Leg>()
@@ -124,7 +126,9 @@ fn shortest_first(items: [List<u32>]) -> List<Waiting> {
       items[earlier].size == 0 or any each in waiting { each.category == earlier }
     }
 
-    if not firsts.is_empty() { waiting.push(Waiting { category: u32(category), done: 0 }) }
+    if not firsts.is_empty() {
+      waiting.push(Waiting { category: narrow(category), done: 0 })
+    }
   }
 
   waiting.sort_by_int(each => items[each.category].size)

@@ -3,6 +3,7 @@
 import ./gaps { Gaps }
 import ./lanes { width }
 import ./layout { Layout }
+import ./numbering { narrow }
 import ./sections { Section }
 import ./survey { Survey }
 
@@ -104,7 +105,7 @@ fn find_members(layout: Layout, cell_of: [u32]) -> List<List<Member>> {
 
     home = layout.home_of[cell].0
     member = Member {
-      household: u32(household),
+      household: narrow(household),
       part: layout.part(cell, layout.layers.layer_of[household]),
     }
 

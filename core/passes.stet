@@ -6,6 +6,7 @@
 
 import parallel
 import ./blocks { Axis, Division, block_size }
+import ./numbering { narrow }
 import ./pairing { Leg, Step }
 import ./schedule { Items, Route, Schedule }
 
@@ -86,6 +87,8 @@ pub spec fn categories_on(axes: [Axis], axis: Size?, cells: Int) -> [u32] {
 // The scaling pass takes the turn of the axis before this one. It applies whatever was owed,
 // unless it leaves that turn's own ratios owed.
 pub spec fn Passes.are_for(self, axes: [Axis], divisions: [Division], axis: Size) -> Bool {
+  opaque
+
   require axis < axes.size
 
   turn = previous(axis, axes.size)
@@ -104,7 +107,7 @@ pub spec fn Passes.are_for(self, axes: [Axis], divisions: [Division], axis: Size
 pub fn plan(axes: [Axis], divisions: [Division]) -> List<Passes> {
   proved require axes.size >= 1 and divisions.size == axes.size
   proved require every at, axis in axes {
-    axis.category_of.size == axes[0].category_of.size and divisions[at].is_of(axis.category_of)
+    axis.fits(axes[0].category_of.size) and divisions[at].is_of(axis.category_of)
   }
 
   claim result.size == axes.size
@@ -122,7 +125,7 @@ pub fn plan(axes: [Axis], divisions: [Division]) -> List<Passes> {
 
 fn Passes.new(axes: [Axis], divisions: [Division], owed: [Size?], at: Size) -> Passes {
   proved require at < axes.size and divisions.size == axes.size and owed.size == axes.size
-  proved require every axis in axes { axis.category_of.size == axes[0].category_of.size }
+  proved require every axis in axes { axis.fits(axes[0].category_of.size) }
   proved require divisions[at].is_of(axes[at].category_of)
   proved require every axis, each in owed { each == owed_after(divisions, axis) }
   claim result.are_for(axes, divisions, at)
@@ -148,10 +151,12 @@ spec fn items_of(axis: Axis, size: Int, firsts: [List<u32>]) -> Items {
 
 // Returns the first cell of each of each category's items.
 fn items_by_category(axis: Axis, item_size: Size) -> List<List<u32>> {
+  proved require axis.fits(axis.category_of.size)
   proved require item_size == 1
     or (item_size == block_size
       and axis.category_of.size % block_size == 0
       and blocks.is_steady(axis.category_of))
+  claim terminates
   claim result.size == axis.totals.size
   claim items_of(axis, item_size, result).cover(axis.category_of.size)
 
@@ -166,7 +171,7 @@ fn items_by_category(axis: Axis, item_size: Size) -> List<List<u32>> {
 
     category = axis.category_of[cell]
     spec before = items_of(axis, item_size, items)
-    items[category].push(u32(cell))
+    items[category].push(narrow(cell))
     prove every each in cell..cell + item_size { axis.category_of[each] == category }
     prove schedule.is_next(
       axis.category_of,
@@ -193,7 +198,7 @@ fn Pass.new(
 
   proved require item_size == 1 or item_size == block_size
   proved require (owed else 0) < axes.size and (own else 0) < axes.size
-  proved require every each in axes { each.category_of.size == cells }
+  proved require every each in axes { each.fits(cells) }
   proved require items.size == axis.totals.size and items_of(axis, item_size, items).cover(cells)
   claim result.owed == owed and result.own == own and result.adds_up(axes, axis)
 
@@ -210,9 +215,23 @@ fn Pass.new(
     own: ratio_count(axes, own),
   }
 
+  prove every firsts in items {
+    every first in firsts { first + item_size <= cells }
+  }
+
+  prove every at, leg in legs {
+    (every pair in leg.pairs {
+      limits.allow(pair.0, item_size) and limits.allow(pair.1, item_size)
+    }) and every step in leg.rest { limits.allow(step, item_size) }
+  } by {
+    unfold route.has_leg(leg, schedule.done[at], schedule.done[at + 1])
+  }
+
   Pass { owed, own, item_size, limits, legs, schedule }
 }
 
 fn ratio_count(axes: [Axis], axis: Size?) -> Size {
+  require (axis else 0) < axes.size
+
   if axis is some(at) { axes[at].totals.size } else { 1 }
 }

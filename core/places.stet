@@ -2,6 +2,7 @@
 
 import ./blocks { block_size }
 import ./combinations { Combinations }
+import ./numbering { narrow }
 
 // `mixes` and `runs` have a cell of each. The `where` spares hot loops their index tests.
 pub data Places { mixed_variables: Size, mixes: List<u32>, runs: List<u32>, of_block: List<Place> }
@@ -59,8 +60,8 @@ fn with_mixed(category_of: [List<u32>], mixed_variables: Size) -> Places {
     }
 
     cell = block * block_size
-    if cell == 0 or steady.any(of => of[cell] != of[cell - 1]) { runs.push(u32(cell)) }
-    var place = Place { run: u32(runs.size - 1), mixes: [0; block_size] }
+    if cell == 0 or steady.any(of => of[cell] != of[cell - 1]) { runs.push(narrow(cell)) }
+    var place = Place { run: narrow(runs.size - 1), mixes: [0; block_size] }
     place.mixes.copy_from(number_of[cell..cell + block_size])
     of_block.push(place)
   }

@@ -10,6 +10,11 @@ import ./student { Confidence }
 
 // Returns the number of iterations that it took.
 pub fn rake(edit weights: [F64], axes: [Axis], tolerance: F64, limit: Iterations) -> Int {
+  require every axis in axes {
+    axis.category_of.size == weights.size
+      and every each in axis.category_of { each < axis.totals.size }
+  }
+
   claim model.stops_at(old weights, axes, tolerance, limit, result)
   claim identical(weights, model.after(old weights, axes, result))
 
@@ -36,9 +41,10 @@ pub fn rake(edit weights: [F64], axes: [Axis], tolerance: F64, limit: Iterations
 }
 
 fn scale(edit weights: [F64], axis: Axis) {
+  proved require axis.fits(weights.size)
   claim identical(weights, model.scaled(old weights, axis))
 
-  var ratios = sums(weights, axis)
+  var ratios = add_up(weights, axis)
   for category, edit ratio in ratios { ratio = axis.totals[category] / ratio }
   for at, edit weight in weights {
     invariant every cell in 0..at {
@@ -57,6 +63,14 @@ fn scale(edit weights: [F64], axis: Axis) {
 }
 
 pub fn sums(weights: [F64], axis: Axis) -> List<F64> {
+  require axis.category_of.size == weights.size,
+    every each in axis.category_of { each < axis.totals.size }
+
+  add_up(weights, axis)
+}
+
+fn add_up(weights: [F64], axis: Axis) -> List<F64> {
+  proved require axis.fits(weights.size)
   claim result.size == axis.totals.size
   claim every category, sum in result { identical(sum, model.reached(weights, axis, category)) }
 
@@ -73,9 +87,10 @@ pub fn sums(weights: [F64], axis: Axis) -> List<F64> {
 }
 
 fn meets_totals(weights: [F64], axis: Axis, tolerance: F64) -> Bool {
+  proved require axis.fits(weights.size)
   claim result == model.meets(weights, axis, tolerance)
 
-  for category, sum in sums(weights, axis) {
+  for category, sum in add_up(weights, axis) {
     total = axis.totals[category]
     if not sum.is_near(total, tolerance * total) { return false }
   }
@@ -99,6 +114,8 @@ pub fn critical_value(confidence: Confidence, degrees_of_freedom: Int) -> F64 {
 // Returns the chance of a value from -t to t, where tan(angle) = t / sqrt(degrees_of_freedom). The
 // series is exact. It's 26.7.3 and 26.7.4 in Abramowitz and Stegun's handbook.
 fn coverage(angle: F64, degrees_of_freedom: Int) -> F64 {
+  require degrees_of_freedom >= 1
+
   claim identical(result, series.coverage(angle, degrees_of_freedom))
 
   is_odd = degrees_of_freedom % 2 == 1

@@ -118,6 +118,7 @@ inline fn Plan.scale(
     and are_scaled(before, after, ratios[at], @axes[at])
   claim @holds(weights, ratios, @owed_before(next), after) and are_sums(sums, @axes[next], after)
 
+  proof unfold @passes[next].are_for(@axes, @divisions, next)
   prove if @owed_before(next) is not none { @holds(weights, ratios, at, after) } by {
     prove @owed_before(at) is none
     unfold @holds(weights, ratios, none, before)
@@ -149,6 +150,7 @@ inline fn Plan.check(
   proved require @holds(weights, ratios, @owed_before(0), samples)
   claim identical(weights, old weights) and are_sums(sums, @axes[at], samples)
 
+  proof unfold @passes[at].are_for(@axes, @divisions, at)
   @run(@passes[at].checking, edit weights, ratios, edit sums, proof_only(at), samples, samples)
 }
 
@@ -163,6 +165,7 @@ inline fn Plan.pay(
   claim every lane in 0..width { identical(lane_of(weights, lane), samples[lane]) }
 
   proof unfold @holds(weights, ratios, @owed_before(0), samples)
+  proof unfold @passes[0].are_for(@axes, @divisions, 0)
   if @passes[0].checking.owed is some(axis) and @divisions[axis] is :steady(category_of) {
     for cell, edit row in weights {
       invariant every done in 0..cell {

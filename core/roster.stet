@@ -1,5 +1,7 @@
 // Lists each village's households.
 
+import ./numbering { narrow }
+
 // A village's households are in `by_village`, from its start to the next one's.
 pub data Roster { by_village: List<u32>, starts: List<u32>, place_of: ProofOnly<List<Int>> }
 
@@ -49,7 +51,7 @@ pub fn Roster.new(village_of: [u32], villages: Size) -> Roster {
     }
 
     prove next[village] < starts[village + 1]
-    by_village[next[village]] = u32(household)
+    by_village[next[village]] = narrow(household)
     spec place_of = place_of + [Int(next[village])]
     next[village] += 1
   }
@@ -82,7 +84,7 @@ fn find_starts(village_of: [u32], villages: Size) -> List<u32> {
       starts[each + 1] == village_of[..household].count(other => other == each)
     }
 
-    starts[Int(village) + 1] += 1
+    starts[Int(village) + 1] = narrow(starts[Int(village) + 1] + 1)
   }
 
   for village in 0..villages + 1 {
@@ -99,7 +101,7 @@ fn find_starts(village_of: [u32], villages: Size) -> List<u32> {
     }
 
     proof one_more_village(village_of, village)
-    starts[village + 1] += starts[village]
+    starts[village + 1] = narrow(starts[village + 1] + starts[village])
   }
 
   starts

@@ -195,6 +195,8 @@ simd fn add_layers(
 }
 
 pub inline fn pair_at(sums: [F64], at: Size) -> Pair {
+  require 2 * at + 2 <= sums.size
+
   items = sums.chunk(at, 2)
   [items[0], items[1]]
 }

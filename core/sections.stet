@@ -1,5 +1,7 @@
 // Divides the cells into sections, whose parts can be added up apart and in vectors.
 
+import ./numbering { narrow }
+
 // A section's cells are listed by how many parts they have, with the most first. Its parts are kept
 // in *layers*: every cell's first part, then the second of each cell that has one, and so on.
 pub data Section {
@@ -83,6 +85,7 @@ fn Section.new(take cells: List<u32>, part_counts: [u32]) -> Section {
   proved require cells.size > 0
     and are_distinct(cells)
     and every cell in cells { cell < part_counts.size }
+  claim terminates
   claim result.is_for(part_counts) and are_distinct(result.cells)
   claim (every cell in result.cells { (old cells).has(cell) })
     and every cell in old cells { result.cells.has(cell) }
@@ -114,7 +117,7 @@ fn Section.new(take cells: List<u32>, part_counts: [u32]) -> Section {
       in_layer -= 1
     }
 
-    bounds.push(bounds[layer] + in_layer)
+    bounds.push(narrow(bounds[layer] + in_layer))
   }
 
   Section { cells, bounds }

@@ -98,6 +98,7 @@ pub fn Sums.new(cells: Cells, values: Values) -> Sums {
     }
 
     sums = by_section[number].whole
+    prove sums.size == 2 * section.cells.size
     for at, cell in section.cells {
       invariant every each, (home, place) in layout.home_of {
         (layout.layers.counts[each] > 0 and (home > number or (home == number and place >= at)))

@@ -1,6 +1,7 @@
 // Checks what a caller passes in, and replaces its names with numbers.
 
 import parallel
+import ./numbering { narrow }
 import ./roster { Roster }
 
 // Far beyond any survey. Between these, no sum, ratio or square of the inputs overflows an F64.
@@ -176,7 +177,7 @@ fn number_villages(households: [Household]) -> (List<Text>, List<u32>) {
     invariant every number, name in villages.keys() { villages.get(name) == number }
 
     next_village = villages.size
-    village_of.push(u32(villages.get_or_insert(household.village, next_village)))
+    village_of.push(narrow(villages.get_or_insert(household.village, next_village)))
   }
 
   (villages.keys(), village_of)
@@ -282,7 +283,7 @@ fn check_chunk(
 
       number = numbers[variable].get(category)
         else return :refused(:unknown_category(start + h, variables[variable].name, category))
-      category_of[variable][h] = u32(number)
+      category_of[variable][h] = narrow(number)
     }
 
     prove every at, variable in variables { is_in(household, at, variable, category_of[at][h]) }

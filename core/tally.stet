@@ -345,6 +345,7 @@ inline fn add_up(
         invariant goal.has_total(weights, answers, group, at * block_size, with_weights)
         invariant goal.has_others(totals, group, at * block_size, with_weights)
 
+        prove its_group == goal.group_of[at * block_size]
         if its_group != group {
           totals[group].weights = weights
           totals[group].answers = answers

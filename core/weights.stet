@@ -23,6 +23,7 @@ pub spec fn Membership.is_of(self, cell_of: [u32]) -> Bool {
 }
 
 pub fn Membership.new(cell_count: Size, cell_of: [u32]) -> Membership {
+  proved require every cell in cell_of { cell < cell_count }
   claim result.cell_count == cell_count and result.is_of(cell_of)
 
   pairs = List.filled_by(
@@ -33,6 +34,8 @@ pub fn Membership.new(cell_count: Size, cell_of: [u32]) -> Membership {
 }
 
 pub fn Membership.cell_of(self, household: Size) -> Size {
+  require household < 2 * @pairs.size
+
   pair = @pairs[household / 2]
   Int(if household % 2 == 0 { low(pair) } else { high(pair) })
 }
@@ -44,6 +47,7 @@ const stride = 4 * lanes
 pub simd fn scaled(start: [F64], members: Membership, factors: [F64]) -> List<Weight> {
   require start.size <= 2 * members.pairs.size, factors.size == members.cell_count
 
+  claim terminates
   claim result.size == start.size
   claim every h, weight in result { identical(weight, start[h] * factors[members.cell_of(h)]) }
 
@@ -96,7 +100,12 @@ pub simd fn scaled(start: [F64], members: Membership, factors: [F64]) -> List<We
     at += stride
   }
 
-  if all_valid != [u64.max_value(); lanes] { panic("a weight is negative or isn't finite") }
-  for h in at..start.size { weights.push(start[h] * factors[members.cell_of(h)]) }
+  if all_valid != [u64.max_value(); lanes] { not_a_weight() }
+  for h in at..start.size {
+    weights.push(Weight.of(start[h] * factors[members.cell_of(h)]) else not_a_weight())
+  }
+
   weights
 }
+
+fn not_a_weight() -> never { panic("a weight is negative or isn't finite") }
