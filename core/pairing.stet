@@ -45,14 +45,16 @@ pub fn find_legs(
   var waiting = shortest_first(items), legs = List<Leg>()
   spec var done: List<Int> = items.map(_ => 0)
   spec var history: List<List<Int>> = [done]
-  while not waiting.is_empty() {
-    decreases waiting.size
+  categories = waiting.size
+  for _finished in 0..categories {
+    invariant waiting.size <= categories - _finished
     invariant is_all_that_is_left(waiting, items, done)
     invariant history.size == legs.size + 1,
       history[0] == items.map(_ => 0),
       history[legs.size] == done
     invariant every at, leg in legs { route.has_leg(leg, history[at], history[at + 1]) }
 
+    if waiting.is_empty() { break }
     (first, second, shared) = take_two(edit waiting, items, proof_only(done))
     spec next = advanced(done, items, first, second, shared)
     legs.push(Leg.new(axes, owed, own, items, first, second, shared, route, proof_only(done)))

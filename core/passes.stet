@@ -105,31 +105,45 @@ pub spec fn Passes.are_for(self, axes: [Axis], divisions: [Division], axis: Size
 
 // Returns the passes of each axis.
 pub fn plan(axes: [Axis], divisions: [Division]) -> List<Passes> {
-  proved require axes.size >= 1 and divisions.size == axes.size
-  proved require every at, axis in axes {
-    axis.fits(axes[0].category_of.size) and divisions[at].is_of(axis.category_of)
-  }
+  proved require axes.size >= 1 and divisions.size == axes.size and are_divided(axes, divisions)
 
   claim result.size == axes.size
   claim every at, passes in result { passes.are_for(axes, divisions, at) }
 
+  owed = find_owed(divisions)
+  parallel.filled_by(axes.size, at => Passes.new(axes, divisions, owed, at))
+}
+
+spec fn are_divided(axes: [Axis], divisions: [Division]) -> Bool {
+  opaque
+
+  divisions.size == axes.size and every at, axis in axes {
+    axis.fits(axes[0].category_of.size) and divisions[at].is_of(axis.category_of)
+  }
+}
+
+fn find_owed(divisions: [Division]) -> List<Size?> {
+  require divisions.size >= 1
+  claim result.size == divisions.size
+  claim every axis, each in result { each == owed_after(divisions, axis) }
+
   var owed: List<Size?> = [none]
-  for at in 1..axes.size {
+  for at in 1..divisions.size {
     invariant owed.size == at, every axis, each in owed { each == owed_after(divisions, axis) }
 
     owed.push(if divisions[at] is :steady(_) and owed[at - 1] is none { at } else { none })
   }
 
-  parallel.filled_by(axes.size, at => Passes.new(axes, divisions, owed, at))
+  owed
 }
 
 fn Passes.new(axes: [Axis], divisions: [Division], owed: [Size?], at: Size) -> Passes {
   proved require at < axes.size and divisions.size == axes.size and owed.size == axes.size
-  proved require every axis in axes { axis.fits(axes[0].category_of.size) }
-  proved require divisions[at].is_of(axes[at].category_of)
+  proved require are_divided(axes, divisions)
   proved require every axis, each in owed { each == owed_after(divisions, axis) }
   claim result.are_for(axes, divisions, at)
 
+  proof unfold are_divided(axes, divisions)
   item_size = if divisions[at] is :steady(_) { block_size } else { 1 }
   items = items_by_category(axes[at], item_size)
   turn = previous(at, axes.size)
@@ -151,6 +165,7 @@ spec fn items_of(axis: Axis, size: Int, firsts: [List<u32>]) -> Items {
 
 // Returns the first cell of each of each category's items.
 fn items_by_category(axis: Axis, item_size: Size) -> List<List<u32>> {
+  require item_size >= 1
   proved require axis.fits(axis.category_of.size)
   proved require item_size == 1
     or (item_size == block_size

@@ -19,13 +19,13 @@ pub fn critical_value(confidence: Confidence, degrees_of_freedom: Int) -> F64 {
   // wrong guess.
   var low = Point { angle: 0.0, coverage: 0.0 }, high = Point { angle: pi / 2.0, coverage: 1.0 }
   var steps = 0, guess = 2.0 / F64(degrees_of_freedom).sqrt()
-  while steps < 60 {
-    decreases 60 - steps
-    invariant 0 <= steps <= 60
+  for _round in 0..60 {
+    invariant _round <= steps <= 60
     invariant 0.0 <= low.angle <= 2.0, 0.0 <= high.angle <= 2.0
     invariant identical(low.angle, plain.critical_value.after(steps).low)
     invariant identical(high.angle, plain.critical_value.after(steps).high)
 
+    if steps == 60 { break }
     spec before = steps
     angles = path_toward(guess, low.angle, high.angle)
     for lane, coverage in coverages(angles, degrees_of_freedom) {
@@ -49,7 +49,7 @@ pub fn critical_value(confidence: Confidence, degrees_of_freedom: Int) -> F64 {
   F64(degrees_of_freedom).sqrt() * high.angle.tan()
 }
 
-// So the first guess of each round is never wrong, and the search ends.
+// So the first guess of each round is never wrong, and each takes a step.
 proof fn stays_in_range(low: F64, high: F64, middle: F64) {
   require 0.0 <= low <= 2.0, 0.0 <= high <= 2.0, middle == (low + high) / 2.0
   claim 0.0 <= middle <= 2.0
