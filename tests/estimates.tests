@@ -181,3 +181,22 @@ test "a replicate keeps a household that only the full sample takes to 0" {
   found = figure(weighting.estimate(statistic, answers))
   expect is_close(found.standard_error, textbook.standard_error(value, replicates))
 }
+
+// Without village c the south is all young, which takes the young of the north to 0.
+test "an estimate is withheld if a replicate takes all its households to 0" {
+  households = [
+    home("a", ["north", "young"]),
+    home("b", ["north", "young"]),
+    home("a", ["north", "old"]),
+    home("b", ["north", "old"]),
+    home("b", ["south", "young"]),
+    home("c", ["south", "old"]),
+  ]
+
+  age = Variable { name: "age", totals: [("young", 10.0), ("old", 90.0)] }
+  options = Options { minimum_households: 1, max_iterations: 500 }
+  weighting = raking.rake(households, [surveys.district, age], options)
+  expect weighting.weights[0] > 1.0 and weighting.replicate_weights(2)[..2] == [0.0, 0.0]
+  expect weighting.estimate(each(Statistic.all), [1.0, 2.0, none, none, none, none])
+    == :withheld(:no_margin_of_error)
+}

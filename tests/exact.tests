@@ -1,9 +1,9 @@
 // Compares every result with the plain reference's, bit for bit.
 
-import raking { Household, Options, Statistic, Variable }
+import raking { Options, Statistic }
 import random
 import ../bench/reference { Reference }
-import ./surveys { Case, random_answers, random_case }
+import ./surveys { Case, crowded_case, random_answers, random_case }
 
 fn is_exact(case: Case, options: Options, statistic: Statistic, answers: [F64?]) -> Bool {
   weighting = raking.rake(case.households, case.variables, options)
@@ -25,30 +25,6 @@ test "a small survey has the reference's results" (seed: u64, statistic: Statist
   case = random_case(seed)
   answers = random_answers(seed, case.households.size)
   expect is_exact(case, random_options(edit rng), statistic, answers)
-}
-
-// With this chance, an amount is as extreme as it's allowed to be.
-fn random_amount(edit rng: random.Rng, extreme: F64) -> F64 {
-  if rng.chance(extreme) { [0.0, -0.0, 1e-50, 1e50][rng.below(4)] } else { rng.normal().exp() }
-}
-
-// Its households fill most of its cells, as a real survey's do. Its totals contradict each other.
-fn crowded_case(edit rng: random.Rng, extreme: F64) -> Case {
-  shapes: List<List<Int>> = [[8, 5], [4, 3, 3], [2, 4, 2, 3], [7, 2, 1, 2, 2], [2, 2, 2, 6], [30]]
-  sizes = shapes[rng.below(shapes.size)]
-  villages = rng.between(2, 10)
-  households = List.filled_by(rng.between(60, 100), at => Household {
-    village: "v{if at < villages { at } else { rng.below(villages) }}",
-    categories: sizes.map(size => "c{rng.below(size)}"),
-    weight: random_amount(edit rng, extreme),
-  })
-
-  variables = List.filled_by(sizes.size, at => Variable {
-    name: "x{at}",
-    totals: List.filled_by(sizes[at], number => ("c{number}", random_amount(edit rng, extreme))),
-  })
-
-  Case { households, variables }
 }
 
 test "a crowded survey has the reference's results" (seed: u64, statistic: Statistic) {

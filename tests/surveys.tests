@@ -63,3 +63,27 @@ pub fn random_answers(seed: u64, count: Size) -> List<F64?> {
   rate = [0.05, 0.5, 0.8, 1.0][rng.below(4)]
   List<F64?>.filled_by(count, _ => if rng.chance(rate) { 1.0 + rng.normal() } else { none })
 }
+
+// With this chance, an amount is as extreme as it's allowed to be.
+fn random_amount(edit rng: random.Rng, extreme: F64) -> F64 {
+  if rng.chance(extreme) { [0.0, -0.0, 1e-50, 1e50][rng.below(4)] } else { rng.normal().exp() }
+}
+
+// Its households fill most of its cells, as a real survey's do. Its totals contradict each other.
+pub fn crowded_case(edit rng: random.Rng, extreme: F64) -> Case {
+  shapes: List<List<Int>> = [[8, 5], [4, 3, 3], [2, 4, 2, 3], [7, 2, 1, 2, 2], [2, 2, 2, 6], [30]]
+  sizes = shapes[rng.below(shapes.size)]
+  villages = rng.between(2, 10)
+  households = List.filled_by(rng.between(60, 100), at => Household {
+    village: "v{if at < villages { at } else { rng.below(villages) }}",
+    categories: sizes.map(size => "c{rng.below(size)}"),
+    weight: random_amount(edit rng, extreme),
+  })
+
+  variables = List.filled_by(sizes.size, at => Variable {
+    name: "x{at}",
+    totals: List.filled_by(sizes[at], number => ("c{number}", random_amount(edit rng, extreme))),
+  })
+
+  Case { households, variables }
+}

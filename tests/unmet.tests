@@ -1,5 +1,6 @@
 import raking { Options, Unmet, Variable }
-import ./surveys { age, balanced, district, home, random_case }
+import random
+import ./surveys { age, balanced, crowded_case, district, home, random_case }
 import ./textbook
 
 fn names(unmet: [Unmet]) -> List<(Text, Text)> { unmet.map(each => (each.variable, each.category)) }
@@ -51,5 +52,27 @@ test "the totals that are named are the ones that the returned weights miss" (se
     weights = weighting.replicate_weights(at)
     expect names(replicate.unmet)
       == textbook.unmet(case.households, case.variables, weights, options)
+  }
+}
+
+// The proof stops at the raked cells, and adding up the households rounds differently.
+test "whatever the tolerance and the amounts, only rounding can hide a miss" (seed: u64) {
+  var rng = random.new(seed)
+  extreme = [0.0, 0.05, 0.6][rng.below(3)]
+  case = crowded_case(edit rng, extreme)
+  options = Options {
+    max_iterations: rng.between(1, 30),
+    tolerance: [0.0, 1e-15, 1e-6, 0.9][rng.below(4)],
+  }
+
+  wider = Options { tolerance: options.tolerance + 1e-13 }
+  weighting = raking.rake(case.households, case.variables, options)
+  samples = [(weighting.weights, weighting.unmet)] + List.filled_by(
+    weighting.replicates.size,
+    at => (weighting.replicate_weights(at), weighting.replicates[at].unmet),
+  )
+  for (weights, unmet) in samples {
+    missed = textbook.unmet(case.households, case.variables, weights, wider)
+    expect Set.of(names(unmet)).has_all(Set.of(missed))
   }
 }

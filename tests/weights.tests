@@ -67,3 +67,20 @@ test "the most extreme inputs give weights from 0 to the largest total" (picks: 
   all = weighting.weights + [0, 1, 2].flat_map(at => weighting.replicate_weights(at))
   expect all.all(weight => 0.0 <= weight <= 1.000001 * max(amounts[7], amounts[8]))
 }
+
+test "a village's starting weights make no difference to its own replicate" (seed: u64) {
+  case = random_case(seed)
+  options = Options { max_iterations: 8, tolerance: 1e-3 }
+  before = raking.rake(case.households, case.variables, options)
+  at = Int(seed % u64(before.replicates.size))
+  var changed = copy case.households
+  for h, edit household in changed {
+    if household.village == before.replicates[at].village {
+      household.weight = [1e50, 0.0, 7.0][h % 3]
+    }
+  }
+
+  after = raking.rake(changed, case.variables, options)
+  expect after.replicates[at] == before.replicates[at]
+  expect after.replicate_weights(at) == before.replicate_weights(at)
+}
