@@ -90,11 +90,10 @@ fn Section.new(take cells: List<u32>, part_counts: [u32]) -> Section {
   claim (every cell in result.cells { (old cells).has(cell) })
     and every cell in old cells { result.cells.has(cell) }
 
-  cells.sort_by_int(cell => -Int(part_counts.get(cell) else 0))
+  cells.sort_by_int(cell => -Int(part_counts[cell]))
   prove every at, cell in cells {
-    cell < part_counts.size and every earlier in 0..at {
-      (part_counts.get(cells[earlier]) else 0) >= part_counts[cell]
-    }
+    cell < part_counts.size
+      and every earlier in 0..at { part_counts[cells[earlier]] >= part_counts[cell] }
   }
 
   var bounds: List<Size> = [0], in_layer: Size = cells.size
