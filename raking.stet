@@ -150,8 +150,6 @@ fn rake_samples(survey: Survey, cells: Cells, options: Options) -> (Samples, Out
     category_of: cells.category_of[at],
   })
 
-  prove identical(axes, axes_for(survey, cells))
-  proof unfold job_for(survey, cells, options)
   samples.rake(
     cells,
     survey.weights,
@@ -186,9 +184,6 @@ fn ending(
 // Whether the full sample and every replicate meet all the totals.
 pub fn Weighting.meets_totals(self) -> Bool {
   claim result == @misses_no_total()
-
-  prove @unmet_of(@replicates.size).size == @unmet.size
-  prove every at, replicate in @replicates { @unmet_of(at).size == replicate.unmet.size }
 
   @unmet.is_empty() and @replicates.all(replicate => replicate.unmet.is_empty())
 }
@@ -241,7 +236,6 @@ pub fn Weighting.estimate_by(
   categories = @survey.variables[at].totals
   groups = Groups { count: categories.size, of_household: @survey.category_of[at], variable: at }
 
-  prove @survey.category_of[at][0] < categories.size
   estimates = @estimate_groups(statistic, answers, groups)
   List.filled_by(categories.size, number => (categories[number].0, estimates[number]))
 }
@@ -337,8 +331,6 @@ fn Weighting.supports(self, answers: [F64?], groups: Groups) -> List<Support> {
   counts = List.filled_by(answers.size, h => (answers[h] is not none) & (@weights[h] > 0.0))
   prove every group in 0..groups.count {
     support.in_group(groups.of_household, group, counts) == @basis(answers, groups.variable, group)
-  } by {
-    if groups.variable is some(at) { @survey.numbers_match_names(@households, at, group) }
   }
 
   support.by_group(@survey, groups.of_household, groups.count, counts)

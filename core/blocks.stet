@@ -35,10 +35,6 @@ pub fn Division.new(category_of: [u32]) -> Division {
 
   by_block = List.filled_by(category_of.size / block_size, at => block_at(category_of, at))
   if by_block.all(block => block.all(category => category == block[0])) {
-    prove every cell, category in category_of {
-      by_block[cell / block_size][cell % block_size] == category
-    }
-
     return :steady(by_block.map(block => block[0]))
   }
 

@@ -67,7 +67,6 @@ pub fn Cells.new(survey: Survey, section_size: Size = sections.parts_per_section
   changes = find_changes(survey.category_of, examples)
   mixed = count_mixed(changes, survey.category_of.size)
   (models, cell_numbers) = add_spares(examples, changes, mixed)
-  prove every household in models { household < survey.weights.size }
   category_of =
     List.filled_by(survey.category_of.size, at => picked(survey.category_of[at], models))
   cell_of = picked(cell_numbers, number_of)
@@ -117,10 +116,6 @@ fn add_spares(examples: [u32], changes: [Int], mixed: Size) -> (List<u32>, List<
 
   var models = List<u32>(), cell_numbers = List<u32>()
   for at, household in examples {
-    invariant cell_numbers.size == at, at < examples.size or models.size % block_size == 0
-    invariant every done, cell in cell_numbers { models.get(cell) == examples[done] }
-    invariant every model in models { examples.has(model) }
-
     cell_numbers.push(narrow(models.size))
     models.push(household)
     if at + 1 == examples.size or changes[at + 1] > mixed {

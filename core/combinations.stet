@@ -24,6 +24,8 @@ pub simd fn Combinations.new(columns: [List<u32>]) -> Combinations {
   var keys = List.filled(columns[0].size, 0), range = 1
   for _done, column in reverse columns {
     invariant keys.size == columns[0].size, range >= 0, every key in keys { 0 <= key < range }
+
+    // A key tells its item's category in each column so far.
     invariant every each in _done..columns.size { decides(keys, columns[each]) }
 
     categories = Int(column.max() else 0) + 1
@@ -36,20 +38,11 @@ pub simd fn Combinations.new(columns: [List<u32>]) -> Combinations {
       }
     }
 
-    spec before = keys
     if range.checked_mul(categories) is none { numbering.too_large() }
     add_digit(edit keys, edit range, column, categories)
-    prove every each in _done + 1..columns.size { decides(keys, columns[each]) } by {
-      still_decides(before, keys, columns[each])
-    }
   }
 
   found = number(keys, range)
-  prove every column in columns {
-    every at, number in found.number_of { column[found.examples[number]] == column[at] }
-  } by {
-    unfold decides(keys, column)
-  }
 
   found
 }
@@ -72,8 +65,6 @@ spec fn refines(fine: [Int], coarse: [Int]) -> Bool {
 proof fn still_decides(coarse: [Int], fine: [Int], column: [u32]) {
   require decides(coarse, column), refines(fine, coarse)
   claim decides(fine, column)
-
-  unfold decides(coarse, column)
 }
 
 inline fn add_digit(edit keys: [Int], edit range: Int, column: [u32], base: Int) {
@@ -87,7 +78,6 @@ inline fn add_digit(edit keys: [Int], edit range: Int, column: [u32], base: Int)
 
   range *= base
   for at, edit key in keys { key = key * base + column[at] }
-  prove every at, key in keys { key / base == (old keys)[at] and key % base == column[at] }
 }
 
 // Every key is less than `range`. If that's small, a table is quicker than a sort.
@@ -135,7 +125,6 @@ fn number_by_sorting(keys: [Int]) -> Combinations {
   var order = List.filled_by(keys.size, at => narrow(at))
   var number_of = List<u32>.filled(keys.size, 0)
   var examples = List<u32>()
-  spec unsorted = order
   order.sort_by_int(at => keys[at])
   for place, at in order {
     invariant every example in examples { example < keys.size }
@@ -147,12 +136,6 @@ fn number_by_sorting(keys: [Int]) -> Combinations {
 
     if place == 0 or keys[at] != keys[order[place - 1]] { examples.push(at) }
     number_of[at] = narrow(examples.size - 1)
-  }
-
-  prove every at, key in keys {
-    number_of[at] < examples.size and keys[examples[number_of[at]]] == key
-  } by {
-    prove order.has(unsorted[at])
   }
 
   Combinations { number_of, examples }

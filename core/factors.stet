@@ -91,14 +91,7 @@ pub fn Factors.new(cells: Cells, take factors: List<Row>, products: [List<Row>])
     return :packed(packed)
   }
 
-  spec exact = factors
-  for _at, edit row in factors {
-    invariant every cell in 0.._at {
-      every lane in 0..width { stands_for(factors[cell][lane], exact[cell][lane]) }
-    }
-
-    row = filled_in(row)
-  }
+  for edit row in factors { row = filled_in(row) }
 
   :whole(factors)
 }
@@ -108,8 +101,6 @@ inline fn filled_in(row: Row) -> Row {
 
   var kept = row
   for lane in 0..width {
-    invariant every done in 0..lane { stands_for(kept[done], row[done]) }
-
     kept[lane] = if row[lane].is_nan() { 0.0 } else { row[lane] }
   }
 
@@ -237,9 +228,6 @@ inline fn pack_block(
     }
 
     errors[lane] = u32.wrap(bytes[lane])
-    prove every k in 0..block_size { byte_of(errors[lane], k) == byte_of(bytes[lane], k) } by {
-      cases k
-    }
   }
 
   errors
@@ -262,17 +250,6 @@ inline fn pack_cell(
   }
 
   for lane in 0..width {
-    invariant every later in lane..width {
-      bytes[later] == (old bytes)[later] and wrong[later] == (old wrong)[later]
-    }
-
-    invariant every done in 0..lane {
-      differs_only_at(bytes[done], (old bytes)[done], cell)
-        and (wrong[done] != 0
-          or ((old wrong)[done] == 0
-            and stands_for(unpacked(guess[done], byte_of(bytes[done], cell)), factor[done])))
-    }
-
     error = nearest_error(guess[lane], factor[lane])
     bytes[lane] = with_byte(bytes[lane], cell, error)
     wrong[lane] |= mismatch(corrected(guess[lane], error, 0), factor[lane])
@@ -286,9 +263,7 @@ spec fn differs_only_at(a: u64, b: u64, cell: Int) -> Bool {
 inline fn with_byte(bytes: u64, cell: Size, byte: u64) -> u64 {
   require cell < block_size, byte <= 0xff
   proved require byte_of(bytes, cell) == 0
-  claim byte_of(result, cell) == byte_of(byte, 0) and differs_only_at(result, bytes, cell) by {
-    cases cell
-  }
+  claim byte_of(result, cell) == byte_of(byte, 0) and differs_only_at(result, bytes, cell)
 
   bytes | (byte << (8 * cell))
 }
@@ -343,7 +318,6 @@ inline fn corrected(guess: F64, errors: u64, cell: Size) -> F64 {
   claim identical(result, unpacked(guess, byte_of(errors, cell)))
 
   fraction = (errors <<% (44 - 8 * cell)) & (0xff << 44)
-  prove fraction == byte_of(errors, cell) <<% 44 by { cases cell }
   guess.mul_add(F64.from_bits((256.0 * step).bits() | fraction), guess)
 }
 
@@ -378,8 +352,6 @@ pub inline fn Packed.row(self, places: Places, block: Size, cell: Size) -> Row {
     @by_run.prefetch(Int(places.of_block[block].run) + 24)
   }
 
-  prove (block * block_size + cell) / block_size == block
-    and (block * block_size + cell) % block_size == cell
   var row = times(@by_mix[places.of_block[block].mixes[cell]], @by_run[places.of_block[block].run])
   for lane in 0..width { row[lane] = corrected(row[lane], @errors[block][lane], cell) }
   row
@@ -406,18 +378,11 @@ simd fn Packed.lane(self, places: Places, lane: Size) -> List<F64> {
   by_mix = @by_mix.map(row => row[lane])
   var factors = List.filled(@errors.size * block_size, 0.0)
   for at, place in places.of_block {
-    invariant every cell in 0..at * block_size { identical(factors[cell], @at(places, cell, lane)) }
-
     run = @by_run[place.run][lane]
     errors = [@errors[at][lane]; block_size]
     var row = [0.0; block_size]
     for cell in 0..block_size { row[cell] = by_mix[place.mixes[cell]] }
     for cell in 0..block_size { row[cell] = corrected(row[cell] * run, errors[cell], cell) }
-    prove every cell in 0..block_size {
-      identical(row[cell], @at(places, at * block_size + cell, lane))
-    } by {
-      unfold @at(places, at * block_size + cell, lane)
-    }
 
     for cell in 0..block_size { factors[at * block_size + cell] = row[cell] }
   }

@@ -65,14 +65,8 @@ pub fn find(layout: Layout, cell_of: [u32], village_of: [u32], batches: Size) ->
   var gaps = List.filled(batches, Gaps {})
   for cell, count in layout.layers.counts {
     invariant every batch, each in gaps { each.are_right(layout, batch, cell) }
-    invariant every done in 0..cell {
-      every village in grouping.villages_in[done] {
-        village / width < batches and gaps[village / width].has(done, village % width)
-      }
-    }
 
     for layer in 0..Int(count) {
-      invariant every batch, each in gaps { each.are_right(layout, batch, cell + 1) }
       invariant every done in 0..cell + 1 {
         every at, each in grouping.villages_in[done] {
           (done == cell and at >= layer)
@@ -81,8 +75,6 @@ pub fn find(layout: Layout, cell_of: [u32], village_of: [u32], batches: Size) ->
       }
 
       village = villages[starts[cell] + layer]
-      prove village == grouping.villages_in[cell][layer]
-      prove village < batches * width by { unfold grouping.has_part(cell, village) }
       gaps[village / width].add(layout, cell, layer, village)
     }
   }
@@ -104,7 +96,6 @@ inline fn Gaps.add(edit self, layout: Layout, cell: Size, layer: Size, village: 
   if @cells.last() != narrow(cell) { @cells.push(narrow(cell)) }
   slot = narrow((@cells.size - 1) * width + village % width)
   gap = Gap { slot, section: layout.home_of[cell].0, part: layout.part(cell, layer) }
-  prove gap.is_right(layout, village / width, cell)
   @parts.push(gap)
 }
 
@@ -138,15 +129,6 @@ pub fn list_requests(edit gaps: [Gaps], layout: Layout) -> List<List<u32>> {
 
   var requests = List.filled(layout.sections.size, List<u32>())
   for batch in 0..gaps.size {
-    invariant are_in_range(requests, layout)
-    invariant every other, each in gaps {
-      if other < batch {
-        are_listed(each, (old gaps)[other], requests, each.parts.size)
-      } else {
-        each == (old gaps)[other]
-      }
-    }
-
     gaps[batch].request(edit requests, proof_only(layout), proof_only(batch))
   }
 
@@ -165,11 +147,7 @@ fn Gaps.request(
 
   @parts.shrink_to_fit()
   for at in 0..@parts.size {
-    invariant are_listed(self, old self, requests, at), are_in_range(requests, layout)
-    invariant every section, parts in requests { (old requests)[section].is_prefix_of(parts) }
-
     gap = @parts[at]
-    proof unfold gap.is_right(layout, batch, @cells[gap.slot / width])
     @parts[at].part = narrow(requests[gap.section].size)
     requests[gap.section].push(gap.part)
   }

@@ -47,7 +47,6 @@ pub inline fn meeting(among: u32, sum: Row, total: F64, tolerance: F64) -> u32 {
     found |= if is_met(sum[lane], total, tolerance) { u32(1) << lane } else { 0 }
   }
 
-  proof intersects(among, found)
   among & found
 }
 
@@ -55,13 +54,5 @@ proof fn adds_one_lane(set: u32, lane: Int) {
   require 0 <= lane < width
   claim every each in 0..width {
     has_lane(set | (u32(1) << lane), each) == (has_lane(set, each) or each == lane)
-  }
-
-  cases lane
-}
-
-proof fn intersects(a: u32, b: u32) {
-  claim every lane in 0..width {
-    has_lane(a & b, lane) == (has_lane(a, lane) and has_lane(b, lane))
   }
 }

@@ -79,13 +79,12 @@ pub simd fn Plan.rake(
   var ratios = copy products, iterations = [0; width], active = lane_sets.all
   spec start: List<List<F64>> = range_list(0, width).map(lane => lane_of(old weights, lane))
   spec var samples = start
-  prove @holds(weights, ratios, none, start)
   proof owes_ones(self, weights, ratios, @owed_before(0), start)
-  prove every lane in 0..width { has_lane(active, lane) } by { cases lane }
   @check(0, edit weights, ratios, edit sums[0], proof_only(samples))
   for done in 0..limit {
     invariant @has_shape(products), @has_shape(ratios), @has_shape(sums), active != 0
-    invariant every lane in 0..width { iterations[lane] <= done }
+
+    // The stored weights are the samples' true ones, apart from the ratios that are owed.
     invariant samples.size == width, @holds(weights, ratios, @owed_before(0), samples)
     invariant every at in 0..(if done == limit { @axes.size } else { 1 }) {
       are_sums(sums[at], @axes[at], samples)
@@ -159,15 +158,6 @@ pub simd fn Plan.rake(
 
   prove every lane in 0..width {
     model.stops_at(start[lane], @axes, tolerance, limit, iterations[lane])
-  } by {
-    unfold is_on_course(
-      start[lane],
-      @axes,
-      tolerance,
-      limit,
-      iterations[lane],
-      has_lane(active, lane),
-    )
   }
 
   @pay(edit weights, ratios, proof_only(samples))
@@ -243,19 +233,15 @@ inline fn Plan.iterate(
   claim @has_shape(products) and @has_shape(ratios) and @has_shape(sums)
   claim @holds(weights, ratios, @owed_before(0), end) and are_sums(sums[0], @axes[0], end)
 
-  prove identical(after_turns(samples, @axes, active, 0), samples)
   for at, totals in @totals {
     spec turn = if at == @axes.size { 0 } else { at }
     spec before = after_turns(samples, @axes, active, at)
 
-    invariant @has_shape(products), @has_shape(ratios), @has_shape(sums)
     invariant @holds(weights, ratios, @owed_before(turn), before),
       are_sums(sums[turn], @axes[turn], before)
 
     next = if at + 1 == @totals.size { 0 } else { at + 1 }
-    spec earlier = ratios
     find_ratios(edit ratios[at], sums[at], totals, active)
-    proof still_holds(self, weights, earlier, ratios, @owed_before(at), before)
     proof takes_its_turn(samples, @axes, active, at, sums[at], ratios[at])
     multiply(edit products[at], ratios[at])
     spec after = after_turns(samples, @axes, active, at + 1)
@@ -296,14 +282,6 @@ inline fn Plan.settled(
   var settled =
     lanes_that_meet(active, sums[0], @totals[0], tolerance, proof_only(@axes[0]), samples)
   for at in 1..@totals.size {
-    invariant identical(weights, old weights), @has_shape(sums)
-    invariant every done in 0..at { are_sums(sums[done], @axes[done], samples) }
-    invariant every lane in 0..width {
-      has_lane(settled, lane)
-        == (has_lane(active, lane)
-          and every done in 0..at { model.meets(samples[lane], @axes[done], tolerance) })
-    }
-
     if settled == 0 and not is_last { break }
     @check(at, edit weights, ratios, edit sums[at], samples)
     settled =
@@ -356,11 +334,7 @@ inline fn find_ratios(edit ratios: List<Row>, sums: [Row], totals: [F64], active
   claim are_ratios(ratios, sums, totals, active)
 
   ratios.clear()
-  for category, total in totals {
-    invariant are_ratios(ratios, sums[..category], totals[..category], active)
-
-    ratios.push(ratio_row(sums[category], total, active))
-  }
+  for category, total in totals { ratios.push(ratio_row(sums[category], total, active)) }
 }
 
 // A category with no weight can't be scaled, and nor can one with so little that its ratio
@@ -370,8 +344,6 @@ inline fn ratio_row(sum: Row, total: F64, active: u32) -> Row {
 
   var row = [1.0; width]
   for lane in 0..width {
-    invariant every done in 0..lane { identical(row[done], ratio_in(done, sum, total, active)) }
-
     ratio = total / sum[lane]
     row[lane] = if ((active >> lane) & 1) == 1 and ratio.is_finite() { ratio } else { 1.0 }
   }
@@ -399,16 +371,9 @@ inline fn lanes_that_meet(
 
   var lanes = among
   for category, total in totals {
-    invariant every lane in 0..width {
-      has_lane(lanes, lane)
-        == (has_lane(among, lane)
-          and every done in 0..category { is_met(sums[done][lane], totals[done], tolerance) })
-    }
-
     lanes = lane_sets.meeting(lanes, sums[category], total, tolerance)
   }
 
-  proof unfold are_sums(sums, axis, samples)
   prove every lane in 0..width {
     has_lane(lanes, lane) == (has_lane(among, lane) and model.meets(samples[lane], axis, tolerance))
   } by {

@@ -42,18 +42,9 @@ fn find_layers(survey: Survey, cell_of: [u32], cells: Size) -> (Layers, List<u32
 
   for _place, household in by_village {
     invariant finder.grouping.cell_of == cell_of, finder.grouping.village_of == survey.village_of
-    invariant finder.counts.size == cells, finder.is_valid()
     invariant every h, place in survey.roster.place_of { place >= _place or finder.has(h) }
-    invariant _place == by_village.size
-      or every last in finder.last_village { last <= survey.village_of[by_village[_place]] }
 
     finder.add(household, cell_of[household], survey.village_of[household])
-    prove _place + 1 == by_village.size
-      or survey.village_of[household] <= survey.village_of[by_village[_place + 1]]
-  }
-
-  prove every h in 0..cell_of.size {
-    survey.roster.place_of[h] < by_village.size and finder.has(h)
   }
 
   Finder { counts, layer_of, grouping, order, .. } = take finder
@@ -121,17 +112,6 @@ inline fn Finder.add(edit self, household: u32, cell: u32, village: u32) {
   @layer_of[household] = @counts[cell] - 1
   @grouping =
     proof_only(Grouping { ..before, villages_in: before.villages_in.with_item_at(cell, villages) })
-  prove @grouping.has_part(cell, village)
-  prove every each, listed in before.villages_in {
-    every other in listed { @grouping.has_part(each, other) }
-  } by {
-    same_parts(before, @grouping, each, other)
-  }
-}
-
-proof fn same_parts(a: Grouping, b: Grouping, cell: Int, village: Int) {
-  require a.cell_of == b.cell_of, a.village_of == b.village_of, a.has_part(cell, village)
-  claim b.has_part(cell, village)
 }
 
 // Returns where each cell's villages start, and all of them in one list.
@@ -147,24 +127,7 @@ pub fn Layers.list_villages(self, cell_of: [u32], village_of: [u32]) -> (List<u3
   starts = running_totals(@counts)
   var villages = List<u32>.filled(starts[@counts.size], 0)
   for household, cell in cell_of {
-    invariant every h in 0..household {
-      villages.get(starts[cell_of[h]] + @layer_of[h]) == village_of[h]
-    }
-
-    prove every h in 0..household {
-      starts[cell_of[h]] + @layer_of[h] != starts[cell] + @layer_of[household]
-        or village_of[h] == village_of[household]
-    } by {
-      cases cell_of[h] < cell, cell_of[h] > cell
-    }
-
     villages[Int(starts[cell]) + @layer_of[household]] = village_of[household]
-  }
-
-  prove every cell, listed in @grouping.villages_in {
-    every layer, village in listed { villages.get(starts[cell] + layer) == village }
-  } by {
-    unfold @grouping.has_part(cell, village)
   }
 
   (starts, villages)
@@ -177,13 +140,7 @@ fn running_totals(counts: [u32]) -> List<u32> {
   }
 
   var totals = List<u32>.filled(counts.size + 1, 0)
-  for done, count in counts {
-    invariant every later in 0..done + 1 {
-      every at in 0..later { totals[at] + counts[at] <= totals[later] }
-    }
-
-    totals[done + 1] = narrow(Int(totals[done]) + count)
-  }
+  for done, count in counts { totals[done + 1] = narrow(Int(totals[done]) + count) }
 
   totals
 }
@@ -230,19 +187,7 @@ fn find_homes(divided: [Section], cells: Size) -> List<(u32, u32)> {
 
   var home_of = List.filled(cells, (u32(0), u32(0)))
   for number, section in divided {
-    invariant every done in 0..number {
-      every at, cell in divided[done].cells { home_of[cell].0 == done and home_of[cell].1 == at }
-    }
-
-    for place, next in section.cells {
-      invariant every done in 0..number + 1 {
-        every at, cell in divided[done].cells {
-          (done == number and at >= place) or (home_of[cell].0 == done and home_of[cell].1 == at)
-        }
-      }
-
-      home_of[next] = (narrow(number), narrow(place))
-    }
+    for place, next in section.cells { home_of[next] = (narrow(number), narrow(place)) }
   }
 
   home_of

@@ -112,12 +112,6 @@ proof fn leaves_none_in_cell(grouping: Grouping, a: [F64], b: [F64], village: In
   } by {
     leaves_none_in_part(grouping, a, b, village, cell, other, grouping.cell_of.size)
   }
-
-  gap = villages.find_where(each => each == village) else villages.size
-  same_forward(these, those, gap)
-  same_backward(these, those, gap + 1)
-  unfold grouping.sum_without(a, cell, village)
-  unfold grouping.sum_without(b, cell, village)
 }
 
 proof fn leaves_none_in_part(
@@ -132,17 +126,4 @@ proof fn leaves_none_in_part(
   require differ_only_in(grouping, a, b, village)
   claim other == village
     or identical(grouping.part_sum(a, cell, other, count), grouping.part_sum(b, cell, other, count))
-}
-
-proof fn same_forward(a: [F64], b: [F64], end: Int) {
-  require a.size == b.size, end <= a.size, every at in 0..end { identical(a[at], b[at]) }
-  claim identical(forward(a, end), forward(b, end))
-}
-
-proof fn same_backward(a: [F64], b: [F64], start: Int) {
-  require a.size == b.size, start >= 0, every at in start..a.size { identical(a[at], b[at]) }
-  decreases a.size - start
-  claim identical(backward(a, start), backward(b, start))
-
-  if start < a.size { same_backward(a, b, start + 1) }
 }

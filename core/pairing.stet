@@ -48,11 +48,12 @@ pub fn find_legs(
   categories = waiting.size
   for _finished in 0..categories {
     invariant waiting.size <= categories - _finished
+
+    // Each category with items left is waiting just once, and knows how many it has had.
     invariant is_all_that_is_left(waiting, items, done)
     invariant history.size == legs.size + 1,
       history[0] == items.map(_ => 0),
       history[legs.size] == done
-    invariant every at, leg in legs { route.has_leg(leg, history[at], history[at + 1]) }
 
     if waiting.is_empty() { break }
     (first, second, shared) = take_two(edit waiting, items, proof_only(done))
@@ -122,10 +123,6 @@ fn shortest_first(items: [List<u32>]) -> List<Waiting> {
         and each.done == 0
         and items[each.category].size > 0
         and every other in 0..at { waiting[other].category != each.category }
-    }
-
-    invariant every earlier in 0..category {
-      items[earlier].size == 0 or any each in waiting { each.category == earlier }
     }
 
     if not firsts.is_empty() {

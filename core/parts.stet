@@ -109,7 +109,6 @@ fn find_members(layout: Layout, cell_of: [u32]) -> List<List<Member>> {
       part: layout.part(cell, layout.layers.layer_of[household]),
     }
 
-    prove member.is_right(layout, home, end_of(by_section[home], by_section[home].size))
     by_section[home].push(member)
   }
 

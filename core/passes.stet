@@ -129,8 +129,6 @@ fn find_owed(divisions: [Division]) -> List<Size?> {
 
   var owed: List<Size?> = [none]
   for at in 1..divisions.size {
-    invariant owed.size == at, every axis, each in owed { each == owed_after(divisions, axis) }
-
     owed.push(if divisions[at] is :steady(_) and owed[at - 1] is none { at } else { none })
   }
 
@@ -143,7 +141,6 @@ fn Passes.new(axes: [Axis], divisions: [Division], owed: [Size?], at: Size) -> P
   proved require every axis, each in owed { each == owed_after(divisions, axis) }
   claim result.are_for(axes, divisions, at)
 
-  proof unfold are_divided(axes, divisions)
   item_size = if divisions[at] is :steady(_) { block_size } else { 1 }
   items = items_by_category(axes[at], item_size)
   turn = previous(at, axes.size)
@@ -185,16 +182,7 @@ fn items_by_category(axis: Axis, item_size: Size) -> List<List<u32>> {
     }
 
     category = axis.category_of[cell]
-    spec before = items_of(axis, item_size, items)
     items[category].push(narrow(cell))
-    prove every each in cell..cell + item_size { axis.category_of[each] == category }
-    prove schedule.is_next(
-      axis.category_of,
-      item_size,
-      category,
-      before.end(category, before.firsts[category].size),
-      cell,
-    )
     cell += item_size
   }
 

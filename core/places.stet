@@ -52,13 +52,6 @@ fn with_mixed(category_of: [List<u32>], mixed_variables: Size) -> Places {
   Combinations { number_of, examples: mixes } = Combinations.new(mixed)
   var runs = List<u32>(), of_block = List<Place>()
   for block in 0..cells / block_size {
-    invariant of_block.size == block,
-      block == 0 or runs.size > 0,
-      every cell in runs { cell < cells }
-    invariant every place in of_block {
-      place.run < runs.size and every mix in place.mixes { mix < mixes.size }
-    }
-
     cell = block * block_size
     if cell == 0 or steady.any(of => of[cell] != of[cell - 1]) { runs.push(narrow(cell)) }
     var place = Place { run: narrow(runs.size - 1), mixes: [0; block_size] }

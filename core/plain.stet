@@ -19,7 +19,6 @@ pub fn rake(edit weights: [F64], axes: [Axis], tolerance: F64, limit: Iterations
   claim identical(weights, model.after(old weights, axes, result))
 
   for done in 0..limit {
-    invariant identical(weights, model.after(old weights, axes, done))
     invariant every earlier in 1..done + 1 {
       not model.is_settled(model.after(old weights, axes, earlier), axes, tolerance)
     }
@@ -33,7 +32,6 @@ pub fn rake(edit weights: [F64], axes: [Axis], tolerance: F64, limit: Iterations
       scale(edit weights, axis)
     }
 
-    prove identical(weights, model.after(old weights, axes, done + 1))
     if axes.all(axis => meets_totals(weights, axis, tolerance)) { return done + 1 }
   }
 
@@ -52,11 +50,6 @@ fn scale(edit weights: [F64], axis: Axis) {
     }
 
     ratio = ratios[axis.category_of[at]]
-    prove identical(
-      ratio,
-      axis.totals[axis.category_of[at]] / model.reached(old weights, axis, axis.category_of[at]),
-    )
-    prove identical(weight, (old weights)[at])
     proof model.one_changes_nothing(weight)
     if ratio.is_finite() { weight *= ratio }
   }
@@ -75,13 +68,7 @@ fn add_up(weights: [F64], axis: Axis) -> List<F64> {
   claim every category, sum in result { identical(sum, model.reached(weights, axis, category)) }
 
   var by_category = List.filled(axis.totals.size, 0.0)
-  for at, weight in weights {
-    invariant every category, sum in by_category {
-      identical(sum, model.sum(weights, axis.category_of, category, at))
-    }
-
-    by_category[axis.category_of[at]] += weight
-  }
+  for at, weight in weights { by_category[axis.category_of[at]] += weight }
 
   by_category
 }

@@ -119,11 +119,6 @@ inline fn Plan.scale(
   claim @holds(weights, ratios, @owed_before(next), after) and are_sums(sums, @axes[next], after)
 
   proof unfold @passes[next].are_for(@axes, @divisions, next)
-  prove if @owed_before(next) is not none { @holds(weights, ratios, at, after) } by {
-    prove @owed_before(at) is none
-    unfold @holds(weights, ratios, none, before)
-    unfold are_scaled(before, after, ratios[at], @axes[at])
-  }
 
   spec paid = if @owed_before(next) is none { before } else { after }
   @run(
@@ -150,7 +145,6 @@ inline fn Plan.check(
   proved require @holds(weights, ratios, @owed_before(0), samples)
   claim identical(weights, old weights) and are_sums(sums, @axes[at], samples)
 
-  proof unfold @passes[at].are_for(@axes, @divisions, at)
   @run(@passes[at].checking, edit weights, ratios, edit sums, proof_only(at), samples, samples)
 }
 
@@ -164,8 +158,6 @@ inline fn Plan.pay(
   proved require @holds(weights, ratios, @owed_before(0), samples) and samples.size == width
   claim every lane in 0..width { identical(lane_of(weights, lane), samples[lane]) }
 
-  proof unfold @holds(weights, ratios, @owed_before(0), samples)
-  proof unfold @passes[0].are_for(@axes, @divisions, 0)
   if @passes[0].checking.owed is some(axis) and @divisions[axis] is :steady(category_of) {
     for cell, edit row in weights {
       invariant every done in 0..cell {
@@ -206,11 +198,7 @@ fn Plan.run(
     @holds(weights, ratios, none, after)
   }
 
-  proof {
-    unfold pass.adds_up(@axes, @axes[at])
-    unfold @holds(weights, ratios, pass.owed, paid)
-    ones_change_nothing(weights)
-  }
+  proof { ones_change_nothing(weights) }
 
   spec task = Task {
     route: pass.schedule.route,
@@ -221,15 +209,8 @@ fn Plan.run(
 
   ones = [[1.0; width]]
   owed = if pass.owed is some(axis) { ratios[axis][..] } else { ones[..] }
-  prove task.can_start(pass, weights, sums)
-  prove every cell, row in weights {
-    task.route.owed_of[cell] < owed.size and every lane in 0..width {
-      identical(paid[lane][cell], row[lane] * owed[task.route.owed_of[cell]][lane])
-    }
-  }
 
   if pass.own is some(axis) {
-    proof unfold are_scaled(paid, after, ratios[axis], @axes[axis])
     sweep.scale_and_add_up(
       pass,
       edit weights,
@@ -246,16 +227,12 @@ fn Plan.run(
     }
   } else {
     sweep.add_up(pass, edit weights, owed, edit sums, proof_only(task))
-    prove every cell, row in weights { identical(row, task.before[cell]) } by {
-      unfold task.leaves(row, cell)
-    }
+    prove every cell, row in weights { identical(row, task.before[cell]) }
   }
 
   prove every category, sum in sums {
     every lane in 0..width {
       identical(sum[lane], model.reached(after[lane], @axes[at], category))
     }
-  } by {
-    unfold task.has_sum(sum, category, weights.size)
   }
 }

@@ -56,7 +56,6 @@ pub fn Roster.new(village_of: [u32], villages: Size) -> Roster {
     next[village] += 1
   }
 
-  prove every each in 0..villages + 1 { next[each] == starts[each + 1] }
   prove every each in 0..villages + 2 {
     every place in 0..Int(starts[each]) {
       by_village[place] < village_of.size and place_of[by_village[place]] == place
@@ -88,7 +87,6 @@ fn find_starts(village_of: [u32], villages: Size) -> List<u32> {
   }
 
   for village in 0..villages + 1 {
-    invariant starts.size == villages + 2 and starts[0] == 0
     invariant starts[village] == village_of.count(other => other < village)
     invariant every each in 0..villages + 1 {
       starts[each + 1]
@@ -100,16 +98,10 @@ fn find_starts(village_of: [u32], villages: Size) -> List<u32> {
       every a in 0..b { starts[a] <= starts[b] }
     }
 
-    proof one_more_village(village_of, village)
     starts[village + 1] = narrow(starts[village + 1] + starts[village])
   }
 
   starts
-}
-
-proof fn one_more_village(village_of: [u32], village: Int) {
-  claim village_of.count(other => other < village + 1)
-    == village_of.count(other => other < village) + village_of.count(other => other == village)
 }
 
 test "households are listed by village, and the full sample has none" {

@@ -40,8 +40,6 @@ pub fn Outcomes.iterations(self, sample: Size, job: ProofOnly<Job>) -> Int {
   proved require @follows(job, sample)
   claim result == @count(sample) and job.stops_at(sample, result)
 
-  proof unfold @follows(job, sample)
-
   @batches[sample / width].iterations[sample % width]
 }
 
@@ -50,10 +48,7 @@ pub fn Outcomes.reached(self, sample: Size, job: ProofOnly<Job>) -> List<List<F6
   proved require @follows(job, sample)
   claim identical(result, job.reached(sample, @count(sample)))
 
-  proof unfold @follows(job, sample)
-
   found = @batches[sample / width].reached.map(rows => rows.map(row => row[sample % width]))
-  prove every at, sums in found { identical(sums, job.reached(sample, @count(sample))[at]) }
   found
 }
 
@@ -110,7 +105,6 @@ pub fn rake(
   } by {
     (batch, lane) = (sample / width, sample % width)
     prove is_raked(samples.batches[batch], outcomes.batches[batch], cells, job, batch)
-    prove batch * width + lane == sample
   }
 
   (samples, outcomes)
@@ -172,21 +166,12 @@ simd fn rake_batch(
   sums = start.in_batch(cells, batch, proof_only(values))
   var rows = starting_rows(sums)
   spec before = rows
-  prove identical(values.half(0), _weights)
   prove every lane in 0..width {
     identical(lanes.lane_of(rows, lane), job.start(batch * width + lane))
-  } by {
-    prove every cell, row in rows { identical(row[lane], job.start(batch * width + lane)[cell]) }
   }
 
   (outcome, products) = plan.rake(edit rows, tolerance, limit)
-  spec after = rows
   divide(edit rows, sums, proof_only(before))
-  prove every lane in 0..width {
-    every cell, row in rows {
-      identical(row[lane], lanes.lane_of(after, lane)[cell] / lanes.lane_of(before, lane)[cell])
-    }
-  }
 
   (Factors.new(cells, rows, products), outcome)
 }
@@ -215,24 +200,10 @@ inline fn starting_rows(sums: BatchSums) -> List<Row> {
   for at, pairs in sums.whole {
     invariant every cell in 0..at * block_size { is_whole(rows[cell], sums, cell) }
 
-    for k in 0..block_size {
-      invariant every cell in 0..at * block_size + k { is_whole(rows[cell], sums, cell) }
-
-      lanes.set_all(edit rows[at * block_size + k], pairs[k][0])
-    }
+    for k in 0..block_size { lanes.set_all(edit rows[at * block_size + k], pairs[k][0]) }
   }
 
-  for at, cell in sums.patched {
-    invariant every done in 0..at {
-      identical(rows[sums.patched[done]], sums.patches[done].weights)
-    }
-
-    invariant every other, row in rows {
-      (any each in sums.patched { each == other }) or is_whole(row, sums, other)
-    }
-
-    rows[cell] = sums.patches[at].weights
-  }
+  for at, cell in sums.patched { rows[cell] = sums.patches[at].weights }
 
   rows
 }
@@ -249,7 +220,6 @@ inline fn divide(edit rows: [Row], sums: BatchSums, start: ProofOnly<List<Row>>)
 
   BatchSums { whole, patched, patches } = sums
   of_patches = List.filled_by(patched.size, at => divided(rows[patched[at]], patches[at].weights))
-  prove every at, cell in patched { is_quotient(of_patches[at], (old rows)[cell], start[cell]) }
   for at, pairs in whole {
     invariant are_divided(rows, old rows, start, patched, at * block_size)
 
@@ -329,8 +299,7 @@ pub fn Tallies.of(self, group: Size) -> List<F64> {
 
   var values = List<F64>()
   values.reserve_exact(@by_batch.size * width)
-  for _batch, rows in @by_batch {
-    invariant values.size == _batch * width
+  for rows in @by_batch {
     invariant every sample, value in values {
       identical(value, @by_batch[sample / width][group][sample % width])
     }
@@ -370,18 +339,6 @@ pub fn Samples.tally(
     @tally_batch(cells, sums, batch, division, groups, statistic, values, group_of)
   })
 
-  prove every batch, rows in by_batch {
-    rows.size == groups and @has_values(cells, values, batch, group_of, statistic, rows)
-  }
-
-  prove every sample in 0..cells.sample_count {
-    every group, row in by_batch[sample / width] {
-      @one(cells, values, sample).has_value(group_of, group, statistic, row[sample % width])
-    }
-  } by {
-    prove sample / width * width + sample % width == sample
-  }
-
   Tallies { samples: cells.sample_count, groups, by_batch }
 }
 
@@ -418,9 +375,6 @@ fn Samples.tally_batch(
 
   batch_sums = sums.in_batch(cells, batch, values)
   goal = tally.goal_for(cells, batch_sums, @batches[batch], batch, values, group_of)
-  prove every lane, sample in goal.samples {
-    identical(sample, @one(cells, values, batch * width + lane))
-  }
 
   tally.batch_values(cells, batch_sums, @batches[batch], division, groups, statistic, goal)
 }

@@ -59,12 +59,6 @@ pub fn SectionSums.new(
   proved require every part in requests { part < section.part_count() }
   claim result.are_of(layout, section, requests, values)
 
-  prove every at, member in members {
-    member.part < section.part_count() and member.household < values.weights.size
-  } by {
-    unfold member.is_right(layout, _number, end_of(members, at))
-  }
-
   by_part = add_members(members, values, section.part_count())
   spec columns: List<List<F64>> = range_list(0, 2 * section.cells.size)
     .map(at => column(layout, values, section.cells[at / 2], at % 2))
@@ -81,11 +75,6 @@ pub fn SectionSums.new(
 
   (whole, without) =
     add_layers(section.bounds, 2 * section.cells.size, by_part, proof_only(columns))
-  prove every at, cell in section.cells {
-    every k in 0..2 {
-      identical(columns[2 * at + k], column(layout, values, cell, k))
-    }
-  }
 
   SectionSums { whole, without: requests.map(part => pair_at(without, part)) }
 }
@@ -112,11 +101,7 @@ inline fn add_members(members: [Member], values: Values, parts: Size) -> List<F6
   }
 
   var sums = List.filled(2 * parts, 0.0)
-  for _done, member in members {
-    invariant every at, sum in sums {
-      identical(sum, member_sum(members, values.half(at % 2), at / 2, _done))
-    }
-
+  for member in members {
     pair = values.pair(member.household)
     edit sum = sums.chunk(member.part, 2)
     sum[0] += pair[0]
@@ -210,14 +195,5 @@ inline fn add(edit sums: [F64], to: Size, more: [F64], from: Size, count: Size) 
     )
   }
 
-  for k in 0..count {
-    invariant every at, sum in sums {
-      identical(
-        sum,
-        if to <= at < to + k { (old sums)[at] + more[at - to + from] } else { (old sums)[at] },
-      )
-    }
-
-    sums[to + k] += more[from + k]
-  }
+  for k in 0..count { sums[to + k] += more[from + k] }
 }

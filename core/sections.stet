@@ -61,8 +61,6 @@ pub fn divide(order: [u32], part_counts: [u32], target: Size) -> List<Section> {
 
   var sections = List<Section>(), start: Size = 0, parts = 0
   for at, cell in order {
-    invariant start <= at, at < order.size or start == at, are_apart(sections)
-    invariant 0 <= parts <= target
     invariant every section in sections {
       section.is_for(part_counts) and every each in section.cells { order[..start].has(each) }
     }
@@ -91,23 +89,11 @@ fn Section.new(take cells: List<u32>, part_counts: [u32]) -> Section {
     and every cell in old cells { result.cells.has(cell) }
 
   cells.sort_by_int(cell => -Int(part_counts[cell]))
-  prove every at, cell in cells {
-    cell < part_counts.size
-      and every earlier in 0..at { part_counts[cells[earlier]] >= part_counts[cell] }
-  }
 
   var bounds: List<Size> = [0], in_layer: Size = cells.size
   for layer in 0..Int(part_counts[cells[0]]) {
     invariant bounds.size == layer + 1, bounds[0] == 0, 1 <= in_layer <= cells.size
     invariant every at in in_layer..cells.size { part_counts[cells[at]] <= layer }
-    invariant every done, bound in bounds {
-      every earlier in 0..done { bounds[earlier] <= bound }
-    }
-
-    invariant every done in 0..layer {
-      room = bounds[done + 1] - bounds[done]
-      room <= cells.size and every at, cell in cells { (at < room) == (done < part_counts[cell]) }
-    }
 
     while part_counts[cells[in_layer - 1]] <= layer {
       invariant 1 <= in_layer <= cells.size,

@@ -80,25 +80,13 @@ pub fn Sums.new(cells: Cells, values: Values) -> Sums {
   claim result.are_of(cells, values)
 
   Parts { sections, members, requests, layout, .. } = cells.parts
-  proof unfold cells.parts.are_valid()
   by_section = parallel.filled_by(sections.size, at => {
     SectionSums.new(sections[at], members[at], requests[at], values, layout, at)
   })
 
-  prove every at, sums in by_section { sums.are_of(layout, sections[at], requests[at], values) }
-  prove every cell, count in layout.layers.counts {
-    count > 0 or is_whole([0.0; 2], cells, values, cell)
-  }
-
   var whole = List.filled(cells.size() / block_size, [[0.0; 2]; block_size])
   for number, section in sections {
-    invariant every each, (home, _) in layout.home_of {
-      (layout.layers.counts[each] > 0 and home >= number)
-        or is_whole(whole[each / block_size][each % block_size], cells, values, each)
-    }
-
     sums = by_section[number].whole
-    prove sums.size == 2 * section.cells.size
     for at, cell in section.cells {
       invariant every each, (home, place) in layout.home_of {
         (layout.layers.counts[each] > 0 and (home > number or (home == number and place >= at)))
@@ -106,7 +94,6 @@ pub fn Sums.new(cells: Cells, values: Values) -> Sums {
       }
 
       pair = section_sums.pair_at(sums, at)
-      prove every k in 0..2 { identical(pair[k], sums[2 * at + k]) }
       prove is_whole(pair, cells, values, cell)
       whole[cell / block_size][cell % block_size] = pair
     }
@@ -164,7 +151,6 @@ pub simd fn Sums.in_batch(self, cells: Cells, batch: Size, values: ProofOnly<Val
   claim result.are_of(cells, values, batch)
 
   gaps = cells.parts.gaps[batch]
-  proof has_right_sizes(self, cells, values, batch)
   var patches = List.filled(gaps.cells.size, Rows { weights: [0.0; width], answers: [0.0; width] })
   for at, edit patch in patches {
     invariant every done in 0..at {

@@ -105,19 +105,10 @@ fn count_villages(survey: Survey, group_of: [u32], groups: Size, counts: [Bool])
 
       household = by_village[place]
       group = group_of[household]
-      prove survey.village_of[household] == village
       if counts[household] {
-        prove in_group(group_of, group, counts)[household]
-        prove has_any(survey, in_group(group_of, group, counts), village)
         villages[group] += Int(last_village[group] != village)
         last_village[group] = village
       }
-    }
-
-    prove every group, last in last_village {
-      (last == village) == has_any(survey, in_group(group_of, group, counts), village)
-    } by {
-      unfold has_any(survey, in_group(group_of, group, counts), village)
     }
   }
 
@@ -203,7 +194,6 @@ pub fn thin(
         == in_category(given, weights, at, category)
       if households < minimum or villages < 2 {
         thin = Thin { variable: variable.name, category, households, villages }
-        prove thin.is_true(survey, given, weights, minimum)
         found.push(thin)
       }
     }

@@ -170,9 +170,6 @@ fn number_villages(households: [Household]) -> (List<Text>, List<u32>) {
   village_of.reserve_exact(households.size)
   for at, household in households {
     invariant village_of.size == at
-    invariant every name in villages.keys() {
-      any each in households { each.village == name }
-    }
 
     invariant every number, name in villages.keys() { villages.get(name) == number }
 
@@ -190,8 +187,6 @@ fn find_categories(
   numbers: [Map<Text, Size>],
   chunk_size: Size = 1024,
 ) -> List<List<u32>> fails Problem {
-  spec count = households.size.ceil_div(chunk_size)
-
   proved require chunk_size >= 1 and are_numbers(numbers, variables)
   claim succeeds == every household in households { household.is_valid(variables) }
   claim if succeeds { are_categories(result, households, variables) }
@@ -208,15 +203,12 @@ fn find_categories(
     invariant are_categories(category_of, households[..done], variables)
     invariant every h in 0..done { households[h].is_valid(variables) }
 
-    prove _number * chunk_size < households.size
-    prove chunk.is_of(households[done..min(done + chunk_size, households.size)], variables)
     match chunk {
       :checked(found) => append(edit category_of, found)
       :refused(problem) => fail problem
     }
   }
 
-  prove count * chunk_size >= households.size
   category_of
 }
 
@@ -264,10 +256,6 @@ fn check_chunk(
   var category_of = variables.map(_ => List<u32>.filled(households.size, 0))
   for h, household in households {
     invariant every done in 0..h { households[done].is_valid(variables) }
-    invariant every at, categories in category_of {
-      categories.size == households.size
-        and every done in 0..h { is_in(households[done], at, variables[at], categories[done]) }
-    }
 
     if not is_amount(household.weight) { return :refused(:bad_weight(start + h)) }
     if household.categories.size != variables.size {
@@ -285,8 +273,6 @@ fn check_chunk(
         else return :refused(:unknown_category(start + h, variables[variable].name, category))
       category_of[variable][h] = narrow(number)
     }
-
-    prove every at, variable in variables { is_in(household, at, variable, category_of[at][h]) }
   }
 
   :checked(category_of)
@@ -313,7 +299,6 @@ fn number_categories(variables: [Variable]) -> List<Map<Text, Size>> fails Probl
 
   var names = Set<Text>(), all_numbers = List<Map<Text, Size>>()
   for at, variable in variables {
-    invariant are_numbers(all_numbers, variables[..at])
     invariant every done in 0..at {
       variables[done].is_valid()
         and names.has(variables[done].name)

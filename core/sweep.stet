@@ -200,10 +200,7 @@ inline fn add_legs(
 
   sums.fill([0.0; width])
   spec done = pass.schedule.done
-  proof starts(task, sums, done[0])
   for at, leg in pass.legs {
-    invariant task.has_weights(weights, done[at]) and task.has_sums(sums, done[at])
-
     add_leg(
       leg,
       kernel,
@@ -235,14 +232,11 @@ inline fn add_leg(
   claim task.has_weights(weights, end) and task.has_sums(sums, end)
 
   (one, other) = leg.categories
-  proof unfold task.route.has_leg(leg, start, end)
   spec var done: List<Int> = start
   var first = sums[one], second = sums[other]
   for _at, pair in leg.pairs {
     invariant done
       == start.with_item_at(other, start[other] + _at).with_item_at(one, start[one] + _at)
-    invariant task.has_weights(weights, done)
-    invariant task.has_sum(first, one, task.route.items.end(one, start[one] + _at))
     invariant task.has_sum(second, other, task.route.items.end(other, start[other] + _at))
 
     add_item(
@@ -270,8 +264,6 @@ inline fn add_leg(
   spec paired = done
   for _at, step in leg.rest {
     invariant done == paired.with_item_at(one, paired[one] + _at)
-    invariant task.has_weights(weights, done)
-    invariant task.has_sum(first, one, task.route.items.end(one, paired[one] + _at))
 
     add_item(
       step,
@@ -285,7 +277,6 @@ inline fn add_leg(
     spec done = done.with_item_at(one, done[one] + 1)
   }
 
-  prove done == end
   sums[other] = second
   sums[one] = first
 }
@@ -310,24 +301,11 @@ inline fn add_item(
 
   spec start = items.end(category, done[category])
   prove task.has_shape()
-      and items.size == kernel.item_size
-      and schedule.is_next(items.category_of, items.size, category, start, step.cell) by {
-    unfold kernel.does(task)
-  }
+    and items.size == kernel.item_size
+    and schedule.is_next(items.category_of, items.size, category, start, step.cell)
 
-  proof unfold schedule.is_next(items.category_of, items.size, category, start, step.cell)
-  proof unfold task.has_weights(weights, done)
   proof skips(task, sum, category, start, step.cell)
   for k in 0..kernel.item_size {
-    invariant task.has_sum(sum, category, step.cell + k)
-    invariant every cell, row in weights {
-      if step.cell <= cell < step.cell + k {
-        task.leaves(row, cell)
-      } else {
-        identical(row, (old weights)[cell])
-      }
-    }
-
     add_cell(step, k, kernel, edit weights[Int(step.cell) + k], edit sum, task, category)
   }
 }
@@ -355,8 +333,6 @@ inline fn add_cell(
   proved require identical(weight, task.before[cell]) and task.has_sum(sum, category, cell)
   claim task.leaves(weight, cell) and task.has_sum(sum, category, cell + 1)
 
-  proof unfold kernel.does(task)
-  prove step.owed == route.owed_of[cell]
   var row = times(weight, kernel.owed[step.owed])
   if kernel.own_by is not :nothing {
     own = if kernel.own_by is :cell(by_block) {
@@ -365,12 +341,10 @@ inline fn add_cell(
       step.own
     }
 
-    prove own == route.own_of[cell]
     row = times(row, kernel.own[own])
     weight = row
   }
 
-  prove every lane in 0..width { identical(row[lane], task.after[lane][cell]) }
   add(edit sum, row)
 }
 
@@ -381,17 +355,7 @@ proof fn skips(task: Task, sum: Row, category: Int, start: Int, end: Int) {
   decreases end
   claim task.has_sum(sum, category, end)
 
-  if start < end {
-    skips(task, sum, category, start, end - 1)
-    unfold task.has_sum(sum, category, end - 1)
-  }
-}
-
-proof fn starts(task: Task, sums: [Row], done: [Int]) {
-  require task.has_shape(), task.route.items.cover(task.before.size)
-  require done.size == sums.size, sums.size == task.route.items.firsts.size
-  require every category, sum in sums { done[category] == 0 and identical(sum, [0.0; width]) }
-  claim task.has_weights(task.before, done) and task.has_sums(sums, done)
+  if start < end { skips(task, sum, category, start, end - 1) }
 }
 
 proof fn finishes(task: Task, weights: [Row], sums: [Row], done: [Int]) {
@@ -403,18 +367,8 @@ proof fn finishes(task: Task, weights: [Row], sums: [Row], done: [Int]) {
 
   claim task.is_finished(weights, sums)
 
-  unfold task.has_weights(weights, done)
   prove every category, sum in sums { task.has_sum(sum, category, weights.size) } by {
     count = done[category]
-    if count > 0 {
-      unfold schedule.is_next(
-        items.category_of,
-        items.size,
-        category,
-        items.end(category, count - 1),
-        items.firsts[category][count - 1],
-      )
-    }
 
     skips(task, sum, category, items.end(category, count), weights.size)
   }

@@ -89,13 +89,6 @@ pub simd fn batch_values(
     // A total only needs the weights to see that they aren't 0.
     :packed(packed) if statistic is :total and packed.keeps_every_weight => {
       answers = add_packed_answers(groups, division, sums, cells.packing(), packed, goal)
-      prove every group, total in answers {
-        every lane, sample in goal.samples {
-          sample.has_value(goal.group_of, group, statistic, total.answers[lane])
-        }
-      } by {
-        unfold goal.has_total(total.weights, total.answers, group, cells.size(), false)
-      }
 
       return answers.map(total => total.answers)
     }
@@ -122,10 +115,6 @@ inline fn value_of(total: Rows, statistic: Statistic) -> Row {
 
   var values = [0.0; width]
   for lane in 0..width {
-    invariant every done in 0..lane {
-      is_value(values[done], total.weights[done], total.answers[done], statistic)
-    }
-
     (weight, answer) = (total.weights[lane], total.answers[lane])
     value = if statistic is :mean { answer / weight } else { answer }
     values[lane] = if weight == 0.0 { F64.nan() } else { value }
@@ -394,13 +383,6 @@ proof fn others_stay(goal: Goal, totals: [Rows], cell: Int, with_weights: Bool) 
   require 0 <= cell < goal.group_of.size,
     goal.has_others(totals, goal.group_of[cell], cell, with_weights)
   claim goal.has_others(totals, goal.group_of[cell], cell + 1, with_weights)
-
-  prove every other, total in totals {
-    other == goal.group_of[cell]
-      or goal.has_total(total.weights, total.answers, other, cell + 1, with_weights)
-  } by {
-    unfold goal.has_total(total.weights, total.answers, other, cell, with_weights)
-  }
 }
 
 // The next patch that a pass over the cells will come to.
@@ -435,24 +417,12 @@ inline fn add_cell(
   claim next.is_at(sums, at + 1)
     and goal.has_total(weights, answers, goal.group_of[at], at + 1, with_weights)
 
-  proof {
-    unfold goal.has_sums(sums)
-    unfold goal.has_factors(source)
-    unfold goal.has_total(weights, answers, goal.group_of[at], at, with_weights)
-  }
-
   factor = match source {
     :packed(packed, places) => packed.row(places, block, cell)
     :whole(rows) => rows[block * block_size + cell]
   }
 
-  prove every lane, sample in goal.samples { identical(factor[lane], sample.factors[at]) }
   if block * block_size + cell != next.cell {
-    prove every sample in goal.samples {
-      identical(sums.whole[block][cell][0], sample.weights[at])
-        and identical(sums.whole[block][cell][1], sample.answers[at])
-    }
-
     if with_weights {
       add(edit weights, times(factor, [sums.whole[block][cell][0]; width]))
     }

@@ -56,8 +56,6 @@ pub simd fn scaled(start: [F64], members: Membership, factors: [F64]) -> List<We
   var weights = List<Weight>(), at: Size = 0, all_valid = [u64.max_value(); lanes]
   weights.reserve_exact(start.size)
   while at + stride <= start.size {
-    invariant weights.size == at and at % 2 == 0
-    invariant every k in 0..lanes { all_valid[k] == 0 or all_valid[k] == u64.max_value() }
     invariant every h, weight in weights {
       all_valid != [u64.max_value(); lanes]
         or identical(weight, start[h] * factors[members.cell_of(h)])
@@ -80,16 +78,9 @@ pub simd fn scaled(start: [F64], members: Membership, factors: [F64]) -> List<We
 
       prove every k in 0..lanes {
         identical(factor[k], factors[members.cell_of(at + row * lanes + k)])
-      } by {
-        cases k
       }
 
       for k in 0..lanes {
-        invariant all_valid != [u64.max_value(); lanes]
-          or (was_valid and every h in at..at + row * lanes + k {
-            identical(found[h - at], start[h] * factors[members.cell_of(h)])
-          })
-
         product = start[at + row * lanes + k] * factor[k]
         found[row * lanes + k] = if 0.0 <= product <= F64.max_value() { product } else { 0.0 }
         all_valid[k] &= if 0.0 <= product <= F64.max_value() { u64.max_value() } else { 0 }

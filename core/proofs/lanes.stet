@@ -24,8 +24,6 @@ proof fn stays_on_course(
     count + Int(is_active),
     is_active and not model.is_settled(next, axes, tolerance),
   )
-
-  unfold is_on_course(start, axes, tolerance, done, count, is_active)
 }
 
 proof fn owes_ones(
@@ -44,7 +42,6 @@ proof fn owes_ones(
 
   claim plan.holds(weights, ratios, owed, samples)
 
-  unfold plan.holds(weights, ratios, none, samples)
   ones_change_nothing(weights)
 }
 
@@ -52,23 +49,6 @@ proof fn ones_change_nothing(weights: [Row]) {
   claim every row in weights {
     every lane in 0..width { identical(row[lane] * 1.0, row[lane]) }
   }
-}
-
-// Only the ratios that are owed matter.
-proof fn still_holds(
-  plan: Plan,
-  weights: [Row],
-  a: [List<Row>],
-  b: [List<Row>],
-  owed: Size?,
-  samples: [List<F64>],
-) {
-  require plan.holds(weights, a, owed, samples), a.size == b.size
-  require if owed is some(axis) { identical(a.get(axis), b.get(axis)) }
-  claim plan.holds(weights, b, owed, samples)
-  claim every sample in samples { sample.size == plan.cell_count() }
-
-  unfold plan.holds(weights, a, owed, samples)
 }
 
 proof fn takes_its_turn(
@@ -89,16 +69,12 @@ proof fn takes_its_turn(
 
   claim are_scaled(before, after, ratios, axes[at])
 
-  unfold are_sums(sums, axes[at], before)
   prove every lane in 0..width {
     after[lane].size == before[lane].size and every cell, category in axes[at].category_of {
       identical(after[lane][cell], before[lane][cell] * ratios[category][lane])
     }
   } by {
-    if has_lane(active, lane) {
-      prove identical(after[lane], model.scaled(before[lane], axes[at]))
-    } else {
-      prove identical(after[lane], before[lane])
+    if not has_lane(active, lane) {
       prove every weight in before[lane] { identical(weight * 1.0, weight) }
     }
   }

@@ -69,32 +69,7 @@ proof fn members_so_far(
     members_so_far(layout, number, members, values, at, layer, count - 1)
     unfold member.is_right(layout, number, start)
     others_add_nothing(layout, number, values, cell, village, start, member.household)
-    has_its_own_place(layout, number, member, start, at, layer)
   }
-}
-
-proof fn has_its_own_place(
-  layout: Layout,
-  number: Int,
-  member: Member,
-  start: Int,
-  at: Int,
-  layer: Int,
-) {
-  grouping = layout.layers.grouping
-  section = layout.sections[number]
-  cell = section.cells[at]
-
-  require is_a_part(layout, number, at, layer), member.is_right(layout, number, start)
-
-  claim (member.part == section.bounds[layer] + at)
-    == grouping.is_in(member.household, cell, grouping.villages_in[cell][layer])
-
-  unfold member.is_right(layout, number, start)
-  its_layer = layout.layers.layer_of[member.household]
-  prove section.bounds[its_layer] <= member.part < section.bounds[its_layer + 1]
-  prove section.bounds[layer] + at < section.bounds[layer + 1]
-  cases its_layer < layer, its_layer > layer
 }
 
 proof fn others_add_nothing(

@@ -1,14 +1,5 @@
 part of sums
 
-proof fn has_right_sizes(sums: Sums, cells: Cells, values: Values, batch: Int) {
-  require sums.are_of(cells, values), 0 <= batch < cells.parts.gaps.size
-  claim sums.whole.size * block_size == cells.size()
-    and are_rising(cells.parts.gaps[batch].cells, cells.size())
-
-  unfold sums.are_of(cells, values)
-  unfold cells.parts.are_valid()
-}
-
 // A gap leads to the sum of its cell without its lane's village.
 proof fn gap_has_the_rest(sums: Sums, cells: Cells, values: Values, batch: Int, at: Int) {
   gaps = cells.parts.gaps[batch]
@@ -24,20 +15,12 @@ proof fn gap_has_the_rest(sums: Sums, cells: Cells, values: Values, batch: Int, 
     and gap.part < sums.by_section[gap.section].without.size
     and is_sum(rest[0], rest[1], cells, values, cell, village)
 
-  unfold sums.are_of(cells, values)
-  unfold cells.parts.are_valid()
   (layout, found) = (cells.parts.layout, cells.parts.found[batch].parts[at])
   prove gap.slot / width < gaps.cells.size and found.is_right(layout, batch, cell)
-  unfold found.is_right(layout, batch, cell)
   layer = cells.grouping().villages_in[cell].find_where(each => each == village) else -1
-  prove layout.keeps(cell, layer, gap.section, found.part)
-  prove layout.sections[gap.section].cells[layout.home_of[cell].1] == cell
   prove every k in 0..2 {
     identical(rest[k], section_sums.rest(column(layout, values, cell, k), layer))
   }
-
-  unfold cells.grouping().sum_without(values.half(0), cell, village)
-  unfold cells.grouping().sum_without(values.half(1), cell, village)
 }
 
 // Where a lane has no gap, its village has no households to leave out.
@@ -62,12 +45,5 @@ proof fn is_whole_without_a_gap(
   village = batch * width + lane
   if any each in cells.grouping().villages_in[cell] { each == village } {
     unfold cells.parts.are_valid()
-    prove cells.parts.found[batch].has(cell, lane)
-    unfold cells.parts.found[batch].has(cell, lane)
-  } else {
-    prove is_whole(sums.pair(cell), cells, values, cell) by { unfold sums.are_of(cells, values) }
-    unfold is_whole(sums.pair(cell), cells, values, cell)
-    unfold cells.grouping().sum_without(values.half(0), cell, village)
-    unfold cells.grouping().sum_without(values.half(1), cell, village)
   }
 }
