@@ -10,6 +10,9 @@
   out for them, so their estimate is withheld too.
 - **Should a share of 0% or 100% have a wider margin?** Every replicate agrees with it, so its margin
   is 0. Anything wider would have to come from a model, and not from the replicates.
+- **Should a tolerance near 0 be refused?** Totals are checked on the cells' sums, which differ from
+  the sums of the returned weights by rounding. So a miss that's only rounding may go unnamed, which
+  matters at a tolerance like 1e-15. Such a tolerance is still accepted.
 
 ## Rules that must always hold
 1. Each replicate leaves out all the households of its one village, and no others.
@@ -34,5 +37,5 @@
   Anything else is refused, so that nothing can overflow.
 - A survey is refused if it has no variable, fewer than two villages, a repeated variable or
   category, or a household without exactly one known category for each variable.
-- Households and cells are numbered in 32 bits, so a survey with billions of households would panic.
+- Households and cells are numbered in 32 bits, so a survey with billions of households panics.
 - Names are compared exactly, including their case and spaces.

@@ -3,7 +3,8 @@ A Stet package that adjusts a household survey's weights to known population tot
 repeats the adjustment with each village left out in turn, and the spread of those *replicates*
 gives each estimate a margin of error that allows for both the weighting and the villages.
 
-Add it to a program with `stet add PATH/TO/THIS/FOLDER survey/raking`, and then:
+Add it to a program with `stet add PATH/TO/THIS/FOLDER survey/raking`. That checks its proofs, and
+so does your first `stet prove`, which each take about half a minute. Then:
 
 ```stet
 import survey/raking { Household, Options, Variable }
@@ -92,32 +93,55 @@ To time 60 surveys of 900 villages:
 It also prints a checksum of the results. bench/main.stet times the package beside a plain version.
 
 ## What's proved
-These hold for every call that returns.
-- Each household is left out by exactly one replicate, the one that's named for its village, and its
-  weight there is 0.
-- An estimate is published only if at least the chosen minimum of its households answered and have
-  some weight, and is withheld for too few only if there are too few.
-- Given what each category's weights came to, every total that they miss is named.
-- Given which category each household is in, every category with fewer households than the minimum
-  is listed as thin.
+These hold for every call that returns. The claims are on `Weighting` and its functions in
+raking.stet, in words that rules.stet defines. They rest on two definitions of the arithmetic, which
+fix every rounding: core/omission.stet for leaving a village out, and core/model.stet for raking.
+- **A replicate leaves out its own village, and no other.** Each household is left out by exactly one
+  replicate, the one that's named for its village. That replicate's raking and estimates use the sums
+  of all the other households, and the village's weights and answers don't change those by a single
+  bit. Its households' weights there are 0, and every other household's is its starting weight times
+  what raking scaled its cell by.
+- **Iteration counts match the plain version.** The full sample and each replicate take as many
+  iterations as core/plain.stet would from the same cells, and their cells end with the same weights,
+  bit for bit. Each household is in a cell with its own categories.
+- **Unmet totals are named,** with their own numbers, and no others are. That's for each sample, at
+  the tolerance that you chose. The proof is about what the raked *cells* add up to. Adding up the
+  returned weights rounds differently, and that step is only tested.
+- **Thin categories are listed,** with their own counts, and no others are. Those are the ones with
+  fewer than your minimum of households that have some weight, or with those in fewer than two
+  villages.
+- **An estimate is withheld for too few households exactly when there are too few** that answered and
+  have some weight. Otherwise it's published, unless they're all in one village, or some sample gives
+  the answers no weight or a statistic that isn't a number. One from a single village never is.
+- **A published figure** has the full sample's statistic, the right counts, and the margin of error
+  that the formula above gives from the replicates' statistics. It says whether any sample missed a
+  total. `estimate_by` has one estimate for each category, in order and under its own name.
+- **Input is refused exactly when it breaks the rules** in NOTES.md, or has the wrong number of
+  answers or an unknown variable.
+- The search for Student's t gives the plain bisection's value, bit for bit.
 
-Every weight that's returned is checked, on every call, to be finite and not negative. So is the
-list of each village's households, when `rake` makes it, to have them all.
+No index is ever out of range, no integer overflows, and every `while` loop ends. Apart from asking
+for a replicate that doesn't exist, or running out of memory, just the two checks below can panic.
+
+## What's checked on every call
+- Every weight that's returned is finite and not negative. That this check never fails is only tested.
+- The survey is small enough to number in 32 bits.
 
 ## What's only tested
-- The SIMD code gives the same weights and iteration counts as a plain version, bit for bit, when
-  both start from the same cells. So does its search for Student's t.
-- Every weight, iteration count, unmet total, estimate and margin of error is the same, bit for bit,
-  as that of bench/reference.stet, which works one sample at a time. That includes a survey of 900
-  villages.
-- Against a textbook version that rakes household by household, every replicate has the same
-  iteration count, and the same weights apart from rounding. That includes a survey of 600 villages.
-  The two add in different orders, so a count could differ if a sum landed within rounding error of
-  the tolerance, as it will if the tolerance is near 1e-15.
-- A replicate keeps the weight of every other village, and its estimates leave out its own.
-- Sorting households into categories, adding up what each category came to, counting villages, and
-  passing those on to `unmet`, `thin` and `estimate_by`.
-- No total that's met is named, and no sound category is listed as thin.
-- The values of estimates and margins of error. In 1,000 simulated surveys, about 95% of the 95%
-  intervals hold the true share.
-- Bad input is refused, and the most extreme input that's accepted gives finite results.
+- That the definitions are the right ones. Against a textbook version that rakes household by
+  household, every replicate has the same iteration count, and the same weights and estimates apart
+  from rounding. The weights and counts are also compared on a survey of 600 villages. The two add in
+  different orders, so a count could differ if a sum landed within rounding error of the tolerance, as
+  it will if the tolerance is near 1e-15.
+- A total that the returned weights miss by more than the tolerance, plus 1e-13, is named.
+- Households with the same categories all share one cell, and the cells are in a fixed order. Every
+  result is the same, bit for bit, as that of bench/reference.stet, which works one sample at a time.
+  That includes a survey of 900 villages, on the built program's real vector instructions.
+- An estimate is always withheld if a replicate gives its answers no weight, and the most extreme
+  input that's accepted gives finite results.
+- The values of Student's t, and that margins of error are honest. In 1,000 simulated surveys, about
+  95% of the 95% intervals hold the true share.
+- Which problem a refusal names, and the order of the replicates, thin categories and unmet totals.
+
+A user's `stet add` searches for the proofs again, and can miss one that only just passes here. So
+run slow/as_a_user.sh after changing a proof.
