@@ -120,8 +120,9 @@ fix every rounding: core/omission.stet for leaving a village out, and core/model
   answers or an unknown variable.
 - The search for Student's t gives the plain bisection's value, bit for bit.
 
-No index is ever out of range, no integer overflows, and every `while` loop ends. Apart from asking
-for a replicate that doesn't exist, or running out of memory, just the two checks below can panic.
+In the package's own code, no index is ever out of range, no integer overflows, and every loop ends.
+Apart from asking for a replicate that doesn't exist, or running out of memory, just the two checks
+below can panic there. The proofs trust Stet's own library, including its parallel loops.
 
 ## What's checked on every call
 - Every weight that's returned is finite and not negative. That this check never fails is only tested.
