@@ -200,3 +200,24 @@ test "an estimate is withheld if a replicate takes all its households to 0" {
   expect weighting.estimate(each(Statistic.all), [1.0, 2.0, none, none, none, none])
     == :withheld(:no_margin_of_error)
 }
+
+// The south is all young, and needs more than the young total. So each iteration shrinks the young
+// of the north, until a float has hardly any digits left for their weights.
+test "a mean is withheld once its households' weights are too small to work it out" {
+  var households = List<raking.Household>(), answers = List<F64?>()
+  for at in 0..30 {
+    for (district, age) in [("north", "young"), ("north", "old"), ("south", "young")] {
+      households.push(home("v{at % 6}", [district, age, "c{at / 2}"]))
+      answers.push(if district == "north" and age == "young" { 0.4 } else { none })
+    }
+  }
+
+  clinic = Variable { name: "clinic", totals: List.filled_by(15, at => ("c{at}", 100.0 / 15.0)) }
+  variables = [surveys.district, surveys.age, clinic]
+  early = raking.rake(households, variables, Options { max_iterations: 1000 })
+  expect "{early.estimate(:mean, answers)}" == "0.400 ± 0.000 (some totals are unmet)"
+
+  late = raking.rake(households, variables, Options { max_iterations: 2000 })
+  expect late.weights[0] > 0.0
+  expect late.estimate(:mean, answers) == :withheld(:no_margin_of_error)
+}
