@@ -1,4 +1,5 @@
 import raking { Estimate, Figure, Options, Statistic, Variable, Weighting }
+import random
 import ./surveys { home, is_close, random_answers, random_case }
 import ./textbook
 
@@ -220,4 +221,35 @@ test "a mean is withheld once its households' weights are too small to work it o
   late = raking.rake(households, variables, Options { max_iterations: 2000 })
   expect late.weights[0] > 0.0
   expect late.estimate(:mean, answers) == :withheld(:no_margin_of_error)
+}
+
+test "however small the weights become, a mean is the textbook's or is withheld" (seed: u64) {
+  var rng = random.new(seed), households = List<raking.Household>(), answers = List<F64?>()
+  scale = [1e-49, 0.01, 1.0, 1.0, 1e49][rng.below(5)]
+  for at in 0..6 {
+    for (district, age) in [("north", "young"), ("north", "old"), ("south", "young")] {
+      households.push(home("v{at % 3}", [district, age, "c{at}"], scale * (0.5 + rng.float())))
+      answers.push(if district == "north" and age == "young" { rng.float() } else { none })
+    }
+  }
+
+  young = 5.0 + 30.0 * rng.float()
+  variables = [
+    surveys.district,
+    Variable { name: "age", totals: [("young", young), ("old", 100.0 - young)] },
+    Variable { name: "clinic", totals: List.filled_by(6, at => ("c{at}", 100.0 / 6.0)) },
+  ]
+
+  options = Options { minimum_households: 1, max_iterations: rng.between(1, 3000) }
+  weighting = raking.rake(households, variables, options)
+  samples = [weighting.weights] + [0, 1, 2].map(at => weighting.replicate_weights(at))
+  :published(found) = weighting.estimate(:mean, answers) else {
+    expect weighting.weights[0] < 1e-190
+    return
+  }
+
+  // A mean doesn't depend on the weights' scale, and this one keeps the textbook's digits.
+  means = samples.map(weights => textbook.statistic(:mean, weights.map(w => w * 1e200), answers))
+  expect found.value.is_near(means[0], 1e-10)
+  expect found.standard_error.is_near(textbook.standard_error(means[0], means[1..]), 1e-10)
 }
