@@ -33,6 +33,9 @@
   says whether the full sample or any replicate missed one.
 - A household whose raked weight is 0 doesn't count toward the minimum, for a category or an estimate.
   Its answer still counts in any replicate that gives it some weight.
+- A mean is withheld if some sample gives the households that answered less than 1e-200 of weight in
+  all, since weights near the smallest float have no digits left. Totals that can't all be met do
+  that, given enough iterations.
 - A starting weight or a total is 0, or from 1e-50 to 1e50, and an answer is from -1e50 to 1e50.
   Anything else is refused, so that nothing can overflow.
 - A survey is refused if it has no variable, fewer than two villages, a repeated variable or

@@ -112,7 +112,8 @@ fix every rounding: core/omission.stet for leaving a village out, and core/model
   villages.
 - **An estimate is withheld for too few households exactly when there are too few** that answered and
   have some weight. Otherwise it's published, unless they're all in one village, or some sample gives
-  the answers no weight or a statistic that isn't a number. One from a single village never is.
+  the answers no weight or a statistic that isn't a number. One from a single village never is, and
+  nor is a mean if some sample gives the answers less than 1e-200 of weight.
 - **A published figure** has the full sample's statistic, the right counts, and the margin of error
   that the formula above gives from the replicates' statistics. It says whether any sample missed a
   total. `estimate_by` has one estimate for each category, in order and under its own name.
@@ -138,7 +139,7 @@ below can panic there. The proofs trust Stet's own library, including its parall
 - Households with the same categories all share one cell, and the cells are in a fixed order. Every
   result is the same, bit for bit, as that of bench/reference.stet, which works one sample at a time.
   That includes a survey of 900 villages, on the built program's real vector instructions.
-- An estimate is always withheld if a replicate gives its answers no weight, and the most extreme
+- A total is always withheld if a replicate gives its answers no weight, and the most extreme
   input that's accepted gives finite results.
 - The values of Student's t, and that margins of error are honest. In 1,000 simulated surveys, about
   95% of the 95% intervals hold the true share.

@@ -171,7 +171,10 @@ fn Reference.estimate(
       })
     }
 
-    if weight == 0.0 { return :withheld(:no_margin_of_error) }
+    if weight == 0.0 or (statistic is :mean and weight < 1e-200) {
+      return :withheld(:no_margin_of_error)
+    }
+
     values.push(if statistic is :mean { total / weight } else { total })
   }
 

@@ -21,7 +21,8 @@ pub data Figure {
 }
 
 // There's no margin of error if a replicate leaves none of the households with any weight, as
-// happens when they're all in one village.
+// happens when they're all in one village. Nor is there for a mean, if raking takes their weights
+// so near to 0 that it can't be worked out.
 pub type Reason = too_few_households | no_margin_of_error
 
 Estimate is Shown {
@@ -32,7 +33,8 @@ Estimate is Shown {
         "{figure.value.to_fixed(3)} ± {figure.margin_of_error.to_fixed(3)}{warning}"
       }
       :withheld(:too_few_households) => "withheld: too few households"
-      :withheld(:no_margin_of_error) => "withheld: a replicate has none of its households"
+      :withheld(:no_margin_of_error) =>
+        "withheld: a replicate has none of its households, or they have almost no weight"
     }
   }
 }
@@ -80,7 +82,7 @@ spec fn sum_of_squares(value: F64, replicates: [F64], count: Int) -> F64 {
 }
 
 // `values` has the statistic of every replicate, and then the full sample's. It's not a number in a
-// sample that gives the households no weight.
+// sample that gives the households too little weight to have one.
 pub fn estimate(values: [F64], support: Support, terms: Terms) -> Estimate {
   require values.size >= 1
   claim is_right(result, values, support, terms)

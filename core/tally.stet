@@ -9,6 +9,11 @@ import ./model
 import ./places { Places }
 import ./sums { BatchSums, Rows, Values }
 
+// When totals can't all be met, raking shrinks some weights without end. Near the smallest floats
+// they lose their digits, and a mean of them is noise. This is far enough above those for their
+// factors to keep every digit too, even from the largest starting weights.
+const least_weight_for_a_mean = 1e-200
+
 // In one sample, each cell has a factor, the weight of its households that answered, and the
 // weighted total of their answers.
 pub spec data Sample { factors: List<F64>, weights: List<F64>, answers: List<F64> }
@@ -39,7 +44,8 @@ pub spec fn Sample.value(self, group_of: [u32], group: Int, statistic: Statistic
   if statistic is :mean { total / @weight(group_of, group) } else { total }
 }
 
-// It's the group's statistic, or else it's not a number because the group has no weight.
+// It's the group's statistic, or else it's not a number because the group has no weight. A mean is
+// never taken from too little.
 pub spec fn Sample.has_value(
   self,
   group_of: [u32],
@@ -49,16 +55,17 @@ pub spec fn Sample.has_value(
 ) -> Bool {
   opaque
 
-  identical(value, @value(group_of, group, statistic))
-    or (value.is_nan() and @weight(group_of, group) == 0.0)
+  weight = @weight(group_of, group)
+  if statistic is :mean and weight < 1e-200 { return value.is_nan() }
+  identical(value, @value(group_of, group, statistic)) or (value.is_nan() and weight == 0.0)
 }
 
 pub spec fn are_groups(group_of: [u32], groups: Int, cells: Int) -> Bool {
   groups >= 1 and group_of.size == cells and every group in group_of { group < groups }
 }
 
-// Returns each group's statistic in each lane. It's not a number where the group has no weight, but
-// that's only promised if the group has households in two villages.
+// Returns each group's statistic in each lane. A mean isn't a number where the group has too little
+// weight. Nor is a total where it has none, if the group has households in two villages.
 pub simd fn batch_values(
   cells: Cells,
   sums: BatchSums,
@@ -116,15 +123,17 @@ inline fn value_of(total: Rows, statistic: Statistic) -> Row {
   var values = [0.0; width]
   for lane in 0..width {
     (weight, answer) = (total.weights[lane], total.answers[lane])
-    value = if statistic is :mean { answer / weight } else { answer }
-    values[lane] = if weight == 0.0 { F64.nan() } else { value }
+    values[lane] = match statistic {
+      :mean => if weight < least_weight_for_a_mean { F64.nan() } else { answer / weight }
+      :total => if weight == 0.0 { F64.nan() } else { answer }
+    }
   }
 
   values
 }
 
 spec fn is_value(value: F64, weight: F64, answer: F64, statistic: Statistic) -> Bool {
-  if weight == 0.0 { return value.is_nan() }
+  if weight == 0.0 or (statistic is :mean and weight < 1e-200) { return value.is_nan() }
   identical(value, if statistic is :mean { answer / weight } else { answer })
 }
 
