@@ -253,3 +253,9 @@ test "however small the weights become, a mean is the textbook's or is withheld"
   expect found.value.is_near(means[0], 1e-10)
   expect found.standard_error.is_near(textbook.standard_error(means[0], means[1..]), 1e-10)
 }
+
+test "a rare answer's share and margin aren't printed as 0" {
+  households = List.filled_by(10_000, at => home("v{at % 20}", ["all"]))
+  answers = List<F64?>.filled_by(households.size, at => F64(Int(at < 2)))
+  expect "{raking.rake(households, [everyone]).estimate(:mean, answers)}" == "0.00020 ± 0.00029"
+}
