@@ -1,0 +1,43 @@
+import raking { Estimate, Figure }
+import random
+
+fn printed(value: F64, margin_of_error: F64) -> Text {
+  estimate: Estimate = :published(Figure {
+    value,
+    standard_error: margin_of_error / 2.0,
+    margin_of_error,
+    households: 25,
+    villages: 2,
+    meets_totals: true,
+  })
+
+  "{estimate}"
+}
+
+fn read_back(text: Str) -> (F64, F64) {
+  [some(value), some(margin)] =
+    text.split_text(" ± ").map(number => number.to_float()) else panic("it's {text}")
+  (value, margin)
+}
+
+// Half of these are of a size that a survey might have, and the rest are of any size at all.
+fn random_amount(edit rng: random.Rng) -> F64 {
+  power = if rng.chance(0.5) { rng.between(-8, 8) } else { rng.between(-300, 100) }
+  (1.0 + 9.0 * rng.float()) * 10.0.powi(power)
+}
+
+test "printing moves a value or its margin by no more than 5% of the margin" (seed: u64) {
+  var rng = random.new(seed)
+  margin = random_amount(edit rng)
+  value = margin * rng.normal() * 10.0.powi(rng.between(-3, 8))
+  (shown_value, shown_margin) = read_back(printed(value, margin))
+  expect shown_margin.is_near(margin, 0.05 * margin)
+  expect shown_value.is_near(value, 0.05 * margin)
+}
+
+test "printing moves a value with no margin by no more than 5%" (seed: u64) {
+  var rng = random.new(seed)
+  value = random_amount(edit rng) * if rng.chance(0.5) { 1.0 } else { -1.0 }
+  (shown_value, shown_margin) = read_back(printed(value, 0.0))
+  expect shown_value.is_near(value, 0.05 * value.abs()) and shown_margin == 0.0
+}
