@@ -36,6 +36,8 @@
 - A mean is withheld if some sample gives the households that answered less than 1e-200 of weight in
   all, since weights near the smallest float have no digits left. Totals that can't all be met do
   that, given enough iterations.
+- An estimate is printed with three decimal places, or as many as show two digits of its margin. A
+  margin under a billionth of the value is taken for rounding error, and adds no places.
 - A starting weight or a total is 0, or from 1e-50 to 1e50, and an answer is from -1e50 to 1e50.
   Anything else is refused, so that nothing can overflow.
 - A survey is refused if it has no variable, fewer than two villages, a repeated variable or

@@ -30,13 +30,27 @@ Estimate is Shown {
     match self {
       :published(figure) => {
         warning = if figure.meets_totals { "" } else { " (some totals are unmet)" }
-        "{figure.value.to_fixed(3)} ± {figure.margin_of_error.to_fixed(3)}{warning}"
+        "{figure.interval()}{warning}"
       }
       :withheld(:too_few_households) => "withheld: too few households"
       :withheld(:no_margin_of_error) =>
         "withheld: a replicate has none of its households, or they have almost no weight"
     }
   }
+}
+
+// Has three decimal places, or more if it takes more to show two digits of the margin. A margin
+// that's only rounding error has no digits worth showing, so then it's two of the value's.
+fn Figure.interval(self) -> Text {
+  is_rounding_error = @margin_of_error <= 1e-9 * @value.abs()
+  to_show = if is_rounding_error { @value.abs() } else { @margin_of_error }
+  for places in 3..=12 {
+    if to_show == 0.0 or to_show * 10.0.powi(places) >= 10.0 {
+      return "{@value.to_fixed(places)} ± {@margin_of_error.to_fixed(places)}"
+    }
+  }
+
+  "{@value} ± {@margin_of_error}"  // These are small enough to need exponents.
 }
 
 // What's the same for all the estimates from one weighting.

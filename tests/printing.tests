@@ -14,6 +14,15 @@ fn printed(value: F64, margin_of_error: F64) -> Text {
   "{estimate}"
 }
 
+test printed {
+  0.6624, 0.0921  => "0.662 ± 0.092"
+  0.4262, 0.00142 => "0.4262 ± 0.0014"
+  7.3, 4e-13      => "7.300 ± 0.000"
+  0.0004, 0.0     => "0.00040 ± 0.00000"
+  0.0, 0.0        => "0.000 ± 0.000"
+  2.5e-19, 1e-19  => "2.5e-19 ± 1e-19"
+}
+
 fn read_back(text: Str) -> (F64, F64) {
   [some(value), some(margin)] =
     text.split_text(" ± ").map(number => number.to_float()) else panic("it's {text}")
