@@ -68,10 +68,21 @@ which is also how to ask about any subgroup. A total covers only the households 
 | `tolerance` | 1e-6 | How far a category may be from its total, as a fraction of that total |
 | `max_iterations` | 100 | When to give up, and name the totals that are still unmet |
 
+An option that's out of range panics where you set it. Check one that comes from outside first, as in
+`raking.Confidence.of(number)`.
+
 With G villages, the variance is (G − 1) / G times the sum of the replicates' squared differences
 from the full sample's estimate. The margin of error is its square root times Student's t, with one
-degree of freedom fewer than there are villages among the households that answered. If they all
-gave the same answer, a mean's margin is 0, which shows no spread in the sample and not certainty.
+degree of freedom fewer than there are villages among the households that answered.
+
+A figure can mislead in these cases, which NOTES.md has numbers for:
+- **Everyone, or nearly everyone, gave the same answer.** The margin is too narrow. One of 0 shows no
+  spread in the sample, and not certainty.
+- **The villages were drawn within strata.** The margin can be several times too wide, unless you
+  rake to those strata.
+- **The tolerance is looser than about 1e-3.** Now and then the margin is several times too wide.
+- **Some totals are unmet.** Raking may have left almost all the weight on a few households, while
+  the others still count toward the minimum.
 
 ## Speed
 Households with the same categories are raked as one *cell*. Eight replicates run side by side in
@@ -86,7 +97,8 @@ shared cores with AVX-512, for six variables and 19,200 possible cells:
 The smaller job takes about 70 ms with only AVX2, and 160 ms on one core. The memory includes the
 caller's own data. A `Weighting` usually keeps a little over 1 byte for each cell in each replicate,
 and up to 8 if there's only one variable, or so many that most households have a cell to themselves.
-To time 60 surveys of 900 villages:
+Totals that contradict each other, even slightly, also take 8, and use every iteration. The larger
+`rake` then needs 7 s and 3 GB. To time 60 surveys of 900 villages:
 
     stet build bench/job.stet -o tmp/job && tmp/job 60 900
 
@@ -116,7 +128,8 @@ fix every rounding: core/omission.stet for leaving a village out, and core/model
   nor is a mean if some sample gives the answers less than 1e-200 of weight.
 - **A published figure** has the full sample's statistic, the right counts, and the margin of error
   that the formula above gives from the replicates' statistics. It says whether any sample missed a
-  total. `estimate_by` has one estimate for each category, in order and under its own name.
+  total. `estimate_by` has one estimate for each category, in order and under its own name. The
+  statistics come from the cells' sums, and that the returned weights give the same is only tested.
 - **Input is refused exactly when it breaks the rules** in NOTES.md, or has the wrong number of
   answers or an unknown variable.
 - The search for Student's t gives the plain bisection's value, bit for bit.
@@ -133,17 +146,21 @@ below can panic there. The proofs trust Stet's own library, including its parall
 - That the definitions are the right ones. Against a textbook version that rakes household by
   household, every replicate has the same iteration count, and the same weights and estimates apart
   from rounding. The weights and counts are also compared on a survey of 600 villages. The two add in
-  different orders, so a count could differ if a sum landed within rounding error of the tolerance, as
-  it will if the tolerance is near 1e-15.
-- A total that the returned weights miss by more than the tolerance, plus 1e-13, is named.
+  different orders, so a count or an unmet total could differ if a sum landed within rounding error of
+  the tolerance, as it will if the tolerance is near 1e-15.
+- A total that the returned weights miss by more than the tolerance, plus rounding error, is named.
+  That error is under 1e-13 in the tests' small surveys, but reached 2e-12 with 600,000 households.
 - Households with the same categories all share one cell, and the cells are in a fixed order. Every
   result is the same, bit for bit, as that of bench/reference.stet, which works one sample at a time.
   That includes a survey of 900 villages, on the built program's real vector instructions.
 - A total is always withheld if a replicate gives its answers no weight, and the most extreme
   input that's accepted gives finite results.
 - The values of Student's t, and that margins of error are honest. In 1,000 simulated surveys, about
-  95% of the 95% intervals hold the true share.
-- Which problem a refusal names, and the order of the replicates, thin categories and unmet totals.
+  95% of the 95% intervals hold the true share. That's for a share of 60%, in 15 villages of equal
+  size and weight.
+- Printing an estimate moves its numbers by no more than 5% of its margin, unless that's only rounding.
+- Which problem a refusal names, the order of the replicates, and that thin categories and unmet
+  totals are listed in order and just once.
 
 A user's `stet add` searches for the proofs again, and can miss one that only just passes here. So
 run slow/as_a_user.sh after changing a proof.
