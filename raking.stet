@@ -10,6 +10,7 @@ part rules
 import parallel
 import ./core/blocks { Axis }
 import ./core/cells { Cells }
+import ./core/effective
 import ./core/jackknife { Terms }
 import ./core/job { Job }
 import ./core/lanes
@@ -82,7 +83,15 @@ pub type Weighting {
   // Each sample names the totals that its raked cells miss, and no others.
   claim every sample in 0..@replicates.size + 1 { @names_the_unmet(sample) }
   // The thin categories are the ones with too few households, or with fewer than two villages.
-  claim support.are_the_thin(@thin, @survey, @households, @weights, @options.minimum_households)
+  // While the full sample misses a total, so are those with too low an effective count.
+  claim support.are_the_thin(
+    @thin,
+    @survey,
+    @households,
+    @weights,
+    @options.minimum_households,
+    not @unmet.is_empty(),
+  )
 
 // Rakes the survey and each of its replicates, until every total is met or the iterations run out.
 pub fn rake(
@@ -114,9 +123,15 @@ pub fn rake(
   (raked, outcomes) = rake_samples(survey, cells, options)
   full = survey.villages.size
   weights = sample_weights(survey, cells, raked, full)
-  thin = support.thin(survey, weights, options.minimum_households, proof_only(households))
   job: ProofOnly<Job> = proof_only(job_for(survey, cells, options))
   (iterations, unmet) = ending(survey, outcomes, full, options, job)
+  thin = support.thin(
+    survey,
+    weights,
+    options.minimum_households,
+    not unmet.is_empty(),
+    proof_only(households),
+  )
   replicates = List.filled_by(full, at => {
     end = ending(survey, outcomes, at, options, job)
     Replicate { village: survey.villages[at], iterations: end.0, unmet: end.1 }
@@ -267,6 +282,16 @@ fn Weighting.estimate_groups(
   claim if succeeds {
     result.size == groups.count and every group, estimate in result {
       @gives(estimate, statistic, answers, groups.variable, group)
+    }
+  }
+
+  // While the full sample misses a total, no figure rests on too few effective households.
+  claim if succeeds and not @unmet.is_empty() {
+    every group, estimate in result {
+      if estimate is :published(_) {
+        effective.count_of(@weights, @basis(answers, groups.variable, group)) is some(count)
+          and count >= @options.minimum_households
+      }
     }
   }
 

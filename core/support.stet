@@ -1,5 +1,6 @@
 // Counts the households and villages that a category or an estimate rests on.
 
+import ./effective
 import ./roster { Roster }
 import ./survey { Household, Survey, Variable }
 
@@ -134,8 +135,20 @@ pub spec fn in_category(
   )
 }
 
-pub spec fn is_thin(survey: Survey, counted: [Bool], minimum: Int) -> Bool {
+spec fn has_too_few(survey: Survey, counted: [Bool], minimum: Int) -> Bool {
   household_count(counted) < minimum or village_count(survey, counted) < 2
+}
+
+// `misses_totals` is whether the full sample misses any.
+pub spec fn is_thin(
+  survey: Survey,
+  counted: [Bool],
+  weights: [F64],
+  minimum: Int,
+  misses_totals: Bool,
+) -> Bool {
+  has_too_few(survey, counted, minimum)
+    or (misses_totals and effective.is_below(weights, counted, minimum))
 }
 
 // Every thin category is listed with its own counts, and nothing else is.
@@ -145,13 +158,22 @@ pub spec fn are_the_thin(
   households: [Household],
   weights: [F64],
   minimum: Int,
+  misses_totals: Bool,
 ) -> Bool {
   (every at, variable in survey.variables {
     every (category, _) in variable.totals {
-      not is_thin(survey, in_category(households, weights, at, category), minimum)
-        or any thin in listed { thin.variable == variable.name and thin.category == category }
+      not is_thin(
+        survey,
+        in_category(households, weights, at, category),
+        weights,
+        minimum,
+        misses_totals,
+      ) or any thin in listed { thin.variable == variable.name and thin.category == category }
     }
-  }) and every thin in listed { thin.is_true(survey, households, weights, minimum) }
+  })
+    and every thin in listed {
+      thin.is_true(survey, households, weights, minimum, misses_totals)
+    }
 }
 
 spec fn Thin.is_true(
@@ -160,6 +182,7 @@ spec fn Thin.is_true(
   households: [Household],
   weights: [F64],
   minimum: Int,
+  misses_totals: Bool,
 ) -> Bool {
   opaque
 
@@ -167,7 +190,7 @@ spec fn Thin.is_true(
     counted = in_category(households, weights, at, @category)
     variable.name == @variable
       and (any (category, _) in variable.totals { category == @category })
-      and is_thin(survey, counted, minimum)
+      and is_thin(survey, counted, weights, minimum, misses_totals)
       and @households == household_count(counted)
       and @villages == village_count(survey, counted)
   }
@@ -178,10 +201,11 @@ pub fn thin(
   survey: Survey,
   weights: [F64],
   minimum: Int,
+  misses_totals: Bool,
   given: ProofOnly<List<Household>>,
 ) -> List<Thin> {
   proved require survey.describes(given) and weights.size == given.size
-  claim are_the_thin(result, survey, given, weights, minimum)
+  claim are_the_thin(result, survey, given, weights, minimum, misses_totals)
 
   counts = weights.map(weight => weight > 0.0)
   var found = List<Thin>()

@@ -75,3 +75,9 @@ pub fn standard_error(full: F64, replicates: [F64]) -> F64 {
   for value in replicates { variance += (count - 1.0) / count * (value - full).powi(2) }
   variance.sqrt()
 }
+
+// Kish's effective sample size, before it's rounded, from each household's share of the weight.
+pub fn effective_count(weights: [F64]) -> F64 {
+  total = weights.sum()
+  if total == 0.0 { 0.0 } else { 1.0 / weights.sum(weight => (weight / total).powi(2)) }
+}

@@ -1,0 +1,32 @@
+// The effective count of some households is the square of the sum of their weights, over the sum of
+// those weights' squares, to the nearest whole number. It's their number if they all weigh the
+// same, and falls toward 1 as one of them takes all the weight.
+
+// Each weight is first divided by the largest that's counted. That leaves the answer as it is, and
+// keeps the sum of squares from coming to 0 when all the weights are tiny.
+pub spec fn count_of(weights: [F64], counted: [Bool]) -> Int? {
+  opaque
+
+  largest = largest_of(weights, counted, counted.size)
+  (sum, squares) = sums_of(weights, counted, largest, counted.size)
+  if largest == 0.0 { 0 } else { (sum * sum / squares).round().to_int() }
+}
+
+// The largest weight that's counted, among the households before `end`.
+spec fn largest_of(weights: [F64], counted: [Bool], end: Int) -> F64 {
+  if not 1 <= end <= min(weights.size, counted.size) { return 0.0 }
+  before = largest_of(weights, counted, end - 1)
+  if counted[end - 1] and weights[end - 1] > before { weights[end - 1] } else { before }
+}
+
+// The sum of the same households' weights, and of their squares, in units of `unit`.
+spec fn sums_of(weights: [F64], counted: [Bool], unit: F64, end: Int) -> (F64, F64) {
+  if not 1 <= end <= min(weights.size, counted.size) { return (0.0, 0.0) }
+  (sum, squares) = sums_of(weights, counted, unit, end - 1)
+  scaled = weights[end - 1] / unit
+  if counted[end - 1] { (sum + scaled, squares + scaled * scaled) } else { (sum, squares) }
+}
+
+pub spec fn is_below(weights: [F64], counted: [Bool], minimum: Int) -> Bool {
+  count_of(weights, counted) is some(count) and count < minimum
+}
