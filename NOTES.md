@@ -7,10 +7,6 @@
   were 20% and 80%, they were three times too wide, and right once the strata were a raking variable.
 - **Should an estimate be published while a total is unmet?** The spec asks only that unmet totals
   be named. So it is published, and it says that some were unmet.
-- **Should a household with almost no weight count toward the minimum?** It does, unless its weight is
-  exactly 0. With unmet totals and the default options, 23 households that said no ended with weights
-  of 2e-20, and 2 that said yes with about 2. Their share was published as 1.000 ± 0.000, from 25
-  households. Counting the *effective* households would withhold it, but also some ordinary estimates.
 - **What about enough households that are all in one village?** No margin of error can be worked
   out for them, so their estimate is withheld too.
 - **Should a share at or near 0% or 100% have a wider margin?** If every replicate agrees, its margin
@@ -32,6 +28,9 @@
 4. No estimate is published from fewer households than the minimum that I chose.
 5. Every total that the weights miss is named.
 6. Every category with too few households to trust is listed.
+7. While the full sample misses a total, no estimate is published whose effective count is below my
+   minimum, and every category with such a count is listed as thin.
+8. Nothing is withheld or listed for a reason that isn't true.
 
 ## Other rules
 - An iteration scales to each variable in the order given, and then checks every total. There's
@@ -46,6 +45,7 @@
 - A mean is withheld if some sample gives the households that answered less than 1e-200 of weight in
   all, since weights near the smallest float have no digits left. Totals that can't all be met do
   that, given enough iterations.
+- An effective count that's within rounding error of a half may go either way.
 - An estimate is printed with three decimal places, or as many as show two digits of its margin. A
   margin under a billionth of the value is taken for rounding error, and adds no places.
 - A starting weight or a total is 0, or from 1e-50 to 1e50, and an answer is from -1e50 to 1e50.

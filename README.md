@@ -51,7 +51,7 @@ are left out together. `rake` returns a `Weighting`:
 |-|-|
 | `weights`, `iterations` | Each household's raked weight, and how many iterations that took |
 | `unmet` | The totals that those weights miss, with what they came to instead |
-| `thin` | The categories with fewer households than the minimum, or with just one village |
+| `thin` | The categories with fewer households than the minimum, or with just one village. See also the effective count, below |
 | `replicates` | Each village, with its replicate's `iterations` and `unmet` |
 | `replicate_weights(n)` | Each household's weight in one replicate |
 | `meets_totals()` | Whether the full sample and every replicate meet all the totals |
@@ -75,14 +75,26 @@ With G villages, the variance is (G − 1) / G times the sum of the replicates' 
 from the full sample's estimate. The margin of error is its square root times Student's t, with one
 degree of freedom fewer than there are villages among the households that answered.
 
+Totals that can't all be met may leave nearly all the weight on a few households. The *effective
+count* of some households is the square of the sum of their `weights`, over the sum of those weights'
+squares, to the nearest whole number, or 0 if they have no weight. While the full sample misses any
+total, that count has to reach the minimum too:
+- An estimate is withheld as `:too_few_effective_households` if the households that answered fall
+  short, unless it's already withheld as `:too_few_households` or `:no_margin_of_error`.
+- A category that falls short is thin. If that's its only reason, its `is_only_uneven` is true, and it
+  reads "district north has 25 households in 5 villages, but an effective count of 2".
+
+Every thin category gives its count as `effective_households`, whether or not the totals are met.
+
 A figure can mislead in these cases, which NOTES.md has numbers for:
 - **Everyone, or nearly everyone, gave the same answer.** The margin is too narrow. One of 0 shows no
   spread in the sample, and not certainty.
 - **The villages were drawn within strata.** The margin can be several times too wide, unless you
   rake to those strata.
 - **The tolerance is looser than about 1e-3.** Now and then the margin is several times too wide.
-- **Some totals are unmet.** Raking may have left almost all the weight on a few households, while
-  the others still count toward the minimum.
+- **Some totals are unmet.** Estimates with enough effective households are still published, and say so.
+- **The full sample meets its totals, but with very uneven weights.** A figure can then rest on a few
+  households. The effective count withholds and lists nothing, even if a replicate misses a total.
 
 ## Speed
 Households with the same categories are raked as one *cell*. Eight replicates run side by side in
@@ -106,8 +118,9 @@ It also prints a checksum of the results. bench/main.stet times the package besi
 
 ## What's proved
 These hold for every call that returns. The claims are on `Weighting` and its functions in
-raking.stet, in words that rules.stet defines. They rest on two definitions of the arithmetic, which
-fix every rounding: core/omission.stet for leaving a village out, and core/model.stet for raking.
+raking.stet, in words that rules.stet defines. They rest on three definitions of the arithmetic, which
+fix every rounding: core/omission.stet for leaving a village out, core/model.stet for raking, and
+`count_of` in core/effective.stet for an effective count.
 - **A replicate leaves out its own village, and no other.** Each household is left out by exactly one
   replicate, the one that's named for its village. That replicate's raking and estimates use the sums
   of all the other households, and the village's weights and answers don't change those by a single
@@ -121,11 +134,14 @@ fix every rounding: core/omission.stet for leaving a village out, and core/model
   returned weights rounds differently, and that step is only tested.
 - **Thin categories are listed,** with their own counts, and no others are. Those are the ones with
   fewer than your minimum of households that have some weight, or with those in fewer than two
-  villages.
+  villages. While the full sample misses a total, so are those whose effective count is below it.
 - **An estimate is withheld for too few households exactly when there are too few** that answered and
-  have some weight. Otherwise it's published, unless they're all in one village, or some sample gives
-  the answers no weight or a statistic that isn't a number. One from a single village never is, and
-  nor is a mean if some sample gives the answers less than 1e-200 of weight.
+  have some weight. Otherwise it has a margin of error, unless they're all in one village, or some
+  sample gives the answers no weight or a statistic that isn't a number. One from a single village is
+  never published, and nor is a mean if some sample gives the answers less than 1e-200 of weight.
+- **Any other estimate is withheld exactly when the full sample misses a total and the effective count
+  is below your minimum,** and gives that reason. The count is from the returned weights of just the
+  estimate's own households that answered.
 - **A published figure** has the full sample's statistic, the right counts, and the margin of error
   that the formula above gives from the replicates' statistics. It says whether any sample missed a
   total. `estimate_by` has one estimate for each category, in order and under its own name. The
@@ -135,11 +151,12 @@ fix every rounding: core/omission.stet for leaving a village out, and core/model
 - The search for Student's t gives the plain bisection's value, bit for bit.
 
 In the package's own code, no index is ever out of range, no integer overflows, and every loop ends.
-Apart from asking for a replicate that doesn't exist, or running out of memory, just the two checks
+Apart from asking for a replicate that doesn't exist, or running out of memory, just the three checks
 below can panic there. The proofs trust Stet's own library, including its parallel loops.
 
 ## What's checked on every call
 - Every weight that's returned is finite and not negative. That this check never fails is only tested.
+- An effective count comes out as a number. That this check never fails is only tested too.
 - The survey is small enough to number in 32 bits.
 
 ## What's only tested
@@ -148,6 +165,8 @@ below can panic there. The proofs trust Stet's own library, including its parall
   from rounding. The weights and counts are also compared on a survey of 600 villages. The two add in
   different orders, so a count or an unmet total could differ if a sum landed within rounding error of
   the tolerance, as it will if the tolerance is near 1e-15.
+- That the effective count's definition gives the whole number nearest to the exact formula's, from
+  the smallest weights that a float can hold to the largest.
 - A total that the returned weights miss by more than the tolerance, plus rounding error, is named.
   That error is under 1e-13 in the tests' small surveys, but reached 2e-12 with 600,000 households.
 - Households with the same categories all share one cell, and the cells are in a fixed order. Every
@@ -161,6 +180,7 @@ below can panic there. The proofs trust Stet's own library, including its parall
 - Printing an estimate moves its numbers by no more than 5% of its margin, unless that's only rounding.
 - Which problem a refusal names, the order of the replicates, and that thin categories and unmet
   totals are listed in order and just once.
+- The text of a thin category, and of a reason for withholding.
 
 A user's `stet add` searches for the proofs again, and can miss one that only just passes here. So
 run slow/as_a_user.sh after changing a proof.

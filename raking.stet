@@ -43,7 +43,8 @@ pub type Tolerance = F64 where 0.0 <= it < 1.0
 pub type Weight = weights.Weight
 
 pub data Options {
-  // With fewer households than this, a category is thin and an estimate is withheld.
+  // With fewer households than this, a category is thin and an estimate is withheld. While the
+  // full sample misses a total, that goes for their effective count too.
   minimum_households: Minimum = 25,
   confidence: Confidence = 0.95,
   // How far a category's weight may be from its total, as a fraction of that total.
@@ -303,7 +304,7 @@ fn Weighting.estimate_groups(
   summed: ProofOnly<Values> = proof_only(values)
 
   // Tallying an answer that's out of range does no harm, so one core checks and counts meanwhile.
-  (tallies, supports) = parallel.both_complete(
+  (tallies, (supports, effective_counts)) = parallel.both_complete(
     () => @samples.tally(@cells, sums, groups.variable, groups.count, statistic, summed),
     () => {
       survey.check_range(answers)
@@ -319,7 +320,11 @@ fn Weighting.estimate_groups(
 
   parallel.filled_by(groups.count, group => {
     @conclude(
-      Evidence { values: tallies.of(group), support: supports[group] },
+      Evidence {
+        values: tallies.of(group),
+        support: supports[group],
+        effective_households: effective_counts[group],
+      },
       terms,
       statistic,
       answers,
@@ -342,15 +347,17 @@ fn Weighting.conclude(
     and @is_evidence(evidence, _statistic, _answers, _variable, _group)
   claim @gives(result, _statistic, _answers, _variable, _group)
 
-  jackknife.estimate(evidence.values, evidence.support, terms)
+  jackknife.estimate(evidence.values, evidence.support, evidence.effective_households, terms)
 }
 
-fn Weighting.supports(self, answers: [F64?], groups: Groups) -> List<Support> {
+// Returns each group's support and, if the full sample misses a total, its effective count.
+fn Weighting.supports(self, answers: [F64?], groups: Groups) -> (List<Support>, List<Int?>) {
   require answers.size == @weights.size
   proved require @has_groups(groups)
-  claim result.size == groups.count
-  claim every group, support in result {
+  claim result.0.size == groups.count and result.1.size == groups.count
+  claim every group, support in result.0 {
     support.is_of(@survey, @basis(answers, groups.variable, group))
+      and @has_effective_count(@basis(answers, groups.variable, group), result.1[group])
   }
 
   counts = List.filled_by(answers.size, h => (answers[h] is not none) & (@weights[h] > 0.0))
@@ -358,7 +365,10 @@ fn Weighting.supports(self, answers: [F64?], groups: Groups) -> List<Support> {
     support.in_group(groups.of_household, group, counts) == @basis(answers, groups.variable, group)
   }
 
-  support.by_group(@survey, groups.of_household, groups.count, counts)
+  supports = support.by_group(@survey, groups.of_household, groups.count, counts)
+  if @unmet.is_empty() { return (supports, List<Int?>.filled(groups.count, none)) }
+  effective_counts = effective.by_group(@weights, groups.of_household, groups.count, counts)
+  (supports, effective_counts.map(count => some(count)))
 }
 
 fn sample_weights(survey: Survey, cells: Cells, raked: Samples, sample: Size) -> List<Weight> {

@@ -108,7 +108,13 @@ spec fn Weighting.gives(
 
   any evidence: Evidence {
     @is_evidence(evidence, statistic, answers, variable, category)
-      and jackknife.is_right(estimate, evidence.values, evidence.support, @terms())
+      and jackknife.is_right(
+        estimate,
+        evidence.values,
+        evidence.support,
+        evidence.effective_households,
+        @terms(),
+      )
   }
 }
 
@@ -120,7 +126,7 @@ spec fn Weighting.terms(self) -> Terms {
   }
 }
 
-data Evidence { values: List<F64>, support: Support }
+data Evidence { values: List<F64>, support: Support, effective_households: Int? }
 
 spec fn Weighting.is_evidence(
   self,
@@ -132,9 +138,16 @@ spec fn Weighting.is_evidence(
 ) -> Bool {
   summed = Values { weights: @survey.weights, answers }
   evidence.support.is_of(@survey, @basis(answers, variable, category))
+    and @has_effective_count(@basis(answers, variable, category), evidence.effective_households)
     and evidence.values.size == @replicates.size + 1
     and every sample, value in evidence.values {
       @samples.one(@cells, summed, sample)
         .has_value(@cells.groups_by(variable), category, statistic, value)
     }
+}
+
+// An estimate is judged by its effective count exactly while the full sample misses a total.
+spec fn Weighting.has_effective_count(self, counted: [Bool], count: Int?) -> Bool {
+  if @unmet.is_empty() { return count is none }
+  count is not none and count == effective.count_of(@weights, counted)
 }

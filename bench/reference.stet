@@ -178,6 +178,12 @@ fn Reference.estimate(
     values.push(if statistic is :mean { total / weight } else { total })
   }
 
+  misses_totals = not @samples[@samples.size - 1].unmet.is_empty()
+  if misses_totals
+      and effective_count(members.sorted().map(h => full[h])) < F64(@options.minimum_households) {
+    return :withheld(:too_few_effective_households)
+  }
+
   value = values.pop() else panic("there's a full sample")
   var squares = 0.0
   for replicate in values { squares += (replicate - value) * (replicate - value) }
@@ -190,4 +196,15 @@ fn Reference.estimate(
     villages,
     meets_totals: @samples.all(sample => sample.unmet.is_empty()),
   })
+}
+
+fn effective_count(weights: [F64]) -> F64 {
+  largest = weights.max() else panic("the minimum is at least 1")
+  var sum = 0.0, squares = 0.0
+  for weight in weights {
+    sum += weight / largest
+    squares += (weight / largest) * (weight / largest)
+  }
+
+  (sum * sum / squares).round()
 }

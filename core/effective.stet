@@ -2,6 +2,8 @@
 // those weights' squares, to the nearest whole number. It's their number if they all weigh the
 // same, and falls toward 1 as one of them takes all the weight.
 
+import ./support { in_group }
+
 // Each weight is first divided by the largest that's counted. That leaves the answer as it is, and
 // keeps the sum of squares from coming to 0 when all the weights are tiny.
 pub spec fn count_of(weights: [F64], counted: [Bool]) -> Int? {
@@ -29,4 +31,41 @@ spec fn sums_of(weights: [F64], counted: [Bool], unit: F64, end: Int) -> (F64, F
 
 pub spec fn is_below(weights: [F64], counted: [Bool], minimum: Int) -> Bool {
   count_of(weights, counted) is some(count) and count < minimum
+}
+
+// Returns each group's effective count. The three lists have an item for each household.
+pub fn by_group(weights: [F64], group_of: [u32], groups: Size, counts: [Bool]) -> List<Int> {
+  require weights.size == group_of.size, counts.size == group_of.size
+  proved require every group in group_of { group < groups }
+  claim result.size == groups
+  claim every group, count in result {
+    count_of(weights, in_group(group_of, group, counts)) == count
+  }
+
+  var largest = List.filled(groups, 0.0)
+  for h, group in group_of {
+    invariant every each, weight in largest {
+      identical(weight, largest_of(weights, in_group(group_of, each, counts), h))
+    }
+
+    if counts[h] and weights[h] > largest[group] { largest[group] = weights[h] }
+  }
+
+  var sums = List.filled(groups, (0.0, 0.0))
+  for h, group in group_of {
+    invariant every each, pair in sums {
+      identical(pair, sums_of(weights, in_group(group_of, each, counts), largest[each], h))
+    }
+
+    if not counts[h] { continue }
+    (sum, squares) = sums[group]
+    scaled = weights[h] / largest[group]
+    sums[group] = (sum + scaled, squares + scaled * scaled)
+  }
+
+  List.filled_by(groups, group => {
+    if largest[group] == 0.0 { return 0 }
+    (sum, squares) = sums[group]
+    (sum * sum / squares).round().to_int() else panic("an effective count isn't a number")
+  })
 }

@@ -22,8 +22,9 @@ pub data Figure {
 
 // There's no margin of error if a replicate leaves none of the households with any weight, as
 // happens when they're all in one village. Nor is there for a mean, if raking takes their weights
-// so near to 0 that it can't be worked out.
-pub type Reason = too_few_households | no_margin_of_error
+// so near to 0 that it can't be worked out. The effective count is only a reason while the full
+// sample misses a total, and only if neither of the others is.
+pub type Reason = too_few_households | no_margin_of_error | too_few_effective_households
 
 Estimate is Shown {
   fn text(self) -> Text {
@@ -35,6 +36,8 @@ Estimate is Shown {
       :withheld(:too_few_households) => "withheld: too few households"
       :withheld(:no_margin_of_error) =>
         "withheld: a replicate has none of its households, or they have almost no weight"
+      :withheld(:too_few_effective_households) =>
+        "withheld: some totals are unmet, and too few households carry the weight"
     }
   }
 }
@@ -57,13 +60,22 @@ fn Figure.interval(self) -> Text {
 pub data Terms { minimum_households: Int, confidence: Confidence, meets_totals: Bool }
 
 // An estimate is withheld only for a reason that's true, and is otherwise the jackknife's.
-pub spec fn is_right(estimate: Estimate, values: [F64], support: Support, terms: Terms) -> Bool {
+pub spec fn is_right(
+  estimate: Estimate,
+  values: [F64],
+  support: Support,
+  effective_households: Int?,
+  terms: Terms,
+) -> Bool {
   has_enough = support.households >= terms.minimum_households
   has_margin = support.villages >= 2 and every value in values { not value.is_nan() }
+  is_uneven = effective_households is some(count) and count < terms.minimum_households
   match estimate {
     :withheld(:too_few_households) => not has_enough
     :withheld(:no_margin_of_error) => has_enough and not has_margin
-    :published(figure) => has_enough and has_margin and figure.is_from(values, support, terms)
+    :withheld(:too_few_effective_households) => has_enough and has_margin and is_uneven
+    :published(figure) =>
+      has_enough and has_margin and not is_uneven and figure.is_from(values, support, terms)
   }
 }
 
@@ -96,14 +108,24 @@ spec fn sum_of_squares(value: F64, replicates: [F64], count: Int) -> F64 {
 }
 
 // `values` has the statistic of every replicate, and then the full sample's. It's not a number in a
-// sample that gives the households too little weight to have one.
-pub fn estimate(values: [F64], support: Support, terms: Terms) -> Estimate {
+// sample that gives the households too little weight to have one. `effective_households` is none if
+// the full sample meets its totals.
+pub fn estimate(
+  values: [F64],
+  support: Support,
+  effective_households: Int?,
+  terms: Terms,
+) -> Estimate {
   require values.size >= 1
-  claim is_right(result, values, support, terms)
+  claim is_right(result, values, support, effective_households, terms)
 
   if support.households < terms.minimum_households { return :withheld(:too_few_households) }
   if support.villages < 2 or values.any(value => value.is_nan()) {
     return :withheld(:no_margin_of_error)
+  }
+
+  if effective_households is some(count) and count < terms.minimum_households {
+    return :withheld(:too_few_effective_households)
   }
 
   value = values[values.size - 1]

@@ -7,12 +7,29 @@ import ./survey { Household, Survey, Variable }
 pub data Support { households: Int, villages: Int }
 
 // A category that has too few households to trust, or has them all in one village.
-pub data Thin { variable: Text, category: Text, households: Int, villages: Int }
+// While the full sample misses a total, too low an effective count also makes it thin.
+pub data Thin {
+  variable: Text,
+  category: Text,
+  households: Int,
+  villages: Int,
+  // How many households of equal weight these are worth.
+  effective_households: Int,
+  // Whether it has enough households and villages, and is thin only for its effective count.
+  is_only_uneven: Bool = false,
+}
 
 Thin is Shown {
   fn text(self) -> Text {
     households = @households.with_noun("household", "households")
-    "{@variable} {@category} has {households} in {@villages.with_noun("village", "villages")}"
+    villages = @villages.with_noun("village", "villages")
+    ending = if @is_only_uneven {
+      ", but an effective count of {@effective_households}"
+    } else {
+      ""
+    }
+
+    "{@variable} {@category} has {households} in {villages}{ending}"
   }
 }
 
@@ -193,6 +210,8 @@ spec fn Thin.is_true(
       and is_thin(survey, counted, weights, minimum, misses_totals)
       and @households == household_count(counted)
       and @villages == village_count(survey, counted)
+      and effective.count_of(weights, counted) == @effective_households
+      and @is_only_uneven == not has_too_few(survey, counted, minimum)
   }
 }
 
@@ -210,14 +229,34 @@ pub fn thin(
   counts = weights.map(weight => weight > 0.0)
   var found = List<Thin>()
   for at, variable in survey.variables {
+    prove every number, (category, _) in variable.totals {
+      in_group(survey.category_of[at], number, counts) == in_category(given, weights, at, category)
+    } by {
+      survey.numbers_match_names(given, at, number)
+    }
+
     supports = by_group(survey, survey.category_of[at], variable.totals.size, counts)
+
+    // Most variables have no thin category, and so no need of effective counts.
+    if not misses_totals and supports.all(support => support.is_enough(minimum)) { continue }
+
+    effective_counts =
+      effective.by_group(weights, survey.category_of[at], variable.totals.size, counts)
     for number, (category, _) in variable.totals {
       Support { households, villages } = supports[number]
-      proof survey.numbers_match_names(given, at, number)
-      prove in_group(survey.category_of[at], number, counts)
-        == in_category(given, weights, at, category)
-      if households < minimum or villages < 2 {
-        thin = Thin { variable: variable.name, category, households, villages }
+      effective_households = effective_counts[number]
+      has_enough = supports[number].is_enough(minimum)
+      if not has_enough or (misses_totals and effective_households < minimum) {
+        thin = Thin {
+          variable: variable.name,
+          category,
+          households,
+          villages,
+          effective_households,
+          is_only_uneven: has_enough,
+        }
+
+        prove thin.is_true(survey, given, weights, minimum, misses_totals)
         found.push(thin)
       }
     }
@@ -225,3 +264,5 @@ pub fn thin(
 
   found
 }
+
+fn Support.is_enough(self, minimum: Int) -> Bool { @households >= minimum and @villages >= 2 }

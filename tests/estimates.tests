@@ -79,9 +79,12 @@ test "an estimate is the textbook's, from the weights that are returned" (
   options = Options { max_iterations: 10, minimum_households: minimum }
   weighting = raking.rake(case.households, case.variables, options)
   answers = random_answers(seed, case.households.size)
-  var villages = List<Text>()
+  var villages = List<Text>(), weights = List<F64>()
   for h, household in case.households {
-    if answers[h] is not none and weighting.weights[h] > 0.0 { villages.push(household.village) }
+    if answers[h] is not none and weighting.weights[h] > 0.0 {
+      villages.push(household.village)
+      weights.push(weighting.weights[h])
+    }
   }
 
   estimate = weighting.estimate(statistic, answers)
@@ -89,6 +92,9 @@ test "an estimate is the textbook's, from the weights that are returned" (
     expect estimate == :withheld(:too_few_households)
   } else if Set.of(villages).size == 1 {
     expect estimate == :withheld(:no_margin_of_error)
+  } else if not weighting.unmet.is_empty()
+      and textbook.effective_count(weights).round() < F64(minimum) {
+    expect estimate == :withheld(:too_few_effective_households)
   } else {
     value = textbook.statistic(statistic, weighting.weights, answers)
     replicates = List.filled_by(weighting.replicates.size, at => {

@@ -1,5 +1,6 @@
 import raking { Options, Thin, Variable }
 import ./surveys { age, balanced, district, home, random_case }
+import ./textbook
 
 fn at_least(minimum_households: raking.Minimum) -> Options {
   Options { minimum_households, max_iterations: 3 }
@@ -15,8 +16,20 @@ test "a category with exactly the minimum isn't thin" {
 test "a category that's empty, or all in one village, is thin whatever the minimum" {
   households = [home("Tala", ["north"]), home("Oru", ["north"], 0.0), home("Tala", ["north"])]
   expect raking.rake(households, [district], at_least(1)).thin == [
-    Thin { variable: "district", category: "north", households: 2, villages: 1 },
-    Thin { variable: "district", category: "south", households: 0, villages: 0 },
+    Thin {
+      variable: "district",
+      category: "north",
+      households: 2,
+      villages: 1,
+      effective_households: 2,
+    },
+    Thin {
+      variable: "district",
+      category: "south",
+      households: 0,
+      villages: 0,
+      effective_households: 0,
+    },
   ]
 }
 
@@ -34,20 +47,25 @@ test "the thin categories are the ones that a plain count finds" (seed: u64) {
   var expected = List<Thin>()
   for at, variable in case.variables {
     for (category, _) in variable.totals {
-      var villages = List<Text>()
+      var villages = List<Text>(), weights = List<F64>()
       for h, household in case.households {
         if household.categories[at] == category and weighting.weights[h] > 0.0 {
           villages.push(household.village)
+          weights.push(weighting.weights[h])
         }
       }
 
       distinct = Set.of(villages).size
-      if villages.size >= minimum and distinct > 1 { continue }
+      effective = textbook.effective_count(weights).round().to_int() else panic("it's a number")
+      has_enough = villages.size >= minimum and distinct > 1
+      if has_enough and (weighting.unmet.is_empty() or effective >= minimum) { continue }
       expected.push(Thin {
         variable: variable.name,
         category,
         households: villages.size,
         villages: distinct,
+        effective_households: effective,
+        is_only_uneven: has_enough,
       })
     }
   }
