@@ -41,6 +41,94 @@ test "a category is thin if two of its twenty-five households carry all the weig
   ]
 }
 
+const too_uneven: Estimate = :withheld(:too_few_effective_households)
+
+fn thin_counts(weighting: Weighting) -> List<(Text, Int)> {
+  weighting.thin.map(thin => (thin.category, thin.effective_households))
+}
+
+expect thin_counts(lopsided()) == [("north", 2), ("young", 2)]
+expect lopsided().estimate(each(Statistic.all), lopsided_answers) == too_uneven
+
+test "a category with even weights is still published, with its warning" {
+  (_, south) = lopsided().estimate_by("district", :mean, lopsided_answers)[1]
+  expect "{south}" == "0.480 ± 0.136 (some totals are unmet)"
+}
+
+test "weights needn't vanish to count for little" {
+  weighting = lopsided(young: 100.0)
+  expect weighting.weights[0].is_near(0.029, 0.0005)
+  expect north(weighting) == too_uneven
+}
+
+test "an effective count of exactly the minimum is enough" {
+  mean = lopsided(Options { minimum_households: 7 }).estimate(:mean, lopsided_answers)
+  expect "{mean}" == "0.740 ± 0.068 (some totals are unmet)"
+  expect mean is :published(figure) and figure.households == 50 and figure.villages == 5
+  expect lopsided(Options { minimum_households: 8 }).estimate(:mean, lopsided_answers) == too_uneven
+}
+
+test "too few households is the reason, even if the effective count is low too" {
+  weighting = lopsided(Options { minimum_households: 26 })
+  expect north(weighting) == :withheld(:too_few_households)
+  expect "{weighting.thin[0]}" == "district north has 25 households in 5 villages"
+}
+
+test "equal weights all count, though their squares are too small for a float" {
+  weighting = lopsided(Options { minimum_households: 23, max_iterations: 570 })
+  answers = List<F64?>.filled_by(50, at => if at < 23 { 0.4 } else { none })
+  expect weighting.weights[0].is_near(5e-172, 1e-172)
+  expect "{weighting.estimate(:mean, answers)}" == "0.400 ± 0.000 (some totals are unmet)"
+}
+
+// Each is in a village of its own.
+fn houses(weights: [F64]) -> List<Household> {
+  List.filled_by(weights.size, at => home("v{at}", ["house"], weights[at]))
+}
+
+fn by_home(households: [Household], camp: F64 = 5.0) -> Weighting {
+  variable = Variable { name: "home", totals: [("house", 6.0), ("camp", camp)] }
+  raking.rake(households, [variable], Options { minimum_households: 4 })
+}
+
+const house_answers: List<F64?> = [0.0, 0.0, 1.0, 1.0]
+
+test "an effective count of 3.6 rounds up to 4" {
+  weighting = by_home(houses([1.0, 1.0, 2.0, 2.0]))
+  expect "{weighting.estimate(:mean, house_answers)}" == "0.667 ± 0.832 (some totals are unmet)"
+  expect thin_counts(weighting) == [("camp", 0)]
+}
+
+test "any unmet total brings in the effective count, even another category's" {
+  weighting = by_home(houses([1.0, 1.0, 1.0, 3.0]))
+  expect weighting.estimate(:mean, house_answers) == too_uneven
+  expect thin_counts(weighting) == [("house", 3), ("camp", 0)]
+}
+
+test "uneven weights are published if every total is met" {
+  weighting = by_home(houses([1.0, 1.0, 1.0, 3.0]), camp: 0.0)
+  expect "{weighting.estimate(:mean, house_answers)}" == "0.667 ± 1.071"
+  expect thin_counts(weighting) == [("camp", 0)]
+}
+
+test "uneven weights are published if only a replicate misses a total" {
+  weighting = by_home(houses([1.0, 1.0, 1.0, 3.0]) + [home("v0", ["camp"])])
+  expect "{weighting.estimate(:mean, house_answers + [none])}"
+    == "0.667 ± 1.071 (some totals are unmet)"
+  expect thin_counts(weighting) == [("camp", 1)]
+}
+
+test "a thin category gives its effective count even if every total is met" {
+  expect thin_counts(by_home(houses([1.0, 1.0, 4.0]), camp: 0.0)) == [("house", 2), ("camp", 0)]
+}
+
+test "a single village is the reason, even if the effective count is low too" {
+  together = [1.0, 1.0, 1.0, 3.0].map(weight => home("v0", ["house"], weight))
+  weighting = by_home(together + [home("v1", ["house"], 0.0)])
+  expect weighting.estimate(:mean, house_answers + [none]) == :withheld(:no_margin_of_error)
+  expect "{weighting.thin[0]}" == "home house has 4 households in 1 village"
+}
+
 // Most of these miss a total, and some go on until their weights are near the smallest float.
 fn random_weighting(seed: u64) -> (Case, Weighting) {
   var rng = random.stream(seed, 1)
