@@ -1,24 +1,7 @@
 # Notes
 
 ## Open questions
-- **Were the villages drawn within strata?** The spec only says that each replicate leaves out one
-  village, so this is the plain jackknife (JK1), with no strata and no correction for a small
-  population. For a stratified sample, its margins can be much too wide. With two strata whose shares
-  were 20% and 80%, they were three times too wide, and right once the strata were a raking variable.
-- **Should an estimate be published while a total is unmet?** The spec asks only that unmet totals
-  be named. So it is published, and it says that some were unmet.
-- **What about enough households that are all in one village?** No margin of error can be worked
-  out for them, so their estimate is withheld too.
-- **Should a share at or near 0% or 100% have a wider margin?** If every replicate agrees, its margin
-  is 0. For a true share of 98% and 200 households, 86% of the 95% intervals held it. Anything wider
-  would have to come from a model, and not from the replicates.
-- **Should a loose tolerance be refused?** Each replicate stops when it settles, as the spec says. If
-  some stop an iteration after the full sample, that difference counts as spread. With 900 villages,
-  the worst margins found were 16 times too wide near a tolerance of 0.03, twice near 0.004, and 3%
-  near 0.0005. It's rare, and made no difference at the default.
-- **Should a tolerance near 0 be refused?** Totals are checked on the cells' sums, which differ from
-  the sums of the returned weights by rounding. So a miss that's only rounding may go unnamed, which
-  matters at a tolerance of about 1e-12 or less. Such a tolerance is still accepted.
+None.
 
 ## Rules that must always hold
 1. Each replicate leaves out all the households of its one village, and no others.

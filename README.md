@@ -73,7 +73,9 @@ An option that's out of range panics where you set it. Check one that comes from
 
 With G villages, the variance is (G − 1) / G times the sum of the replicates' squared differences
 from the full sample's estimate. The margin of error is its square root times Student's t, with one
-degree of freedom fewer than there are villages among the households that answered.
+degree of freedom fewer than there are villages among the households that answered. This is the plain
+jackknife (JK1), with no strata and no correction for a small population. Answers that are all from one
+village have no margin of error, so their estimate is withheld, however many there are.
 
 Totals that can't all be met may leave nearly all the weight on a few households. The *effective
 count* of some households is the square of the sum of their `weights`, over the sum of those weights'
@@ -86,12 +88,17 @@ total, that count has to reach the minimum too:
 
 Every thin category gives its count as `effective_households`, whether or not the totals are met.
 
-A figure can mislead in these cases, which NOTES.md has numbers for:
-- **Everyone, or nearly everyone, gave the same answer.** The margin is too narrow. One of 0 shows no
-  spread in the sample, and not certainty.
+The results can mislead in these cases:
+- **Everyone, or nearly everyone, gave the same answer.** The margin is too narrow, and isn't widened.
+  One of 0 shows no spread in the sample, and not certainty. For a true share of 98% and 200
+  households, only 86% of the 95% intervals held it.
 - **The villages were drawn within strata.** The margin can be several times too wide, unless you
-  rake to those strata.
-- **The tolerance is looser than about 1e-3.** Now and then the margin is several times too wide.
+  rake to those strata. With two whose shares were 20% and 80%, it was three times too wide.
+- **The tolerance is looser than about 1e-3.** Now and then the margin is several times too wide,
+  since a replicate that stops an iteration after the full sample adds to the spread. With 900
+  villages, the worst found were 16 times too wide near 0.03, twice near 0.004, and 3% near 0.0005.
+- **The tolerance is about 1e-12 or less.** Totals are checked on sums that round differently from
+  those of the returned weights, so a miss that small may go unnamed.
 - **Some totals are unmet.** Estimates with enough effective households are still published, and say so.
 - **The full sample meets its totals, but with very uneven weights.** A figure can then rest on a few
   households. The effective count withholds and lists nothing, even if a replicate misses a total.
