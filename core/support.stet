@@ -232,6 +232,7 @@ pub fn thin(
     prove every number, (category, _) in variable.totals {
       in_group(survey.category_of[at], number, counts) == in_category(given, weights, at, category)
     } by {
+      // A household has a category's number exactly if it gave that category's name.
       survey.numbers_match_names(given, at, number)
     }
 
