@@ -4,7 +4,8 @@
 None.
 
 ## Rules that must always hold
-1. Each replicate leaves out all the households of its one village, and no others.
+1. Each replicate leaves out all the households of its one village, and no others. That goes for
+   every figure, including a ratio, a group's estimate and a gap.
 2. The full sample and each replicate take as many iterations as they would if raked alone by a
    plain version.
 3. No weight is ever negative, or not a number.
@@ -14,6 +15,10 @@ None.
 7. While the full sample misses a total, no estimate is published whose effective count is below my
    minimum, and every category with such a count is listed as thin.
 8. Nothing is withheld or listed for a reason that isn't true.
+9. Rules 4 and 7 hold for a ratio and for a group's estimate. Households that are left out never
+   count toward the minimum.
+10. A gap is published exactly when both of its groups' own estimates are, and is the difference
+    between them.
 
 ## Other rules
 - An iteration scales to each variable in the order given, and then checks every total. There's
@@ -36,4 +41,10 @@ None.
 - A survey is refused if it has no variable, fewer than two villages, a repeated variable or
   category, or a household without exactly one known category for each variable.
 - Households and cells are numbered in 32 bits, so a survey with billions of households panics.
-- Names are compared exactly, including their case and spaces.
+- Names and labels are compared exactly, including their case and spaces. An empty text is a label
+  like any other, and only `none` puts a household in no group.
+- A ratio is withheld just when a mean of the same households would be. So the limit of 1e-200 is on
+  their weight, and not on the total of their denominators.
+- A call with several faults is refused for the first of these: an unknown variable or the wrong
+  number of labels, a gap's two names, the length of a list of numbers, and the first household
+  with a bad number. A gap that names an unknown label twice is refused for naming it twice.
