@@ -5,7 +5,7 @@ pub module
 
 must only panic explicitly
 
-part rules
+part ratios, rules
 
 import parallel
 import ./core/blocks { Axis }
@@ -14,8 +14,9 @@ import ./core/effective
 import ./core/jackknife { Terms }
 import ./core/job { Job }
 import ./core/lanes
+import ./core/measures
 import ./core/roster { Roster }
-import ./core/samples { Outcomes, Samples }
+import ./core/samples { Outcomes, Samples, Tallies }
 import ./core/student
 import ./core/sums { Sums, Values }
 import ./core/support { Support }
@@ -312,12 +313,7 @@ fn Weighting.estimate_groups(
     },
   )
 
-  terms = Terms {
-    minimum_households: @options.minimum_households,
-    confidence: @options.confidence,
-    meets_totals: @meets_totals(),
-  }
-
+  terms = @find_terms()
   parallel.filled_by(groups.count, group => {
     @conclude(
       Evidence {
@@ -348,6 +344,39 @@ fn Weighting.conclude(
   claim @gives(result, _statistic, _answers, _variable, _group)
 
   jackknife.estimate(evidence.values, evidence.support, evidence.effective_households, terms)
+}
+
+// Returns what each group's estimate would rest on. The answers have already been checked.
+fn Weighting.gather(self, statistic: Statistic, answers: [F64?], groups: Groups) -> List<Evidence> {
+  (tallies, (supports, effective_counts)) = parallel.both_complete(
+    () => @tally(statistic, answers, groups),
+    () => @supports(answers, groups),
+  )
+
+  List.filled_by(groups.count, group => Evidence {
+    values: tallies.of(group),
+    support: supports[group],
+    effective_households: effective_counts[group],
+  })
+}
+
+fn Weighting.tally(self, statistic: Statistic, answers: [F64?], groups: Groups) -> Tallies {
+  values = Values { weights: @survey.weights, answers }
+  sums = Sums.new(@cells, values)
+  @samples.tally(@cells, sums, groups.variable, groups.count, statistic, proof_only(values))
+}
+
+fn Weighting.judge(self, evidence: Evidence) -> Estimate {
+  Evidence { values, support, effective_households } = evidence
+  jackknife.estimate(values, support, effective_households, @find_terms())
+}
+
+fn Weighting.find_terms(self) -> Terms {
+  Terms {
+    minimum_households: @options.minimum_households,
+    confidence: @options.confidence,
+    meets_totals: @meets_totals(),
+  }
 }
 
 // Returns each group's support and, if the full sample misses a total, its effective count.

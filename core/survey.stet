@@ -347,4 +347,4 @@ pub fn check_range(answers: [F64?]) fails BadAnswers {
   }
 }
 
-fn is_amount(number: F64) -> Bool { number == 0.0 or smallest <= number <= largest }
+pub fn is_amount(number: F64) -> Bool { number == 0.0 or smallest <= number <= largest }

@@ -1,8 +1,7 @@
 // Totals that can't all be met may leave nearly all the weight on a few households.
 
 import raking { Estimate, Household, Options, Statistic, Variable, Weighting }
-import random
-import ./surveys { Case, crowded_case, home, random_answers, random_case }
+import ./surveys { home, random_answers, random_weighting }
 import ./textbook
 
 fn dealt(count: Size, categories: [Str]) -> List<Household> {
@@ -127,19 +126,6 @@ test "a single village is the reason, even if the effective count is low too" {
   weighting = by_home(together + [home("v1", ["house"], 0.0)])
   expect weighting.estimate(:mean, house_answers + [none]) == :withheld(:no_margin_of_error)
   expect "{weighting.thin[0]}" == "home house has 4 households in 1 village"
-}
-
-// Most of these miss a total, and some go on until their weights are near the smallest float.
-fn random_weighting(seed: u64) -> (Case, Weighting) {
-  var rng = random.stream(seed, 1)
-  extreme = [0.0, 0.05, 0.6][rng.below(3)]
-  case = if rng.chance(0.5) { random_case(seed) } else { crowded_case(edit rng, extreme) }
-  options = Options {
-    minimum_households: rng.between(1, 12),
-    max_iterations: [1, 10, 100, 600][rng.below(4)],
-  }
-
-  (case, raking.rake(case.households, case.variables, options))
 }
 
 // Whether households with these weights may be found too few, or enough. Near a half, both may.

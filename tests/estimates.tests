@@ -1,6 +1,6 @@
-import raking { Estimate, Figure, Options, Statistic, Variable, Weighting }
+import raking { Options, Statistic, Variable, Weighting }
 import random
-import ./surveys { home, is_close, random_answers, random_case }
+import ./surveys { figure, home, is_close, random_answers, random_case }
 import ./textbook
 
 const everyone = Variable { name: "all", totals: [("all", 100.0)] }
@@ -9,11 +9,6 @@ const everyone = Variable { name: "all", totals: [("all", 100.0)] }
 fn weighting_of(villages: [Str], minimum_households: raking.Minimum = 1) -> Weighting {
   households = villages.map(village => home(village, ["all"]))
   raking.rake(households, [everyone], Options { minimum_households })
-}
-
-fn figure(estimate: Estimate) -> Figure {
-  :published(published) = estimate else panic("it's {estimate}")
-  published
 }
 
 test "with one household to a village, the margin of error is the usual t interval's" {

@@ -1,6 +1,6 @@
 // Surveys for the other tests to rake.
 
-import raking { Household, Variable }
+import raking { Estimate, Figure, Household, Options, Variable, Weighting }
 import random
 
 pub data Case { households: List<Household>, variables: List<Variable> }
@@ -64,6 +64,23 @@ pub fn random_answers(seed: u64, count: Size) -> List<F64?> {
   List<F64?>.filled_by(count, _ => if rng.chance(rate) { 1.0 + rng.normal() } else { none })
 }
 
+// Returns numerators and denominators. Some households lack one or both, and some have 0 for both.
+pub fn random_ratio(seed: u64, count: Size) -> (List<F64?>, List<F64?>) {
+  var rng = random.stream(seed, 2), numerators = random_answers(seed, count)
+  denominators =
+    List<F64?>.filled_by(count, _ => if rng.chance(0.1) { none } else { F64(rng.below(6)) })
+  for h, edit numerator in numerators {
+    if numerator is not none and (denominators[h] == 0.0 or rng.chance(0.2)) { numerator = 0.0 }
+  }
+
+  (numerators, denominators)
+}
+
+// Makes the answers of all the other households missing.
+pub fn only(answers: [F64?], is_kept: fn(Int) -> Bool) -> List<F64?> {
+  List<F64?>.filled_by(answers.size, h => if is_kept(h) { answers[h] } else { none })
+}
+
 // With this chance, an amount is as extreme as it's allowed to be.
 fn random_amount(edit rng: random.Rng, extreme: F64) -> F64 {
   if rng.chance(extreme) { [0.0, -0.0, 1e-50, 1e50][rng.below(4)] } else { rng.normal().exp() }
@@ -86,4 +103,22 @@ pub fn crowded_case(edit rng: random.Rng, extreme: F64) -> Case {
   })
 
   Case { households, variables }
+}
+
+// Most of these miss a total, and some go on until their weights are near the smallest float.
+pub fn random_weighting(seed: u64) -> (Case, Weighting) {
+  var rng = random.stream(seed, 1)
+  extreme = [0.0, 0.05, 0.6][rng.below(3)]
+  case = if rng.chance(0.5) { random_case(seed) } else { crowded_case(edit rng, extreme) }
+  options = Options {
+    minimum_households: rng.between(1, 12),
+    max_iterations: [1, 10, 100, 600][rng.below(4)],
+  }
+
+  (case, raking.rake(case.households, case.variables, options))
+}
+
+pub fn figure(estimate: Estimate) -> Figure {
+  :published(published) = estimate else panic("it's {estimate}")
+  published
 }

@@ -68,6 +68,18 @@ pub fn statistic(kind: raking.Statistic, weights: [F64], answers: [F64?]) -> F64
   if kind is :mean { total / weight } else { total }
 }
 
+// The total of the numerators over that of the denominators, among households that have both.
+pub fn ratio(weights: [F64], numerators: [F64?], denominators: [F64?]) -> F64 {
+  var above = 0.0, below = 0.0
+  for h, weight in weights {
+    (some(numerator), some(denominator)) = (numerators[h], denominators[h]) else continue
+    above += weight * numerator
+    below += weight * denominator
+  }
+
+  above / below
+}
+
 // The delete-one jackknife, from each replicate's value.
 pub fn standard_error(full: F64, replicates: [F64]) -> F64 {
   count = F64(replicates.size)

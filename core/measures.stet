@@ -1,0 +1,57 @@
+// Checks the numbers that a ratio is made from, and finds the households that it leaves out.
+
+import ./survey { is_amount, largest, smallest }
+
+pub type BadRatio =
+  | wrong_counts(numerators: Int, denominators: Int, households: Int)
+  | bad_numerator(household: Int)
+  | bad_denominator(household: Int)
+  | zero_denominator(household: Int)
+
+BadRatio is Shown {
+  fn text(self) -> Text {
+    match self {
+      :wrong_counts(above, below, households) =>
+        "there are {above} numerators and {below} denominators for {households} households"
+      :bad_numerator(household) =>
+        "the numerator of household {household} has to be a number from -{largest} to {largest}"
+      :bad_denominator(household) =>
+        "the denominator of household {household} has to be 0, or from {smallest} to {largest}"
+      :zero_denominator(household) =>
+        "the denominator of household {household} is 0, but its numerator isn't"
+    }
+  }
+}
+
+// A number is checked even if the other is missing, since it's still a sign of bad data.
+pub fn check_ratio(numerators: [F64?], denominators: [F64?], households: Size) fails BadRatio {
+  if numerators.size != households or denominators.size != households {
+    fail :wrong_counts(numerators.size, denominators.size, households)
+  }
+
+  for h, numerator in numerators {
+    if numerator is some(above) and not above.abs() <= largest { fail :bad_numerator(h) }
+    below = denominators[h] else continue
+    if not is_amount(below) { fail :bad_denominator(h) }
+    if below == 0.0 and numerator is some(above) and above != 0.0 { fail :zero_denominator(h) }
+  }
+}
+
+// Returns whether each household is in a ratio. It's left out if either number is missing, or if
+// both are 0.
+pub fn find_remaining(numerators: [F64?], denominators: [F64?]) -> List<Bool> {
+  require numerators.size == denominators.size
+
+  List.filled_by(numerators.size, h => {
+    numerators[h] is some(above)
+      and denominators[h] is some(below)
+      and (above != 0.0 or below != 0.0)
+  })
+}
+
+// Returns the answers as they'd be if only the members had answered.
+pub fn keep(answers: [F64?], members: [Bool]) -> List<F64?> {
+  require answers.size == members.size
+
+  List<F64?>.filled_by(answers.size, h => if members[h] { answers[h] } else { none })
+}
