@@ -5,7 +5,7 @@ pub module
 
 must only panic explicitly
 
-part ratios, rules
+part groups, ratios, rules
 
 import parallel
 import ./core/blocks { Axis }
@@ -13,6 +13,7 @@ import ./core/cells { Cells }
 import ./core/effective
 import ./core/jackknife { Terms }
 import ./core/job { Job }
+import ./core/labeling { Labeling }
 import ./core/lanes
 import ./core/measures
 import ./core/roster { Roster }

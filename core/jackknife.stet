@@ -119,11 +119,8 @@ pub fn estimate(
   require values.size >= 1
   claim is_right(result, values, support, effective_households, terms)
 
-  if support.households < terms.minimum_households { return :withheld(:too_few_households) }
-  if support.villages < 2 or values.any(value => value.is_nan()) {
-    return :withheld(:no_margin_of_error)
-  }
-
+  if shortfall(support, terms.minimum_households) is some(reason) { return :withheld(reason) }
+  if values.any(value => value.is_nan()) { return :withheld(:no_margin_of_error) }
   if effective_households is some(count) and count < terms.minimum_households {
     return :withheld(:too_few_effective_households)
   }
@@ -139,6 +136,12 @@ pub fn estimate(
     villages: support.villages,
     meets_totals: terms.meets_totals,
   })
+}
+
+// Returns the reason to withhold an estimate, if its counts alone give one.
+pub fn shortfall(support: Support, minimum_households: Int) -> Reason? {
+  if support.households < minimum_households { return :too_few_households }
+  if support.villages < 2 { :no_margin_of_error } else { none }
 }
 
 // This measures the replicates from the full sample's value. Their own mean would give a spread

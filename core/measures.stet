@@ -1,6 +1,12 @@
-// Checks the numbers that a ratio is made from, and finds the households that it leaves out.
+// Checks the numbers that an estimate is made from, and finds the households that it leaves out.
 
-import ./survey { is_amount, largest, smallest }
+import ./survey { BadAnswers, Survey, is_amount, largest, smallest }
+
+// What to estimate for a group. Each list has an item for every household in the survey.
+pub type Measure =
+  | mean(answers: [F64?])
+  | total(answers: [F64?])
+  | ratio(numerators: [F64?], denominators: [F64?])
 
 pub type BadRatio =
   | wrong_counts(numerators: Int, denominators: Int, households: Int)
@@ -23,6 +29,16 @@ BadRatio is Shown {
   }
 }
 
+pub fn check(measure: Measure, of: Survey) fails BadAnswers | BadRatio {
+  match measure {
+    :mean(answers) | :total(answers) => {
+      of.check_count(answers)
+      survey.check_range(answers)
+    }
+    :ratio(numerators, denominators) => check_ratio(numerators, denominators, of.weights.size)
+  }
+}
+
 // A number is checked even if the other is missing, since it's still a sign of bad data.
 pub fn check_ratio(numerators: [F64?], denominators: [F64?], households: Size) fails BadRatio {
   if numerators.size != households or denominators.size != households {
@@ -34,6 +50,13 @@ pub fn check_ratio(numerators: [F64?], denominators: [F64?], households: Size) f
     below = denominators[h] else continue
     if not is_amount(below) { fail :bad_denominator(h) }
     if below == 0.0 and numerator is some(above) and above != 0.0 { fail :zero_denominator(h) }
+  }
+}
+
+pub fn find_answered(measure: Measure) -> List<Bool> {
+  match measure {
+    :mean(answers) | :total(answers) => answers.map(answer => answer is not none)
+    :ratio(numerators, denominators) => find_remaining(numerators, denominators)
   }
 }
 

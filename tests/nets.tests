@@ -7,6 +7,10 @@ pub const villages: List<Text> = ["A", "A", "B", "B", "C", "C", "D", "D", "D"]
 const ages: List<Text> = ["young", "old", "young", "old", "old", "young", "old", "young", "old"]
 pub const under_net: List<F64?> = [1.0, 1.0, 2.0, 2.0, 0.0, 1.0, 0.0, 3.0, 1.0]
 pub const children: List<F64?> = [4.0, 1.0, 3.0, 2.0, 2.0, 2.0, 0.0, 3.0, 2.0]
+pub const minutes: List<F64?> = [30.0, 20.0, 60.0, 45.0, 25.0, 10.0, 70.0, 55.0, 40.0]
+
+pub const wealth: List<Text?> =
+  List<Text?>.filled_by(9, h => if h == 8 { none } else { Text(["poor", "better off"][h % 2]) })
 
 // `has_unmet` adds a category that has a total and no households.
 pub fn weighting(

@@ -76,6 +76,13 @@ pub fn random_ratio(seed: u64, count: Size) -> (List<F64?>, List<F64?>) {
   (numerators, denominators)
 }
 
+// These cut across villages and categories, and some households have none.
+pub fn random_labels(seed: u64, count: Size) -> List<Text?> {
+  var rng = random.stream(seed, 3)
+  labels = [2, 2, 3, 6][rng.below(4)]
+  List<Text?>.filled_by(count, _ => if rng.chance(0.1) { none } else { "g{rng.below(labels)}" })
+}
+
 // Makes the answers of all the other households missing.
 pub fn only(answers: [F64?], is_kept: fn(Int) -> Bool) -> List<F64?> {
   List<F64?>.filled_by(answers.size, h => if is_kept(h) { answers[h] } else { none })

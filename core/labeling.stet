@@ -1,0 +1,35 @@
+// Checks the labels that a caller gives to households, and replaces them with numbers.
+
+import ./numbering { narrow }
+
+pub type BadLabels = wrong_label_count(labels: Int, households: Int)
+
+BadLabels is Shown {
+  fn text(self) -> Text {
+    match self {
+      :wrong_label_count(labels, households) =>
+        "there are {labels} labels for {households} households"
+    }
+  }
+}
+
+pub fn check_count(labels: [Text?], households: Size) fails BadLabels {
+  if labels.size != households { fail :wrong_label_count(labels.size, households) }
+}
+
+// Labels are numbered from 1, in the order that they first appear. A household with none has 0.
+pub data Labeling { names: List<Text>, number_of: List<u32> }
+
+pub fn Labeling.new(labels: [Text?]) -> Labeling {
+  var numbers = Map<Text, Int>(), number_of = List<u32>.filled(labels.size, 0)
+  for h, label in labels {
+    name = label else continue
+    next_number = numbers.size + 1
+    number_of[h] = narrow(numbers.get_or_insert(name, next_number))
+  }
+
+  Labeling { names: numbers.keys(), number_of }
+}
+
+// Returns whether each household has this label.
+pub fn find_members(labels: [Text?], name: Str) -> List<Bool> { labels.map(label => label == name) }
