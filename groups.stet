@@ -4,6 +4,7 @@ part of raking
 
 pub type Measure = measures.Measure
 pub type BadLabels = labeling.BadLabels
+pub type BadGap = labeling.BadGap
 
 // Returns an estimate for each label, in the order that they first appear. Each is what it would be
 // if no other household had answered, and takes about as long. A household whose label is none is
@@ -24,6 +25,31 @@ pub fn Weighting.breakdown(self, labels: [Text?], measure: Measure) -> List<(Tex
 
     (names[at], estimate)
   })
+}
+
+// Estimates the first group's measure minus the second's. Each replicate has a gap of its own, so
+// the margin of error allows for the villages that the two groups share.
+pub fn Weighting.gap(self, labels: [Text?], first: Str, second: Str, measure: Measure) -> Estimate
+    fails BadAnswers | BadRatio | BadLabels | BadGap {
+  labeling.check_count(labels, @weights.size)
+  labeling.check_pair(labels, first, second)
+  measures.check(measure, @survey)
+
+  (a, b) = (@gather_group(labels, first, measure), @gather_group(labels, second, measure))
+  gaps = List.filled_by(a.values.size, sample => a.values[sample] - b.values[sample])
+  both = @support_of_both(labels, first, second, measure)
+  jackknife.difference(@judge(a), @judge(b), gaps, both, @find_terms())
+}
+
+fn Weighting.support_of_both(
+  self,
+  labels: [Text?],
+  first: Str,
+  second: Str,
+  measure: Measure,
+) -> Support {
+  is_in_either = labels.map(label => u32(label == first or label == second))
+  support.by_group(@survey, is_in_either, 2, @find_counted(measure))[1]
 }
 
 // Returns whether each household would count toward the minimum of a group that it's in.

@@ -125,23 +125,55 @@ pub fn estimate(
     return :withheld(:too_few_effective_households)
   }
 
-  value = values[values.size - 1]
-  error = standard_error(value, values[..values.size - 1])
-  :published(Figure {
-    value,
-    standard_error: error,
-    // Villages with none of these households say nothing about them, so they add no freedom.
-    margin_of_error: error * student.critical_value(terms.confidence, support.villages - 1),
-    households: support.households,
-    villages: support.villages,
-    meets_totals: terms.meets_totals,
-  })
+  // Villages with none of these households say nothing about them, so they add no freedom.
+  :published(figure_from(values, support, support.villages - 1, terms))
 }
 
 // Returns the reason to withhold an estimate, if its counts alone give one.
 pub fn shortfall(support: Support, minimum_households: Int) -> Reason? {
   if support.households < minimum_households { return :too_few_households }
   if support.villages < 2 { :no_margin_of_error } else { none }
+}
+
+// Returns the gap between two groups' estimates. `gaps` has its value in every replicate, and then
+// in the full sample. `both` is the support of the two groups together.
+pub fn difference(
+  first: Estimate,
+  second: Estimate,
+  gaps: [F64],
+  both: Support,
+  terms: Terms,
+) -> Estimate {
+  require gaps.size >= 1
+
+  if first is :published(a) and second is :published(b) {
+    return :published(figure_from(gaps, both, min(a.villages, b.villages) - 1, terms))
+  }
+
+  :withheld(reason_for_gap(first, second))
+}
+
+table reason_for_gap(first: Estimate, second: Estimate) -> Reason {
+  :withheld(:too_few_households) | _                              => :too_few_households
+  _                              | :withheld(:too_few_households) => :too_few_households
+  :withheld(:no_margin_of_error) | _                              => :no_margin_of_error
+  _                              | :withheld(:no_margin_of_error) => :no_margin_of_error
+  _                              | _                              => :too_few_effective_households
+}
+
+fn figure_from(values: [F64], support: Support, degrees_of_freedom: Int, terms: Terms) -> Figure {
+  require values.size >= 1, degrees_of_freedom >= 1
+
+  value = values[values.size - 1]
+  error = standard_error(value, values[..values.size - 1])
+  Figure {
+    value,
+    standard_error: error,
+    margin_of_error: error * student.critical_value(terms.confidence, degrees_of_freedom),
+    households: support.households,
+    villages: support.villages,
+    meets_totals: terms.meets_totals,
+  }
 }
 
 // This measures the replicates from the full sample's value. Their own mean would give a spread

@@ -13,8 +13,25 @@ BadLabels is Shown {
   }
 }
 
+pub type BadGap = same_label(label: Text) | unknown_label(label: Text)
+
+BadGap is Shown {
+  fn text(self) -> Text {
+    match self {
+      :same_label(label) => "a gap needs two labels, but both are \"{label}\""
+      :unknown_label(label) => "no household has the label \"{label}\""
+    }
+  }
+}
+
 pub fn check_count(labels: [Text?], households: Size) fails BadLabels {
   if labels.size != households { fail :wrong_label_count(labels.size, households) }
+}
+
+pub fn check_pair(labels: [Text?], first: Str, second: Str) fails BadGap {
+  if first == second { fail :same_label(first) }
+  if not labels.any(label => label == first) { fail :unknown_label(first) }
+  if not labels.any(label => label == second) { fail :unknown_label(second) }
 }
 
 // Labels are numbered from 1, in the order that they first appear. A household with none has 0.
