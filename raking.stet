@@ -22,6 +22,7 @@ import ./core/student
 import ./core/sums { Sums, Values }
 import ./core/support { Support }
 import ./core/survey { Survey }
+import ./core/tally { Sample }
 import ./core/totals
 import ./core/weights
 
@@ -349,6 +350,12 @@ fn Weighting.conclude(
 
 // Returns what each group's estimate would rest on. The answers have already been checked.
 fn Weighting.gather(self, statistic: Statistic, answers: [F64?], groups: Groups) -> List<Evidence> {
+  proved require answers.size == @weights.size and @has_groups(groups)
+  claim result.size == groups.count
+  claim every group, evidence in result {
+    @is_evidence(evidence, statistic, answers, groups.variable, group)
+  }
+
   (tallies, (supports, effective_counts)) = parallel.both_complete(
     () => @tally(statistic, answers, groups),
     () => @supports(answers, groups),
@@ -362,12 +369,24 @@ fn Weighting.gather(self, statistic: Statistic, answers: [F64?], groups: Groups)
 }
 
 fn Weighting.tally(self, statistic: Statistic, answers: [F64?], groups: Groups) -> Tallies {
+  proved require answers.size == @weights.size and @has_groups(groups)
+  claim result.groups == groups.count and result.samples == @replicates.size + 1
+  claim every group in 0..result.groups {
+    every sample in 0..result.samples {
+      @sample_of(answers, sample)
+        .has_value(@cells.groups_by(groups.variable), group, statistic, result.at(group, sample))
+    }
+  }
+
   values = Values { weights: @survey.weights, answers }
   sums = Sums.new(@cells, values)
   @samples.tally(@cells, sums, groups.variable, groups.count, statistic, proof_only(values))
 }
 
 fn Weighting.judge(self, evidence: Evidence) -> Estimate {
+  require evidence.values.size >= 1
+  claim @follows(result, evidence)
+
   Evidence { values, support, effective_households } = evidence
   jackknife.estimate(values, support, effective_households, @find_terms())
 }

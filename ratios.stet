@@ -7,6 +7,12 @@ pub type BadRatio = measures.BadRatio
 // Estimates the total of the numerators over the total of the denominators. A household is left
 // out if either of its numbers is none, or if both are 0.
 pub fn Weighting.ratio(self, numerators: [F64?], denominators: [F64?]) -> Estimate fails BadRatio {
+  claim succeeds == measures.is_ratio(numerators, denominators, @weights.size)
+  claim if succeeds {
+    @gives_ratio(result, numerators, denominators, none, 0)
+      and @rests_on_enough(result, @ratio_basis(numerators, denominators, none, 0))
+  }
+
   measures.check_ratio(numerators, denominators, @weights.size)
   of_household = List<u32>.filled(@weights.size, 0)
   everyone = Groups { count: 1, of_household, variable: none }
@@ -20,6 +26,17 @@ pub fn Weighting.ratio_by(
   numerators: [F64?],
   denominators: [F64?],
 ) -> List<(Text, Estimate)> fails BadRatio | UnknownVariable {
+  claim succeeds
+    == (measures.is_ratio(numerators, denominators, @weights.size)
+      and any each in @survey.variables { each.name == variable })
+  claim if succeeds and @survey.variables.find_where(each => each.name == variable) is some(at) {
+    result.size == @survey.variables[at].totals.size and every number, (name, estimate) in result {
+      name == @survey.variables[at].totals[number].0
+        and @gives_ratio(estimate, numerators, denominators, at, number)
+        and @rests_on_enough(estimate, @ratio_basis(numerators, denominators, at, number))
+    }
+  }
+
   at = @survey.variables.find_where(each => each.name == variable)
     else fail UnknownVariable { name: variable }
   measures.check_ratio(numerators, denominators, @weights.size)
@@ -38,16 +55,43 @@ fn Weighting.gather_ratios(
   denominators: [F64?],
   groups: Groups,
 ) -> List<Evidence> {
+  proved require numerators.size == @weights.size and denominators.size == @weights.size
+  proved require @has_groups(groups)
+  claim result.size == groups.count
+  claim every group, evidence in result {
+    @is_ratio_evidence(evidence, numerators, denominators, groups.variable, group)
+  }
+
   remaining = measures.find_remaining(numerators, denominators)
-  var found = @gather(:mean, measures.keep(numerators, remaining), groups)
-  below = @tally(:mean, measures.keep(denominators, remaining), groups)
-  for group, edit evidence in found { divide(edit evidence.values, below.of(group)) }
+  (above, below) = (measures.keep(numerators, remaining), measures.keep(denominators, remaining))
+  var found = @gather(:mean, above, groups)
+  divisors = @tally(:mean, below, groups)
+  spec means = found
+  for group, edit evidence in found {
+    invariant every at, each in found {
+      if at < group {
+        @is_ratio_evidence(each, numerators, denominators, groups.variable, at)
+      } else {
+        identical(each, means[at])
+      }
+    }
+
+    divide(edit evidence.values, divisors.of(group))
+    spec group_of = @cells.groups_by(groups.variable)
+    prove every sample, value in evidence.values {
+      @sample_of(above, sample).has_ratio(@sample_of(below, sample), group_of, group, value)
+    } by {
+      (a, b) = (means[group].values[sample], divisors.at(group, sample))
+      @sample_of(above, sample).divides(@sample_of(below, sample), group_of, group, a, b)
+    }
+  }
 
   found
 }
 
 fn divide(edit values: [F64], divisors: [F64]) {
   require values.size == divisors.size
+  claim every sample, value in values { identical(value, (old values)[sample] / divisors[sample]) }
 
   for sample, edit value in values { value /= divisors[sample] }
 }

@@ -151,3 +151,76 @@ spec fn Weighting.has_effective_count(self, counted: [Bool], count: Int?) -> Boo
   if @unmet.is_empty() { return count is none }
   count is not none and count == effective.count_of(@weights, counted)
 }
+
+spec fn Weighting.follows(self, estimate: Estimate, evidence: Evidence) -> Bool {
+  Evidence { values, support, effective_households } = evidence
+  jackknife.is_right(estimate, values, support, effective_households, @terms())
+}
+
+// The ratio has the counts that a mean of its remaining households has, and its own values.
+spec fn Weighting.gives_ratio(
+  self,
+  estimate: Estimate,
+  numerators: [F64?],
+  denominators: [F64?],
+  variable: Size?,
+  category: Int,
+) -> Bool {
+  opaque
+
+  any evidence: Evidence {
+    @is_ratio_evidence(evidence, numerators, denominators, variable, category)
+      and @follows(estimate, evidence)
+  }
+}
+
+spec fn Weighting.is_ratio_evidence(
+  self,
+  evidence: Evidence,
+  numerators: [F64?],
+  denominators: [F64?],
+  variable: Size?,
+  category: Int,
+) -> Bool {
+  remaining = measures.remaining(numerators, denominators)
+  (above, below) = (measures.only(numerators, remaining), measures.only(denominators, remaining))
+  @has_counts(evidence, @ratio_basis(numerators, denominators, variable, category))
+    and evidence.values.size == @replicates.size + 1
+    and every sample, value in evidence.values {
+      @sample_of(above, sample)
+        .has_ratio(@sample_of(below, sample), @cells.groups_by(variable), category, value)
+    }
+}
+
+spec fn Weighting.ratio_basis(
+  self,
+  numerators: [F64?],
+  denominators: [F64?],
+  variable: Size?,
+  category: Int,
+) -> [Bool] {
+  @basis(
+    measures.only(numerators, measures.remaining(numerators, denominators)),
+    variable,
+    category,
+  )
+}
+
+spec fn Weighting.sample_of(self, answers: [F64?], sample: Int) -> Sample {
+  @samples.one(@cells, Values { weights: @survey.weights, answers }, sample)
+}
+
+spec fn Weighting.has_counts(self, evidence: Evidence, counted: [Bool]) -> Bool {
+  evidence.support.is_of(@survey, counted)
+    and @has_effective_count(counted, evidence.effective_households)
+}
+
+// If it's published, these households reach the minimum. So does their effective count, while the
+// full sample misses a total.
+spec fn Weighting.rests_on_enough(self, estimate: Estimate, counted: [Bool]) -> Bool {
+  minimum = @options.minimum_households
+  if estimate is :withheld(_) { return true }
+  support.household_count(counted) >= minimum
+    and (@unmet.is_empty()
+      or (effective.count_of(@weights, counted) is some(count) and count >= minimum))
+}

@@ -39,8 +39,22 @@ pub fn check(measure: Measure, of: Survey) fails BadAnswers | BadRatio {
   }
 }
 
+// What a ratio's numbers have to be, to be accepted.
+pub spec fn is_ratio(numerators: [F64?], denominators: [F64?], households: Int) -> Bool {
+  survey.are_answers(numerators, households)
+    and denominators.size == households
+    and every h, denominator in denominators { may_divide(numerators[h], denominator) }
+}
+
+spec fn may_divide(numerator: F64?, denominator: F64?) -> Bool {
+  below = denominator else return true
+  1e-50 <= below <= 1e50 or (below == 0.0 and (numerator is none or numerator == 0.0))
+}
+
 // A number is checked even if the other is missing, since it's still a sign of bad data.
 pub fn check_ratio(numerators: [F64?], denominators: [F64?], households: Size) fails BadRatio {
+  claim succeeds == is_ratio(numerators, denominators, households)
+
   if numerators.size != households or denominators.size != households {
     fail :wrong_counts(numerators.size, denominators.size, households)
   }
@@ -60,10 +74,26 @@ pub fn find_answered(measure: Measure) -> List<Bool> {
   }
 }
 
-// Returns whether each household is in a ratio. It's left out if either number is missing, or if
-// both are 0.
+// A household is left out of a ratio if either number is missing, or if both are 0.
+pub spec fn is_left_out(numerators: [F64?], denominators: [F64?], h: Int) -> Bool {
+  some(some(above)) = numerators.get(h) else return true
+  some(some(below)) = denominators.get(h) else return true
+  above == 0.0 and below == 0.0
+}
+
+pub spec fn remaining(numerators: [F64?], denominators: [F64?]) -> [Bool] {
+  opaque
+
+  claim result.size == numerators.size
+  claim every h, is_in in result { is_in == not is_left_out(numerators, denominators, h) }
+
+  range_list(0, numerators.size).map(h => not is_left_out(numerators, denominators, h))
+}
+
+// Returns whether each household is in a ratio.
 pub fn find_remaining(numerators: [F64?], denominators: [F64?]) -> List<Bool> {
   require numerators.size == denominators.size
+  claim result == remaining(numerators, denominators)
 
   List.filled_by(numerators.size, h => {
     numerators[h] is some(above)
@@ -72,9 +102,21 @@ pub fn find_remaining(numerators: [F64?], denominators: [F64?]) -> List<Bool> {
   })
 }
 
-// Returns the answers as they'd be if only the members had answered.
+// The answers as they'd be if only the members had answered.
+pub spec fn only(answers: [F64?], members: [Bool]) -> [F64?] {
+  opaque
+
+  claim result.size == answers.size
+  claim every h, answer in result {
+    if members.get(h) == true { identical(answer, answers[h]) } else { answer is none }
+  }
+
+  range_list(0, answers.size).map(h => if members.get(h) == true { answers[h] } else { none })
+}
+
 pub fn keep(answers: [F64?], members: [Bool]) -> List<F64?> {
   require answers.size == members.size
+  claim identical(result, only(answers, members))
 
   List<F64?>.filled_by(answers.size, h => if members[h] { answers[h] } else { none })
 }

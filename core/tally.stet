@@ -60,6 +60,22 @@ pub spec fn Sample.has_value(
   identical(value, @value(group_of, group, statistic)) or (value.is_nan() and weight == 0.0)
 }
 
+// It's one mean over another, or else it's not a number because they have too little weight.
+pub spec fn Sample.has_ratio(self, below: Sample, group_of: [u32], group: Int, value: F64) -> Bool {
+  opaque
+
+  if @weight(group_of, group) < 1e-200 or below.weight(group_of, group) < 1e-200 {
+    return value.is_nan()
+  }
+
+  identical(value, @value(group_of, group, :mean) / below.value(group_of, group, :mean))
+}
+
+pub proof fn Sample.divides(self, below: Sample, group_of: [u32], group: Int, a: F64, b: F64) {
+  require @has_value(group_of, group, :mean, a), below.has_value(group_of, group, :mean, b)
+  claim @has_ratio(below, group_of, group, a / b)
+}
+
 pub spec fn are_groups(group_of: [u32], groups: Int, cells: Int) -> Bool {
   groups >= 1 and group_of.size == cells and every group in group_of { group < groups }
 }
