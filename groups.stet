@@ -11,20 +11,65 @@ pub type BadGap = labeling.BadGap
 // in no group.
 pub fn Weighting.breakdown(self, labels: [Text?], measure: Measure) -> List<(Text, Estimate)>
     fails BadAnswers | BadRatio | BadLabels {
+  claim succeeds == @accepts(labels, measure)
+  claim if succeeds {
+    in_order = labeling.names_in(labels, labels.size)
+    result.size == in_order.size and every at, (name, _) in result { name == in_order[at] }
+  }
+
+  claim if succeeds {
+    every (name, estimate) in result {
+      if @estimate_group(labels, name, measure) returns own { identical(estimate, own) }
+    }
+  }
+
+  claim if succeeds {
+    every (name, estimate) in result {
+      @rests_on_enough(estimate, @group_basis(measure, labeling.members(labels, name)))
+    }
+  }
+
   labeling.check_count(labels, @weights.size)
   measures.check(measure, @survey)
   Labeling { names, number_of } = Labeling.new(labels)
-  supports = support.by_group(@survey, number_of, names.size + 1, @find_counted(measure))
+  counted = @find_counted(measure)
+  supports = support.by_group(@survey, number_of, names.size + 1, counted)
+  prove every at, name in names {
+    support.in_group(number_of, at + 1, counted)
+      == @group_basis(measure, labeling.members(labels, name))
+  }
 
   parallel.filled_by(names.size, at => {
-    // There may be a label for every village or household, and those aren't worth a tally each.
-    estimate: Estimate = match jackknife.shortfall(supports[at + 1], @options.minimum_households) {
-      some(reason) => :withheld(reason)
-      none => @judge(@gather_group(labels, names[at], measure))
-    }
-
-    (names[at], estimate)
+    (names[at], @estimate_unless_thin(labels, names[at], measure, supports[at + 1]))
   })
+}
+
+// There may be a label for every village or household, and those aren't worth a tally each.
+fn Weighting.estimate_unless_thin(
+  self,
+  labels: [Text?],
+  name: Str,
+  measure: Measure,
+  counts: Support,
+) -> Estimate {
+  spec basis = @group_basis(measure, labeling.members(labels, name))
+
+  proved require @accepts(labels, measure) and counts.is_of(@survey, basis)
+  claim if @estimate_group(labels, name, measure) returns own { identical(result, own) }
+  claim @rests_on_enough(result, basis)
+
+  if jackknife.shortfall(counts, @options.minimum_households) is some(reason) {
+    return :withheld(reason)
+  }
+
+  @estimate_group(labels, name, measure)
+}
+
+fn Weighting.estimate_group(self, labels: [Text?], name: Str, measure: Measure) -> Estimate {
+  proved require @accepts(labels, measure)
+  claim @gives_group(result, measure, labeling.members(labels, name))
+
+  @judge(@gather_group(labels, name, measure))
 }
 
 // Estimates the first group's measure minus the second's. Each replicate has a gap of its own, so
@@ -48,17 +93,28 @@ fn Weighting.support_of_both(
   second: Str,
   measure: Measure,
 ) -> Support {
+  proved require @accepts(labels, measure)
+
   is_in_either = labels.map(label => u32(label == first or label == second))
   support.by_group(@survey, is_in_either, 2, @find_counted(measure))[1]
 }
 
 // Returns whether each household would count toward the minimum of a group that it's in.
 fn Weighting.find_counted(self, measure: Measure) -> List<Bool> {
-  answered = measures.find_answered(measure)
+  proved require measures.is_valid(measure, @weights.size)
+  claim result.size == @weights.size
+    and every h, is_in in result { is_in == @is_counted(measure, h) }
+
+  answered = measures.find_answered(measure, @weights.size)
   List.filled_by(answered.size, h => answered[h] and @weights[h] > 0.0)
 }
 
 fn Weighting.gather_group(self, labels: [Text?], name: Str, measure: Measure) -> Evidence {
+  proved require @accepts(labels, measure)
+  claim @is_group_evidence(result, measure, labeling.members(labels, name))
+  claim @has_counts(result, @group_basis(measure, labeling.members(labels, name)))
+  claim result.values.size == @replicates.size + 1
+
   members = labeling.find_members(labels, name)
   of_household = List<u32>.filled(@weights.size, 0)
   everyone = Groups { count: 1, of_household, variable: none }

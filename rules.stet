@@ -224,3 +224,48 @@ spec fn Weighting.rests_on_enough(self, estimate: Estimate, counted: [Bool]) -> 
     and (@unmet.is_empty()
       or (effective.count_of(@weights, counted) is some(count) and count >= minimum))
 }
+
+spec fn Weighting.accepts(self, labels: [Text?], measure: Measure) -> Bool {
+  labels.size == @weights.size and measures.is_valid(measure, @weights.size)
+}
+
+// The estimate is the whole survey's, with the answers of all but the members made missing.
+spec fn Weighting.gives_group(self, estimate: Estimate, measure: Measure, members: [Bool]) -> Bool {
+  opaque
+
+  any evidence: Evidence {
+    @is_group_evidence(evidence, measure, members) and @follows(estimate, evidence)
+  }
+}
+
+spec fn Weighting.is_group_evidence(
+  self,
+  evidence: Evidence,
+  measure: Measure,
+  members: [Bool],
+) -> Bool {
+  opaque
+
+  match measure {
+    :mean(answers) => @is_evidence(evidence, :mean, measures.only(answers, members), none, 0)
+    :total(answers) => @is_evidence(evidence, :total, measures.only(answers, members), none, 0)
+    :ratio(numerators, denominators) =>
+      @is_ratio_evidence(evidence, measures.only(numerators, members), denominators, none, 0)
+  }
+}
+
+// Whether each household is a member, isn't left out of the measure, and has some weight.
+spec fn Weighting.group_basis(self, measure: Measure, members: [Bool]) -> [Bool] {
+  opaque
+
+  claim result.size == @weights.size
+  claim every h, is_in in result {
+    is_in == (members.get(h) == true and @is_counted(measure, h))
+  }
+
+  range_list(0, @weights.size).map(h => members.get(h) == true and @is_counted(measure, h))
+}
+
+spec fn Weighting.is_counted(self, measure: Measure, h: Int) -> Bool {
+  0 <= h < @weights.size and @weights[h] > 0.0 and measures.has_answered(measure, h)
+}

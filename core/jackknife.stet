@@ -145,6 +145,8 @@ pub fn difference(
   terms: Terms,
 ) -> Estimate {
   require gaps.size >= 1
+  proved require if first is :published(a) { a.villages >= 2 }
+  proved require if second is :published(b) { b.villages >= 2 }
 
   if first is :published(a) and second is :published(b) {
     return :published(figure_from(gaps, both, min(a.villages, b.villages) - 1, terms))

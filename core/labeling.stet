@@ -37,9 +37,32 @@ pub fn check_pair(labels: [Text?], first: Str, second: Str) fails BadGap {
 // Labels are numbered from 1, in the order that they first appear. A household with none has 0.
 pub data Labeling { names: List<Text>, number_of: List<u32> }
 
+// The labels of the households before `end`, once each and in the order that they first appear.
+pub spec fn names_in(labels: [Text?], end: Int) -> [Text] {
+  if not 1 <= end <= labels.size { return [] }
+  before = names_in(labels, end - 1)
+  if labels[end - 1] is some(name) and not before.has(name) { before + [name] } else { before }
+}
+
 pub fn Labeling.new(labels: [Text?]) -> Labeling {
+  claim result.names == names_in(labels, labels.size) and result.number_of.size == labels.size
+  claim every h, number in result.number_of {
+    number <= result.names.size
+      and every at, name in result.names { (number == at + 1) == (labels[h] == name) }
+  }
+
   var numbers = Map<Text, Int>(), number_of = List<u32>.filled(labels.size, 0)
   for h, label in labels {
+    invariant numbers.keys() == names_in(labels, h)
+    invariant every at, name in numbers.keys() { numbers.get(name) == at + 1 }
+    invariant every each, number in number_of {
+      if each < h and labels[each] is some(name) {
+        numbers.get(name) == Int(number)
+      } else {
+        number == 0
+      }
+    }
+
     name = label else continue
     next_number = numbers.size + 1
     number_of[h] = narrow(numbers.get_or_insert(name, next_number))
@@ -48,5 +71,18 @@ pub fn Labeling.new(labels: [Text?]) -> Labeling {
   Labeling { names: numbers.keys(), number_of }
 }
 
-// Returns whether each household has this label.
-pub fn find_members(labels: [Text?], name: Str) -> List<Bool> { labels.map(label => label == name) }
+// Whether each household has this label.
+pub spec fn members(labels: [Text?], name: Str) -> [Bool] {
+  opaque
+
+  claim result.size == labels.size
+  claim every h, is_in in result { is_in == (labels[h] == name) }
+
+  labels.map(label => label == name)
+}
+
+pub fn find_members(labels: [Text?], name: Str) -> List<Bool> {
+  claim result == members(labels, name)
+
+  labels.map(label => label == name)
+}

@@ -29,7 +29,16 @@ BadRatio is Shown {
   }
 }
 
+pub spec fn is_valid(measure: Measure, households: Int) -> Bool {
+  match measure {
+    :mean(answers) | :total(answers) => survey.are_answers(answers, households)
+    :ratio(numerators, denominators) => is_ratio(numerators, denominators, households)
+  }
+}
+
 pub fn check(measure: Measure, of: Survey) fails BadAnswers | BadRatio {
+  claim succeeds == is_valid(measure, of.weights.size)
+
   match measure {
     :mean(answers) | :total(answers) => {
       of.check_count(answers)
@@ -67,7 +76,18 @@ pub fn check_ratio(numerators: [F64?], denominators: [F64?], households: Size) f
   }
 }
 
-pub fn find_answered(measure: Measure) -> List<Bool> {
+pub spec fn has_answered(measure: Measure, h: Int) -> Bool {
+  match measure {
+    :mean(answers) | :total(answers) => answers.get(h) is some(some(_))
+    :ratio(numerators, denominators) => not is_left_out(numerators, denominators, h)
+  }
+}
+
+pub fn find_answered(measure: Measure, _households: Size) -> List<Bool> {
+  proved require is_valid(measure, _households)
+  claim result.size == _households
+  claim every h, is_in in result { is_in == has_answered(measure, h) }
+
   match measure {
     :mean(answers) | :total(answers) => answers.map(answer => answer is not none)
     :ratio(numerators, denominators) => find_remaining(numerators, denominators)
