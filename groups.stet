@@ -76,6 +76,23 @@ fn Weighting.estimate_group(self, labels: [Text?], name: Str, measure: Measure) 
 // the margin of error allows for the villages that the two groups share.
 pub fn Weighting.gap(self, labels: [Text?], first: Str, second: Str, measure: Measure) -> Estimate
     fails BadAnswers | BadRatio | BadLabels | BadGap {
+  claim succeeds
+    == (@accepts(labels, measure)
+      and first != second
+      and (any label in labels { label == first })
+      and any label in labels { label == second })
+  claim if succeeds {
+    if @estimate_group(labels, first, measure) returns one {
+      if @estimate_group(labels, second, measure) returns other {
+        jackknife.is_difference(result, one, other)
+      }
+    }
+  }
+
+  claim if succeeds and result is :published(figure) {
+    @gives_gap(figure, labels, first, second, measure)
+  }
+
   labeling.check_count(labels, @weights.size)
   labeling.check_pair(labels, first, second)
   measures.check(measure, @survey)
@@ -83,7 +100,19 @@ pub fn Weighting.gap(self, labels: [Text?], first: Str, second: Str, measure: Me
   (a, b) = (@gather_group(labels, first, measure), @gather_group(labels, second, measure))
   gaps = List.filled_by(a.values.size, sample => a.values[sample] - b.values[sample])
   both = @support_of_both(labels, first, second, measure)
-  jackknife.difference(@judge(a), @judge(b), gaps, both, @find_terms())
+  gap = jackknife.difference(@judge(a), @judge(b), gaps, both, @find_terms())
+  prove are_differences(gaps, a.values, b.values)
+  prove if gap is :published(figure) {
+    jackknife.is_from_gaps(
+      figure,
+      gaps,
+      both,
+      min(a.support.villages, b.support.villages),
+      @terms(),
+    )
+  }
+
+  gap
 }
 
 fn Weighting.support_of_both(
@@ -93,10 +122,15 @@ fn Weighting.support_of_both(
   second: Str,
   measure: Measure,
 ) -> Support {
+  spec basis = @group_basis(measure, labeling.in_either(labels, first, second))
+
   proved require @accepts(labels, measure)
+  claim result.is_of(@survey, basis)
 
   is_in_either = labels.map(label => u32(label == first or label == second))
-  support.by_group(@survey, is_in_either, 2, @find_counted(measure))[1]
+  counted = @find_counted(measure)
+  prove support.in_group(is_in_either, 1, counted) == basis
+  support.by_group(@survey, is_in_either, 2, counted)[1]
 }
 
 // Returns whether each household would count toward the minimum of a group that it's in.

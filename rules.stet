@@ -269,3 +269,30 @@ spec fn Weighting.group_basis(self, measure: Measure, members: [Bool]) -> [Bool]
 spec fn Weighting.is_counted(self, measure: Measure, h: Int) -> Bool {
   0 <= h < @weights.size and @weights[h] > 0.0 and measures.has_answered(measure, h)
 }
+
+// Each sample's gap is between the two groups' own values there, and the counts are of both groups.
+spec fn Weighting.gives_gap(
+  self,
+  figure: Figure,
+  labels: [Text?],
+  first: Str,
+  second: Str,
+  measure: Measure,
+) -> Bool {
+  opaque
+
+  any a: Evidence, b: Evidence, gaps: List<F64>, both: Support {
+    villages = min(a.support.villages, b.support.villages)
+    @is_group_evidence(a, measure, labeling.members(labels, first))
+      and @is_group_evidence(b, measure, labeling.members(labels, second))
+      and are_differences(gaps, a.values, b.values)
+      and both.is_of(@survey, @group_basis(measure, labeling.in_either(labels, first, second)))
+      and jackknife.is_from_gaps(figure, gaps, both, villages, @terms())
+  }
+}
+
+spec fn are_differences(gaps: [F64], first: [F64], second: [F64]) -> Bool {
+  first.size == gaps.size
+    and second.size == gaps.size
+    and every sample, gap in gaps { identical(gap, first[sample] - second[sample]) }
+}

@@ -74,20 +74,28 @@ pub spec fn is_right(
     :withheld(:too_few_households) => not has_enough
     :withheld(:no_margin_of_error) => has_enough and not has_margin
     :withheld(:too_few_effective_households) => has_enough and has_margin and is_uneven
-    :published(figure) =>
-      has_enough and has_margin and not is_uneven and figure.is_from(values, support, terms)
+    :published(figure) => has_enough
+      and has_margin
+      and not is_uneven
+      and figure.is_from(values, support, support.villages - 1, terms)
   }
 }
 
-spec fn Figure.is_from(self, values: [F64], support: Support, terms: Terms) -> Bool {
+spec fn Figure.is_from(
+  self,
+  values: [F64],
+  support: Support,
+  degrees_of_freedom: Int,
+  terms: Terms,
+) -> Bool {
   replicates = values.size - 1
   0 <= replicates <= Int.max_value()
-    and support.villages >= 2
+    and 1 <= degrees_of_freedom <= Int.max_value()
     and identical(@value, values[replicates])
     and identical(@standard_error, spread(@value, values[..replicates]))
     and identical(
       @margin_of_error,
-      @standard_error * student.critical_value(terms.confidence, support.villages - 1),
+      @standard_error * student.critical_value(terms.confidence, degrees_of_freedom),
     )
     and @households == support.households
     and @villages == support.villages
@@ -135,6 +143,36 @@ pub fn shortfall(support: Support, minimum_households: Int) -> Reason? {
   if support.villages < 2 { :no_margin_of_error } else { none }
 }
 
+// A gap is published exactly when both estimates are, and is the first minus the second. Otherwise
+// it has the earliest reason that either has.
+pub spec fn is_difference(gap: Estimate, first: Estimate, second: Estimate) -> Bool {
+  has_too_few = either_has(:too_few_households, first, second)
+  has_no_margin = either_has(:no_margin_of_error, first, second)
+  match gap {
+    :withheld(:too_few_households) => has_too_few
+    :withheld(:no_margin_of_error) => has_no_margin and not has_too_few
+    :withheld(reason) => either_has(reason, first, second) and not (has_too_few or has_no_margin)
+    :published(figure) => first is :published(a)
+      and second is :published(b)
+      and identical(figure.value, a.value - b.value)
+  }
+}
+
+spec fn either_has(reason: Reason, first: Estimate, second: Estimate) -> Bool {
+  first == :withheld(reason) or second == :withheld(reason)
+}
+
+// The figure is the jackknife's, from each sample's own gap. `villages` is the smaller group's.
+pub spec fn is_from_gaps(
+  figure: Figure,
+  gaps: [F64],
+  both: Support,
+  villages: Int,
+  terms: Terms,
+) -> Bool {
+  figure.is_from(gaps, both, villages - 1, terms)
+}
+
 // Returns the gap between two groups' estimates. `gaps` has its value in every replicate, and then
 // in the full sample. `both` is the support of the two groups together.
 pub fn difference(
@@ -147,6 +185,14 @@ pub fn difference(
   require gaps.size >= 1
   proved require if first is :published(a) { a.villages >= 2 }
   proved require if second is :published(b) { b.villages >= 2 }
+  proved require if first is :published(a) and second is :published(b) {
+    identical(gaps[gaps.size - 1], a.value - b.value)
+  }
+
+  claim is_difference(result, first, second)
+  claim if result is :published(figure) and first is :published(a) and second is :published(b) {
+    is_from_gaps(figure, gaps, both, min(a.villages, b.villages), terms)
+  }
 
   if first is :published(a) and second is :published(b) {
     return :published(figure_from(gaps, both, min(a.villages, b.villages) - 1, terms))
@@ -165,6 +211,7 @@ table reason_for_gap(first: Estimate, second: Estimate) -> Reason {
 
 fn figure_from(values: [F64], support: Support, degrees_of_freedom: Int, terms: Terms) -> Figure {
   require values.size >= 1, degrees_of_freedom >= 1
+  claim result.is_from(values, support, degrees_of_freedom, terms)
 
   value = values[values.size - 1]
   error = standard_error(value, values[..values.size - 1])

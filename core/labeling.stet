@@ -86,3 +86,7 @@ pub fn find_members(labels: [Text?], name: Str) -> List<Bool> {
 
   labels.map(label => label == name)
 }
+
+pub spec fn in_either(labels: [Text?], first: Str, second: Str) -> [Bool] {
+  labels.map(label => label == first or label == second)
+}
