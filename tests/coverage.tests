@@ -34,3 +34,36 @@ test "95% intervals hold the true share in about 95% of surveys" {
   for _ in 0..1000 { held += Int(holds_the_truth(edit rng)) }
   expect 930 <= held <= 970  // That's three standard deviations each way.
 }
+
+// Half of the poor's people sleep under a net, and 70% of everyone else. A village's habit moves
+// both alike, so a margin that took the groups for independent would be far too wide.
+fn holds_the_true_gap(edit rng: random.Rng) -> Bool {
+  var households = List<Household>(), wealth = List<Text?>()
+  var under_net = List<F64?>(), people = List<F64?>()
+  for village in 0..15 {
+    local_habit = 0.6 * (rng.float() - 0.5)
+    for _ in 0..40 {
+      (is_poor, size) = (rng.chance(0.4), rng.between(1, 8))
+      var covered = 0
+      for _ in 0..size {
+        covered += Int(rng.chance(local_habit + if is_poor { 0.5 } else { 0.7 }))
+      }
+
+      households.push(home("v{village}", [if rng.chance(0.25) { "young" } else { "old" }]))
+      wealth.push(Text(if is_poor { "poor" } else { "other" }))
+      under_net.push(F64(covered))
+      people.push(F64(size))
+    }
+  }
+
+  gap = raking.rake(households, [age]).gap(wealth, "poor", "other", :ratio(under_net, people))
+  figure = surveys.figure(gap)
+  figure.value.is_near(-0.2, figure.margin_of_error)
+}
+
+test "95% intervals hold the true gap between two ratios in about 95% of surveys" {
+  set_time_limit(120s)
+  var rng = random.new(1), held = 0
+  for _ in 0..1000 { held += Int(holds_the_true_gap(edit rng)) }
+  expect 930 <= held <= 970
+}
