@@ -1,7 +1,7 @@
 // Weights a small, made-up survey of water access and bed net use, and prints what it found.
 
 import csv
-import raking { Household, Variable }
+import raking { Household, Measure, Variable }
 
 // An empty cell is a question that wasn't answered.
 data Interview {
@@ -11,6 +11,9 @@ data Interview {
   weight: F64,
   uses_net: F64?,
   minutes_to_water: F64?,
+  wealth: Text?,
+  children: F64?,
+  children_under_net: F64?,
 }
 
 Interview is csv.Csv
@@ -49,6 +52,17 @@ fn report() -> List<Text> {
   for (district, share) in weighting.estimate_by("district", :mean, uses_net) {
     lines.push("  {district}: {share}")
   }
+
+  // A ratio counts every child, where a mean of households' shares would count every household.
+  under_net = interviews.map(each => each.children_under_net)
+  children = interviews.map(each => each.children)
+  lines.push("Share of children under a net: {weighting.ratio(under_net, children)}")
+
+  // The census has no totals for wealth, so it's a label and not a variable.
+  wealth = interviews.map(each => each.wealth)
+  coverage: Measure = :ratio(under_net, children)
+  for (label, share) in weighting.breakdown(wealth, coverage) { lines.push("  {label}: {share}") }
+  lines.push("  poor minus better off: {weighting.gap(wealth, "poor", "better off", coverage)}")
 
   lines
 }

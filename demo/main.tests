@@ -8,5 +8,9 @@ test "the demo's report" {
     "  north: 0.636 ± 0.306",
     "  south: 0.703 ± 0.154",
     "  lake: withheld: too few households",
+    "Share of children under a net: 0.482 ± 0.104",
+    "  poor: 0.444 ± 0.182",
+    "  better off: 0.568 ± 0.095",
+    "  poor minus better off: -0.123 ± 0.174",
   ]
 }
