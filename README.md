@@ -57,9 +57,14 @@ are left out together. `rake` returns a `Weighting`:
 | `meets_totals()` | Whether the full sample and every replicate meet all the totals |
 | `estimate(statistic, answers)` | A `:mean` or a `:total`, which is published or withheld |
 | `estimate_by(variable, statistic, answers)` | The same for each category of a variable |
+| `ratio(numerators, denominators)` | One weighted total over another |
+| `ratio_by(variable, numerators, denominators)` | A ratio for each category of a variable |
+| `breakdown(labels, measure)` | A mean, a total or a ratio for each label |
+| `gap(labels, first, second, measure)` | One label's mean, total or ratio minus another's |
 
-For a share, take the mean of answers that are 1 or 0. An answer of `none` leaves a household out,
-which is also how to ask about any subgroup. A total covers only the households that answered.
+For a share of households, take the mean of answers that are 1 or 0. For a share of people, take a
+ratio. An answer of `none` leaves a household out, which is also how to ask about any subgroup. A
+total covers only the households that answered.
 
 | Option | Default | |
 |-|-|-|
@@ -103,6 +108,65 @@ The results can mislead in these cases:
 - **The full sample meets its totals, but with very uneven weights.** A figure can then rest on a few
   households. The effective count withholds and lists nothing, even if a replicate misses a total.
 
+## Ratios, breakdowns and gaps
+These all come from a weighting that you already have, and are printed like any other estimate.
+
+```stet
+import survey/raking { Household, Measure, Options, Variable }
+
+fn main() {
+  villages = ["A", "A", "B", "B", "C", "C", "D", "D", "D"]
+  ages = ["young", "old", "young", "old", "old", "young", "old", "young", "old"]
+  households = List.filled_by(9, h => Household { village: villages[h], categories: [ages[h]] })
+  age = Variable { name: "age", totals: [("young", 80.0), ("old", 50.0)] }
+  weighting = raking.rake(households, [age], Options { minimum_households: 3 })
+
+  under_net: List<F64?> = [1.0, 1.0, 2.0, 2.0, 0.0, 1.0, 0.0, 3.0, 1.0]
+  children: List<F64?> = [4.0, 1.0, 3.0, 2.0, 2.0, 2.0, 0.0, 3.0, 2.0]
+  Console.print("all children: {weighting.ratio(under_net, children)}")
+
+  wealth: List<Text?> = ["poor", "rich", "poor", "rich", "poor", "rich", "poor", "rich", none]
+  coverage: Measure = :ratio(under_net, children)  // Or :mean(answers), or :total(answers).
+  for (label, share) in weighting.breakdown(wealth, coverage) { Console.print("{label}: {share}") }
+  Console.print("poor minus rich: {weighting.gap(wealth, "poor", "rich", coverage)}")
+
+  _ = weighting.gap(wealth, "poor", "Rich", coverage) catch raking.BadGap(why) {
+    Console.print("refused: {why}")
+  }
+}
+```
+```text
+all children: 0.581 ± 0.450
+poor: 0.375 ± 0.837
+rich: 0.846 ± 0.520
+poor minus rich: -0.471 ± 0.920
+refused: no household has the label "Rich"
+```
+
+- **A ratio** leaves out a household if either of its numbers is `none`, or if both are 0. It has the
+  counts of a mean of the remaining households, and is withheld when that would be. A numerator is
+  from -1e50 to 1e50, like an answer. **A denominator is 0, or from 1e-50 to 1e50,** and only 0 may
+  be over 0.
+- **A breakdown** lists every label in the order that they first appear, each with the estimate that
+  you'd get if nobody else had answered. A label of `none` puts a household in no group. Labels are
+  compared exactly, and add nothing to `thin`.
+- **A gap** takes its margin from each replicate's own gap, so it allows for the villages that the
+  groups share. It has one degree of freedom fewer than the smaller of the groups' counts of villages,
+  and counts the households and villages behind either. If either group is withheld, so is the gap,
+  for the first of these that either has: `:too_few_households`, `:no_margin_of_error`,
+  `:too_few_effective_households`. If everyone gave the same answer, a gap may be only rounding
+  error, such as 6e-17, and that's no difference, whatever its margin.
+
+A bad number is refused even in a household that would be left out. These are the refusals:
+
+| Type | Cases |
+|-|-|
+| `BadAnswers` | `:wrong_count(answers, households)`, `:out_of_range(household)` |
+| `BadRatio` | `:wrong_counts(numerators, denominators, households)`, `:bad_numerator(household)`, `:bad_denominator(household)`, `:zero_denominator(household)` |
+| `BadLabels` | `:wrong_label_count(labels, households)` |
+| `BadGap` | `:same_label(label)`, `:unknown_label(label)` |
+| `UnknownVariable` | It has the `name` that you gave |
+
 ## Speed
 Households with the same categories are raked as one *cell*. Eight replicates run side by side in
 SIMD lanes, each stopping when it settles, and those batches are spread over the cores. On four
@@ -123,11 +187,16 @@ Totals that contradict each other, even slightly, also take 8, and use every ite
 
 It also prints a checksum of the results. bench/main.stet times the package beside a plain version.
 
+A ratio takes about twice as long as a mean, and a gap twice as long as one group's estimate. A
+breakdown takes about as long as one estimate for each label, apart from labels with too few
+households or just one village, which cost almost nothing. For means, that's 1 ms a label in the
+smaller survey and 30 ms in the larger, where ratios for 1,000 labels took 51 s and 900 MB in all.
+
 ## What's proved
 These hold for every call that returns. The claims are on `Weighting` and its functions in
-raking.stet, in words that rules.stet defines. They rest on three definitions of the arithmetic, which
-fix every rounding: core/omission.stet for leaving a village out, core/model.stet for raking, and
-`count_of` in core/effective.stet for an effective count.
+raking.stet, ratios.stet and groups.stet, in words that rules.stet defines. They rest on three
+definitions of the arithmetic, which fix every rounding: core/omission.stet for leaving a village out,
+core/model.stet for raking, and `count_of` in core/effective.stet for an effective count.
 - **A replicate leaves out its own village, and no other.** Each household is left out by exactly one
   replicate, the one that's named for its village. That replicate's raking and estimates use the sums
   of all the other households, and the village's weights and answers don't change those by a single
@@ -153,8 +222,17 @@ fix every rounding: core/omission.stet for leaving a village out, core/model.ste
   that the formula above gives from the replicates' statistics. It says whether any sample missed a
   total. `estimate_by` has one estimate for each category, in order and under its own name. The
   statistics come from the cells' sums, and that the returned weights give the same is only tested.
-- **Input is refused exactly when it breaks the rules** in NOTES.md, or has the wrong number of
-  answers or an unknown variable.
+- **A ratio** has the counts of its remaining households, and the margin from its own replicates. In
+  each sample, it's their mean numerator over their mean denominator, from sums that leave out just
+  that sample's village. It's withheld by the rules above, so never published from fewer households
+  than your minimum or, while the full sample misses a total, from a lower effective count.
+- **A breakdown** has each label once, in the order that they first appear. Each estimate follows all
+  the rules above, with every other household's answer made missing.
+- **A gap is published exactly when both groups' estimates in a breakdown are,** and is the first minus
+  the second, bit for bit. Each replicate's gap is between the groups' values in that replicate. Its
+  margin, its counts and any reason for withholding it are as described above.
+- **Input is refused exactly when it breaks the rules** here and in NOTES.md, or has a list of the
+  wrong length or an unknown variable, or asks for a gap without two different labels that are in use.
 - The search for Student's t gives the plain bisection's value, bit for bit.
 
 In the package's own code, no index is ever out of range, no integer overflows, and every loop ends.
@@ -177,13 +255,17 @@ below can panic there. The proofs trust Stet's own library, including its parall
 - A total that the returned weights miss by more than the tolerance, plus rounding error, is named.
   That error is under 1e-13 in the tests' small surveys, but reached 2e-12 with 600,000 households.
 - Households with the same categories all share one cell, and the cells are in a fixed order. Every
-  result is the same, bit for bit, as that of bench/reference.stet, which works one sample at a time.
-  That includes a survey of 900 villages, on the built program's real vector instructions.
+  weight, and every result of `estimate` and `estimate_by`, is the same, bit for bit, as that of
+  bench/reference.stet, which works one sample at a time. That includes a survey of 900 villages, on
+  the built program's real vector instructions.
+- Ratios and gaps are the textbook's, from totals taken household by household, apart from rounding.
+- A ratio is a finite number whenever its mean is, so it's never withheld when that would be published.
+- Swapping a gap's groups changes only its sign.
 - A total is always withheld if a replicate gives its answers no weight, and the most extreme
   input that's accepted gives finite results.
 - The values of Student's t, and that margins of error are honest. In 1,000 simulated surveys, about
   95% of the 95% intervals hold the true share. That's for a share of 60%, in 15 villages of equal
-  size and weight.
+  size and weight. The same goes for a gap of 20 points between two ratios.
 - Printing an estimate moves its numbers by no more than 5% of its margin, unless that's only rounding.
 - Which problem a refusal names, the order of the replicates, and that thin categories and unmet
   totals are listed in order and just once.

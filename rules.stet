@@ -1,5 +1,5 @@
-// The words that raking.stet's claims use. Sample n is replicate n, and the full sample comes after
-// the last of them.
+// The words that the claims of raking.stet and its parts use. Sample n is replicate n, and the full
+// sample comes after the last of them.
 
 part of raking
 
