@@ -1,4 +1,3 @@
-import arrays
 import raking { BadGap, Estimate, Measure, Options, Reason, Variable, Weighting }
 import ../core/plain
 import ./nets { changed, children, minutes, under_net, wealth, with_counts }
@@ -121,7 +120,7 @@ test "a gap is published just when both groups are, and swapping them changes on
 }
 
 fn textbook_gap(weights: [F64], labels: [Text?], measure: Measure) -> F64 {
-  [a, b] = arrays.map(["g0", "g1"], name => {
+  values = ["g0", "g1"].map(name => {
     own = List.filled_by(weights.size, h => if labels[h] == name { weights[h] } else { 0.0 })
     match measure {
       :mean(answers) => textbook.statistic(:mean, own, answers)
@@ -130,7 +129,7 @@ fn textbook_gap(weights: [F64], labels: [Text?], measure: Measure) -> F64 {
     }
   })
 
-  a - b
+  values[0] - values[1]
 }
 
 test "a gap is the textbook's, from weights that are raked without each village" (seed: u64) {
@@ -154,10 +153,8 @@ test "a gap is the textbook's, from weights that are raked without each village"
     answers[h] is not none and has_denominator and weighting.weights[h] > 0.0
   })
 
-  [a, b] = arrays.map(["g0", "g1"], name => {
-    counted.filter(h => labels[h] == name).map(h => households[h].village)
-  })
-
+  a = counted.filter(h => labels[h] == "g0").map(h => households[h].village)
+  b = counted.filter(h => labels[h] == "g1").map(h => households[h].village)
   t = plain.critical_value(0.95, min(Set.of(a).size, Set.of(b).size) - 1)
   expect found.value.is_near(value, 1e-9) and found.standard_error.is_near(error, 1e-9)
   expect found.margin_of_error == found.standard_error * t
