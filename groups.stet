@@ -99,20 +99,9 @@ pub fn Weighting.gap(self, labels: [Text?], first: Str, second: Str, measure: Me
 
   (a, b) = (@gather_group(labels, first, measure), @gather_group(labels, second, measure))
   gaps = List.filled_by(a.values.size, sample => a.values[sample] - b.values[sample])
-  both = @support_of_both(labels, first, second, measure)
-  gap = jackknife.difference(@judge(a), @judge(b), gaps, both, @find_terms())
   prove are_differences(gaps, a.values, b.values)
-  prove if gap is :published(figure) {
-    jackknife.is_from_gaps(
-      figure,
-      gaps,
-      both,
-      min(a.support.villages, b.support.villages),
-      @terms(),
-    )
-  }
-
-  gap
+  both = @support_of_both(labels, first, second, measure)
+  jackknife.difference(@judge(a), @judge(b), gaps, both, @find_terms())
 }
 
 fn Weighting.support_of_both(

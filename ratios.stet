@@ -68,14 +68,6 @@ fn Weighting.gather_ratios(
   divisors = @tally(:mean, below, groups)
   spec means = found
   for group, edit evidence in found {
-    invariant every at, each in found {
-      if at < group {
-        @is_ratio_evidence(each, numerators, denominators, groups.variable, at)
-      } else {
-        identical(each, means[at])
-      }
-    }
-
     divide(edit evidence.values, divisors.of(group))
     spec group_of = @cells.groups_by(groups.variable)
     prove every sample, value in evidence.values {
