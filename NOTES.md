@@ -1,7 +1,10 @@
 # Notes
 
 ## Open questions
-None.
+- **Should a village's own figure be held to the effective count?** The ticket gives a value to any
+  village with the minimum of households, but doesn't mention rule 7, so that rule stands. While the
+  full sample misses a total, a village with enough households but too low an effective count is
+  withheld for that. All of the ticket's cases come out the same either way.
 
 ## Rules that must always hold
 1. Each replicate leaves out all the households of its one village, and no others. That goes for
@@ -15,10 +18,13 @@ None.
 7. While the full sample misses a total, no estimate is published whose effective count is below my
    minimum, and every category with such a count is listed as thin.
 8. Nothing is withheld or listed for a reason that isn't true.
-9. Rules 4 and 7 hold for a ratio and for a group's estimate. Households that are left out never
-   count toward the minimum.
+9. Rules 4 and 7 hold for a ratio, a group's estimate and a village's own figure. Households that
+   are left out never count toward the minimum.
 10. A gap is published exactly when both of its groups' own estimates are, and is the difference
     between them.
+11. The list of villages' own figures has every village exactly once.
+12. A village's value is the weighted mean, total or ratio of its own households, and no other
+    village's answers change it.
 
 ## Other rules
 - An iteration scales to each variable in the order given, and then checks every total. There's
@@ -33,9 +39,13 @@ None.
 - A mean is withheld if some sample gives the households that answered less than 1e-200 of weight in
   all, since weights near the smallest float have no digits left. Totals that can't all be met do
   that, given enough iterations.
+- For a village's own mean or ratio, that limit looks only at the full sample. The reason is still
+  `:no_margin_of_error`, whose text says that they have almost no weight, and it comes after too few
+  households and before the effective count. A village's total has no such limit.
 - An effective count that's within rounding error of a half may go either way.
 - An estimate is printed with three decimal places, or as many as show two digits of its margin. A
-  margin under a billionth of the value is taken for rounding error, and adds no places.
+  margin under a billionth of the value is taken for rounding error, and adds no places. A
+  village's value is printed as an estimate's is when its margin is 0.
 - A starting weight or a total is 0, or from 1e-50 to 1e50, and an answer is from -1e50 to 1e50.
   Anything else is refused, so that nothing can overflow. A margin under about 1e-150 may come out as 0.
 - A survey is refused if it has no variable, fewer than two villages, a repeated variable or
