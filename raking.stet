@@ -5,7 +5,7 @@ pub module
 
 must only panic explicitly
 
-part groups, ratios, rules
+part groups, ratios, rules, villages
 
 import parallel
 import ./core/blocks { Axis }
@@ -24,6 +24,7 @@ import ./core/support { Support }
 import ./core/survey { Survey }
 import ./core/tally { Sample }
 import ./core/totals
+import ./core/village_figures
 import ./core/weights
 
 pub type Household = survey.Household

@@ -29,10 +29,7 @@ pub type Reason = too_few_households | no_margin_of_error | too_few_effective_ho
 Estimate is Shown {
   fn text(self) -> Text {
     match self {
-      :published(figure) => {
-        warning = if figure.meets_totals { "" } else { " (some totals are unmet)" }
-        "{figure.interval()}{warning}"
-      }
+      :published(figure) => "{figure.interval()}{warning(figure.meets_totals)}"
       :withheld(:too_few_households) => "withheld: too few households"
       :withheld(:no_margin_of_error) =>
         "withheld: a replicate has none of its households, or they have almost no weight"
@@ -42,18 +39,25 @@ Estimate is Shown {
   }
 }
 
-// Has three decimal places, or more if it takes more to show two digits of the margin. A margin
-// that's only rounding error has no digits worth showing, so then it's two of the value's.
+pub fn warning(meets_totals: Bool) -> Str {
+  if meets_totals { "" } else { " (some totals are unmet)" }
+}
+
+// Shows two digits of the margin. A margin that's only rounding error has no digits worth showing,
+// so then it's two of the value's.
 fn Figure.interval(self) -> Text {
   is_rounding_error = @margin_of_error <= 1e-9 * @value.abs()
   to_show = if is_rounding_error { @value.abs() } else { @margin_of_error }
+  "{written(@value, to_show)} ± {written(@margin_of_error, to_show)}"
+}
+
+// Has three decimal places, or more if it takes more to show two digits of `to_show`.
+pub fn written(number: F64, to_show: F64) -> Text {
   for places in 3..=12 {
-    if to_show == 0.0 or to_show * 10.0.powi(places) >= 10.0 {
-      return "{@value.to_fixed(places)} ± {@margin_of_error.to_fixed(places)}"
-    }
+    if to_show == 0.0 or to_show * 10.0.powi(places) >= 10.0 { return number.to_fixed(places) }
   }
 
-  "{@value} ± {@margin_of_error}"  // These are small enough to need exponents.
+  "{number}"  // This is small enough to need an exponent.
 }
 
 // What's the same for all the estimates from one weighting.

@@ -1,4 +1,4 @@
-import raking { Estimate, Figure }
+import raking { Estimate, Figure, Reason, VillageEstimate, VillageFigure }
 import random
 
 fn printed(value: F64, margin_of_error: F64) -> Text {
@@ -49,4 +49,28 @@ test "printing moves a value with no margin by no more than 5%" (seed: u64) {
   value = random_amount(edit rng) * if rng.chance(0.5) { 1.0 } else { -1.0 }
   (shown_value, shown_margin) = read_back(printed(value, 0.0))
   expect shown_value.is_near(value, 0.05 * value.abs()) and shown_margin == 0.0
+}
+
+fn printed_for_village(value: F64, meets_totals: Bool) -> Text {
+  "{VillageEstimate.published(VillageFigure { value, households: 25, meets_totals })}"
+}
+
+test printed_for_village {
+  26.6667, true => "26.667 (no margin of error)"
+  55.0, false   => "55.000 (no margin of error) (some totals are unmet)"
+  -0.004, true  => "-0.0040 (no margin of error)"
+  0.0, true     => "0.000 (no margin of error)"
+  2.5e-19, true => "2.5e-19 (no margin of error)"
+}
+
+test "a village's value is written as in an estimate whose margin is 0" (seed: u64) {
+  var rng = random.new(seed)
+  value = random_amount(edit rng) * if rng.chance(0.5) { 1.0 } else { -1.0 }
+  in_estimate = printed(value, 0.0)
+  expect printed_for_village(value, true) == "{in_estimate.cut(' ').0} (no margin of error)"
+}
+
+test "a withheld village prints like any withheld estimate" {
+  reason = each(Reason.all)
+  expect "{VillageEstimate.withheld(reason)}" == "{Estimate.withheld(reason)}"
 }
