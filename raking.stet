@@ -416,9 +416,13 @@ fn Weighting.supports(self, answers: [F64?], groups: Groups) -> (List<Support>, 
   }
 
   supports = support.by_group(@survey, groups.of_household, groups.count, counts)
-  if @unmet.is_empty() { return (supports, List<Int?>.filled(groups.count, none)) }
-  effective_counts = effective.by_group(@weights, groups.of_household, groups.count, counts)
-  (supports, effective_counts.map(count => some(count)))
+  (supports, @effective_counts(groups.of_household, groups.count, counts))
+}
+
+// Returns each group's effective count, or none for each if the full sample meets its totals.
+fn Weighting.effective_counts(self, group_of: [u32], groups: Size, counts: [Bool]) -> List<Int?> {
+  if @unmet.is_empty() { return List<Int?>.filled(groups, none) }
+  effective.by_group(@weights, group_of, groups, counts).map(count => some(count))
 }
 
 fn sample_weights(survey: Survey, cells: Cells, raked: Samples, sample: Size) -> List<Weight> {

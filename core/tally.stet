@@ -12,7 +12,7 @@ import ./sums { BatchSums, Rows, Values }
 // When totals can't all be met, raking shrinks some weights without end. Near the smallest floats
 // they lose their digits, and a mean of them is noise. This is far enough above those for their
 // factors to keep every digit too, even from the largest starting weights.
-const least_weight_for_a_mean = 1e-200
+pub const least_weight_for_a_mean = 1e-200
 
 // In one sample, each cell has a factor, the weight of its households that answered, and the
 // weighted total of their answers.

@@ -4,7 +4,7 @@ import raking { Estimate, Options, Variable, Weighting }
 import ./surveys { figure, home }
 
 pub const villages: List<Text> = ["A", "A", "B", "B", "C", "C", "D", "D", "D"]
-const ages: List<Text> = ["young", "old", "young", "old", "old", "young", "old", "young", "old"]
+pub const ages: List<Text> = ["young", "old", "young", "old", "old", "young", "old", "young", "old"]
 pub const under_net: List<F64?> = [1.0, 1.0, 2.0, 2.0, 0.0, 1.0, 0.0, 3.0, 1.0]
 pub const children: List<F64?> = [4.0, 1.0, 3.0, 2.0, 2.0, 2.0, 0.0, 3.0, 2.0]
 pub const minutes: List<F64?> = [30.0, 20.0, 60.0, 45.0, 25.0, 10.0, 70.0, 55.0, 40.0]
