@@ -1,6 +1,7 @@
-import raking { Measure, Options, Variable, Weighting }
+import raking { Measure, Options, Variable, VillageEstimate, VillageFigure, Weighting }
 import ./nets { changed, children, minutes, under_net }
-import ./surveys { home }
+import ./surveys { home, only, random_ratio, random_weighting }
+import ./textbook
 
 fn lines(weighting: Weighting, measure: Measure) -> List<Text> {
   weighting.by_village(measure).map(((name, estimate)) => "{name} {estimate}")
@@ -51,7 +52,7 @@ test "a village with fewer households than the minimum is withheld" {
 }
 
 test "missing answers are left out, and a village with no others is still listed" {
-  answers = surveys.only(minutes, h => not 4 <= h <= 6)
+  answers = only(minutes, h => not 4 <= h <= 6)
   means: List<Text> = [
     "A 26.667 from 2",
     "B 55.000 from 2",
@@ -119,16 +120,66 @@ test "vanishing weights withhold a village's mean and ratio, but not its total" 
     [["north", "young"], ["north", "old"], ["south", "young"]].map(cell => home(village, cell))
   })
 
-  (max_iterations, expected) = each((1000, "a 3.000 from 1"), (1100, "a no_margin_of_error"))
+  (max_iterations, line) = each((1000, "a 3.000 from 1"), (1100, "a no_margin_of_error"))
   options = Options { minimum_households: 1, max_iterations }
   weighting = raking.rake(households, [surveys.district, surveys.age], options)
   expect 1e-220 < weighting.weights[0] < 1e-180
 
   answers: List<F64?> = [3.0, none, none, 5.0, none, none]
-  expect with_counts(weighting, :mean(answers))[0] == expected
+  expect with_counts(weighting, :mean(answers))[0] == line
   scale = each(1e-50, 1.0, 1e40)
   scaled = answers.map(answer => answer.map(number => number * scale))
-  expect with_counts(weighting, :ratio(scaled, List<F64?>.filled(6, scale)))[0] == expected
+  expect with_counts(weighting, :ratio(scaled, List<F64?>.filled(6, scale)))[0] == line
   expect weighting.by_village(:total(answers))[0].1 is :published(total)
     and total.value == 3.0 * weighting.weights[0]
+}
+
+// What a village should get, as the ticket and NOTES.md word it.
+fn expected(weighting: Weighting, measure: Measure, is_own: [Bool]) -> VillageEstimate {
+  (weights, minimum) = (weighting.weights, weighting.options.minimum_households)
+  answers = match measure {
+    :mean(all) | :total(all) => only(all, h => is_own[h])
+    :ratio(above, below) => only(above, h => is_own[h] and below[h] is some(n) and n > 0.0)
+  }
+
+  answered = List.filled_by(answers.size, h => if answers[h] is none { 0.0 } else { weights[h] })
+  households = answered.count(weight => weight > 0.0)
+  if households < minimum { return :withheld(:too_few_households) }
+  if measure is not :total(_) and answered.sum() < 1e-200 { return :withheld(:no_margin_of_error) }
+  if not weighting.unmet.is_empty() and textbook.effective_count(answered).round() < F64(minimum) {
+    return :withheld(:too_few_effective_households)
+  }
+
+  value = match measure {
+    :mean(_) => textbook.statistic(:mean, weights, answers)
+    :total(_) => textbook.statistic(:total, weights, answers)
+    :ratio(_, below) => textbook.ratio(weights, answers, below)
+  }
+
+  :published(VillageFigure { value, households, meets_totals: weighting.meets_totals() })
+}
+
+test "each village has the textbook's value from its own households, or a true reason" (seed: u64) {
+  (case, weighting) = random_weighting(seed)
+  (answers, denominators) = random_ratio(seed, case.households.size)
+  var names = List<Text>()
+  for household in case.households { names.push_unique(household.village) }
+
+  measures: List<Measure> = [:mean(answers), :total(answers), :ratio(answers, denominators)]
+  for measure in measures {
+    expect weighting.by_village(measure) == names.map(name => {
+      (name, expected(weighting, measure, case.households.map(each => each.village == name)))
+    })
+  }
+}
+
+test "the most extreme numbers give each village a finite value" (seed: u64, picks: [u8; 7]) {
+  (case, weighting) = random_weighting(seed)
+  count = case.households.size
+  answers = List<F64?>.filled_by(count, h => [-1e50, 0.0, 1e-300, 1e50][picks[h % 7] % 4])
+  denominators = List<F64?>.filled_by(count, h => [1e-50, 1e-50, 1e50][picks[h % 5] % 3])
+  measures: List<Measure> = [:mean(answers), :total(answers), :ratio(answers, denominators)]
+  for (_, estimate) in measures.flat_map(measure => weighting.by_village(measure)) {
+    if estimate is :published(figure) { expect figure.value.is_finite() }
+  }
 }
