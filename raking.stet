@@ -421,6 +421,13 @@ fn Weighting.supports(self, answers: [F64?], groups: Groups) -> (List<Support>, 
 
 // Returns each group's effective count, or none for each if the full sample meets its totals.
 fn Weighting.effective_counts(self, group_of: [u32], groups: Size, counts: [Bool]) -> List<Int?> {
+  proved require group_of.size == @weights.size and counts.size == @weights.size
+  proved require every group in group_of { group < groups }
+  claim result.size == groups
+  claim every group, count in result {
+    @has_effective_count(support.in_group(group_of, group, counts), count)
+  }
+
   if @unmet.is_empty() { return List<Int?>.filled(groups, none) }
   effective.by_group(@weights, group_of, groups, counts).map(count => some(count))
 }

@@ -215,11 +215,14 @@ spec fn Weighting.has_counts(self, evidence: Evidence, counted: [Bool]) -> Bool 
     and @has_effective_count(counted, evidence.effective_households)
 }
 
-// If it's published, these households reach the minimum. So does their effective count, while the
-// full sample misses a total.
 spec fn Weighting.rests_on_enough(self, estimate: Estimate, counted: [Bool]) -> Bool {
+  estimate is :withheld(_) or @are_enough(counted)
+}
+
+// These households reach the minimum. So does their effective count, while the full sample misses a
+// total.
+spec fn Weighting.are_enough(self, counted: [Bool]) -> Bool {
   minimum = @options.minimum_households
-  if estimate is :withheld(_) { return true }
   support.household_count(counted) >= minimum
     and (@unmet.is_empty()
       or (effective.count_of(@weights, counted) is some(count) and count >= minimum))
@@ -295,4 +298,37 @@ spec fn are_differences(gaps: [F64], first: [F64], second: [F64]) -> Bool {
   first.size == gaps.size
     and second.size == gaps.size
     and every sample, gap in gaps { identical(gap, first[sample] - second[sample]) }
+}
+
+// Whether each household gave this name as its village.
+spec fn Weighting.residents(self, village: Text) -> [Bool] {
+  opaque
+
+  claim result.size == @households.size
+  claim every h, is_in in result { is_in == (@households[h].village == village) }
+
+  @households.map(household => household.village == village)
+}
+
+spec fn Weighting.village_basis(self, measure: Measure, village: Text) -> [Bool] {
+  @group_basis(measure, @residents(village))
+}
+
+// The value and the counts are from the returned weights of the village's own households.
+spec fn Weighting.gives_village(
+  self,
+  estimate: VillageEstimate,
+  measure: Measure,
+  village: Text,
+) -> Bool {
+  opaque
+
+  counted = @village_basis(measure, village)
+  village_figures.is_right(
+    estimate,
+    village_figures.value_of(measure, @weights, counted),
+    support.household_count(counted),
+    if @unmet.is_empty() { none } else { effective.count_of(@weights, counted) },
+    @terms(),
+  )
 }

@@ -140,3 +140,17 @@ pub fn keep(answers: [F64?], members: [Bool]) -> List<F64?> {
 
   List<F64?>.filled_by(answers.size, h => if members[h] { answers[h] } else { none })
 }
+
+// They're the same kind of measure, and the members have the same numbers in both.
+pub spec fn agree(a: Measure, b: Measure, members: [Bool]) -> Bool {
+  match (a, b) {
+    (:mean(x), :mean(y)) | (:total(x), :total(y)) => are_same_for(x, y, members)
+    (:ratio(x, x_below), :ratio(y, y_below)) =>
+      are_same_for(x, y, members) and are_same_for(x_below, y_below, members)
+    else => false
+  }
+}
+
+pub spec fn are_same_for(a: [F64?], b: [F64?], members: [Bool]) -> Bool {
+  every h, is_member in members { not is_member or identical(a.get(h), b.get(h)) }
+}

@@ -3,6 +3,7 @@
 
 import ./jackknife { Estimate, Reason, Terms }
 import ./measures { Measure }
+import ./support { in_group }
 import ./tally { least_weight_for_a_mean }
 
 pub type VillageEstimate = published(VillageFigure) | withheld(Reason)
@@ -27,6 +28,29 @@ VillageEstimate is Shown {
   }
 }
 
+// A village is withheld only for a reason that's true, and otherwise has its value and its count.
+pub spec fn is_right(
+  estimate: VillageEstimate,
+  value: F64?,
+  households: Int,
+  effective_households: Int?,
+  terms: Terms,
+) -> Bool {
+  has_enough = households >= terms.minimum_households
+  is_uneven = effective_households is some(count) and count < terms.minimum_households
+  match estimate {
+    :withheld(:too_few_households) => not has_enough
+    :withheld(:no_margin_of_error) => has_enough and value is none
+    :withheld(:too_few_effective_households) => has_enough and value is not none and is_uneven
+    :published(figure) => has_enough
+      and not is_uneven
+      and value is some(number)
+      and identical(figure.value, number)
+      and figure.households == households
+      and figure.meets_totals == terms.meets_totals
+  }
+}
+
 // `value` is none if the households have too little weight to have one. `effective_households` is
 // none if the full sample meets its totals.
 pub fn estimate(
@@ -35,6 +59,8 @@ pub fn estimate(
   effective_households: Int?,
   terms: Terms,
 ) -> VillageEstimate {
+  claim is_right(result, value, households, effective_households, terms)
+
   if households < terms.minimum_households { return :withheld(:too_few_households) }
   number = value else return :withheld(:no_margin_of_error)
   if effective_households is some(count) and count < terms.minimum_households {
@@ -42,6 +68,58 @@ pub fn estimate(
   }
 
   :published(VillageFigure { value: number, households, meets_totals: terms.meets_totals })
+}
+
+// The weighted mean, total or ratio of the households that are counted. There's no mean or ratio if
+// they weigh less than 1e-200 in all.
+pub spec fn value_of(measure: Measure, weights: [F64], counted: [Bool]) -> F64? {
+  opaque
+
+  match measure {
+    :mean(answers) => {
+      sum = sum_of(answers, weights, counted, counted.size)
+      if sum.weight < 1e-200 { none } else { sum.total / sum.weight }
+    }
+    :total(answers) => sum_of(answers, weights, counted, counted.size).total
+    :ratio(numerators, denominators) => {
+      above = sum_of(numerators, weights, counted, counted.size)
+      below = sum_of(denominators, weights, counted, counted.size)
+      if above.weight < 1e-200 { none } else { above.total / below.total }
+    }
+  }
+}
+
+// Adds up the households before `end` that are counted, in order.
+spec fn sum_of(numbers: [F64?], weights: [F64], counted: [Bool], end: Int) -> Sum {
+  if not 1 <= end <= min(weights.size, counted.size) { return Sum { weight: 0.0, total: 0.0 } }
+  (before, h) = (sum_of(numbers, weights, counted, end - 1), end - 1)
+  if counted[h] and numbers.get(h) is some(some(number)) {
+    Sum { weight: before.weight + weights[h], total: before.total + weights[h] * number }
+  } else {
+    before
+  }
+}
+
+pub proof fn others_add_nothing(a: Measure, b: Measure, weights: [F64], counted: [Bool]) {
+  require measures.agree(a, b, counted)
+  claim identical(value_of(a, weights, counted), value_of(b, weights, counted))
+
+  match (a, b) {
+    (:mean(x), :mean(y)) | (:total(x), :total(y)) =>
+      sums_agree(x, y, weights, counted, counted.size)
+    (:ratio(x, x_below), :ratio(y, y_below)) => {
+      sums_agree(x, y, weights, counted, counted.size)
+      sums_agree(x_below, y_below, weights, counted, counted.size)
+    }
+    else => {}
+  }
+}
+
+proof fn sums_agree(a: [F64?], b: [F64?], weights: [F64], counted: [Bool], end: Int) {
+  require measures.are_same_for(a, b, counted)
+  claim identical(sum_of(a, weights, counted, end), sum_of(b, weights, counted, end))
+
+  if end > 0 { sums_agree(a, b, weights, counted, end - 1) }
 }
 
 // Returns each village's value among its households that count, or none if they have too little
@@ -53,6 +131,14 @@ pub fn values(
   villages: Size,
   counts: [Bool],
 ) -> List<F64?> {
+  proved require measures.is_valid(measure, weights.size)
+  proved require village_of.size == weights.size and counts.size == weights.size
+  proved require every village in village_of { village < villages }
+  claim result.size == villages
+  claim every village, value in result {
+    identical(value, value_of(measure, weights, in_group(village_of, village, counts)))
+  }
+
   match measure {
     :mean(answers) =>
       add_up(answers, weights, village_of, villages, counts).map(sum => sum.over(sum.weight))
@@ -80,8 +166,21 @@ fn add_up(
   villages: Size,
   counts: [Bool],
 ) -> List<Sum> {
+  require numbers.size == village_of.size,
+    weights.size == village_of.size,
+    counts.size == village_of.size
+  proved require every village in village_of { village < villages }
+  claim result.size == villages
+  claim every village, sum in result {
+    identical(sum, sum_of(numbers, weights, in_group(village_of, village, counts), counts.size))
+  }
+
   var sums = List.filled(villages, Sum { weight: 0.0, total: 0.0 })
   for h, village in village_of {
+    invariant every each, sum in sums {
+      identical(sum, sum_of(numbers, weights, in_group(village_of, each, counts), h))
+    }
+
     if counts[h] and numbers[h] is some(number) {
       sums[village].weight += weights[h]
       sums[village].total += weights[h] * number
