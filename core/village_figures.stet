@@ -104,6 +104,7 @@ pub proof fn others_add_nothing(a: Measure, b: Measure, weights: [F64], counted:
   require measures.agree(a, b, counted)
   claim identical(value_of(a, weights, counted), value_of(b, weights, counted))
 
+  // A value is made from sums alone, and each of those reads only the households that are counted.
   match (a, b) {
     (:mean(x), :mean(y)) | (:total(x), :total(y)) =>
       sums_agree(x, y, weights, counted, counted.size)
@@ -123,7 +124,7 @@ proof fn sums_agree(a: [F64?], b: [F64?], weights: [F64], counted: [Bool], end: 
 }
 
 // Returns each village's value among its households that count, or none if they have too little
-// weight for a mean or a ratio. The three lists have an item for each household.
+// weight for a mean or a ratio. The lists have an item for each household.
 pub fn values(
   measure: Measure,
   weights: [F64],
@@ -177,6 +178,7 @@ fn add_up(
 
   var sums = List.filled(villages, Sum { weight: 0.0, total: 0.0 })
   for h, village in village_of {
+    // Each village has the sum of its own households so far.
     invariant every each, sum in sums {
       identical(sum, sum_of(numbers, weights, in_group(village_of, each, counts), h))
     }
