@@ -61,6 +61,7 @@ are left out together. `rake` returns a `Weighting`:
 | `ratio_by(variable, numerators, denominators)` | A ratio for each category of a variable |
 | `breakdown(labels, measure)` | A mean, a total or a ratio for each label |
 | `gap(labels, first, second, measure)` | One label's mean, total or ratio minus another's |
+| `by_village(measure)` | Each village's own mean, total or ratio, with no margin of error |
 
 For a share of households, take the mean of answers that are 1 or 0. For a share of people, take a
 ratio. An answer of `none` leaves a household out, which is also how to ask about any subgroup. A
@@ -80,7 +81,8 @@ With G villages, the variance is (G − 1) / G times the sum of the replicates' 
 from the full sample's estimate. The margin of error is its square root times Student's t, with one
 degree of freedom fewer than there are villages among the households that answered. This is the plain
 jackknife (JK1), with no strata and no correction for a small population. Answers that are all from one
-village have no margin of error, so their estimate is withheld, however many there are.
+village have no margin of error, so their estimate is withheld, however many there are. For just the
+number, use `by_village`.
 
 Totals that can't all be met may leave nearly all the weight on a few households. The *effective
 count* of some households is the square of the sum of their `weights`, over the sum of those weights'
@@ -167,6 +169,49 @@ A bad number is refused even in a household that would be left out. These are th
 | `BadGap` | `:same_label(label)`, `:unknown_label(label)` |
 | `UnknownVariable` | It has the `name` that you gave |
 
+## Each village's own figure
+`by_village` lists every village in the order that they first appear, with the mean, total or ratio
+of its own households under the full sample's weights. **These figures have no margin of error, so
+they can't tell whether two villages really differ.**
+
+```stet
+import survey/raking { Household, Options, Variable }
+
+fn main() {
+  villages = ["A", "A", "B", "B", "C", "C", "D", "D", "D"]
+  ages = ["young", "old", "young", "old", "old", "young", "old", "young", "old"]
+  households = List.filled_by(9, h => Household { village: villages[h], categories: [ages[h]] })
+  age = Variable { name: "age", totals: [("young", 80.0), ("old", 50.0)] }
+  weighting = raking.rake(households, [age], Options { minimum_households: 2 })
+
+  minutes: List<F64?> = [30.0, 20.0, 60.0, 45.0, none, 10.0, 70.0, 55.0, 40.0]
+  for (village, mean) in weighting.by_village(:mean(minutes)) {
+    Console.print("{village}: {mean}")
+    if mean is :published(figure) and figure.value > 30.0 {
+      Console.print("  over half an hour, from {figure.households} households")
+    }
+  }
+}
+```
+```text
+A: 26.667 (no margin of error)
+B: 55.000 (no margin of error)
+  over half an hour, from 2 households
+C: withheld: too few households
+D: 55.000 (no margin of error)
+  over half an hour, from 3 households
+```
+
+Each is a `VillageEstimate`, which is published or withheld. A published one has only its `value`,
+`households` and `meets_totals`, and prints the usual warning if the full sample or any replicate
+misses a total. Households are left out and counted, and bad input is refused, as in a breakdown. A
+village is withheld for the first of these that's true:
+- `:too_few_households`, if it has fewer than your minimum.
+- `:no_margin_of_error`, only for a mean or a ratio whose households have less than 1e-200 of weight
+  in the full sample.
+- `:too_few_effective_households`, if the full sample misses a total and their effective count is
+  below your minimum.
+
 ## Speed
 Households with the same categories are raked as one *cell*. Eight replicates run side by side in
 SIMD lanes, each stopping when it settles, and those batches are spread over the cores. On four
@@ -191,12 +236,15 @@ A ratio takes about twice as long as a mean, and a gap twice as long as one grou
 breakdown takes about as long as one estimate for each label, apart from labels with too few
 households or just one village, which cost almost nothing. For means, that's 1 ms a label in the
 smaller survey and 30 ms in the larger, where ratios for 1,000 labels took 51 s and 900 MB in all.
+All the villages' own figures together take no longer than one estimate. For means, that's 0.4 ms in
+the smaller survey and 10 ms in the larger.
 
 ## What's proved
 These hold for every call that returns. The claims are on `Weighting` and its functions in
-raking.stet, ratios.stet and groups.stet, in words that rules.stet defines. They rest on three
-definitions of the arithmetic, which fix every rounding: core/omission.stet for leaving a village out,
-core/model.stet for raking, and `count_of` in core/effective.stet for an effective count.
+raking.stet, ratios.stet, groups.stet and villages.stet, in words that rules.stet defines. They rest
+on four definitions of the arithmetic, which fix every rounding: core/omission.stet for leaving a
+village out, core/model.stet for raking, `count_of` in core/effective.stet for an effective count,
+and `value_of` in core/village_figures.stet for a village's own value.
 - **A replicate leaves out its own village, and no other.** Each household is left out by exactly one
   replicate, the one that's named for its village. That replicate's raking and estimates use the sums
   of all the other households, and the village's weights and answers don't change those by a single
@@ -215,6 +263,7 @@ core/model.stet for raking, and `count_of` in core/effective.stet for an effecti
   have some weight. Otherwise it has a margin of error, unless they're all in one village, or some
   sample gives the answers no weight or a statistic that isn't a number. One from a single village is
   never published, and nor is a mean if some sample gives the answers less than 1e-200 of weight.
+  A village's own figure has its own rules, below.
 - **Any other estimate is withheld exactly when the full sample misses a total and the effective count
   is below your minimum,** and gives that reason. The count is from the returned weights of just the
   estimate's own households that answered.
@@ -231,6 +280,10 @@ core/model.stet for raking, and `count_of` in core/effective.stet for an effecti
 - **A gap is published exactly when both groups' estimates in a breakdown are,** and is the first minus
   the second, bit for bit. Each replicate's gap is between the groups' values in that replicate. Its
   margin, its counts and any reason for withholding it are as described above.
+- **`by_village` lists every village exactly once,** in the replicates' order, and nothing else.
+- **A village's value is the weighted mean, total or ratio of its own households,** from the returned
+  weights, and no other village's answers change what it gets by a single bit. It has the right count,
+  says whether any sample missed a total, and is withheld exactly for the three reasons in its section.
 - **Input is refused exactly when it breaks the rules** here and in NOTES.md, or has a list of the
   wrong length or an unknown variable, or asks for a gap without two different labels that are in use.
 - The search for Student's t gives the plain bisection's value, bit for bit.
@@ -260,6 +313,8 @@ below can panic there. The proofs trust Stet's own library, including its parall
   the built program's real vector instructions.
 - Ratios and gaps are the textbook's, from totals taken household by household, apart from rounding.
 - A ratio is a finite number whenever its mean is, so it's never withheld when that would be published.
+- A village's value is the textbook's, and is finite for the most extreme input that's accepted. It's
+  printed as it would be in an estimate whose margin is 0.
 - Swapping a gap's groups changes only its sign.
 - A total is always withheld if a replicate gives its answers no weight, and the most extreme
   input that's accepted gives finite results.
@@ -267,8 +322,8 @@ below can panic there. The proofs trust Stet's own library, including its parall
   95% of the 95% intervals hold the true share. That's for a share of 60%, in 15 villages of equal
   size and weight. The same goes for a gap of 20 points between two ratios.
 - Printing an estimate moves its numbers by no more than 5% of its margin, unless that's only rounding.
-- Which problem a refusal names, the order of the replicates, and that thin categories and unmet
-  totals are listed in order and just once.
+- Which problem a refusal names, that replicates and villages are in the order that they first appear,
+  and that thin categories and unmet totals are listed in order and just once.
 - The text of a thin category, and of a reason for withholding.
 
 A user's `stet add` searches for the proofs again, and can miss one that only just passes here. So

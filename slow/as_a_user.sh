@@ -23,7 +23,7 @@ stet add "$package" survey/raking > ../added 2>&1 || { cat ../added; exit 1; }
 if grep -E 'unproved guard|may not terminate' ../added; then exit 1; fi
 
 rm -f src/*.tests
-for example in 1 2; do
+for example in 1 2 3; do
   block stet "$example" > src/main.stet
   stet prove
   stet run src/main.stet > ../printed
