@@ -3,8 +3,9 @@ A Stet package that adjusts a household survey's weights to known population tot
 repeats the adjustment with each village left out in turn, and the spread of those *replicates*
 gives each estimate a margin of error that allows for both the weighting and the villages.
 
-Add it to a program with `stet add PATH/TO/THIS/FOLDER survey/raking`. That checks its proofs, and
-so does your first `stet prove`, which each take about half a minute. Then:
+Add it to a program with `stet add PATH/TO/THIS/FOLDER survey/raking`. That doesn't check its proofs.
+Your first `stet prove` checks those that your program needs, and `stet prove deps` checks them all.
+Each can take a minute or two. Then:
 
 ```stet
 import survey/raking { Household, Options, Variable }
@@ -99,6 +100,8 @@ The results can mislead in these cases:
 - **Everyone, or nearly everyone, gave the same answer.** The margin is too narrow, and isn't widened.
   One of 0 shows no spread in the sample, and not certainty. For a true share of 98% and 200
   households, only 86% of the 95% intervals held it.
+- **A few villages carry much of the weight.** The margin is too narrow. With 2 of 30 villages raked
+  up to 40% of the population, only 86% of the 95% intervals held the true mean.
 - **The villages were drawn within strata.** The margin can be several times too wide, unless you
   rake to those strata. With two whose shares were 20% and 80%, it was three times too wide.
 - **The tolerance is looser than about 1e-3.** Now and then the margin is several times too wide,
@@ -240,57 +243,64 @@ All the villages' own figures together take no longer than one estimate. For mea
 the smaller survey and 10 ms in the larger.
 
 ## What's proved
-These hold for every call that returns. The claims are on `Weighting` and its functions in
-raking.stet, ratios.stet, groups.stet and villages.stet, in words that rules.stet defines. They rest
-on four definitions of the arithmetic, which fix every rounding: core/omission.stet for leaving a
-village out, core/model.stet for raking, `count_of` in core/effective.stet for an effective count,
-and `value_of` in core/village_figures.stet for a village's own value.
-- **A replicate leaves out its own village, and no other.** Each household is left out by exactly one
-  replicate, the one that's named for its village. That replicate's raking and estimates use the sums
-  of all the other households, and the village's weights and answers don't change those by a single
-  bit. Its households' weights there are 0, and every other household's is its starting weight times
-  what raking scaled its cell by.
-- **Iteration counts match the plain version.** The full sample and each replicate take as many
-  iterations as core/plain.stet would from the same cells, and their cells end with the same weights,
-  bit for bit. Each household is in a cell with its own categories.
+These rules hold for every call that returns. A *sample* is the full sample or a replicate, and a
+*cell* is a set of households with the same categories. A household *counts* if the full sample gives
+it any weight, however little. The proofs share three limits:
+- They work from the cells' sums, for whether a total is missed and for every figure but a village's
+  own. That adding up the returned weights gives the same, apart from rounding, is only tested.
+- They show that a margin of error follows the formula above. That its Student's t is right, and
+  that the intervals hold the truth as often as they should, is only tested.
+- They're about the values that you get back. How those are printed is only tested.
+
+For weights:
+- **A replicate leaves out its own village, and no other.** Each village has exactly one replicate.
+  Its households weigh 0 there, and their starting weights and answers change nothing in it. Every
+  other household has its starting weight times what raking scaled its cell by.
+- **Iteration counts match the plain version.** Each sample takes as many iterations as
+  core/plain.stet would from the same cells, and its cells end with the same weights, bit for bit.
 - **Unmet totals are named,** with their own numbers, and no others are. That's for each sample, at
-  the tolerance that you chose. The proof is about what the raked *cells* add up to. Adding up the
-  returned weights rounds differently, and that step is only tested.
-- **Thin categories are listed,** with their own counts, and no others are. Those are the ones with
-  fewer than your minimum of households that have some weight, or with those in fewer than two
-  villages. While the full sample misses a total, so are those whose effective count is below it.
-- **An estimate is withheld for too few households exactly when there are too few** that answered and
-  have some weight. Otherwise it has a margin of error, unless they're all in one village, or some
-  sample gives the answers no weight or a statistic that isn't a number. One from a single village is
-  never published, and nor is a mean if some sample gives the answers less than 1e-200 of weight.
-  A village's own figure has its own rules, below.
-- **Any other estimate is withheld exactly when the full sample misses a total and the effective count
-  is below your minimum,** and gives that reason. The count is from the returned weights of just the
-  estimate's own households that answered.
-- **A published figure** has the full sample's statistic, the right counts, and the margin of error
-  that the formula above gives from the replicates' statistics. It says whether any sample missed a
-  total. `estimate_by` has one estimate for each category, in order and under its own name. The
-  statistics come from the cells' sums, and that the returned weights give the same is only tested.
-- **A ratio** has the counts of its remaining households, and the margin from its own replicates. In
-  each sample, it's their mean numerator over their mean denominator, from sums that leave out just
-  that sample's village. It's withheld by the rules above, so never published from fewer households
-  than your minimum or, while the full sample misses a total, from a lower effective count.
-- **A breakdown** has each label once, in the order that they first appear. Each estimate follows all
-  the rules above, with every other household's answer made missing.
+  the tolerance that you chose.
+- **Thin categories are listed,** with their own counts, and no others are. A category is thin if
+  fewer than your minimum of its households count, or if those are in fewer than two villages. While
+  the full sample misses a total, it's also thin if its effective count is below your minimum.
+
+For estimates with a margin of error:
+- **An estimate is withheld for the first of these that's true, and is otherwise published.** They
+  look only at its own households that answered.
+  1. `:too_few_households`: fewer than your minimum of them count.
+  2. `:no_margin_of_error`: those that count are all in one village, or some sample gives no number
+     for them. A sample gives no mean or ratio from less than 1e-200 of weight. That it gives no total
+     from no weight, and a finite number in every other case, is only tested.
+  3. `:too_few_effective_households`: the full sample misses a total, and their effective count is
+     below your minimum.
+- **A published figure** has the full sample's value, the margin from its replicates' values, and the
+  right counts of households and villages. Its `meets_totals` is false just when some sample misses a
+  total.
+- **A ratio** is, in each sample, the mean numerator over the mean denominator of the households that
+  aren't left out.
+- **`estimate_by` and `ratio_by`** have one estimate for each category, in order and under its name.
+- **A breakdown** has each label once, in the order that they first appear. Each has the estimate that
+  these rules would give if nobody else had answered.
 - **A gap is published exactly when both groups' estimates in a breakdown are,** and is the first minus
-  the second, bit for bit. Each replicate's gap is between the groups' values in that replicate. Its
-  margin, its counts and any reason for withholding it are as described above.
-- **`by_village` lists every village exactly once,** in the replicates' order, and nothing else.
+  the second, bit for bit. Its margin comes from each replicate's own gap. Its counts, and any reason
+  for withholding it, are as "Ratios, breakdowns and gaps" describes.
+
+For each village's own figure:
+- **Every village is listed exactly once,** in the same order as `replicates`, and nothing else is.
 - **A village's value is the weighted mean, total or ratio of its own households,** from the returned
-  weights, and no other village's answers change what it gets by a single bit. It has the right count,
-  says whether any sample missed a total, and is withheld exactly for the three reasons in its section.
+  weights, and no other village's answers change it. It has the right count and `meets_totals`, and
+  is withheld exactly for the three reasons under "Each village's own figure".
+
+For every call:
 - **Input is refused exactly when it breaks the rules** here and in NOTES.md, or has a list of the
   wrong length or an unknown variable, or asks for a gap without two different labels that are in use.
-- The search for Student's t gives the plain bisection's value, bit for bit.
+- **In the package's own code, no index is out of range, no integer overflows, and every loop ends.**
+  It can panic only for an option that's out of range, a replicate that doesn't exist, running out of
+  memory, or one of the three checks below.
 
-In the package's own code, no index is ever out of range, no integer overflows, and every loop ends.
-Apart from asking for a replicate that doesn't exist, or running out of memory, just the three checks
-below can panic there. The proofs trust Stet's own library, including its parallel loops.
+The claims are in raking.stet, ratios.stet, groups.stet and villages.stet, in words that rules.stet
+defines. They rest on the definitions of the arithmetic in core/, which fix every rounding, and they
+trust Stet's own library, including its parallel loops.
 
 ## What's checked on every call
 - Every weight that's returned is finite and not negative. That this check never fails is only tested.
@@ -324,7 +334,7 @@ below can panic there. The proofs trust Stet's own library, including its parall
 - Printing an estimate moves its numbers by no more than 5% of its margin, unless that's only rounding.
 - Which problem a refusal names, that replicates and villages are in the order that they first appear,
   and that thin categories and unmet totals are listed in order and just once.
-- The text of a thin category, and of a reason for withholding.
+- The text of a thin category, of a reason for withholding, and of the warning that totals are unmet.
 
-A user's `stet add` searches for the proofs again, and can miss one that only just passes here. So
+A user's `stet prove` searches for the proofs again, and can miss one that only just passes here. So
 run slow/as_a_user.sh after changing a proof.
