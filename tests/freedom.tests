@@ -1,0 +1,52 @@
+// A margin of error has fewer degrees of freedom when a few villages carry much of the weight.
+
+import raking { Household, Options, Variable, Weighting }
+import ./nets { lines, with_counts }
+import ./surveys { figure, home }
+
+test "two of thirty villages with 40% of the weight leave four degrees of freedom" {
+  households =
+    List.filled_by(600, h => home("{h / 20 + 1}", [if h < 40 { "north" } else { "south" }]))
+  answers = List<F64?>.filled_by(600, h => F64(h / 20 + 1))
+  district = Variable { name: "district", totals: [("north", 400.0), ("south", 600.0)] }
+  weighting = raking.rake(households, [district])
+
+  mean = weighting.estimate(:mean, answers)
+  expect with_counts(mean) == "10.500 ± 2.705, 600 in 30"
+  expect figure(mean).standard_error.is_near(0.974, 0.0005)
+  total = figure(weighting.estimate(:total, answers))
+  expect total.value.is_near(10500.0, 1e-6) and total.margin_of_error.is_near(2705.4, 0.05)
+  expect lines(weighting.estimate_by("district", :mean, answers))
+    == ["north 1.500 ± 8.834", "south 16.500 ± 3.194"]
+}
+
+fn in_one_category(households: [Household], total: F64) -> Weighting {
+  everyone = Variable { name: "all", totals: [("all", total)] }
+  raking.rake(households, [everyone], Options { minimum_households: 2 })
+}
+
+// Three villages have ten households each. All of the first two answer, and some of the third.
+fn answers_with(third: Int) -> List<F64?> {
+  List<F64?>.filled_by(30, h => if h < 20 + third { [1.0, 2.0, 6.0][h / 10] } else { none })
+}
+
+test "only the households that answered carry weight, and their worth in villages is rounded" {
+  weighting = in_one_category(List.filled_by(30, h => home("v{h / 10}", ["all"])), 300.0)
+  expect "{weighting.estimate(:mean, answers_with(4))}" == "2.250 ± 12.238"
+  expect "{weighting.estimate(:mean, answers_with(5))}" == "2.400 ± 4.650"  // 2.5 goes up.
+  expect "{weighting.estimate(:mean, answers_with(6))}" == "2.538 ± 5.111"
+
+  denominators = List<F64?>.filled_by(30, h => if h < 20 { 1.0 } else { 5.0 })
+  expect "{weighting.ratio(answers_with(4), denominators)}" == "1.350 ± 2.990"
+}
+
+test "a gap has the fewer degrees of freedom of its groups, even if that group has more villages" {
+  villages = ["A", "A", "A", "A", "B", "C", "D", "E", "F", "A", "B", "C", "D"]
+  answers: List<F64?> = [1.0, 1.0, 1.0, 1.0, 2.0, 3.0, 4.0, 5.0, 6.0, 2.0, 4.0, 6.0, 8.0]
+  wealth = List<Text?>.filled_by(13, h => Text(if h < 9 { "poor" } else { "rich" }))
+  weighting = in_one_category(villages.map(village => home(village, ["all"])), 130.0)
+  expect lines(weighting.breakdown(wealth, :mean(answers)))
+    == ["poor 2.667 ± 16.700", "rich 5.000 ± 4.331"]
+  expect with_counts(weighting.gap(wealth, "poor", "rich", :mean(answers)))
+    == "-2.333 ± 12.769, 13 in 6"
+}
