@@ -67,3 +67,27 @@ test "95% intervals hold the true gap between two ratios in about 95% of surveys
   for _ in 0..1000 { held += Int(holds_the_true_gap(edit rng)) }
   expect 930 <= held <= 970
 }
+
+// Two of thirty villages are raked up to 40% of the population. Villages differ twice as much as
+// their households do, and the true mean is 0.
+fn holds_the_truth_with_heavy_villages(edit rng: random.Rng) -> Bool {
+  var households = List<Household>(), answers = List<F64?>()
+  for village in 0..30 {
+    local_mean = 10.0 * rng.normal()
+    for _ in 0..20 {
+      households.push(home("v{village}", [if village < 2 { "north" } else { "south" }]))
+      answers.push(local_mean + 5.0 * rng.normal())
+    }
+  }
+
+  district = Variable { name: "district", totals: [("north", 400.0), ("south", 600.0)] }
+  figure = surveys.figure(raking.rake(households, [district]).estimate(:mean, answers))
+  figure.value.is_near(0.0, figure.margin_of_error)
+}
+
+test "95% intervals hold the truth in about 92% of surveys where two villages carry 40%" {
+  set_time_limit(120s)
+  var rng = random.new(1), held = 0
+  for _ in 0..1000 { held += Int(holds_the_truth_with_heavy_villages(edit rng)) }
+  expect 895 <= held <= 945
+}

@@ -1,8 +1,10 @@
 // A margin of error has fewer degrees of freedom when a few villages carry much of the weight.
 
-import raking { Household, Options, Variable, Weighting }
+import raking { Estimate, Household, Measure, Options, Variable, Weighting }
+import ../core/plain
 import ./nets { lines, with_counts }
-import ./surveys { figure, home }
+import ./surveys { figure, home, random_labels, random_ratio, random_weighting }
+import ./textbook
 
 test "two of thirty villages with 40% of the weight leave four degrees of freedom" {
   households =
@@ -49,4 +51,70 @@ test "a gap has the fewer degrees of freedom of its groups, even if that group h
     == ["poor 2.667 ± 16.700", "rich 5.000 ± 4.331"]
   expect with_counts(weighting.gap(wealth, "poor", "rich", :mean(answers)))
     == "-2.333 ± 12.769, 13 in 6"
+}
+
+// `groups` has the households behind an estimate, or behind each side of a gap.
+data Backed { estimate: Estimate, groups: List<List<Int>> }
+
+// Returns an estimate from each call that gives margins of error.
+fn every_kind(seed: u64, case: surveys.Case, weighting: Weighting) -> List<Backed> {
+  count = case.households.size
+  (answers, denominators) = random_ratio(seed, count)
+  labels = random_labels(seed, count)
+  answered =
+    List.filled_by(count, h => h).filter(h => answers[h] is not none and weighting.weights[h] > 0.0)
+  in_ratio = answered.filter(h => denominators[h] is some(n) and n > 0.0)
+
+  var found = List<Backed>()
+  measures: List<Measure> = [:mean(answers), :total(answers), :ratio(answers, denominators)]
+  for measure in measures {
+    is_ratio = measure is :ratio(_, _)
+    statistic: raking.Statistic = if measure is :total(_) { :total } else { :mean }
+    members = if is_ratio { in_ratio } else { answered }
+    (overall, by_category) = if is_ratio {
+      (weighting.ratio(answers, denominators), weighting.ratio_by("x0", answers, denominators))
+    } else {
+      (weighting.estimate(statistic, answers), weighting.estimate_by("x0", statistic, answers))
+    }
+
+    found.push(Backed { estimate: overall, groups: [members] })
+    for (category, estimate) in by_category {
+      own = members.filter(h => case.households[h].categories[0] == category)
+      found.push(Backed { estimate, groups: [own] })
+    }
+
+    by_label = weighting.breakdown(labels, measure)
+    groups = by_label.map(((name, _)) => members.filter(h => labels[h] == name))
+    for at, (_, estimate) in by_label { found.push(Backed { estimate, groups: [groups[at]] }) }
+    if by_label is [(first, _), (second, _), ..] {
+      estimate = weighting.gap(labels, first, second, measure)
+      found.push(Backed { estimate, groups: groups[..2] })
+    }
+  }
+
+  found
+}
+
+fn t_for(villages: F64) -> F64 {
+  whole = villages.round().to_int() else panic("it's a number")
+  plain.critical_value(0.95, max(whole - 1, 1))
+}
+
+test "every margin has the freedom of its weights, and no more than that of its villages" (
+  seed: u64,
+) {
+  (case, weighting) = random_weighting(seed)
+  for Backed { estimate, groups } in every_kind(seed, case, weighting) {
+    :published(found) = estimate else continue
+    var worth = F64.infinity(), villages = F64.infinity()
+    for members in groups {
+      worth = min(worth, textbook.villages_worth(case.households, weighting.weights, members))
+      villages = min(villages, F64(Set.of(members.map(h => case.households[h].village)).size))
+    }
+
+    // Within rounding error of a half, either way will do.
+    allowed = [worth - 1e-9, worth + 1e-9].map(each => found.standard_error * t_for(each))
+    expect allowed.has(found.margin_of_error)
+    expect found.margin_of_error >= found.standard_error * t_for(villages)
+  }
 }

@@ -93,3 +93,13 @@ pub fn effective_count(weights: [F64]) -> F64 {
   total = weights.sum()
   if total == 0.0 { 0.0 } else { 1.0 / weights.sum(weight => (weight / total).powi(2)) }
 }
+
+// The weight of some households over the part of it that's in their heaviest village.
+pub fn villages_worth(households: [Household], weights: [F64], members: [Int]) -> F64 {
+  var villages = Map<Text, F64>()
+  for h in members {
+    villages.get_or_insert(households[h].village, 0.0) += weights[h]
+  }
+
+  villages.values().sum() / (villages.values().max() else panic("there's a household"))
+}
