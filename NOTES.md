@@ -25,6 +25,8 @@
 11. The list of villages' own figures has every village exactly once.
 12. A village's value is the weighted mean, total or ratio of its own households, and no other
     village's answers change it.
+13. Every margin takes its degrees of freedom from the weights, as README.md says. So they're never
+    more than one fewer than its households' villages, or for a gap, than either group's.
 
 ## Other rules
 - An iteration scales to each variable in the order given, and then checks every total. There's
@@ -42,7 +44,8 @@
 - For a village's own mean or ratio, that limit looks only at the full sample. The reason is still
   `:no_margin_of_error`, whose text says that they have almost no weight, and it comes after too few
   households and before the effective count. A village's total has no such limit.
-- An effective count that's within rounding error of a half may go either way.
+- An effective count, or the number of villages that sets the degrees of freedom, is rounded with a
+  half going up. Within rounding error of a half, it may go either way.
 - An estimate is printed with three decimal places, or as many as show two digits of its margin. A
   margin under a billionth of the value is taken for rounding error, and adds no places. A
   village's value is printed as an estimate's is when its margin is 0.

@@ -79,11 +79,14 @@ An option that's out of range panics where you set it. Check one that comes from
 `raking.Confidence.of(number)`.
 
 With G villages, the variance is (G − 1) / G times the sum of the replicates' squared differences
-from the full sample's estimate. The margin of error is its square root times Student's t, with one
-degree of freedom fewer than there are villages among the households that answered. This is the plain
-jackknife (JK1), with no strata and no correction for a small population. Answers that are all from one
-village have no margin of error, so their estimate is withheld, however many there are. For just the
-number, use `by_village`.
+from the full sample's estimate. This is the plain jackknife (JK1), with no strata and no correction
+for a small population. Answers that are all from one village have no margin of error, so their
+estimate is withheld, however many there are. For just the number, use `by_village`.
+
+The margin of error is the variance's square root times Student's t, whose *degrees of freedom* come
+from `weights`. The weight of the households that answered is divided by the part of it that's in
+their heaviest village, and rounded to the nearest whole number. The degrees of freedom are one fewer,
+and at least 1. So 30 villages of equal weight have 29, but only 4 if one has a fifth of the weight.
 
 Totals that can't all be met may leave nearly all the weight on a few households. The *effective
 count* of some households is the square of the sum of their `weights`, over the sum of those weights'
@@ -100,8 +103,9 @@ The results can mislead in these cases:
 - **Everyone, or nearly everyone, gave the same answer.** The margin is too narrow, and isn't widened.
   One of 0 shows no spread in the sample, and not certainty. For a true share of 98% and 200
   households, only 86% of the 95% intervals held it.
-- **A few villages carry much of the weight.** The margin is too narrow. With 2 of 30 villages raked
-  up to 40% of the population, only 86% of the 95% intervals held the true mean.
+- **A few villages carry much of the weight.** The margin can still be too narrow, since the rule for
+  the degrees of freedom is a guess. With 2 of 30 villages raked up to 40% of the population, only 92%
+  of the 95% intervals held the true mean. With a degree of freedom for every village but one, 86% did.
 - **The villages were drawn within strata.** The margin can be several times too wide, unless you
   rake to those strata. With two whose shares were 20% and 80%, it was three times too wide.
 - **The tolerance is looser than about 1e-3.** Now and then the margin is several times too wide,
@@ -143,20 +147,20 @@ fn main() {
 ```text
 all children: 0.581 ± 0.450
 poor: 0.375 ± 0.837
-rich: 0.846 ± 0.520
+rich: 0.846 ± 0.703
 poor minus rich: -0.471 ± 0.920
 refused: no household has the label "Rich"
 ```
 
 - **A ratio** leaves out a household if either of its numbers is `none`, or if both are 0. It has the
-  counts of a mean of the remaining households, and is withheld when that would be. A numerator is
-  from -1e50 to 1e50, like an answer. **A denominator is 0, or from 1e-50 to 1e50,** and only 0 may
-  be over 0.
+  counts and degrees of freedom of a mean of the remaining households, and is withheld when that would
+  be. A numerator is from -1e50 to 1e50, like an answer. **A denominator is 0, or from 1e-50 to 1e50,**
+  and only 0 may be over 0.
 - **A breakdown** lists every label in the order that they first appear, each with the estimate that
   you'd get if nobody else had answered. A label of `none` puts a household in no group. Labels are
   compared exactly, and add nothing to `thin`.
 - **A gap** takes its margin from each replicate's own gap, so it allows for the villages that the
-  groups share. It has one degree of freedom fewer than the smaller of the groups' counts of villages,
+  groups share. It has the smaller of the two groups' degrees of freedom,
   and counts the households and villages behind either. If either group is withheld, so is the gap,
   for the first of these that either has: `:too_few_households`, `:no_margin_of_error`,
   `:too_few_effective_households`. If everyone gave the same answer, a gap may be only rounding
@@ -248,8 +252,8 @@ These rules hold for every call that returns. A *sample* is the full sample or a
 it any weight, however little. The proofs share three limits:
 - They work from the cells' sums, for whether a total is missed and for every figure but a village's
   own. That adding up the returned weights gives the same, apart from rounding, is only tested.
-- They show that a margin of error follows the formula above. That its Student's t is right, and
-  that the intervals hold the truth as often as they should, is only tested.
+- They show that a margin of error follows the formula above, with those degrees of freedom. That
+  its Student's t is right, and that the intervals hold the truth as often as they should, is only tested.
 - They're about the values that you get back. How those are printed is only tested.
 
 For weights:
@@ -296,7 +300,7 @@ For every call:
   wrong length or an unknown variable, or asks for a gap without two different labels that are in use.
 - **In the package's own code, no index is out of range, no integer overflows, and every loop ends.**
   It can panic only for an option that's out of range, a replicate that doesn't exist, running out of
-  memory, or one of the three checks below.
+  memory, or one of the checks below.
 
 The claims are in raking.stet, ratios.stet, groups.stet and villages.stet, in words that rules.stet
 defines. They rest on the definitions of the arithmetic in core/, which fix every rounding, and they
@@ -304,7 +308,8 @@ trust Stet's own library, including its parallel loops.
 
 ## What's checked on every call
 - Every weight that's returned is finite and not negative. That this check never fails is only tested.
-- An effective count comes out as a number. That this check never fails is only tested too.
+- An effective count and the degrees of freedom come out as numbers. That these checks never fail is
+  only tested too.
 - The survey is small enough to number in 32 bits.
 
 ## What's only tested
@@ -330,7 +335,9 @@ trust Stet's own library, including its parallel loops.
   input that's accepted gives finite results.
 - The values of Student's t, and that margins of error are honest. In 1,000 simulated surveys, about
   95% of the 95% intervals hold the true share. That's for a share of 60%, in 15 villages of equal
-  size and weight. The same goes for a gap of 20 points between two ratios.
+  size and weight. The same goes for a gap of 20 points between two ratios. With 2 of 30 villages
+  raked up to 40% of the population, about 92% do.
+- No margin is narrower than it would be with a degree of freedom for each of its villages but one.
 - Printing an estimate moves its numbers by no more than 5% of its margin, unless that's only rounding.
 - Which problem a refusal names, that replicates and villages are in the order that they first appear,
   and that thin categories and unmet totals are listed in order and just once.

@@ -101,7 +101,8 @@ pub fn Weighting.gap(self, labels: [Text?], first: Str, second: Str, measure: Me
   gaps = List.filled_by(a.values.size, sample => a.values[sample] - b.values[sample])
   prove are_differences(gaps, a.values, b.values)
   both = @support_of_both(labels, first, second, measure)
-  jackknife.difference(@judge(a), @judge(b), gaps, both, @find_terms())
+  degrees_of_freedom = min(a.degrees_of_freedom, b.degrees_of_freedom)
+  jackknife.difference(@judge(a), @judge(b), gaps, both, degrees_of_freedom, @find_terms())
 }
 
 fn Weighting.support_of_both(

@@ -11,6 +11,7 @@ import parallel
 import ./core/blocks { Axis }
 import ./core/cells { Cells }
 import ./core/effective
+import ./core/freedom { Degrees }
 import ./core/jackknife { Terms }
 import ./core/job { Job }
 import ./core/labeling { Labeling }
@@ -308,7 +309,7 @@ fn Weighting.estimate_groups(
   summed: ProofOnly<Values> = proof_only(values)
 
   // Tallying an answer that's out of range does no harm, so one core checks and counts meanwhile.
-  (tallies, (supports, effective_counts)) = parallel.both_complete(
+  (tallies, (supports, effective_counts, degrees)) = parallel.both_complete(
     () => @samples.tally(@cells, sums, groups.variable, groups.count, statistic, summed),
     () => {
       survey.check_range(answers)
@@ -323,6 +324,7 @@ fn Weighting.estimate_groups(
         values: tallies.of(group),
         support: supports[group],
         effective_households: effective_counts[group],
+        degrees_of_freedom: degrees[group],
       },
       terms,
       statistic,
@@ -346,7 +348,8 @@ fn Weighting.conclude(
     and @is_evidence(evidence, _statistic, _answers, _variable, _group)
   claim @gives(result, _statistic, _answers, _variable, _group)
 
-  jackknife.estimate(evidence.values, evidence.support, evidence.effective_households, terms)
+  Evidence { values, support, effective_households, degrees_of_freedom } = evidence
+  jackknife.estimate(values, support, effective_households, degrees_of_freedom, terms)
 }
 
 // Returns what each group's estimate would rest on. The answers have already been checked.
@@ -357,7 +360,7 @@ fn Weighting.gather(self, statistic: Statistic, answers: [F64?], groups: Groups)
     @is_evidence(evidence, statistic, answers, groups.variable, group)
   }
 
-  (tallies, (supports, effective_counts)) = parallel.both_complete(
+  (tallies, (supports, effective_counts, degrees)) = parallel.both_complete(
     () => @tally(statistic, answers, groups),
     () => @supports(answers, groups),
   )
@@ -366,6 +369,7 @@ fn Weighting.gather(self, statistic: Statistic, answers: [F64?], groups: Groups)
     values: tallies.of(group),
     support: supports[group],
     effective_households: effective_counts[group],
+    degrees_of_freedom: degrees[group],
   })
 }
 
@@ -388,8 +392,8 @@ fn Weighting.judge(self, evidence: Evidence) -> Estimate {
   require evidence.values.size >= 1
   claim @follows(result, evidence)
 
-  Evidence { values, support, effective_households } = evidence
-  jackknife.estimate(values, support, effective_households, @find_terms())
+  Evidence { values, support, effective_households, degrees_of_freedom } = evidence
+  jackknife.estimate(values, support, effective_households, degrees_of_freedom, @find_terms())
 }
 
 fn Weighting.find_terms(self) -> Terms {
@@ -400,14 +404,22 @@ fn Weighting.find_terms(self) -> Terms {
   }
 }
 
-// Returns each group's support and, if the full sample misses a total, its effective count.
-fn Weighting.supports(self, answers: [F64?], groups: Groups) -> (List<Support>, List<Int?>) {
+// Returns each group's support, its effective count if that applies, and its degrees of freedom.
+fn Weighting.supports(
+  self,
+  answers: [F64?],
+  groups: Groups,
+) -> (List<Support>, List<Int?>, List<Degrees>) {
   require answers.size == @weights.size
   proved require @has_groups(groups)
-  claim result.0.size == groups.count and result.1.size == groups.count
+  claim result.0.size == groups.count
+    and result.1.size == groups.count
+    and result.2.size == groups.count
   claim every group, support in result.0 {
     support.is_of(@survey, @basis(answers, groups.variable, group))
       and @has_effective_count(@basis(answers, groups.variable, group), result.1[group])
+      and freedom.degrees_of(@survey, @weights, @basis(answers, groups.variable, group))
+        == result.2[group]
   }
 
   counts = List.filled_by(answers.size, h => (answers[h] is not none) & (@weights[h] > 0.0))
@@ -416,7 +428,8 @@ fn Weighting.supports(self, answers: [F64?], groups: Groups) -> (List<Support>, 
   }
 
   supports = support.by_group(@survey, groups.of_household, groups.count, counts)
-  (supports, @effective_counts(groups.of_household, groups.count, counts))
+  degrees = freedom.by_group(@survey, @weights, groups.of_household, groups.count, counts)
+  (supports, @effective_counts(groups.of_household, groups.count, counts), degrees)
 }
 
 // Returns each group's effective count, or none for each if the full sample meets its totals.

@@ -113,6 +113,7 @@ spec fn Weighting.gives(
         evidence.values,
         evidence.support,
         evidence.effective_households,
+        evidence.degrees_of_freedom,
         @terms(),
       )
   }
@@ -126,7 +127,12 @@ spec fn Weighting.terms(self) -> Terms {
   }
 }
 
-data Evidence { values: List<F64>, support: Support, effective_households: Int? }
+data Evidence {
+  values: List<F64>,
+  support: Support,
+  effective_households: Int?,
+  degrees_of_freedom: Degrees,
+}
 
 spec fn Weighting.is_evidence(
   self,
@@ -137,8 +143,7 @@ spec fn Weighting.is_evidence(
   category: Int,
 ) -> Bool {
   summed = Values { weights: @survey.weights, answers }
-  evidence.support.is_of(@survey, @basis(answers, variable, category))
-    and @has_effective_count(@basis(answers, variable, category), evidence.effective_households)
+  @has_counts(evidence, @basis(answers, variable, category))
     and evidence.values.size == @replicates.size + 1
     and every sample, value in evidence.values {
       @samples.one(@cells, summed, sample)
@@ -153,8 +158,8 @@ spec fn Weighting.has_effective_count(self, counted: [Bool], count: Int?) -> Boo
 }
 
 spec fn Weighting.follows(self, estimate: Estimate, evidence: Evidence) -> Bool {
-  Evidence { values, support, effective_households } = evidence
-  jackknife.is_right(estimate, values, support, effective_households, @terms())
+  Evidence { values, support, effective_households, degrees_of_freedom } = evidence
+  jackknife.is_right(estimate, values, support, effective_households, degrees_of_freedom, @terms())
 }
 
 // The ratio has the counts that a mean of its remaining households has, and its own values.
@@ -213,6 +218,7 @@ spec fn Weighting.sample_of(self, answers: [F64?], sample: Int) -> Sample {
 spec fn Weighting.has_counts(self, evidence: Evidence, counted: [Bool]) -> Bool {
   evidence.support.is_of(@survey, counted)
     and @has_effective_count(counted, evidence.effective_households)
+    and freedom.degrees_of(@survey, @weights, counted) == evidence.degrees_of_freedom
 }
 
 spec fn Weighting.rests_on_enough(self, estimate: Estimate, counted: [Bool]) -> Bool {
@@ -285,12 +291,12 @@ spec fn Weighting.gives_gap(
   opaque
 
   any a: Evidence, b: Evidence, gaps: List<F64>, both: Support {
-    villages = min(a.support.villages, b.support.villages)
+    degrees_of_freedom = min(a.degrees_of_freedom, b.degrees_of_freedom)
     @is_group_evidence(a, measure, labeling.members(labels, first))
       and @is_group_evidence(b, measure, labeling.members(labels, second))
       and are_differences(gaps, a.values, b.values)
       and both.is_of(@survey, @group_basis(measure, labeling.in_either(labels, first, second)))
-      and jackknife.is_from_gaps(figure, gaps, both, villages, @terms())
+      and jackknife.is_from_gaps(figure, gaps, both, degrees_of_freedom, @terms())
   }
 }
 

@@ -15,6 +15,7 @@ pub type Reference {
   households: [Household],
   variables: [Variable],
   options: Options,
+  village_of: List<Int>,
   cells: List<List<Part>>,
   axes: List<Axis>,
   // Sample n leaves out village n, and the last is the full sample.
@@ -27,9 +28,11 @@ pub fn Reference.new(
   options: Options,
 ) -> Reference {
   var villages = Map<Text, Int>(), members = Map<List<u32>, Map<Int, List<Int>>>()
+  var village_of = List<Int>()
   for at, household in households {
     next_village = villages.size
     village = villages.get_or_insert(household.village, next_village)
+    village_of.push(village)
     key = List.filled_by(variables.size, variable => {
       found =
         variables[variable].totals.find_where(each => each.0 == household.categories[variable])
@@ -50,7 +53,7 @@ pub fn Reference.new(
     category_of: keys.map(key => key[at]),
   })
 
-  var reference = Reference { households, variables, options, cells, axes }
+  var reference = Reference { households, variables, options, village_of, cells, axes }
   reference.samples = List.filled_by(villages.size + 1, left_out => reference.rake(left_out))
   reference
 }
@@ -188,14 +191,27 @@ fn Reference.estimate(
   var squares = 0.0
   for replicate in values { squares += (replicate - value) * (replicate - value) }
   error = (squares * F64(values.size - 1) / F64(values.size)).sqrt()
+  freedom = @degrees_of_freedom(members, full)
   :published(Figure {
     value,
     standard_error: error,
-    margin_of_error: error * plain.critical_value(@options.confidence, villages - 1),
+    margin_of_error: error * plain.critical_value(@options.confidence, freedom),
     households: members.size,
     villages,
     meets_totals: @samples.all(sample => sample.unmet.is_empty()),
   })
+}
+
+// The weights are added a village at a time, in the order that the villages first appear.
+fn Reference.degrees_of_freedom(self, members: [Int], weights: [F64]) -> Int {
+  var all = 0.0, in_village = List.filled(@samples.size, 0.0)
+  for h in members.sorted_by(h => (@village_of[h], h)) {
+    all += weights[h]
+    in_village[@village_of[h]] += weights[h]
+  }
+
+  heaviest = in_village.max() else panic("there's a village")
+  max(((all / heaviest).round().to_int() else panic("they have some weight")) - 1, 1)
 }
 
 fn effective_count(weights: [F64]) -> F64 {

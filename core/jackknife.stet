@@ -1,5 +1,6 @@
 // Turns the statistics of the full sample and its replicates into an estimate, or withholds it.
 
+import ./freedom { Degrees }
 import ./student { Confidence }
 import ./support { Support }
 
@@ -69,6 +70,7 @@ pub spec fn is_right(
   values: [F64],
   support: Support,
   effective_households: Int?,
+  degrees_of_freedom: Int,
   terms: Terms,
 ) -> Bool {
   has_enough = support.households >= terms.minimum_households
@@ -81,7 +83,7 @@ pub spec fn is_right(
     :published(figure) => has_enough
       and has_margin
       and not is_uneven
-      and figure.is_from(values, support, support.villages - 1, terms)
+      and figure.is_from(values, support, degrees_of_freedom, terms)
   }
 }
 
@@ -126,10 +128,11 @@ pub fn estimate(
   values: [F64],
   support: Support,
   effective_households: Int?,
+  degrees_of_freedom: Degrees,
   terms: Terms,
 ) -> Estimate {
   require values.size >= 1
-  claim is_right(result, values, support, effective_households, terms)
+  claim is_right(result, values, support, effective_households, degrees_of_freedom, terms)
 
   if shortfall(support, terms.minimum_households) is some(reason) { return :withheld(reason) }
   if values.any(value => value.is_nan()) { return :withheld(:no_margin_of_error) }
@@ -137,8 +140,7 @@ pub fn estimate(
     return :withheld(:too_few_effective_households)
   }
 
-  // Villages with none of these households say nothing about them, so they add no freedom.
-  :published(figure_from(values, support, support.villages - 1, terms))
+  :published(figure_from(values, support, degrees_of_freedom, terms))
 }
 
 // Returns the reason to withhold an estimate, if its counts alone give one.
@@ -166,15 +168,15 @@ spec fn either_has(reason: Reason, first: Estimate, second: Estimate) -> Bool {
   first == :withheld(reason) or second == :withheld(reason)
 }
 
-// The figure is the jackknife's, from each sample's own gap. `villages` is the smaller group's.
+// The figure is the jackknife's, from each sample's own gap.
 pub spec fn is_from_gaps(
   figure: Figure,
   gaps: [F64],
   both: Support,
-  villages: Int,
+  degrees_of_freedom: Int,
   terms: Terms,
 ) -> Bool {
-  figure.is_from(gaps, both, villages - 1, terms)
+  figure.is_from(gaps, both, degrees_of_freedom, terms)
 }
 
 // Returns the gap between two groups' estimates. `gaps` has its value in every replicate, and then
@@ -184,22 +186,21 @@ pub fn difference(
   second: Estimate,
   gaps: [F64],
   both: Support,
+  degrees_of_freedom: Degrees,
   terms: Terms,
 ) -> Estimate {
   require gaps.size >= 1
-  proved require if first is :published(a) { a.villages >= 2 }
-  proved require if second is :published(b) { b.villages >= 2 }
   proved require if first is :published(a) and second is :published(b) {
     identical(gaps[gaps.size - 1], a.value - b.value)
   }
 
   claim is_difference(result, first, second)
-  claim if result is :published(figure) and first is :published(a) and second is :published(b) {
-    is_from_gaps(figure, gaps, both, min(a.villages, b.villages), terms)
+  claim if result is :published(figure) {
+    is_from_gaps(figure, gaps, both, degrees_of_freedom, terms)
   }
 
-  if first is :published(a) and second is :published(b) {
-    return :published(figure_from(gaps, both, min(a.villages, b.villages) - 1, terms))
+  if first is :published(_) and second is :published(_) {
+    return :published(figure_from(gaps, both, degrees_of_freedom, terms))
   }
 
   :withheld(reason_for_gap(first, second))
@@ -213,8 +214,13 @@ table reason_for_gap(first: Estimate, second: Estimate) -> Reason {
   _                              | _                              => :too_few_effective_households
 }
 
-fn figure_from(values: [F64], support: Support, degrees_of_freedom: Int, terms: Terms) -> Figure {
-  require values.size >= 1, degrees_of_freedom >= 1
+fn figure_from(
+  values: [F64],
+  support: Support,
+  degrees_of_freedom: Degrees,
+  terms: Terms,
+) -> Figure {
+  require values.size >= 1
   claim result.is_from(values, support, degrees_of_freedom, terms)
 
   value = values[values.size - 1]

@@ -5,16 +5,16 @@ test "each label has a ratio, a mean and a total" {
   weighting = nets.weighting()
   expect weighting.breakdown(wealth, :ratio(under_net, children))
       .map(((name, ratio)) => "{name} {with_counts(ratio)}")
-    == ["poor 0.375 ± 0.837, 3 in 3", "better off 0.846 ± 0.520, 4 in 4"]
+    == ["poor 0.375 ± 0.837, 3 in 3", "better off 0.846 ± 0.703, 4 in 4"]
   expect lines(weighting.breakdown(wealth, :mean(minutes)))
-    == ["poor 45.833 ± 35.593", "better off 32.500 ± 43.238"]
+    == ["poor 45.833 ± 48.122", "better off 32.500 ± 58.458"]
   expect lines(weighting.breakdown(wealth, :total(minutes)))
-    == ["poor 2750.000 ± 2560.162", "better off 1950.000 ± 2115.302"]
+    == ["poor 2750.000 ± 3461.327", "better off 1950.000 ± 2859.879"]
 }
 
 test "a household that a ratio leaves out doesn't make up its group's minimum" {
   expect lines(nets.weighting(4).breakdown(wealth, :ratio(under_net, children)))
-    == ["poor withheld: too few households", "better off 0.846 ± 0.520"]
+    == ["poor withheld: too few households", "better off 0.846 ± 0.703"]
 }
 
 test "a group that's all in one village is withheld" {
@@ -31,7 +31,7 @@ test "while a total is unmet, each group is held to its own effective count" {
   weighting = nets.weighting(has_unmet: true, first_weight: 9.0)
   expect lines(weighting.breakdown(wealth, :ratio(under_net, children))) == [
     "poor withheld: some totals are unmet, and too few households carry the weight",
-    "better off 0.895 ± 0.360 (some totals are unmet)",
+    "better off 0.895 ± 0.486 (some totals are unmet)",
   ]
 }
 

@@ -62,7 +62,7 @@ test "weights needn't vanish to count for little" {
 
 test "an effective count of exactly the minimum is enough" {
   mean = lopsided(Options { minimum_households: 7 }).estimate(:mean, lopsided_answers)
-  expect "{mean}" == "0.740 ± 0.068 (some totals are unmet)"
+  expect "{mean}" == "0.740 ± 0.105 (some totals are unmet)"
   expect mean is :published(figure) and figure.households == 50 and figure.villages == 5
   expect lopsided(Options { minimum_households: 8 }).estimate(:mean, lopsided_answers) == too_uneven
 }
@@ -94,7 +94,7 @@ const house_answers: List<F64?> = [0.0, 0.0, 1.0, 1.0]
 
 test "an effective count of 3.6 rounds up to 4" {
   weighting = by_home(houses([1.0, 1.0, 2.0, 2.0]))
-  expect "{weighting.estimate(:mean, house_answers)}" == "0.667 ± 0.832 (some totals are unmet)"
+  expect "{weighting.estimate(:mean, house_answers)}" == "0.667 ± 1.125 (some totals are unmet)"
   expect thin_counts(weighting) == [("camp", 0)]
 }
 
@@ -106,14 +106,14 @@ test "any unmet total brings in the effective count, even another category's" {
 
 test "uneven weights are published if every total is met" {
   weighting = by_home(houses([1.0, 1.0, 1.0, 3.0]), camp: 0.0)
-  expect "{weighting.estimate(:mean, house_answers)}" == "0.667 ± 1.071"
+  expect "{weighting.estimate(:mean, house_answers)}" == "0.667 ± 4.278"
   expect thin_counts(weighting) == [("camp", 0)]
 }
 
 test "uneven weights are published if only a replicate misses a total" {
   weighting = by_home(houses([1.0, 1.0, 1.0, 3.0]) + [home("v0", ["camp"])])
   expect "{weighting.estimate(:mean, house_answers + [none])}"
-    == "0.667 ± 1.071 (some totals are unmet)"
+    == "0.667 ± 4.278 (some totals are unmet)"
   expect thin_counts(weighting) == [("camp", 1)]
 }
 

@@ -95,7 +95,8 @@ fn every_kind(seed: u64, case: surveys.Case, weighting: Weighting) -> List<Backe
   found
 }
 
-fn t_for(villages: F64) -> F64 {
+// Student's t at 95%, for households that are worth this many villages.
+pub fn t_for(villages: F64) -> F64 {
   whole = villages.round().to_int() else panic("it's a number")
   plain.critical_value(0.95, max(whole - 1, 1))
 }

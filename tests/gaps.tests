@@ -1,5 +1,5 @@
 import raking { BadGap, Estimate, Measure, Options, Reason, Variable, Weighting }
-import ../core/plain
+import ./freedom { t_for }
 import ./nets { changed, children, minutes, under_net, wealth, with_counts }
 import ./surveys { figure, home, only, random_case, random_labels, random_ratio, random_weighting }
 import ./textbook
@@ -20,8 +20,8 @@ test "a gap in a ratio has the smaller group's degrees of freedom, and both grou
 
 test "there's a gap in a mean, and in a total" {
   weighting = nets.weighting(each(3, 4))
-  expect with_counts(wealth_gap(weighting, :mean(minutes))) == "13.333 ± 32.213, 8 in 4"
-  expect with_counts(wealth_gap(weighting, :total(minutes))) == "800.000 ± 3033.209, 8 in 4"
+  expect with_counts(wealth_gap(weighting, :mean(minutes))) == "13.333 ± 43.552, 8 in 4"
+  expect with_counts(wealth_gap(weighting, :total(minutes))) == "800.000 ± 4100.885, 8 in 4"
 }
 
 test "two groups can't make up the minimum between them" {
@@ -44,7 +44,7 @@ test "an unmet total adds a warning to a gap, or withholds it if a group's weigh
     == "-0.471 ± 0.920 (some totals are unmet)"
   expect wealth_gap(nets.weighting(has_unmet: true, first_weight: 9.0), ratio)
     == :withheld(:too_few_effective_households)
-  expect "{wealth_gap(nets.weighting(first_weight: 9.0), ratio)}" == "-0.633 ± 1.196"
+  expect "{wealth_gap(nets.weighting(first_weight: 9.0), ratio)}" == "-0.633 ± 3.531"
 }
 
 test "a gap gives the first reason that either group has" {
@@ -153,11 +153,16 @@ test "a gap is the textbook's, from weights that are raked without each village"
     answers[h] is not none and has_denominator and weighting.weights[h] > 0.0
   })
 
-  a = counted.filter(h => labels[h] == "g0").map(h => households[h].village)
-  b = counted.filter(h => labels[h] == "g1").map(h => households[h].village)
-  t = plain.critical_value(0.95, min(Set.of(a).size, Set.of(b).size) - 1)
+  (a, b) = (counted.filter(h => labels[h] == "g0"), counted.filter(h => labels[h] == "g1"))
+  villages = Set.of((a + b).map(h => households[h].village)).size
+  t = t_for(
+    min(
+      textbook.villages_worth(households, weighting.weights, a),
+      textbook.villages_worth(households, weighting.weights, b),
+    )
+  )
   expect found.value.is_near(value, 1e-9) and found.standard_error.is_near(error, 1e-9)
   expect found.margin_of_error == found.standard_error * t
-  expect (found.households, found.villages) == (a.size + b.size, Set.of(a + b).size)
+  expect (found.households, found.villages) == (a.size + b.size, villages)
   expect found.meets_totals == weighting.meets_totals()
 }
