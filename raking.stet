@@ -124,6 +124,17 @@ pub fn rake(
     }
   }
 
+  // No household that starts with some weight is raked to a total of 0.
+  claim if succeeds {
+    every household in households {
+      household.weight == 0.0 or every at, variable in variables {
+        every (category, total) in variable.totals {
+          total > 0.0 or household.categories.get(at) != category
+        }
+      }
+    }
+  }
+
   survey = Survey.new(households, variables)
   cells = Cells.new(survey)
   (raked, outcomes) = rake_samples(survey, cells, options)
