@@ -27,6 +27,7 @@
     village's answers change it.
 13. Every margin takes its degrees of freedom from the weights, as README.md says. So they're never
     more than one fewer than its households' villages, or for a gap, than either group's.
+14. No household that starts with some weight is dropped by a total of 0.
 
 ## Other rules
 - An iteration scales to each variable in the order given, and then checks every total. There's
@@ -53,6 +54,8 @@
   Anything else is refused, so that nothing can overflow. A margin under about 1e-150 may come out as 0.
 - A survey is refused if it has no variable, fewer than two villages, a repeated variable or
   category, or a household without exactly one known category for each variable.
+- A survey with no other problem is refused if a total is 0 and one of its category's households
+  starts with some weight. The refusal names the first such total, in the order that they were given.
 - Households and cells are numbered in 32 bits, so a survey with billions of households panics.
 - Names and labels are compared exactly, including their case and spaces. An empty text is a label
   like any other, and only `none` puts a household in no group.

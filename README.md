@@ -46,7 +46,9 @@ demo/main.stet is a fuller program to start from, which reads its survey from CS
 ## Using it
 A `Household` has a village, a category for each variable and, if you like, a starting `weight`.
 **A village's name has to be unique in the whole survey,** since households that give the same name
-are left out together. `rake` returns a `Weighting`:
+are left out together. A total of 0 is refused, as `:zero_total(variable, category)`, if one of its
+households starts with a weight above 0. To drop a category on purpose, give its households a weight of
+0. `rake` returns a `Weighting`:
 
 | | |
 |-|-|
@@ -260,6 +262,7 @@ For weights:
 - **A replicate leaves out its own village, and no other.** Each village has exactly one replicate.
   Its households weigh 0 there, and their starting weights and answers change nothing in it. Every
   other household has its starting weight times what raking scaled its cell by.
+- **No household that starts with some weight is raked to a total of 0.** Such a survey is refused.
 - **Iteration counts match the plain version.** Each sample takes as many iterations as
   core/plain.stet would from the same cells, and its cells end with the same weights, bit for bit.
 - **Unmet totals are named,** with their own numbers, and no others are. That's for each sample, at

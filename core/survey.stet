@@ -30,6 +30,7 @@ pub type Problem =
   | wrong_category_count(household: Int)
   | unknown_category(household: Int, variable: Text, category: Text)
   | too_few_villages
+  | zero_total(variable: Text, category: Text)
 
 Problem is Shown {
   fn text(self) -> Text {
@@ -44,6 +45,8 @@ Problem is Shown {
       :unknown_category(household, variable, category) =>
         "household {household} is in {variable} {category}, which has no total"
       :too_few_villages => "replicates need at least two villages"
+      :zero_total(variable, category) =>
+        "the total for {variable} {category} is 0, but it has a household with some weight"
     }
   }
 }
@@ -132,10 +135,18 @@ spec fn Household.is_valid(self, variables: [Variable]) -> Bool {
   }
 }
 
+// A total of 0 would take this household's weight away.
+spec fn Household.would_vanish(self, variables: [Variable]) -> Bool {
+  @weight > 0.0 and any at, variable in variables {
+    any (category, total) in variable.totals { total == 0.0 and @categories.get(at) == category }
+  }
+}
+
 // What a survey has to be, to be accepted.
 pub spec fn is_valid(households: [Household], variables: [Variable]) -> Bool {
   are_valid(variables)
     and (every household in households { household.is_valid(variables) })
+    and (every household in households { not household.would_vanish(variables) })
     and any household in households { household.village != households[0].village }
 }
 
@@ -154,7 +165,49 @@ pub fn Survey.new(households: [Household], variables: [Variable]) -> Survey fail
   if villages.size < 2 { fail :too_few_villages }
   roster = Roster.new(village_of, villages.size)
   weights = households.map(household => household.weight)
-  Survey { variables, villages, village_of, roster, category_of, weights }
+  survey = Survey { variables, villages, village_of, roster, category_of, weights }
+  survey.check_zero_totals(proof_only(households))
+  survey
+}
+
+// Fails for the first total of 0 whose category has a household with some weight.
+fn Survey.check_zero_totals(self, given: ProofOnly<List<Household>>) fails Problem {
+  proved require @describes(given)
+  claim succeeds == every household in given { not household.would_vanish(@variables) }
+
+  for at, variable in @variables {
+    invariant every done in 0..at {
+      every h, number in @category_of[done] {
+        not (@weights[h] > 0.0 and @variables[done].totals[number].1 == 0.0)
+      }
+    }
+
+    if variable.totals.all(((_, total)) => total != 0.0) { continue }
+    has_weight = @find_weighted(at)
+    for number, (category, total) in variable.totals {
+      if total == 0.0 and has_weight[number] { fail :zero_total(variable.name, category) }
+    }
+  }
+}
+
+// Returns whether each category of a variable has a household with some weight.
+fn Survey.find_weighted(self, at: Size) -> List<Bool> {
+  proved require at < @variables.size
+  claim result.size == @variables[at].totals.size
+  claim every number, has_weight in result {
+    has_weight == any h, weight in @weights { weight > 0.0 and @category_of[at][h] == number }
+  }
+
+  var found = List.filled(@variables[at].totals.size, false)
+  for h, number in @category_of[at] {
+    invariant every each, has_weight in found {
+      has_weight == any done in 0..h { @weights[done] > 0.0 and @category_of[at][done] == each }
+    }
+
+    if @weights[h] > 0.0 { found[number] = true }
+  }
+
+  found
 }
 
 // Returns the villages' names, and each household's village.

@@ -152,7 +152,8 @@ test "the most extreme inputs give a finite figure, or none" (
     Variable { name: "age", totals: [("young", amounts[7]), ("old", amounts[8])] },
   ]
 
-  weighting = raking.rake(households, variables, Options { minimum_households: 1 })
+  case = surveys.acceptable(households, variables)
+  weighting = raking.rake(case.households, variables, Options { minimum_households: 1 })
   answers: List<F64?> = [amounts[9], -amounts[10], amounts[11], -amounts[12], 1e50]
   if weighting.estimate(statistic, answers) is :published(found) {
     expect found.value.is_finite() and 0.0 <= found.margin_of_error < F64.infinity()

@@ -51,6 +51,17 @@ pub fn random_case(seed: u64) -> Case {
     totals: List.filled_by(totals[at].size, category => ("c{category}", totals[at][category])),
   })
 
+  acceptable(households, variables)
+}
+
+// A total of 0 is refused unless its households have no weight, so this takes their weight away.
+pub fn acceptable(take households: List<Household>, variables: [Variable]) -> Case {
+  for edit household in households {
+    for at, variable in variables {
+      if variable.totals.has((household.categories[at], 0.0)) { household.weight = 0.0 }
+    }
+  }
+
   Case { households, variables }
 }
 
@@ -109,7 +120,7 @@ pub fn crowded_case(edit rng: random.Rng, extreme: F64) -> Case {
     totals: List.filled_by(sizes[at], number => ("c{number}", random_amount(edit rng, extreme))),
   })
 
-  Case { households, variables }
+  acceptable(households, variables)
 }
 
 // Most of these miss a total, and some go on until their weights are near the smallest float.

@@ -33,11 +33,26 @@ test "a category that's empty, or all in one village, is thin whatever the minim
   ]
 }
 
-test "households that raking takes to 0 aren't counted" {
+test "households that start with no weight aren't counted" {
   nobody_young = Variable { name: "age", totals: [("young", 0.0), ("old", 100.0)] }
-  weighting = raking.rake(balanced(["Tala", "Oru"]), [district, nobody_young], at_least(3))
+  case = surveys.acceptable(balanced(["Tala", "Oru"]), [district, nobody_young])
+  weighting = raking.rake(case.households, case.variables, at_least(3))
   expect weighting.thin.map(thin => (thin.category, thin.households))
     == [("north", 2), ("south", 2), ("young", 0)]
+}
+
+// The south is all young, and needs more than the young total. So each iteration shrinks the young
+// of the north, until they reach 0.
+test "households that raking takes to 0 aren't counted" {
+  households = ["Tala", "Oru"].flat_map(village => {
+    [["north", "young"], ["north", "old"], ["south", "young"]].map(cell => home(village, cell))
+  })
+
+  few_young = Variable { name: "age", totals: [("young", 10.0), ("old", 90.0)] }
+  options = Options { minimum_households: 3, max_iterations: 500 }
+  weighting = raking.rake(households, [district, few_young], options)
+  expect weighting.thin.map(thin => (thin.category, thin.households))
+    == [("north", 2), ("south", 2), ("young", 2), ("old", 2)]
 }
 
 test "the thin categories are the ones that a plain count finds" (seed: u64) {

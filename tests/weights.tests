@@ -59,11 +59,12 @@ test "the most extreme inputs give weights from 0 to the largest total" (picks: 
     home("c", ["south", "old"], amounts[4]),
   ]
 
-  weighting = raking.rake(households, [
+  case = surveys.acceptable(households, [
     Variable { name: "district", totals: [("north", amounts[5]), ("south", amounts[6])] },
     Variable { name: "age", totals: [("young", amounts[7]), ("old", amounts[8])] },
   ])
 
+  weighting = raking.rake(case.households, case.variables)
   all = weighting.weights + [0, 1, 2].flat_map(at => weighting.replicate_weights(at))
   expect all.all(weight => 0.0 <= weight <= 1.000001 * max(amounts[7], amounts[8]))
 }
@@ -80,7 +81,8 @@ test "a village's starting weights make no difference to its own replicate" (see
     }
   }
 
-  after = raking.rake(changed, case.variables, options)
+  after =
+    raking.rake(surveys.acceptable(changed, case.variables).households, case.variables, options)
   expect after.replicates[at] == before.replicates[at]
   expect after.replicate_weights(at) == before.replicate_weights(at)
 }

@@ -1,6 +1,7 @@
 // A total of 0 would take its category's households to a weight of 0, and out of every estimate.
 
-import raking { Household, Variable }
+import raking { Household, Options, Variable }
+import random
 import ./surveys { home }
 
 // Each district has 10 villages of 30 households.
@@ -43,4 +44,28 @@ test "any other problem is named before a total of 0" {
   expect raking.rake(households, [district, district]) fails :repeated_variable("district")
   households[899].weight = -1.0
   expect raking.rake(households, [district]) fails :bad_weight(899)
+}
+
+test "a survey is refused for its first total of 0 that has weight, or else loses no household" (
+  seed: u64,
+) {
+  surveys.Case { households, variables } = surveys.random_case(seed)
+  var rng = random.stream(seed, 4), census = copy variables, first: raking.Problem? = none
+  for at, edit variable in census {
+    for edit entry in variable.totals {
+      if not rng.chance(0.2) { continue }
+      entry.1 = if rng.chance(0.5) { 0.0 } else { -0.0 }
+      if first is none and households.any(h => h.weight > 0.0 and h.categories[at] == entry.0) {
+        first = :zero_total(variable.name, entry.0)
+      }
+    }
+  }
+
+  weighting = raking.rake(households, census, Options { max_iterations: 3 }) catch problem {
+    expect first == problem
+    return
+  }
+
+  expect first is none
+  expect weighting.weights.map(weight => weight > 0.0) == households.map(h => h.weight > 0.0)
 }
