@@ -60,6 +60,14 @@ test "weights needn't vanish to count for little" {
   expect north(weighting) == too_uneven
 }
 
+test "a small miss still counts if the tables have the same sum" {
+  weighting = lopsided(Options { max_iterations: 10_000 }, young: 100.0)
+  expect weighting.unmet[0].category == "north"
+    and weighting.unmet[0].reached.is_near(100.007, 0.0005)
+  expect thin_counts(weighting)[0] == ("north", 2)
+  expect north(weighting) == too_uneven
+}
+
 test "an effective count of exactly the minimum is enough" {
   mean = lopsided(Options { minimum_households: 7 }).estimate(:mean, lopsided_answers)
   expect "{mean}" == "0.740 ± 0.105 (some totals are unmet)"
