@@ -1,7 +1,7 @@
 // Totals that can't all be met may leave nearly all the weight on a few households.
 
 import raking { Estimate, Household, Options, Statistic, Variable, Weighting }
-import ./surveys { home, random_answers, random_weighting }
+import ./surveys { Case, home, random_answers, random_weighting }
 import ./textbook
 
 fn dealt(count: Size, categories: [Str]) -> List<Household> {
@@ -137,13 +137,13 @@ test "a single village is the reason, even if the effective count is low too" {
 }
 
 // Whether households with these weights may be found too few, or enough. Near a half, both may.
-fn is_fair(is_too_few: Bool, weights: [F64], weighting: Weighting) -> Bool {
-  if weighting.unmet.is_empty() { return not is_too_few }
+fn is_fair(is_too_few: Bool, weights: [F64], case: Case, weighting: Weighting) -> Bool {
+  if not textbook.has_unexplained_miss(case, weighting) { return not is_too_few }
   spare = textbook.effective_count(weights) - (F64(weighting.options.minimum_households) - 0.5)
   if is_too_few { spare < 1e-9 } else { spare > -1e-9 }
 }
 
-test "uneven weights withhold an estimate just when a total is unmet and too few carry them" (
+test "uneven weights withhold an estimate just when a miss is unexplained and too few carry them" (
   seed: u64,
   statistic: Statistic,
 ) {
@@ -161,11 +161,16 @@ test "uneven weights withhold an estimate just when a total is unmet and too few
 
   for (estimate, members) in estimates {
     if estimate is :withheld(:too_few_households | :no_margin_of_error) { continue }
-    expect is_fair(estimate is :withheld(_), members.map(h => weighting.weights[h]), weighting)
+    expect is_fair(
+      estimate is :withheld(_),
+      members.map(h => weighting.weights[h]),
+      case,
+      weighting,
+    )
   }
 }
 
-test "uneven weights make a category thin just when a total is unmet and too few carry them" (
+test "uneven weights make a category thin just when a miss is unexplained and too few carry them" (
   seed: u64,
 ) {
   (case, weighting) = random_weighting(seed)
@@ -179,7 +184,7 @@ test "uneven weights make a category thin just when a total is unmet and too few
         thin => thin.variable == variable.name and thin.category == category
       )
       if members.size >= weighting.options.minimum_households and villages >= 2 {
-        expect is_fair(listed is not none, weights, weighting)
+        expect is_fair(listed is not none, weights, case, weighting)
       }
     }
   }

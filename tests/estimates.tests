@@ -87,7 +87,7 @@ test "an estimate is the textbook's, from the weights that are returned" (
     expect estimate == :withheld(:too_few_households)
   } else if Set.of(villages).size == 1 {
     expect estimate == :withheld(:no_margin_of_error)
-  } else if not weighting.unmet.is_empty()
+  } else if textbook.has_unexplained_miss(case, weighting)
       and textbook.effective_count(weights).round() < F64(minimum) {
     expect estimate == :withheld(:too_few_effective_households)
   } else {

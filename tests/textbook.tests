@@ -1,7 +1,8 @@
 // Raking as a textbook gives it, a household at a time and by name. It has no cells or lanes, and
 // calls nothing in the package.
 
-import raking { Household, Options, Variable }
+import raking { Household, Options, Variable, Weighting }
+import ./surveys { Case }
 
 pub data Raked { weights: List<F64>, iterations: Int }
 
@@ -46,6 +47,23 @@ pub fn unmet(
   }
 
   missed
+}
+
+// Whether the weights miss a total, and would still miss it if every variable's totals were scaled
+// to add up to the same as the last one's.
+pub fn has_unexplained_miss(case: Case, weighting: Weighting) -> Bool {
+  Case { households, variables } = case
+  sums = variables.map(variable => variable.totals.sum(((_, total)) => total))
+  scaled = List.filled_by(variables.size, at => Variable {
+    name: variables[at].name,
+    totals: variables[at].totals.map(
+      ((name, total)) => (name, total / sums[at] * sums[sums.size - 1])
+    ),
+  })
+
+  still_missed = unmet(households, scaled, weighting.weights, weighting.options)
+  unmet(households, variables, weighting.weights, weighting.options)
+    .any(miss => still_missed.has(miss))
 }
 
 fn weight_of(households: [Household], weights: [F64], variable: Int, category: Str) -> F64 {

@@ -59,6 +59,7 @@ test "the thin categories are the ones that a plain count finds" (seed: u64) {
   case = random_case(seed)
   minimum = 1 + Int(seed % 20)
   weighting = raking.rake(case.households, case.variables, at_least(minimum))
+  is_unexplained = textbook.has_unexplained_miss(case, weighting)
   var expected = List<Thin>()
   for at, variable in case.variables {
     for (category, _) in variable.totals {
@@ -73,7 +74,7 @@ test "the thin categories are the ones that a plain count finds" (seed: u64) {
       distinct = Set.of(villages).size
       effective = textbook.effective_count(weights).round().to_int() else panic("it's a number")
       has_enough = villages.size >= minimum and distinct > 1
-      if has_enough and (weighting.unmet.is_empty() or effective >= minimum) { continue }
+      if has_enough and (not is_unexplained or effective >= minimum) { continue }
       expected.push(Thin {
         variable: variable.name,
         category,

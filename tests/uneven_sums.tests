@@ -1,8 +1,9 @@
 // Census tables often add up to slightly different sums. The misses that this explains are named,
 // but don't bring in the effective count.
 
-import raking { Variable, Weighting }
-import ./surveys { home }
+import raking { Estimate, Measure, Options, Reason, Variable, Weighting }
+import random
+import ./surveys { home, random_case, random_labels, random_ratio }
 
 // Thirty villages each have 5 old households and 25 young ones, and half of them are in the north.
 fn census(districts: [(Text, F64)]) -> Weighting {
@@ -42,4 +43,47 @@ test "a district with no households isn't explained by the sums, however small i
   weighting = census([("north", 50_000.0), ("south", 50_000.0), ("east", 1.0)])
   expect weighting.by_village(:mean(is_old)).map(((_, mean)) => mean)
     == List<raking.VillageEstimate>.filled(30, :withheld(:too_few_effective_households))
+}
+
+// Returns why each estimate of every kind is withheld, if it is.
+fn reasons(weighting: Weighting, seed: u64) -> List<Reason?> {
+  (answers, denominators) = random_ratio(seed, weighting.weights.size)
+  var labels = random_labels(seed, answers.size)
+  (labels[0], labels[1]) = ("g0", "g1")
+  measure: Measure = :ratio(answers, denominators)
+  named = weighting.estimate_by("x0", :total, answers)
+    + weighting.ratio_by("x0", answers, denominators)
+    + weighting.breakdown(labels, measure)
+  estimates: List<Estimate> = named.map(each => each.1) + [
+    weighting.estimate(:mean, answers),
+    weighting.ratio(answers, denominators),
+    weighting.gap(labels, "g0", "g1", measure),
+  ]
+
+  var found = List<Reason?>()
+  for estimate in estimates {
+    found.push(if estimate is :withheld(why) { why } else { none })
+  }
+
+  for (_, own) in weighting.by_village(measure) {
+    found.push(if own is :withheld(why) { why } else { none })
+  }
+
+  found
+}
+
+test "scaling the tables of a survey that meets them withholds and lists nothing more" (seed: u64) {
+  surveys.Case { households, variables } = random_case(seed)
+  var rng = random.stream(seed, 4), scaled = copy variables
+  for edit variable in scaled {
+    scale = [1.0, 1.00001, 0.9, 1000.0][rng.below(4)]
+    for edit entry in variable.totals { entry.1 *= scale }
+  }
+
+  options = Options { minimum_households: rng.between(2, 12), max_iterations: 30 }
+  agreeing = raking.rake(households, variables, options)
+  if agreeing.iterations == options.max_iterations { return }
+  differing = raking.rake(households, scaled, options)
+  expect differing.thin == agreeing.thin
+  expect reasons(differing, seed) == reasons(agreeing, seed)
 }

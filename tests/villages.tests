@@ -1,6 +1,6 @@
 import raking { Measure, Options, Variable, VillageEstimate, VillageFigure, Weighting }
 import ./nets { changed, children, minutes, under_net }
-import ./surveys { home, only, random_ratio, random_weighting }
+import ./surveys { Case, home, only, random_ratio, random_weighting }
 import ./textbook
 
 fn lines(weighting: Weighting, measure: Measure) -> List<Text> {
@@ -135,7 +135,7 @@ test "vanishing weights withhold a village's mean and ratio, but not its total" 
 }
 
 // What a village should get, as the ticket and NOTES.md word it.
-fn expected(weighting: Weighting, measure: Measure, is_own: [Bool]) -> VillageEstimate {
+fn expected(case: Case, weighting: Weighting, measure: Measure, is_own: [Bool]) -> VillageEstimate {
   (weights, minimum) = (weighting.weights, weighting.options.minimum_households)
   answers = match measure {
     :mean(all) | :total(all) => only(all, h => is_own[h])
@@ -146,7 +146,8 @@ fn expected(weighting: Weighting, measure: Measure, is_own: [Bool]) -> VillageEs
   households = answered.count(weight => weight > 0.0)
   if households < minimum { return :withheld(:too_few_households) }
   if measure is not :total(_) and answered.sum() < 1e-200 { return :withheld(:no_margin_of_error) }
-  if not weighting.unmet.is_empty() and textbook.effective_count(answered).round() < F64(minimum) {
+  if textbook.effective_count(answered).round() < F64(minimum)
+      and textbook.has_unexplained_miss(case, weighting) {
     return :withheld(:too_few_effective_households)
   }
 
@@ -168,7 +169,7 @@ test "each village has the textbook's value from its own households, or a true r
   measures: List<Measure> = [:mean(answers), :total(answers), :ratio(answers, denominators)]
   for measure in measures {
     expect weighting.by_village(measure) == names.map(name => {
-      (name, expected(weighting, measure, case.households.map(each => each.village == name)))
+      (name, expected(case, weighting, measure, case.households.map(each => each.village == name)))
     })
   }
 }
