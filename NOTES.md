@@ -1,11 +1,5 @@
 # Notes
 
-## Open questions
-- **Should a village's own figure be held to the effective count?** The ticket gives a value to any
-  village with the minimum of households, but doesn't mention rule 7, so that rule stands. While the
-  full sample misses a total, a village with enough households but too low an effective count is
-  withheld for that. All of the ticket's cases come out the same either way.
-
 ## Rules that must always hold
 1. Each replicate leaves out all the households of its one village, and no others. That goes for
    every figure, including a ratio, a group's estimate and a gap.
@@ -15,8 +9,9 @@
 4. No estimate is published from fewer households than the minimum that I chose.
 5. Every total that the weights miss is named.
 6. Every category with too few households to trust is listed.
-7. While the full sample misses a total, no estimate is published whose effective count is below my
-   minimum, and every category with such a count is listed as thin.
+7. The effective count applies exactly while the full sample has a miss that the tables' different
+   sums don't explain. Then no estimate is published whose effective count is below my minimum, and
+   every category with such a count is listed as thin.
 8. Nothing is withheld or listed for a reason that isn't true.
 9. Rules 4 and 7 hold for a ratio, a group's estimate and a village's own figure. Households that
    are left out never count toward the minimum.
@@ -34,6 +29,8 @@
   always at least one, and a sample that never meets its totals takes `max_iterations`.
 - Totals that contradict each other aren't refused or rescaled. The last variable wins, and the
   totals that lose are named as unmet.
+- A miss is explained if it's within the tolerance of its scaled total, as a fraction of that scaled
+  total. A total that's met as it was given is never a miss, whatever scaling would make of it.
 - A category with no weight is left as it is. Its total is unmet, unless that's 0.
 - A replicate that misses a total still counts toward margins of error. Every published estimate
   says whether the full sample or any replicate missed one.

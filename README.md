@@ -92,8 +92,12 @@ and at least 1. So 30 villages of equal weight have 29, but only 4 if one has a 
 
 Totals that can't all be met may leave nearly all the weight on a few households. The *effective
 count* of some households is the square of the sum of their `weights`, over the sum of those weights'
-squares, to the nearest whole number, or 0 if they have no weight. While the full sample misses any
-total, that count has to reach the minimum too:
+squares, to the nearest whole number, or 0 if they have no weight.
+
+Census tables often add up to different sums, and then the last variable's wins. A miss is *explained*
+if that total would be met, within the tolerance, were its variable's totals scaled to add up to the
+same as the last variable's. It's still named in `unmet`, and estimates still warn of it. While the
+full sample has any other miss, an *unexplained* one, the effective count has to reach the minimum too:
 - An estimate is withheld as `:too_few_effective_households` if the households that answered fall
   short, unless it's already withheld as `:too_few_households` or `:no_margin_of_error`.
 - A category that falls short is thin. If that's its only reason, its `is_only_uneven` is true, and it
@@ -116,8 +120,8 @@ The results can mislead in these cases:
 - **The tolerance is about 1e-12 or less.** Totals are checked on sums that round differently from
   those of the returned weights, so a miss that small may go unnamed.
 - **Some totals are unmet.** Estimates with enough effective households are still published, and say so.
-- **The full sample meets its totals, but with very uneven weights.** A figure can then rest on a few
-  households. The effective count withholds and lists nothing, even if a replicate misses a total.
+- **The full sample has no unexplained miss, but has very uneven weights.** A figure can then rest on a
+  few households. The effective count withholds and lists nothing, even if a replicate misses a total.
 
 ## Ratios, breakdowns and gaps
 These all come from a weighting that you already have, and are printed like any other estimate.
@@ -218,8 +222,8 @@ village is withheld for the first of these that's true:
 - `:too_few_households`, if it has fewer than your minimum.
 - `:no_margin_of_error`, only for a mean or a ratio whose households have less than 1e-200 of weight
   in the full sample.
-- `:too_few_effective_households`, if the full sample misses a total and their effective count is
-  below your minimum.
+- `:too_few_effective_households`, if the full sample has an unexplained miss and their effective
+  count is below your minimum.
 
 ## Speed
 Households with the same categories are raked as one *cell*. Eight replicates run side by side in
@@ -267,9 +271,11 @@ For weights:
   core/plain.stet would from the same cells, and its cells end with the same weights, bit for bit.
 - **Unmet totals are named,** with their own numbers, and no others are. That's for each sample, at
   the tolerance that you chose.
+- **The effective count applies exactly while the full sample has an unexplained miss,** among those
+  that it names. Adding up a variable's totals is shared with the claim, and so is only tested.
 - **Thin categories are listed,** with their own counts, and no others are. A category is thin if
   fewer than your minimum of its households count, or if those are in fewer than two villages. While
-  the full sample misses a total, it's also thin if its effective count is below your minimum.
+  the full sample has an unexplained miss, it's also thin if its effective count is below your minimum.
 
 For estimates with a margin of error:
 - **An estimate is withheld for the first of these that's true, and is otherwise published.** They
@@ -278,8 +284,8 @@ For estimates with a margin of error:
   2. `:no_margin_of_error`: those that count are all in one village, or some sample gives no number
      for them. A sample gives no mean or ratio from less than 1e-200 of weight. That it gives no total
      from no weight, and a finite number in every other case, is only tested.
-  3. `:too_few_effective_households`: the full sample misses a total, and their effective count is
-     below your minimum.
+  3. `:too_few_effective_households`: the full sample has an unexplained miss, and their effective
+     count is below your minimum.
 - **A published figure** has the full sample's value, the margin from its replicates' values, and the
   right counts of households and villages. Its `meets_totals` is false just when some sample misses a
   total.

@@ -49,7 +49,8 @@ pub type Weight = weights.Weight
 
 pub data Options {
   // With fewer households than this, a category is thin and an estimate is withheld. While the
-  // full sample misses a total, that goes for their effective count too.
+  // full sample has a miss that the tables' different sums don't explain, that goes for their
+  // effective count too.
   minimum_households: Minimum = 25,
   confidence: Confidence = 0.95,
   // How far a category's weight may be from its total, as a fraction of that total.
@@ -72,6 +73,7 @@ pub type Weighting {
   // A replicate for each village, in the order that the villages first appear.
   pub readonly replicates: List<Replicate>,
   pub readonly options: Options,
+  has_unexplained_miss: Bool,
   survey: Survey,
   cells: Cells,
   samples: Samples,
@@ -88,15 +90,13 @@ pub type Weighting {
   claim @has_weights(@replicates.size, @weights)
   // Each sample names the totals that its raked cells miss, and no others.
   claim every sample in 0..@replicates.size + 1 { @names_the_unmet(sample) }
+  // The effective count applies just while the tables' different sums don't explain all of `unmet`.
+  claim @has_unexplained_miss
+    == totals.is_any_unexplained(@unmet, @survey.variables, @options.tolerance)
   // The thin categories are the ones with too few households, or with fewer than two villages.
-  // While the full sample misses a total, so are those with too low an effective count.
+  // While there's an unexplained miss, so are those with too low an effective count.
   claim support.are_the_thin(
-    @thin,
-    @survey,
-    @households,
-    @weights,
-    @options.minimum_households,
-    not @unmet.is_empty(),
+    @thin, @survey, @households, @weights, @options.minimum_households, @has_unexplained_miss,
   )
 
 // Rakes the survey and each of its replicates, until every total is met or the iterations run out.
@@ -142,11 +142,12 @@ pub fn rake(
   weights = sample_weights(survey, cells, raked, full)
   job: ProofOnly<Job> = proof_only(job_for(survey, cells, options))
   (iterations, unmet) = ending(survey, outcomes, full, options, job)
+  has_unexplained_miss = totals.has_unexplained(unmet, survey.variables, options.tolerance)
   thin = support.thin(
     survey,
     weights,
     options.minimum_households,
-    not unmet.is_empty(),
+    has_unexplained_miss,
     proof_only(households),
   )
   replicates = List.filled_by(full, at => {
@@ -161,6 +162,7 @@ pub fn rake(
     unmet,
     replicates,
     options,
+    has_unexplained_miss,
     survey,
     cells,
     samples: raked,
@@ -302,8 +304,8 @@ fn Weighting.estimate_groups(
     }
   }
 
-  // While the full sample misses a total, no figure rests on too few effective households.
-  claim if succeeds and not @unmet.is_empty() {
+  // While there's an unexplained miss, no figure rests on too few effective households.
+  claim if succeeds and @has_unexplained_miss {
     every group, estimate in result {
       if estimate is :published(_) {
         effective.count_of(@weights, @basis(answers, groups.variable, group)) is some(count)
@@ -443,7 +445,7 @@ fn Weighting.supports(
   (supports, @effective_counts(groups.of_household, groups.count, counts), degrees)
 }
 
-// Returns each group's effective count, or none for each if the full sample meets its totals.
+// Returns each group's effective count, or none for each if there's no unexplained miss.
 fn Weighting.effective_counts(self, group_of: [u32], groups: Size, counts: [Bool]) -> List<Int?> {
   proved require group_of.size == @weights.size and counts.size == @weights.size
   proved require every group in group_of { group < groups }
@@ -452,7 +454,7 @@ fn Weighting.effective_counts(self, group_of: [u32], groups: Size, counts: [Bool
     @has_effective_count(support.in_group(group_of, group, counts), count)
   }
 
-  if @unmet.is_empty() { return List<Int?>.filled(groups, none) }
+  if not @has_unexplained_miss { return List<Int?>.filled(groups, none) }
   effective.by_group(@weights, group_of, groups, counts).map(count => some(count))
 }
 

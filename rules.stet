@@ -151,9 +151,9 @@ spec fn Weighting.is_evidence(
     }
 }
 
-// An estimate is judged by its effective count exactly while the full sample misses a total.
+// An estimate is judged by its effective count exactly while there's an unexplained miss.
 spec fn Weighting.has_effective_count(self, counted: [Bool], count: Int?) -> Bool {
-  if @unmet.is_empty() { return count is none }
+  if not @has_unexplained_miss { return count is none }
   count is not none and count == effective.count_of(@weights, counted)
 }
 
@@ -225,12 +225,12 @@ spec fn Weighting.rests_on_enough(self, estimate: Estimate, counted: [Bool]) -> 
   estimate is :withheld(_) or @are_enough(counted)
 }
 
-// These households reach the minimum. So does their effective count, while the full sample misses a
-// total.
+// These households reach the minimum. So does their effective count, while there's an unexplained
+// miss.
 spec fn Weighting.are_enough(self, counted: [Bool]) -> Bool {
   minimum = @options.minimum_households
   support.household_count(counted) >= minimum
-    and (@unmet.is_empty()
+    and (not @has_unexplained_miss
       or (effective.count_of(@weights, counted) is some(count) and count >= minimum))
 }
 
@@ -334,7 +334,7 @@ spec fn Weighting.gives_village(
     estimate,
     village_figures.value_of(measure, @weights, counted),
     support.household_count(counted),
-    if @unmet.is_empty() { none } else { effective.count_of(@weights, counted) },
+    if @has_unexplained_miss { effective.count_of(@weights, counted) } else { none },
     @terms(),
   )
 }

@@ -181,8 +181,7 @@ fn Reference.estimate(
     values.push(if statistic is :mean { total / weight } else { total })
   }
 
-  misses_totals = not @samples[@samples.size - 1].unmet.is_empty()
-  if misses_totals
+  if @samples[@samples.size - 1].unmet.any(miss => not @is_explained(miss))
       and effective_count(members.sorted().map(h => full[h])) < F64(@options.minimum_households) {
     return :withheld(:too_few_effective_households)
   }
@@ -200,6 +199,20 @@ fn Reference.estimate(
     villages,
     meets_totals: @samples.all(sample => sample.unmet.is_empty()),
   })
+}
+
+// Whether the total would be met if its variable's totals added up to the last variable's.
+fn Reference.is_explained(self, miss: Unmet) -> Bool {
+  var own = 0.0, last = 0.0
+  for at, variable in @variables {
+    for (_, total) in variable.totals {
+      if variable.name == miss.variable { own += total }
+      if at == @variables.size - 1 { last += total }
+    }
+  }
+
+  scaled = miss.total * (last / own)
+  miss.reached.is_near(scaled, @options.tolerance * scaled)
 }
 
 // The weights are added a village at a time, in the order that the villages first appear.

@@ -24,7 +24,8 @@ pub data Figure {
 // There's no margin of error if a replicate leaves none of the households with any weight, as
 // happens when they're all in one village. Nor is there for a mean, if raking takes their weights
 // so near to 0 that it can't be worked out. The effective count is only a reason while the full
-// sample misses a total, and only if neither of the others is.
+// sample has a miss that the tables' different sums don't explain, and only if neither of the
+// others is.
 pub type Reason = too_few_households | no_margin_of_error | too_few_effective_households
 
 Estimate is Shown {
@@ -123,7 +124,7 @@ spec fn sum_of_squares(value: F64, replicates: [F64], count: Int) -> F64 {
 
 // `values` has the statistic of every replicate, and then the full sample's. It's not a number in a
 // sample that gives the households too little weight to have one. `effective_households` is none if
-// the full sample meets its totals.
+// the full sample has no unexplained miss.
 pub fn estimate(
   values: [F64],
   support: Support,

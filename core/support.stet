@@ -7,7 +7,7 @@ import ./survey { Household, Survey, Variable }
 pub data Support { households: Int, villages: Int }
 
 // A category that has too few households to trust, or has them all in one village.
-// While the full sample misses a total, too low an effective count also makes it thin.
+// While the full sample has an unexplained miss, too low an effective count also makes it thin.
 pub data Thin {
   variable: Text,
   category: Text,
@@ -156,16 +156,16 @@ spec fn has_too_few(survey: Survey, counted: [Bool], minimum: Int) -> Bool {
   household_count(counted) < minimum or village_count(survey, counted) < 2
 }
 
-// `misses_totals` is whether the full sample misses any.
+// `has_unexplained_miss` is whether the full sample has a miss that the tables' sums don't explain.
 pub spec fn is_thin(
   survey: Survey,
   counted: [Bool],
   weights: [F64],
   minimum: Int,
-  misses_totals: Bool,
+  has_unexplained_miss: Bool,
 ) -> Bool {
   has_too_few(survey, counted, minimum)
-    or (misses_totals and effective.is_below(weights, counted, minimum))
+    or (has_unexplained_miss and effective.is_below(weights, counted, minimum))
 }
 
 // Every thin category is listed with its own counts, and nothing else is.
@@ -175,7 +175,7 @@ pub spec fn are_the_thin(
   households: [Household],
   weights: [F64],
   minimum: Int,
-  misses_totals: Bool,
+  has_unexplained_miss: Bool,
 ) -> Bool {
   (every at, variable in survey.variables {
     every (category, _) in variable.totals {
@@ -184,12 +184,12 @@ pub spec fn are_the_thin(
         in_category(households, weights, at, category),
         weights,
         minimum,
-        misses_totals,
+        has_unexplained_miss,
       ) or any thin in listed { thin.variable == variable.name and thin.category == category }
     }
   })
     and every thin in listed {
-      thin.is_true(survey, households, weights, minimum, misses_totals)
+      thin.is_true(survey, households, weights, minimum, has_unexplained_miss)
     }
 }
 
@@ -199,7 +199,7 @@ spec fn Thin.is_true(
   households: [Household],
   weights: [F64],
   minimum: Int,
-  misses_totals: Bool,
+  has_unexplained_miss: Bool,
 ) -> Bool {
   opaque
 
@@ -207,7 +207,7 @@ spec fn Thin.is_true(
     counted = in_category(households, weights, at, @category)
     variable.name == @variable
       and (any (category, _) in variable.totals { category == @category })
-      and is_thin(survey, counted, weights, minimum, misses_totals)
+      and is_thin(survey, counted, weights, minimum, has_unexplained_miss)
       and @households == household_count(counted)
       and @villages == village_count(survey, counted)
       and effective.count_of(weights, counted) == @effective_households
@@ -220,11 +220,11 @@ pub fn thin(
   survey: Survey,
   weights: [F64],
   minimum: Int,
-  misses_totals: Bool,
+  has_unexplained_miss: Bool,
   given: ProofOnly<List<Household>>,
 ) -> List<Thin> {
   proved require survey.describes(given) and weights.size == given.size
-  claim are_the_thin(result, survey, given, weights, minimum, misses_totals)
+  claim are_the_thin(result, survey, given, weights, minimum, has_unexplained_miss)
 
   counts = weights.map(weight => weight > 0.0)
   var found = List<Thin>()
@@ -239,7 +239,7 @@ pub fn thin(
     supports = by_group(survey, survey.category_of[at], variable.totals.size, counts)
 
     // Most variables have no thin category, and so no need of effective counts.
-    if not misses_totals and supports.all(support => support.is_enough(minimum)) { continue }
+    if not has_unexplained_miss and supports.all(support => support.is_enough(minimum)) { continue }
 
     effective_counts =
       effective.by_group(weights, survey.category_of[at], variable.totals.size, counts)
@@ -247,7 +247,7 @@ pub fn thin(
       Support { households, villages } = supports[number]
       effective_households = effective_counts[number]
       has_enough = supports[number].is_enough(minimum)
-      if not has_enough or (misses_totals and effective_households < minimum) {
+      if not has_enough or (has_unexplained_miss and effective_households < minimum) {
         thin = Thin {
           variable: variable.name,
           category,
@@ -257,7 +257,7 @@ pub fn thin(
           is_only_uneven: has_enough,
         }
 
-        prove thin.is_true(survey, given, weights, minimum, misses_totals)
+        prove thin.is_true(survey, given, weights, minimum, has_unexplained_miss)
         found.push(thin)
       }
     }

@@ -1,4 +1,4 @@
-// Names the totals that a sample misses.
+// Names the totals that a sample misses, and finds whether the tables' different sums explain them.
 
 import ./lanes
 import ./survey { Variable }
@@ -74,3 +74,38 @@ pub fn unmet(variables: [Variable], reached: [List<F64>], tolerance: F64) -> Lis
 
   missed
 }
+
+// A miss is explained if its total would be met, were its variable's totals scaled to add up to the
+// same as the last variable's.
+pub spec fn is_any_unexplained(misses: [Unmet], variables: [Variable], tolerance: F64) -> Bool {
+  opaque
+
+  any variable in variables {
+    scale = sum_of(variables[variables.size - 1]) / sum_of(variable)
+    any miss in misses {
+      miss.variable == variable.name and is_missed(miss.reached, miss.total * scale, tolerance)
+    }
+  }
+}
+
+// Raking ends with the last variable, so the weights add up to its totals and not to the others'.
+pub fn has_unexplained(misses: [Unmet], variables: [Variable], tolerance: F64) -> Bool {
+  require variables.size >= 1
+  claim result == is_any_unexplained(misses, variables, tolerance)
+
+  population = sum_of(variables[variables.size - 1])
+  for variable in variables {
+    // This is exactly 1 if the sums are equal, so that rounding can't explain a miss.
+    scale = population / sum_of(variable)
+    for miss in misses {
+      if miss.variable == variable.name
+          and not lanes.is_met(miss.reached, miss.total * scale, tolerance) {
+        return true
+      }
+    }
+  }
+
+  false
+}
+
+fn sum_of(variable: Variable) -> F64 { variable.totals.sum(((_, total)) => total) }

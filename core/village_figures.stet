@@ -52,7 +52,7 @@ pub spec fn is_right(
 }
 
 // `value` is none if the households have too little weight to have one. `effective_households` is
-// none if the full sample meets its totals.
+// none if the full sample has no unexplained miss.
 pub fn estimate(
   value: F64?,
   households: Int,

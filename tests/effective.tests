@@ -106,7 +106,7 @@ test "an effective count of 3.6 rounds up to 4" {
   expect thin_counts(weighting) == [("camp", 0)]
 }
 
-test "any unmet total brings in the effective count, even another category's" {
+test "any unexplained miss brings in the effective count, even another category's" {
   weighting = by_home(houses([1.0, 1.0, 1.0, 3.0]))
   expect weighting.estimate(:mean, house_answers) == too_uneven
   expect thin_counts(weighting) == [("house", 3), ("camp", 0)]

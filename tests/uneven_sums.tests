@@ -45,6 +45,12 @@ test "a district with no households isn't explained by the sums, however small i
     == List<raking.VillageEstimate>.filled(30, :withheld(:too_few_effective_households))
 }
 
+test "a miss that the sums explain doesn't excuse another" {
+  weighting = census([("north", 50_000.0), ("south", 60_000.0), ("east", 0.01)])
+  expect weighting.unmet.size == 3
+  expect weighting.by_village(:mean(is_old))[0].1 == :withheld(:too_few_effective_households)
+}
+
 // Returns why each estimate of every kind is withheld, if it is.
 fn reasons(weighting: Weighting, seed: u64) -> List<Reason?> {
   (answers, denominators) = random_ratio(seed, weighting.weights.size)

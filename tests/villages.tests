@@ -90,7 +90,7 @@ test "it says so too if only a replicate does, and uneven weights then withhold 
     == "a 30.000 (no margin of error) (some totals are unmet)"
 }
 
-test "while the full sample misses a total, each village is held to its own effective count" {
+test "while there's an unexplained miss, each village is held to its own effective count" {
   measure = each(Measure.mean(minutes), Measure.total(minutes), Measure.ratio(under_net, children))
   uneven = nets.weighting(2, has_unmet: true, first_weight: 9.0).by_village(measure)
   expect uneven[0].1 == :withheld(:too_few_effective_households)
