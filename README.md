@@ -74,7 +74,7 @@ total covers only the households that answered.
 |-|-|-|
 | `minimum_households` | 25 | Below this, a category is thin and an estimate is withheld |
 | `confidence` | 0.95 | The confidence level of a margin of error |
-| `tolerance` | 1e-6 | How far a category may be from its total, as a fraction of that total |
+| `tolerance` | 1e-6 | How far a category may be from its total, as a fraction of that total. It's from 0 to 0.001 |
 | `max_iterations` | 100 | When to give up, and name the totals that are still unmet |
 
 An option that's out of range panics where you set it. Check one that comes from outside first, as in
@@ -114,9 +114,10 @@ The results can mislead in these cases:
   of the 95% intervals held the true mean. With a degree of freedom for every village but one, 86% did.
 - **The villages were drawn within strata.** The margin can be several times too wide, unless you
   rake to those strata. With two whose shares were 20% and 80%, it was three times too wide.
-- **The tolerance is looser than about 1e-3.** Now and then the margin is several times too wide,
-  since a replicate that stops an iteration after the full sample adds to the spread. With 900
-  villages, the worst found were 16 times too wide near 0.03, twice near 0.004, and 3% near 0.0005.
+- **The tolerance is loose, and there are very many villages.** Even 0.001 can widen the margin, since
+  a replicate that stops an iteration after the full sample adds to the spread. At unlucky tolerances
+  just under that, it was a few percent too wide with 900 villages, four times with 20,000, and 19
+  times with 100,000.
 - **The tolerance is about 1e-12 or less.** Totals are checked on sums that round differently from
   those of the returned weights, so a miss that small may go unnamed.
 - **Some totals are unmet.** Estimates with enough effective households are still published, and say so.

@@ -43,8 +43,9 @@ pub type Confidence = student.Confidence
 pub type Iterations = lanes.Iterations
 pub type Minimum = Int where it >= 1
 
-// At 1, a category with no households at all would count as meeting its total.
-pub type Tolerance = F64 where 0.0 <= it < 1.0
+// A replicate that stops an iteration after the full sample adds to the spread. With a looser
+// tolerance, that can make a margin of error many times too wide.
+pub type Tolerance = F64 where 0.0 <= it <= 0.001
 pub type Weight = weights.Weight
 
 pub data Options {

@@ -15,7 +15,7 @@ fn is_exact(case: Case, options: Options, statistic: Statistic, answers: [F64?])
 fn random_options(edit rng: random.Rng) -> Options {
   Options {
     minimum_households: rng.between(1, 4),
-    tolerance: [0.0, 2e-16, 1e-15, 1e-6, 1e-2, 0.3][rng.below(6)],
+    tolerance: [0.0, 2e-16, 1e-15, 1e-6, 1e-4, 1e-3][rng.below(6)],
     max_iterations: rng.between(1, 8),
   }
 }

@@ -23,7 +23,7 @@ pub fn rake(
       }
     }
 
-    if unmet(households, variables, weights, options).is_empty() {
+    if unmet(households, variables, weights, options.tolerance).is_empty() {
       return Raked { weights, iterations: iteration }
     }
   }
@@ -36,13 +36,13 @@ pub fn unmet(
   households: [Household],
   variables: [Variable],
   weights: [F64],
-  options: Options,
+  tolerance: F64,
 ) -> List<(Text, Text)> {
   var missed = List<(Text, Text)>()
   for at, variable in variables {
     for (category, total) in variable.totals {
       gap = (weight_of(households, weights, at, category) - total).abs()
-      if not gap <= options.tolerance * total { missed.push((variable.name, category)) }
+      if not gap <= tolerance * total { missed.push((variable.name, category)) }
     }
   }
 
@@ -61,8 +61,8 @@ pub fn has_unexplained_miss(case: Case, weighting: Weighting) -> Bool {
     ),
   })
 
-  still_missed = unmet(households, scaled, weighting.weights, weighting.options)
-  unmet(households, variables, weighting.weights, weighting.options)
+  still_missed = unmet(households, scaled, weighting.weights, weighting.options.tolerance)
+  unmet(households, variables, weighting.weights, weighting.options.tolerance)
     .any(miss => still_missed.has(miss))
 }
 

@@ -46,12 +46,12 @@ test "the totals that are named are the ones that the returned weights miss" (se
   options = Options { max_iterations: 1 + Int(seed % 12), tolerance: 1e-3 }
   weighting = raking.rake(case.households, case.variables, options)
   expect names(weighting.unmet)
-    == textbook.unmet(case.households, case.variables, weighting.weights, options)
+    == textbook.unmet(case.households, case.variables, weighting.weights, options.tolerance)
 
   for at, replicate in weighting.replicates {
     weights = weighting.replicate_weights(at)
     expect names(replicate.unmet)
-      == textbook.unmet(case.households, case.variables, weights, options)
+      == textbook.unmet(case.households, case.variables, weights, options.tolerance)
   }
 }
 
@@ -62,10 +62,10 @@ test "whatever the tolerance and the amounts, only rounding can hide a miss" (se
   case = crowded_case(edit rng, extreme)
   options = Options {
     max_iterations: rng.between(1, 30),
-    tolerance: [0.0, 1e-15, 1e-6, 0.9][rng.below(4)],
+    tolerance: [0.0, 1e-15, 1e-6, 1e-3][rng.below(4)],
   }
 
-  wider = Options { tolerance: options.tolerance + 1e-13 }
+  wider = options.tolerance + 1e-13
   weighting = raking.rake(case.households, case.variables, options)
   samples = [(weighting.weights, weighting.unmet)] + List.filled_by(
     weighting.replicates.size,
