@@ -1,0 +1,23 @@
+// A gap that's only rounding error in its groups' values isn't printed as a difference.
+
+import raking { Estimate, Options, Variable }
+import ./surveys { home }
+
+// Four villages each have a poor young household, a poor old one and two rich young ones.
+fn gap(poor: F64, rich: F64, first: Str = "poor", second: Str = "rich") -> Estimate {
+  households = List.filled_by(16, h => home("v{h / 4}", [if h % 4 == 1 { "old" } else { "young" }]))
+  wealth = List<Text?>.filled_by(16, h => Text(if h % 4 < 2 { "poor" } else { "rich" }))
+  answers = List<F64?>.filled_by(16, h => if h % 4 < 2 { poor } else { rich })
+  age = Variable { name: "age", totals: [("young", 80.0), ("old", 50.0)] }
+  weighting = raking.rake(households, [age], Options { minimum_households: 2 })
+  weighting.gap(wealth, first, second, :mean(answers))
+}
+
+test "groups that gave the same answer have no gap, either way round" {
+  (first, second) = each(("poor", "rich"), ("rich", "poor"))
+  expect "{gap(30.0, 30.0, first, second)}" == "0.000 ± 0.000"
+}
+
+test "a real gap between small values keeps its digits" {
+  expect "{gap(0.000001, 0.000003)}" == "-0.0000020 ± 0.0000000"
+}
