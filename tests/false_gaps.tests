@@ -1,7 +1,8 @@
 // A gap that's only rounding error in its groups' values isn't printed as a difference.
 
-import raking { Estimate, Options, Variable }
-import ./surveys { home }
+import raking { Estimate, Measure, Options, Variable }
+import random
+import ./surveys { home, random_case, random_labels }
 
 // Four villages each have a poor young household, a poor old one and two rich young ones.
 fn gap(poor: F64, rich: F64, first: Str = "poor", second: Str = "rich") -> Estimate {
@@ -20,4 +21,24 @@ test "groups that gave the same answer have no gap, either way round" {
 
 test "a real gap between small values keeps its digits" {
   expect "{gap(0.000001, 0.000003)}" == "-0.0000020 ± 0.0000000"
+}
+
+test "whatever the survey and the answer, groups that all gave it have no gap" (seed: u64) {
+  surveys.Case { households, variables } = random_case(seed)
+  weighting =
+    raking.rake(households, variables, Options { minimum_households: 1, max_iterations: 5 })
+  var rng = random.stream(seed, 4), labels = random_labels(seed, households.size)
+  (labels[0], labels[1]) = ("g0", "g1")
+  answer = rng.normal() * 10.0.powi(rng.between(-30, 8))
+  sizes = List<F64?>.filled_by(labels.size, _ => F64(rng.between(1, 8)))
+  answers = List<F64?>.filled(labels.size, answer)
+  in_all = sizes.map(size => size.map(people => people * answer))
+
+  measures: List<Measure> = [:mean(answers), :ratio(in_all, sizes)]
+  for measure in measures {
+    found = weighting.gap(labels, "g0", "g1", measure)
+    :published(figure) = found else continue
+    warning = if figure.meets_totals { "" } else { " (some totals are unmet)" }
+    expect "{found}" == "0.000 ± 0.000{warning}"
+  }
 }
