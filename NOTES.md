@@ -46,7 +46,8 @@
   half going up. Within rounding error of a half, it may go either way.
 - An estimate is printed with three decimal places, or as many as show two digits of its margin. A
   margin under a billionth of the value is taken for rounding error, and adds no places. A
-  village's value is printed as an estimate's is when its margin is 0.
+  village's value is printed as an estimate's is when its margin is 0. A negligible gap always has
+  three places.
 - A starting weight or a total is 0, or from 1e-50 to 1e50, and an answer is from -1e50 to 1e50.
   Anything else is refused, so that nothing can overflow. A margin under about 1e-150 may come out as 0.
 - A survey is refused if it has no variable, fewer than two villages, a repeated variable or

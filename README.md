@@ -170,8 +170,12 @@ refused: no household has the label "Rich"
   groups share. It has the smaller of the two groups' degrees of freedom,
   and counts the households and villages behind either. If either group is withheld, so is the gap,
   for the first of these that either has: `:too_few_households`, `:no_margin_of_error`,
-  `:too_few_effective_households`. If everyone gave the same answer, a gap may be only rounding
-  error, such as 6e-17, and that's no difference, whatever its margin.
+  `:too_few_effective_households`.
+- **A negligible gap** has a value and a margin that are both at most a billionth of the larger of its
+  groups' values, ignoring signs. If everyone gave the same answer, rounding error can leave one such
+  as -4e-15 ± 0, and that's no difference. It's printed with three decimal places and no minus sign on
+  a zero, as "0.000 ± 0.000". Its numbers aren't rounded, so test its `is_negligible_gap` before you
+  compare them.
 
 A bad number is refused even in a household that would be left out. These are the refusals:
 
@@ -341,6 +345,7 @@ trust Stet's own library, including its parallel loops.
 - A village's value is the textbook's, and is finite for the most extreme input that's accepted. It's
   printed as it would be in an estimate whose margin is 0.
 - Swapping a gap's groups changes only its sign.
+- Which gaps are negligible, and that groups who all gave one answer have a gap that prints as 0.
 - A total is always withheld if a replicate gives its answers no weight, and the most extreme
   input that's accepted gives finite results.
 - The values of Student's t, and that margins of error are honest. In 1,000 simulated surveys, about
@@ -348,7 +353,8 @@ trust Stet's own library, including its parallel loops.
   size and weight. The same goes for a gap of 20 points between two ratios. With 2 of 30 villages
   raked up to 40% of the population, about 92% do.
 - No margin is narrower than it would be with a degree of freedom for each of its villages but one.
-- Printing an estimate moves its numbers by no more than 5% of its margin, unless that's only rounding.
+- Printing an estimate moves its numbers by no more than 5% of its margin, unless that's only rounding
+  or it's a negligible gap.
 - Which problem a refusal names, that replicates and villages are in the order that they first appear,
   and that thin categories and unmet totals are listed in order and just once.
 - The text of a thin category, of a reason for withholding, and of the warning that totals are unmet.

@@ -19,6 +19,9 @@ pub data Figure {
   villages: Int,
   // This is false if the full sample or a replicate missed a total, which may distort the figure.
   meets_totals: Bool,
+  // Whether this is a gap whose value and margin are both at most a billionth of the larger of its
+  // groups' values, ignoring signs. Rounding error alone can make such a gap.
+  is_negligible_gap: Bool = false,
 }
 
 // There's no margin of error if a replicate leaves none of the households with any weight, as
@@ -46,11 +49,20 @@ pub fn warning(meets_totals: Bool) -> Str {
 }
 
 // Shows two digits of the margin. A margin that's only rounding error has no digits worth showing,
-// so then it's two of the value's.
+// so then it's two of the value's. In a negligible gap, neither has any.
 fn Figure.interval(self) -> Text {
+  if @is_negligible_gap {
+    return "{three_places(@value)} ± {three_places(@margin_of_error)}"
+  }
+
   is_rounding_error = @margin_of_error <= 1e-9 * @value.abs()
   to_show = if is_rounding_error { @value.abs() } else { @margin_of_error }
   "{written(@value, to_show)} ± {written(@margin_of_error, to_show)}"
+}
+
+fn three_places(number: F64) -> Text {
+  text = number.to_fixed(3)
+  if text == "-0.000" { "0.000" } else { text }
 }
 
 // Has three decimal places, or more if it takes more to show two digits of `to_show`.
@@ -84,6 +96,7 @@ pub spec fn is_right(
     :published(figure) => has_enough
       and has_margin
       and not is_uneven
+      and not figure.is_negligible_gap
       and figure.is_from(values, support, degrees_of_freedom, terms)
   }
 }
@@ -162,7 +175,13 @@ pub spec fn is_difference(gap: Estimate, first: Estimate, second: Estimate) -> B
     :published(figure) => first is :published(a)
       and second is :published(b)
       and identical(figure.value, a.value - b.value)
+      and figure.is_negligible_gap == figure.is_negligible_beside(a, b)
   }
+}
+
+fn Figure.is_negligible_beside(self, first: Figure, second: Figure) -> Bool {
+  limit = max(first.value.abs(), second.value.abs()) / 1e9
+  @value.abs() <= limit and @margin_of_error <= limit
 }
 
 spec fn either_has(reason: Reason, first: Estimate, second: Estimate) -> Bool {
@@ -200,8 +219,10 @@ pub fn difference(
     is_from_gaps(figure, gaps, both, degrees_of_freedom, terms)
   }
 
-  if first is :published(_) and second is :published(_) {
-    return :published(figure_from(gaps, both, degrees_of_freedom, terms))
+  if first is :published(a) and second is :published(b) {
+    var gap = figure_from(gaps, both, degrees_of_freedom, terms)
+    gap.is_negligible_gap = gap.is_negligible_beside(a, b)
+    return :published(gap)
   }
 
   :withheld(reason_for_gap(first, second))

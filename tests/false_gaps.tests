@@ -2,7 +2,7 @@
 
 import raking { Estimate, Measure, Options, Variable }
 import random
-import ./surveys { home, random_case, random_labels }
+import ./surveys { figure, home, random_case, random_labels }
 
 // Four villages each have a poor young household, a poor old one and two rich young ones.
 fn gap(poor: F64, rich: F64, first: Str = "poor", second: Str = "rich") -> Estimate {
@@ -23,6 +23,36 @@ test "a real gap between small values keeps its digits" {
   expect "{gap(0.000001, 0.000003)}" == "-0.0000020 ± 0.0000000"
 }
 
+test "a gap is negligible up to a billionth of the larger value, whatever the signs" {
+  (one, other) = (each(1.0, -1.0), each(1.0, -1.0))
+  expect "{gap(one, one + other * 0.99e-9)}" == "0.000 ± 0.000"
+  expect not figure(gap(one, one + other * 1.01e-9)).is_negligible_gap
+}
+
+test "a gap of 0 keeps the digits of a margin that's real" {
+  households = ["a", "a", "b", "b"].map(village => home(village, ["all"]))
+  everyone = Variable { name: "all", totals: [("all", 4.0)] }
+  weighting = raking.rake(households, [everyone], Options { minimum_households: 2 })
+  answers: List<F64?> = [1.0, 1.00001, 1.00001, 1.0]
+  expect "{weighting.gap(["x", "y", "x", "y"], "x", "y", :mean(answers))}" == "0.00000 ± 0.00013"
+}
+
+test "only the printing changes" {
+  expect figure(gap(30.0, 30.0)).value == -3.552713678800501e-15
+}
+
+fn printed(value: F64, margin_of_error: F64) -> Text {
+  "{Estimate.published(raking.Figure { ..figure(gap(30.0, 30.0)), value, margin_of_error })}"
+}
+
+// A negligible gap between large values needn't round to 0.
+test printed {
+  -500.0, 0.004 => "-500.000 ± 0.004"
+  -0.0006, 0.0  => "-0.001 ± 0.000"
+  -0.0004, 2.0  => "0.000 ± 2.000"
+  -0.0, 0.0     => "0.000 ± 0.000"
+}
+
 test "whatever the survey and the answer, groups that all gave it have no gap" (seed: u64) {
   surveys.Case { households, variables } = random_case(seed)
   weighting =
@@ -37,8 +67,8 @@ test "whatever the survey and the answer, groups that all gave it have no gap" (
   measures: List<Measure> = [:mean(answers), :ratio(in_all, sizes)]
   for measure in measures {
     found = weighting.gap(labels, "g0", "g1", measure)
-    :published(figure) = found else continue
-    warning = if figure.meets_totals { "" } else { " (some totals are unmet)" }
+    if found is :withheld(_) { continue }
+    warning = if weighting.meets_totals() { "" } else { " (some totals are unmet)" }
     expect "{found}" == "0.000 ± 0.000{warning}"
   }
 }
