@@ -42,7 +42,8 @@ fn Load.heaviest(self) -> F64 {
   if @in_village > @heaviest_before { @in_village } else { @heaviest_before }
 }
 
-// Returns each group's degrees of freedom. The three lists have an item for each household.
+// Returns each group's degrees of freedom. The three lists have an item for each household. It goes
+// a village at a time, so that it needs no sum for every group in every village.
 pub fn by_group(
   survey: Survey,
   weights: [F64],
@@ -60,6 +61,7 @@ pub fn by_group(
   roster = survey.roster
   var loads = List.filled(groups, Load {})
   for village in 0..survey.villages.size {
+    // Each load has its group's weight in the villages so far, and in the heaviest of them.
     invariant every group, load in loads {
       counted = in_group(group_of, group, counts)
       load.village < village

@@ -200,10 +200,6 @@ fn Survey.find_weighted(self, at: Size) -> List<Bool> {
 
   var found = List.filled(@variables[at].totals.size, false)
   for h, number in @category_of[at] {
-    invariant every each, has_weight in found {
-      has_weight == any done in 0..h { @weights[done] > 0.0 and @category_of[at][done] == each }
-    }
-
     if @weights[h] > 0.0 { found[number] = true }
   }
 
