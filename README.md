@@ -120,7 +120,9 @@ The results can mislead in these cases:
   times with 100,000.
 - **The tolerance is about 1e-12 or less.** Totals are checked on sums that round differently from
   those of the returned weights, so a miss that small may go unnamed.
-- **Some totals are unmet.** Estimates with enough effective households are still published, and say so.
+- **Some totals are unmet.** Estimates are still published, and say so, unless a miss is unexplained
+  and they have too few effective households. A sum that's far out, such as a table in thousands,
+  explains its misses just as well. If that table is the last, every weight and total has its scale.
 - **The full sample has no unexplained miss, but has very uneven weights.** A figure can then rest on a
   few households. The effective count withholds and lists nothing, even if a replicate misses a total.
 
@@ -167,10 +169,9 @@ refused: no household has the label "Rich"
   you'd get if nobody else had answered. A label of `none` puts a household in no group. Labels are
   compared exactly, and add nothing to `thin`.
 - **A gap** takes its margin from each replicate's own gap, so it allows for the villages that the
-  groups share. It has the smaller of the two groups' degrees of freedom,
-  and counts the households and villages behind either. If either group is withheld, so is the gap,
-  for the first of these that either has: `:too_few_households`, `:no_margin_of_error`,
-  `:too_few_effective_households`.
+  groups share. It has the smaller of the two groups' degrees of freedom, and counts the households
+  and villages behind either. If either group is withheld, so is the gap, for the first of these that
+  either has: `:too_few_households`, `:no_margin_of_error`, `:too_few_effective_households`.
 - **A negligible gap** has a value and a margin that are both at most a billionth of the larger of its
   groups' values, ignoring signs. If everyone gave the same answer, rounding error can leave one such
   as -4e-15 ± 0, and that's no difference. It's printed with three decimal places and no minus sign on
@@ -264,14 +265,16 @@ it any weight, however little. The proofs share three limits:
 - They work from the cells' sums, for whether a total is missed and for every figure but a village's
   own. That adding up the returned weights gives the same, apart from rounding, is only tested.
 - They show that a margin of error follows the formula above, with those degrees of freedom. That
-  its Student's t is right, and that the intervals hold the truth as often as they should, is only tested.
+  its Student's t is right, and that the intervals hold the truth as often as they should, is only
+  tested.
 - They're about the values that you get back. How those are printed is only tested.
 
 For weights:
 - **A replicate leaves out its own village, and no other.** Each village has exactly one replicate.
   Its households weigh 0 there, and their starting weights and answers change nothing in it. Every
   other household has its starting weight times what raking scaled its cell by.
-- **No household that starts with some weight is raked to a total of 0.** Such a survey is refused.
+- **No household that starts with some weight is in a category whose total is 0.** Such a survey is
+  refused. Totals that contradict each other can still take a household's weight to 0.
 - **Iteration counts match the plain version.** Each sample takes as many iterations as
   core/plain.stet would from the same cells, and its cells end with the same weights, bit for bit.
 - **Unmet totals are named,** with their own numbers, and no others are. That's for each sample, at
