@@ -1,6 +1,7 @@
 import raking { Options, Statistic, Variable, Weighting }
 import random
-import ./surveys { figure, home, is_close, random_answers, random_case }
+import ./nets
+import ./surveys { figure, home, is_close, only, random_answers, random_case }
 import ./textbook
 
 const everyone = Variable { name: "all", totals: [("all", 100.0)] }
@@ -48,6 +49,19 @@ test "a household with no weight doesn't make up the minimum" {
 test "answers from one village have no margin of error, so they're withheld" {
   estimate = weighting_of(["a", "a", "b"]).estimate(each(Statistic.all), [1.0, 0.0, none])
   expect estimate == :withheld(:no_margin_of_error)
+}
+
+test "one village's answers are published if its name is spelled in three ways" {
+  answers = only(nets.minutes, h => nets.villages[h] == "D")
+  expect "{nets.weighting().estimate(:mean, answers)}"
+    == "withheld: a replicate has none of its households, or they have almost no weight"
+
+  var households = nets.households()
+  households[7].village = "d"
+  households[8].village = "D "
+  weighting = nets.rake(households, Options { minimum_households: 3 })
+  expect weighting.replicates.size == 6
+  expect "{weighting.estimate(:mean, answers)}" == "55.000 ± 94.636"
 }
 
 test "an estimate says so if a total is unmet" {

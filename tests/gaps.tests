@@ -18,6 +18,13 @@ test "a gap in a ratio has the smaller group's degrees of freedom, and both grou
   expect "{swapped}" == "0.471 ± 0.920"
 }
 
+test "a lower confidence narrows the margins of a ratio and of a gap" {
+  weighting = nets.rake(nets.households(), Options { minimum_households: 3, confidence: 0.9 })
+  expect "{weighting.ratio(under_net, children)}" == "0.581 ± 0.333"
+  gap = weighting.gap(nets.poor_or_rich, "poor", "rich", :ratio(under_net, children))
+  expect "{gap}" == "-0.471 ± 0.625"
+}
+
 test "there's a gap in a mean, and in a total" {
   weighting = nets.weighting(each(3, 4))
   expect with_counts(wealth_gap(weighting, :mean(minutes))) == "13.333 ± 43.552, 8 in 4"

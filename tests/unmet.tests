@@ -28,6 +28,29 @@ test "when two variables' totals contradict each other, the last one is met" {
   ]
 }
 
+// Returns the total of an answer of 1 from everyone, and then each total that's unmet.
+fn head_count(variables: [Variable], households: [raking.Household]) -> List<Text> {
+  weighting = raking.rake(households, variables, Options { minimum_households: 2 })
+  total = weighting.estimate(:total, List<F64?>.filled(households.size, 1.0))
+  ["{total}"] + weighting.unmet.map(unmet => "{unmet.category} at {unmet.reached}")
+}
+
+test "if a category has no households, the variables' order decides which totals are met" {
+  districts = Variable {
+    name: "district",
+    totals: [("north", 40.0), ("south", 40.0), ("east", 20.0)],
+  }
+
+  ages = Variable { name: "age", totals: [("young", 50.0), ("old", 50.0)] }
+  var households = balanced(["Tala", "Oru"])
+  expect head_count([districts, ages], households)
+    == ["100.000 ± 0.000 (some totals are unmet)", "north at 50", "south at 50", "east at 0"]
+
+  for edit household in households { household.categories.reverse() }
+  expect head_count([ages, districts], households)
+    == ["80.000 ± 0.000 (some totals are unmet)", "young at 40", "old at 40", "east at 0"]
+}
+
 test "a replicate that loses a whole category names it, though the full sample meets it" {
   households = balanced(["Tala", "Oru"]) + [home("Kisi", ["lake", "old"])]
   weighting = raking.rake(households, [three_districts, age])

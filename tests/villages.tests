@@ -1,4 +1,4 @@
-import raking { Measure, Options, Variable, VillageEstimate, VillageFigure, Weighting }
+import raking { Measure, Options, VillageEstimate, VillageFigure, Weighting }
 import ./nets { changed, children, minutes, under_net }
 import ./surveys { Case, home, only, random_ratio, random_weighting }
 import ./textbook
@@ -12,15 +12,6 @@ fn with_counts(weighting: Weighting, measure: Measure) -> List<Text> {
     :published(figure) => "{name} {figure.value.to_fixed(3)} from {figure.households}"
     :withheld(reason) => "{name} {reason.name}"
   })
-}
-
-fn nets_households() -> List<raking.Household> {
-  List.filled_by(9, h => home(nets.villages[h], [nets.ages[h]]))
-}
-
-fn rake_by_age(households: [raking.Household]) -> Weighting {
-  age = Variable { name: "age", totals: [("young", 80.0), ("old", 50.0)] }
-  raking.rake(households, [age], Options { minimum_households: 2 })
 }
 
 test "each village has a mean, a total and a ratio" {
@@ -62,14 +53,14 @@ test "missing answers are left out, and a village with no others is still listed
   expect with_counts(nets.weighting(2), :mean(answers)) == means
   expect with_counts(nets.weighting(2), :total(answers))
     == ["A 800.000 from 2", "B 1650.000 from 2", "C too_few_households", "D 1500.000 from 2"]
-  expect with_counts(rake_by_age(nets_households().reversed()), :mean(answers.reversed()))
-    == means.reversed()
+  backward = nets.rake(nets.households().reversed(), Options { minimum_households: 2 })
+  expect with_counts(backward, :mean(answers.reversed())) == means.reversed()
 }
 
 test "a household with no weight doesn't count toward its village's minimum" {
-  var households = nets_households()
+  var households = nets.households()
   households[1].weight = 0.0
-  expect with_counts(rake_by_age(households), :mean(minutes))
+  expect with_counts(nets.rake(households, Options { minimum_households: 2 }), :mean(minutes))
     == ["A too_few_households", "B 54.231 from 2", "C 15.769 from 2", "D 55.000 from 3"]
 }
 
