@@ -98,11 +98,17 @@ pub fn Weighting.gap(self, labels: [Text?], first: Str, second: Str, measure: Me
   measures.check(measure, @survey)
 
   (a, b) = (@gather_group(labels, first, measure), @gather_group(labels, second, measure))
-  gaps = List.filled_by(a.values.size, sample => a.values[sample] - b.values[sample])
-  prove are_differences(gaps, a.values, b.values)
-  both = @support_of_both(labels, first, second, measure)
-  degrees_of_freedom = min(a.degrees_of_freedom, b.degrees_of_freedom)
-  jackknife.difference(@judge(a), @judge(b), gaps, both, degrees_of_freedom, @find_terms())
+  evidence = Evidence {
+    values: List.filled_by(a.values.size, sample => a.values[sample] - b.values[sample]),
+    backing: Backing {
+      support: @support_of_both(labels, first, second, measure),
+      effective_households: none,  // Each group is held to its own.
+      degrees_of_freedom: min(a.backing.degrees_of_freedom, b.backing.degrees_of_freedom),
+    },
+  }
+
+  prove are_differences(evidence.values, a.values, b.values)
+  jackknife.difference(@judge(a), @judge(b), evidence, @find_terms())
 }
 
 fn Weighting.support_of_both(
@@ -136,7 +142,7 @@ fn Weighting.find_counted(self, measure: Measure) -> List<Bool> {
 fn Weighting.gather_group(self, labels: [Text?], name: Str, measure: Measure) -> Evidence {
   proved require @accepts(labels, measure)
   claim @is_group_evidence(result, measure, labeling.members(labels, name))
-  claim @has_counts(result, @group_basis(measure, labeling.members(labels, name)))
+  claim @is_backing(result.backing, @group_basis(measure, labeling.members(labels, name)))
   claim result.values.size == @replicates.size + 1
 
   members = labeling.find_members(labels, name)

@@ -11,8 +11,9 @@ import parallel
 import ./core/blocks { Axis }
 import ./core/cells { Cells }
 import ./core/effective
-import ./core/freedom { Degrees }
-import ./core/jackknife { Terms }
+import ./core/evidence { Backing, Evidence, Terms }
+import ./core/freedom
+import ./core/jackknife
 import ./core/job { Job }
 import ./core/labeling { Labeling }
 import ./core/lanes
@@ -323,23 +324,18 @@ fn Weighting.estimate_groups(
   summed: ProofOnly<Values> = proof_only(values)
 
   // Tallying an answer that's out of range does no harm, so one core checks and counts meanwhile.
-  (tallies, (supports, effective_counts, degrees)) = parallel.both_complete(
+  (tallies, backings) = parallel.both_complete(
     () => @samples.tally(@cells, sums, groups.variable, groups.count, statistic, summed),
     () => {
       survey.check_range(answers)
-      @supports(answers, groups)
+      @find_backings(answers, groups)
     },
   )
 
   terms = @find_terms()
   parallel.filled_by(groups.count, group => {
     @conclude(
-      Evidence {
-        values: tallies.of(group),
-        support: supports[group],
-        effective_households: effective_counts[group],
-        degrees_of_freedom: degrees[group],
-      },
+      Evidence { values: tallies.of(group), backing: backings[group] },
       terms,
       statistic,
       answers,
@@ -362,8 +358,7 @@ fn Weighting.conclude(
     and @is_evidence(evidence, _statistic, _answers, _variable, _group)
   claim @gives(result, _statistic, _answers, _variable, _group)
 
-  Evidence { values, support, effective_households, degrees_of_freedom } = evidence
-  jackknife.estimate(values, support, effective_households, degrees_of_freedom, terms)
+  jackknife.estimate(evidence, terms)
 }
 
 // Returns what each group's estimate would rest on. The answers have already been checked.
@@ -374,16 +369,14 @@ fn Weighting.gather(self, statistic: Statistic, answers: [F64?], groups: Groups)
     @is_evidence(evidence, statistic, answers, groups.variable, group)
   }
 
-  (tallies, (supports, effective_counts, degrees)) = parallel.both_complete(
+  (tallies, backings) = parallel.both_complete(
     () => @tally(statistic, answers, groups),
-    () => @supports(answers, groups),
+    () => @find_backings(answers, groups),
   )
 
   List.filled_by(groups.count, group => Evidence {
     values: tallies.of(group),
-    support: supports[group],
-    effective_households: effective_counts[group],
-    degrees_of_freedom: degrees[group],
+    backing: backings[group],
   })
 }
 
@@ -406,8 +399,7 @@ fn Weighting.judge(self, evidence: Evidence) -> Estimate {
   require evidence.values.size >= 1
   claim @follows(result, evidence)
 
-  Evidence { values, support, effective_households, degrees_of_freedom } = evidence
-  jackknife.estimate(values, support, effective_households, degrees_of_freedom, @find_terms())
+  jackknife.estimate(evidence, @find_terms())
 }
 
 fn Weighting.find_terms(self) -> Terms {
@@ -418,22 +410,12 @@ fn Weighting.find_terms(self) -> Terms {
   }
 }
 
-// Returns each group's support, its effective count if that applies, and its degrees of freedom.
-fn Weighting.supports(
-  self,
-  answers: [F64?],
-  groups: Groups,
-) -> (List<Support>, List<Int?>, List<Degrees>) {
+fn Weighting.find_backings(self, answers: [F64?], groups: Groups) -> List<Backing> {
   require answers.size == @weights.size
   proved require @has_groups(groups)
-  claim result.0.size == groups.count
-    and result.1.size == groups.count
-    and result.2.size == groups.count
-  claim every group, support in result.0 {
-    support.is_of(@survey, @basis(answers, groups.variable, group))
-      and @has_effective_count(@basis(answers, groups.variable, group), result.1[group])
-      and freedom.degrees_of(@survey, @weights, @basis(answers, groups.variable, group))
-        == result.2[group]
+  claim result.size == groups.count
+  claim every group, backing in result {
+    @is_backing(backing, @basis(answers, groups.variable, group))
   }
 
   counts = List.filled_by(answers.size, h => (answers[h] is not none) & (@weights[h] > 0.0))
@@ -443,7 +425,12 @@ fn Weighting.supports(
 
   supports = support.by_group(@survey, groups.of_household, groups.count, counts)
   degrees = freedom.by_group(@survey, @weights, groups.of_household, groups.count, counts)
-  (supports, @effective_counts(groups.of_household, groups.count, counts), degrees)
+  effective_counts = @effective_counts(groups.of_household, groups.count, counts)
+  List.filled_by(groups.count, group => Backing {
+    support: supports[group],
+    effective_households: effective_counts[group],
+    degrees_of_freedom: degrees[group],
+  })
 }
 
 // Returns each group's effective count, or none for each if there's no unexplained miss.

@@ -107,15 +107,7 @@ spec fn Weighting.gives(
   opaque
 
   any evidence: Evidence {
-    @is_evidence(evidence, statistic, answers, variable, category)
-      and jackknife.is_right(
-        estimate,
-        evidence.values,
-        evidence.support,
-        evidence.effective_households,
-        evidence.degrees_of_freedom,
-        @terms(),
-      )
+    @is_evidence(evidence, statistic, answers, variable, category) and @follows(estimate, evidence)
   }
 }
 
@@ -127,13 +119,6 @@ spec fn Weighting.terms(self) -> Terms {
   }
 }
 
-data Evidence {
-  values: List<F64>,
-  support: Support,
-  effective_households: Int?,
-  degrees_of_freedom: Degrees,
-}
-
 spec fn Weighting.is_evidence(
   self,
   evidence: Evidence,
@@ -143,7 +128,7 @@ spec fn Weighting.is_evidence(
   category: Int,
 ) -> Bool {
   summed = Values { weights: @survey.weights, answers }
-  @has_counts(evidence, @basis(answers, variable, category))
+  @is_backing(evidence.backing, @basis(answers, variable, category))
     and evidence.values.size == @replicates.size + 1
     and every sample, value in evidence.values {
       @samples.one(@cells, summed, sample)
@@ -158,8 +143,7 @@ spec fn Weighting.has_effective_count(self, counted: [Bool], count: Int?) -> Boo
 }
 
 spec fn Weighting.follows(self, estimate: Estimate, evidence: Evidence) -> Bool {
-  Evidence { values, support, effective_households, degrees_of_freedom } = evidence
-  jackknife.is_right(estimate, values, support, effective_households, degrees_of_freedom, @terms())
+  jackknife.is_right(estimate, evidence, @terms())
 }
 
 // The ratio has the counts that a mean of its remaining households has, and its own values.
@@ -189,7 +173,7 @@ spec fn Weighting.is_ratio_evidence(
 ) -> Bool {
   remaining = measures.remaining(numerators, denominators)
   (above, below) = (measures.only(numerators, remaining), measures.only(denominators, remaining))
-  @has_counts(evidence, @ratio_basis(numerators, denominators, variable, category))
+  @is_backing(evidence.backing, @ratio_basis(numerators, denominators, variable, category))
     and evidence.values.size == @replicates.size + 1
     and every sample, value in evidence.values {
       @sample_of(above, sample)
@@ -215,10 +199,10 @@ spec fn Weighting.sample_of(self, answers: [F64?], sample: Int) -> Sample {
   @samples.one(@cells, Values { weights: @survey.weights, answers }, sample)
 }
 
-spec fn Weighting.has_counts(self, evidence: Evidence, counted: [Bool]) -> Bool {
-  evidence.support.is_of(@survey, counted)
-    and @has_effective_count(counted, evidence.effective_households)
-    and freedom.degrees_of(@survey, @weights, counted) == evidence.degrees_of_freedom
+spec fn Weighting.is_backing(self, backing: Backing, counted: [Bool]) -> Bool {
+  backing.support.is_of(@survey, counted)
+    and @has_effective_count(counted, backing.effective_households)
+    and freedom.degrees_of(@survey, @weights, counted) == backing.degrees_of_freedom
 }
 
 spec fn Weighting.rests_on_enough(self, estimate: Estimate, counted: [Bool]) -> Bool {
@@ -290,13 +274,15 @@ spec fn Weighting.gives_gap(
 ) -> Bool {
   opaque
 
-  any a: Evidence, b: Evidence, gaps: List<F64>, both: Support {
-    degrees_of_freedom = min(a.degrees_of_freedom, b.degrees_of_freedom)
+  any a: Evidence, b: Evidence, gap: Evidence {
+    both = @group_basis(measure, labeling.in_either(labels, first, second))
     @is_group_evidence(a, measure, labeling.members(labels, first))
       and @is_group_evidence(b, measure, labeling.members(labels, second))
-      and are_differences(gaps, a.values, b.values)
-      and both.is_of(@survey, @group_basis(measure, labeling.in_either(labels, first, second)))
-      and jackknife.is_from_gaps(figure, gaps, both, degrees_of_freedom, @terms())
+      and are_differences(gap.values, a.values, b.values)
+      and gap.backing.support.is_of(@survey, both)
+      and gap.backing.degrees_of_freedom
+        == min(a.backing.degrees_of_freedom, b.backing.degrees_of_freedom)
+      and jackknife.is_from(figure, gap, @terms())
   }
 }
 

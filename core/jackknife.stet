@@ -1,7 +1,7 @@
 // Turns the statistics of the full sample and its replicates into an estimate, or withholds it.
 
-import ./freedom { Degrees }
-import ./student { Confidence }
+import ./evidence { Backing, Evidence, Terms }
+import ./student
 import ./support { Support }
 
 // The mean of answers that are each 1 or 0 is the share that said yes.
@@ -74,20 +74,11 @@ pub fn written(number: F64, to_show: F64) -> Text {
   "{number}"  // This is small enough to need an exponent.
 }
 
-// What's the same for all the estimates from one weighting.
-pub data Terms { minimum_households: Int, confidence: Confidence, meets_totals: Bool }
-
 // An estimate is withheld only for a reason that's true, and is otherwise the jackknife's.
-pub spec fn is_right(
-  estimate: Estimate,
-  values: [F64],
-  support: Support,
-  effective_households: Int?,
-  degrees_of_freedom: Int,
-  terms: Terms,
-) -> Bool {
+pub spec fn is_right(estimate: Estimate, evidence: Evidence, terms: Terms) -> Bool {
+  Backing { support, effective_households, .. } = evidence.backing
   has_enough = support.households >= terms.minimum_households
-  has_margin = support.villages >= 2 and every value in values { not value.is_nan() }
+  has_margin = support.villages >= 2 and every value in evidence.values { not value.is_nan() }
   is_uneven = effective_households is some(count) and count < terms.minimum_households
   match estimate {
     :withheld(:too_few_households) => not has_enough
@@ -97,29 +88,25 @@ pub spec fn is_right(
       and has_margin
       and not is_uneven
       and not figure.is_negligible_gap
-      and figure.is_from(values, support, degrees_of_freedom, terms)
+      and is_from(figure, evidence, terms)
   }
 }
 
-spec fn Figure.is_from(
-  self,
-  values: [F64],
-  support: Support,
-  degrees_of_freedom: Int,
-  terms: Terms,
-) -> Bool {
+// The figure has the full sample's value, the jackknife's margin of error and the right counts.
+pub spec fn is_from(figure: Figure, evidence: Evidence, terms: Terms) -> Bool {
+  Evidence { values, backing } = evidence
   replicates = values.size - 1
   0 <= replicates <= Int.max_value()
-    and 1 <= degrees_of_freedom <= Int.max_value()
-    and identical(@value, values[replicates])
-    and identical(@standard_error, spread(@value, values[..replicates]))
+    and 1 <= backing.degrees_of_freedom <= Int.max_value()
+    and identical(figure.value, values[replicates])
+    and identical(figure.standard_error, spread(figure.value, values[..replicates]))
     and identical(
-      @margin_of_error,
-      @standard_error * student.critical_value(terms.confidence, degrees_of_freedom),
+      figure.margin_of_error,
+      figure.standard_error * student.critical_value(terms.confidence, backing.degrees_of_freedom),
     )
-    and @households == support.households
-    and @villages == support.villages
-    and @meets_totals == terms.meets_totals
+    and figure.households == backing.support.households
+    and figure.villages == backing.support.villages
+    and figure.meets_totals == terms.meets_totals
 }
 
 spec fn spread(value: F64, replicates: [F64]) -> F64 {
@@ -135,26 +122,18 @@ spec fn sum_of_squares(value: F64, replicates: [F64], count: Int) -> F64 {
   sum_of_squares(value, replicates, count - 1) + difference * difference
 }
 
-// `values` has the statistic of every replicate, and then the full sample's. It's not a number in a
-// sample that gives the households too little weight to have one. `effective_households` is none if
-// the full sample has no unexplained miss.
-pub fn estimate(
-  values: [F64],
-  support: Support,
-  effective_households: Int?,
-  degrees_of_freedom: Degrees,
-  terms: Terms,
-) -> Estimate {
-  require values.size >= 1
-  claim is_right(result, values, support, effective_households, degrees_of_freedom, terms)
+pub fn estimate(evidence: Evidence, terms: Terms) -> Estimate {
+  require evidence.values.size >= 1
+  claim is_right(result, evidence, terms)
 
-  if shortfall(support, terms.minimum_households) is some(reason) { return :withheld(reason) }
-  if values.any(value => value.is_nan()) { return :withheld(:no_margin_of_error) }
-  if effective_households is some(count) and count < terms.minimum_households {
+  minimum = terms.minimum_households
+  if shortfall(evidence.backing.support, minimum) is some(reason) { return :withheld(reason) }
+  if evidence.values.any(value => value.is_nan()) { return :withheld(:no_margin_of_error) }
+  if evidence.backing.effective_households is some(count) and count < minimum {
     return :withheld(:too_few_effective_households)
   }
 
-  :published(figure_from(values, support, degrees_of_freedom, terms))
+  :published(figure_from(evidence, terms))
 }
 
 // Returns the reason to withhold an estimate, if its counts alone give one.
@@ -188,39 +167,18 @@ spec fn either_has(reason: Reason, first: Estimate, second: Estimate) -> Bool {
   first == :withheld(reason) or second == :withheld(reason)
 }
 
-// The figure is the jackknife's, from each sample's own gap.
-pub spec fn is_from_gaps(
-  figure: Figure,
-  gaps: [F64],
-  both: Support,
-  degrees_of_freedom: Int,
-  terms: Terms,
-) -> Bool {
-  figure.is_from(gaps, both, degrees_of_freedom, terms)
-}
-
-// Returns the gap between two groups' estimates. `gaps` has its value in every replicate, and then
-// in the full sample. `both` is the support of the two groups together.
-pub fn difference(
-  first: Estimate,
-  second: Estimate,
-  gaps: [F64],
-  both: Support,
-  degrees_of_freedom: Degrees,
-  terms: Terms,
-) -> Estimate {
-  require gaps.size >= 1
+// Returns the gap between two groups' estimates. `evidence` has each sample's own gap.
+pub fn difference(first: Estimate, second: Estimate, evidence: Evidence, terms: Terms) -> Estimate {
+  require evidence.values.size >= 1
   proved require if first is :published(a) and second is :published(b) {
-    identical(gaps[gaps.size - 1], a.value - b.value)
+    identical(evidence.values[evidence.values.size - 1], a.value - b.value)
   }
 
   claim is_difference(result, first, second)
-  claim if result is :published(figure) {
-    is_from_gaps(figure, gaps, both, degrees_of_freedom, terms)
-  }
+  claim if result is :published(figure) { is_from(figure, evidence, terms) }
 
   if first is :published(a) and second is :published(b) {
-    var gap = figure_from(gaps, both, degrees_of_freedom, terms)
+    var gap = figure_from(evidence, terms)
     gap.is_negligible_gap = gap.is_negligible_beside(a, b)
     return :published(gap)
   }
@@ -236,23 +194,19 @@ table reason_for_gap(first: Estimate, second: Estimate) -> Reason {
   _                              | _                              => :too_few_effective_households
 }
 
-fn figure_from(
-  values: [F64],
-  support: Support,
-  degrees_of_freedom: Degrees,
-  terms: Terms,
-) -> Figure {
-  require values.size >= 1
-  claim result.is_from(values, support, degrees_of_freedom, terms)
+fn figure_from(evidence: Evidence, terms: Terms) -> Figure {
+  require evidence.values.size >= 1
+  claim is_from(result, evidence, terms)
 
+  Evidence { values, backing } = evidence
   value = values[values.size - 1]
   error = standard_error(value, values[..values.size - 1])
   Figure {
     value,
     standard_error: error,
-    margin_of_error: error * student.critical_value(terms.confidence, degrees_of_freedom),
-    households: support.households,
-    villages: support.villages,
+    margin_of_error: error * student.critical_value(terms.confidence, backing.degrees_of_freedom),
+    households: backing.support.households,
+    villages: backing.support.villages,
     meets_totals: terms.meets_totals,
   }
 }

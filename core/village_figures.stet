@@ -1,7 +1,8 @@
 // A village's own figure. Its replicate leaves out all of its households, so it has no margin of
 // error, and its type has no field that could be read as one.
 
-import ./jackknife { Estimate, Reason, Terms }
+import ./evidence { Terms }
+import ./jackknife { Estimate, Reason }
 import ./measures { Measure }
 import ./support { in_group }
 import ./tally { least_weight_for_a_mean }
