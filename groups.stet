@@ -146,13 +146,11 @@ fn Weighting.gather_group(self, labels: [Text?], name: Str, measure: Measure) ->
   claim result.values.size == @replicates.size + 1
 
   members = labeling.find_members(labels, name)
-  of_household = List<u32>.filled(@weights.size, 0)
-  everyone = Groups { count: 1, of_household, variable: none }
   found = match measure {
-    :mean(answers) => @gather(:mean, measures.keep(answers, members), everyone)
-    :total(answers) => @gather(:total, measures.keep(answers, members), everyone)
+    :mean(answers) => @gather(:mean, measures.keep(answers, members), none)
+    :total(answers) => @gather(:total, measures.keep(answers, members), none)
     :ratio(numerators, denominators) =>
-      @gather_ratios(measures.keep(numerators, members), denominators, everyone)
+      @gather_ratios(measures.keep(numerators, members), denominators, none)
   }
 
   found[0]

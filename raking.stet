@@ -239,8 +239,7 @@ pub fn Weighting.estimate(self, statistic: Statistic, answers: [F64?]) -> Estima
   claim succeeds == survey.are_answers(answers, @weights.size)
   claim if succeeds { @gives(result, statistic, answers, none, 0) }
 
-  of_household = List<u32>.filled(@weights.size, 0)
-  @estimate_groups(statistic, answers, Groups { count: 1, of_household, variable: none })[0]
+  @estimate_groups(statistic, answers, none)[0]
 }
 
 pub data UnknownVariable { name: Text }
@@ -267,50 +266,47 @@ pub fn Weighting.estimate_by(
     }
   }
 
-  at = @survey.variables.find_where(each => each.name == variable)
-    else fail UnknownVariable { name: variable }
-  categories = @survey.variables[at].totals
-  groups = Groups { count: categories.size, of_household: @survey.category_of[at], variable: at }
+  at = @find_variable(variable)
+  @name_categories(at, @estimate_groups(statistic, answers, at))
+}
 
-  estimates = @estimate_groups(statistic, answers, groups)
+fn Weighting.find_variable(self, name: Str) -> Size fails UnknownVariable {
+  @survey.variables.find_where(each => each.name == name) else fail UnknownVariable { name }
+}
+
+// Pairs each of a variable's categories with its estimate.
+fn Weighting.name_categories(self, at: Size, estimates: [Estimate]) -> List<(Text, Estimate)> {
+  proved require @has_variable(at) and estimates.size == @group_count(at)
+
+  categories = @survey.variables[at].totals
   List.filled_by(categories.size, number => (categories[number].0, estimates[number]))
 }
 
-// Groups of whole cells, which are numbered from 0.
-data Groups { count: Size, of_household: [u32], variable: Size? }
+// The groups are the categories of a variable. With no variable, everyone is in group 0.
+fn Weighting.group_count(self, variable: Size?) -> Size {
+  proved require @has_variable(variable)
 
-spec fn Weighting.has_groups(self, groups: Groups) -> Bool {
-  groups.count >= 1
-    and if groups.variable is some(at) {
-      at < @survey.variables.size
-        and groups.count == @survey.variables[at].totals.size
-        and groups.of_household == @survey.category_of[at]
-    } else {
-      groups.count == 1
-        and groups.of_household.size == @weights.size
-        and every group in groups.of_household { group == 0 }
-    }
+  if variable is some(at) { @survey.variables[at].totals.size } else { 1 }
 }
 
 fn Weighting.estimate_groups(
   self,
   statistic: Statistic,
   answers: [F64?],
-  groups: Groups,
+  variable: Size?,
 ) -> List<Estimate> fails BadAnswers {
-  proved require @has_groups(groups)
+  proved require @has_variable(variable)
   claim succeeds == survey.are_answers(answers, @weights.size)
   claim if succeeds {
-    result.size == groups.count and every group, estimate in result {
-      @gives(estimate, statistic, answers, groups.variable, group)
-    }
+    result.size == @group_count(variable)
+      and every group, estimate in result { @gives(estimate, statistic, answers, variable, group) }
   }
 
   // While there's an unexplained miss, no figure rests on too few effective households.
   claim if succeeds and @has_unexplained_miss {
     every group, estimate in result {
       if estimate is :published(_) {
-        effective.count_of(@weights, @basis(answers, groups.variable, group)) is some(count)
+        effective.count_of(@weights, @basis(answers, variable, group)) is some(count)
           and count >= @options.minimum_households
       }
     }
@@ -325,21 +321,21 @@ fn Weighting.estimate_groups(
 
   // Tallying an answer that's out of range does no harm, so one core checks and counts meanwhile.
   (tallies, backings) = parallel.both_complete(
-    () => @samples.tally(@cells, sums, groups.variable, groups.count, statistic, summed),
+    () => @samples.tally(@cells, sums, variable, @group_count(variable), statistic, summed),
     () => {
       survey.check_range(answers)
-      @find_backings(answers, groups)
+      @find_backings(answers, variable)
     },
   )
 
   terms = @find_terms()
-  parallel.filled_by(groups.count, group => {
+  parallel.filled_by(@group_count(variable), group => {
     @conclude(
       Evidence { values: tallies.of(group), backing: backings[group] },
       terms,
       statistic,
       answers,
-      groups.variable,
+      variable,
       group,
     )
   })
@@ -362,37 +358,42 @@ fn Weighting.conclude(
 }
 
 // Returns what each group's estimate would rest on. The answers have already been checked.
-fn Weighting.gather(self, statistic: Statistic, answers: [F64?], groups: Groups) -> List<Evidence> {
-  proved require answers.size == @weights.size and @has_groups(groups)
-  claim result.size == groups.count
+fn Weighting.gather(
+  self,
+  statistic: Statistic,
+  answers: [F64?],
+  variable: Size?,
+) -> List<Evidence> {
+  proved require answers.size == @weights.size and @has_variable(variable)
+  claim result.size == @group_count(variable)
   claim every group, evidence in result {
-    @is_evidence(evidence, statistic, answers, groups.variable, group)
+    @is_evidence(evidence, statistic, answers, variable, group)
   }
 
   (tallies, backings) = parallel.both_complete(
-    () => @tally(statistic, answers, groups),
-    () => @find_backings(answers, groups),
+    () => @tally(statistic, answers, variable),
+    () => @find_backings(answers, variable),
   )
 
-  List.filled_by(groups.count, group => Evidence {
+  List.filled_by(@group_count(variable), group => Evidence {
     values: tallies.of(group),
     backing: backings[group],
   })
 }
 
-fn Weighting.tally(self, statistic: Statistic, answers: [F64?], groups: Groups) -> Tallies {
-  proved require answers.size == @weights.size and @has_groups(groups)
-  claim result.groups == groups.count and result.samples == @replicates.size + 1
+fn Weighting.tally(self, statistic: Statistic, answers: [F64?], variable: Size?) -> Tallies {
+  proved require answers.size == @weights.size and @has_variable(variable)
+  claim result.groups == @group_count(variable) and result.samples == @replicates.size + 1
   claim every group in 0..result.groups {
     every sample in 0..result.samples {
       @sample_of(answers, sample)
-        .has_value(@cells.groups_by(groups.variable), group, statistic, result.at(group, sample))
+        .has_value(@cells.groups_by(variable), group, statistic, result.at(group, sample))
     }
   }
 
   values = Values { weights: @survey.weights, answers }
   sums = Sums.new(@cells, values)
-  @samples.tally(@cells, sums, groups.variable, groups.count, statistic, proof_only(values))
+  @samples.tally(@cells, sums, variable, @group_count(variable), statistic, proof_only(values))
 }
 
 fn Weighting.judge(self, evidence: Evidence) -> Estimate {
@@ -410,23 +411,23 @@ fn Weighting.find_terms(self) -> Terms {
   }
 }
 
-fn Weighting.find_backings(self, answers: [F64?], groups: Groups) -> List<Backing> {
+fn Weighting.find_backings(self, answers: [F64?], variable: Size?) -> List<Backing> {
   require answers.size == @weights.size
-  proved require @has_groups(groups)
-  claim result.size == groups.count
-  claim every group, backing in result {
-    @is_backing(backing, @basis(answers, groups.variable, group))
-  }
+  proved require @has_variable(variable)
+  claim result.size == @group_count(variable)
+  claim every group, backing in result { @is_backing(backing, @basis(answers, variable, group)) }
 
+  everyone = List<u32>.filled(if variable is none { answers.size } else { 0 }, 0)
+  group_of = if variable is some(at) { @survey.category_of[at][..] } else { everyone[..] }
   counts = List.filled_by(answers.size, h => (answers[h] is not none) & (@weights[h] > 0.0))
-  prove every group in 0..groups.count {
-    support.in_group(groups.of_household, group, counts) == @basis(answers, groups.variable, group)
+  prove every group in 0..@group_count(variable) {
+    support.in_group(group_of, group, counts) == @basis(answers, variable, group)
   }
 
-  supports = support.by_group(@survey, groups.of_household, groups.count, counts)
-  degrees = freedom.by_group(@survey, @weights, groups.of_household, groups.count, counts)
-  effective_counts = @effective_counts(groups.of_household, groups.count, counts)
-  List.filled_by(groups.count, group => Backing {
+  supports = support.by_group(@survey, group_of, @group_count(variable), counts)
+  degrees = freedom.by_group(@survey, @weights, group_of, @group_count(variable), counts)
+  effective_counts = @effective_counts(group_of, @group_count(variable), counts)
+  List.filled_by(@group_count(variable), group => Backing {
     support: supports[group],
     effective_households: effective_counts[group],
     degrees_of_freedom: degrees[group],

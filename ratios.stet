@@ -14,9 +14,7 @@ pub fn Weighting.ratio(self, numerators: [F64?], denominators: [F64?]) -> Estima
   }
 
   measures.check_ratio(numerators, denominators, @weights.size)
-  of_household = List<u32>.filled(@weights.size, 0)
-  everyone = Groups { count: 1, of_household, variable: none }
-  @judge(@gather_ratios(numerators, denominators, everyone)[0])
+  @judge(@gather_ratios(numerators, denominators, none)[0])
 }
 
 // Returns a ratio for each category of a variable, in the order of its totals.
@@ -37,14 +35,10 @@ pub fn Weighting.ratio_by(
     }
   }
 
-  at = @survey.variables.find_where(each => each.name == variable)
-    else fail UnknownVariable { name: variable }
+  at = @find_variable(variable)
   measures.check_ratio(numerators, denominators, @weights.size)
-  categories = @survey.variables[at].totals
-  groups = Groups { count: categories.size, of_household: @survey.category_of[at], variable: at }
-
-  evidence = @gather_ratios(numerators, denominators, groups)
-  parallel.filled_by(categories.size, number => (categories[number].0, @judge(evidence[number])))
+  evidence = @gather_ratios(numerators, denominators, at)
+  @name_categories(at, parallel.filled_by(evidence.size, number => @judge(evidence[number])))
 }
 
 // This divides two means, which comes to the same as dividing their totals. Unlike a total, a mean
@@ -53,23 +47,23 @@ fn Weighting.gather_ratios(
   self,
   numerators: [F64?],
   denominators: [F64?],
-  groups: Groups,
+  variable: Size?,
 ) -> List<Evidence> {
   proved require numerators.size == @weights.size and denominators.size == @weights.size
-  proved require @has_groups(groups)
-  claim result.size == groups.count
+  proved require @has_variable(variable)
+  claim result.size == @group_count(variable)
   claim every group, evidence in result {
-    @is_ratio_evidence(evidence, numerators, denominators, groups.variable, group)
+    @is_ratio_evidence(evidence, numerators, denominators, variable, group)
   }
 
   remaining = measures.find_remaining(numerators, denominators)
   (above, below) = (measures.keep(numerators, remaining), measures.keep(denominators, remaining))
-  var found = @gather(:mean, above, groups)
-  divisors = @tally(:mean, below, groups)
+  var found = @gather(:mean, above, variable)
+  divisors = @tally(:mean, below, variable)
   spec means = found
   for group, edit evidence in found {
     divide(edit evidence.values, divisors.of(group))
-    spec group_of = @cells.groups_by(groups.variable)
+    spec group_of = @cells.groups_by(variable)
     prove every sample, value in evidence.values {
       @sample_of(above, sample).has_ratio(@sample_of(below, sample), group_of, group, value)
     } by {

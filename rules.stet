@@ -69,6 +69,10 @@ spec fn Weighting.misses_no_total(self) -> Bool {
   every sample in 0..@replicates.size + 1 { @unmet_of(sample).is_empty() }
 }
 
+spec fn Weighting.has_variable(self, variable: Size?) -> Bool {
+  if variable is some(at) { at < @survey.variables.size } else { true }
+}
+
 // Whether each household answered, has some weight, and gave this category's name. With no
 // variable, every household is in the category.
 spec fn Weighting.basis(self, answers: [F64?], variable: Size?, category: Int) -> [Bool] {
