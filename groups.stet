@@ -69,7 +69,7 @@ fn Weighting.estimate_group(self, labels: [Text?], name: Str, measure: Measure) 
   proved require @accepts(labels, measure)
   claim @gives_group(result, measure, labeling.members(labels, name))
 
-  @judge(@gather_group(labels, name, measure))
+  jackknife.estimate(@gather_group(labels, name, measure), @find_terms())
 }
 
 // Estimates the first group's measure minus the second's. Each replicate has a gap of its own, so
@@ -108,7 +108,8 @@ pub fn Weighting.gap(self, labels: [Text?], first: Str, second: Str, measure: Me
   }
 
   prove are_differences(evidence.values, a.values, b.values)
-  jackknife.difference(@judge(a), @judge(b), evidence, @find_terms())
+  terms = @find_terms()
+  jackknife.difference(jackknife.estimate(a, terms), jackknife.estimate(b, terms), evidence, terms)
 }
 
 fn Weighting.support_of_both(
@@ -153,5 +154,5 @@ fn Weighting.gather_group(self, labels: [Text?], name: Str, measure: Measure) ->
       @gather_ratios(measures.keep(numerators, members), denominators, none)
   }
 
-  found[0]
+  found.evidence(0)
 }

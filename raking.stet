@@ -5,7 +5,7 @@ pub module
 
 must only panic explicitly
 
-part groups, ratios, rules, villages
+part gathering, groups, ratios, rules, villages
 
 import parallel
 import ./core/blocks { Axis }
@@ -239,7 +239,7 @@ pub fn Weighting.estimate(self, statistic: Statistic, answers: [F64?]) -> Estima
   claim succeeds == survey.are_answers(answers, @weights.size)
   claim if succeeds { @gives(result, statistic, answers, none, 0) }
 
-  @estimate_groups(statistic, answers, none)[0]
+  @check_and_estimate(statistic, answers, none)[0]
 }
 
 pub data UnknownVariable { name: Text }
@@ -267,7 +267,7 @@ pub fn Weighting.estimate_by(
   }
 
   at = @find_variable(variable)
-  @name_categories(at, @estimate_groups(statistic, answers, at))
+  @name_categories(at, @check_and_estimate(statistic, answers, at))
 }
 
 fn Weighting.find_variable(self, name: Str) -> Size fails UnknownVariable {
@@ -282,14 +282,7 @@ fn Weighting.name_categories(self, at: Size, estimates: [Estimate]) -> List<(Tex
   List.filled_by(categories.size, number => (categories[number].0, estimates[number]))
 }
 
-// The groups are the categories of a variable. With no variable, everyone is in group 0.
-fn Weighting.group_count(self, variable: Size?) -> Size {
-  proved require @has_variable(variable)
-
-  if variable is some(at) { @survey.variables[at].totals.size } else { 1 }
-}
-
-fn Weighting.estimate_groups(
+fn Weighting.check_and_estimate(
   self,
   statistic: Statistic,
   answers: [F64?],
@@ -314,137 +307,13 @@ fn Weighting.estimate_groups(
 
   @survey.check_count(answers)
 
-  // A household that the full sample takes to 0 may still have weight in a replicate.
-  values = Values { weights: @survey.weights, answers }
-  sums = Sums.new(@cells, values)
-  summed: ProofOnly<Values> = proof_only(values)
-
-  // Tallying an answer that's out of range does no harm, so one core checks and counts meanwhile.
-  (tallies, backings) = parallel.both_complete(
-    () => @samples.tally(@cells, sums, variable, @group_count(variable), statistic, summed),
-    () => {
-      survey.check_range(answers)
-      @find_backings(answers, variable)
-    },
+  // Gathering an answer that's out of range does no harm, so one core checks them meanwhile.
+  (findings, _) = parallel.both_complete(
+    () => @gather(statistic, answers, variable),
+    () => survey.check_range(answers),
   )
 
-  terms = @find_terms()
-  parallel.filled_by(@group_count(variable), group => {
-    @conclude(
-      Evidence { values: tallies.of(group), backing: backings[group] },
-      terms,
-      statistic,
-      answers,
-      variable,
-      group,
-    )
-  })
-}
-
-fn Weighting.conclude(
-  self,
-  evidence: Evidence,
-  terms: Terms,
-  _statistic: Statistic,
-  _answers: [F64?],
-  _variable: Size?,
-  _group: Size,
-) -> Estimate {
-  proved require identical(terms, @terms())
-    and @is_evidence(evidence, _statistic, _answers, _variable, _group)
-  claim @gives(result, _statistic, _answers, _variable, _group)
-
-  jackknife.estimate(evidence, terms)
-}
-
-// Returns what each group's estimate would rest on. The answers have already been checked.
-fn Weighting.gather(
-  self,
-  statistic: Statistic,
-  answers: [F64?],
-  variable: Size?,
-) -> List<Evidence> {
-  proved require answers.size == @weights.size and @has_variable(variable)
-  claim result.size == @group_count(variable)
-  claim every group, evidence in result {
-    @is_evidence(evidence, statistic, answers, variable, group)
-  }
-
-  (tallies, backings) = parallel.both_complete(
-    () => @tally(statistic, answers, variable),
-    () => @find_backings(answers, variable),
-  )
-
-  List.filled_by(@group_count(variable), group => Evidence {
-    values: tallies.of(group),
-    backing: backings[group],
-  })
-}
-
-fn Weighting.tally(self, statistic: Statistic, answers: [F64?], variable: Size?) -> Tallies {
-  proved require answers.size == @weights.size and @has_variable(variable)
-  claim result.groups == @group_count(variable) and result.samples == @replicates.size + 1
-  claim every group in 0..result.groups {
-    every sample in 0..result.samples {
-      @sample_of(answers, sample)
-        .has_value(@cells.groups_by(variable), group, statistic, result.at(group, sample))
-    }
-  }
-
-  values = Values { weights: @survey.weights, answers }
-  sums = Sums.new(@cells, values)
-  @samples.tally(@cells, sums, variable, @group_count(variable), statistic, proof_only(values))
-}
-
-fn Weighting.judge(self, evidence: Evidence) -> Estimate {
-  require evidence.values.size >= 1
-  claim @follows(result, evidence)
-
-  jackknife.estimate(evidence, @find_terms())
-}
-
-fn Weighting.find_terms(self) -> Terms {
-  Terms {
-    minimum_households: @options.minimum_households,
-    confidence: @options.confidence,
-    meets_totals: @meets_totals(),
-  }
-}
-
-fn Weighting.find_backings(self, answers: [F64?], variable: Size?) -> List<Backing> {
-  require answers.size == @weights.size
-  proved require @has_variable(variable)
-  claim result.size == @group_count(variable)
-  claim every group, backing in result { @is_backing(backing, @basis(answers, variable, group)) }
-
-  everyone = List<u32>.filled(if variable is none { answers.size } else { 0 }, 0)
-  group_of = if variable is some(at) { @survey.category_of[at][..] } else { everyone[..] }
-  counts = List.filled_by(answers.size, h => (answers[h] is not none) & (@weights[h] > 0.0))
-  prove every group in 0..@group_count(variable) {
-    support.in_group(group_of, group, counts) == @basis(answers, variable, group)
-  }
-
-  supports = support.by_group(@survey, group_of, @group_count(variable), counts)
-  degrees = freedom.by_group(@survey, @weights, group_of, @group_count(variable), counts)
-  effective_counts = @effective_counts(group_of, @group_count(variable), counts)
-  List.filled_by(@group_count(variable), group => Backing {
-    support: supports[group],
-    effective_households: effective_counts[group],
-    degrees_of_freedom: degrees[group],
-  })
-}
-
-// Returns each group's effective count, or none for each if there's no unexplained miss.
-fn Weighting.effective_counts(self, group_of: [u32], groups: Size, counts: [Bool]) -> List<Int?> {
-  proved require group_of.size == @weights.size and counts.size == @weights.size
-  proved require every group in group_of { group < groups }
-  claim result.size == groups
-  claim every group, count in result {
-    @has_effective_count(support.in_group(group_of, group, counts), count)
-  }
-
-  if not @has_unexplained_miss { return List<Int?>.filled(groups, none) }
-  effective.by_group(@weights, group_of, groups, counts).map(count => some(count))
+  @judge(findings)
 }
 
 fn sample_weights(survey: Survey, cells: Cells, raked: Samples, sample: Size) -> List<Weight> {

@@ -14,7 +14,7 @@ pub fn Weighting.ratio(self, numerators: [F64?], denominators: [F64?]) -> Estima
   }
 
   measures.check_ratio(numerators, denominators, @weights.size)
-  @judge(@gather_ratios(numerators, denominators, none)[0])
+  @judge(@gather_ratios(numerators, denominators, none))[0]
 }
 
 // Returns a ratio for each category of a variable, in the order of its totals.
@@ -37,8 +37,7 @@ pub fn Weighting.ratio_by(
 
   at = @find_variable(variable)
   measures.check_ratio(numerators, denominators, @weights.size)
-  evidence = @gather_ratios(numerators, denominators, at)
-  @name_categories(at, parallel.filled_by(evidence.size, number => @judge(evidence[number])))
+  @name_categories(at, @judge(@gather_ratios(numerators, denominators, at)))
 }
 
 // This divides two means, which comes to the same as dividing their totals. Unlike a total, a mean
@@ -48,12 +47,12 @@ fn Weighting.gather_ratios(
   numerators: [F64?],
   denominators: [F64?],
   variable: Size?,
-) -> List<Evidence> {
+) -> Findings {
   proved require numerators.size == @weights.size and denominators.size == @weights.size
   proved require @has_variable(variable)
-  claim result.size == @group_count(variable)
-  claim every group, evidence in result {
-    @is_ratio_evidence(evidence, numerators, denominators, variable, group)
+  claim @are_complete(result, @group_count(variable))
+  claim every group in 0..@group_count(variable) {
+    @is_ratio_evidence(result.at(group), numerators, denominators, variable, group)
   }
 
   remaining = measures.find_remaining(numerators, denominators)
@@ -61,23 +60,18 @@ fn Weighting.gather_ratios(
   var found = @gather(:mean, above, variable)
   divisors = @tally(:mean, below, variable)
   spec means = found
-  for group, edit evidence in found {
-    divide(edit evidence.values, divisors.of(group))
-    spec group_of = @cells.groups_by(variable)
-    prove every sample, value in evidence.values {
+  found.tallies.divide_by(divisors)
+
+  spec group_of = @cells.groups_by(variable)
+  prove every group in 0..divisors.groups {
+    every sample in 0..divisors.samples {
+      value = found.tallies.at(group, sample)
       @sample_of(above, sample).has_ratio(@sample_of(below, sample), group_of, group, value)
-    } by {
-      (a, b) = (means[group].values[sample], divisors.at(group, sample))
-      @sample_of(above, sample).divides(@sample_of(below, sample), group_of, group, a, b)
     }
+  } by {
+    (a, b) = (means.at(group).values[sample], divisors.at(group, sample))
+    @sample_of(above, sample).divides(@sample_of(below, sample), group_of, group, a, b)
   }
 
   found
-}
-
-fn divide(edit values: [F64], divisors: [F64]) {
-  require values.size == divisors.size
-  claim every sample, value in values { identical(value, (old values)[sample] / divisors[sample]) }
-
-  for sample, edit value in values { value /= divisors[sample] }
 }

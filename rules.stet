@@ -123,6 +123,19 @@ spec fn Weighting.terms(self) -> Terms {
   }
 }
 
+// The findings have this many groups, and a value for each in every sample.
+spec fn Weighting.are_complete(self, findings: Findings, groups: Int) -> Bool {
+  findings.backings.size == groups
+    and findings.tallies.groups == groups
+    and findings.tallies.samples == @replicates.size + 1
+}
+
+spec fn Findings.at(self, group: Int) -> Evidence {
+  require 0 <= group < @backings.size, @tallies.samples <= Size.max_items()
+
+  Evidence { values: @tallies.in_each_sample(group), backing: @backings[group] }
+}
+
 spec fn Weighting.is_evidence(
   self,
   evidence: Evidence,

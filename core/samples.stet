@@ -291,6 +291,17 @@ pub spec fn Tallies.at(self, group: Int, sample: Int) -> F64 {
   @by_batch[sample / width][group][sample % width]
 }
 
+pub spec fn Tallies.in_each_sample(self, group: Int) -> [F64] {
+  opaque
+
+  claim result.size == @samples
+  claim if 0 <= group < @groups {
+    every sample, value in result { identical(value, @at(group, sample)) }
+  }
+
+  range_list(0, @samples).map(sample => if 0 <= group < @groups { @at(group, sample) } else { 0.0 })
+}
+
 // Returns a group's statistic in every replicate, and then in the full sample.
 pub fn Tallies.of(self, group: Size) -> List<F64> {
   require group < @groups
@@ -309,6 +320,27 @@ pub fn Tallies.of(self, group: Size) -> List<F64> {
 
   values.truncate(@samples)
   values
+}
+
+pub fn Tallies.divide_by(edit self, divisors: Tallies) {
+  proved require divisors.samples == @samples and divisors.groups == @groups
+  claim @samples == divisors.samples and @groups == divisors.groups
+  claim every group in 0..@groups {
+    every sample in 0..@samples {
+      identical(@at(group, sample), (old self).at(group, sample) / divisors.at(group, sample))
+    }
+  }
+
+  for batch in 0..@samples.ceil_div(width) {
+    divide_each(edit @by_batch[batch], divisors.by_batch[batch])
+  }
+}
+
+fn divide_each(edit rows: [Row], divisors: [Row]) {
+  proved require rows.size == divisors.size
+  claim every at, row in rows { is_quotient(row, (old rows)[at], divisors[at]) }
+
+  for at, edit row in rows { row = divided(row, divisors[at]) }
 }
 
 // Works out a statistic in each sample, for each category of a variable or else for everyone.
