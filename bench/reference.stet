@@ -111,10 +111,10 @@ fn Reference.rake(self, left_out: Int) -> Sample {
 
 // The parts before the one that's left out are added forward, and those after it backward.
 fn sum_without(cell: [Part], left_out: Int, value_of: fn(Int) -> F64) -> F64 {
-  gap = cell.find_where(part => part.village == left_out) else cell.size
+  omitted = cell.find_where(part => part.village == left_out) else cell.size
   var before = 0.0, after = 0.0
-  for at in 0..gap { before += cell[at].sum(value_of) }
-  for at in reverse gap + 1..cell.size { after += cell[at].sum(value_of) }
+  for at in 0..omitted { before += cell[at].sum(value_of) }
+  for at in reverse omitted + 1..cell.size { after += cell[at].sum(value_of) }
   before + after
 }
 

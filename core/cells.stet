@@ -32,7 +32,7 @@ pub type Cells {
   pub readonly cell_of: ProofOnly<List<u32>>,
 }
   claim @members.is_of(@cell_of) and @members.cell_count % block_size == 0
-  claim @parts.are_valid() and @parts.gaps.size == (@sample_count - 1) / width + 1
+  claim @parts.are_valid() and @parts.omitted.size == (@sample_count - 1) / width + 1
   claim @parts.layout.layers.grouping.cell_of == @cell_of
     and @parts.layout.layers.grouping.villages_in.size == @members.cell_count
   claim every cell in @cell_of { cell < @members.cell_count }
@@ -153,4 +153,4 @@ pub fn Cells.packing(self) -> read Places {
 
 pub fn Cells.size(self) -> Size { @members.cell_count }
 
-pub fn Cells.batch_count(self) -> Size { @parts.gaps.size }
+pub fn Cells.batch_count(self) -> Size { @parts.omitted.size }

@@ -57,9 +57,9 @@ pub spec fn Grouping.sum_without(self, values: [F64], cell: Int, village: Int) -
 
   if not 0 <= cell < @villages_in.size { return 0.0 }
   parts = @part_sums(values, cell)
-  gap = @villages_in[cell].find_where(each => each == village)
-    else return forward(parts, parts.size)
-  forward(parts, gap) + backward(parts, gap + 1)
+  omitted =
+    @villages_in[cell].find_where(each => each == village) else return forward(parts, parts.size)
+  forward(parts, omitted) + backward(parts, omitted + 1)
 }
 
 pub spec fn forward(parts: [F64], end: Int) -> F64 {

@@ -1,6 +1,6 @@
 // Finds each cell's parts, and which of them each batch leaves out.
 
-import ./gaps { Gaps }
+import ./omitted { Omitted }
 import ./lanes { width }
 import ./layout { Layout }
 import ./numbering { narrow }
@@ -15,10 +15,10 @@ pub data Parts {
   // order several times as fast as it does at random.
   requests: List<List<u32>>,
   // There's an item for each batch.
-  gaps: List<Gaps>,
+  omitted: List<Omitted>,
   layout: ProofOnly<Layout>,
-  // The gaps as they were before the requests were listed.
-  found: ProofOnly<List<Gaps>>,
+  // The omitted parts as they were before the requests were listed.
+  found: ProofOnly<List<Omitted>>,
 }
 
 pub data Member { household: u32, part: u32 }
@@ -32,17 +32,17 @@ pub spec fn Parts.are_valid(self) -> Bool {
     and (every section, members in @members {
       are_members(members, @layout, section, @layout.layers.layer_of.size)
     })
-    and gaps.are_exact(@found, @layout)
-    and gaps.are_in_range(@requests, @layout)
-    and @gaps.size == @found.size
-    and every batch, each in @gaps {
-      gaps.are_listed(each, @found[batch], @requests, each.parts.size)
+    and omitted.are_exact(@found, @layout)
+    and omitted.are_in_range(@requests, @layout)
+    and @omitted.size == @found.size
+    and every batch, each in @omitted {
+      omitted.are_listed(each, @found[batch], @requests, each.parts.size)
     }
 }
 
 pub fn Parts.new(survey: Survey, cell_of: [u32], cells: Size, section_size: Size) -> Parts {
   proved require cell_of.size == survey.weights.size and every cell in cell_of { cell < cells }
-  claim result.are_valid() and result.gaps.size == survey.villages.size / width + 1
+  claim result.are_valid() and result.omitted.size == survey.villages.size / width + 1
   claim result.layout.layers.grouping.is_valid()
     and result.layout.layers.grouping.villages_in.size == cells
   claim result.layout.layers.grouping.cell_of == cell_of
@@ -50,16 +50,16 @@ pub fn Parts.new(survey: Survey, cell_of: [u32], cells: Size, section_size: Size
 
   layout = Layout.new(survey, cell_of, cells, section_size)
   members = find_members(layout, cell_of)
-  var by_batch = gaps.find(layout, cell_of, survey.village_of, survey.villages.size / width + 1)
+  var by_batch = omitted.find(layout, cell_of, survey.village_of, survey.villages.size / width + 1)
   spec found = by_batch
-  requests = gaps.list_requests(edit by_batch, layout)
+  requests = omitted.list_requests(edit by_batch, layout)
   Parts {
     layout: proof_only(layout),
     found: proof_only(found),
     sections: layout.sections,
     members,
     requests,
-    gaps: by_batch,
+    omitted: by_batch,
   }
 }
 

@@ -6,7 +6,7 @@ import parallel
 import ./blocks { block_size }
 import ./cells { Cells }
 import ./lanes { Row, width }
-import ./gaps { are_rising }
+import ./omitted { are_rising }
 import ./omission { forward }
 import ./parts { Parts }
 import ./section_sums { SectionSums, column }
@@ -150,19 +150,20 @@ pub simd fn Sums.in_batch(self, cells: Cells, batch: Size, values: ProofOnly<Val
   proved require @are_of(cells, values) and batch < cells.batch_count()
   claim result.are_of(cells, values, batch)
 
-  gaps = cells.parts.gaps[batch]
-  var patches = List.filled(gaps.cells.size, Rows { weights: [0.0; width], answers: [0.0; width] })
+  omitted = cells.parts.omitted[batch]
+  var patches =
+    List.filled(omitted.cells.size, Rows { weights: [0.0; width], answers: [0.0; width] })
   for at, edit patch in patches {
     invariant every done in 0..at {
-      every lane in 0..width { has_pair(patches[done], lane, @pair(gaps.cells[done])) }
+      every lane in 0..width { has_pair(patches[done], lane, @pair(omitted.cells[done])) }
     }
 
-    pair = @pair(gaps.cells[at])
+    pair = @pair(omitted.cells[at])
     lanes.set_all(edit patch.weights, pair[0])
     lanes.set_all(edit patch.answers, pair[1])
   }
 
-  for _done, gap in gaps.parts {
+  for _done, part in omitted.parts {
     invariant every at, patch in patches {
       every lane in 0..width {
         is_sum(
@@ -170,32 +171,32 @@ pub simd fn Sums.in_batch(self, cells: Cells, batch: Size, values: ProofOnly<Val
           patch.answers[lane],
           cells,
           values,
-          gaps.cells[at],
+          omitted.cells[at],
           batch * width + lane,
         )
-          or (has_pair(patch, lane, @pair(gaps.cells[at]))
-            and every earlier in 0.._done { gaps.parts[earlier].slot != at * width + lane })
+          or (has_pair(patch, lane, @pair(omitted.cells[at]))
+            and every earlier in 0.._done { omitted.parts[earlier].slot != at * width + lane })
       }
     }
 
-    proof gap_has_the_rest(self, cells, values, batch, _done)
-    rest = @by_section[gap.section].without[gap.part]
-    patches[gap.slot / width].weights[gap.slot % width] = rest[0]
-    patches[gap.slot / width].answers[gap.slot % width] = rest[1]
+    proof part_leads_to_the_rest(self, cells, values, batch, _done)
+    rest = @by_section[part.section].without[part.position]
+    patches[part.slot / width].weights[part.slot % width] = rest[0]
+    patches[part.slot / width].answers[part.slot % width] = rest[1]
   }
 
   prove every cell in 0..cells.size() {
     every lane in 0..width {
       is_sum(@pair(cell)[0], @pair(cell)[1], cells, values, cell, batch * width + lane)
-        or any gap in gaps.parts {
-          gap.slot % width == lane and gaps.cells.get(gap.slot / width) == cell
+        or any part in omitted.parts {
+          part.slot % width == lane and omitted.cells.get(part.slot / width) == cell
         }
     }
   } by {
-    is_whole_without_a_gap(self, cells, values, batch, cell, lane)
+    is_whole_unless_omitted(self, cells, values, batch, cell, lane)
   }
 
-  BatchSums { whole: @whole, patched: gaps.cells, patches }
+  BatchSums { whole: @whole, patched: omitted.cells, patches }
 }
 
 inline fn Sums.pair(self, cell: Size) -> Pair {

@@ -41,8 +41,8 @@ pub fn unmet(
   var missed = List<(Text, Text)>()
   for at, variable in variables {
     for (category, total) in variable.totals {
-      gap = (weight_of(households, weights, at, category) - total).abs()
-      if not gap <= tolerance * total { missed.push((variable.name, category)) }
+      distance = (weight_of(households, weights, at, category) - total).abs()
+      if not distance <= tolerance * total { missed.push((variable.name, category)) }
     }
   }
 
