@@ -73,14 +73,14 @@ fn Weighting.find_backings(self, answers: [F64?], variable: Size?) -> List<Backi
 
   everyone = List<u32>.filled(if variable is none { answers.size } else { 0 }, 0)
   group_of = if variable is some(at) { @survey.category_of[at][..] } else { everyone[..] }
-  counts = List.filled_by(answers.size, h => (answers[h] is not none) & (@weights[h] > 0.0))
+  counted = List.filled_by(answers.size, h => (answers[h] is not none) & (@weights[h] > 0.0))
   prove every group in 0..@group_count(variable) {
-    support.in_group(group_of, group, counts) == @basis(answers, variable, group)
+    support.in_group(group_of, group, counted) == @basis(answers, variable, group)
   }
 
-  supports = support.by_group(@survey, group_of, @group_count(variable), counts)
-  degrees = freedom.by_group(@survey, @weights, group_of, @group_count(variable), counts)
-  effective_counts = @effective_counts(group_of, @group_count(variable), counts)
+  supports = support.by_group(@survey, group_of, @group_count(variable), counted)
+  degrees = freedom.by_group(@survey, @weights, group_of, @group_count(variable), counted)
+  effective_counts = @effective_counts(group_of, @group_count(variable), counted)
   List.filled_by(@group_count(variable), group => Backing {
     support: supports[group],
     effective_households: effective_counts[group],
@@ -89,16 +89,16 @@ fn Weighting.find_backings(self, answers: [F64?], variable: Size?) -> List<Backi
 }
 
 // Returns each group's effective count, or none for each if there's no unexplained miss.
-fn Weighting.effective_counts(self, group_of: [u32], groups: Size, counts: [Bool]) -> List<Int?> {
-  proved require group_of.size == @weights.size and counts.size == @weights.size
+fn Weighting.effective_counts(self, group_of: [u32], groups: Size, counted: [Bool]) -> List<Int?> {
+  proved require group_of.size == @weights.size and counted.size == @weights.size
   proved require every group in group_of { group < groups }
   claim result.size == groups
   claim every group, count in result {
-    @has_effective_count(support.in_group(group_of, group, counts), count)
+    @has_effective_count(support.in_group(group_of, group, counted), count)
   }
 
   if not @has_unexplained_miss { return List<Int?>.filled(groups, none) }
-  effective.by_group(@weights, group_of, groups, counts).map(count => some(count))
+  effective.by_group(@weights, group_of, groups, counted).map(count => some(count))
 }
 
 fn Weighting.group_count(self, variable: Size?) -> Size {

@@ -50,15 +50,15 @@ fn Weighting.estimate_unless_thin(
   labels: [Text?],
   name: Str,
   measure: Measure,
-  counts: Support,
+  own_support: Support,
 ) -> Estimate {
   spec basis = @group_basis(measure, labeling.members(labels, name))
 
-  proved require @accepts(labels, measure) and counts.is_of(@survey, basis)
+  proved require @accepts(labels, measure) and own_support.is_of(@survey, basis)
   claim if @estimate_group(labels, name, measure) returns own { identical(result, own) }
   claim @rests_on_enough(result, basis)
 
-  if jackknife.shortfall(counts, @options.minimum_households) is some(reason) {
+  if jackknife.shortfall(own_support, @options.minimum_households) is some(reason) {
     return :withheld(reason)
   }
 

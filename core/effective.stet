@@ -34,30 +34,30 @@ pub spec fn is_below(weights: [F64], counted: [Bool], minimum: Int) -> Bool {
 }
 
 // Returns each group's effective count. The three lists have an item for each household.
-pub fn by_group(weights: [F64], group_of: [u32], groups: Size, counts: [Bool]) -> List<Int> {
-  require weights.size == group_of.size, counts.size == group_of.size
+pub fn by_group(weights: [F64], group_of: [u32], groups: Size, counted: [Bool]) -> List<Int> {
+  require weights.size == group_of.size, counted.size == group_of.size
   proved require every group in group_of { group < groups }
   claim result.size == groups
   claim every group, count in result {
-    count_of(weights, in_group(group_of, group, counts)) == count
+    count_of(weights, in_group(group_of, group, counted)) == count
   }
 
   var largest = List.filled(groups, 0.0)
   for h, group in group_of {
     invariant every each, weight in largest {
-      identical(weight, largest_of(weights, in_group(group_of, each, counts), h))
+      identical(weight, largest_of(weights, in_group(group_of, each, counted), h))
     }
 
-    if counts[h] and weights[h] > largest[group] { largest[group] = weights[h] }
+    if counted[h] and weights[h] > largest[group] { largest[group] = weights[h] }
   }
 
   var sums = List.filled(groups, (0.0, 0.0))
   for h, group in group_of {
     invariant every each, pair in sums {
-      identical(pair, sums_of(weights, in_group(group_of, each, counts), largest[each], h))
+      identical(pair, sums_of(weights, in_group(group_of, each, counted), largest[each], h))
     }
 
-    if not counts[h] { continue }
+    if not counted[h] { continue }
     (sum, squares) = sums[group]
     scaled = weights[h] / largest[group]
     sums[group] = (sum + scaled, squares + scaled * scaled)

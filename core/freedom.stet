@@ -49,13 +49,13 @@ pub fn by_group(
   weights: [F64],
   group_of: [u32],
   groups: Size,
-  counts: [Bool],
+  counted: [Bool],
 ) -> List<Degrees> {
-  require weights.size == group_of.size, counts.size == group_of.size
-  proved require counts.size == survey.weights.size and every group in group_of { group < groups }
+  require weights.size == group_of.size, counted.size == group_of.size
+  proved require counted.size == survey.weights.size and every group in group_of { group < groups }
   claim result.size == groups
   claim every group, degrees in result {
-    degrees_of(survey, weights, in_group(group_of, group, counts)) == degrees
+    degrees_of(survey, weights, in_group(group_of, group, counted)) == degrees
   }
 
   roster = survey.roster
@@ -63,19 +63,19 @@ pub fn by_group(
   for village in 0..survey.villages.size {
     // Each load has its group's weight in the villages so far, and in the heaviest of them.
     invariant every group, load in loads {
-      counted = in_group(group_of, group, counts)
+      members = in_group(group_of, group, counted)
       load.village < village
-        and identical(load.all, weight_of(roster, weights, counted, 0, roster.starts[village]))
-        and identical(load.heaviest(), heaviest_of(roster, weights, counted, village))
+        and identical(load.all, weight_of(roster, weights, members, 0, roster.starts[village]))
+        and identical(load.heaviest(), heaviest_of(roster, weights, members, village))
     }
 
     start = Int(roster.starts[village])
     for place in start..Int(roster.starts[village + 1]) {
       invariant every group, load in loads {
-        counted = in_group(group_of, group, counts)
-        before = heaviest_of(roster, weights, counted, village)
-        own = weight_of(roster, weights, counted, start, place)
-        identical(load.all, weight_of(roster, weights, counted, 0, place))
+        members = in_group(group_of, group, counted)
+        before = heaviest_of(roster, weights, members, village)
+        own = weight_of(roster, weights, members, start, place)
+        identical(load.all, weight_of(roster, weights, members, 0, place))
           and if load.village == village {
             identical(load.heaviest_before, before) and identical(load.in_village, own)
           } else {
@@ -84,7 +84,7 @@ pub fn by_group(
       }
 
       h = roster.by_village[place]
-      if counts[h] { loads[group_of[h]].add(village, weights[h]) }
+      if counted[h] { loads[group_of[h]].add(village, weights[h]) }
     }
   }
 

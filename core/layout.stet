@@ -6,16 +6,16 @@ import ./roster { Roster }
 import ./sections { Section }
 import ./survey { Survey }
 
-// A cell's parts are in the order of their villages. `counts` has how many each cell has, and
-// `layer_of` has which of them each household is in.
-pub data Layers { counts: List<u32>, layer_of: List<u32>, grouping: ProofOnly<Grouping> }
+// A cell's parts are in the order of their villages. `part_counts` has how many each cell has,
+// and `layer_of` has which of them each household is in.
+pub data Layers { part_counts: List<u32>, layer_of: List<u32>, grouping: ProofOnly<Grouping> }
 
 pub spec fn Layers.are_valid(self) -> Bool {
   Grouping { cell_of, village_of, villages_in } = @grouping
   @grouping.is_valid()
-    and @counts.size == villages_in.size
+    and @part_counts.size == villages_in.size
     and @layer_of.size == cell_of.size
-    and (every cell, count in @counts { count == villages_in[cell].size })
+    and (every cell, count in @part_counts { count == villages_in[cell].size })
     and every h, layer in @layer_of { villages_in[cell_of[h]].get(layer) == village_of[h] }
 }
 
@@ -23,9 +23,9 @@ pub spec fn Layers.are_valid(self) -> Bool {
 // in it tend to share their villages, and so their batches.
 fn find_layers(survey: Survey, cell_of: [u32], cells: Size) -> (Layers, List<u32>) {
   proved require cell_of.size == survey.weights.size and every cell in cell_of { cell < cells }
-  claim result.0.are_valid() and result.0.counts.size == cells
+  claim result.0.are_valid() and result.0.part_counts.size == cells
   claim result.0.grouping.cell_of == cell_of and result.0.grouping.village_of == survey.village_of
-  claim sections.lists_each_once(result.1, result.0.counts)
+  claim sections.lists_each_once(result.1, result.0.part_counts)
 
   Roster { by_village, .. } = survey.roster
   var finder = Finder.new(
@@ -47,12 +47,12 @@ fn find_layers(survey: Survey, cell_of: [u32], cells: Size) -> (Layers, List<u32
     finder.add(household, cell_of[household], survey.village_of[household])
   }
 
-  Finder { counts, layer_of, grouping, order, .. } = take finder
-  (Layers { counts, layer_of, grouping }, order)
+  Finder { part_counts, layer_of, grouping, order, .. } = take finder
+  (Layers { part_counts, layer_of, grouping }, order)
 }
 
 data Finder {
-  counts: List<u32>,
+  part_counts: List<u32>,
   last_village: List<Int>,
   layer_of: List<u32>,
   order: List<u32>,
@@ -61,7 +61,7 @@ data Finder {
 
 inline fn Finder.new(cells: Size, households: Size, grouping: ProofOnly<Grouping>) -> Finder {
   Finder {
-    counts: List<u32>.filled(cells, 0),
+    part_counts: List<u32>.filled(cells, 0),
     last_village: List.filled(cells, -1),
     layer_of: List<u32>.filled(households, 0),
     order: [],
@@ -70,12 +70,12 @@ inline fn Finder.new(cells: Size, households: Size, grouping: ProofOnly<Grouping
 }
 
 spec fn Finder.is_valid(self) -> Bool {
-  @counts.size == @grouping.villages_in.size
-    and @last_village.size == @counts.size
+  @part_counts.size == @grouping.villages_in.size
+    and @last_village.size == @part_counts.size
     and @layer_of.size == @grouping.cell_of.size
-    and sections.lists_each_once(@order, @counts)
+    and sections.lists_each_once(@order, @part_counts)
     and every cell, villages in @grouping.villages_in {
-      @counts[cell] == villages.size
+      @part_counts[cell] == villages.size
         and @last_village[cell]
           == (if villages.is_empty() { -1 } else { Int(villages[villages.size - 1]) })
         and every layer, village in villages {
@@ -94,22 +94,24 @@ spec fn Finder.has(self, household: Int) -> Bool {
 }
 
 inline fn Finder.add(edit self, household: u32, cell: u32, village: u32) {
-  proved require @is_valid() and @grouping.is_in(household, cell, village) and cell < @counts.size
+  proved require @is_valid()
+    and @grouping.is_in(household, cell, village)
+    and cell < @part_counts.size
   proved require every last in @last_village { last <= village }
   claim @grouping.cell_of == old @grouping.cell_of
     and @grouping.village_of == old @grouping.village_of
   claim @is_valid()
-    and @counts.size == old @counts.size
+    and @part_counts.size == old @part_counts.size
     and every last in @last_village { last <= village }
   claim @has(household) and every h in 0..@layer_of.size { @has(h) or not (old self).has(h) }
 
   spec before = @grouping
   spec villages = before.villages_in[cell]
     + if @last_village[cell] == village { [] } else { [village] }
-  if @counts[cell] == 0 { @order.push(cell) }
-  @counts[cell] = narrow(Int(@counts[cell]) + Int(@last_village[cell] != village))
+  if @part_counts[cell] == 0 { @order.push(cell) }
+  @part_counts[cell] = narrow(Int(@part_counts[cell]) + Int(@last_village[cell] != village))
   @last_village[cell] = village
-  @layer_of[household] = @counts[cell] - 1
+  @layer_of[household] = @part_counts[cell] - 1
   @grouping =
     proof_only(Grouping { ..before, villages_in: before.villages_in.with_item_at(cell, villages) })
 }
@@ -119,13 +121,13 @@ pub fn Layers.list_villages(self, cell_of: [u32], village_of: [u32]) -> (List<u3
   proved require @are_valid()
     and @grouping.cell_of == cell_of
     and @grouping.village_of == village_of
-  claim result.0.size == @counts.size + 1
+  claim result.0.size == @part_counts.size + 1
   claim every cell, villages in @grouping.villages_in {
     every layer, village in villages { result.1.get(result.0[cell] + layer) == village }
   }
 
-  starts = running_totals(@counts)
-  var villages = List<u32>.filled(starts[@counts.size], 0)
+  starts = running_totals(@part_counts)
+  var villages = List<u32>.filled(starts[@part_counts.size], 0)
   for household, cell in cell_of {
     villages[Int(starts[cell]) + @layer_of[household]] = village_of[household]
   }
@@ -133,14 +135,14 @@ pub fn Layers.list_villages(self, cell_of: [u32], village_of: [u32]) -> (List<u3
   (starts, villages)
 }
 
-fn running_totals(counts: [u32]) -> List<u32> {
-  claim result.size == counts.size + 1
+fn running_totals(part_counts: [u32]) -> List<u32> {
+  claim result.size == part_counts.size + 1
   claim every later, total in result {
-    every at in 0..later { result[at] + counts[at] <= total }
+    every at in 0..later { result[at] + part_counts[at] <= total }
   }
 
-  var totals = List<u32>.filled(counts.size + 1, 0)
-  for done, count in counts { totals[done + 1] = narrow(Int(totals[done]) + count) }
+  var totals = List<u32>.filled(part_counts.size + 1, 0)
+  for done, count in part_counts { totals[done + 1] = narrow(Int(totals[done]) + count) }
 
   totals
 }
@@ -149,14 +151,15 @@ fn running_totals(counts: [u32]) -> List<u32> {
 pub data Layout { layers: Layers, sections: List<Section>, home_of: List<(u32, u32)> }
 
 pub spec fn Layout.is_valid(self) -> Bool {
-  counts = @layers.counts
+  part_counts = @layers.part_counts
   @layers.are_valid()
-    and @home_of.size == counts.size
+    and @home_of.size == part_counts.size
     and (every cell, (number, at) in @home_of {
-      counts[cell] == 0 or (number < @sections.size and @sections[number].cells.get(at) == cell)
+      part_counts[cell] == 0
+        or (number < @sections.size and @sections[number].cells.get(at) == cell)
     })
     and every number, section in @sections {
-      section.is_for(counts) and every at, cell in section.cells {
+      section.is_for(part_counts) and every at, cell in section.cells {
         @home_of[cell].0 == number and @home_of[cell].1 == at
       }
     }
@@ -169,7 +172,7 @@ pub fn Layout.new(survey: Survey, cell_of: [u32], cells: Size, section_size: Siz
     and result.layers.grouping.village_of == survey.village_of
 
   (layers, order) = find_layers(survey, cell_of, cells)
-  divided = sections.divide(order, layers.counts, section_size)
+  divided = sections.divide(order, layers.part_counts, section_size)
   home_of = find_homes(divided, cells)
   Layout { layers, sections: divided, home_of }
 }
@@ -195,7 +198,7 @@ fn find_homes(divided: [Section], cells: Size) -> List<(u32, u32)> {
 
 // Returns the position of one of a cell's parts, in its section's layers.
 pub inline fn Layout.part(self, cell: Size, layer: Size) -> u32 {
-  proved require @is_valid() and cell < @home_of.size and layer < @layers.counts[cell]
+  proved require @is_valid() and cell < @home_of.size and layer < @layers.part_counts[cell]
   claim @keeps(cell, layer, @home_of[cell].0, result)
 
   (section, at) = @home_of[cell]
@@ -206,7 +209,7 @@ pub spec fn Layout.keeps(self, cell: Int, layer: Int, section: Int, part: Int) -
   @home_of.get(cell) is some((home, at))
     and section == home
     and section < @sections.size
-    and 0 <= layer < (@layers.counts.get(cell) else 0)
+    and 0 <= layer < (@layers.part_counts.get(cell) else 0)
     and @sections[section].bounds.get(layer) == part - at
     and part < @sections[section].part_count()
 }

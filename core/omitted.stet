@@ -7,8 +7,8 @@ import ./numbering { narrow }
 // The parts that a batch's samples leave out, and the cells that those are in, in order.
 pub data Omitted { cells: List<u32> = [], parts: List<OmittedPart> = [] }
 
-// `slot` counts the lanes of each of the batch's cells in turn. `position` is in the
-// section's layers at first, and in its requests once those are listed.
+// `slot` counts the lanes of each of the batch's cells in turn. `position` is in the section's
+// layers at first, and in its requests once those are listed.
 pub data OmittedPart { slot: u32, section: u32, position: u32 }
 
 pub spec fn are_rising(cells: [u32], end: Int) -> Bool {
@@ -63,7 +63,7 @@ pub fn find(layout: Layout, cell_of: [u32], village_of: [u32], batches: Size) ->
 
   (starts, villages) = layout.layers.list_villages(cell_of, village_of)
   var by_batch = List.filled(batches, Omitted {})
-  for cell, count in layout.layers.counts {
+  for cell, count in layout.layers.part_counts {
     invariant every batch, each in by_batch { each.are_right(layout, batch, cell) }
 
     for layer in 0..Int(count) {
@@ -85,7 +85,7 @@ pub fn find(layout: Layout, cell_of: [u32], village_of: [u32], batches: Size) ->
 inline fn Omitted.add(edit self, layout: Layout, cell: Size, layer: Size, village: u32) {
   proved require layout.is_valid()
     and cell < layout.home_of.size
-    and layer < layout.layers.counts[cell]
+    and layer < layout.layers.part_counts[cell]
   proved require layout.layers.grouping.villages_in[cell][layer] == village
   proved require @are_right(layout, village / width, cell + 1)
   claim @are_right(layout, village / width, cell + 1) and @has(cell, village % width)

@@ -12,16 +12,18 @@ pub data Section {
 
 pub fn Section.part_count(self) -> Size { @bounds.last() else 0 }
 
-// `counts` has how many parts each cell has. A layer has room for just the cells with a part in it.
-pub spec fn Section.is_for(self, counts: [u32]) -> Bool {
+// `part_counts` has how many parts each cell has. A layer has room for just the cells with a part
+// in it.
+pub spec fn Section.is_for(self, part_counts: [u32]) -> Bool {
   @bounds.first() == 0
-    and (every cell in @cells { cell < counts.size and counts[cell] < @bounds.size })
+    and (every cell in @cells { cell < part_counts.size and part_counts[cell] < @bounds.size })
     and (every layer, bound in @bounds {
       every earlier in 0..layer { @bounds[earlier] <= bound }
     })
     and every layer in 0..@bounds.size - 1 {
       room = @bounds[layer + 1] - @bounds[layer]
-      room <= @cells.size and every at, cell in @cells { (at < room) == (layer < counts[cell]) }
+      room <= @cells.size
+        and every at, cell in @cells { (at < room) == (layer < part_counts[cell]) }
     }
 }
 
@@ -32,10 +34,10 @@ spec fn are_distinct(cells: [u32]) -> Bool {
 }
 
 // It has each cell that has parts, just once.
-pub spec fn lists_each_once(order: [u32], counts: [u32]) -> Bool {
+pub spec fn lists_each_once(order: [u32], part_counts: [u32]) -> Bool {
   are_distinct(order)
-    and (every cell in order { cell < counts.size and counts[cell] > 0 })
-    and every cell, count in counts {
+    and (every cell in order { cell < part_counts.size and part_counts[cell] > 0 })
+    and every cell, count in part_counts {
       count == 0 or any listed in order { listed == cell }
     }
 }

@@ -89,7 +89,8 @@ pub fn Sums.new(cells: Cells, values: Values) -> Sums {
     sums = by_section[number].whole
     for at, cell in section.cells {
       invariant every each, (home, place) in layout.home_of {
-        (layout.layers.counts[each] > 0 and (home > number or (home == number and place >= at)))
+        (layout.layers.part_counts[each] > 0
+            and (home > number or (home == number and place >= at)))
           or is_whole(whole[each / block_size][each % block_size], cells, values, each)
       }
 

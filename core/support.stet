@@ -55,46 +55,46 @@ spec fn has_any(survey: Survey, counted: [Bool], village: Int) -> Bool {
 }
 
 // Whether each household counts, and is in this group.
-pub spec fn in_group(group_of: [u32], group: Int, counts: [Bool]) -> [Bool] {
+pub spec fn in_group(group_of: [u32], group: Int, counted: [Bool]) -> [Bool] {
   opaque
 
-  claim result.size == counts.size
-  claim every h, is_in in result { is_in == (counts[h] and group_of.get(h) == group) }
+  claim result.size == counted.size
+  claim every h, is_in in result { is_in == (counted[h] and group_of.get(h) == group) }
 
-  range_list(0, counts.size).map(h => counts[h] and group_of.get(h) == group)
+  range_list(0, counted.size).map(h => counted[h] and group_of.get(h) == group)
 }
 
-// Returns the support of each group. `group_of` and `counts` have an item for each household.
-pub fn by_group(survey: Survey, group_of: [u32], groups: Size, counts: [Bool]) -> List<Support> {
-  require counts.size == group_of.size
-  proved require counts.size == survey.weights.size and every group in group_of { group < groups }
+// Returns the support of each group. `group_of` and `counted` have an item for each household.
+pub fn by_group(survey: Survey, group_of: [u32], groups: Size, counted: [Bool]) -> List<Support> {
+  require counted.size == group_of.size
+  proved require counted.size == survey.weights.size and every group in group_of { group < groups }
   claim result.size == groups
-  claim every group, support in result { support.is_of(survey, in_group(group_of, group, counts)) }
+  claim every group, support in result { support.is_of(survey, in_group(group_of, group, counted)) }
 
   var households = List.filled(groups, 0)
   for household, group in group_of {
     invariant every each, count in households {
       count <= household
-        and count == range_list(0, household).count(h => in_group(group_of, each, counts)[h])
+        and count == range_list(0, household).count(h => in_group(group_of, each, counted)[h])
     }
 
-    households[group] += Int(counts[household])
+    households[group] += Int(counted[household])
   }
 
-  villages = count_villages(survey, group_of, groups, counts)
+  villages = count_villages(survey, group_of, groups, counted)
   List.filled_by(groups, group => Support {
     households: households[group],
     villages: villages[group],
   })
 }
 
-fn count_villages(survey: Survey, group_of: [u32], groups: Size, counts: [Bool]) -> List<Int> {
-  require counts.size == group_of.size
-  proved require counts.size == survey.weights.size and every group in group_of { group < groups }
+fn count_villages(survey: Survey, group_of: [u32], groups: Size, counted: [Bool]) -> List<Int> {
+  require counted.size == group_of.size
+  proved require counted.size == survey.weights.size and every group in group_of { group < groups }
   claim result.size == groups
   claim every group, count in result {
     count == range_list(0, survey.villages.size)
-      .count(village => has_any(survey, in_group(group_of, group, counts), village))
+      .count(village => has_any(survey, in_group(group_of, group, counted), village))
   }
 
   Roster { by_village, starts, .. } = survey.roster
@@ -104,7 +104,7 @@ fn count_villages(survey: Survey, group_of: [u32], groups: Size, counts: [Bool])
       last_village[group] < village
         and count <= village
         and count == range_list(0, village)
-          .count(each => has_any(survey, in_group(group_of, group, counts), each))
+          .count(each => has_any(survey, in_group(group_of, group, counted), each))
     }
 
     spec before = villages
@@ -112,18 +112,18 @@ fn count_villages(survey: Survey, group_of: [u32], groups: Size, counts: [Bool])
       invariant every group, last in last_village {
         last <= village
           and villages[group] == before[group] + Int(last == village)
-          and (last < village or has_any(survey, in_group(group_of, group, counts), village))
+          and (last < village or has_any(survey, in_group(group_of, group, counted), village))
       }
 
       invariant every h, group in group_of {
-        if counts[h] and survey.village_of[h] == village and survey.roster.place_of[h] < place {
+        if counted[h] and survey.village_of[h] == village and survey.roster.place_of[h] < place {
           last_village[group] == village
         }
       }
 
       household = by_village[place]
       group = group_of[household]
-      if counts[household] {
+      if counted[household] {
         villages[group] += Int(last_village[group] != village)
         last_village[group] = village
       }
@@ -226,23 +226,23 @@ pub fn thin(
   proved require survey.describes(given) and weights.size == given.size
   claim are_the_thin(result, survey, given, weights, minimum, has_unexplained_miss)
 
-  counts = weights.map(weight => weight > 0.0)
+  counted = weights.map(weight => weight > 0.0)
   var found = List<Thin>()
   for at, variable in survey.variables {
     prove every number, (category, _) in variable.totals {
-      in_group(survey.category_of[at], number, counts) == in_category(given, weights, at, category)
+      in_group(survey.category_of[at], number, counted) == in_category(given, weights, at, category)
     } by {
       // A household has a category's number exactly if it gave that category's name.
       survey.numbers_match_names(given, at, number)
     }
 
-    supports = by_group(survey, survey.category_of[at], variable.totals.size, counts)
+    supports = by_group(survey, survey.category_of[at], variable.totals.size, counted)
 
     // Most variables have no thin category, and so no need of effective counts.
     if not has_unexplained_miss and supports.all(support => support.is_enough(minimum)) { continue }
 
     effective_counts =
-      effective.by_group(weights, survey.category_of[at], variable.totals.size, counts)
+      effective.by_group(weights, survey.category_of[at], variable.totals.size, counted)
     for number, (category, _) in variable.totals {
       Support { households, villages } = supports[number]
       effective_households = effective_counts[number]

@@ -131,24 +131,24 @@ pub fn values(
   weights: [F64],
   village_of: [u32],
   villages: Size,
-  counts: [Bool],
+  counted: [Bool],
 ) -> List<F64?> {
   proved require measures.is_valid(measure, weights.size)
-  proved require village_of.size == weights.size and counts.size == weights.size
+  proved require village_of.size == weights.size and counted.size == weights.size
   proved require every village in village_of { village < villages }
   claim result.size == villages
   claim every village, value in result {
-    identical(value, value_of(measure, weights, in_group(village_of, village, counts)))
+    identical(value, value_of(measure, weights, in_group(village_of, village, counted)))
   }
 
   match measure {
     :mean(answers) =>
-      add_up(answers, weights, village_of, villages, counts).map(sum => sum.over(sum.weight))
+      add_up(answers, weights, village_of, villages, counted).map(sum => sum.over(sum.weight))
     :total(answers) =>
-      add_up(answers, weights, village_of, villages, counts).map(sum => some(sum.total))
+      add_up(answers, weights, village_of, villages, counted).map(sum => some(sum.total))
     :ratio(numerators, denominators) => {
-      above = add_up(numerators, weights, village_of, villages, counts)
-      below = add_up(denominators, weights, village_of, villages, counts)
+      above = add_up(numerators, weights, village_of, villages, counted)
+      below = add_up(denominators, weights, village_of, villages, counted)
       List<F64?>.filled_by(villages, village => above[village].over(below[village].total))
     }
   }
@@ -166,25 +166,25 @@ fn add_up(
   weights: [F64],
   village_of: [u32],
   villages: Size,
-  counts: [Bool],
+  counted: [Bool],
 ) -> List<Sum> {
   require numbers.size == village_of.size,
     weights.size == village_of.size,
-    counts.size == village_of.size
+    counted.size == village_of.size
   proved require every village in village_of { village < villages }
   claim result.size == villages
   claim every village, sum in result {
-    identical(sum, sum_of(numbers, weights, in_group(village_of, village, counts), counts.size))
+    identical(sum, sum_of(numbers, weights, in_group(village_of, village, counted), counted.size))
   }
 
   var sums = List.filled(villages, Sum { weight: 0.0, total: 0.0 })
   for h, village in village_of {
     // Each village has the sum of its own households so far.
     invariant every each, sum in sums {
-      identical(sum, sum_of(numbers, weights, in_group(village_of, each, counts), h))
+      identical(sum, sum_of(numbers, weights, in_group(village_of, each, counted), h))
     }
 
-    if counts[h] and numbers[h] is some(number) {
+    if counted[h] and numbers[h] is some(number) {
       sums[village].weight += weights[h]
       sums[village].total += weights[h] * number
     }

@@ -4,7 +4,7 @@ spec fn is_a_part(layout: Layout, number: Int, at: Int, layer: Int) -> Bool {
   layout.is_valid()
     and 0 <= number < layout.sections.size
     and 0 <= at < layout.sections[number].cells.size
-    and 0 <= layer < layout.layers.counts[layout.sections[number].cells[at]]
+    and 0 <= layer < layout.layers.part_counts[layout.sections[number].cells[at]]
 }
 
 // The members that are added into a part's place are its own households, in order.
