@@ -37,7 +37,7 @@ fn Weighting.judge(self, findings: Findings) -> List<Estimate> {
 
   terms = @find_terms()
   parallel.filled_by(findings.backings.size, group => {
-    jackknife.estimate(findings.evidence(group), terms)
+    withholding.estimate(findings.evidence(group), terms)
   })
 }
 

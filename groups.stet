@@ -58,7 +58,7 @@ fn Weighting.estimate_unless_thin(
   claim if @estimate_group(labels, name, measure) returns own { identical(result, own) }
   claim @rests_on_enough(result, basis)
 
-  if jackknife.shortfall(own_support, @options.minimum_households) is some(reason) {
+  if withholding.shortfall(own_support, @options.minimum_households) is some(reason) {
     return :withheld(reason)
   }
 
@@ -69,7 +69,7 @@ fn Weighting.estimate_group(self, labels: [Text?], name: Str, measure: Measure) 
   proved require @accepts(labels, measure)
   claim @gives_group(result, measure, labeling.members(labels, name))
 
-  jackknife.estimate(@gather_group(labels, name, measure), @find_terms())
+  withholding.estimate(@gather_group(labels, name, measure), @find_terms())
 }
 
 // Estimates the first group's measure minus the second's. Each replicate has a gap of its own, so
@@ -84,7 +84,7 @@ pub fn Weighting.gap(self, labels: [Text?], first: Str, second: Str, measure: Me
   claim if succeeds {
     if @estimate_group(labels, first, measure) returns one {
       if @estimate_group(labels, second, measure) returns other {
-        jackknife.is_difference(result, one, other)
+        gaps.is_difference(result, one, other)
       }
     }
   }
@@ -109,7 +109,7 @@ pub fn Weighting.gap(self, labels: [Text?], first: Str, second: Str, measure: Me
 
   prove are_differences(evidence.values, a.values, b.values)
   terms = @find_terms()
-  jackknife.difference(jackknife.estimate(a, terms), jackknife.estimate(b, terms), evidence, terms)
+  gaps.difference(withholding.estimate(a, terms), withholding.estimate(b, terms), evidence, terms)
 }
 
 fn Weighting.support_of_both(

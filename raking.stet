@@ -11,8 +11,10 @@ import parallel
 import ./core/blocks { Axis }
 import ./core/cells { Cells }
 import ./core/effective
+import ./core/estimates
 import ./core/evidence { Backing, Evidence, Terms }
 import ./core/freedom
+import ./core/gaps
 import ./core/jackknife
 import ./core/job { Job }
 import ./core/labeling { Labeling }
@@ -28,16 +30,17 @@ import ./core/tally { Sample }
 import ./core/totals
 import ./core/village_figures
 import ./core/weights
+import ./core/withholding
 
 pub type Household = survey.Household
 pub type Variable = survey.Variable
 pub type Problem = survey.Problem
 pub type Unmet = totals.Unmet
 pub type Thin = support.Thin
-pub type Statistic = jackknife.Statistic
-pub type Estimate = jackknife.Estimate
-pub type Figure = jackknife.Figure
-pub type Reason = jackknife.Reason
+pub type Statistic = estimates.Statistic
+pub type Estimate = estimates.Estimate
+pub type Figure = estimates.Figure
+pub type Reason = estimates.Reason
 pub type BadAnswers = survey.BadAnswers
 
 pub type Confidence = student.Confidence

@@ -160,7 +160,7 @@ spec fn Weighting.has_effective_count(self, counted: [Bool], count: Int?) -> Boo
 }
 
 spec fn Weighting.follows(self, estimate: Estimate, evidence: Evidence) -> Bool {
-  jackknife.is_right(estimate, evidence, @terms())
+  withholding.is_right(estimate, evidence, @terms())
 }
 
 // The ratio has the counts that a mean of its remaining households has, and its own values.

@@ -3,8 +3,8 @@
 import parallel
 import ./blocks { Axis, Division, block_size }
 import ./cells { Cells }
+import ./estimates { Statistic }
 import ./factors { Factors }
-import ./jackknife { Statistic }
 import ./job { Job }
 import ./lanes { Iterations, Outcome, Plan, Row, width }
 import ./model

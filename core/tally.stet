@@ -2,8 +2,8 @@
 
 import ./blocks { Division, block_size }
 import ./cells { Cells }
+import ./estimates { Statistic }
 import ./factors { Factors, Packed }
-import ./jackknife { Statistic }
 import ./lanes { Row, add, times, width }
 import ./model
 import ./places { Places }

@@ -1,9 +1,10 @@
 // A village's own figure. Its replicate leaves out all of its households, so it has no margin of
 // error, and its type has no field that could be read as one.
 
+import ./estimates { Estimate, Reason }
 import ./evidence { Terms }
-import ./jackknife { Estimate, Reason }
 import ./measures { Measure }
+import ./printing
 import ./support { in_group }
 import ./tally { least_weight_for_a_mean }
 
@@ -21,8 +22,8 @@ VillageEstimate is Shown {
   fn text(self) -> Text {
     match self {
       :published(figure) => {
-        value = jackknife.written(figure.value, figure.value.abs())
-        "{value} (no margin of error){jackknife.warning(figure.meets_totals)}"
+        value = printing.written(figure.value, figure.value.abs())
+        "{value} (no margin of error){printing.warning(figure.meets_totals)}"
       }
       :withheld(reason) => "{Estimate.withheld(reason)}"
     }
