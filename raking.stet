@@ -27,6 +27,7 @@ import ./core/sums { Sums, Values }
 import ./core/support { Support }
 import ./core/survey { Survey }
 import ./core/tally { Sample }
+import ./core/thin_categories
 import ./core/totals
 import ./core/village_figures
 import ./core/weights
@@ -36,7 +37,7 @@ pub type Household = survey.Household
 pub type Variable = survey.Variable
 pub type Problem = survey.Problem
 pub type Unmet = totals.Unmet
-pub type Thin = support.Thin
+pub type Thin = thin_categories.Thin
 pub type Statistic = estimates.Statistic
 pub type Estimate = estimates.Estimate
 pub type Figure = estimates.Figure
@@ -100,7 +101,7 @@ pub type Weighting {
     == totals.is_any_unexplained(@unmet, @survey.variables, @options.tolerance)
   // The thin categories are the ones with too few households, or with fewer than two villages.
   // While there's an unexplained miss, so are those with too low an effective count.
-  claim support.are_the_thin(
+  claim thin_categories.are_the_thin(
     @thin, @survey, @households, @weights, @options.minimum_households, @has_unexplained_miss,
   )
 
@@ -148,7 +149,7 @@ pub fn rake(
   job: ProofOnly<Job> = proof_only(job_for(survey, cells, options))
   (iterations, unmet) = ending(survey, outcomes, full, options, job)
   has_unexplained_miss = totals.has_unexplained(unmet, survey.variables, options.tolerance)
-  thin = support.thin(
+  thin = thin_categories.find(
     survey,
     weights,
     options.minimum_households,
