@@ -30,7 +30,7 @@ pub fn Weighting.breakdown(self, labels: [Text?], measure: Measure) -> List<(Tex
   }
 
   labeling.check_count(labels, @weights.size)
-  measures.check(measure, @survey)
+  measures.check(measure, @weights.size)
   Labeling { names, number_of } = Labeling.new(labels)
   counted = @find_counted(measure)
   supports = support.by_group(@survey, number_of, names.size + 1, counted)
@@ -95,7 +95,7 @@ pub fn Weighting.gap(self, labels: [Text?], first: Str, second: Str, measure: Me
 
   labeling.check_count(labels, @weights.size)
   labeling.check_pair(labels, first, second)
-  measures.check(measure, @survey)
+  measures.check(measure, @weights.size)
 
   (a, b) = (@gather_group(labels, first, measure), @gather_group(labels, second, measure))
   evidence = Evidence {

@@ -42,7 +42,7 @@ pub type Statistic = estimates.Statistic
 pub type Estimate = estimates.Estimate
 pub type Figure = estimates.Figure
 pub type Reason = estimates.Reason
-pub type BadAnswers = survey.BadAnswers
+pub type BadAnswers = measures.BadAnswers
 
 pub type Confidence = student.Confidence
 pub type Iterations = lanes.Iterations
@@ -240,7 +240,7 @@ pub fn Weighting.replicate_weights(self, replicate: Size) -> List<Weight> {
 // is none is left out, which is also how to ask about only some of them.
 pub fn Weighting.estimate(self, statistic: Statistic, answers: [F64?]) -> Estimate
     fails BadAnswers {
-  claim succeeds == survey.are_answers(answers, @weights.size)
+  claim succeeds == measures.are_answers(answers, @weights.size)
   claim if succeeds { @gives(result, statistic, answers, none, 0) }
 
   @check_and_estimate(statistic, answers, none)[0]
@@ -261,7 +261,7 @@ pub fn Weighting.estimate_by(
   answers: [F64?],
 ) -> List<(Text, Estimate)> fails BadAnswers | UnknownVariable {
   claim succeeds
-    == (survey.are_answers(answers, @weights.size)
+    == (measures.are_answers(answers, @weights.size)
       and any each in @survey.variables { each.name == variable })
   claim if succeeds and @survey.variables.find_where(each => each.name == variable) is some(at) {
     result.size == @survey.variables[at].totals.size and every number, (name, estimate) in result {
@@ -293,7 +293,7 @@ fn Weighting.check_and_estimate(
   variable: Size?,
 ) -> List<Estimate> fails BadAnswers {
   proved require @has_variable(variable)
-  claim succeeds == survey.are_answers(answers, @weights.size)
+  claim succeeds == measures.are_answers(answers, @weights.size)
   claim if succeeds {
     result.size == @group_count(variable)
       and every group, estimate in result { @gives(estimate, statistic, answers, variable, group) }
@@ -309,12 +309,12 @@ fn Weighting.check_and_estimate(
     }
   }
 
-  @survey.check_count(answers)
+  measures.check_count(answers, @weights.size)
 
   // Gathering an answer that's out of range does no harm, so one core checks them meanwhile.
   (findings, _) = parallel.both_complete(
     () => @gather(statistic, answers, variable),
-    () => survey.check_range(answers),
+    () => measures.check_range(answers),
   )
 
   @judge(findings)

@@ -35,7 +35,7 @@ pub fn Weighting.by_village(self, measure: Measure) -> List<(Text, VillageEstima
     }
   }
 
-  measures.check(measure, @survey)
+  measures.check(measure, @weights.size)
   (names, village_of) = (@survey.villages, @survey.village_of)
   counted = @find_counted(measure)
   prove every at, name in names {

@@ -1,12 +1,24 @@
 // Checks the numbers that an estimate is made from, and finds the households that it leaves out.
 
-import ./survey { BadAnswers, Survey, is_amount, largest, smallest }
+import ./survey { is_amount, largest, smallest }
 
 // What to estimate for a group. Each list has an item for every household in the survey.
 pub type Measure =
   | mean(answers: [F64?])
   | total(answers: [F64?])
   | ratio(numerators: [F64?], denominators: [F64?])
+
+pub type BadAnswers = wrong_count(answers: Int, households: Int) | out_of_range(household: Int)
+
+BadAnswers is Shown {
+  fn text(self) -> Text {
+    match self {
+      :wrong_count(answers, households) => "there are {answers} answers for {households} households"
+      :out_of_range(household) =>
+        "the answer of household {household} has to be a number from -{largest} to {largest}"
+    }
+  }
+}
 
 pub type BadRatio =
   | wrong_counts(numerators: Int, denominators: Int, households: Int)
@@ -31,26 +43,45 @@ BadRatio is Shown {
 
 pub spec fn is_valid(measure: Measure, households: Int) -> Bool {
   match measure {
-    :mean(answers) | :total(answers) => survey.are_answers(answers, households)
+    :mean(answers) | :total(answers) => are_answers(answers, households)
     :ratio(numerators, denominators) => is_ratio(numerators, denominators, households)
   }
 }
 
-pub fn check(measure: Measure, of: Survey) fails BadAnswers | BadRatio {
-  claim succeeds == is_valid(measure, of.weights.size)
+pub fn check(measure: Measure, households: Size) fails BadAnswers | BadRatio {
+  claim succeeds == is_valid(measure, households)
 
   match measure {
     :mean(answers) | :total(answers) => {
-      of.check_count(answers)
-      survey.check_range(answers)
+      check_count(answers, households)
+      check_range(answers)
     }
-    :ratio(numerators, denominators) => check_ratio(numerators, denominators, of.weights.size)
+    :ratio(numerators, denominators) => check_ratio(numerators, denominators, households)
+  }
+}
+
+pub spec fn are_answers(answers: [F64?], households: Int) -> Bool {
+  answers.size == households and every answer in answers {
+    if answer is some(number) { number.abs() <= 1e50 }
+  }
+}
+
+// A question needs an answer for each household, even if it's none.
+pub fn check_count(answers: [F64?], households: Size) fails BadAnswers {
+  if answers.size != households { fail :wrong_count(answers.size, households) }
+}
+
+pub fn check_range(answers: [F64?]) fails BadAnswers {
+  claim succeeds == are_answers(answers, answers.size)
+
+  for household, answer in answers {
+    if answer is some(number) and not number.abs() <= largest { fail :out_of_range(household) }
   }
 }
 
 // What a ratio's numbers have to be, to be accepted.
 pub spec fn is_ratio(numerators: [F64?], denominators: [F64?], households: Int) -> Bool {
-  survey.are_answers(numerators, households)
+  are_answers(numerators, households)
     and denominators.size == households
     and every h, denominator in denominators { may_divide(numerators[h], denominator) }
 }

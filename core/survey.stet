@@ -1,4 +1,4 @@
-// Checks what a caller passes in, and replaces its names with numbers.
+// Checks a caller's households and variables, and replaces their names with numbers.
 
 import parallel
 import ./numbering { narrow }
@@ -47,18 +47,6 @@ Problem is Shown {
       :too_few_villages => "replicates need at least two villages"
       :zero_total(variable, category) =>
         "the total for {variable} {category} is 0, but it has a household with some weight"
-    }
-  }
-}
-
-pub type BadAnswers = wrong_count(answers: Int, households: Int) | out_of_range(household: Int)
-
-BadAnswers is Shown {
-  fn text(self) -> Text {
-    match self {
-      :wrong_count(answers, households) => "there are {answers} answers for {households} households"
-      :out_of_range(household) =>
-        "the answer of household {household} has to be a number from -{largest} to {largest}"
     }
   }
 }
@@ -375,25 +363,6 @@ fn number_categories(variables: [Variable]) -> List<Map<Text, Size>> fails Probl
   }
 
   all_numbers
-}
-
-pub spec fn are_answers(answers: [F64?], households: Int) -> Bool {
-  answers.size == households and every answer in answers {
-    if answer is some(number) { number.abs() <= 1e50 }
-  }
-}
-
-// A question needs an answer for each household, even if it's none.
-pub fn Survey.check_count(self, answers: [F64?]) fails BadAnswers {
-  if answers.size != @weights.size { fail :wrong_count(answers.size, @weights.size) }
-}
-
-pub fn check_range(answers: [F64?]) fails BadAnswers {
-  claim succeeds == are_answers(answers, answers.size)
-
-  for household, answer in answers {
-    if answer is some(number) and not number.abs() <= largest { fail :out_of_range(household) }
-  }
 }
 
 pub fn is_amount(number: F64) -> Bool { number == 0.0 or smallest <= number <= largest }
