@@ -8,30 +8,30 @@ must only panic explicitly
 part gathering, groups, ratios, rules, villages
 
 import parallel
-import ./core/blocks { Axis }
-import ./core/cells { Cells }
-import ./core/effective
-import ./core/estimates
-import ./core/evidence { Backing, Evidence, Terms }
-import ./core/freedom
-import ./core/gaps
-import ./core/jackknife
-import ./core/job { Job }
-import ./core/labeling { Labeling }
-import ./core/lanes
-import ./core/measures
-import ./core/roster { Roster }
-import ./core/samples { Outcomes, Samples, Tallies }
-import ./core/student
-import ./core/sums { Sums, Values }
-import ./core/support { Support }
-import ./core/survey { Survey }
-import ./core/tally { Sample }
-import ./core/thin_categories
-import ./core/totals
-import ./core/village_figures
-import ./core/weights
-import ./core/withholding
+import ./core/definitions/job { Job }
+import ./core/input/labeling { Labeling }
+import ./core/input/measures
+import ./core/input/survey { Survey }
+import ./core/speed/blocks { Axis }
+import ./core/speed/cells { Cells }
+import ./core/speed/lanes
+import ./core/speed/roster { Roster }
+import ./core/speed/samples { Outcomes, Samples, Tallies }
+import ./core/speed/sums { Sums, Values }
+import ./core/speed/tally { Sample }
+import ./core/speed/weights
+import ./core/statistics/effective
+import ./core/statistics/estimates
+import ./core/statistics/evidence { Backing, Evidence, Terms }
+import ./core/statistics/freedom
+import ./core/statistics/gaps
+import ./core/statistics/jackknife
+import ./core/statistics/student
+import ./core/statistics/support { Support }
+import ./core/statistics/thin_categories
+import ./core/statistics/totals
+import ./core/statistics/village_figures
+import ./core/statistics/withholding
 
 pub type Household = survey.Household
 pub type Variable = survey.Variable

@@ -2,8 +2,8 @@
 // of every sum, and shares no arithmetic with the code that it checks.
 
 import raking { Estimate, Figure, Household, Options, Statistic, Unmet, Variable, Weighting }
-import ../core/blocks { Axis }
 import ../core/plain
+import ../core/speed/blocks { Axis }
 
 // A cell is a list of these, in the order of their villages.
 data Part { village: Int, households: List<Int> }

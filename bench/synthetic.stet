@@ -2,8 +2,8 @@
 
 import raking { Household, Options, Variable }
 import random
-import ../core/blocks { Axis }
 import ../core/plain
+import ../core/speed/blocks { Axis }
 
 pub data Synthetic { households: List<Household>, variables: List<Variable>, uses_net: List<F64?> }
 

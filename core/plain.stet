@@ -2,11 +2,11 @@
 // benchmark run this, and it shares no arithmetic with the code that it checks.
 
 import math { pi }
-import ./blocks { Axis }
-import ./lanes { Iterations }
-import ./model
-import ./series
-import ./student { Confidence }
+import ./definitions/model
+import ./definitions/series
+import ./speed/blocks { Axis }
+import ./speed/lanes { Iterations }
+import ./statistics/student { Confidence }
 
 // Returns the number of iterations that it took.
 pub fn rake(edit weights: [F64], axes: [Axis], tolerance: F64, limit: Iterations) -> Int {

@@ -1,4 +1,4 @@
-import ./survey { Survey }
+import ../input/survey { Survey }
 
 // A table of eight categories by six, with a household in every cell.
 fn full_table() -> Cells {

@@ -2,9 +2,9 @@
 // weight, over the part of it that's in their heaviest village. That's rounded to the nearest whole
 // number, and the degrees of freedom are one fewer, but at least 1.
 
-import ./roster { Roster }
+import ../input/survey { Survey }
+import ../speed/roster { Roster }
 import ./support { in_group }
-import ./survey { Survey }
 
 pub type Degrees = Int where it >= 1
 

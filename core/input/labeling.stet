@@ -1,6 +1,6 @@
 // Checks the labels that a caller gives to households, and replaces them with numbers.
 
-import ./numbering { narrow }
+import ../speed/numbering { narrow }
 
 pub type BadLabels = wrong_label_count(labels: Int, households: Int)
 

@@ -1,5 +1,5 @@
 import random
-import ./survey { Household, Variable }
+import ../input/survey { Household, Variable }
 
 // Its weights are whole numbers, so their sums are exact in any order.
 pub fn random_survey(seed: u64, villages: Size) -> Survey {

@@ -3,11 +3,11 @@
 part proofs/sums
 
 import parallel
+import ../definitions/omission { forward }
 import ./blocks { block_size }
 import ./cells { Cells }
 import ./lanes { Row, width }
 import ./omitted { are_rising }
-import ./omission { forward }
 import ./parts { Parts }
 import ./section_sums { SectionSums, column }
 

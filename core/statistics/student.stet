@@ -1,9 +1,9 @@
 // Student's t distribution, which widens a margin of error that rests on few villages.
 
 import math { pi }
-import ./lanes { Row, add, times, width }
-import ./plain
-import ./series
+import ../definitions/series
+import ../plain
+import ../speed/lanes { Row, add, times, width }
 
 pub type Confidence = F64 where 0.0 < it < 1.0
 

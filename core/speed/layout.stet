@@ -1,10 +1,10 @@
 // Says where each part is kept.
 
+import ../definitions/omission { Grouping }
+import ../input/survey { Survey }
 import ./numbering { narrow }
-import ./omission { Grouping }
 import ./roster { Roster }
 import ./sections { Section }
-import ./survey { Survey }
 
 // A cell's parts are in the order of their villages. `part_counts` has how many each cell has,
 // and `layer_of` has which of them each household is in.

@@ -5,10 +5,10 @@
 // out of the stored weights. They're then *owed*, and the next pass applies them before its own.
 
 import parallel
+import ../definitions/schedule { Items, Route, Schedule }
 import ./blocks { Axis, Division, block_size }
 import ./numbering { narrow }
 import ./pairing { Leg, Step }
-import ./schedule { Items, Route, Schedule }
 
 // A pass only stores the weights if it has an axis of its `own`.
 pub data Pass {

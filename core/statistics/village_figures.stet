@@ -1,12 +1,12 @@
 // A village's own figure. Its replicate leaves out all of its households, so it has no margin of
 // error, and its type has no field that could be read as one.
 
+import ../input/measures { Measure }
+import ../speed/tally { least_weight_for_a_mean }
 import ./estimates { Estimate, Reason }
 import ./evidence { Terms }
-import ./measures { Measure }
 import ./printing
 import ./support { in_group }
-import ./tally { least_weight_for_a_mean }
 
 pub type VillageEstimate = published(VillageFigure) | withheld(Reason)
 

@@ -1,6 +1,6 @@
 // Raking a whole survey, as a definition for proofs. Samples are numbered as in cells.stet.
 
-import ./blocks { Axis }
+import ../speed/blocks { Axis }
 import ./model
 import ./omission { Grouping }
 

@@ -1,5 +1,5 @@
 import random
-import ./plain
+import ../plain
 
 // Plans and rakes a single batch, with spare cells to fill its last block.
 fn rake(edit weights: [Row], axes: [Axis], tolerance: F64, limit: Iterations) -> Outcome {

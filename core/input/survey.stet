@@ -1,8 +1,8 @@
 // Checks a caller's households and variables, and replaces their names with numbers.
 
 import parallel
-import ./numbering { narrow }
-import ./roster { Roster }
+import ../speed/numbering { narrow }
+import ../speed/roster { Roster }
 
 // Far beyond any survey. Between these, no sum, ratio or square of the inputs overflows an F64.
 pub const largest = 1e50

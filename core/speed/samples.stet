@@ -1,13 +1,13 @@
 // Rakes the full sample and every replicate, with the batches spread over the cores.
 
 import parallel
+import ../definitions/job { Job }
+import ../definitions/model
+import ../statistics/estimates { Statistic }
 import ./blocks { Axis, Division, block_size }
 import ./cells { Cells }
-import ./estimates { Statistic }
 import ./factors { Factors }
-import ./job { Job }
 import ./lanes { Iterations, Outcome, Plan, Row, width }
-import ./model
 import ./sums { BatchSums, Sums, Values }
 import ./tally { Sample }
 

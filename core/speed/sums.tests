@@ -1,5 +1,5 @@
+import ../input/survey { Household, Survey, Variable }
 import ./cells { random_survey }
-import ./survey { Household, Survey, Variable }
 
 fn rows(cells: Cells, weights: [F64], batch: Size) -> List<Row> {
   values = Values { weights }

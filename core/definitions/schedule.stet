@@ -1,8 +1,8 @@
 // What it means for a pass's legs to visit each category's cells once, and in order. Only proofs
 // use this.
 
-import ./blocks { block_size }
-import ./pairing { Leg, Step }
+import ../speed/blocks { block_size }
+import ../speed/pairing { Leg, Step }
 
 // The first cell of each item, for each category.
 pub spec data Items { category_of: List<u32>, size: Int, firsts: List<List<u32>> }

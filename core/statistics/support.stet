@@ -1,7 +1,7 @@
 // Counts the households and villages that a category or an estimate rests on.
 
-import ./roster { Roster }
-import ./survey { Survey }
+import ../input/survey { Survey }
+import ../speed/roster { Roster }
 
 pub data Support { households: Int, villages: Int }
 

@@ -1,11 +1,11 @@
 // Applies a batch's factors to the cells' sums, and adds them up within groups of cells.
 
+import ../definitions/model
+import ../statistics/estimates { Statistic }
 import ./blocks { Division, block_size }
 import ./cells { Cells }
-import ./estimates { Statistic }
 import ./factors { Factors, Packed }
 import ./lanes { Row, add, times, width }
-import ./model
 import ./places { Places }
 import ./sums { BatchSums, Rows, Values }
 

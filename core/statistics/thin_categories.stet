@@ -1,8 +1,8 @@
 // Finds the categories that are too thin to trust.
 
+import ../input/survey { Household, Survey }
 import ./effective
 import ./support { Support, household_count, in_group, village_count }
-import ./survey { Household, Survey }
 
 // A category that has too few households to trust, or has them all in one village.
 // While the full sample has an unexplained miss, too low an effective count also makes it thin.

@@ -1,7 +1,7 @@
 // Raking one sample, as a definition for proofs. Both lanes.stet and plain.stet are proved to
 // follow it, rounding and all.
 
-import ./blocks { Axis }
+import ../speed/blocks { Axis }
 
 // Adds up a category's weights in order, among the first few cells.
 pub spec fn sum(weights: [F64], category_of: [u32], category: Int, cells: Int) -> F64 {

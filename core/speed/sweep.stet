@@ -1,11 +1,11 @@
 // Makes one pass over a batch's cells: scales them, and adds up each category's.
 
+import ../definitions/model
+import ../definitions/schedule { Route }
 import ./blocks { Division, block_size, is_steady }
 import ./lanes { Row, add, times, width }
-import ./model
 import ./pairing { Leg, Step }
 import ./passes { Pass }
-import ./schedule { Route }
 
 // What a pass has to do. `after` has each lane's weights, once its ratios are applied.
 pub spec data Task { route: Route, stores: Bool, before: List<Row>, after: List<List<F64>> }

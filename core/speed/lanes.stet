@@ -6,9 +6,9 @@
 
 part plan, proofs/lanes
 
+import ../definitions/model
 import ./blocks { Axis, Division, block_size }
 import ./lane_sets { has_lane }
-import ./model
 import ./passes { Pass, Passes }
 import ./sweep { Task }
 

@@ -11,15 +11,15 @@
 // Sample n leaves out village n, and the full sample is the one after the last village. Samples
 // come in batches of `width`, and any spare lanes in the last batch repeat the full sample.
 
+import ../definitions/omission { Grouping }
+import ../input/survey { Survey }
 import ./blocks { block_size }
 import ./combinations { Combinations }
 import ./lanes { width }
 import ./numbering { narrow }
-import ./omission { Grouping }
 import ./parts { Parts }
 import ./places { Places }
 import ./sections
-import ./survey { Survey }
 import ./weights { Membership }
 
 pub type Cells {

@@ -2,8 +2,8 @@
 
 part proofs/section_sums
 
+import ../definitions/omission { backward, forward }
 import ./layout { Layout }
-import ./omission { backward, forward }
 import ./parts { Member, are_members, end_of, is_in_section }
 import ./sections { Section }
 import ./sums { Pair, Values }

@@ -1,11 +1,11 @@
 // Finds each cell's parts, and which of them each batch leaves out.
 
-import ./omitted { Omitted }
+import ../input/survey { Survey }
 import ./lanes { width }
 import ./layout { Layout }
 import ./numbering { narrow }
+import ./omitted { Omitted }
 import ./sections { Section }
-import ./survey { Survey }
 
 pub data Parts {
   sections: List<Section>,

@@ -1,7 +1,7 @@
 // Names the totals that a sample misses, and finds whether the tables' different sums explain them.
 
-import ./lanes
-import ./survey { Variable }
+import ../input/survey { Variable }
+import ../speed/lanes
 
 // `reached` is what the category's weights add up to.
 pub data Unmet { variable: Text, category: Text, total: F64, reached: F64 }

@@ -1,9 +1,9 @@
 // Divides a pass into legs, which each add up two categories.
 
+import ../definitions/schedule { Route, Schedule }
 import ./blocks { Axis }
 import ./numbering { narrow }
 import ./passes { categories_on }
-import ./schedule { Route, Schedule }
 
 // An item is a block, or a single cell if the axis that's added up is mixed. A step has its first
 // cell, and its categories on the pass's other two axes, so that finding its ratios takes one load
