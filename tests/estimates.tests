@@ -1,8 +1,9 @@
 import raking { Options, Statistic, Variable, Weighting }
 import random
 import ./nets
-import ./surveys { figure, home, is_close, only, random_answers, random_case }
+import ./surveys { Case, figure, home, is_close, only, random_answers, random_case }
 import ./textbook
+import ./vanishing { few_young }
 
 const everyone = Variable { name: "all", totals: [("all", 100.0)] }
 
@@ -174,19 +175,11 @@ test "the most extreme inputs give a finite figure, or none" (
   }
 }
 
-// The south is all young, and needs more than the young total. So each iteration shrinks the young
-// of the north, until they reach 0. Without the south's village, they have that whole total.
+// Without the south's village, the young of the north have the whole young total.
 test "a replicate keeps a household that only the full sample takes to 0" {
-  households = [
-    home("a", ["north", "young"]),
-    home("a", ["north", "old"]),
-    home("b", ["north", "old"]),
-    home("c", ["south", "young"]),
-  ]
-
-  age = Variable { name: "age", totals: [("young", 10.0), ("old", 90.0)] }
+  households = vanishing.households(["a"], ["a", "b"], ["c"])
   options = Options { minimum_households: 1, max_iterations: each(100, 500) }
-  weighting = raking.rake(households, [surveys.district, age], options)
+  weighting = raking.rake(households, [surveys.district, few_young], options)
   expect (weighting.weights[0] == 0.0) == (options.max_iterations == 500)
   expect is_close(weighting.replicate_weights(2)[0], 10.0)
 
@@ -199,38 +192,20 @@ test "a replicate keeps a household that only the full sample takes to 0" {
   expect is_close(found.standard_error, textbook.standard_error(value, replicates))
 }
 
-// Without village c the south is all young, which takes the young of the north to 0.
+// Village c has the south's only old household, so weights vanish in just its replicate.
 test "an estimate is withheld if a replicate takes all its households to 0" {
-  households = [
-    home("a", ["north", "young"]),
-    home("b", ["north", "young"]),
-    home("a", ["north", "old"]),
-    home("b", ["north", "old"]),
-    home("b", ["south", "young"]),
-    home("c", ["south", "old"]),
-  ]
-
-  age = Variable { name: "age", totals: [("young", 10.0), ("old", 90.0)] }
+  households = vanishing.households(["a", "b"], ["a", "b"], ["b"]) + [home("c", ["south", "old"])]
   options = Options { minimum_households: 1, max_iterations: 500 }
-  weighting = raking.rake(households, [surveys.district, age], options)
+  weighting = raking.rake(households, [surveys.district, few_young], options)
   expect weighting.weights[0] > 1.0 and weighting.replicate_weights(2)[..2] == [0.0, 0.0]
   expect weighting.estimate(each(Statistic.all), [1.0, 2.0, none, none, none, none])
     == :withheld(:no_margin_of_error)
 }
 
-// The south is all young, and needs more than the young total. So each iteration shrinks the young
-// of the north, until a float has hardly any digits left for their weights.
 test "a mean is withheld once its households' weights are too small to work it out" {
-  var households = List<raking.Household>(), answers = List<F64?>()
-  for at in 0..30 {
-    for (district, age) in [("north", "young"), ("north", "old"), ("south", "young")] {
-      households.push(home("v{at % 6}", [district, age, "c{at / 2}"]))
-      answers.push(if district == "north" and age == "young" { 0.4 } else { none })
-    }
-  }
-
-  clinic = Variable { name: "clinic", totals: List.filled_by(15, at => ("c{at}", 100.0 / 15.0)) }
-  variables = [surveys.district, surveys.age, clinic]
+  villages = List.filled_by(30, at => "v{at % 6}")
+  Case { households, variables } = vanishing.with_clinics(villages, 15, surveys.age)
+  answers = List<F64?>.filled_by(90, h => if h < 30 { 0.4 } else { none })
   early = raking.rake(households, variables, Options { max_iterations: 1000 })
   expect "{early.estimate(:mean, answers)}" == "0.400 ± 0.000 (some totals are unmet)"
 
@@ -240,24 +215,16 @@ test "a mean is withheld once its households' weights are too small to work it o
 }
 
 test "however small the weights become, a mean is the textbook's or is withheld" (seed: u64) {
-  var rng = random.new(seed), households = List<raking.Household>(), answers = List<F64?>()
-  scale = [1e-49, 0.01, 1.0, 1.0, 1e49][rng.below(5)]
-  for at in 0..6 {
-    for (district, age) in [("north", "young"), ("north", "old"), ("south", "young")] {
-      households.push(home("v{at % 3}", [district, age, "c{at}"], scale * (0.5 + rng.float())))
-      answers.push(if district == "north" and age == "young" { rng.float() } else { none })
-    }
-  }
-
+  var rng = random.new(seed)
   young = 5.0 + 30.0 * rng.float()
-  variables = [
-    surveys.district,
-    Variable { name: "age", totals: [("young", young), ("old", 100.0 - young)] },
-    Variable { name: "clinic", totals: List.filled_by(6, at => ("c{at}", 100.0 / 6.0)) },
-  ]
+  age = Variable { name: "age", totals: [("young", young), ("old", 100.0 - young)] }
+  var case = vanishing.with_clinics(List.filled_by(6, at => "v{at % 3}"), 6, age)
+  scale = [1e-49, 0.01, 1.0, 1.0, 1e49][rng.below(5)]
+  for edit household in case.households { household.weight = scale * (0.5 + rng.float()) }
+  answers = List<F64?>.filled_by(18, h => if h < 6 { rng.float() } else { none })
 
   options = Options { minimum_households: 1, max_iterations: rng.between(1, 3000) }
-  weighting = raking.rake(households, variables, options)
+  weighting = raking.rake(case.households, case.variables, options)
   samples = [weighting.weights] + [0, 1, 2].map(at => weighting.replicate_weights(at))
   :published(found) = weighting.estimate(:mean, answers) else {
     expect weighting.weights[0] < 1e-190

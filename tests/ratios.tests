@@ -1,7 +1,8 @@
-import raking { BadRatio, Options, Variable }
+import raking { BadRatio, Options }
 import ./nets { changed, children, lines, under_net, with_counts }
-import ./surveys { figure, home, only, random_case, random_ratio, random_weighting }
+import ./surveys { figure, only, random_case, random_ratio, random_weighting }
 import ./textbook
+import ./vanishing
 
 test "a ratio leaves out a household with 0 over 0, but not one with 0 over 2" {
   expect with_counts(nets.weighting().ratio(under_net, children)) == "0.581 ± 0.450, 8 in 4"
@@ -96,19 +97,13 @@ test "a category's ratio is the one from its numbers alone" (seed: u64) {
   }
 }
 
-// The south is all young, and needs more than the young total. So each iteration shrinks the young
-// of the north, who are the only ones to answer.
 test "vanishing weights withhold a ratio just as they do a mean, whatever its denominators" {
-  households = ["a", "b"].flat_map(village => {
-    [["north", "young"], ["north", "old"], ["south", "young"]].map(cell => home(village, cell))
-  })
-
   (max_iterations, is_published) = each((1000, true), (1100, false))
   options = Options { minimum_households: 1, max_iterations }
-  weighting = raking.rake(households, [surveys.district, surveys.age], options)
+  weighting = vanishing.in_two_villages(surveys.age, options)
   expect 1e-220 < weighting.weights[0] < 1e-180
 
-  numerators: List<F64?> = [1.0, none, none, 3.0, none, none]
+  numerators: List<F64?> = [1.0, 3.0, none, none, none, none]
   denominator = each(1e-50, 1.0, 1e50)
   ratio = weighting.ratio(numerators, List<F64?>.filled(6, denominator))
   expect (weighting.estimate(:mean, numerators) is :published(_)) == is_published

@@ -1,6 +1,7 @@
 import raking { Options, Thin, Variable }
 import ./surveys { age, balanced, district, home, random_case }
 import ./textbook
+import ./vanishing
 
 fn at_least(minimum_households: raking.Minimum) -> Options {
   Options { minimum_households, max_iterations: 3 }
@@ -41,16 +42,9 @@ test "households that start with no weight aren't counted" {
     == [("north", 2), ("south", 2), ("young", 0)]
 }
 
-// The south is all young, and needs more than the young total. So each iteration shrinks the young
-// of the north, until they reach 0.
 test "households that raking takes to 0 aren't counted" {
-  households = ["Tala", "Oru"].flat_map(village => {
-    [["north", "young"], ["north", "old"], ["south", "young"]].map(cell => home(village, cell))
-  })
-
-  few_young = Variable { name: "age", totals: [("young", 10.0), ("old", 90.0)] }
   options = Options { minimum_households: 3, max_iterations: 500 }
-  weighting = raking.rake(households, [district, few_young], options)
+  weighting = vanishing.in_two_villages(vanishing.few_young, options)
   expect weighting.thin.map(thin => (thin.category, thin.households))
     == [("north", 2), ("south", 2), ("young", 2), ("old", 2)]
 }

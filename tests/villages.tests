@@ -2,6 +2,7 @@ import raking { Measure, Options, VillageEstimate, VillageFigure, Weighting }
 import ./nets { changed, children, minutes, under_net }
 import ./surveys { Case, home, only, random_ratio, random_weighting }
 import ./textbook
+import ./vanishing
 
 fn lines(weighting: Weighting, measure: Measure) -> List<Text> {
   weighting.by_village(measure).map(((name, estimate)) => "{name} {estimate}")
@@ -104,19 +105,13 @@ test "bad numbers and lists of the wrong length are refused" {
   expect weighting.by_village(:ratio(under_net, children[..8])) fails :wrong_counts(9, 8, 9)
 }
 
-// The south is all young, and needs more than the young total. So each iteration shrinks the young
-// of the north, who are the only ones to answer.
 test "vanishing weights withhold a village's mean and ratio, but not its total" {
-  households = ["a", "b"].flat_map(village => {
-    [["north", "young"], ["north", "old"], ["south", "young"]].map(cell => home(village, cell))
-  })
-
   (max_iterations, line) = each((1000, "a 3.000 from 1"), (1100, "a no_margin_of_error"))
   options = Options { minimum_households: 1, max_iterations }
-  weighting = raking.rake(households, [surveys.district, surveys.age], options)
+  weighting = vanishing.in_two_villages(surveys.age, options)
   expect 1e-220 < weighting.weights[0] < 1e-180
 
-  answers: List<F64?> = [3.0, none, none, 5.0, none, none]
+  answers: List<F64?> = [3.0, 5.0, none, none, none, none]
   expect with_counts(weighting, :mean(answers))[0] == line
   scale = each(1e-50, 1.0, 1e40)
   scaled = answers.map(answer => answer.map(number => number * scale))
