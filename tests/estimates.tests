@@ -1,20 +1,16 @@
 import raking { Options, Statistic, Variable, Weighting }
 import random
 import ./nets
-import ./surveys { Case, figure, home, is_close, only, random_answers, random_case }
+import ./surveys {
+  Case, figure, home, in_one_category, is_close, only, random_answers, random_case,
+}
 import ./textbook
 import ./vanishing { few_young }
 
-const everyone = Variable { name: "all", totals: [("all", 100.0)] }
-
-// Has a household in each of the villages that are listed.
-fn weighting_of(villages: [Str], minimum_households: raking.Minimum = 1) -> Weighting {
-  households = villages.map(village => home(village, ["all"]))
-  raking.rake(households, [everyone], Options { minimum_households })
-}
+const any_count = Options { minimum_households: 1 }
 
 test "with one household to a village, the margin of error is the usual t interval's" {
-  weighting = weighting_of(["a", "b", "c", "d"])
+  weighting = in_one_category(["a", "b", "c", "d"], any_count)
   mean = weighting.estimate(:mean, [1.0, 2.0, 3.0, 6.0])
   expect is_close(figure(mean).standard_error, (14.0 / 3.0 / 4.0).sqrt())
   expect "{mean}" == "3.000 ± 3.437"
@@ -22,20 +18,19 @@ test "with one household to a village, the margin of error is the usual t interv
 }
 
 test "the confidence that's chosen sets the margin of error" {
-  households = [home("a", ["all"]), home("b", ["all"])]
-  weighting =
-    raking.rake(households, [everyone], Options { minimum_households: 1, confidence: 0.5 })
+  weighting = in_one_category(["a", "b"], Options { ..any_count, confidence: 0.5 })
   expect "{weighting.estimate(:mean, [0.0, 2.0])}" == "1.000 ± 1.000"
 }
 
 test "only the villages that answered add degrees of freedom" {
-  mean = figure(weighting_of(["a", "b", "c", "d"]).estimate(:mean, [1.0, none, 3.0, none]))
+  mean =
+    figure(in_one_category(["a", "b", "c", "d"], any_count).estimate(:mean, [1.0, none, 3.0, none]))
   expect mean.villages == 2 and (mean.margin_of_error / mean.standard_error).is_near(12.706, 0.001)
 }
 
 test "an estimate is withheld below the minimum, and published at it" {
   statistic = each(Statistic.all)
-  weighting = weighting_of(["a", "b", "c", "d"], 3)
+  weighting = in_one_category(["a", "b", "c", "d"], Options { minimum_households: 3 })
   expect weighting.estimate(statistic, [1.0, none, 0.0, none]) == :withheld(:too_few_households)
   expect weighting.estimate(statistic, [none, none, none, none]) == :withheld(:too_few_households)
   expect figure(weighting.estimate(statistic, [1.0, none, 0.0, 0.0])).households == 3
@@ -43,12 +38,13 @@ test "an estimate is withheld below the minimum, and published at it" {
 
 test "a household with no weight doesn't make up the minimum" {
   households = [home("a", ["all"]), home("b", ["all"]), home("c", ["all"], 0.0)]
-  weighting = raking.rake(households, [everyone], Options { minimum_households: 3 })
+  weighting = raking.rake(households, [surveys.everyone(100.0)], Options { minimum_households: 3 })
   expect weighting.estimate(:mean, [1.0, 1.0, 1.0]) == :withheld(:too_few_households)
 }
 
 test "answers from one village have no margin of error, so they're withheld" {
-  estimate = weighting_of(["a", "a", "b"]).estimate(each(Statistic.all), [1.0, 0.0, none])
+  estimate =
+    in_one_category(["a", "a", "b"], any_count).estimate(each(Statistic.all), [1.0, 0.0, none])
   expect estimate == :withheld(:no_margin_of_error)
 }
 
@@ -72,7 +68,7 @@ test "an estimate says so if a total is unmet" {
 }
 
 test "answers that don't fit the survey are refused" {
-  weighting = weighting_of(["a", "b"])
+  weighting = in_one_category(["a", "b"], any_count)
   expect weighting.estimate(:mean, [1.0]) fails :wrong_count(1, 2)
   expect weighting.estimate(:mean, [
     1.0,
@@ -238,7 +234,7 @@ test "however small the weights become, a mean is the textbook's or is withheld"
 }
 
 test "a rare answer's share and margin aren't printed as 0" {
-  households = List.filled_by(10_000, at => home("v{at % 20}", ["all"]))
-  answers = List<F64?>.filled_by(households.size, at => F64(Int(at < 2)))
-  expect "{raking.rake(households, [everyone]).estimate(:mean, answers)}" == "0.00020 ± 0.00029"
+  weighting = in_one_category(List.filled_by(10_000, at => "v{at % 20}"), Options {})
+  answers = List<F64?>.filled_by(10_000, at => F64(Int(at < 2)))
+  expect "{weighting.estimate(:mean, answers)}" == "0.00020 ± 0.00029"
 }

@@ -30,9 +30,7 @@ test "a gap is negligible up to a billionth of the larger value, whatever the si
 }
 
 test "a gap of 0 keeps the digits of a margin that's real" {
-  households = ["a", "a", "b", "b"].map(village => home(village, ["all"]))
-  everyone = Variable { name: "all", totals: [("all", 4.0)] }
-  weighting = raking.rake(households, [everyone], Options { minimum_households: 2 })
+  weighting = surveys.in_one_category(["a", "a", "b", "b"], Options { minimum_households: 2 }, 4.0)
   answers: List<F64?> = [1.0, 1.00001, 1.00001, 1.0]
   expect "{weighting.gap(["x", "y", "x", "y"], "x", "y", :mean(answers))}" == "0.00000 ± 0.00013"
 }

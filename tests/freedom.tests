@@ -1,9 +1,9 @@
 // A margin of error has fewer degrees of freedom when a few villages carry much of the weight.
 
-import raking { Estimate, Household, Measure, Options, Variable, Weighting }
+import raking { Estimate, Measure, Options, Variable, Weighting }
 import ../core/plain
 import ./nets { lines, with_counts }
-import ./surveys { figure, home, random_labels, random_ratio, random_weighting }
+import ./surveys { figure, home, in_one_category, random_labels, random_ratio, random_weighting }
 import ./textbook
 
 test "two of thirty villages with 40% of the weight leave four degrees of freedom" {
@@ -22,10 +22,7 @@ test "two of thirty villages with 40% of the weight leave four degrees of freedo
     == ["north 1.500 ± 8.834", "south 16.500 ± 3.194"]
 }
 
-fn in_one_category(households: [Household], total: F64) -> Weighting {
-  everyone = Variable { name: "all", totals: [("all", total)] }
-  raking.rake(households, [everyone], Options { minimum_households: 2 })
-}
+const at_least_two = Options { minimum_households: 2 }
 
 // Three villages have ten households each. All of the first two answer, and some of the third.
 fn answers_with(third: Int) -> List<F64?> {
@@ -33,7 +30,7 @@ fn answers_with(third: Int) -> List<F64?> {
 }
 
 test "only the households that answered carry weight, and their worth in villages is rounded" {
-  weighting = in_one_category(List.filled_by(30, h => home("v{h / 10}", ["all"])), 300.0)
+  weighting = in_one_category(List.filled_by(30, h => "v{h / 10}"), at_least_two, 300.0)
   expect "{weighting.estimate(:mean, answers_with(4))}" == "2.250 ± 12.238"
   expect "{weighting.estimate(:mean, answers_with(5))}" == "2.400 ± 4.650"  // 2.5 goes up.
   expect "{weighting.estimate(:mean, answers_with(6))}" == "2.538 ± 5.111"
@@ -43,10 +40,10 @@ test "only the households that answered carry weight, and their worth in village
 }
 
 test "a gap has the fewer degrees of freedom of its groups, even if that group has more villages" {
-  villages = ["A", "A", "A", "A", "B", "C", "D", "E", "F", "A", "B", "C", "D"]
+  villages: List<Text> = ["A", "A", "A", "A", "B", "C", "D", "E", "F", "A", "B", "C", "D"]
   answers: List<F64?> = [1.0, 1.0, 1.0, 1.0, 2.0, 3.0, 4.0, 5.0, 6.0, 2.0, 4.0, 6.0, 8.0]
   wealth = List<Text?>.filled_by(13, h => Text(if h < 9 { "poor" } else { "rich" }))
-  weighting = in_one_category(villages.map(village => home(village, ["all"])), 130.0)
+  weighting = in_one_category(villages, at_least_two, 130.0)
   expect lines(weighting.breakdown(wealth, :mean(answers)))
     == ["poor 2.667 ± 16.700", "rich 5.000 ± 4.331"]
   expect with_counts(weighting.gap(wealth, "poor", "rich", :mean(answers)))

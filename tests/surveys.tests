@@ -20,6 +20,13 @@ pub fn balanced(villages: [Str]) -> List<Household> {
   })
 }
 
+// Has a household in each of the villages that are listed, and rakes them all to a single total.
+pub fn in_one_category(villages: [Text], options: Options, total: F64 = 100.0) -> Weighting {
+  raking.rake(villages.map(village => home(village, ["all"])), [everyone(total)], options)
+}
+
+pub fn everyone(total: F64) -> Variable { Variable { name: "all", totals: [("all", total)] } }
+
 // The households are in no order, and may fill up to three batches. Some surveys have a weight or a
 // total of 0, a category with no households, or totals that contradict each other.
 pub fn random_case(seed: u64) -> Case {
