@@ -136,10 +136,11 @@ test "a single village is the reason, even if the effective count is low too" {
   expect "{weighting.thin[0]}" == "home house has 4 households in 1 village"
 }
 
-// Whether households with these weights may be found too few, or enough. Near a half, both may.
-fn is_fair(is_too_few: Bool, weights: [F64], case: Case, weighting: Weighting) -> Bool {
+// Whether these households may be found too few, or enough. Near a half, both may.
+fn is_fair(is_too_few: Bool, members: [Int], case: Case, weighting: Weighting) -> Bool {
   if not textbook.has_unexplained_miss(case, weighting) { return not is_too_few }
-  spare = textbook.effective_count(weights) - (F64(weighting.options.minimum_households) - 0.5)
+  count = textbook.effective_count(weighting.weights, members)
+  spare = count - (F64(weighting.options.minimum_households) - 0.5)
   if is_too_few { spare < 1e-9 } else { spare > -1e-9 }
 }
 
@@ -149,7 +150,7 @@ test "uneven weights withhold an estimate just when a miss is unexplained and to
 ) {
   (case, weighting) = random_weighting(seed)
   answers = random_answers(seed, case.households.size)
-  answered = List.filled_by(answers.size, h => h).filter(h => answers[h] is not none)
+  answered = textbook.counted(:mean(answers), weighting.weights)
   var estimates: List<(Estimate, List<Int>)> = [(weighting.estimate(statistic, answers), answered)]
   for at, variable in case.variables {
     for (category, estimate) in weighting.estimate_by(variable.name, statistic, answers) {
@@ -161,12 +162,7 @@ test "uneven weights withhold an estimate just when a miss is unexplained and to
 
   for (estimate, members) in estimates {
     if estimate is :withheld(:too_few_households | :no_margin_of_error) { continue }
-    expect is_fair(
-      estimate is :withheld(_),
-      members.map(h => weighting.weights[h]),
-      case,
-      weighting,
-    )
+    expect is_fair(estimate is :withheld(_), members, case, weighting)
   }
 }
 
@@ -174,17 +170,16 @@ test "uneven weights make a category thin just when a miss is unexplained and to
   seed: u64,
 ) {
   (case, weighting) = random_weighting(seed)
-  weighted = List.filled_by(case.households.size, h => h).filter(h => weighting.weights[h] > 0.0)
+  weighted = textbook.weighted(weighting.weights)
   for at, variable in case.variables {
     for (category, _) in variable.totals {
       members = weighted.filter(h => case.households[h].categories[at] == category)
-      villages = Set.of(members.map(h => case.households[h].village)).size
-      weights = members.map(h => weighting.weights[h])
+      villages = textbook.village_count(case.households, members)
       listed = weighting.thin.first_where(
         thin => thin.variable == variable.name and thin.category == category
       )
       if members.size >= weighting.options.minimum_households and villages >= 2 {
-        expect is_fair(listed is not none, weights, case, weighting)
+        expect is_fair(listed is not none, members, case, weighting)
       }
     }
   }

@@ -85,21 +85,16 @@ test "an estimate is the textbook's, from the weights that are returned" (
   options = Options { max_iterations: 10, minimum_households: minimum }
   weighting = raking.rake(case.households, case.variables, options)
   answers = random_answers(seed, case.households.size)
-  var villages = List<Text>(), weights = List<F64>()
-  for h, household in case.households {
-    if answers[h] is not none and weighting.weights[h] > 0.0 {
-      villages.push(household.village)
-      weights.push(weighting.weights[h])
-    }
-  }
+  members = textbook.counted(:mean(answers), weighting.weights)
+  villages = textbook.village_count(case.households, members)
 
   estimate = weighting.estimate(statistic, answers)
-  if villages.size < minimum {
+  if members.size < minimum {
     expect estimate == :withheld(:too_few_households)
-  } else if Set.of(villages).size == 1 {
+  } else if villages == 1 {
     expect estimate == :withheld(:no_margin_of_error)
   } else if textbook.has_unexplained_miss(case, weighting)
-      and textbook.effective_count(weights).round() < F64(minimum) {
+      and textbook.effective_count(weighting.weights, members).round() < F64(minimum) {
     expect estimate == :withheld(:too_few_effective_households)
   } else {
     value = textbook.statistic(statistic, weighting.weights, answers)
@@ -110,7 +105,7 @@ test "an estimate is the textbook's, from the weights that are returned" (
     found = figure(estimate)
     expect is_close(found.value, value)
     expect is_close(found.standard_error, textbook.standard_error(value, replicates))
-    expect (found.households, found.villages) == (villages.size, Set.of(villages).size)
+    expect (found.households, found.villages) == (members.size, villages)
     expect found.meets_totals == weighting.meets_totals()
   }
 }

@@ -1,10 +1,9 @@
 // A margin of error has fewer degrees of freedom when a few villages carry much of the weight.
 
 import raking { Estimate, Measure, Options, Variable, Weighting }
-import ../core/plain
 import ./nets { lines, with_counts }
 import ./surveys { figure, home, in_one_category, random_labels, random_ratio, random_weighting }
-import ./textbook
+import ./textbook { t_for }
 
 test "two of thirty villages with 40% of the weight leave four degrees of freedom" {
   households =
@@ -58,16 +57,13 @@ fn every_kind(seed: u64, case: surveys.Case, weighting: Weighting) -> List<Backe
   count = case.households.size
   (answers, denominators) = random_ratio(seed, count)
   labels = random_labels(seed, count)
-  answered =
-    List.filled_by(count, h => h).filter(h => answers[h] is not none and weighting.weights[h] > 0.0)
-  in_ratio = answered.filter(h => denominators[h] is some(n) and n > 0.0)
 
   var found = List<Backed>()
   measures: List<Measure> = [:mean(answers), :total(answers), :ratio(answers, denominators)]
   for measure in measures {
     is_ratio = measure is :ratio(_, _)
     statistic: raking.Statistic = if measure is :total(_) { :total } else { :mean }
-    members = if is_ratio { in_ratio } else { answered }
+    members = textbook.counted(measure, weighting.weights)
     (overall, by_category) = if is_ratio {
       (weighting.ratio(answers, denominators), weighting.ratio_by("x0", answers, denominators))
     } else {
@@ -92,12 +88,6 @@ fn every_kind(seed: u64, case: surveys.Case, weighting: Weighting) -> List<Backe
   found
 }
 
-// Student's t at 95%, for households that are worth this many villages.
-pub fn t_for(villages: F64) -> F64 {
-  whole = villages.round().to_int() else panic("it's a number")
-  plain.critical_value(0.95, max(whole - 1, 1))
-}
-
 test "every margin has the freedom of its weights, and no more than that of its villages" (
   seed: u64,
 ) {
@@ -107,7 +97,7 @@ test "every margin has the freedom of its weights, and no more than that of its 
     var worth = F64.infinity(), villages = F64.infinity()
     for members in groups {
       worth = min(worth, textbook.villages_worth(case.households, weighting.weights, members))
-      villages = min(villages, F64(Set.of(members.map(h => case.households[h].village)).size))
+      villages = min(villages, F64(textbook.village_count(case.households, members)))
     }
 
     // Within rounding error of a half, either way will do.

@@ -1,5 +1,4 @@
 import raking { BadGap, Estimate, Measure, Options, Reason, Variable, Weighting }
-import ./freedom { t_for }
 import ./nets { changed, children, minutes, under_net, wealth, with_counts }
 import ./surveys { figure, home, only, random_case, random_labels, random_ratio, random_weighting }
 import ./textbook
@@ -129,11 +128,7 @@ test "a gap is published just when both groups are, and swapping them changes on
 fn textbook_gap(weights: [F64], labels: [Text?], measure: Measure) -> F64 {
   values = ["g0", "g1"].map(name => {
     own = List.filled_by(weights.size, h => if labels[h] == name { weights[h] } else { 0.0 })
-    match measure {
-      :mean(answers) => textbook.statistic(:mean, own, answers)
-      :total(answers) => textbook.statistic(:total, own, answers)
-      :ratio(numerators, denominators) => textbook.ratio(own, numerators, denominators)
-    }
+    textbook.value_of(measure, own)
   })
 
   values[0] - values[1]
@@ -155,14 +150,10 @@ test "a gap is the textbook's, from weights that are raked without each village"
     textbook_gap(raked.weights, labels, measure)
   }))
 
-  counted = List.filled_by(labels.size, h => h).filter(h => {
-    has_denominator = measure is not :ratio(_, _) or (denominators[h] else 0.0) > 0.0
-    answers[h] is not none and has_denominator and weighting.weights[h] > 0.0
-  })
-
+  counted = textbook.counted(measure, weighting.weights)
   (a, b) = (counted.filter(h => labels[h] == "g0"), counted.filter(h => labels[h] == "g1"))
-  villages = Set.of((a + b).map(h => households[h].village)).size
-  t = t_for(
+  villages = textbook.village_count(households, a + b)
+  t = textbook.t_for(
     min(
       textbook.villages_worth(households, weighting.weights, a),
       textbook.villages_worth(households, weighting.weights, b),

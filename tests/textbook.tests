@@ -1,7 +1,8 @@
 // Raking as a textbook gives it, a household at a time and by name. It has no cells or lanes, and
-// calls nothing in the package.
+// calls none of the code that it checks.
 
-import raking { Household, Options, Variable, Weighting }
+import raking { Household, Measure, Options, Variable, Weighting }
+import ../core/plain
 import ./surveys { Case }
 
 pub data Raked { weights: List<F64>, iterations: Int }
@@ -98,6 +99,14 @@ pub fn ratio(weights: [F64], numerators: [F64?], denominators: [F64?]) -> F64 {
   above / below
 }
 
+pub fn value_of(measure: Measure, weights: [F64]) -> F64 {
+  match measure {
+    :mean(answers) => statistic(:mean, weights, answers)
+    :total(answers) => statistic(:total, weights, answers)
+    :ratio(numerators, denominators) => ratio(weights, numerators, denominators)
+  }
+}
+
 // The delete-one jackknife, from each replicate's value.
 pub fn standard_error(full: F64, replicates: [F64]) -> F64 {
   count = F64(replicates.size)
@@ -106,10 +115,27 @@ pub fn standard_error(full: F64, replicates: [F64]) -> F64 {
   variance.sqrt()
 }
 
-// Kish's effective sample size, before it's rounded, from each household's share of the weight.
-pub fn effective_count(weights: [F64]) -> F64 {
-  total = weights.sum()
-  if total == 0.0 { 0.0 } else { 1.0 / weights.sum(weight => (weight / total).powi(2)) }
+// Returns the households that have some weight, by their positions.
+pub fn weighted(weights: [F64]) -> List<Int> {
+  List.filled_by(weights.size, h => h).filter(h => weights[h] > 0.0)
+}
+
+// Returns the households that count toward a figure's minimum.
+pub fn counted(measure: Measure, weights: [F64]) -> List<Int> {
+  weighted(weights).filter(h => match measure {
+    :mean(answers) | :total(answers) => answers[h] is not none
+    :ratio(above, below) => above[h] is not none and below[h] is some(number) and number > 0.0
+  })
+}
+
+pub fn village_count(households: [Household], members: [Int]) -> Int {
+  Set.of(members.map(h => households[h].village)).size
+}
+
+// Kish's effective sample size, before it's rounded, from each member's share of the weight.
+pub fn effective_count(weights: [F64], members: [Int]) -> F64 {
+  total = members.sum(h => weights[h])
+  if total == 0.0 { 0.0 } else { 1.0 / members.sum(h => (weights[h] / total).powi(2)) }
 }
 
 // The weight of some households over the part of it that's in their heaviest village.
@@ -120,4 +146,10 @@ pub fn villages_worth(households: [Household], weights: [F64], members: [Int]) -
   }
 
   villages.values().sum() / (villages.values().max() else panic("there's a household"))
+}
+
+// Student's t at 95%, for households that are worth this many villages.
+pub fn t_for(villages: F64) -> F64 {
+  whole = villages.round().to_int() else panic("it's a number")
+  plain.critical_value(0.95, max(whole - 1, 1))
 }

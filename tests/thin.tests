@@ -54,26 +54,21 @@ test "the thin categories are the ones that a plain count finds" (seed: u64) {
   minimum = 1 + Int(seed % 20)
   weighting = raking.rake(case.households, case.variables, at_least(minimum))
   is_unexplained = textbook.has_unexplained_miss(case, weighting)
+  weighted = textbook.weighted(weighting.weights)
   var expected = List<Thin>()
   for at, variable in case.variables {
     for (category, _) in variable.totals {
-      var villages = List<Text>(), weights = List<F64>()
-      for h, household in case.households {
-        if household.categories[at] == category and weighting.weights[h] > 0.0 {
-          villages.push(household.village)
-          weights.push(weighting.weights[h])
-        }
-      }
-
-      distinct = Set.of(villages).size
-      effective = textbook.effective_count(weights).round().to_int() else panic("it's a number")
-      has_enough = villages.size >= minimum and distinct > 1
+      members = weighted.filter(h => case.households[h].categories[at] == category)
+      villages = textbook.village_count(case.households, members)
+      effective = textbook.effective_count(weighting.weights, members).round().to_int()
+        else panic("it's a number")
+      has_enough = members.size >= minimum and villages > 1
       if has_enough and (not is_unexplained or effective >= minimum) { continue }
       expected.push(Thin {
         variable: variable.name,
         category,
-        households: villages.size,
-        villages: distinct,
+        households: members.size,
+        villages,
         effective_households: effective,
         is_only_uneven: has_enough,
       })

@@ -120,29 +120,22 @@ test "vanishing weights withhold a village's mean and ratio, but not its total" 
     and total.value == 3.0 * weighting.weights[0]
 }
 
-// What a village should get, as the ticket and NOTES.md word it.
+// What a village should get, as README.md words it.
 fn expected(case: Case, weighting: Weighting, measure: Measure, is_own: [Bool]) -> VillageEstimate {
   (weights, minimum) = (weighting.weights, weighting.options.minimum_households)
-  answers = match measure {
-    :mean(all) | :total(all) => only(all, h => is_own[h])
-    :ratio(above, below) => only(above, h => is_own[h] and below[h] is some(n) and n > 0.0)
-  }
+  members = textbook.counted(measure, weights).filter(h => is_own[h])
+  households = members.size
+  var own = List.filled(weights.size, 0.0)
+  for h in members { own[h] = weights[h] }
 
-  answered = List.filled_by(answers.size, h => if answers[h] is none { 0.0 } else { weights[h] })
-  households = answered.count(weight => weight > 0.0)
   if households < minimum { return :withheld(:too_few_households) }
-  if measure is not :total(_) and answered.sum() < 1e-200 { return :withheld(:no_margin_of_error) }
-  if textbook.effective_count(answered).round() < F64(minimum)
+  if measure is not :total(_) and own.sum() < 1e-200 { return :withheld(:no_margin_of_error) }
+  if textbook.effective_count(weights, members).round() < F64(minimum)
       and textbook.has_unexplained_miss(case, weighting) {
     return :withheld(:too_few_effective_households)
   }
 
-  value = match measure {
-    :mean(_) => textbook.statistic(:mean, weights, answers)
-    :total(_) => textbook.statistic(:total, weights, answers)
-    :ratio(_, below) => textbook.ratio(weights, answers, below)
-  }
-
+  value = textbook.value_of(measure, own)
   :published(VillageFigure { value, households, meets_totals: weighting.meets_totals() })
 }
 
