@@ -292,6 +292,7 @@ fn check_chunk(
   households = everyone[start..min(start + size, everyone.size)]
   var category_of = variables.map(_ => List<u32>.filled(households.size, 0))
   for h, household in households {
+    // The loop returns at the first bad household, so reaching its end shows that there is none.
     invariant every done in 0..h { households[done].is_valid(variables) }
 
     if not is_amount(household.weight) { return :refused(:bad_weight(start + h)) }

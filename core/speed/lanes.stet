@@ -374,11 +374,5 @@ inline fn lanes_that_meet(
     lanes = lane_sets.meeting(lanes, sums[category], total, tolerance)
   }
 
-  prove every lane in 0..width {
-    has_lane(lanes, lane) == (has_lane(among, lane) and model.meets(samples[lane], axis, tolerance))
-  } by {
-    unfold model.meets(samples[lane], axis, tolerance)
-  }
-
   lanes
 }

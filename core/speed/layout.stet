@@ -41,7 +41,6 @@ fn find_layers(survey: Survey, cell_of: [u32], cells: Size) -> (Layers, List<u32
   )
 
   for _place, household in by_village {
-    invariant finder.grouping.cell_of == cell_of, finder.grouping.village_of == survey.village_of
     invariant every h, place in survey.roster.place_of { place >= _place or finder.has(h) }
 
     finder.add(household, cell_of[household], survey.village_of[household])

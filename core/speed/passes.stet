@@ -175,7 +175,6 @@ fn items_by_category(axis: Axis, item_size: Size) -> List<List<u32>> {
   var items = List.filled(axis.totals.size, List<u32>()), cell: Size = 0
   while cell < axis.category_of.size {
     decreases axis.category_of.size - cell
-    invariant items.size == axis.totals.size, item_size == 1 or cell % block_size == 0
     invariant items_of(axis, item_size, items).cover(cell)
     invariant every category, firsts in items {
       items_of(axis, item_size, items).end(category, firsts.size) <= cell

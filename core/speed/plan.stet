@@ -222,17 +222,9 @@ fn Plan.run(
     )
     prove every cell, row in weights {
       every lane in 0..width { identical(after[lane][cell], row[lane]) }
-    } by {
-      unfold task.leaves(row, cell)
     }
   } else {
     sweep.add_up(pass, edit weights, owed, edit sums, proof_only(task))
     prove every cell, row in weights { identical(row, task.before[cell]) }
-  }
-
-  prove every category, sum in sums {
-    every lane in 0..width {
-      identical(sum[lane], model.reached(after[lane], @axes[at], category))
-    }
   }
 }

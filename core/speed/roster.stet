@@ -94,6 +94,7 @@ fn find_starts(village_of: [u32], villages: Size) -> List<u32> {
           + village_of.count(other => other == each)
     }
 
+    // Each start is the one before it plus a count, so they never fall.
     invariant every b in 0..village + 1 {
       every a in 0..b { starts[a] <= starts[b] }
     }

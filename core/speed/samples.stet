@@ -198,6 +198,7 @@ inline fn starting_rows(sums: BatchSums) -> List<Row> {
 
   var rows = List.filled(sums.whole.size * block_size, [0.0; width])
   for at, pairs in sums.whole {
+    // Every cell first gets its whole weight, and keeps it unless it has a patch below.
     invariant every cell in 0..at * block_size { is_whole(rows[cell], sums, cell) }
 
     for k in 0..block_size { lanes.set_all(edit rows[at * block_size + k], pairs[k][0]) }

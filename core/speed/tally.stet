@@ -124,8 +124,6 @@ pub simd fn batch_values(
     every lane, sample in goal.samples {
       sample.has_value(goal.group_of, group, statistic, row[lane])
     }
-  } by {
-    unfold goal.has_total(totals[group].weights, totals[group].answers, group, cells.size(), true)
   }
 
   found
