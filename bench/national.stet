@@ -1,4 +1,5 @@
-// A made-up national survey, with six variables and ten questions.
+// A made-up survey that's like a real national one, with uneven villages, six variables and ten
+// questions that some households skip. README.md's times are for this. See also synthetic.stet.
 
 import raking { Household, Statistic, Variable }
 import random

@@ -1,4 +1,6 @@
-// A made-up national survey of any size, and a plain way to rake its replicates.
+// A simple survey for comparing the package with plain raking, and that plain way to rake it.
+// Unlike national.stet's, it has exactly as many households as are asked for, so its villages can
+// be of any size, and its categories are named by the numbers that the plain version takes.
 
 import raking { Household, Options, Variable }
 import random
