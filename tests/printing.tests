@@ -23,6 +23,11 @@ test printed {
   2.5e-19, 1e-19  => "2.5e-19 ± 1e-19"
 }
 
+test "a margin is taken for rounding error up to a billionth of its value" {
+  expect printed(3.0, 3.0 * 1e-9) == "3.000 ± 0.000"
+  expect printed(3.0, 3.1e-9) == "3.0000000000 ± 0.0000000031"
+}
+
 fn read_back(text: Str) -> (F64, F64) {
   [some(value), some(margin)] =
     text.split_text(" ± ").map(number => number.to_float()) else panic("it's {text}")
