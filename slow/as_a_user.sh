@@ -1,6 +1,6 @@
 #!/bin/sh
-# Adds the package to an empty program, and proves and runs the README's examples there. `stet add`
-# searches for the proofs again, and can miss one that only just passes here.
+# Adds the package to an empty program, and proves and runs the README's examples there. The saved
+# proofs aren't copied, so `stet prove` searches again, and can miss one that only just passes here.
 set -eu
 
 package=$(cd "$(dirname "$0")/.." && pwd)
@@ -17,15 +17,41 @@ block() {
   ' "$package/README.md"
 }
 
-stet new user tool empty > /dev/null
-cd user
-stet add "$package" survey/raking > ../added 2>&1 || { cat ../added; exit 1; }
-if grep -E 'unproved guard|may not terminate' ../added; then exit 1; fi
+# Adds a package to a new program of this name, and keeps what `stet add` says in NAME.added.
+add_to() {
+  stet new "$1" tool empty > /dev/null
+  (cd "$1" && stet add "$2" survey/raking) > "$1.added" 2>&1 || { cat "$1.added"; exit 1; }
+}
 
+# `stet add` warns of a package's unproved guards and loops. This one has both, to show that the
+# search below still has the words that it uses.
+mkdir careless
+cp "$package/package.stet" careless
+cat > careless/raking.stet <<'END'
+pub module
+
+pub fn follow(links: [Int]) -> Int {
+  var at = 0
+  while links[at] != 0 { at = links[at] }
+  at
+}
+END
+
+add_to control "$folder/careless"
+add_to user "$package"
+for warning in 'unproved guard' 'may not terminate'; do
+  grep -q "$warning" control.added || { echo "stet add no longer says: $warning"; exit 1; }
+  if grep "$warning" user.added; then exit 1; fi
+done
+
+cd user
 rm -f src/*.tests
-for example in 1 2 3; do
+examples=$(grep -c '^```stet$' "$package/README.md")
+for example in $(seq "$examples"); do
   block stet "$example" > src/main.stet
   stet prove
   stet run src/main.stet > ../printed
   block text "$example" | diff - ../printed
 done
+
+stet prove deps
