@@ -1,44 +1,69 @@
 # raking
-A Stet package that adjusts a household survey's weights to known population totals, by raking. It
-repeats the adjustment with each village left out in turn, and the spread of those *replicates*
-gives each estimate a margin of error that allows for both the weighting and the villages.
+This Stet package turns a household survey's answers into estimates for the whole population, with
+margins of error.
 
-Add it to a program with `stet add PATH/TO/THIS/FOLDER survey/raking`. That doesn't check its proofs.
-Your first `stet prove` checks those that your program needs, and `stet prove deps` checks them all.
-Each can take a minute or two. Then:
+A survey reaches some districts and ages more than others, so its plain averages lean toward the people
+who were easy to reach. The remedy is to give each household a *weight*, which is how many households it
+stands for. *Raking* finds those weights from totals that you already know, such as a census's. It scales
+the weights until each district adds up to its total, and then does the same for each age. That upsets
+the districts a little, so it repeats until every total is met. District and age are called *variables*,
+and "north" and "young" are among their *categories*.
+
+Neighbors tend to answer alike, so an estimate also depends on which villages were visited. To measure
+that, the package rakes the survey again with each village left out in turn. Those copies are called
+*replicates*, and their spread gives each estimate its margin of error. An estimate from too few
+households is withheld, and any total that the weights miss is named.
+
+## Estimating a share
+Add the package to a program with `stet add PATH/TO/THIS/FOLDER survey/raking`. That doesn't check all
+of its proofs. Your first `stet prove` checks those that your program needs, and `stet prove deps` checks
+them all. Each of these commands can take a minute or two.
+
+This program estimates the share of households that use a bed net.
 
 ```stet
 import survey/raking { Household, Options, Variable }
 
 fn main() {
-  households = [
-    Household { village: "Tala", categories: ["young"] },
-    Household { village: "Tala", categories: ["old"] },
-    Household { village: "Oru", categories: ["young"] },
-    Household { village: "Oru", categories: ["old"] },
-    Household { village: "Kisi", categories: ["old"] },
+  // Each interview has a village, the age of the household's head, and 1 if it uses a net.
+  interviews: List<(Text, Text, F64?)> = [
+    ("Tala", "young", 1.0), ("Tala", "old", 0.0), ("Tala", "old", 1.0),
+    ("Oru", "young", 1.0), ("Oru", "old", 0.0), ("Oru", "old", 0.0),
+    ("Kisi", "young", 1.0), ("Kisi", "old", 1.0), ("Kisi", "old", 0.0),
+    ("Mbale", "young", 1.0), ("Mbale", "old", 0.0), ("Mbale", "old", 0.0),
   ]
 
-  age = Variable { name: "age", totals: [("young", 600.0), ("old", 300.0)] }
+  households = interviews.map(((village, age, _)) => Household { village, categories: [age] })
+  census = Variable { name: "age", totals: [("young", 600.0), ("old", 400.0)] }
 
   // The minimum is this low only because the survey is tiny.
-  weighting = raking.rake(households, [age], Options { minimum_households: 3 })
-  Console.print("{weighting.weights}")
+  weighting = raking.rake(households, [census], Options { minimum_households: 5 })
+  Console.print("weights in Tala: {weighting.weights[..3]}")
   for unmet in weighting.unmet { Console.print("unmet: {unmet}") }
-  for thin in weighting.thin { Console.print("thin: {thin}") }
+  for thin in weighting.thin { Console.print("too thin to trust: {thin}") }
 
-  minutes_to_water: List<F64?> = [20.0, 26.0, 22.0, 29.0, none]
-  match weighting.estimate(:mean, minutes_to_water) {
-    :published(mean) => Console.print("{mean.value.round()} ± {mean.margin_of_error.round()}")
-    :withheld(reason) => Console.print("withheld: {reason}")
+  uses_net = interviews.map(((_, _, answer)) => answer)
+  share = weighting.estimate(:mean, uses_net)
+  Console.print("share that use a net: {share}")
+  if share is :published(figure) and figure.value - figure.margin_of_error > 0.5 {
+    Console.print("that's more than half, even allowing for the margin")
   }
+
+  for (age, own) in weighting.estimate_by("age", :mean, uses_net) { Console.print("{age}: {own}") }
 }
 ```
 ```text
-[300, 100, 300, 100, 100]
-thin: age young has 2 households in 2 villages
-23 ± 18
+weights in Tala: [150, 50, 50]
+too thin to trust: age young has 4 households in 4 villages
+share that use a net: 0.700 ± 0.184
+that's more than half, even allowing for the margin
+young: withheld: too few households
+old: 0.250 ± 0.459
 ```
+
+Only half of these households use a net. But the young are a third of the survey and 60% of the census,
+so each of them gets three times the weight, and the estimate is 70%. Its margin of error is 18 points,
+at 95% confidence. Read "Limits", below, before you publish a figure.
 
 demo/main.stet is a fuller program to start from, which reads its survey from CSV. Build it with
 `stet build demo/main.stet -o tmp/demo`.
@@ -54,7 +79,7 @@ households starts with a weight above 0. To drop a category on purpose, give its
 |-|-|
 | `weights`, `iterations` | Each household's raked weight, and how many iterations that took |
 | `unmet` | The totals that those weights miss, with what they came to instead |
-| `thin` | The categories with fewer households than the minimum, or with just one village. See also the effective count, below |
+| `thin` | The categories with fewer households than the minimum, or with just one village. See also "When totals can't be met" |
 | `replicates` | Each village, with its replicate's `iterations` and `unmet` |
 | `replicate_weights(n)` | Each household's weight in one replicate |
 | `meets_totals()` | Whether the full sample and every replicate meet all the totals |
@@ -79,52 +104,6 @@ total covers only the households that answered.
 
 An option that's out of range panics where you set it. Check one that comes from outside first, as in
 `raking.Confidence.of(number)`.
-
-With G villages, the variance is (G − 1) / G times the sum of the replicates' squared differences
-from the full sample's estimate. This is the plain jackknife (JK1), with no strata and no correction
-for a small population. Answers that are all from one village have no margin of error, so their
-estimate is withheld, however many there are. For just the number, use `by_village`.
-
-The margin of error is the variance's square root times Student's t, whose *degrees of freedom* come
-from `weights`. The weight of the households that answered is divided by the part of it that's in
-their heaviest village, and rounded to the nearest whole number. The degrees of freedom are one fewer,
-and at least 1. So 30 villages of equal weight have 29, but only 4 if one has a fifth of the weight.
-
-Totals that can't all be met may leave nearly all the weight on a few households. The *effective
-count* of some households is the square of the sum of their `weights`, over the sum of those weights'
-squares, to the nearest whole number, or 0 if they have no weight.
-
-Census tables often add up to different sums, and then the last variable's wins. A miss is *explained*
-if that total would be met, within the tolerance, were its variable's totals scaled to add up to the
-same as the last variable's. It's still named in `unmet`, and estimates still warn of it. While the
-full sample has any other miss, an *unexplained* one, the effective count has to reach the minimum too:
-- An estimate is withheld as `:too_few_effective_households` if the households that answered fall
-  short, unless it's already withheld as `:too_few_households` or `:no_margin_of_error`.
-- A category that falls short is thin. If that's its only reason, its `is_only_uneven` is true, and it
-  reads "district north has 25 households in 5 villages, but an effective count of 2".
-
-Every thin category gives its count as `effective_households`, whether or not the totals are met.
-
-The results can mislead in these cases:
-- **Everyone, or nearly everyone, gave the same answer.** The margin is too narrow, and isn't widened.
-  One of 0 shows no spread in the sample, and not certainty. For a true share of 98% and 200
-  households, only 86% of the 95% intervals held it.
-- **A few villages carry much of the weight.** The margin can still be too narrow, since the rule for
-  the degrees of freedom is a guess. With 2 of 30 villages raked up to 40% of the population, only 92%
-  of the 95% intervals held the true mean. With a degree of freedom for every village but one, 86% did.
-- **The villages were drawn within strata.** The margin can be several times too wide, unless you
-  rake to those strata. With two whose shares were 20% and 80%, it was three times too wide.
-- **The tolerance is loose, and there are very many villages.** Even 0.001 can widen the margin, since
-  a replicate that stops an iteration after the full sample adds to the spread. At unlucky tolerances
-  just under that, it was a few percent too wide with 900 villages, four times with 20,000, and 19
-  times with 100,000.
-- **The tolerance is about 1e-12 or less.** Totals are checked on sums that round differently from
-  those of the returned weights, so a miss that small may go unnamed.
-- **Some totals are unmet.** Estimates are still published, and say so, unless a miss is unexplained
-  and they have too few effective households. A sum that's far out, such as a table in thousands,
-  explains its misses just as well. If that table is the last, every weight and total has its scale.
-- **The full sample has no unexplained miss, but has very uneven weights.** A figure can then rest on a
-  few households. The effective count withholds and lists nothing, even if a replicate misses a total.
 
 ## Ratios, breakdowns and gaps
 These all come from a weighting that you already have, and are printed like any other estimate.
@@ -231,6 +210,69 @@ village is withheld for the first of these that's true:
 - `:too_few_effective_households`, if the full sample has an unexplained miss and their effective
   count is below your minimum.
 
+## How margins of error are worked out
+With G villages, the variance is (G − 1) / G times the sum of the replicates' squared differences
+from the full sample's estimate. This is the plain jackknife (JK1), with no strata and no correction
+for a small population. Answers that are all from one village have no margin of error, so their
+estimate is withheld, however many there are. For just the number, use `by_village`.
+
+The margin of error is the variance's square root times Student's t, whose *degrees of freedom* come
+from `weights`. The weight of the households that answered is divided by the part of it that's in
+their heaviest village, and rounded to the nearest whole number. The degrees of freedom are one fewer,
+and at least 1. So 30 villages of equal weight have 29, but only 4 if one has a fifth of the weight.
+
+## When totals can't be met
+Totals that can't all be met may leave nearly all the weight on a few households. The *effective
+count* of some households is the square of the sum of their `weights`, over the sum of those weights'
+squares, to the nearest whole number, or 0 if they have no weight.
+
+Census tables often add up to different sums, and then the last variable's wins. A miss is *explained*
+if that total would be met, within the tolerance, were its variable's totals scaled to add up to the
+same as the last variable's. It's still named in `unmet`, and estimates still warn of it. While the
+full sample has any other miss, an *unexplained* one, the effective count has to reach the minimum too:
+- An estimate is withheld as `:too_few_effective_households` if the households that answered fall
+  short, unless it's already withheld as `:too_few_households` or `:no_margin_of_error`.
+- A category that falls short is thin. If that's its only reason, its `is_only_uneven` is true, and it
+  reads "district north has 25 households in 5 villages, but an effective count of 2".
+
+Every thin category gives its count as `effective_households`, whether or not the totals are met.
+
+## Limits
+The results can mislead in these cases:
+- **Many households didn't answer.** The weights don't make up for them, unless you rake only those that
+  did. When 60% of the old didn't answer, a true share of 0.50 came out as 0.63, with no warning.
+- **A village's name is spelled in two ways.** "Tala" and "Tala " count as two villages, so an estimate
+  from that one village can be published.
+- **A category has no households, or just one village.** The variables' order then moves totals, or
+  their margins. With an empty district, a total was 2,844 in one order and 2,276 in the other. With a
+  district of one village, a margin was 427 or 2,166. Each of those warns that totals are unmet.
+- **Everyone, or nearly everyone, gave the same answer.** The margin is too narrow, and isn't widened.
+  One of 0 shows no spread in the sample, and not certainty. For a true share of 98% and 200
+  households, only 86% of the 95% intervals held it.
+- **A few villages carry much of the weight.** The margin can still be too narrow, since the rule for
+  the degrees of freedom is a guess. With 2 of 30 villages raked up to 40% of the population, only 92%
+  of the 95% intervals held the true mean. With a degree of freedom for every village but one, 86% did.
+- **The villages were drawn within strata.** The margin can be several times too wide, unless you
+  rake to those strata. With two whose shares were 20% and 80%, it was three times too wide. With only
+  two or three villages in each stratum, it's too wide even if you do: 1.4 times with two, and 1.2
+  times with three.
+- **The tolerance is loose, and there are very many villages.** Even 0.001 can widen the margin, since
+  a replicate that stops an iteration after the full sample adds to the spread. At unlucky tolerances
+  just under that, it was a few percent too wide with 900 villages, four times with 20,000, and 19
+  times with 100,000.
+- **The tolerance is about 1e-12 or less.** Totals are checked on sums that round differently from
+  those of the returned weights, so a miss that small may go unnamed.
+- **Some totals are unmet.** Estimates are still published, and say so, unless a miss is unexplained
+  and they have too few effective households. A sum that's far out, such as a table in thousands,
+  explains its misses just as well. If that table is the last, every weight and total has its scale.
+- **The full sample has no unexplained miss, but has very uneven weights.** A figure can then rest on a
+  few households. The effective count withholds and lists nothing, even if a replicate misses a total.
+- **Positive and negative answers cancel.** A mean that's really 0 can print as rounding error, with an
+  exponent, as in "1.850371707708594e-17 ± 0".
+
+**Withholding doesn't keep answers private.** A withheld total can be found by subtracting the published
+ones from the whole survey's, even if it's a single household's.
+
 ## Speed
 Households with the same categories are raked as one *cell*. Eight replicates run side by side in
 SIMD lanes, each stopping when it settles, and those batches are spread over the cores. On four
@@ -245,7 +287,11 @@ The smaller job takes about 70 ms with only AVX2, and 160 ms on one core. The me
 caller's own data. A `Weighting` usually keeps a little over 1 byte for each cell in each replicate,
 and up to 8 if there's only one variable, or so many that most households have a cell to themselves.
 Totals that contradict each other, even slightly, also take 8, and use every iteration. The larger
-`rake` then needs 7 s and 3 GB. To time 60 surveys of 900 villages:
+`rake` then needs 7 s and 3 GB. **With thousands of categories, such totals need much more memory than
+that,** since every replicate names each one that it misses. With 2,000 wards and 20,000 villages, one
+small contradiction took the peak from 1.5 GB to 5.2 GB.
+
+To time 60 surveys of 900 villages:
 
     stet build bench/job.stet -o tmp/job && tmp/job 60 900
 
@@ -321,13 +367,14 @@ For every call:
 
 The claims are in raking.stet, ratios.stet, groups.stet and villages.stet, in words that rules.stet
 defines. They rest on the definitions of the arithmetic in core/, which fix every rounding, and they
-trust Stet's own library, including its parallel loops.
+trust Stet's own library, including its parallel loops. The `must terminate` line in
+test/termination.stet, which makes every call, has `stet prove` show that the loops end.
 
 ## What's checked on every call
 - Every weight that's returned is finite and not negative. That this check never fails is only tested.
 - An effective count and the degrees of freedom come out as numbers. That these checks never fail is
   only tested too.
-- The survey is small enough to number in 32 bits.
+- The survey is small enough to number in 32 bits. One with billions of households panics.
 
 ## What's only tested
 - That the definitions are the right ones. Against a textbook version that rakes household by
@@ -362,5 +409,6 @@ trust Stet's own library, including its parallel loops.
   and that thin categories and unmet totals are listed in order and just once.
 - The text of a thin category, of a reason for withholding, and of the warning that totals are unmet.
 
-A user's `stet prove` searches for the proofs again, and can miss one that only just passes here. So
-run slow/as_a_user.sh after changing a proof.
+## Changing the package
+AGENTS.md says where things are in the code, and which checks to run. NOTES.md has the rules that a change
+has to keep.
