@@ -54,9 +54,8 @@ pub type Tolerance = F64 where 0.0 <= it <= 0.001
 pub type Weight = weights.Weight
 
 pub data Options {
-  // With fewer households than this, a category is thin and an estimate is withheld. While the
-  // full sample has a miss that the tables' different sums don't explain, that goes for their
-  // effective count too.
+  // Below this, a category is thin and an estimate is withheld. While the full sample has an
+  // unexplained miss, that goes for their effective count too.
   minimum_households: Minimum = 25,
   confidence: Confidence = 0.95,
   // How far a category's weight may be from its total, as a fraction of that total.

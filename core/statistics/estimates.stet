@@ -25,8 +25,7 @@ pub data Figure {
 // There's no margin of error if a replicate leaves none of the households with any weight, as
 // happens when they're all in one village. Nor is there for a mean, if raking takes their weights
 // so near to 0 that it can't be worked out. The effective count is only a reason while the full
-// sample has a miss that the tables' different sums don't explain, and only if neither of the
-// others is.
+// sample has an unexplained miss, and neither of the others is.
 pub type Reason = too_few_households | no_margin_of_error | too_few_effective_households
 
 Estimate is Shown {
